@@ -1,0 +1,120 @@
+// One floor in play: the player's moves, the barrier's response to them, and the verdict.
+import ./barrier { Change, Level }
+import ./heap { Door, Doors, Heap, RoomId, Side }
+import ./marker { Marker }
+
+pub const key_count = 3
+
+pub type Key = Int where 0 <= it < key_count
+
+// How many doorways the marker reads in a turn.
+pub type Pace = u16 where it >= 1
+
+// Each move takes one turn.
+pub type Move =
+  | go(Side)
+  | home  // return to the entrance
+  | wait
+  | cut_key(Key, Side)  // copy a door's reference to a key
+  | fit(Key, Side)      // store a key's reference in a doorway, over any door that's there
+  | brick(Side)         // store null
+
+pub table Refusal | message: Str {
+  game_over       | "this floor is over"
+  no_door         | "there's no door on that side"
+  blank_key       | "that key is blank"
+  sealed          | "this room is sealed, so its doors can't be changed"
+}
+
+pub type Outcome =
+  | hidden   // reachable and unmarked when marking ended, which wins
+  | spotted  // marked
+  | swept    // unmarked but unreachable, and so really garbage
+
+pub type Game {
+  pub readonly heap: Heap,
+  pub readonly marker: Marker,
+  pub readonly level: Level,
+  pub readonly pace: Pace,
+  pub readonly treasure: RoomId,
+  pub readonly player: RoomId,
+  pub readonly keys: [Door; key_count] = [none; key_count],
+  pub readonly turn: Size = 0,
+}
+
+pub fn Game.new(take floor: Heap, treasure: RoomId, level: Level, pace: Pace) -> Game {
+  Game { marker: Marker.new(floor), player: floor.entrance, heap: floor, level, pace, treasure }
+}
+
+// A mark is never taken back, so the floor ends as soon as the treasure has one.
+pub fn Game.is_over(self) -> Bool { @marker.is_marked(@treasure) or @marker.is_done() }
+
+// Returns none while the floor is still in play.
+pub fn Game.outcome(self) -> Outcome? {
+  if @marker.is_marked(@treasure) { return :spotted }
+  if not @marker.is_done() { return none }
+  if @heap.reachable()[@treasure] { :hidden } else { :swept }
+}
+
+// Returns the door on that side of the player's room.
+pub fn Game.door(self, side: Side) -> Door { @heap.door(@player, side) }
+
+// Returns why the move can't be made, or none if it can.
+pub fn Game.refusal(self, move: Move) -> Refusal? {
+  if @is_over() { return :game_over }
+  if changes_doors(move) and @heap.rooms[@player].kind is :sealed { return :sealed }
+  match move {
+    :go(side) | :cut_key(_, side) | :brick(side) if @door(side) is none => :no_door
+    :fit(key, _) if @keys[key] is none => :blank_key
+    else => none
+  }
+}
+
+table changes_doors(move: Move) -> Bool {
+  :go(_) or :home or :wait or :cut_key(_, _) => false
+  :fit(_, _) or :brick(_)                    => true
+}
+
+// Makes the move, and then gives the marker its turn.
+pub fn Game.play(edit self, move: Move) {
+  if @refusal(move) is some(reason) { fail reason }
+  @turn += 1
+  match move {
+    :go(side) => @player = @door(side) else panic("a move without a door is refused")
+    :home => @player = @heap.entrance
+    :wait => {}
+    :cut_key(key, side) => @keys[key] = @door(side)
+    :fit(key, side) if @door(side) is none => @store(side, @keys[key], :fit, :fit)
+    :fit(key, side) => @store(side, @keys[key], :overwrite_old, :overwrite_new)
+    :brick(side) => @store(side, none, :brick, :brick)
+  }
+
+  @run_marker()
+}
+
+// Plays the moves until the floor is over, and waits for that if they run out first.
+pub fn Game.play_out(edit self, moves: [Move]) {
+  for move in moves {
+    if @is_over() { return }
+    @play(move)
+  }
+
+  while not @is_over() { @play(:wait) }
+}
+
+fn Game.run_marker(edit self) { @marker.advance(@heap, @pace, @turn) }
+
+// Changes a door of the player's room. The barrier sees the old reference leave as `removal`, and
+// the new one arrive as `insertion`.
+fn Game.store(edit self, side: Side, door: Door, removal: Change, insertion: Change) {
+  @report(removal, @door(side))
+  @report(insertion, door)
+  @heap.rewire(@player, side, door)
+}
+
+// The write barrier.
+fn Game.report(edit self, change: Change, door: Door) {
+  if barrier.watches(@level, change) and door is some(target) {
+    @marker.shade(target, @turn, :barrier(change, @player))
+  }
+}
