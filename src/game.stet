@@ -18,11 +18,18 @@ pub type Move =
   | cut_key(Key, Side)  // copy a door's reference to a key
   | fit(Key, Side)      // store a key's reference in a doorway, over any door that's there
   | brick(Side)         // store null
+  | dig(Key, Side)      // allocate a room beyond an empty doorway, whose one door is the key's
+  | trace               // copy all four of this room's doorways to the stencil
+  | stamp               // copy the stencil over all four, as memcpy would
+  | swap(Side, Side)    // exchange two of this room's doorways
 
 pub table Refusal | message: Str {
   game_over       | "this floor is over"
   no_door         | "there's no door on that side"
   blank_key       | "that key is blank"
+  blank_stencil   | "the stencil is blank, so trace a room first"
+  no_rock         | "digging needs an empty doorway with rock behind it"
+  same_side       | "a swap needs two different sides"
   sealed          | "this room is sealed, so its doors can't be changed"
 }
 
@@ -39,6 +46,7 @@ pub type Game {
   pub readonly treasure: RoomId,
   pub readonly player: RoomId,
   pub readonly keys: [Door; key_count] = [none; key_count],
+  pub readonly stencil: Doors? = none,
   pub readonly turn: Size = 0,
 }
 
@@ -65,14 +73,23 @@ pub fn Game.refusal(self, move: Move) -> Refusal? {
   if changes_doors(move) and @heap.rooms[@player].kind is :sealed { return :sealed }
   match move {
     :go(side) | :cut_key(_, side) | :brick(side) if @door(side) is none => :no_door
-    :fit(key, _) if @keys[key] is none => :blank_key
+    :fit(key, _) | :dig(key, _) if @keys[key] is none => :blank_key
+    :dig(_, side) if @digging_site(@player, side) is none => :no_rock
+    :stamp if @stencil is none => :blank_stencil
+    :swap(first, second) if first == second => :same_side
     else => none
   }
 }
 
+// Returns the cell that digging on that side of the room would allocate.
+pub fn Game.digging_site(self, room: RoomId, side: Side) -> RoomId? {
+  cell = try @heap.beside(room, side)
+  if @heap.door(room, side) is none and @heap.rooms[cell].kind is :rock { cell } else { none }
+}
+
 table changes_doors(move: Move) -> Bool {
-  :go(_) or :home or :wait or :cut_key(_, _) => false
-  :fit(_, _) or :brick(_)                    => true
+  :go(_) or :home or :wait or :cut_key(_, _) or :trace           => false
+  :fit(_, _) or :brick(_) or :dig(_, _) or :stamp or :swap(_, _) => true
 }
 
 // Makes the move, and then gives the marker its turn.
@@ -87,6 +104,10 @@ pub fn Game.play(edit self, move: Move) {
     :fit(key, side) if @door(side) is none => @store(side, @keys[key], :fit, :fit)
     :fit(key, side) => @store(side, @keys[key], :overwrite_old, :overwrite_new)
     :brick(side) => @store(side, none, :brick, :brick)
+    :dig(key, side) => @dig(side, @keys[key])
+    :trace => @stencil = @heap.rooms[@player].doors
+    :stamp => @stamp(@stencil else panic("a blank stencil is refused"))
+    :swap(first, second) => @swap(first, second)
   }
 
   @run_marker()
@@ -103,6 +124,24 @@ pub fn Game.play_out(edit self, moves: [Move]) {
 }
 
 fn Game.run_marker(edit self) { @marker.advance(@heap, @pace, @turn) }
+
+fn Game.dig(edit self, side: Side, onward: Door) {
+  cell = @digging_site(@player, side) else panic("digging without rock is refused")
+  @report(:dig, onward)
+  @heap.allocate(cell, side, onward)
+  @marker.allocate(cell)
+  @heap.rewire(@player, side, cell)
+}
+
+fn Game.stamp(edit self, doors: Doors) {
+  for side in Side.all { @store(side, doors[Int(side)], :stamp, :stamp) }
+}
+
+fn Game.swap(edit self, first: Side, second: Side) {
+  (first_door, second_door) = (@door(first), @door(second))
+  @store(first, second_door, :swap, :swap)
+  @store(second, first_door, :swap, :swap)
+}
 
 // Changes a door of the player's room. The barrier sees the old reference leave as `removal`, and
 // the new one arrive as `insertion`.

@@ -57,6 +57,47 @@ test "overwriting a door instead beats two floors" {
   expect levels_beaten([:cut_key(0, :east), :brick(:east), :home, :fit(0, :east)]) == [1, 2]
 }
 
+test "overwriting the old door too, with a decoy, beats three" {
+  moves: List<Move> = [
+    :cut_key(0, :east),
+    :cut_key(1, :west),
+    :fit(1, :east),
+    :home,
+    :fit(0, :east),
+  ]
+  expect levels_beaten(moves) == [1, 2, 3]
+}
+
+test "digging a room that's born black beats four" {
+  moves: List<Move> = [:cut_key(0, :east), :cut_key(1, :west), :fit(1, :east), :dig(0, :south)]
+  expect levels_beaten(moves) == [1, 2, 3, 4]
+  expect after(moves).heap.rooms[8].doors == [none, none, 4, none]
+}
+
+test "stamping the door on a black room beats five" {
+  expect levels_beaten([:trace, :cut_key(1, :west), :fit(1, :east), :home, :stamp])
+    == [1, 2, 3, 4, 5]
+}
+
+test "stamping over the old door too beats six" {
+  // The halls give the player time to walk back.
+  var floor = corridor()
+  for room in 1..=2 { floor.rooms[room].kind = :hall }
+  moves: List<Move> = [:trace, :home, :stamp, :go(:west), :trace, :go(:east), :stamp]
+  expect after(moves, 6, floor).outcome() == :hidden
+  expect after(moves, 7, floor).outcome() == :spotted
+}
+
+test "a swap behind the marker's back beats every floor, but only at the right moment" {
+  var floor = corridor()
+  floor.rooms[3].kind = :hall
+  for waits in 0..8 {
+    moves = List.filled(waits, Move.wait) + [:swap(:east, :north)]
+    expect after(moves, 7, floor).outcome() == if waits == 4 { Outcome.hidden } else { :spotted }
+    expect after(moves, 8, floor).outcome() == :spotted
+  }
+}
+
 test "a refused move says why, and changes nothing" {
   var floor = corridor()
   floor.rooms[0].kind = :sealed
@@ -69,6 +110,12 @@ test "a refused move says why, and changes nothing" {
   state.play(:go(:east))
   expect state.play(:fit(1, :north)) fails :blank_key
   expect state.play(:brick(:north)) fails :no_door
+  expect state.play(:stamp) fails :blank_stencil
+  expect state.play(:swap(:east, :east)) fails :same_side
+  expect state.play(:dig(0, :south)) fails :blank_key
+
+  state.play(:cut_key(0, :east))
+  expect state.play(:dig(0, each(:north, :east))) fails :no_rock
 
   state.play_out([])
   expect state.play(:wait) fails :game_over

@@ -48,6 +48,12 @@ pub fn Heap.rewire(edit self, room: RoomId, side: Side, door: Door) {
   @rooms[room].is_rewired[Int(side)] = true
 }
 
+// Makes the cell a plain room with just this door.
+pub fn Heap.allocate(edit self, cell: RoomId, side: Side, door: Door) {
+  @rooms[cell] = Room { kind: :plain }
+  @rewire(cell, side, door)
+}
+
 pub fn Heap.height(self) -> Int { @rooms.size.ceil_div(@width) }
 
 // Returns the room's column and row.
