@@ -5,6 +5,9 @@ import ./marker { Marker }
 
 pub const key_count = 3
 
+// How many extra turns the marker gets when the player enters an assist.
+pub const assist_turns = 3
+
 pub type Key = Int where 0 <= it < key_count
 
 // How many doorways the marker reads in a turn.
@@ -67,6 +70,13 @@ pub fn Game.outcome(self) -> Outcome? {
 // Returns the door on that side of the player's room.
 pub fn Game.door(self, side: Side) -> Door { @heap.door(@player, side) }
 
+// Returns every reference that's on a key or the stencil.
+pub fn Game.carried(self) -> List<Door> {
+  var doors = copy @keys[..]
+  if @stencil is some(traced) { doors.extend(traced) }
+  doors
+}
+
 // Returns why the move can't be made, or none if it can.
 pub fn Game.refusal(self, move: Move) -> Refusal? {
   if @is_over() { return :game_over }
@@ -97,8 +107,8 @@ pub fn Game.play(edit self, move: Move) {
   if @refusal(move) is some(reason) { fail reason }
   @turn += 1
   match move {
-    :go(side) => @player = @door(side) else panic("a move without a door is refused")
-    :home => @player = @heap.entrance
+    :go(side) => @enter(@door(side) else panic("a move without a door is refused"))
+    :home => @enter(@heap.entrance)
     :wait => {}
     :cut_key(key, side) => @keys[key] = @door(side)
     :fit(key, side) if @door(side) is none => @store(side, @keys[key], :fit, :fit)
@@ -124,6 +134,22 @@ pub fn Game.play_out(edit self, moves: [Move]) {
 }
 
 fn Game.run_marker(edit self) { @marker.advance(@heap, @pace, @turn) }
+
+fn Game.enter(edit self, room: RoomId) {
+  @player = room
+  match @heap.rooms[room].kind {
+    :safepoint => @show_pockets()
+    :assist => for _ in 0..assist_turns { @run_marker() }
+    :rock | :plain | :hall | :sealed => {}
+  }
+}
+
+// The collector scans the player's stack.
+fn Game.show_pockets(edit self) {
+  for door in @carried() {
+    if door is some(target) { @marker.shade(target, @turn, :safepoint(@player)) }
+  }
+}
 
 fn Game.dig(edit self, side: Side, onward: Door) {
   cell = @digging_site(@player, side) else panic("digging without rock is refused")

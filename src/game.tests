@@ -1,4 +1,5 @@
-import ./heap { Room }
+import ./fixtures { Link, heap_of, model_reaches }
+import ./heap { Kind, Room }
 
 // A corridor of rooms 0 to 4, above a row of rock. The treasure is in room 4, so room 3 has the
 // only door to it. The marker reads two doorways a turn, and finds the treasure on turn 7.
@@ -119,4 +120,52 @@ test "a refused move says why, and changes nothing" {
 
   state.play_out([])
   expect state.play(:wait) fails :game_over
+}
+
+test "a safepoint shades what's on a key or the stencil, whatever the barrier" {
+  var floor = corridor()
+  floor.rooms[2].kind = :safepoint
+  state = after([each(Move.cut_key(2, :east), Move.trace), :brick(:east), :go(:west)], 1, floor)
+  expect state.outcome() == :spotted and state.turn == 6
+  expect state.marker.queue.any(shading => shading.room == 4 and shading.cause == :safepoint(2))
+}
+
+test "an assist gives the marker three more turns" {
+  var floor = corridor()
+  floor.rooms[1].kind = :assist
+  var state = Game.new(floor, 4, 1, 2)
+  state.play(:go(:east))
+  expect state.marker.doors_read == 8
+
+  state.play(:wait)
+  expect state.marker.doors_read == 10
+}
+
+// Plays the moves on a small, crowded floor, and skips those that are refused.
+fn random_game(links: [Link], kinds: [Kind; 9], level: Level, moves: [Move]) -> Game {
+  var floor = heap_of(links)
+  for room, kind in kinds {
+    is_used = room == 0 or room == 8 or links.any(((from, _, to)) => from == room or to == room)
+    floor.rooms[room].kind = if not is_used { :rock } else if kind is :rock { :plain } else { kind }
+  }
+
+  var state = Game.new(floor, 8, level, 1)
+  for move in moves {
+    state.play(move) catch _ {}
+  }
+
+  state.play_out([])
+  state
+}
+
+test "the verdict agrees with a slow model" (
+  links: List<Link>,
+  kinds: [Kind; 9],
+  level: Level,
+  moves: List<Move>,
+) {
+  state = random_game(links, kinds, level, moves)
+  is_marked = state.marker.queue.any(shading => shading.room == 8)
+  expect (state.outcome() == :spotted) == is_marked
+  expect (state.outcome() == :hidden) == (not is_marked and model_reaches(state.heap, 8))
 }
