@@ -25,3 +25,16 @@ pub fn model_reaches(floor: Heap, target: RoomId) -> Bool {
 
   reached.has(target)
 }
+
+// A corridor of rooms 0 to 4, above a row of rock. The treasure is in room 4, so room 3 has the
+// only door to it. The marker reads two doorways a turn, and finds the treasure on turn 7.
+pub fn corridor() -> Heap {
+  var rooms = List.filled(10, Room { kind: :rock })
+  for room in 0..5 {
+    rooms[room].kind = :plain
+    if room < 4 { rooms[room].doors[Int(Side.east)] = u16(room + 1) }
+    if room > 0 { rooms[room].doors[Int(Side.west)] = u16(room - 1) }
+  }
+
+  Heap { width: 5, rooms, entrance: 0 }
+}
