@@ -1,0 +1,188 @@
+// The floor generator. It draws mazes until the planner beats one with time to spare.
+import random { Rng }
+import ./barrier { Depth }
+import ./game { Game, Move, Pace }
+import ./heap { Heap, Kind, Room, RoomId, Side, Width }
+import ./planner
+
+pub data Floor { start: Game, solution: List<Move> }
+
+type Design {
+  width: Width,
+  height: Int,
+  pace: Pace,
+  treasure_doors: Int,
+  hazards: List<(Kind, Int)>,  // each with its share of the rooms, in percent
+}
+
+// The last two tricks only cope with one door to the treasure.
+fn design_of(depth: Depth) -> Design {
+  (width, height, pace, treasure_doors) = dimensions(depth)
+  var hazards = List<(Kind, Int)>()
+  if depth >= 2 { hazards.push((:assist, 6)) }
+  if depth >= 3 { hazards.push((:sealed, 12)) }
+  if depth >= 4 { hazards.push((:safepoint, 8)) }
+  if depth >= 5 { hazards.push((:hall, 2)) }
+  Design { width, height, pace, treasure_doors, hazards }
+}
+
+// Width, height, the marker's pace, and the number of doors to the treasure.
+table dimensions(depth: Depth) -> (Width, Int, Pace, Int) {
+  1    => (7, 5, 3, 1)
+  2    => (9, 6, 4, 1)
+  3    => (11, 8, 5, 2)
+  4    => (14, 10, 7, 2)
+  5    => (17, 12, 10, 2)
+  6    => (20, 13, 11, 1)
+  else => (23, 15, 19, 1)
+}
+
+const rock_percent = 12
+const way_back_percent = 70
+const shortcut_percent = 18
+
+// The same seed and depth always give the same floor.
+pub fn generate(seed: u64, depth: Depth) -> Floor {
+  claim planner.wins(result.start, result.solution)
+  claim result.start.level == depth
+
+  design = design_of(depth)
+  var rng = random.stream(seed, depth)
+  loop {
+    (layout, treasure) = draw_layout(edit rng, design, depth) else continue
+    start = Game.new(layout, treasure, depth, design.pace)
+    solution = planner.plan_trick(start, depth) else continue
+    if leaves_time_to_explore(start, solution) { return Floor { start, solution } }
+  }
+}
+
+// The planner sees the whole map, and the player doesn't. So the marker, if it's left alone, has to
+// take at least twice as long to find the treasure as the planner takes to touch a door.
+fn leaves_time_to_explore(start: Game, solution: [Move]) -> Bool {
+  var idle = copy start
+  idle.play_out([]) catch _ { panic("waiting is never refused") }
+  approach = solution.find_where(move => move is not (:go(_) | :home)) else solution.size
+  idle.turn >= 2 * approach + 6
+}
+
+// Returns a maze and its treasure room, or none if the rock has cut off too much of it.
+fn draw_layout(edit rng: Rng, design: Design, depth: Depth) -> (Heap, RoomId)? {
+  (width, height) = (design.width, design.height)
+  var layout = Heap {
+    width,
+    rooms: List.filled(width * height, Room { kind: :rock }),
+    entrance: RoomId(rng.below(height) * width),
+  }
+
+  treasure = RoomId(rng.between(1, height - 2) * width + rng.between(width * 3 / 4, width - 2))
+  var is_open = List.filled_by(layout.rooms.size, _ => not roll(edit rng, rock_percent))
+  is_open[treasure] = false
+  rooms = grow_maze(edit rng, edit layout, is_open)
+  if rooms.size * 4 < layout.rooms.size * 3 { return none }
+
+  for room in rooms { add_shortcuts(edit rng, edit layout, room) }
+  for room in rooms[1..] { layout.rooms[room].kind = draw_kind(edit rng, design) }
+
+  // Once there are sealed rooms, the player has to find a black room other than the entrance.
+  if design.hazards.any(((kind, _)) => kind is :sealed) {
+    layout.rooms[layout.entrance].kind = :sealed
+  }
+
+  // A swap needs the marker to pause inside the room, which it's sure to do in a hall.
+  antechamber: Kind = if depth == barrier.last_floor { :hall } else { :plain }
+  if not add_vault(edit rng, edit layout, treasure, design.treasure_doors, antechamber) {
+    return none
+  }
+
+  (layout, treasure)
+}
+
+fn roll(edit rng: Rng, percent: Int) -> Bool { rng.below(100) < percent }
+
+fn link(edit layout: Heap, from: RoomId, side: Side, to: RoomId) {
+  layout.rooms[from].doors[Int(side)] = to
+}
+
+// Grows a tree of doors from the entrance through the open cells, and returns its rooms. It mostly
+// extends the newest room, which makes winding passages. A dead end always has a way back.
+fn grow_maze(edit rng: Rng, edit layout: Heap, is_open: [Bool]) -> List<RoomId> {
+  var rooms: List<RoomId> = [layout.entrance], growing: List<RoomId> = [layout.entrance]
+  var ways_back = List<(RoomId, Side, RoomId)>()
+  layout.rooms[layout.entrance].kind = :plain
+  while not growing.is_empty() {
+    at = if roll(edit rng, 50) { growing.size - 1 } else { rng.below(growing.size) }
+    from = growing[at]
+    (side, to) = free_neighbour(edit rng, layout, is_open, from) else {
+      _ = growing.swap_remove(at)
+      continue
+    }
+
+    layout.rooms[to].kind = :plain
+    link(edit layout, from, side, to)
+    ways_back.push((to, side.opposite(), from))
+    rooms.push(to)
+    growing.push(to)
+  }
+
+  for (from, side, to) in ways_back {
+    is_dead_end = layout.rooms[from].doors.all(door => door is none)
+    if is_dead_end or roll(edit rng, way_back_percent) { link(edit layout, from, side, to) }
+  }
+
+  rooms
+}
+
+fn free_neighbour(edit rng: Rng, layout: Heap, is_open: [Bool], room: RoomId) -> (Side, RoomId)? {
+  first = rng.below(4)
+  for offset in 0..4 {
+    side = Side.all[(first + offset) % 4]
+    cell = layout.beside(room, side) else continue
+    if is_open[cell] and layout.rooms[cell].kind is :rock { return (side, cell) }
+  }
+
+  none
+}
+
+// These turn the tree into a graph, so that cutting one passage seldom hides everything beyond it.
+fn add_shortcuts(edit rng: Rng, edit layout: Heap, room: RoomId) {
+  for side in Side.all {
+    cell = layout.beside(room, side) else continue
+    if layout.rooms[cell].kind is not :rock and roll(edit rng, shortcut_percent) {
+      link(edit layout, room, side, cell)
+    }
+  }
+}
+
+fn draw_kind(edit rng: Rng, design: Design) -> Kind {
+  var share = rng.below(100)
+  for (kind, percent) in design.hazards {
+    if share < percent { return kind }
+    share -= percent
+  }
+
+  :plain
+}
+
+// Makes the treasure room, with two-way doors to `door_count` of its neighbours. Returns false if
+// it has too few.
+fn add_vault(
+  edit rng: Rng,
+  edit layout: Heap,
+  treasure: RoomId,
+  door_count: Int,
+  antechamber: Kind,
+) -> Bool {
+  var sides = Side.all, added = 0
+  rng.shuffle(edit sides)
+  for side in sides {
+    cell = layout.beside(treasure, side) else continue
+    if added == door_count or layout.rooms[cell].kind is :rock { continue }
+    layout.rooms[cell].kind = antechamber
+    link(edit layout, cell, side.opposite(), treasure)
+    link(edit layout, treasure, side, cell)
+    added += 1
+  }
+
+  layout.rooms[treasure].kind = :plain
+  added == door_count
+}

@@ -1,0 +1,40 @@
+import ./fixtures { model_reaches }
+
+test "every floor's solution wins, and waiting loses" (seed: u64, depth: Depth) {
+  floor = generate(seed, depth)
+  var solved = copy floor.start, idle = copy floor.start
+  for move in floor.solution { solved.play(move) }
+  while not solved.is_over() { solved.play(:wait) }
+  expect solved.outcome() == :hidden
+
+  idle.play_out([])
+  expect idle.outcome() == :spotted
+}
+
+test "a solution leaves treasure that a slow traversal reaches" {
+  floor = generate(1, each(1..8))
+  var solved = copy floor.start
+  solved.play_out(floor.solution)
+  expect model_reaches(solved.heap, solved.treasure)
+    and not solved.marker.is_marked(solved.treasure)
+}
+
+test "the next floor's barrier defeats a floor's solution" (seed: u64, depth: Depth) {
+  floor = generate(seed, depth)
+  stricter = Game.new(floor.start.heap, floor.start.treasure, depth + 1, floor.start.pace)
+  expect not planner.wins(stricter, floor.solution)
+}
+
+test "every room can be reached, and no door leads into rock" (seed: u64, depth: Depth) {
+  layout = generate(seed, depth).start.heap
+  expect layout.reachable() == layout.rooms.map(room => room.kind is not :rock)
+}
+
+test "a seed repeats its floor, and another seed gives another" {
+  expect generate(7, 3) == generate(7, 3) and generate(7, 3) != generate(8, 3)
+}
+
+test "the last floor has a few hundred rooms" {
+  layout = generate(each(u64(1), 2, 3), 7).start.heap
+  expect layout.rooms.count(room => room.kind is not :rock) >= 250
+}
