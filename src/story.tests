@@ -1,0 +1,87 @@
+import ./barrier { Depth, Level }
+import ./fixtures { corridor }
+import ./floors
+import ./game { Move }
+import ./heap { Heap }
+import ./script
+
+fn ending_of(moves: Str, level: Level = 1, take floor: Heap = corridor()) -> Text? {
+  parsed = script.parse("0 1 {moves}") else panic("the line isn't blank")
+  ending(script.replay(Game.new(floor, 4, level, 2), parsed.moves))
+}
+
+test "a floor that's in play has no ending" { expect ending(Game.new(corridor(), 4, 1, 2)) is none }
+
+test "a win and a sweep are told apart" {
+  expect ending_of("eee c1e xe < f1n")?.starts_with("Marking ended on turn 8 with E1 still white")
+    == true
+  expect ending_of("eee c1e xe")?.starts_with("The marker missed E1, but no doors lead there")
+    == true
+}
+
+test "a door that was left alone is blamed" {
+  expect ending_of("")
+    == "On turn 7 the marker read the east door of D1, which still led to the treasure."
+}
+
+test "a door that was planted too early is blamed" {
+  expect ending_of("eee c1e xe f1s")
+    == "On turn 8 the marker read the south door of D1, and found the treasure. You had put that "
+      + "door where it had yet to look."
+}
+
+test "the barrier names the change that it saw" {
+  expect ending_of("eee c1e xe < f1n", 2)
+    == "On turn 7 you filled an empty doorway with a key to the treasure in A1. The barrier "
+      + "watches that, and shaded the treasure grey."
+  expect ending_of("eee c1e xe", 3)
+    == "On turn 5 you bricked up a door to the treasure in D1. The barrier watches that, and "
+      + "shaded the treasure grey."
+}
+
+test "a barrier that shades another room is blamed when the marker goes on from there" {
+  // D1 joins the queue ahead of C1, so the marker gets there two turns early.
+  expect ending_of("ee xe", 3)
+    == "On turn 3 you bricked up a door to D1 in C1. The barrier watches that, and shaded D1 grey. "
+      + "The marker went on from there. On turn 5 the marker read the east door of D1, which "
+      + "still led to the treasure."
+}
+
+test "a safepoint is blamed" {
+  var floor = corridor()
+  floor.rooms[2].kind = :safepoint
+  expect ending_of("eee c1e w", 1, floor)
+    == "On turn 5 you carried a reference to the treasure into the safepoint at C1, which shaded "
+      + "the treasure grey."
+}
+
+test "each step of a trail is what happened on that turn" (
+  seed: u64,
+  depth: Depth,
+  moves: List<Move>,
+) {
+  // This keeps the game as it was after each turn.
+  var history: List<Game> = [floors.generate(seed, depth).start]
+  for move in moves + List.filled(200, Move.wait) {
+    var state = history[history.size - 1]
+    state.play(move) catch _ { continue }
+    history.push(state)
+  }
+
+  last = history[history.size - 1]
+  steps = trail(last, last.treasure)
+  expect steps.is_empty() == (last.outcome() != :spotted)
+  for at, step in steps {
+    then = history[step.turn]
+    expect then.marker.is_marked(step.room)
+    expect step.turn == 0 or not history[step.turn - 1].marker.is_marked(step.room)
+    expect (at > 0) == (step.cause is :door(_, _, _))
+    match step.cause {
+      :root => expect step.room == last.heap.entrance
+      :door(from, side, _) =>
+        expect from == steps[at - 1].room and then.heap.door(from, side) == step.room
+      :barrier(change, room) => expect room == then.player and barrier.watches(depth, change)
+      :safepoint(room) => expect room == then.player and then.carried().has(step.room)
+    }
+  }
+}
