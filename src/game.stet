@@ -26,7 +26,7 @@ pub type Move =
   | stamp               // copy the stencil over all four, as memcpy would
   | swap(Side, Side)    // exchange two of this room's doorways
 
-pub table Refusal | message: Str {
+pub table Refusal | message: LogLine {
   game_over       | "this floor is over"
   no_door         | "there's no door on that side"
   blank_key       | "that key is blank"

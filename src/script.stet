@@ -20,6 +20,10 @@ pub Malformed is Shown {
 // The move with this number, counting from 1, couldn't be made.
 pub data Refused { number: Int, reason: Refusal }
 
+pub Refused is Shown {
+  fn text(self) -> LogLine { "move {@number} is refused: {@reason.message}" }
+}
+
 table letter(side: Side) -> Str {
   :north => "n"
   :east  => "e"

@@ -1,0 +1,49 @@
+// The commands that don't need a terminal: printing solutions, and replaying scripts.
+import io
+import ./barrier { Depth }
+import ./floors
+import ./script { Script }
+import ./story
+
+// Prints a winning script for one floor, or for each floor, of every seed in the range.
+pub fn solve(first_seed: u64, last_seed: u64, only: Depth?) {
+  io.with_stdout(
+    add => for seed in first_seed..=last_seed {
+      for depth in (only else 1)..=(only else barrier.last_floor) {
+        add("{Script { seed, depth, moves: floors.generate(seed, depth).solution }.line()}\n")
+      }
+    }
+  )
+}
+
+// Prints how each scripted game ends. A line that can't be played is reported on standard error,
+// and the rest still are. Returns whether there were no such lines.
+pub fn replay(take input: io.Reader, explains: Bool) -> Bool {
+  var line_number = 0, is_clean = true
+  input.each_line(line => {
+    line_number += 1
+    result = replay_line(line, explains) catch e {
+      problem: LogLine = match e {
+        script.Malformed(malformed) => "{malformed}"
+        script.Refused(refused) => "{refused}"
+      }
+
+      Log.line("collector: line {line_number}: {problem}")
+      is_clean = false
+      none
+    }
+
+    if result is some(text) { Console.print(text) }
+  })
+
+  is_clean
+}
+
+fn replay_line(line: [u8], explains: Bool) -> Text? {
+  parsed = try script.parse(line)
+  state = script.replay(floors.generate(parsed.seed, parsed.depth).start, parsed.moves)
+  outcome = state.outcome() else panic("a replay runs to the floor's end")
+  var text = "{parsed.seed} {parsed.depth} {outcome.name} on turn {state.turn}"
+  if explains and story.ending(state) is some(reason) { text.add(": {reason}") }
+  text
+}
