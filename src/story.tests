@@ -55,13 +55,27 @@ test "a safepoint is blamed" {
       + "the treasure grey."
 }
 
-test "each step of a trail is what happened on that turn" (
-  seed: u64,
-  depth: Depth,
-  moves: List<Move>,
-) {
+test "a trail is true after random moves" (seed: u64, depth: Depth, moves: List<Move>) {
+  check_trail(floors.generate(seed, depth).start, moves)
+}
+
+test "a trail is true when a trick meets a stricter barrier" (seed: u64, depth: Depth) {
+  floor = floors.generate(seed, depth)
+  start = floor.start
+  check_trail(Game.new(start.heap, start.treasure, depth + 1, start.pace), floor.solution)
+}
+
+test "a trail is true near a safepoint" (level: Level, moves: List<Move>) {
+  var floor = corridor()
+  floor.rooms[2].kind = :safepoint
+  opening: List<Move> = [:go(:east), :go(:east), :go(:east), :cut_key(0, :east)]
+  check_trail(Game.new(floor, 4, level, 1), opening + moves)
+}
+
+// Expects each step of the treasure's trail to be what happened on that turn.
+fn check_trail(start: Game, moves: [Move]) {
   // This keeps the game as it was after each turn.
-  var history: List<Game> = [floors.generate(seed, depth).start]
+  var history: List<Game> = [start]
   for move in moves + List.filled(200, Move.wait) {
     var state = history[history.size - 1]
     state.play(move) catch _ { continue }
@@ -80,7 +94,7 @@ test "each step of a trail is what happened on that turn" (
       :root => expect step.room == last.heap.entrance
       :door(from, side, _) =>
         expect from == steps[at - 1].room and then.heap.door(from, side) == step.room
-      :barrier(change, room) => expect room == then.player and barrier.watches(depth, change)
+      :barrier(change, room) => expect room == then.player and barrier.watches(start.level, change)
       :safepoint(room) => expect room == then.player and then.carried().has(step.room)
     }
   }
