@@ -1,0 +1,83 @@
+// A run through all the floors: the game in play, what the player has seen, and the hints.
+import ./barrier { Depth }
+import ./floors
+import ./game { Game, Move }
+import ./planner
+
+// How many cells away the player can make out doors and hazards.
+const lantern_range = 2
+
+pub type Run {
+  pub readonly seed: u64,
+  pub readonly depth: Depth,
+  pub readonly game: Game,
+  pub readonly is_seen: List<Bool>,
+  // Moves that win from here, until the player strays from them. Following one plan to its end
+  // keeps the hints from dithering between two.
+  plan: List<Move>?,
+  pub readonly retries: u64 = 0,
+  pub readonly hints: u64 = 0,
+}
+
+pub fn Run.new(seed: u64, depth: Depth) -> Run {
+  floor = floors.generate(seed, depth)
+  is_seen = List.filled(floor.start.heap.rooms.size, false)
+  var run = Run { seed, depth, game: floor.start, is_seen, plan: floor.solution }
+  run.look_around()
+  run
+}
+
+pub fn Run.is_won(self) -> Bool { @depth == barrier.last_floor and @game.outcome() == :hidden }
+
+pub fn Run.play(edit self, move: Move) {
+  @game.play(move)
+  @plan = rest_of(@plan, move)
+  @look_around()
+}
+
+// Returns what's left of the plan if this was its next move. A plan ends with waiting.
+fn rest_of(plan: List<Move>?, move: Move) -> List<Move>? {
+  moves = try plan
+  if move != (moves.first() else :wait) { return none }
+  copy moves[min(1, moves.size)..]
+}
+
+// Waits until the marker starts on the player's room, or else until the floor ends.
+pub fn Run.rest(edit self) {
+  was_started = @game.marker.has_passed(@game.player, :north)
+  loop {
+    @play(:wait)
+    if @game.is_over() or @game.marker.has_passed(@game.player, :north) != was_started { return }
+  }
+}
+
+// Returns the next move of a plan that wins, or none if the planner can't find one.
+pub fn Run.hint(edit self) -> Move? {
+  if @game.is_over() { return none }
+  if @plan is none { @plan = planner.plan(@game) }
+  moves = try @plan
+  @hints += 1
+  moves.first() else Move.wait
+}
+
+// Starts this floor again. The player remembers the map.
+pub fn Run.retry(edit self) {
+  floor = floors.generate(@seed, @depth)
+  self = Run { ..self, game: floor.start, plan: floor.solution, retries: @retries + 1 }
+}
+
+// Goes down to the next floor, if this one is won and isn't the last.
+pub fn Run.descend(edit self) {
+  if @game.outcome() != :hidden or @depth == barrier.last_floor { return }
+  self = Run { ..Run.new(@seed, @depth + 1), retries: @retries, hints: @hints }
+}
+
+fn Run.look_around(edit self) {
+  (x, y) = @game.heap.position(@game.player)
+  for dy in -lantern_range..=lantern_range {
+    reach = lantern_range - dy.abs()
+    for dx in -reach..=reach {
+      if @game.heap.cell_at(x + dx, y + dy) is some(cell) { @is_seen[cell] = true }
+    }
+  }
+}

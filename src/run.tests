@@ -1,0 +1,75 @@
+fn follow_hints(edit run: Run) {
+  while run.hint() is some(move) { run.play(move) }
+}
+
+test "following the hints wins the whole run" {
+  var run = Run.new(each(u64(1), 2, 3), 1)
+  for depth in 1..=7 {
+    expect run.depth == depth and not run.is_won()
+    follow_hints(edit run)
+    run.descend()
+  }
+
+  expect run.is_won() and run.retries == 0 and run.hints > 7
+}
+
+test "after any detour, hints lead to a win or there are none" (
+  seed: u64,
+  depth: Depth,
+  followed: u8,
+  detour: List<Move>,
+) {
+  var run = Run.new(seed, depth)
+  for _ in 0..followed % 40 {
+    if run.hint() is some(move) { run.play(move) }
+  }
+
+  for move in detour {
+    run.play(move) catch _ {}
+  }
+
+  if run.hint() is none { return }
+  follow_hints(edit run)
+  expect run.game.outcome() == :hidden
+}
+
+test "there are hints after a wasted turn" (seed: u64) {
+  var run = Run.new(seed, 1)
+  run.play(:wait)
+  expect run.hint() is not none
+}
+
+test "only a win leads down" {
+  var run = Run.new(1, 1)
+  run.descend()
+  expect run == Run.new(1, 1)
+
+  while not run.game.is_over() { run.rest() }
+  run.descend()
+  expect run.depth == 1
+}
+
+test "a retry is counted, and keeps the map" {
+  fresh = Run.new(1, 4)
+  var run = copy fresh
+  for _ in 0..8 { run.play(run.hint() else panic("there's no hint")) }
+  explored = copy run.is_seen
+  run.retry()
+  expect run.game == fresh.game and run.retries == 1
+  expect run.is_seen == explored and explored != fresh.is_seen
+}
+
+test "resting stops when the marker starts on the player's room" {
+  var run = Run.new(1, 7)
+  while run.hint() is some(move) and move is :go(_) { run.play(move) }
+  run.rest()
+  expect run.game.marker.next_door() == (run.game.player, :east)
+}
+
+test "the lantern lights the cells within two steps" {
+  run = Run.new(1, 7)
+  (x, y) = run.game.heap.position(run.game.player)
+  for cell, is_seen in run.is_seen {
+    expect is_seen == ((cell % 23 - x).abs() + (cell / 23 - y).abs() <= 2)
+  }
+}
