@@ -1,4 +1,5 @@
 // One floor in play: the player's moves, the barrier's response to them, and the verdict.
+import bytes { Bytes }
 import ./barrier { Change, Level }
 import ./heap { Door, Doors, Heap, RoomId, Side }
 import ./marker { Marker }
@@ -52,6 +53,8 @@ pub type Game {
   pub readonly stencil: Doors? = none,
   pub readonly turn: Size = 0,
 }
+
+pub Game is Bytes
 
 pub fn Game.new(take floor: Heap, treasure: RoomId, level: Level, pace: Pace) -> Game {
   Game { marker: Marker.new(floor), player: floor.entrance, heap: floor, level, pace, treasure }

@@ -3,6 +3,7 @@
 // Every room that it shades joins a queue and stays there, and one counter says how many of the
 // queue's doors it has read. So a room is grey until the counter has passed it, and then black,
 // and the marker can stop between any two doors.
+import bytes { Bytes }
 import ./barrier { Change }
 import ./heap { Heap, RoomId, Side }
 
@@ -24,6 +25,8 @@ pub type Marker {
   pub readonly queue: List<Shading>,
   pub readonly doors_read: Size,
 }
+
+pub Marker is Bytes
 
 pub fn Marker.new(floor: Heap) -> Marker {
   var marks = List.filled(floor.rooms.size, Mark.unmarked)

@@ -1,4 +1,5 @@
 // A run through all the floors: the game in play, what the player has seen, and the hints.
+import bytes { Bytes }
 import ./barrier { Depth }
 import ./floors
 import ./game { Game, Move }
@@ -18,6 +19,8 @@ pub type Run {
   pub readonly retries: u64 = 0,
   pub readonly hints: u64 = 0,
 }
+
+pub Run is Bytes { is_saved = true }
 
 pub fn Run.new(seed: u64, depth: Depth) -> Run {
   floor = floors.generate(seed, depth)

@@ -1,0 +1,31 @@
+// The save file: a checksum, and then the whole run. It holds the heap and the marker themselves,
+// and not moves to replay, so that a later change to the generator can't alter a saved game.
+import bytes
+import crc
+import io
+import ./run { Run }
+
+pub data Damaged {}
+
+pub fn encode(current: Run) -> List<u8> {
+  body = bytes.encode(current)
+  var file = List<u8>()
+  file.put_le32(crc.crc32(0, body))
+  file.extend(body)
+  file
+}
+
+pub fn decode(file: [u8]) -> Run? {
+  checksum = try file.le32(0)
+  body = file[4..]
+  if crc.crc32(0, body) != checksum { return none }
+  bytes.try_decode<Run>(body)
+}
+
+// Returns none if nothing has been saved there.
+pub fn load(path: Path) -> Run? {
+  file = io.read(path) catch io.Error { reason: :missing, .. } { return none }
+  decode(file) else fail Damaged {}
+}
+
+pub fn store(path: Path, current: Run) { io.save(path, encode(current)) }
