@@ -11,11 +11,11 @@ pub type Doors = [Door; 4]
 pub type Width = Int where 1 <= it <= 26
 
 // The marker reads a room's doors in this order.
-pub table Side | dx: Int | dy: Int {
-  north        | 0       | -1
-  east         | 1       | 0
-  south        | 0       | 1
-  west         | -1      | 0
+pub table Side | dx: Int | dy: Int | arrow: Str {
+  north        | 0       | -1      | "↑"
+  east         | 1       | 0       | "→"
+  south        | 0       | 1       | "↓"
+  west         | -1      | 0       | "←"
 }
 
 pub table Side.opposite(self) -> Side {

@@ -1,0 +1,122 @@
+// The state of the interface, and what each key does to it.
+import extra/tui
+import ./game { Key, Move }
+import ./heap { Side }
+import ./lessons
+import ./run { Run }
+import ./story
+
+// A command that's waiting for a direction.
+pub type Pending = cut_key | fit | brick | dig | swap | swap_with(Side)
+
+pub data App {
+  run: Run,
+  message: Text,
+  key: Key = 0,  // the key in the player's hand
+  pending: Pending? = none,
+  shows_whole_map: Bool = false,
+  shows_help: Bool = false,
+}
+
+pub fn App.new(take current: Run) -> App { App { message: situation(current), run: current } }
+
+// Returns how the floor ended, or else its briefing.
+fn situation(current: Run) -> Text {
+  ending = story.ending(current.game) else return lessons.lesson(current.depth).briefing
+  if current.is_won() { return "{ending} {lessons.epilogue}" }
+  next = if current.game.outcome() == :hidden { "go down" } else { "try again" }
+  "{ending} Press Enter to {next}."
+}
+
+table direction(key: tui.Key) -> Side? {
+  :up or :char('k')    => :north
+  :right or :char('l') => :east
+  :down or :char('j')  => :south
+  :left or :char('h')  => :west
+  else                 => none
+}
+
+pub fn App.press(edit self, key: tui.Key) {
+  if @pending.take() is some(pending) {
+    side = direction(key) else return @say("Never mind.")
+    return @complete(pending, side)
+  }
+
+  match key {
+    :char('?') => @shows_help = true
+    :char('m') => @shows_whole_map = not @shows_whole_map
+    :char('i') => @say(lessons.lesson(@run.depth).idea)
+    :escape => @say(situation(@run))
+    else => if @run.game.is_over() { @press_after_end(key) } else { @press_in_play(key) }
+  }
+}
+
+fn App.press_after_end(edit self, key: tui.Key) {
+  if key is not (:enter | :char('R')) { return @say(situation(@run)) }
+  if key is :enter and @run.game.outcome() == :hidden { @run.descend() } else { @run.retry() }
+  @begin_floor()
+}
+
+fn App.press_in_play(edit self, key: tui.Key) {
+  if direction(key) is some(side) { return @play(:go(side)) }
+  match key {
+    :char('1') => @key = 0
+    :char('2') => @key = 1
+    :char('3') => @key = 2
+    :char('c') => @ask(:cut_key, "Cut key {@key + 1} from which door?")
+    :char('f') => @ask(:fit, "Fit key {@key + 1} on which side?")
+    :char('x') => @ask(:brick, "Brick up which door?")
+    :char('d') => @ask(:dig, "Dig which way, with key {@key + 1}?")
+    :char('s') => @ask(:swap, "Swap which side?")
+    :char('t') => @play(:trace)
+    :char('p') => @play(:stamp)
+    :char('<') => @play(:home)
+    :char('.') => @play(:wait)
+    :char('z') => @rest()
+    :char('g') => @guide()
+    :char('R') => {
+      @run.retry()
+      @begin_floor()
+    }
+    else => {}
+  }
+}
+
+fn App.say(edit self, take message: Text) { @message = message }
+
+fn App.begin_floor(edit self) {
+  @key = 0
+  @say(situation(@run))
+}
+
+fn App.ask(edit self, pending: Pending, question: Str) {
+  @pending = pending
+  @say("{question} Press a direction, or Esc.")
+}
+
+fn App.complete(edit self, pending: Pending, side: Side) {
+  match pending {
+    :cut_key => @play(:cut_key(@key, side))
+    :fit => @play(:fit(@key, side))
+    :brick => @play(:brick(side))
+    :dig => @play(:dig(@key, side))
+    :swap => @ask(:swap_with(side), "Swap {side.name} with which side?")
+    :swap_with(first) => @play(:swap(first, side))
+  }
+}
+
+fn App.play(edit self, move: Move) {
+  before = copy @run.game
+  @run.play(move) catch refusal { return @say("You can't: {refusal.message}.") }
+  @say(if @run.game.is_over() { situation(@run) } else { lessons.narrate(before, move, @run.game) })
+}
+
+fn App.rest(edit self) {
+  @run.rest() catch refusal { return @say("You can't: {refusal.message}.") }
+  @say(if @run.game.is_over() { situation(@run) } else { "The marker has started on this room." })
+}
+
+fn App.guide(edit self) {
+  move = @run.hint() else return @say("I can't find a way to win from here. R restarts the floor.")
+  @say("Hint: {lessons.advise(move)}")
+}

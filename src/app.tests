@@ -1,0 +1,74 @@
+import ./barrier { Depth }
+
+fn App.type_keys(edit self, keys: Str) {
+  for char in keys.chars {
+    @press(match char {
+      '↑' => :up
+      '→' => :right
+      '↓' => :down
+      '←' => :left
+      '\n' => :enter
+      '\x1b' => :escape
+      else => :char(char)
+    })
+  }
+}
+
+fn after_typing(keys: Str, depth: Depth = 1) -> App {
+  var state = App.new(Run.new(1, depth))
+  state.type_keys(keys)
+  state
+}
+
+const approach = "jljlll"
+
+test "the first floor is won by hand, and Enter leads down" {
+  expect after_typing("{approach}cl").message == "Key 1 now leads to the treasure."
+  expect after_typing("{approach}clxl<fkz").message.ends_with("Press Enter to go down.")
+
+  below = after_typing("{approach}2clxl<fkz\n")
+  expect below.run.depth == 2 and below.key == 0 and below.message == lessons.lesson(2).briefing
+}
+
+test "typing the keys that the hints name wins the run" {
+  var state = App.new(Run.new(each(u64(1), 2), 1))
+  while not state.run.is_won() {
+    state.type_keys("g")
+    expect state.message.starts_with("Hint: ")
+    (_, some(rest)) = state.message.cut_last('(') else panic("the hint names no keys")
+    keys = rest.cut(')').0.replace(" ", "")
+    state.type_keys("{keys}\n")
+  }
+
+  expect state.run.retries == 0 and state.message.ends_with("You've won!")
+}
+
+test "a loss stays on the screen until Enter tries again" {
+  expect after_typing("{approach}xlzzllcx").message.starts_with("The marker missed F4")
+
+  again = after_typing("{approach}xlzz\n").run
+  expect again.depth == 1 and again.retries == 1 and again.game.turn == 0
+}
+
+test "a command that's called off or refused takes no turn" {
+  state = after_typing(each("c\x1b", "sk\x1b", "fl", "k", "p", "skk", "im?3"))
+  expect state.run == Run.new(1, 1) and state.pending is none
+  expect after_typing("fl").message == "You can't: that key is blank."
+}
+
+test "the player is told at once what the barrier noticed" {
+  var state = App.new(Run.new(1, 3))
+  for _ in 0..6 { state.play(state.run.hint() else panic("there's no hint")) }
+  marks = state.run.game.marker
+  side =
+    Side.all.first_where(each => state.run.game.door(each) is some(to) and not marks.is_marked(to))
+  state.play(:brick(side else panic("no door leads to a white room")))
+  expect state.message.contains("The barrier watches that")
+}
+
+test "no keys make it panic" (depth: Depth, choices: List<u8>) {
+  keys = "hjklhjklhjkl123cfxdstp<.zgRim\n\x1b".char_list()
+  var state = App.new(Run.new(1, depth))
+  for choice in choices { state.type_keys("{keys[Int(choice) % keys.size]}") }
+  expect not state.message.is_empty()
+}
