@@ -16,6 +16,7 @@ pub data App {
   pending: Pending? = none,
   shows_whole_map: Bool = false,
   shows_help: Bool = false,
+  save_problem: Text? = none,
 }
 
 pub fn App.new(take current: Run) -> App { App { message: situation(current), run: current } }

@@ -40,7 +40,7 @@ test "typing the keys that the hints name wins the run" {
     state.type_keys("{keys}\n")
   }
 
-  expect state.run.retries == 0 and state.message.ends_with("You've won!")
+  expect state.run.retries == 0 and state.message.contains("You've won!")
 }
 
 test "a loss stays on the screen until Enter tries again" {

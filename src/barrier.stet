@@ -13,9 +13,9 @@ pub type Depth = Int where 1 <= it <= last_floor
 pub table Change | watched_from: Level | title: Str {
   fit            | 2                   | "fit"
   brick          | 3                   | "brick"
-  overwrite_new  | 4                   | "overwrite (new)"
+  overwrite_new  | 4                   | "overwrite"
   dig            | 5                   | "dig"
-  overwrite_old  | 6                   | "overwrite (old)"
+  overwrite_old  | 6                   | "overwritten"
   stamp          | 7                   | "stamp"
   swap           | 8                   | "swap"
 }

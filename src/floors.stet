@@ -59,10 +59,8 @@ pub fn generate(seed: u64, depth: Depth) -> Floor {
 // The planner sees the whole map, and the player doesn't. So the marker, if it's left alone, has to
 // take at least twice as long to find the treasure as the planner takes to touch a door.
 fn leaves_time_to_explore(start: Game, solution: [Move]) -> Bool {
-  var idle = copy start
-  idle.play_out([]) catch _ { panic("waiting is never refused") }
   approach = solution.find_where(move => move is not (:go(_) | :home)) else solution.size
-  idle.turn >= 2 * approach + 6
+  start.after_waiting().turn >= 2 * approach + 6
 }
 
 // Returns a maze and its treasure room, or none if the rock has cut off too much of it.

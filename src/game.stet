@@ -136,6 +136,13 @@ pub fn Game.play_out(edit self, moves: [Move]) {
   while not @is_over() { @play(:wait) }
 }
 
+// Returns how the floor would end if the player did nothing more.
+pub fn Game.after_waiting(self) -> Game {
+  var idle = copy self
+  idle.play_out([]) catch _ { panic("waiting is never refused") }
+  idle
+}
+
 fn Game.run_marker(edit self) { @marker.advance(@heap, @pace, @turn) }
 
 fn Game.enter(edit self, room: RoomId) {

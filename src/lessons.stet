@@ -62,7 +62,7 @@ const lessons: List<Lesson> = [
 pub fn lesson(depth: Depth) -> Lesson { lessons[depth - 1] }
 
 pub const epilogue = "That was the last loophole. A barrier that watched swaps too would be "
-  + "complete, and nobody could beat it. You've won!"
+  + "complete, and nobody could beat it. You've won! `collector new` starts another run."
 
 // Names what's behind a door or a key.
 fn target_name(state: Game, door: Door) -> Text {

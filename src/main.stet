@@ -1,15 +1,29 @@
 // collector: Hide From the Collector, a roguelike about incremental garbage collection.
 import cli
 import io
+import ./app { App }
 import ./barrier { Depth }
 import ./batch
+import ./play
+import ./run { Run }
+import ./save
 
 // Hide treasure from an incremental garbage collector.
-data Options { command: Command }
+// With no command, it resumes the saved run, or starts one.
+data Options {
+  save: cli.File?,  // where the run is saved, in place of collector.save
+  command: Command?,
+}
 
 type Command =
+  | new(New)        // start a run, in place of the saved one
   | solve(Solve)    // print winning scripts, one floor to a line
   | replay(Replay)  // play scripts, and print how each ends
+
+data New {
+  seed: u64?,        // the same seed gives the same floors
+  floor: Depth = 1,  // the floor to start on
+}
 
 data Solve {
   seed: u64,         // the first seed
@@ -25,11 +39,31 @@ data Replay {
 }
 
 Options is cli.Cli { command as "COMMAND" }
+New is cli.Cli {}
 Solve is cli.Cli { seed as "SEED" }
 Replay is cli.Cli { file as "FILE" }
 
-fn run(options: Options) -> u8 {
-  match options.command {
+// Even a new run reads the old save first, so that it never replaces a file of another kind.
+fn start_playing(file: cli.File?, new: New?) -> u8 {
+  path: Path = if file is some(named) { named.path() } else { "collector.save" }
+  saved = save.load(path) catch save.Damaged(_) {
+    return io.report(
+      2,
+      "collector: {path.display()} is damaged, or isn't a saved game, so it's been left alone",
+    )
+  }
+
+  if new is none and saved is some(current) { return play.on_terminal(path, App.new(current)) }
+
+  choice = new else New { seed: none }
+  fresh = Run.new(choice.seed else u64(Random.below(1_000_000)), choice.floor)
+  play.on_terminal(path, App { ..App.new(fresh), shows_help: saved is none })
+}
+
+fn run_command_line(options: Options) -> u8 {
+  command = options.command else return start_playing(options.save, none)
+  match command {
+    :new(new) => start_playing(options.save, new)
     :solve(solve) => {
       batch.solve(solve.seed, solve.seed + (solve.count - 1), solve.floor)
       0
@@ -42,5 +76,5 @@ fn run(options: Options) -> u8 {
 
 fn main() -> u8 {
   options = cli.read<Options>("collector") catch e { return cli.report(e) }
-  run(options) catch e { io.report(2, "collector: {e}") }
+  run_command_line(options) catch e { io.report(2, "collector: {e}") }
 }

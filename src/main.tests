@@ -1,5 +1,8 @@
 // These tests run the real main on a simulated machine.
-import server/scenarios { CommandResult, run_command }
+import tasks
+import extra/tui
+import server/scenarios { CommandResult, HostProcess, becomes_true, run_command, start_command }
+import ./game { Move }
 
 fn with_machine(scene: fn()) { scenarios.run(main, autostart: false, scene) }
 
@@ -39,5 +42,106 @@ test "replay reads a file, and explains a loss" with scenarios {
 
     scenarios.write_file("games", "1 1\n")
     expect run_command("replay games --explain").stdout.ends_with("still led to the treasure.\n")
+  })
+}
+
+fn screen(process: HostProcess) -> Text {
+  var pane = tui.Pane.new(80, 24, 0)
+  _ = pane.push(process.terminal_output().bytes)
+  pane.frame(0).text()
+}
+
+// Types the keys, and waits for the screen to show the text.
+fn press(process: HostProcess, keys: Str, expected: Str) {
+  process.type_text(keys)
+  expect becomes_true(1s, () => screen(process).contains(expected))
+}
+
+fn saved_run(path: Str = "collector.save") -> Run? {
+  save.decode(try scenarios.read_file_bytes(path))
+}
+
+// Starts a first run, and plays three turns.
+fn begin(arguments: Str = "new --seed 1") -> HostProcess {
+  process = start_command(arguments, has_terminal: true)
+  press(process, "", "Press any key to play")
+  press(process, " jlcj", "Turn 3:")
+  process
+}
+
+fn after_three_turns() -> Run {
+  var expected = Run.new(1, 1)
+  for move in [Move.go(:south), :go(:east), :cut_key(0, :south)] { expected.play(move) }
+  expected
+}
+
+test "however the game is stopped, it resumes where it was" with scenarios {
+  with_machine(() => {
+    first = begin()
+    match each("quit", "interrupt", "hang up", "kill") {
+      "quit" => first.type_text("q")
+      "interrupt" => first.type_text("\x03")
+      "hang up" => first.signal(:hup)
+      else => {
+        _ = tasks.sleep(1500ms)
+        first.signal(:kill)
+      }
+    }
+
+    _ = first.wait_for_exit(10s)
+    expect saved_run() == after_three_turns()
+
+    second = start_command("", has_terminal: true)
+    press(second, "", ">key 1: B4")
+    press(second, "lxl", "Turn 3:")
+    second.type_text("q")
+    expect second.wait_for_exit(10s) == 0 and saved_run() == after_three_turns()
+  })
+}
+
+test "two games on one save file leave one of them whole" with scenarios {
+  with_machine(() => {
+    first = begin()
+    second = start_command("new --seed 2", has_terminal: true)
+    _ = tasks.sleep(100ms)
+    first.type_text("q")
+    second.type_text("q")
+    expect first.wait_for_exit(10s) == 0 and second.wait_for_exit(10s) == 0
+    expect saved_run() == after_three_turns() or saved_run() == Run.new(2, 1)
+  })
+}
+
+test "--save names another file" with scenarios {
+  with_machine(() => {
+    process = begin("--save other new --seed 1")
+    process.type_text("q")
+    expect process.wait_for_exit(10s) == 0
+    expect saved_run("other") == after_three_turns() and saved_run() is none
+  })
+}
+
+test "a file that isn't a saved game is left alone" with scenarios {
+  with_machine(() => {
+    scenarios.write_file("collector.save", "shopping list")
+    result = run_command(each("", "new"))
+    expect result.exit_code == 2 and result.stderr.contains("is damaged, or isn't a saved game")
+    expect scenarios.read_file("collector.save") == "shopping list"
+  })
+}
+
+test "a save that fails is shown, and isn't a success" with scenarios {
+  with_machine(() => {
+    process = begin("--save missing/game new --seed 1")
+    expect becomes_true(3s, () => screen(process).contains("Not saved"))
+    process.type_text("q")
+    expect process.wait_for_exit(10s) == 2
+  })
+}
+
+test "without a terminal, it says so and saves nothing" with scenarios {
+  with_machine(() => {
+    result = run_command("new")
+    expect result.exit_code == 2 and result.stderr.contains("can't use the terminal")
+    expect saved_run() is none
   })
 }
