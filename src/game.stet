@@ -65,6 +65,9 @@ pub fn Game.is_over(self) -> Bool { @marker.is_marked(@treasure) or @marker.is_d
 
 // Returns none while the floor is still in play.
 pub fn Game.outcome(self) -> Outcome? {
+  claim (result == :hidden)
+    == (@marker.is_done() and not @marker.is_marked(@treasure) and @heap.is_reachable(@treasure))
+
   if @marker.is_marked(@treasure) { return :spotted }
   if not @marker.is_done() { return none }
   if @heap.reachable()[@treasure] { :hidden } else { :swept }
@@ -107,6 +110,9 @@ table changes_doors(move: Move) -> Bool {
 
 // Makes the move, and then gives the marker its turn.
 pub fn Game.play(edit self, move: Move) {
+  claim fails == ((old self).refusal(move) is not none)
+  claim if fails { identical(self, old self) }
+
   if @refusal(move) is some(reason) { fail reason }
   @turn += 1
   match move {

@@ -80,14 +80,116 @@ pub fn Heap.name(self, room: RoomId) -> Text {
   "{column_name(x)}{y + 1}"
 }
 
+pub spec fn Heap.has_door(self, from: Int, to: Int) -> Bool {
+  0 <= from < @rooms.size
+    and any side in 0..4 { @rooms[from].doors[side] is some(room) and room == to }
+}
+
+// Whether a walk from the entrance gets to the room through at most `steps` doors.
+pub spec fn Heap.is_within(self, room: Int, steps: Int) -> Bool {
+  if room == @entrance { return true }
+  if steps <= 0 { return false }
+  any from in 0..@rooms.size { @has_door(from, room) and @is_within(from, steps - 1) }
+}
+
+pub spec data Steps { count: Int }
+
+pub spec fn Heap.is_reachable(self, room: Int) -> Bool {
+  any steps: Steps { @is_within(room, steps.count) }
+}
+
+// Whether these rooms include the entrance, and no door leads out of them.
+pub spec fn Heap.is_closed(self, is_inside: [Bool]) -> Bool {
+  @entrance < is_inside.size
+    and is_inside[@entrance]
+    and every from in 0..min(is_inside.size, @rooms.size) {
+      every side in 0..4 {
+        if is_inside[from] and @rooms[from].doors[side] is some(to) {
+          to < is_inside.size and is_inside[to]
+        }
+      }
+    }
+}
+
+// No walk leaves a closed set of rooms.
+pub proof fn stays_inside(floor: Heap, is_inside: [Bool], room: Int, steps: Int) {
+  require floor.is_closed(is_inside)
+  claim if floor.is_within(room, steps) { 0 <= room < is_inside.size and is_inside[room] }
+
+  if steps > 0 {
+    prove every from in 0..floor.rooms.size {
+      if floor.is_within(from, steps - 1) { from < is_inside.size and is_inside[from] }
+    } by {
+      stays_inside(floor, is_inside, from, steps - 1)
+    }
+  }
+}
+
+pub proof fn holds_all_reachable(floor: Heap, is_inside: [Bool], room: Int) {
+  require floor.is_closed(is_inside)
+  claim if floor.is_reachable(room) { 0 <= room < is_inside.size and is_inside[room] }
+
+  prove every steps: Steps {
+    if floor.is_within(room, steps.count) { 0 <= room < is_inside.size and is_inside[room] }
+  } by {
+    stays_inside(floor, is_inside, room, steps.count)
+  }
+}
+
+proof fn one_door_further(floor: Heap, from: Int, to: Int) {
+  require floor.is_reachable(from), floor.has_door(from, to)
+  claim floor.is_reachable(to)
+
+  prove every steps: Steps {
+    if floor.is_within(from, steps.count) { floor.is_reachable(to) }
+  } by {
+    reached_in(floor, to, Steps { count: max(steps.count, 0) + 1 })
+  }
+}
+
+proof fn reached_in(floor: Heap, room: Int, steps: Steps) {
+  require floor.is_within(room, steps.count)
+  claim floor.is_reachable(room)
+}
+
 // A plain, fresh traversal from the entrance, which knows nothing of the marker. Returns whether
 // each room was reached.
 pub fn Heap.reachable(self) -> List<Bool> {
+  claim result.size == @rooms.size
+  claim every room in 0..result.size { result[room] == @is_reachable(room) }
+
   var is_reached = List.filled(@rooms.size, false), found: List<RoomId> = [@entrance], next = 0
   is_reached[@entrance] = true
+  proof reached_in(self, @entrance, Steps { count: 0 })
   while next < found.size {
-    for door in @rooms[found[next]].doors {
+    invariant is_reached.size == @rooms.size and is_reached[@entrance] and 0 <= next <= found.size
+    invariant every room in found { room < is_reached.size and is_reached[room] }
+    invariant every room in 0..is_reached.size {
+      if is_reached[room] {
+        @is_reachable(room) and any at in 0..found.size { found[at] == room }
+      }
+    }
+
+    invariant every at in 0..next { @leads_inside(found[at], 4, is_reached) }
+
+    from = found[next]
+    for side, door in @rooms[from].doors {
+      invariant is_reached.size == @rooms.size
+        and is_reached[@entrance]
+        and next < found.size
+        and found[next] == from
+      invariant every room in found { room < is_reached.size and is_reached[room] }
+      invariant every room in 0..is_reached.size {
+        if is_reached[room] {
+          @is_reachable(room) and any at in 0..found.size { found[at] == room }
+        }
+      }
+
+      invariant every at in 0..next { @leads_inside(found[at], 4, is_reached) }
+      invariant @leads_inside(from, side, is_reached)
+
       if door is some(target) and not is_reached[target] {
+        proof one_door_further(self, from, target)
         is_reached[target] = true
         found.push(target)
       }
@@ -96,5 +198,21 @@ pub fn Heap.reachable(self) -> List<Bool> {
     next += 1
   }
 
+  prove @is_closed(is_reached)
+  prove every room in 0..is_reached.size {
+    if @is_reachable(room) { is_reached[room] }
+  } by {
+    holds_all_reachable(self, is_reached, room)
+  }
+
   is_reached
+}
+
+// Whether the room's first few doors all lead to rooms in the set.
+spec fn Heap.leads_inside(self, room: Int, sides: Int, is_inside: [Bool]) -> Bool {
+  0 <= room < @rooms.size and every side in 0..4 {
+    if side < sides and @rooms[room].doors[side] is some(to) {
+      to < is_inside.size and is_inside[to]
+    }
+  }
 }
