@@ -4,8 +4,11 @@
 
 pub const last_floor = 7
 
-// A barrier is as strict as its floor is deep. The level after the last floor's watches everything.
-pub type Level = Int where 1 <= it <= last_floor + 1
+// The level after the last floor's watches everything.
+pub const complete = last_floor + 1
+
+// A barrier is as strict as its floor is deep.
+pub type Level = Int where 1 <= it <= complete
 pub type Depth = Int where 1 <= it <= last_floor
 
 // A way for a reference to enter or leave a room. When a barrier sees one that it watches, it

@@ -112,6 +112,7 @@ table changes_doors(move: Move) -> Bool {
 pub fn Game.play(edit self, move: Move) {
   claim fails == ((old self).refusal(move) is not none)
   claim if fails { identical(self, old self) }
+  claim if (old self).is_watertight() { @is_watertight() }
 
   if @refusal(move) is some(reason) { fail reason }
   @turn += 1
@@ -152,6 +153,8 @@ pub fn Game.after_waiting(self) -> Game {
 fn Game.run_marker(edit self) { @marker.advance(@heap, @pace, @turn) }
 
 fn Game.enter(edit self, room: RoomId) {
+  claim if (old self).is_watertight() { @is_watertight() }
+
   @player = room
   match @heap.rooms[room].kind {
     :safepoint => @show_pockets()
@@ -162,12 +165,18 @@ fn Game.enter(edit self, room: RoomId) {
 
 // The collector scans the player's stack.
 fn Game.show_pockets(edit self) {
+  claim if (old self).is_watertight() { @is_watertight() }
+
   for door in @carried() {
+    invariant if (old self).is_watertight() { @is_watertight() }
+
     if door is some(target) { @marker.shade(target, @turn, :safepoint(@player)) }
   }
 }
 
 fn Game.dig(edit self, side: Side, onward: Door) {
+  claim if (old self).is_watertight() { @is_watertight() }
+
   cell = @digging_site(@player, side) else panic("digging without rock is refused")
   @report(:dig, onward)
   @heap.allocate(cell, side, onward)
@@ -176,6 +185,8 @@ fn Game.dig(edit self, side: Side, onward: Door) {
 }
 
 fn Game.stamp(edit self, doors: Doors) {
+  claim if (old self).is_watertight() { @is_watertight() }
+
   for side in Side.all { @store(side, doors[Int(side)], :stamp, :stamp) }
 }
 
@@ -188,6 +199,8 @@ fn Game.swap(edit self, first: Side, second: Side) {
 // Changes a door of the player's room. The barrier sees the old reference leave as `removal`, and
 // the new one arrive as `insertion`.
 fn Game.store(edit self, side: Side, door: Door, removal: Change, insertion: Change) {
+  claim if (old self).is_watertight() { @is_watertight() }
+
   @report(removal, @door(side))
   @report(insertion, door)
   @heap.rewire(@player, side, door)
@@ -198,4 +211,33 @@ fn Game.report(edit self, change: Change, door: Door) {
   if barrier.watches(@level, change) and door is some(target) {
     @marker.shade(target, @turn, :barrier(change, @player))
   }
+}
+
+// The barrier is complete, and the marker's invariant holds. Every move keeps this true.
+spec fn Game.is_watertight(self) -> Bool {
+  @level == barrier.complete and @marker.misses_nothing(@heap)
+}
+
+// Whatever the floor and the moves, the treasure is never hidden from a complete barrier. Nothing
+// calls this but its test: it's here for its claim.
+pub fn complete_barrier_holds(
+  take floor: Heap,
+  treasure: RoomId,
+  pace: Pace,
+  moves: [Move],
+) -> Bool {
+  claim result
+
+  var state = Game.new(floor, treasure, barrier.complete, pace)
+  for move in moves {
+    invariant state.is_watertight()
+
+    state.play(move) catch _ {}
+  }
+
+  if state.marker.is_done() {
+    proof marker.finds_all(state.marker, state.heap, state.treasure)
+  }
+
+  state.outcome() != :hidden
 }

@@ -156,3 +156,10 @@ test "the verdict agrees with a slow model" (
   expect (state.outcome() == :spotted) == is_marked
   expect (state.outcome() == :hidden) == (not is_marked and model_reaches(state.heap, 8))
 }
+
+test "a complete barrier stops the trick that beats all the others" {
+  var floor = corridor()
+  floor.rooms[3].kind = :hall
+  moves = approach + List.filled(4, Move.wait) + [:swap(:east, :north)] + List.filled(9, Move.wait)
+  expect complete_barrier_holds(floor, 4, 2, moves)
+}
