@@ -60,6 +60,17 @@ pub fn Game.new(take floor: Heap, treasure: RoomId, level: Level, pace: Pace) ->
   Game { marker: Marker.new(floor), player: floor.entrance, heap: floor, level, pace, treasure }
 }
 
+// Whether every room that the game refers to exists. Only a game from an edited save can fail this.
+pub fn Game.is_intact(self) -> Bool {
+  size = @heap.rooms.size
+  var references = @carried() + [@heap.entrance, @treasure, @player]
+  for room in @heap.rooms { references.extend(room.doors) }
+  for shading in @marker.queue { references.push(shading.room) }
+  size <= RoomId.max_value()
+    and @marker.marks.size == size
+    and references.all(door => if door is some(room) { room < size } else { true })
+}
+
 // A mark is never taken back, so the floor ends as soon as the treasure has one.
 pub fn Game.is_over(self) -> Bool { @marker.is_marked(@treasure) or @marker.is_done() }
 

@@ -30,6 +30,10 @@ pub fn Run.new(seed: u64, depth: Depth) -> Run {
   run
 }
 
+pub fn Run.is_intact(self) -> Bool {
+  @game.is_intact() and @game.level == @depth and @is_seen.size == @game.heap.rooms.size
+}
+
 pub fn Run.is_won(self) -> Bool { @depth == barrier.last_floor and @game.outcome() == :hidden }
 
 pub fn Run.play(edit self, move: Move) {

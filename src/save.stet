@@ -7,8 +7,9 @@ import ./run { Run }
 
 pub data Damaged {}
 
-pub fn encode(current: Run) -> List<u8> {
-  body = bytes.encode(current)
+pub fn encode(current: Run) -> List<u8> { with_checksum(bytes.encode(current)) }
+
+fn with_checksum(body: [u8]) -> List<u8> {
   var file = List<u8>()
   file.put_le32(crc.crc32(0, body))
   file.extend(body)
@@ -19,7 +20,8 @@ pub fn decode(file: [u8]) -> Run? {
   checksum = try file.le32(0)
   body = file[4..]
   if crc.crc32(0, body) != checksum { return none }
-  bytes.try_decode<Run>(body)
+  current = try bytes.try_decode<Run>(body)
+  if current.is_intact() { current } else { none }
 }
 
 // Returns none if nothing has been saved there.
@@ -29,3 +31,9 @@ pub fn load(path: Path) -> Run? {
 }
 
 pub fn store(path: Path, current: Run) { io.save(path, encode(current)) }
+
+// An intact run comes back from its save exactly as it was.
+pub proof fn resumes_exactly(current: Run) {
+  require current.is_intact()
+  claim decode(encode(current)) == current
+}

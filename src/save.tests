@@ -1,5 +1,6 @@
 import ./barrier { Depth }
 import ./game { Move }
+import ./story
 
 fn play_on(edit current: Run, moves: [Move?]) {
   // A none stands for taking a hint, which gets a game much further than random moves do.
@@ -37,5 +38,19 @@ test "a save that's cut short or has a changed byte is refused" {
     var changed = copy file
     changed[at] ^= 1
     expect decode(changed) is none and decode(file[..at]) is none
+  }
+}
+
+test "an edited save with a matching checksum is refused, or else can be played" {
+  var original = Run.new(1, 1)
+  play_on(edit original, List.filled(8, none))
+  body = bytes.encode(original)
+  change = each(u8(1), 0x40)
+  for at in 0..body.size {
+    var edited = copy body
+    edited[at] ^= change
+    var resumed = decode(with_checksum(edited)) else continue
+    play_on(edit resumed, List.filled(4, none))
+    expect story.ending(resumed.game.after_waiting()) is not none
   }
 }
