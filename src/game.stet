@@ -179,8 +179,6 @@ fn Game.show_pockets(edit self) {
   claim if (old self).is_watertight() { @is_watertight() }
 
   for door in @carried() {
-    invariant if (old self).is_watertight() { @is_watertight() }
-
     if door is some(target) { @marker.shade(target, @turn, :safepoint(@player)) }
   }
 }
@@ -241,6 +239,7 @@ pub fn complete_barrier_holds(
 
   var state = Game.new(floor, treasure, barrier.complete, pace)
   for move in moves {
+    // The barrier shades the target of every new door, so no passed door leads to a white room.
     invariant state.is_watertight()
 
     state.play(move) catch _ {}

@@ -160,25 +160,11 @@ pub fn Heap.reachable(self) -> List<Bool> {
 
   var is_reached = List.filled(@rooms.size, false), found: List<RoomId> = [@entrance], next = 0
   is_reached[@entrance] = true
-  proof reached_in(self, @entrance, Steps { count: 0 })
   while next < found.size {
-    invariant is_reached.size == @rooms.size and is_reached[@entrance] and 0 <= next <= found.size
     invariant every room in found { room < is_reached.size and is_reached[room] }
-    invariant every room in 0..is_reached.size {
-      if is_reached[room] {
-        @is_reachable(room) and any at in 0..found.size { found[at] == room }
-      }
-    }
-
-    invariant every at in 0..next { @leads_inside(found[at], 4, is_reached) }
 
     from = found[next]
-    for side, door in @rooms[from].doors {
-      invariant is_reached.size == @rooms.size
-        and is_reached[@entrance]
-        and next < found.size
-        and found[next] == from
-      invariant every room in found { room < is_reached.size and is_reached[room] }
+    for door in @rooms[from].doors {
       invariant every room in 0..is_reached.size {
         if is_reached[room] {
           @is_reachable(room) and any at in 0..found.size { found[at] == room }
@@ -186,7 +172,6 @@ pub fn Heap.reachable(self) -> List<Bool> {
       }
 
       invariant every at in 0..next { @leads_inside(found[at], 4, is_reached) }
-      invariant @leads_inside(from, side, is_reached)
 
       if door is some(target) and not is_reached[target] {
         proof one_door_further(self, from, target)
@@ -198,7 +183,6 @@ pub fn Heap.reachable(self) -> List<Bool> {
     next += 1
   }
 
-  prove @is_closed(is_reached)
   prove every room in 0..is_reached.size {
     if @is_reachable(room) { is_reached[room] }
   } by {

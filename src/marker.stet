@@ -110,8 +110,6 @@ pub fn Marker.advance(edit self, floor: Heap, pace: Size, turn: Size) {
   claim if (old self).misses_nothing(floor) { @misses_nothing(floor) }
 
   for _ in 0..pace {
-    invariant if (old self).misses_nothing(floor) { @misses_nothing(floor) }
-
     (room, side) = @next_door() else return
     if floor.door(room, side) is some(target) {
       @shade(target, turn, :door(room, side, floor.rooms[room].is_rewired[Int(side)]))
