@@ -11,3 +11,17 @@
 4. My saved game resumes exactly, down to the door that the marker reads next. A damaged save is refused and left alone.
 5. A move that's refused costs me nothing.
 6. A hint never leads me to a loss, and what I'm told gave me away is what did.
+
+## Other rules
+- A floor ends as soon as the treasure is shaded, since a mark is never taken back.
+- A barrier shades a reference's target whatever the colour of the room that's changed.
+- Every move is available from the first floor, so a later floor's trick beats the earlier ones too.
+- Keys aren't used up, and choosing one takes no turn. Hints and the forecast take none either.
+- Returning to the entrance is always possible, so one-way doors never trap the player for good.
+- Doors and hazards are shown within two cells of anywhere that the player has been. Colours and the treasure's place are always shown.
+- If it's left alone, the marker takes at least twice as many turns to find the treasure as the solution takes to walk up to its door, and six more.
+- The planner only knows the seven tricks, so it may find no hint in a position that can be won.
+- A retry keeps the same floor and the explored map. Retries and `g` hints are counted, and `i` is free.
+- The run is saved once a second while it changes, and on any orderly exit, so a kill can lose the last second's moves.
+- If two games use one save file, the later save replaces the earlier.
+- `new` replaces a saved run without asking, but never a file that isn't one.
