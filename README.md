@@ -65,7 +65,7 @@ These hold for every call that returns. That the program never panics is only te
 
 **Checked on every call:** the generator and the planner play their moves on a copy of the game, and only return those that win.
 
-**Only tested:** that the generator always finishes; which moves each floor's barrier catches, and that it defeats the last floor's trick; the hazards; that following the hints wins; the explanations; that damaged saves are refused; writing the save file; scripts; and the screen.
+**Only tested:** the check that plays those moves; that the generator always finishes; which moves each floor's barrier catches, and that it defeats the previous floor's trick; the hazards; that following the hints wins; the explanations; that damaged saves are refused; writing the save file; scripts; and the screen.
 
 ## The code
 | Files in src/ | What they have |
