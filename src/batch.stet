@@ -42,8 +42,12 @@ pub fn replay(take input: io.Reader, explains: Bool) -> Bool {
 fn replay_line(line: [u8], explains: Bool) -> Text? {
   parsed = try script.parse(line)
   state = script.replay(floors.generate(parsed.seed, parsed.depth).start, parsed.moves)
-  outcome = state.outcome() else panic("a replay runs to the floor's end")
-  var text = "{parsed.seed} {parsed.depth} {outcome.name} on turn {state.turn}"
-  if explains and story.ending(state) is some(reason) { text.add(": {reason}") }
+  ending = story.facts(state) else panic("a replay runs to the floor's end")
+  var text = "{parsed.seed} {parsed.depth} {ending.outcome.name} on turn {ending.turn}"
+  if explains {
+    text.add(": ")
+    ending.explain(edit text)
+  }
+
   text
 }

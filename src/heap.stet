@@ -76,8 +76,14 @@ pub fn column_name(x: Int) -> Char { Char(u8(Int('A') + x)) }
 
 // Returns a name such as C7.
 pub fn Heap.name(self, room: RoomId) -> Text {
-  (x, y) = @position(room)
-  "{column_name(x)}{y + 1}"
+  var name = ""
+  add_name(edit name, @width, room)
+  name
+}
+
+pub fn add_name(edit text: Text, width: Width, room: RoomId) {
+  text.push_char(column_name(Int(room) % width))
+  text.add_int(Int(room) / width + 1)
 }
 
 pub spec fn Heap.has_door(self, from: Int, to: Int) -> Bool {

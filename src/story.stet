@@ -1,7 +1,7 @@
 // Puts into words how a floor ended, and what gave the player away.
 import ./barrier { Change }
-import ./game { Game }
-import ./heap { RoomId }
+import ./game { Game, Outcome }
+import ./heap { RoomId, Width }
 import ./marker { Shading }
 
 // Returns how the mark came to `room`, from the shading that began it to the room's own. The first
@@ -20,58 +20,100 @@ pub fn trail(state: Game, room: RoomId) -> List<Shading> {
   steps
 }
 
-// Returns a few sentences, or none while the floor is still in play.
-pub fn ending(state: Game) -> Text? {
-  vault = state.heap.name(state.treasure)
-  match try state.outcome() {
-    :hidden => "Marking ended on turn {state.turn} with {vault} still white, yet doors lead there "
-      + "from the entrance. The collector has lost a live object."
-    :swept => "The marker missed {vault}, but no doors lead there from the entrance, so it really "
-      + "was garbage. A key doesn't keep it alive: only a door in a reachable room does."
-    :spotted => giveaway(state, trail(state, state.treasure))
+// All that an explanation needs to know. `blame` has the first and last steps of the treasure's
+// trail, which are the same if it has one step.
+pub data Ending {
+  outcome: Outcome,
+  turn: Size,
+  width: Width,
+  treasure: RoomId,
+  blame: (Shading, Shading)?,
+}
+
+// Returns none while the floor is still in play.
+pub fn facts(state: Game) -> Ending? {
+  outcome = try state.outcome()
+  steps = trail(state, state.treasure)
+  Ending {
+    outcome,
+    turn: state.turn,
+    width: state.heap.width,
+    treasure: state.treasure,
+    blame: if steps.is_empty() { none } else { (steps[0], steps[steps.size - 1]) },
   }
 }
 
-fn giveaway(state: Game, steps: [Shading]) -> Text {
-  var sentences = List<Text>()
-  for at, step in steps {
-    is_last = at == steps.size - 1
-    if step.cause is :door(from, side, is_rewired) {
-      door = "the {side.name} door of {state.heap.name(from)}"
-      if is_last and is_rewired {
-        sentences.push(
-          "On turn {step.turn} the marker read {door}, and found the treasure. You had put that "
-            + "door where it had yet to look."
-        )
-      } else if is_last {
-        sentences.push(
-          "On turn {step.turn} the marker read {door}, which still led to the treasure."
-        )
-      }
-    } else if alarm(state, step) is some(sentence) {
-      sentences.push(sentence)
-      if not is_last { sentences.push("The marker went on from there.") }
-    }
-  }
+// Returns a few sentences, or none while the floor is still in play.
+pub fn ending(state: Game) -> Text? {
+  var text = ""
+  (try facts(state)).explain(edit text)
+  text
+}
 
-  sentences.join(" ")
+pub fn Ending.explain(self, edit text: Text) {
+  match @outcome {
+    :hidden => {
+      text.add("Marking ended on turn {@turn} with ")
+      heap.add_name(edit text, @width, @treasure)
+      text.add(" still white, yet doors lead there from the entrance. ")
+      text.add("The collector has lost a live object.")
+    }
+    :swept => {
+      text.add("The marker missed ")
+      heap.add_name(edit text, @width, @treasure)
+      text.add(", but no doors lead there from the entrance, so it really was garbage. ")
+      text.add("A key doesn't keep it alive: only a door in a reachable room does.")
+    }
+    :spotted => if @blame is some((first, last)) { @add_giveaway(edit text, first, last) }
+  }
+}
+
+fn Ending.add_giveaway(self, edit text: Text, first: Shading, last: Shading) {
+  has_alarm = add_alarm(edit text, @width, @treasure, first)
+  :door(from, side, is_rewired) = last.cause else return
+  if has_alarm { text.add(" The marker went on from there. ") }
+  text.add("On turn {last.turn} the marker read the {side.name} door of ")
+  heap.add_name(edit text, @width, from)
+  if is_rewired {
+    text.add(", and found the treasure. You had put that door where it had yet to look.")
+  } else {
+    text.add(", which still led to the treasure.")
+  }
 }
 
 // Says how the player's own move shaded a room, or returns none if it was the marker's work.
 pub fn alarm(state: Game, shading: Shading) -> Text? {
-  target = if shading.room == state.treasure {
-    "the treasure"
-  } else {
-    state.heap.name(shading.room)
+  var text = ""
+  if add_alarm(edit text, state.heap.width, state.treasure, shading) { text } else { none }
+}
+
+// Returns whether there was anything to say.
+fn add_alarm(edit text: Text, width: Width, treasure: RoomId, shading: Shading) -> Bool {
+  match shading.cause {
+    :root | :door(_, _, _) => return false
+    :barrier(change, at) => {
+      text.add("On turn {shading.turn} you {deed(change)} ")
+      add_target(edit text, width, treasure, shading.room)
+      text.add(" in ")
+      heap.add_name(edit text, width, at)
+      text.add(". The barrier watches that, and shaded ")
+    }
+    :safepoint(at) => {
+      text.add("On turn {shading.turn} you carried a reference to ")
+      add_target(edit text, width, treasure, shading.room)
+      text.add(" into the safepoint at ")
+      heap.add_name(edit text, width, at)
+      text.add(", which shaded ")
+    }
   }
 
-  match shading.cause {
-    :root | :door(_, _, _) => none
-    :barrier(change, at) => "On turn {shading.turn} you {deed(change)} {target} in "
-      + "{state.heap.name(at)}. The barrier watches that, and shaded {target} grey."
-    :safepoint(at) => "On turn {shading.turn} you carried a reference to {target} into the "
-      + "safepoint at {state.heap.name(at)}, which shaded {target} grey."
-  }
+  add_target(edit text, width, treasure, shading.room)
+  text.add(" grey.")
+  true
+}
+
+fn add_target(edit text: Text, width: Width, treasure: RoomId, room: RoomId) {
+  if room == treasure { text.add("the treasure") } else { heap.add_name(edit text, width, room) }
 }
 
 table deed(change: Change) -> Str {
