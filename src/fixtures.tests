@@ -1,5 +1,7 @@
-// Small heaps that the tests share.
-import ./heap { Heap, Room, RoomId, Side }
+// Small heaps, and ways to play, that the tests share.
+import random { Rng }
+import ./game { Key, Move }
+import ./heap { Heap, Kind, Room, RoomId, Side }
 
 // A cell of a 3 by 3 grid. With so few, generated doors often meet.
 pub type Cell = u16 where it < 9
@@ -37,4 +39,45 @@ pub fn corridor() -> Heap {
   }
 
   Heap { width: 5, rooms, entrance: 0 }
+}
+
+// A small, crowded floor whose treasure is in room 8. The cells that no door touches are rock.
+pub fn crowded(links: [Link], kinds: [Kind; 9]) -> Heap {
+  var floor = heap_of(links)
+  for room, kind in kinds {
+    is_used = room == 0 or room == 8 or links.any(((from, _, to)) => from == room or to == room)
+    floor.rooms[room].kind = if not is_used { :rock } else if kind is :rock { :plain } else { kind }
+  }
+
+  floor
+}
+
+// Returns any move, but a walk more often than another kind, and mostly with the first key.
+pub fn any_move(edit rng: Rng) -> Move {
+  (side, other) = (Side.all[rng.below(4)], Side.all[rng.below(4)])
+  key: Key = if rng.below(2) == 0 { 0 } else { rng.below(3) }
+  match rng.below(16) {
+    0 => :home
+    1 => :wait
+    2 | 3 => :cut_key(key, side)
+    4 | 5 => :fit(key, side)
+    6 => :brick(side)
+    7 => :dig(key, side)
+    8 => :trace
+    9 => :stamp
+    10 => :swap(side, other)
+    else => :go(side)
+  }
+}
+
+// Returns a solution with a few slips in it, and some more at its end.
+pub fn with_slips(edit rng: Rng, solution: [Move]) -> List<Move> {
+  var moves = copy solution
+  for _ in 0..rng.below(4) {
+    at = moves.size - rng.below(min(moves.size, 1 + rng.below(40)) + 1)
+    for _ in 0..rng.below(8) { moves.insert(at, any_move(edit rng)) }
+  }
+
+  for _ in 0..rng.below(20) { moves.push(any_move(edit rng)) }
+  moves
 }

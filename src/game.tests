@@ -1,4 +1,4 @@
-import ./fixtures { Link, corridor, heap_of, model_reaches }
+import ./fixtures { Link, corridor, crowded, model_reaches }
 import ./heap { Kind }
 
 const approach: List<Move> = [:go(:east), :go(:east), :go(:east)]
@@ -130,13 +130,7 @@ test "an assist gives the marker three more turns" {
 
 // Plays the moves on a small, crowded floor, and skips those that are refused.
 fn random_game(links: [Link], kinds: [Kind; 9], level: Level, moves: [Move]) -> Game {
-  var floor = heap_of(links)
-  for room, kind in kinds {
-    is_used = room == 0 or room == 8 or links.any(((from, _, to)) => from == room or to == room)
-    floor.rooms[room].kind = if not is_used { :rock } else if kind is :rock { :plain } else { kind }
-  }
-
-  var state = Game.new(floor, 8, level, 1)
+  var state = Game.new(crowded(links, kinds), 8, level, 1)
   for move in moves {
     state.play(move) catch _ {}
   }

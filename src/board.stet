@@ -1,0 +1,258 @@
+// A fast form of `Game`, in one flat value. It follows the same rules, and board.tests compares the
+// two move by move. This file has the player's moves, and forecast.stet has the marker.
+part forecast
+
+import arrays
+import ./barrier { Change, Level }
+import ./game { Game, Move, Outcome, Pace, Refusal, key_count }
+import ./grid { Cell, cell_count, nowhere }
+import ./heap { Door, Kind, RoomId, Side, Width }
+import ./marker { Cause, Shading }
+import ./story { Ending }
+
+// For each side, where every cell's door leads.
+pub type Doors = [[Cell; cell_count]; 4]
+
+pub type Board {
+  pub readonly width: Width = 1,
+  pub readonly room_count: Size = 0,
+  pub readonly level: Level = 1,
+  pace: Pace = 1,
+  pub readonly entrance: Cell = nowhere,
+  pub readonly treasure: Cell = nowhere,
+  pub readonly player: Cell = nowhere,
+  pub readonly keys: [Cell; key_count] = [nowhere; key_count],
+  pub readonly stencil: [Cell; 4]? = none,
+  pub readonly turn: Size = 0,
+  pub readonly kinds: [Kind; cell_count] = [Kind.rock; cell_count],
+  pub readonly doors: Doors = [[nowhere; cell_count]; 4],
+  rewired: [u8; cell_count] = [0; cell_count],  // a bit for each side
+  marker: Forecast = Forecast {},
+  alarms: List<Shading> = [],  // what the barrier and the safepoints have shaded
+}
+
+pub fn Board.new() -> Board { Board {} }
+
+// Returns none for a game that's too large, or that has a reference into rock or a room that's
+// queued twice. Only an edited save has those.
+pub fn Board.of(state: Game) -> Board? {
+  floor = state.heap
+  if floor.width > grid.max_width or floor.height() > grid.max_height { return none }
+
+  // A room's cell, or nowhere if it's rock.
+  var cells = [nowhere; cell_count], made = Board {}, x = 0, y = 0
+  for id, room in floor.rooms {
+    if room.kind is not :rock { cells[id] = grid.cell_at(x, y) }
+    (x, y) = if x + 1 == floor.width { (0, y + 1) } else { (x + 1, y) }
+  }
+
+  for id, room in floor.rooms {
+    cell = cells[id]
+    if cell == nowhere { continue }
+    made.kinds[cell] = room.kind
+    for side in 0..4 {
+      made.doors[side][cell] = try look_up(cells, room.doors[side])
+      made.rewired[cell] |= u8(room.is_rewired[side]) << side
+    }
+  }
+
+  (made.width, made.room_count) = (floor.width, floor.rooms.size)
+  (made.level, made.pace, made.turn) = (state.level, state.pace, state.turn)
+  made.entrance = try look_up(cells, floor.entrance)
+  made.treasure = try look_up(cells, state.treasure)
+  made.player = try look_up(cells, state.player)
+  for key, door in state.keys { made.keys[key] = try look_up(cells, door) }
+  if state.stencil is some(traced) {
+    var stencil = [nowhere; 4]
+    for side, door in traced { stencil[side] = try look_up(cells, door) }
+    made.stencil = stencil
+  }
+
+  if made.resume_marking(state.marker, cells) { made } else { none }
+}
+
+// Returns none for a door into rock.
+fn look_up(cells: [Cell; cell_count], door: Door) -> Cell? {
+  room = door else return nowhere
+  if cells[room] == nowhere { none } else { cells[room] }
+}
+
+pub fn Board.room(self, cell: Cell) -> RoomId { grid.room_of(cell, @width) }
+
+pub fn Board.door(self, room: Cell, side: Side) -> Cell { @doors[Int(side)][room] }
+
+// Whether the room has an empty doorway on that side, with rock behind it.
+pub fn Board.can_dig(self, room: Cell, side: Side) -> Bool {
+  cell = grid.beside(room, side)
+  @door(room, side) == nowhere
+    and @kinds[cell] is :rock
+    and cell >= grid.stride
+    and Int(cell) % grid.stride < @width
+    and @room(cell) < @room_count
+}
+
+// Makes the move, and then gives the marker its turn.
+pub inline fn Board.play(edit self, move: Move) {
+  if @is_over() { fail Refusal.game_over }
+  match move {
+    :go(side) => {
+      target = @door(@player, side)
+      if target == nowhere { fail Refusal.no_door }
+      @enter(target)
+    }
+    :wait => {}
+    else => @act(move)
+  }
+
+  @turn += 1
+  @run_marker()
+}
+
+// Plays the moves until the floor is over, and waits for that if they run out first.
+pub fn Board.play_out(edit self, moves: [Move]) {
+  for move in moves {
+    if @is_over() { return }
+    @play(move)
+  }
+
+  @wait_for_end()
+}
+
+// These are the moves that are rarer than walking and waiting.
+fn Board.act(edit self, move: Move) {
+  match move {
+    :go(_) | :wait => panic("`play` makes these itself")
+    :home => @enter(@entrance)
+    :cut_key(key, side) => @keys[key] = @existing_door(side)
+    :trace => @stencil = arrays.map(Side.all, side => @door(@player, side))
+    _ if @kinds[@player] is :sealed => fail Refusal.sealed
+    :fit(key, side) if @door(@player, side) == nowhere => @store(side, @key(key), :fit, :fit)
+    :fit(key, side) => @store(side, @key(key), :overwrite_old, :overwrite_new)
+    :brick(side) => {
+      _ = @existing_door(side)
+      @store(side, nowhere, :brick, :brick)
+    }
+    :dig(key, side) => @dig(side, @key(key))
+    :stamp => {
+      traced = @stencil else fail Refusal.blank_stencil
+      for side in Side.all { @store(side, traced[Int(side)], :stamp, :stamp) }
+    }
+    :swap(first, second) => {
+      if first == second { fail Refusal.same_side }
+      (first_door, second_door) = (@door(@player, first), @door(@player, second))
+      @store(first, second_door, :swap, :swap)
+      @store(second, first_door, :swap, :swap)
+    }
+  }
+}
+
+fn Board.existing_door(self, side: Side) -> Cell {
+  if @door(@player, side) == nowhere { fail Refusal.no_door }
+  @door(@player, side)
+}
+
+fn Board.key(self, key: game.Key) -> Cell {
+  if @keys[key] == nowhere { fail Refusal.blank_key }
+  @keys[key]
+}
+
+inline fn Board.enter(edit self, room: Cell) {
+  @player = room
+  if @kinds[room] is :safepoint | :assist { @meet_hazard() }
+}
+
+fn Board.meet_hazard(edit self) {
+  if @kinds[@player] is :assist {
+    for _ in 0..game.assist_turns { @run_marker() }
+    return
+  }
+
+  for target in copy @keys { @raise_alarm(target, none) }
+  if @stencil is some(traced) {
+    for target in traced { @raise_alarm(target, none) }
+  }
+}
+
+fn Board.dig(edit self, side: Side, onward: Cell) {
+  if not @can_dig(@player, side) { fail Refusal.no_rock }
+  cell = grid.beside(@player, side)
+  @report(:dig, onward)
+  @kinds[cell] = :plain
+  @marker.allocate(cell)
+  @rewire(cell, side, onward)
+  @rewire(@player, side, cell)
+}
+
+fn Board.store(edit self, side: Side, target: Cell, removal: Change, insertion: Change) {
+  @report(removal, @door(@player, side))
+  @report(insertion, target)
+  @rewire(@player, side, target)
+}
+
+fn Board.rewire(edit self, room: Cell, side: Side, target: Cell) {
+  @forget_door(room, side)
+  @doors[Int(side)][room] = target
+  @rewired[room] |= u8(1) << Int(side)
+}
+
+// The write barrier.
+fn Board.report(edit self, change: Change, target: Cell) {
+  if barrier.watches(@level, change) { @raise_alarm(target, change) }
+}
+
+// Shades the room for the barrier, or with no change, for a safepoint.
+inline fn Board.raise_alarm(edit self, target: Cell, change: Change?) {
+  if target == nowhere or not @shade(target) { return }
+  at = @room(@player)
+  cause: Cause = if change is some(seen) { :barrier(seen, at) } else { :safepoint(at) }
+  @alarms.push(Shading { room: @room(target), turn: @turn + 1, cause })
+}
+
+// A plain, fresh traversal from the entrance, which knows nothing of the marker. It only goes as
+// far as it must to answer each question, so the doors mustn't change while it's in use.
+pub type Traversal {
+  is_new: [Bool; cell_count] = [true; cell_count],
+  pending: [Cell; cell_count] = [nowhere; cell_count],
+  pending_count: Size = 0,
+}
+
+pub fn Traversal.new(state: Board) -> Traversal {
+  var search = Traversal { pending_count: 1 }
+  search.pending[0] = state.entrance
+  (search.is_new[nowhere], search.is_new[state.entrance]) = (false, false)
+  search
+}
+
+pub fn Traversal.reaches(edit self, state: Board, room: Cell) -> Bool {
+  var count = @pending_count
+  while @is_new[room] and count > 0 {
+    count -= 1
+    from = @pending[count]
+    for side in [Side.west, :north, :south, :east] {
+      target = state.door(from, side)
+      @pending[count] = target
+      count += Int(@is_new[target])
+      @is_new[target] = false
+    }
+  }
+
+  @pending_count = count
+  not @is_new[room]
+}
+
+pub fn Board.outcome(self) -> Outcome {
+  require @is_over()
+
+  if @marker.has_found(@treasure) { return :spotted }
+  var search = Traversal.new(self)
+  if search.reaches(self, @treasure) { :hidden } else { :swept }
+}
+
+// The blame is only known if the board has been played from its first turn.
+pub fn Board.ending(self) -> Ending {
+  require @is_over()
+
+  outcome = @outcome()
+  blame = if outcome is :spotted { @blame() } else { none }
+  Ending { outcome, turn: @turn, width: @width, treasure: @room(@treasure), blame }
+}
