@@ -1,7 +1,9 @@
 // Games as lines of text, such as `42 1 e e s c1e xe < f1n`: a seed, a floor, and the moves.
 import ./barrier { Depth }
-import ./game { Game, Key, Move, Refusal }
+import ./board { Board }
+import ./game { Key, Move, Refusal }
 import ./heap { Side }
+import ./story { Ending }
 
 pub data Script { seed: u64, depth: Depth, moves: List<Move> }
 
@@ -114,8 +116,8 @@ table side_of(byte: u8) -> Side? {
 }
 
 // Plays the moves to the floor's end, as `Game.play_out` does, and says which one was refused.
-pub fn replay(take start: Game, moves: [Move]) -> Game {
-  var state = start
+pub fn replay(start: Board, moves: [Move]) -> Ending {
+  var state = copy start
   state.play_out(moves) catch reason { fail Refused { number: state.turn + 1, reason } }
-  state
+  state.ending()
 }

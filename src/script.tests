@@ -1,4 +1,9 @@
 import ./fixtures { corridor }
+import ./game { Game }
+
+fn corridor_board() -> Board {
+  Board.of(Game.new(corridor(), 4, 1, 2)) else panic("it's small")
+}
 
 test "a script reads back as it was written" (written: Script) {
   expect parse(written.line()) == written
@@ -32,11 +37,11 @@ test "no line makes the parser panic" (line: List<u8>) {
 }
 
 test "a replay names the move that was refused" {
-  start = Game.new(corridor(), 4, 1, 2)
+  start = corridor_board()
   expect replay(start, [:go(:east), :go(:north)]) fails Refused { number: 2, reason: :no_door }
 }
 
 test "moves after the floor's end are left unplayed" {
-  start = Game.new(corridor(), 4, 1, 2)
+  start = corridor_board()
   expect replay(start, List.filled(20, Move.wait) + [:go(:north)]).turn == 7
 }

@@ -7,7 +7,9 @@ import ./script
 
 fn ending_of(moves: Str, level: Level = 1, take floor: Heap = corridor()) -> Text? {
   parsed = script.parse("0 1 {moves}") else panic("the line isn't blank")
-  ending(script.replay(Game.new(floor, 4, level, 2), parsed.moves))
+  var state = Game.new(floor, 4, level, 2)
+  state.play_out(parsed.moves)
+  ending(state)
 }
 
 test "a floor that's in play has no ending" { expect ending(Game.new(corridor(), 4, 1, 2)) is none }
