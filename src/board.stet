@@ -38,6 +38,7 @@ pub fn Board.new() -> Board { Board {} }
 pub fn Board.of(state: Game) -> Board? {
   floor = state.heap
   if floor.width > grid.max_width or floor.height() > grid.max_height { return none }
+  if state.marker.marks.size != floor.rooms.size { return none }
 
   // A room's cell, or nowhere if it's rock.
   var cells = [nowhere; cell_count], made = Board {}, x = 0, y = 0
@@ -71,10 +72,11 @@ pub fn Board.of(state: Game) -> Board? {
   if made.resume_marking(state.marker, cells) { made } else { none }
 }
 
-// Returns none for a door into rock.
+// Returns none for a door into rock, or off the floor.
 fn look_up(cells: [Cell; cell_count], door: Door) -> Cell? {
   room = door else return nowhere
-  if cells[room] == nowhere { none } else { cells[room] }
+  cell = try cells.get(room)
+  if cell == nowhere { none } else { cell }
 }
 
 pub fn Board.room(self, cell: Cell) -> RoomId { grid.room_of(cell, @width) }

@@ -62,8 +62,8 @@ inline fn Forecast.begin_room(edit self, room: Cell, doorway: Int, kind: Kind) {
 fn Board.resume_marking(edit self, plain: marker.Marker, cells: [Cell; cell_count]) -> Bool {
   @marker.is_white[nowhere] = false
   for place, shading in plain.queue {
-    cell = cells[shading.room]
-    if cell == nowhere or plain.marks[shading.room] != :queued(u16(place)) { return false }
+    cell = look_up(cells, shading.room) else return false
+    if plain.marks[shading.room] != :queued(u16(place)) { return false }
     @marker.push(Entry(cell))
     if 4 * place < plain.doors_read { @marker.begin_room(cell, 4 * place, @kinds[cell]) }
     if 4 * place + 4 <= plain.doors_read { @marker.next_hall = @marker.hall_count }

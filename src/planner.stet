@@ -5,14 +5,14 @@ import ./game { Game, Key, Move }
 import ./heap { RoomId, Side }
 
 // How to put a door to the treasure where the marker won't read it.
-type Planting = fit | overwrite | dig | stamp
+pub type Planting = fit | overwrite | dig | stamp
 
 // How to get rid of the doors to it that the marker would read.
-type Cutting = brick | overwrite | stamp
-type Trick = move_door(Planting, Cutting) | swap
+pub type Cutting = brick | overwrite | stamp
+pub type Trick = move_door(Planting, Cutting) | swap
 
 // The trick that each floor is there to teach. It beats the earlier floors too, and no later one.
-table trick_of(depth: Depth) -> Trick {
+pub table trick_of(depth: Depth) -> Trick {
   1    => :move_door(:fit, :brick)
   2    => :move_door(:overwrite, :brick)
   3    => :move_door(:overwrite, :overwrite)

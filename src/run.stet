@@ -1,9 +1,9 @@
 // A run through all the floors: the game in play, what the player has seen, and the hints.
 import bytes { Bytes }
 import ./barrier { Depth }
+import ./board_planner
 import ./floors
 import ./game { Game, Move }
-import ./planner
 
 // How many cells away the player can make out doors and hazards.
 const lantern_range = 2
@@ -61,7 +61,7 @@ pub fn Run.rest(edit self) {
 // Returns the next move of a plan that wins, or none if the planner can't find one.
 pub fn Run.hint(edit self) -> Move? {
   if @game.is_over() { return none }
-  if @plan is none { @plan = planner.plan(@game) }
+  if @plan is none { @plan = board_planner.plan(@game) }
   moves = try @plan
   @hints += 1
   moves.first() else Move.wait

@@ -1,0 +1,268 @@
+// The planner, on a Board. It finds just the moves that planner.stet does, which is the one to read
+// for what the tricks are.
+import arrays
+import ./barrier { Depth }
+import ./board { Board, Traversal }
+import ./game { Game, Key, Move }
+import ./grid { Cell, cell_count, nowhere }
+import ./heap { Side }
+import ./planner { Cutting, Planting, Trick }
+
+// Returns winning moves, by the simplest trick that works. There are none to make if waiting wins.
+pub fn plan(start: Game) -> List<Move>? {
+  tested claim same as planner.plan
+
+  position = Board.of(start) else return planner.plan(start)
+  var draft = Draft { state: position }
+  if draft.wins_by_waiting() { return List<Move>() }
+  for depth in start.level..=barrier.last_floor {
+    if draft.find_trick(position, depth, []) { return draft.moves }
+  }
+
+  none
+}
+
+// A plan so far, and the game after it. One draft can be used for any number of plans.
+pub type Draft {
+  state: Board = Board.new(),
+  pub readonly moves: List<Move> = [],
+  holders: List<Cell> = [],  // these include every room that has a door to the treasure
+  // The search for a route. A step has a cell in its low 16 bits. Above them is four times the
+  // place of the step before, plus the side of the door between them.
+  is_new: [Bool; cell_count] = [true; cell_count],
+  steps: [u32; cell_count] = [0; cell_count],
+}
+
+type Stuck {}
+
+pub fn Draft.new() -> Draft { Draft {} }
+
+// Looks for moves that begin with `opening` and go on with the trick of the floor at `depth`.
+// Returns whether it has played some to a win, and if so they're in `moves`.
+pub fn Draft.find_trick(edit self, start: Board, depth: Depth, opening: [Move]) -> Bool {
+  @holders.clear()
+  add_holders(edit @holders, start)
+  for cuts_first in [true, false] {
+    @state = start
+    @moves.clear()
+    @moves.extend(opening)
+    @play_from(0) catch _ { return false }
+    @perform(planner.trick_of(depth), cuts_first) catch _ { continue }
+    if @wins_by_waiting() { return true }
+  }
+
+  false
+}
+
+simd fn add_holders(edit holders: List<Cell>, state: Board) {
+  treasure = state.treasure
+  for first in 0..cell_count by 32 {
+    var found: u32 = 0
+    for k in 0..32 {
+      at = first + k
+      leads_there = (state.doors[0][at] == treasure)
+        | (state.doors[1][at] == treasure)
+        | (state.doors[2][at] == treasure)
+        | (state.doors[3][at] == treasure)
+      found |= if leads_there { u32(1) << k } else { 0 }
+    }
+
+    while found != 0 {
+      holders.push(Cell(first + found.trailing_zeros()))
+      found &= found - 1
+    }
+  }
+}
+
+fn Draft.wins_by_waiting(edit self) -> Bool {
+  @state.wait_for_end()
+  @state.outcome() is :hidden
+}
+
+fn Draft.play_from(edit self, first: Size) {
+  for move in @moves[first..] { @state.play(move) }
+}
+
+fn Draft.play(edit self, move: Move) {
+  @state.play(move)
+  @moves.push(move)
+}
+
+fn Draft.perform(edit self, trick: Trick, cuts_first: Bool) {
+  :move_door(planting, cutting) = trick else return @swap_behind_marker()
+  if not @is_planted() { @pick_up(planting) }
+  if cuts_first { @cut_all(cutting) }
+  if not @is_planted() { @plant(planting) }
+  @cut_all(cutting)
+}
+
+// Whether the player has what it takes to plant a door to the treasure.
+fn is_equipped(state: Board, planting: Planting) -> Bool {
+  if planting is :stamp { stencil_has_treasure(state) } else { state.keys.has(state.treasure) }
+}
+
+fn Draft.pick_up(edit self, planting: Planting) {
+  if is_equipped(@state, planting) { return }
+  @walk(@route((state, room) => treasure_side(state, room) is not none))
+  side = treasure_side(@state, @state.player) else fail Stuck {}
+  @play(if planting is :stamp { :trace } else { :cut_key(spare_key(@state), side) })
+}
+
+fn Draft.plant(edit self, planting: Planting) {
+  if not is_equipped(@state, planting) { fail Stuck {} }
+  var search = Traversal.new(@state)
+  @walk(@route((state, room) => {
+    planting_move(state, room, planting) is not none and search.reaches(state, room)
+  }))
+
+  move = planting_move(@state, @state.player, planting) else fail Stuck {}
+  @play(move)
+  @holders.push(
+    if move is :dig(_, side) { @state.door(@state.player, side) } else { @state.player }
+  )
+}
+
+fn Draft.cut_all(edit self, cutting: Cutting) {
+  while @route_to_exposed() is some(last) {
+    if cutting is :stamp and (@state.stencil is none or stencil_has_treasure(@state)) {
+      @walk(@route((state, room) => treasure_side(state, room) is none))
+      @play(:trace)
+      continue
+    }
+
+    @walk(last)
+    side = exposed_side(@state, @state.player) else fail Stuck {}
+    move: Move = match cutting {
+      :brick => :brick(side)
+      :overwrite => :fit(@decoy_key(), side)
+      :stamp => :stamp
+    }
+
+    @play(move)
+  }
+}
+
+fn Draft.decoy_key(edit self) -> Key {
+  treasure = @state.treasure
+  if @state.keys.find_where(cell => cell != nowhere and cell != treasure) is some(key) {
+    return key
+  }
+
+  side = Side.all.first_where(each => {
+    target = @state.door(@state.player, each)
+    target != nowhere and target != treasure
+  }) else fail Stuck {}
+
+  key = spare_key(@state)
+  @play(:cut_key(key, side))
+  key
+}
+
+fn Draft.swap_behind_marker(edit self) {
+  @walk(@route_to_exposed())
+  if exposed_side(@state, @state.player) == :north { @play(:swap(:north, :west)) }
+  while not @state.has_passed(@state.player, :north) { @play(:wait) }
+  @play(:swap(:north, exposed_side(@state, @state.player) else fail Stuck {}))
+}
+
+inline fn planting_move(state: Board, room: Cell, planting: Planting) -> Move? {
+  if planting is not :dig and not state.has_passed(room, :west) { return none }
+  if state.kinds[room] is :sealed or room == state.treasure { return none }
+  if planting is :stamp {
+    return if stencil_has_treasure(state) { Move.stamp } else { none }
+  }
+
+  key = try state.keys.find(state.treasure)
+  if planting is :dig {
+    return :dig(key, try Side.all.first_where(side => state.can_dig(room, side)))
+  }
+
+  needs_door = planting is :overwrite
+  :fit(key, try Side.all.first_where(side => (state.door(room, side) != nowhere) == needs_door))
+}
+
+fn spare_key(state: Board) -> Key {
+  state.keys.find(nowhere) else if state.keys[0] == state.treasure { 1 } else { 0 }
+}
+
+fn stencil_has_treasure(state: Board) -> Bool {
+  state.stencil is some(doors) and doors.has(state.treasure)
+}
+
+inline fn treasure_side(state: Board, room: Cell) -> Side? {
+  Side.all.first_where(side => state.door(room, side) == state.treasure)
+}
+
+inline fn exposed_side(state: Board, room: Cell) -> Side? {
+  Side.all.first_where(side => {
+    state.door(room, side) == state.treasure and not state.has_passed(room, side)
+  })
+}
+
+fn Draft.is_planted(self) -> Bool {
+  for room in @holders {
+    if treasure_side(@state, room) is some(side) and @state.has_passed(room, side) {
+      var search = Traversal.new(@state)
+      if search.reaches(@state, room) { return true }
+    }
+  }
+
+  false
+}
+
+fn Draft.route_to_exposed(edit self) -> Size? {
+  if @holders.all(room => exposed_side(@state, room) is none) { return none }
+  @route((state, room) => exposed_side(state, room) is not none)
+}
+
+// Searches for the shortest walk to a room that meets `is_goal`, and returns the place of its last
+// step. It keeps out of safepoints while the player carries a reference to the treasure.
+inline fn Draft.route(edit self, is_goal: fn(Board, Cell) -> Bool) -> Size? {
+  var size = 1, place = 0
+  @steps[0] = @state.player
+  while place < size {
+    room = Cell(@steps[place] & 0xffff)
+    if is_goal(@state, room) { return place }
+    if place == 0 { size = @begin_search() }
+
+    targets = arrays.map(Side.all, side => @state.door(room, side))
+    var were_new = [0; 4]
+    for side in 0..4 {
+      were_new[side] = Int(@is_new[targets[side]])
+      @is_new[targets[side]] = false
+    }
+
+    for side in 0..4 {
+      @steps[size] = u32((4 * place + side) << 16) + targets[side]
+      size += were_new[side]
+    }
+
+    place += 1
+  }
+
+  none
+}
+
+// Returns how many steps there are to begin with. The second, if any, is the way home.
+simd fn Draft.begin_search(edit self) -> Size {
+  is_safe = not (@state.keys.has(@state.treasure) or stencil_has_treasure(@state))
+  for cell in 0..cell_count { @is_new[cell] = is_safe | (@state.kinds[cell] != :safepoint) }
+  for cell in [nowhere, @state.player, @state.entrance] { @is_new[cell] = false }
+  @steps[1] = @state.entrance
+  if @state.player == @state.entrance { 1 } else { 2 }
+}
+
+// Follows the route that the last search found.
+fn Draft.walk(edit self, last: Size?) {
+  var place = last else fail Stuck {}
+  first = @moves.size
+  while place > 0 {
+    step = @steps[place]
+    is_home = place == 1 and @state.player != @state.entrance
+    @moves.push(if is_home { :home } else { :go(Side.all[Int(step >> 16) % 4]) })
+    place = Int(step >> 18)
+  }
+
+  @moves[first..].reverse()
+  @play_from(first)
+}
