@@ -33,6 +33,37 @@ pub type Board {
 
 pub fn Board.new() -> Board { Board {} }
 
+// A floor that hasn't been rewired, so that every door leads to the next cell.
+pub data Layout {
+  width: Width,
+  height: Size,
+  entrance: Cell,
+  treasure: Cell,
+  kinds: [Kind; cell_count] = [Kind.rock; cell_count],
+  exits: [u8; cell_count] = [0; cell_count],  // a bit for each side that has a door
+}
+
+// Begins a game on this floor, in place of whatever the board held.
+pub simd fn Board.set_up(edit self, layout: Layout, level: Level, pace: Pace) {
+  (@width, @room_count, @level, @pace) = (layout.width, layout.width * layout.height, level, pace)
+  (@entrance, @treasure, @player) = (layout.entrance, layout.treasure, layout.entrance)
+  (@keys, @stencil, @turn) = ([nowhere; key_count], none, 0)
+  @kinds = layout.kinds
+  @rewired.fill(0)
+  @alarms.clear()
+  for side in 0..4 {
+    (bit, offset) = (u8(1) << side, grid.offset(Side.all[side]))
+    for cell in grid.stride..cell_count - grid.stride {
+      @doors[side][cell] = if layout.exits[cell] & bit != 0 { Cell(cell + offset) } else { nowhere }
+    }
+  }
+
+  @marker = Forecast {}
+  @marker.is_white[nowhere] = false
+  @marker.push(Entry(@entrance))
+  @look_for_end()
+}
+
 // Returns none for a game that's too large, or that has a reference into rock or a room that's
 // queued twice. Only an edited save has those.
 pub fn Board.of(state: Game) -> Board? {

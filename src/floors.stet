@@ -7,7 +7,7 @@ import ./planner
 
 pub data Floor { start: Game, solution: List<Move> }
 
-type Design {
+pub data Design {
   width: Width,
   height: Int,
   pace: Pace,
@@ -16,7 +16,7 @@ type Design {
 }
 
 // The last two tricks only cope with one door to the treasure.
-fn design_of(depth: Depth) -> Design {
+pub fn design_of(depth: Depth) -> Design {
   (width, height, pace, treasure_doors) = dimensions(depth)
   var hazards = List<(Kind, Int)>()
   if depth >= 2 { hazards.push((:assist, 6)) }
@@ -37,9 +37,10 @@ table dimensions(depth: Depth) -> (Width, Int, Pace, Int) {
   else => (23, 15, 19, 1)
 }
 
-const rock_percent = 12
-const way_back_percent = 70
-const shortcut_percent = 18
+pub const rock_percent = 12
+pub const newest_percent = 50
+pub const way_back_percent = 70
+pub const shortcut_percent = 18
 
 // The same seed and depth always give the same floor.
 pub fn generate(seed: u64, depth: Depth) -> Floor {
@@ -60,7 +61,14 @@ pub fn generate(seed: u64, depth: Depth) -> Floor {
 // take at least twice as long to find the treasure as the planner takes to touch a door.
 fn leaves_time_to_explore(start: Game, solution: [Move]) -> Bool {
   approach = solution.find_where(move => move is not (:go(_) | :home)) else solution.size
-  start.after_waiting().turn >= 2 * approach + 6
+  is_enough_time(start.after_waiting().turn, approach)
+}
+
+pub fn is_enough_time(idle_turns: Int, approach: Int) -> Bool { idle_turns >= 2 * approach + 6 }
+
+// A swap needs the marker to pause inside the room, which it's sure to do in a hall.
+pub fn antechamber_kind(depth: Depth) -> Kind {
+  if depth == barrier.last_floor { :hall } else { :plain }
 }
 
 // Returns a maze and its treasure room, or none if the rock has cut off too much of it.
@@ -86,9 +94,13 @@ fn draw_layout(edit rng: Rng, design: Design, depth: Depth) -> (Heap, RoomId)? {
     layout.rooms[layout.entrance].kind = :sealed
   }
 
-  // A swap needs the marker to pause inside the room, which it's sure to do in a hall.
-  antechamber: Kind = if depth == barrier.last_floor { :hall } else { :plain }
-  if not add_vault(edit rng, edit layout, treasure, design.treasure_doors, antechamber) {
+  if not add_vault(
+    edit rng,
+    edit layout,
+    treasure,
+    design.treasure_doors,
+    antechamber_kind(depth),
+  ) {
     return none
   }
 
@@ -108,7 +120,7 @@ fn grow_maze(edit rng: Rng, edit layout: Heap, is_open: [Bool]) -> List<RoomId> 
   var ways_back = List<(RoomId, Side, RoomId)>()
   layout.rooms[layout.entrance].kind = :plain
   while not growing.is_empty() {
-    at = if roll(edit rng, 50) { growing.size - 1 } else { rng.below(growing.size) }
+    at = if roll(edit rng, newest_percent) { growing.size - 1 } else { rng.below(growing.size) }
     from = growing[at]
     (side, to) = free_neighbour(edit rng, layout, is_open, from) else {
       _ = growing.swap_remove(at)

@@ -212,6 +212,20 @@ fn Board.source(self, entry: Entry) -> (Entry, Side) {
 
 fn is_from_door(entry: Entry) -> Bool { entry & alarm_bit == 0 and entry_time(entry) > 0 }
 
+// Sets `moves` to the walk that the marker is forecast to take to the treasure's door. The player
+// mustn't have done anything yet.
+pub fn Board.trace_approach(self, edit moves: List<Move>) {
+  moves.clear()
+  var entry = @source(@treasure_entry()).0
+  while is_from_door(entry) {
+    (before, side) = @source(entry)
+    moves.push(:go(side))
+    entry = before
+  }
+
+  moves.reverse()
+}
+
 // Returns the first and last steps of the treasure's trail.
 fn Board.blame(self) -> (Shading, Shading) {
   last = @treasure_entry()

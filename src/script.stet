@@ -26,37 +26,47 @@ pub Refused is Shown {
   fn text(self) -> LogLine { "move {@number} is refused: {@reason.message}" }
 }
 
-table letter(side: Side) -> Str {
-  :north => "n"
-  :east  => "e"
-  :south => "s"
-  :west  => "w"
+const letters: [Ascii; 4] = ['n', 'e', 's', 'w']
+
+fn letter(side: Side) -> Ascii { letters[Int(side)] }
+
+fn add_move(edit text: Text, move: Move) {
+  match move {
+    :go(side) => text.push(letter(side))
+    :home => text.push('<')
+    :wait => text.push('.')
+    :cut_key(key, side) => add_keyed(edit text, 'c', key, side)
+    :fit(key, side) => add_keyed(edit text, 'f', key, side)
+    :dig(key, side) => add_keyed(edit text, 'd', key, side)
+    :trace => text.push('t')
+    :stamp => text.push('p')
+    :brick(side) => {
+      text.push('x')
+      text.push(letter(side))
+    }
+    :swap(first, second) => {
+      text.push('r')
+      text.push(letter(first))
+      text.push(letter(second))
+    }
+  }
 }
 
-pub fn move_text(move: Move) -> Text {
-  match move {
-    :go(side) => letter(side)
-    :home => "<"
-    :wait => "."
-    :cut_key(key, side) => "c{key + 1}{letter(side)}"
-    :fit(key, side) => "f{key + 1}{letter(side)}"
-    :brick(side) => "x{letter(side)}"
-    :dig(key, side) => "d{key + 1}{letter(side)}"
-    :trace => "t"
-    :stamp => "p"
-    :swap(first, second) => "r{letter(first)}{letter(second)}"
-  }
+fn add_keyed(edit text: Text, name: Ascii, key: Key, side: Side) {
+  text.push(name)
+  text.add_int(key + 1)
+  text.push(letter(side))
 }
 
 // Moves are set apart by spaces, but a run of waits is written as one word.
-pub fn Script.line(self) -> Text {
-  var line = "{@seed} {@depth}"
-  for at, move in @moves {
-    if not (move is :wait and at > 0 and @moves[at - 1] is :wait) { line.push(' ') }
-    line.add(move_text(move))
+pub fn add_line(edit text: Text, seed: u64, depth: Depth, moves: [Move]) {
+  text.add("{seed} {depth}")
+  var was_waiting = false
+  for move in moves {
+    if not (move is :wait and was_waiting) { text.push(' ') }
+    add_move(edit text, move)
+    was_waiting = move is :wait
   }
-
-  line
 }
 
 // Returns none for a line that's blank or only a comment.

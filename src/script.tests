@@ -1,6 +1,12 @@
 import ./fixtures { corridor }
 import ./game { Game }
 
+fn Script.line(self) -> Text {
+  var text = ""
+  add_line(edit text, @seed, @depth, @moves)
+  text
+}
+
 fn corridor_board() -> Board {
   Board.of(Game.new(corridor(), 4, 1, 2)) else panic("it's small")
 }
