@@ -3,8 +3,9 @@ import io
 import ./barrier { Depth }
 import ./board { Board }
 import ./board_floors { Generator }
-import ./floors
-import ./script
+import ./game { Move }
+import ./script { Script }
+import ./story { Ending }
 
 // Prints a winning script for one floor, or for each floor, of every seed in the range.
 pub fn solve(first_seed: u64, last_seed: u64, only: Depth?) {
@@ -57,43 +58,131 @@ fn Lines.get(self, number: Int) -> [u8] { @text.bytes[@spans[number].0..@spans[n
 // Prints how each scripted game ends. A line that can't be played is reported on standard error,
 // and the rest still are. Returns whether there were no such lines.
 pub fn replay(take input: io.Reader, explains: Bool) -> Bool {
-  var line_number = 0, is_clean = true, latest: Latest? = none
-  input.each_line(line => {
-    line_number += 1
-    result = replay_line(line, explains, edit latest) catch e {
-      problem: LogLine = match e {
-        script.Malformed(malformed) => "{malformed}"
-        script.Refused(refused) => "{refused}"
-      }
-
-      Log.line("collector: line {line_number}: {problem}")
-      is_clean = false
-      none
-    }
-
-    if result is some(text) { Console.print(text) }
-  })
+  var source = Source { input }, is_clean = true
+  while source.next() is some(batch) {
+    report = replay_batch(batch, explains)
+    report.print()
+    is_clean = is_clean and report.problems.is_empty()
+  }
 
   is_clean
 }
 
-// Attempts on one floor tend to come together.
-type Latest { seed: u64, depth: Depth, start: Board }
+// Whole lines of input.
+type Batch { text: List<u8>, first_line: Int }
 
-fn replay_line(line: [u8], explains: Bool, edit latest: Latest?) -> Text? {
-  parsed = try script.parse(line)
-  (seed, depth) = (parsed.seed, parsed.depth)
-  if not (latest is some(known) and known.seed == seed and known.depth == depth) {
-    start = Board.of(floors.generate(seed, depth).start) else panic("every floor fits a board")
-    latest = Latest { seed, depth, start }
+type Source {
+  input: io.Reader,
+  partial: List<u8> = [],
+  lines_read: Int = 0,
+  has_ended: Bool = false,
+}
+
+const byte_order_mark = "\u{feff}"
+
+// Returns the lines that have arrived, and only waits if there are none.
+fn Source.next(edit self) -> Batch? {
+  var text = replace(edit @partial, [])
+  while not @has_ended {
+    @has_ended = @input.fill(1) == 0
+    (lines, partial) = @input.buffered().cut_last('\n')
+    text.extend(lines)
+    is_whole = partial is not none
+    @partial.extend(partial else "")
+    @input.skip(@input.buffered().size)
+    if is_whole { return @number(text) }
   }
 
-  ending = script.replay(latest?.start else panic("it's just been set"), parsed.moves)
-  var text = "{parsed.seed} {parsed.depth} {ending.outcome.name} on turn {ending.turn}"
+  if text.is_empty() { none } else { @number(text) }
+}
+
+fn Source.number(edit self, take text: List<u8>) -> Batch {
+  var batch = Batch { text, first_line: @lines_read + 1 }
+  if @lines_read == 0 and batch.text.starts_with(byte_order_mark) {
+    batch.text.remove_range(0, byte_order_mark.size)
+  }
+
+  @lines_read += count_breaks(batch.text) + 1
+  batch
+}
+
+simd fn count_breaks(text: [u8]) -> Int { text.count(byte => byte == '\n') }
+
+// What a batch prints. Each problem comes with how much of the results goes before it.
+type Report { results: List<u8> = [], problems: List<(Size, LogLine)> = [] }
+
+fn Report.print(self) {
+  var at = 0
+  for (end, problem) in @problems {
+    Stdout.write(@results[at..end])
+    Log.line(problem)
+    at = end
+  }
+
+  Stdout.write(@results[at..])
+}
+
+// The scripts for one depth, each with its place in the batch. Those in a row on one seed share a
+// floor, and `firsts` says where each seed's scripts begin.
+type Group { scripts: List<(Size, Script)> = [], seeds: List<u64> = [], firsts: List<Size> = [] }
+
+fn Group.add(edit self, place: Size, found: Script) {
+  from found
+
+  if @seeds.last() != found.seed {
+    @seeds.push(found.seed)
+    @firsts.push(@scripts.size)
+  }
+
+  @scripts.push((place, found))
+}
+
+fn replay_batch(batch: Batch, explains: Bool) -> Report {
+  var groups = List.filled(barrier.last_floor, Group {}), problems = List<LogLine?>()
+  for line in batch.text.split('\n') {
+    place = problems.size
+    problems.push(none)
+    found = script.parse(line) catch e {
+      problems[place] = "collector: line {batch.first_line + place}: {e}"
+      none
+    }
+
+    if found is some(parsed) { groups[parsed.depth - 1].add(place, parsed) }
+  }
+
+  var generator = Generator.new(), lines = Lines.new(problems.size), buffer = List<Move>()
+  for above, group in groups {
+    generator.generate(group.seeds, above + 1, (at, start, _) => {
+      end = group.firsts.get(at + 1) else group.scripts.size
+      for (place, parsed) in group.scripts[group.firsts[at]..end] {
+        ending = replay_script(start, parsed, edit buffer) catch e {
+          problems[place] = "collector: line {batch.first_line + place}: {e}"
+          continue
+        }
+
+        lines.write(place, (edit text) => add_result(edit text, parsed, ending, explains))
+      }
+    })
+  }
+
+  var report = Report {}
+  for place, problem in problems {
+    report.results.extend(lines.get(place))
+    if problem is some(message) { report.problems.push((report.results.size, message)) }
+  }
+
+  report
+}
+
+fn replay_script(start: Board, parsed: Script, edit buffer: List<Move>) -> Ending {
+  count = parsed.read_moves(edit buffer)
+  script.replay(start, buffer[..count])
+}
+
+fn add_result(edit text: Text, parsed: Script, ending: Ending, explains: Bool) {
+  text.add("{parsed.seed} {parsed.depth} {ending.outcome.name} on turn {ending.turn}")
   if explains {
     text.add(": ")
     ending.explain(edit text)
   }
-
-  text
 }

@@ -1,7 +1,9 @@
 // Small heaps, and ways to play, that the tests share.
 import random { Rng }
+import ./barrier { Depth }
 import ./game { Key, Move }
 import ./heap { Heap, Kind, Room, RoomId, Side }
+import ./script
 
 // A cell of a 3 by 3 grid. With so few, generated doors often meet.
 pub type Cell = u16 where it < 9
@@ -80,4 +82,14 @@ pub fn with_slips(edit rng: Rng, solution: [Move]) -> List<Move> {
 
   for _ in 0..rng.below(20) { moves.push(any_move(edit rng)) }
   moves
+}
+
+pub data Parsed { seed: u64, depth: Depth, moves: List<Move> }
+
+// Reads a whole line of a script.
+pub fn parse_line(line: [u8]) -> Parsed? {
+  found = try script.parse(line)
+  var buffer = List<Move>()
+  count = found.read_moves(edit buffer)
+  Parsed { seed: found.seed, depth: found.depth, moves: buffer[..count] }
 }

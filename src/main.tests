@@ -49,6 +49,18 @@ test "a line that can't be played is reported, and the others still are" with sc
   })
 }
 
+test "a long input keeps its order and its line numbers" with scenarios {
+  with_machine(() => {
+    filler = "# {"-".repeat(30_000)}\r\n\n"
+    input = "\u{feff}1 1\n{filler}2 9\n{filler.repeat(4)}3 1{" ".repeat(70_000)}f1n\n2 1"
+    result = run_command("replay", input: input)
+    expect result.stdout.lines().map(line => "{line[..11]}") == ["1 1 spotted", "2 1 spotted"]
+    expect result.stderr
+      == "collector: line 4: expected a floor from 1 to 7 after the seed\n"
+        + "collector: line 13: move 1 is refused: that key is blank\n"
+  })
+}
+
 test "replay reads a file, and explains a loss" with scenarios {
   with_machine(() => {
     expect run_command("replay games")

@@ -1,8 +1,8 @@
 import ./barrier { Depth }
-import ./script
+import ./fixtures { parse_line }
 
 fn run_after(line: Str) -> Run {
-  parsed = script.parse(line) else panic("the line isn't blank")
+  parsed = parse_line(line) else panic("the line isn't blank")
   var current = Run.new(parsed.seed, parsed.depth)
   for move in parsed.moves { current.play(move) }
   current

@@ -1,11 +1,13 @@
 // Games as lines of text, such as `42 1 e e s c1e xe < f1n`: a seed, a floor, and the moves.
+import arrays
 import ./barrier { Depth }
 import ./board { Board }
 import ./game { Key, Move, Refusal }
 import ./heap { Side }
 import ./story { Ending }
 
-pub data Script { seed: u64, depth: Depth, moves: List<Move> }
+// A line whose moves have yet to be read.
+pub data Script { seed: u64, depth: Depth, notation: [u8] }
 
 pub type Malformed = seed | floor | move(number: Int)
 
@@ -69,53 +71,86 @@ pub fn add_line(edit text: Text, seed: u64, depth: Depth, moves: [Move]) {
   }
 }
 
-// Returns none for a line that's blank or only a comment.
+// Reads the seed and the floor. Returns none for a line that's blank or only a comment.
 pub fn parse(line: [u8]) -> Script? {
-  (code, _) = line.cut('#')
-  var words = code.words()
-  seed_word = try words.next()
+  (seed_word, after_seed) = cut_word(line.cut('#').0)
+  if seed_word.is_empty() { return none }
   seed = seed_word.to_u64() else fail Malformed.seed
-  depth = parse_depth(words.next()) else fail Malformed.floor
-  var moves = List<Move>()
-  while words.next() is some(word) {
-    var at = 0
-    while at < word.size {
-      moves.push(read_move(word, edit at) else fail Malformed.move(moves.size + 1))
+  (depth_word, notation) = cut_word(after_seed)
+  Script { seed, depth: parse_depth(depth_word) else fail Malformed.floor, notation }
+}
+
+// Returns the first word, which is empty if there's none, and all that follows it.
+fn cut_word(text: [u8]) -> ([u8], [u8]) {
+  var start = 0
+  while start < text.size and text[start].is_space() { start += 1 }
+  var end = start
+  while end < text.size and not text[end].is_space() { end += 1 }
+  (text[start..end], text[end..])
+}
+
+// How a byte is read between moves. `count` is 1 for a move that's one byte long, 0 for a space,
+// and more for anything else.
+type Reading { move: Move, count: u8 }
+
+const readings: [Reading; 256] = arrays.filled_by(byte => {
+  var at = 0
+  move = read_move([u8(byte)], edit at)
+  Reading {
+    move: move else :wait,
+    count: if move is not none { 1 } else if u8(byte).is_space() { 0 } else { 2 },
+  }
+})
+
+// Puts the moves at the start of `buffer`, and returns how many there are.
+pub fn Script.read_moves(self, edit buffer: List<Move>) -> Size {
+  text = @notation
+  buffer.grow_to(text.size, :wait)
+  var at = 0, count = 0
+  while at < text.size {
+    reading = readings[text[at]]
+    if reading.count <= 1 {
+      buffer[count] = reading.move
+      count += reading.count
+      at += 1
+    } else {
+      buffer[count] = read_move(text, edit at) else fail Malformed.move(count + 1)
+      count += 1
     }
   }
 
-  Script { seed, depth, moves }
+  count
 }
 
-fn parse_depth(word: [u8]?) -> Depth? { Depth.of(try (try word).parse_digits(10)) }
+fn parse_depth(word: [u8]) -> Depth? { Depth.of(try word.parse_digits(10)) }
 
-fn read_move(word: [u8], edit at: Int) -> Move? {
-  first = try read_byte(word, edit at)
+fn read_move(text: [u8], edit at: Int) -> Move? {
+  first = try read_byte(text, edit at)
   match first {
     '<' => :home
     '.' => :wait
-    'c' => :cut_key(try read_key(word, edit at), try read_side(word, edit at))
-    'f' => :fit(try read_key(word, edit at), try read_side(word, edit at))
-    'x' => :brick(try read_side(word, edit at))
-    'd' => :dig(try read_key(word, edit at), try read_side(word, edit at))
+    'c' => :cut_key(try read_key(text, edit at), try read_side(text, edit at))
+    'f' => :fit(try read_key(text, edit at), try read_side(text, edit at))
+    'x' => :brick(try read_side(text, edit at))
+    'd' => :dig(try read_key(text, edit at), try read_side(text, edit at))
     't' => :trace
     'p' => :stamp
-    'r' => :swap(try read_side(word, edit at), try read_side(word, edit at))
+    'r' => :swap(try read_side(text, edit at), try read_side(text, edit at))
     else => :go(try side_of(first))
   }
 }
 
-fn read_byte(word: [u8], edit at: Int) -> u8? {
-  byte = try word.get(at)
+fn read_byte(text: [u8], edit at: Int) -> u8? {
+  byte = try text.get(at)
   at += 1
   byte
 }
 
-fn read_key(word: [u8], edit at: Int) -> Key? {
-  Key.of(Int(try read_byte(word, edit at)) - Int('1'))
+fn read_key(text: [u8], edit at: Int) -> Key? {
+  Key.of(Int(try read_byte(text, edit at)) - Int('1'))
 }
 
-fn read_side(word: [u8], edit at: Int) -> Side? { side_of(try read_byte(word, edit at)) }
+fn read_side(text: [u8], edit at: Int) -> Side? { side_of(try read_byte(text, edit at)) }
 
 table side_of(byte: u8) -> Side? {
   'n'  => :north

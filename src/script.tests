@@ -1,9 +1,9 @@
-import ./fixtures { corridor }
+import ./fixtures { Parsed, corridor, parse_line }
 import ./game { Game }
 
-fn Script.line(self) -> Text {
+fn line_of(parsed: Parsed) -> Text {
   var text = ""
-  add_line(edit text, @seed, @depth, @moves)
+  add_line(edit text, parsed.seed, parsed.depth, parsed.moves)
   text
 }
 
@@ -11,35 +11,35 @@ fn corridor_board() -> Board {
   Board.of(Game.new(corridor(), 4, 1, 2)) else panic("it's small")
 }
 
-test "a script reads back as it was written" (written: Script) {
-  expect parse(written.line()) == written
+test "a script reads back as it was written" (written: Parsed) {
+  expect parse_line(line_of(written)) == written
 }
 
 test "every kind of move has its notation" {
   line = "42 7 n ... < c1e f2s xw d3n t p rnw"
-  expected = Script {
+  expected = Parsed {
     seed: 42,
     depth: 7,
     moves: [:go(:north), :wait, :wait, :wait, :home, :cut_key(0, :east), :fit(1, :south)]
       + [:brick(:west), :dig(2, :north), :trace, :stamp, :swap(:north, :west)],
   }
 
-  expect parse(line) == expected and expected.line() == line
+  expect parse_line(line) == expected and line_of(expected) == line
 }
 
 test "spaces between moves are optional, and comments are skipped" {
-  expect parse(" 1\t2 eec1e # grab it") == parse("1 2 e e c1e")
-  expect parse(each("", "  ", "# a note")) is none
+  expect parse_line(" 1\t2 eec1e # grab it") == parse_line("1 2 e e c1e")
+  expect parse_line(each("", "  ", "# a note")) is none
 }
 
 test "a malformed line says where" {
-  expect parse(each("x 1", "-1 1", "18446744073709551616 1")) fails :seed
-  expect parse(each("1", "1 0", "1 8", "1 e")) fails :floor
-  expect parse("1 1 e {each("c4e", "c0e", "c1", "x", "rn", "q", "é")}") fails :move(2)
+  expect parse_line(each("x 1", "-1 1", "18446744073709551616 1")) fails :seed
+  expect parse_line(each("1", "1 0", "1 8", "1 e")) fails :floor
+  expect parse_line("1 1 e {each("c4e", "c0e", "c1", "x", "rn", "q", "é")}") fails :move(2)
 }
 
 test "no line makes the parser panic" (line: List<u8>) {
-  _ = parse(line) catch _ { none }
+  _ = parse_line(line) catch _ { none }
 }
 
 test "a replay names the move that was refused" {
@@ -50,4 +50,51 @@ test "a replay names the move that was refused" {
 test "moves after the floor's end are left unplayed" {
   start = corridor_board()
   expect replay(start, List.filled(20, Move.wait) + [:go(:north)]).turn == 7
+}
+
+// The plain parser, which reads a word at a time.
+fn plain_parse(line: [u8]) -> Parsed? {
+  (code, _) = line.cut('#')
+  var words = code.words()
+  seed_word = try words.next()
+  seed = seed_word.to_u64() else fail Malformed.seed
+  depth = parse_depth(words.next() else "") else fail Malformed.floor
+  var moves = List<Move>()
+  while words.next() is some(word) {
+    var at = 0
+    while at < word.size {
+      moves.push(read_move(word, edit at) else fail Malformed.move(moves.size + 1))
+    }
+  }
+
+  Parsed { seed, depth, moves }
+}
+
+fn expect_plain_reading(line: [u8]) {
+  expected = plain_parse(line) catch e {
+    _ = parse_line(line) catch found {
+      expect found == e
+      return
+    }
+
+    panic("a malformed line was accepted")
+  }
+
+  expect parse_line(line) == expected
+}
+
+test "any byte, anywhere in a line, is read as the plain parser does" {
+  line = "12 3 n c1e"
+  for at in 0..=line.size {
+    for byte in 0..256 {
+      expect_plain_reading(concat([line[..at], [u8(byte)], line[at..]]))
+    }
+  }
+}
+
+test "any mix of pieces is read as the plain parser does" (choices: List<u8>) {
+  pieces = [
+    "n", "e", " ", " ", "..", "<", "t", "p", "c1e", "f3w", "xs", "rnw", "\t", "d2", "#", "r",
+  ]
+  expect_plain_reading("7 2 " + choices.map(choice => pieces[choice % 16]).join(""))
 }

@@ -1,12 +1,11 @@
 import ./barrier { Depth, Level }
-import ./fixtures { corridor }
+import ./fixtures { corridor, parse_line }
 import ./floors
 import ./game { Move }
 import ./heap { Heap }
-import ./script
 
 fn ending_of(moves: Str, level: Level = 1, take floor: Heap = corridor()) -> Text? {
-  parsed = script.parse("0 1 {moves}") else panic("the line isn't blank")
+  parsed = parse_line("0 1 {moves}") else panic("the line isn't blank")
   var state = Game.new(floor, 4, level, 2)
   state.play_out(parsed.moves)
   ending(state)
