@@ -1,4 +1,5 @@
 // The commands that don't need a terminal: printing solutions, and replaying scripts.
+import cores
 import io
 import ./barrier { Depth }
 import ./board { Board }
@@ -9,19 +10,29 @@ import ./story { Ending }
 
 // Prints a winning script for one floor, or for each floor, of every seed in the range.
 pub fn solve(first_seed: u64, last_seed: u64, only: Depth?) {
-  io.with_stdout(add => {
-    var first = first_seed
-    loop {
-      last = first + min(last_seed - first, seeds_per_batch - 1)
-      add(solve_batch(first, last, only))
-      if last == last_seed { return }
-      first = last + 1
-    }
-  })
+  _ = cores.fold_stream(
+    Seeds { first: first_seed, last: last_seed },
+    Seeds.next,
+    :in_order,
+    0,
+    ((first, last)) => solve_batch(first, last, only),
+    (edit _, take scripts) => io.with_stdout(add => add(scripts)),
+  )
 }
 
 // The generator's lanes stay busy for all but the end of a batch.
 const seeds_per_batch = 128
+
+// The seeds that have yet to be solved.
+type Seeds { first: u64?, last: u64 }
+
+// Returns the first and last seeds of a batch.
+fn Seeds.next(edit self) -> (u64, u64)? {
+  first = try @first
+  last = first + min(@last - first, seeds_per_batch - 1)
+  @first = if last == @last { none } else { last + 1 }
+  (first, last)
+}
 
 fn solve_batch(first_seed: u64, last_seed: u64, only: Depth?) -> List<u8> {
   seeds = List.filled_by(Int(last_seed - first_seed) + 1, at => first_seed + u64(at))
@@ -58,12 +69,17 @@ fn Lines.get(self, number: Int) -> [u8] { @text.bytes[@spans[number].0..@spans[n
 // Prints how each scripted game ends. A line that can't be played is reported on standard error,
 // and the rest still are. Returns whether there were no such lines.
 pub fn replay(take input: io.Reader, explains: Bool) -> Bool {
-  var source = Source { input }, is_clean = true
-  while source.next() is some(batch) {
-    report = replay_batch(batch, explains)
-    report.print()
-    is_clean = is_clean and report.problems.is_empty()
-  }
+  (is_clean, _) = cores.fold_stream(
+    Source { input },
+    Source.next,
+    :in_order,
+    true,
+    batch => replay_batch(batch, explains),
+    (edit so_far, take report) => {
+      report.print()
+      so_far = so_far and report.problems.is_empty()
+    },
+  )
 
   is_clean
 }
@@ -120,6 +136,9 @@ fn Report.print(self) {
   }
 
   Stdout.write(@results[at..])
+
+  // Whoever sends the next line may be waiting for this answer. Lost output is reported at exit.
+  _ = Stdout.flush()
 }
 
 // The scripts for one depth, each with its place in the batch. Those in a row on one seed share a
