@@ -3,7 +3,7 @@ import cores
 import io
 import ./barrier { Depth }
 import ./board { Board }
-import ./board_floors { Generator }
+import ./board_floors { Wanted }
 import ./game { Move }
 import ./script { Script }
 import ./story { Ending }
@@ -35,20 +35,21 @@ fn Seeds.next(edit self) -> (u64, u64)? {
 }
 
 fn solve_batch(first_seed: u64, last_seed: u64, only: Depth?) -> List<u8> {
-  seeds = List.filled_by(Int(last_seed - first_seed) + 1, at => first_seed + u64(at))
   (first_depth, last_depth) = (only else 1, only else barrier.last_floor)
-  per_seed = last_depth - first_depth + 1
-  var generator = Generator.new(), lines = Lines.new(seeds.size * per_seed)
-  for depth in first_depth..=last_depth {
-    generator.generate(seeds, depth, (at, _, solution) => {
-      lines.write(at * per_seed + depth - first_depth, (edit text) => {
-        script.add_line(edit text, seeds[at], depth, solution)
-      })
-    })
+  var wanted = List<Wanted>()
+  for depth in reverse first_depth..=last_depth {
+    for seed in first_seed..=last_seed { wanted.push(Wanted { seed, depth }) }
   }
 
+  var lines = Lines.new(wanted.size)
+  board_floors.generate(wanted, (at, _, solution) => {
+    Wanted { seed, depth } = wanted[at]
+    place = Int(seed - first_seed) * (last_depth - first_depth + 1) + depth - first_depth
+    lines.write(place, (edit text) => script.add_line(edit text, seed, depth, solution))
+  })
+
   var output = List<u8>()
-  for at in 0..seeds.size * per_seed { output.extend(lines.get(at)) }
+  for at in 0..wanted.size { output.extend(lines.get(at)) }
   output
 }
 
@@ -141,23 +142,8 @@ fn Report.print(self) {
   _ = Stdout.flush()
 }
 
-// The scripts for one depth, each with its place in the batch. Those in a row on one seed share a
-// floor, and `firsts` says where each seed's scripts begin.
-type Group { scripts: List<(Size, Script)> = [], seeds: List<u64> = [], firsts: List<Size> = [] }
-
-fn Group.add(edit self, place: Size, found: Script) {
-  from found
-
-  if @seeds.last() != found.seed {
-    @seeds.push(found.seed)
-    @firsts.push(@scripts.size)
-  }
-
-  @scripts.push((place, found))
-}
-
 fn replay_batch(batch: Batch, explains: Bool) -> Report {
-  var groups = List.filled(barrier.last_floor, Group {}), problems = List<LogLine?>()
+  var scripts = List<(Size, Script)>(), problems = List<LogLine?>()
   for line in batch.text.split('\n') {
     place = problems.size
     problems.push(none)
@@ -166,23 +152,37 @@ fn replay_batch(batch: Batch, explains: Bool) -> Report {
       none
     }
 
-    if found is some(parsed) { groups[parsed.depth - 1].add(place, parsed) }
+    if found is some(parsed) { scripts.push((place, parsed)) }
   }
 
-  var generator = Generator.new(), lines = Lines.new(problems.size), buffer = List<Move>()
-  for above, group in groups {
-    generator.generate(group.seeds, above + 1, (at, start, _) => {
-      end = group.firsts.get(at + 1) else group.scripts.size
-      for (place, parsed) in group.scripts[group.firsts[at]..end] {
-        ending = replay_script(start, parsed, edit buffer) catch e {
-          problems[place] = "collector: line {batch.first_line + place}: {e}"
-          continue
-        }
-
-        lines.write(place, (edit text) => add_result(edit text, parsed, ending, explains))
+  // Attempts in a row share one floor, and `firsts` says where each floor's begin.
+  var wanted = List<Wanted>(), firsts = List<Size>(), order = List<Size>()
+  for depth in reverse 1..=barrier.last_floor {
+    for at, (_, parsed) in scripts {
+      if parsed.depth != depth { continue }
+      floor = Wanted { seed: parsed.seed, depth }
+      if wanted.last() != floor {
+        wanted.push(floor)
+        firsts.push(order.size)
       }
-    })
+
+      order.push(at)
+    }
   }
+
+  firsts.push(order.size)
+  var lines = Lines.new(problems.size), player = Player {}
+  board_floors.generate(wanted, (at, start, _) => {
+    for index in order[firsts[at]..firsts[at + 1]] {
+      (place, parsed) = scripts[index]
+      ending = player.replay(start, parsed) catch e {
+        problems[place] = "collector: line {batch.first_line + place}: {e}"
+        continue
+      }
+
+      lines.write(place, (edit text) => add_result(edit text, parsed, ending, explains))
+    }
+  })
 
   var report = Report {}
   for place, problem in problems {
@@ -193,9 +193,13 @@ fn replay_batch(batch: Batch, explains: Bool) -> Report {
   report
 }
 
-fn replay_script(start: Board, parsed: Script, edit buffer: List<Move>) -> Ending {
-  count = parsed.read_moves(edit buffer)
-  script.replay(start, buffer[..count])
+// Scratch space for playing scripts.
+type Player { state: Board = Board.new(), moves: List<Move> = [] }
+
+fn Player.replay(edit self, start: Board, parsed: Script) -> Ending {
+  count = parsed.read_moves(edit @moves)
+  @state.copy_from(start)
+  script.replay(edit @state, @moves[..count])
 }
 
 fn add_result(edit text: Text, parsed: Script, ending: Ending, explains: Bool) {

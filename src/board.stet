@@ -3,16 +3,16 @@
 part forecast
 
 import arrays
+import cpu/simd512
 import ./barrier { Change, Level }
 import ./game { Game, Move, Outcome, Pace, Refusal, key_count }
-import ./grid { Cell, cell_count, nowhere }
+import ./grid { Cell, block_size, cell_count, nowhere }
 import ./heap { Door, Kind, RoomId, Side, Width }
 import ./marker { Cause, Shading }
+import ./search { Doors, Entry, Search, entry_cell, entry_time, is_from_door }
 import ./story { Ending }
 
-// For each side, where every cell's door leads.
-pub type Doors = [[Cell; cell_count]; 4]
-
+// The cells past the floor's border may hold what an earlier floor left there.
 pub type Board {
   pub readonly width: Width = 1,
   pub readonly room_count: Size = 0,
@@ -45,23 +45,45 @@ pub data Layout {
 
 // Begins a game on this floor, in place of whatever the board held.
 pub simd fn Board.set_up(edit self, layout: Layout, level: Level, pace: Pace) {
+  simd512.enable()
   (@width, @room_count, @level, @pace) = (layout.width, layout.width * layout.height, level, pace)
   (@entrance, @treasure, @player) = (layout.entrance, layout.treasure, layout.entrance)
   (@keys, @stencil, @turn) = ([nowhere; key_count], none, 0)
-  @kinds = layout.kinds
-  @rewired.fill(0)
   @alarms.clear()
-  for side in 0..4 {
-    (bit, offset) = (u8(1) << side, grid.offset(Side.all[side]))
-    for cell in grid.stride..cell_count - grid.stride {
-      @doors[side][cell] = if layout.exits[cell] & bit != 0 { Cell(cell + offset) } else { nowhere }
+  for block in 0..cell_count by block_size {
+    if block >= grid.cells_used(layout.width) { break }
+    for k in 0..block_size {
+      (@kinds[block + k], @rewired[block + k]) = (layout.kinds[block + k], 0)
+    }
+
+    for side in 0..4 {
+      for k in 0..block_size {
+        has_door = u16(layout.exits[block + k]) & (u16(1) << side) != 0
+        @doors[side][block + k] = if has_door { neighbours[side][block + k] } else { nowhere }
+      }
     }
   }
 
-  @marker = Forecast {}
-  @marker.is_white[nowhere] = false
-  @marker.push(Entry(@entrance))
-  @look_for_end()
+  @start_marking()
+}
+
+const neighbours: Doors = arrays.map(Side.all, side => {
+  arrays.filled_by(cell => Cell.of(cell + grid.offset(side)) else nowhere)
+})
+
+// This is like an assignment, but only copies the part that the floor uses.
+pub simd fn Board.copy_from(edit self, other: Board) {
+  simd512.enable()
+  (@width, @room_count, @level, @pace) = (other.width, other.room_count, other.level, other.pace)
+  (@entrance, @treasure, @player) = (other.entrance, other.treasure, other.player)
+  (@keys, @stencil, @turn) = (other.keys, other.stencil, other.turn)
+  @alarms.clear()
+  @alarms.extend(other.alarms)
+  used = grid.cells_used(other.width)
+  grid.copy_blocks(edit @kinds, other.kinds, used)
+  grid.copy_blocks(edit @rewired, other.rewired, used)
+  for side in 0..4 { grid.copy_blocks(edit @doors[side], other.doors[side], used) }
+  @marker.copy_from(other.marker, used)
 }
 
 // Returns none for a game that's too large, or that has a reference into rock or a room that's
@@ -110,18 +132,21 @@ fn look_up(cells: [Cell; cell_count], door: Door) -> Cell? {
   if cell == nowhere { none } else { cell }
 }
 
-pub fn Board.room(self, cell: Cell) -> RoomId { grid.room_of(cell, @width) }
+pub fn Board.room(self, cell: Cell) -> RoomId {
+  (x, y) = grid.position(cell)
+  RoomId(y * @width + x)
+}
 
 pub fn Board.door(self, room: Cell, side: Side) -> Cell { @doors[Int(side)][room] }
 
 // Whether the room has an empty doorway on that side, with rock behind it.
 pub fn Board.can_dig(self, room: Cell, side: Side) -> Bool {
   cell = grid.beside(room, side)
+  (x, y) = grid.position(cell)
   @door(room, side) == nowhere
     and @kinds[cell] is :rock
-    and cell >= grid.stride
-    and Int(cell) % grid.stride < @width
-    and @room(cell) < @room_count
+    and 0 <= x < @width
+    and y * @width + x < @room_count
 }
 
 // Makes the move, and then gives the marker its turn.
@@ -243,42 +268,22 @@ inline fn Board.raise_alarm(edit self, target: Cell, change: Change?) {
 
 // A plain, fresh traversal from the entrance, which knows nothing of the marker. It only goes as
 // far as it must to answer each question, so the doors mustn't change while it's in use.
-pub type Traversal {
-  is_new: [Bool; cell_count] = [true; cell_count],
-  pending: [Cell; cell_count] = [nowhere; cell_count],
-  pending_count: Size = 0,
-}
+pub type Traversal { found: Search = Search.new(), next: Int = 0 }
 
-pub fn Traversal.new(state: Board) -> Traversal {
-  var search = Traversal { pending_count: 1 }
-  search.pending[0] = state.entrance
-  (search.is_new[nowhere], search.is_new[state.entrance]) = (false, false)
-  search
-}
+pub inline fn Traversal.new() -> Traversal { Traversal {} }
 
 pub fn Traversal.reaches(edit self, state: Board, room: Cell) -> Bool {
-  var count = @pending_count
-  while @is_new[room] and count > 0 {
-    count -= 1
-    from = @pending[count]
-    for side in [Side.west, :north, :south, :east] {
-      target = state.door(from, side)
-      @pending[count] = target
-      count += Int(@is_new[target])
-      @is_new[target] = false
-    }
-  }
-
-  @pending_count = count
-  not @is_new[room]
+  if @found.size == 0 { @found.place(state.entrance, 0) }
+  @next = @found.spread(state.doors, @next, room, (_, _) => false)
+  not @found.is_new[room]
 }
 
 pub fn Board.outcome(self) -> Outcome {
   require @is_over()
 
   if @marker.has_found(@treasure) { return :spotted }
-  var search = Traversal.new(self)
-  if search.reaches(self, @treasure) { :hidden } else { :swept }
+  var traversal = Traversal.new()
+  if traversal.reaches(self, @treasure) { :hidden } else { :swept }
 }
 
 // The blame is only known if the board has been played from its first turn.

@@ -6,76 +6,74 @@ import ./board_planner { Draft }
 import ./dice { Lane, lanes }
 import ./floors { Design }
 import ./game { Move }
-import ./grid { Cell }
+import ./grid
 import ./heap { Kind, Side }
-import ./mazes { Mazes }
+import ./mazes { Mazes, Site }
 
-// A lane's search for the floor of the seed at `index`.
-type Search { index: Size, rng: Rng }
+pub data Wanted { seed: u64, depth: Depth }
 
-// This is all scratch space, so one generator can be used for any seeds and depths.
-pub type Generator {
+// A lane's search for the floor at `index`.
+type Search { index: Size, depth: Depth, rng: Rng }
+
+// This is all scratch space.
+type Generator {
   mazes: Mazes = Mazes.new(),
   start: Board = Board.new(),
   approach: List<Move> = [],
   draft: Draft = Draft.new(),
 }
 
-pub fn Generator.new() -> Generator { Generator {} }
-
-// Passes `visit` each seed's index, floor and solution, in no particular order.
-pub fn Generator.generate(edit self, seeds: [u64], depth: Depth, visit: fn(Size, Board, [Move])) {
-  if seeds.is_empty() { return }
-  design = floors.design_of(depth)
-  kinds = kinds_by_draw(design)
-  var searches: [Search?; lanes] = [none; lanes], next = 0
+// Passes `visit` each floor's index, start and solution, in no particular order. All the lanes take
+// as long as the largest maze, so it's fastest if the deepest floors come first.
+pub fn generate(wanted: [Wanted], visit: fn(Size, Board, [Move])) {
+  var generator = Generator {}, searches: [Search?; lanes] = [none; lanes], next = 0
   loop {
-    var ends: [(Cell, Cell)?; lanes] = [none; lanes]
+    var sites: [Site?; lanes] = [none; lanes]
     for lane, edit slot in searches {
-      if slot is none and next < seeds.size {
-        slot = Search { index: next, rng: random.stream(seeds[next], depth) }
+      if slot is none and wanted.get(next) is some(floor) {
+        slot = Search {
+          index: next,
+          depth: floor.depth,
+          rng: random.stream(floor.seed, floor.depth),
+        }
+
         next += 1
       }
 
       if edit slot is some(search) {
-        ends[lane] = draw_ends(edit search.rng, design)
-        @mazes.dice.load(lane, search.rng)
+        sites[lane] = draw_site(edit search.rng, designs[search.depth - 1])
+        generator.mazes.dice.load(lane, search.rng)
       }
     }
 
-    if ends.all(found => found is none) { return }
-    @mazes.draw(design, ends)
+    if sites.all(site => site is none) { return }
+    generator.mazes.draw(sites)
     for lane in 0..lanes {
-      (some(search), some((entrance, treasure))) = (searches[lane], ends[lane]) else continue
+      (some(search), some(site)) = (searches[lane], sites[lane]) else continue
       searches[lane] = none
-      var rng = @mazes.dice.unload(lane) else {
-        floor = floors.generate(seeds[search.index], depth)
+      var rng = generator.mazes.dice.unload(lane) else {
+        floor = floors.generate(wanted[search.index].seed, search.depth)
         visit(search.index, Board.of(floor.start) else panic("every floor fits"), floor.solution)
         continue
       }
 
-      var layout = Layout { width: design.width, height: design.height, entrance, treasure }
-      if @read_maze(edit layout, lane, kinds)
-          and add_vault(
-            edit rng,
-            edit layout,
-            design.treasure_doors,
-            floors.antechamber_kind(depth),
-          )
-          and @solve(layout, depth, design) {
-        visit(search.index, @start, @draft.moves)
+      if generator.finish(edit rng, lane, site, search.depth) {
+        visit(search.index, generator.start, generator.draft.moves)
       } else {
-        searches[lane] = Search { index: search.index, rng }
+        searches[lane] = Search { ..search, rng }
       }
     }
   }
 }
 
-// Returns the entrance and the treasure's cell.
-fn draw_ends(edit rng: Rng, design: Design) -> (Cell, Cell) {
+const designs = List.filled_by(barrier.last_floor, above => floors.design_of(above + 1))
+const kind_tables = designs.map(design => kinds_by_draw(design))
+
+fn draw_site(edit rng: Rng, design: Design) -> Site {
   entrance = grid.cell_at(0, rng.below(design.height))
   y = rng.between(1, design.height - 2)
-  (entrance, grid.cell_at(rng.between(design.width * 3 / 4, design.width - 2), y))
+  treasure = grid.cell_at(rng.between(design.width * 3 / 4, design.width - 2), y)
+  Site { width: u32(design.width), height: u32(design.height), entrance, treasure }
 }
 
 fn kinds_by_draw(design: Design) -> [Kind; 100] {
@@ -88,19 +86,29 @@ fn kinds_by_draw(design: Design) -> [Kind; 100] {
   kinds
 }
 
-// Returns false if the lane has no maze.
-fn Generator.read_maze(self, edit layout: Layout, lane: Lane, kinds: [Kind; 100]) -> Bool {
+// Makes the lane's maze into a floor, and returns whether it's one to keep.
+fn Generator.finish(edit self, edit rng: Rng, lane: Lane, site: Site, depth: Depth) -> Bool {
   count = @mazes.room_counts[lane]
   if count == 0 { return false }
-  for rank in 1..count {
-    (cell, contents) = (@mazes.rooms[rank][lane], @mazes.contents[rank][lane])
-    layout.exits[cell] = u8(contents & 15)
-    layout.kinds[cell] = kinds[contents >> 4]
+
+  (design, kinds) = (designs[depth - 1], kind_tables[depth - 1])
+  var layout = Layout {
+    width: design.width,
+    height: design.height,
+    entrance: site.entrance,
+    treasure: site.treasure,
   }
 
-  layout.exits[layout.entrance] = u8(@mazes.contents[0][lane] & 15)
-  layout.kinds[layout.entrance] = if kinds.has(:sealed) { :sealed } else { :plain }
-  true
+  for rank in 0..Int(count) {
+    room = @mazes.room(lane, rank)
+    layout.exits[mazes.cell_of(room)] = mazes.doors_of(room)
+    layout.kinds[mazes.cell_of(room)] = kinds[mazes.kind_draw_of(room)]
+  }
+
+  has_sealed_rooms = design.hazards.any(((kind, _)) => kind is :sealed)
+  layout.kinds[site.entrance] = if has_sealed_rooms { :sealed } else { :plain }
+  add_vault(edit rng, edit layout, design.treasure_doors, floors.antechamber_kind(depth))
+    and @solve(layout, depth, design)
 }
 
 // Returns false if the treasure's cell has too few neighbours.

@@ -1,28 +1,30 @@
-// Returns what each seed gives, with its board forecast to the end.
-fn fast_floors(seeds: [u64], depth: Depth) -> List<(Board, List<Move>)?> {
-  var generator = Generator.new(), found = List<(Board, List<Move>)?>.filled(seeds.size, none)
-  generator.generate(seeds, depth, (index, start, solution) => {
-    expect found[index] is none
-    found[index] = (start, solution)
+fn compare(wanted: [Wanted]) {
+  var visits = List.filled(wanted.size, 0)
+  generate(wanted, (index, start, solution) => {
+    visits[index] += 1
+    floor = floors.generate(wanted[index].seed, wanted[index].depth)
+    var expected = Board.of(floor.start) else panic("every floor fits"), actual = copy start
+    expect solution == floor.solution
+    expect (actual.entrance, actual.treasure) == (expected.entrance, expected.treasure)
+    used = grid.cells_used(actual.width)
+    expect actual.kinds[..used] == expected.kinds[..used]
+    for side in 0..4 {
+      expect actual.doors[side][..used] == expected.doors[side][..used]
+    }
+
+    actual.play_out([])
+    expected.play_out([])
+    expect actual.ending() == expected.ending()
   })
 
-  found
+  expect visits.all(count => count == 1)
 }
 
-fn compare(seeds: [u64], depth: Depth) {
-  for index, found in fast_floors(seeds, depth) {
-    (start, solution) = found else panic("a seed was left out")
-    floor = floors.generate(seeds[index], depth)
-    var expected = Board.of(floor.start) else panic("every floor fits"), actual = copy start
-    expect actual.turns_left() == expected.turns_left()
-    expect actual == expected and solution == floor.solution
-  }
-}
-
-test "it gives the plain generator's floors" (first: u64, count: u8, depth: Depth) {
-  compare(List.filled_by(count % 12, at => first +% u64(at)), depth)
+test "it gives the plain generator's floors, whatever shares the lanes" (wanted: List<Wanted>) {
+  compare(wanted.first_items(20))
 }
 
 test "it gives them when lanes are used again" {
-  compare(List.filled_by(30, at => u64(at)), each(1..8))
+  depth = each(1..8)
+  compare(List.filled_by(30, at => Wanted { seed: u64(at), depth }))
 }

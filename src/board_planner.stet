@@ -1,12 +1,12 @@
 // The planner, on a Board. It finds just the moves that planner.stet does, which is the one to read
 // for what the tricks are.
-import arrays
 import ./barrier { Depth }
 import ./board { Board, Traversal }
 import ./game { Game, Key, Move }
 import ./grid { Cell, cell_count, nowhere }
-import ./heap { Side }
+import ./heap { Kind, Side }
 import ./planner { Cutting, Planting, Trick }
+import ./search { Search }
 
 // Returns winning moves, by the simplest trick that works. There are none to make if waiting wins.
 pub fn plan(start: Game) -> List<Move>? {
@@ -27,10 +27,7 @@ pub type Draft {
   state: Board = Board.new(),
   pub readonly moves: List<Move> = [],
   holders: List<Cell> = [],  // these include every room that has a door to the treasure
-  // The search for a route. A step has a cell in its low 16 bits. Above them is four times the
-  // place of the step before, plus the side of the door between them.
-  is_new: [Bool; cell_count] = [true; cell_count],
-  steps: [u32; cell_count] = [0; cell_count],
+  routes: Search = Search.new(),
 }
 
 type Stuck {}
@@ -43,7 +40,7 @@ pub fn Draft.find_trick(edit self, start: Board, depth: Depth, opening: [Move]) 
   @holders.clear()
   add_holders(edit @holders, start)
   for cuts_first in [true, false] {
-    @state = start
+    @state.copy_from(start)
     @moves.clear()
     @moves.extend(opening)
     @play_from(0) catch _ { return false }
@@ -57,6 +54,7 @@ pub fn Draft.find_trick(edit self, start: Board, depth: Depth, opening: [Move]) 
 simd fn add_holders(edit holders: List<Cell>, state: Board) {
   treasure = state.treasure
   for first in 0..cell_count by 32 {
+    if first >= grid.cells_used(state.width) { break }
     var found: u32 = 0
     for k in 0..32 {
       at = first + k
@@ -110,9 +108,9 @@ fn Draft.pick_up(edit self, planting: Planting) {
 
 fn Draft.plant(edit self, planting: Planting) {
   if not is_equipped(@state, planting) { fail Stuck {} }
-  var search = Traversal.new(@state)
+  var traversal = Traversal.new()
   @walk(@route((state, room) => {
-    planting_move(state, room, planting) is not none and search.reaches(state, room)
+    planting_move(state, room, planting) is not none and traversal.reaches(state, room)
   }))
 
   move = planting_move(@state, @state.player, planting) else fail Stuck {}
@@ -202,8 +200,8 @@ inline fn exposed_side(state: Board, room: Cell) -> Side? {
 fn Draft.is_planted(self) -> Bool {
   for room in @holders {
     if treasure_side(@state, room) is some(side) and @state.has_passed(room, side) {
-      var search = Traversal.new(@state)
-      if search.reaches(@state, room) { return true }
+      var traversal = Traversal.new()
+      if traversal.reaches(@state, room) { return true }
     }
   }
 
@@ -218,51 +216,27 @@ fn Draft.route_to_exposed(edit self) -> Size? {
 // Searches for the shortest walk to a room that meets `is_goal`, and returns the place of its last
 // step. It keeps out of safepoints while the player carries a reference to the treasure.
 inline fn Draft.route(edit self, is_goal: fn(Board, Cell) -> Bool) -> Size? {
-  var size = 1, place = 0
-  @steps[0] = @state.player
-  while place < size {
-    room = Cell(@steps[place] & 0xffff)
-    if is_goal(@state, room) { return place }
-    if place == 0 { size = @begin_search() }
-
-    targets = arrays.map(Side.all, side => @state.door(room, side))
-    var were_new = [0; 4]
-    for side in 0..4 {
-      were_new[side] = Int(@is_new[targets[side]])
-      @is_new[targets[side]] = false
-    }
-
-    for side in 0..4 {
-      @steps[size] = u32((4 * place + side) << 16) + targets[side]
-      size += were_new[side]
-    }
-
-    place += 1
-  }
-
-  none
+  if is_goal(@state, @state.player) { return 0 }
+  @begin_search()
+  place = @routes.spread(@state.doors, 0, none, (_, room) => is_goal(@state, room))
+  if place < @routes.size { place } else { none }
 }
 
-// Returns how many steps there are to begin with. The second, if any, is the way home.
-simd fn Draft.begin_search(edit self) -> Size {
-  is_safe = not (@state.keys.has(@state.treasure) or stencil_has_treasure(@state))
-  for cell in 0..cell_count { @is_new[cell] = is_safe | (@state.kinds[cell] != :safepoint) }
-  for cell in [nowhere, @state.player, @state.entrance] { @is_new[cell] = false }
-  @steps[1] = @state.entrance
-  if @state.player == @state.entrance { 1 } else { 2 }
+simd fn Draft.begin_search(edit self) {
+  carries_treasure = @state.keys.has(@state.treasure) or stencil_has_treasure(@state)
+  avoided = if carries_treasure { Kind.safepoint } else { :rock }
+  @routes.restart(cell => Int(@state.kinds[cell]) != Int(avoided))
+  @routes.place(@state.player, 0)
+  if @state.player != @state.entrance { @routes.place(@state.entrance, 0) }
 }
 
 // Follows the route that the last search found.
-fn Draft.walk(edit self, last: Size?) {
-  var place = last else fail Stuck {}
+fn Draft.walk(edit self, found: Size?) {
+  last = found else fail Stuck {}
+  if last == 0 { return }
   first = @moves.size
-  while place > 0 {
-    step = @steps[place]
-    is_home = place == 1 and @state.player != @state.entrance
-    @moves.push(if is_home { :home } else { :go(Side.all[Int(step >> 16) % 4]) })
-    place = Int(step >> 18)
-  }
-
+  start = @routes.trace_back(@routes.queue[last], edit @moves)
+  if search.entry_cell(start) != @state.player { @moves.push(:home) }
   @moves[first..].reverse()
   @play_from(first)
 }

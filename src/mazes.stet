@@ -1,63 +1,114 @@
-// Draws eight mazes at once. Each takes the same draws in the same order as `draw_layout` in
-// floors.stet, which is the one to read for what a maze is like.
+// Draws a maze in each lane of a vector. Each takes the same draws in the same order as
+// `draw_layout` in floors.stet, which is the one to read for what a maze is like.
 //
-// Sets of sides are four bits, in the order of `Side`.
+// A set of sides is four bits, in the order of `Side`.
 import arrays
+import cpu/simd
 import cpu/simd512
-import ./dice { Dice, Lane, Row, lanes }
-import ./floors { Design }
+import ./dice { Count, Dice, Lane, Words, lanes, widen }
+import ./floors
 import ./grid { Cell, cell_count, stride }
 import ./heap { Side }
 
+// What's settled before a maze is drawn.
+pub data Site { width: u32, height: u32, entrance: Cell, treasure: Cell }
+
+// From its lowest bit, a room has its cell (9 bits), the sides that have doors (4), and the side of
+// its way back (4). The rest is first its rank, which is its place in the order that rooms were
+// made, then the sides that have rooms, and lastly the draw for its kind.
+pub type Room = u32
+
+const cell_mask: Room = 511
+const doors_shift = 9
+const back_shift = 13
+const rest_shift = 17
+
+pub fn cell_of(room: Room) -> Cell { Cell(room & cell_mask) }
+pub fn doors_of(room: Room) -> u8 { u8((room >> doors_shift) & 15) }
+pub fn kind_draw_of(room: Room) -> Int { Int(room >> rest_shift) }
+
+// A bit for each cell of each lane, with the lanes' words side by side. It starts a column early,
+// so that the bit with a cell's number is that of its neighbour to the west.
+type CellSet = [u32; (Int(cell_mask) / 32 + 2) * lanes]
+
 const max_rooms = grid.max_width * grid.max_height
 
-// While a maze grows, a cell is closed, free, or a room. A room is 16 times the side that the
-// passage to it was dug on.
-const closed: u8 = 0
-const free: u8 = 1
-
-fn dug_towards(side: Side) -> u8 { u8(16) << Int(side) }
+// The slots have each lane's rooms by rank, then a spare one, and then a stack of growing rooms.
+// A lane with no more of those goes on moving an idle room, which is off the grid, from the bottom
+// of its stack to the spare slot.
+const spare_slot: u32 = max_rooms
+const stack_base: u32 = spare_slot + 1
+const idle_room: Room = (spare_slot << rest_shift) | (cell_count + stride)
 
 pub type Mazes {
   pub dice: Dice = Dice.new(),
-  // This is 0 for a lane that has no maze.
-  pub readonly room_counts: [Size; lanes] = [0; lanes],
-  // The rooms in the order that they were made.
-  pub readonly rooms: [[Cell; lanes]; max_rooms + 1] = [[0; lanes]; max_rooms + 1],
-  // For each of those, the sides that have doors, and above them the draw for its kind.
-  pub readonly contents: [[u16; lanes]; max_rooms] = [[0; lanes]; max_rooms],
-  cells: [u8; cell_count * lanes] = [closed; cell_count * lanes],
-  links: [u16; cell_count * lanes] = [0; cell_count * lanes],
-  growing: [[u16; lanes]; max_rooms + 1] = [[0; lanes]; max_rooms + 1],
+  pub readonly room_counts: [Count; lanes] = [0; lanes],
+  open_cells: CellSet = [0; (Int(cell_mask) / 32 + 2) * lanes],
+  slots: [Room; (2 * max_rooms + 3) * lanes] = [idle_room; (2 * max_rooms + 3) * lanes],
 }
 
 pub fn Mazes.new() -> Mazes { Mazes {} }
 
-// Draws a maze in each lane that has an entrance and a treasure. It has no rooms if the rock has
-// cut off too much of it.
-pub fn Mazes.draw(edit self, design: Design, ends: [(Cell, Cell)?; lanes]) {
-  @scatter_rock(design.width, design.height)
-  var sizes = [0; lanes]
-  for lane, found in ends {
-    (entrance, treasure) = found else continue
-    @cells[Int(treasure) * lanes + lane] = closed
+pub fn Mazes.room(self, lane: Lane, rank: Int) -> Room { @slots[rank * lanes + lane] }
 
-    // The entrance is on the west edge, so no room takes this for a passage of its own.
-    @cells[Int(entrance) * lanes + lane] = dug_towards(:east)
-    (@rooms[0][lane], @growing[0][lane], sizes[lane]) = (entrance, entrance, 1)
+// Draws a maze in each lane that has a site. It has no rooms if the rock has cut off too much of
+// it.
+pub fn Mazes.draw(edit self, sites: [Site?; lanes]) {
+  var widths = [u32(0); lanes], heights = [u32(0); lanes]
+  for lane, found in sites {
+    if found is some(site) { (widths[lane], heights[lane]) = (site.width, site.height) }
   }
 
-  @room_counts = [0; lanes]
-  @grow(sizes)
-  @find_links(design.height)
-  @add_ways_back(@room_counts.max() else 0)
+  @scatter_rock(widths, heights)
+  for lane, found in sites {
+    @room_counts[lane] = u32(found is not none)
+    site = found else continue
+    set_cell(edit @open_cells, lane, site.treasure, false)
+    set_cell(edit @open_cells, lane, site.entrance, true)
+  }
+
+  var free = copy @open_cells
+  for lane, found in sites {
+    @slots[(stack_base + 1) * lanes + lane] = idle_room
+    site = found else continue
+    set_cell(edit free, lane, site.entrance, false)
+    @slots[(stack_base + 1) * lanes + lane] = site.entrance
+  }
+
+  @grow(edit free)
+  @add_ways_back()
   for lane, edit count in @room_counts {
-    if count * 4 >= design.width * design.height * 3 { continue }
-    for edit row in @contents[..count] { row[lane] = 0 }
-    count = 0
+    if count * 4 < widths[lane] * heights[lane] * 3 { count = 0 }
   }
 
-  @furnish(@room_counts.max() else 0)
+  @furnish()
+}
+
+fn set_cell(edit cells: CellSet, lane: Lane, cell: Cell, is_in: Bool) {
+  at = Int(cell) + stride
+  edit word = cells[at / 32 * lanes + lane]
+  word = (word & ~(u32(1) << (at % 32))) | (u32(is_in) << (at % 32))
+}
+
+// Returns the two words of each lane's set that have its room's neighbours.
+inline fn words_around(cells: CellSet, rooms: [Room; lanes]) -> (Words, Words) {
+  var low = [u32(0); lanes], high = [u32(0); lanes]
+  for k in 0..lanes {
+    low[k] = cells[((rooms[k] & cell_mask) >> 5) * lanes + u32(k)]
+  }
+
+  for k in 0..lanes {
+    high[k] = cells[((rooms[k] & cell_mask) >> 5) * lanes + u32(k) + lanes]
+  }
+
+  (low, high)
+}
+
+// Returns the sides of the cell whose neighbours are in a set, given its two words around the cell.
+inline fn sides_in(low: u32, high: u32, cell: u32) -> u32 {
+  shift = Int(cell & 31)
+  window = (low >> shift) | ((high <<% 1) <<% (31 - shift))
+  ((window >> (stride - 1)) & 0b101) | (((high >> shift) & 1) << 1) | ((window & 1) << 3)
 }
 
 const rock_limit = dice.percent_limit(floors.rock_percent)
@@ -65,16 +116,25 @@ const newest_limit = dice.percent_limit(floors.newest_percent)
 const way_back_limit = dice.percent_limit(floors.way_back_percent)
 const shortcut_limit = dice.percent_limit(floors.shortcut_percent)
 
-simd fn Mazes.scatter_rock(edit self, width: Int, height: Int) {
+simd fn Mazes.scatter_rock(edit self, widths: Words, heights: Words) {
   simd512.enable()
-  @cells.fill(closed)
+  @open_cells.fill(0)
   var rolling = @dice
+  (width, height) = (widths.max() else 0, heights.max() else 0)
   for y in 0..height {
+    var row_widths = [u32(0); lanes]
+    for k in 0..lanes {
+      row_widths[k] = if y < heights[k] { widths[k] } else { 0 }
+    }
+
+    wide_widths = widen(row_widths)
     for x in 0..width {
-      draws = rolling.roll(_ => true)
-      edit cell = @cells.chunk(grid.cell_at(x, y), lanes)
+      draws = rolling.roll(k => u64(x) < wide_widths[k])
+      at = Int(grid.cell_at(x, y)) + stride
+      edit words = @open_cells.chunk(at / 32, lanes)
+      bit = u32(1) << (at % 32)
       for k in 0..lanes {
-        cell[k] = if draws[k] < rock_limit { closed } else { free }
+        words[k] |= if (x < row_widths[k]) & (draws[k] >= rock_limit) { bit } else { 0 }
       }
     }
   }
@@ -82,122 +142,118 @@ simd fn Mazes.scatter_rock(edit self, width: Int, height: Int) {
   @dice = rolling
 }
 
-// What becomes of a growing room: either a passage is dug from it, or it stops growing. The fields
-// let one run of instructions do both.
-type Growth {
-  offset: i8,
-  flip: u8,    // turns a free cell into a room
-  change: i8,  // in the number of growing rooms
-  stops: u16,  // all ones or all zeros
-}
-
-// The index is 16 times the side to try first, plus the set of free sides.
-const growths: [Growth; 64] = arrays.filled_by(index => {
-  for turn in 0..4 {
-    side = Side.all[(index / 16 + turn) % 4]
-    if (index >> Int(side)) & 1 == 1 {
-      return Growth {
-        offset: i8(grid.offset(side)),
-        flip: free | dug_towards(side),
-        change: 1,
-        stops: 0,
-      }
-    }
+// For each side to try first, this has two bits for each set of sides, with the one to choose.
+const first_sides: [u32; 4] = arrays.filled_by(first => {
+  var chosen: u32 = 0
+  for sides in 1..16 {
+    var side = first
+    while (sides >> side) & 1 == 0 { side = (side + 1) % 4 }
+    chosen |= u32(side) << (2 * sides)
   }
 
-  Growth { offset: 0, flip: 0, change: -1, stops: 0xffff }
+  chosen
 })
 
-// Each step of a maze depends on the one before, and can't be predicted. So the lanes take turns,
-// and a step has no branches, which lets the processor work on several at once.
-simd fn Mazes.grow(edit self, first_sizes: [Int; lanes]) {
+// These are by the side that's dug on.
+const bit_offsets = arrays.map(Side.all, side => u32(stride + grid.offset(side)))
+const passages = arrays.map(Side.all, side => Room(1) << (doors_shift + Int(side)))
+const ways_back = arrays.map(Side.all, side => Room(1) << (back_shift + Int(side.opposite())))
+
+// Each step picks a growing room, and either digs a passage from it or puts it away by its rank.
+simd fn Mazes.grow(edit self, edit free: CellSet) {
   simd512.enable()
-  var sizes = first_sizes, rolling = copy @dice, left = sizes.sum(), step = 0
+  simd.enable_gathers()
+  var sizes = copy @room_counts, counts = @room_counts, rolling = copy @dice
+  var left = sizes.sum()
   while left > 0 {
     rolls = rolling.roll(_ => true)
-    draws = rolling.draw(k => rolls[k] >= newest_limit)
+    wide_rolls = widen(rolls)
+    picks = rolling.pick(sizes, k => wide_rolls[k] >= newest_limit)
     turns = rolling.draw(_ => true)
-    var picks = [u64(0); lanes], firsts = [u64(0); lanes], ended: u64 = 0
+
+    var at = [u32(0); lanes], from = [Room(0); lanes], newest = [Room(0); lanes]
     for k in 0..lanes {
-      picks[k] = if rolls[k] < newest_limit { u64.max_value() } else { draws[k] }
-      firsts[k] = (turns[k] >> 62) << 4
+      place = if rolls[k] < newest_limit { sizes[k] } else { dice.scale(picks[k], sizes[k]) + 1 }
+      at[k] = (stack_base + place) * lanes + u32(k)
     }
 
-    for lane in 0..lanes {
-      size = sizes[lane]
-      if size == 0 { continue }
-      if picks[lane] *% u64(size) < u64(size) { @dice.doubt(lane) }
-      sizes[lane] = @grow_once(lane, step, size, Int(picks[lane].mul_high(u64(size))), firsts[lane])
-      if sizes[lane] == 0 {
-        @room_counts[lane] = step / 2 + 1
-        ended |= u64(1) << lane
-        left -= 1
-      }
+    for k in 0..lanes { from[k] = @slots[at[k]] }
+    for k in 0..lanes { newest[k] = @slots[(stack_base + sizes[k]) * lanes + u32(k)] }
+    (low, high) = words_around(free, from)
+
+    var word_at = [u32(0); lanes], word = [u32(0); lanes], stays = [Room(0); lanes]
+    var slot = [u32(0); lanes], stored = [Room(0); lanes], ended: u32 = 0
+    var new_counts = [u32(0); lanes], new_sizes = [u32(0); lanes]
+    for k in 0..lanes {
+      cell = from[k] & cell_mask
+      choices = sides_in(low[k], high[k], cell)
+      side = (first_sides[turns[k] >> 30] >> Int(2 * choices)) & 3
+      digs = choices != 0
+
+      // If there's nowhere to dig, this clears a bit that's clear already.
+      bit = cell + bit_offsets[side]
+      word_at[k] = (bit >> 5) * lanes + u32(k)
+      word[k] = (if bit >> 5 == cell >> 5 { low[k] } else { high[k] }) & ~(u32(1) << Int(bit & 31))
+      made = (bit + ways_back[side] - stride) | (counts[k] << rest_shift)
+      stays[k] = if digs { from[k] | passages[side] } else { newest[k] }
+      stored[k] = if digs { made } else { from[k] }
+      place = if digs { stack_base + sizes[k] + 1 } else { from[k] >> rest_shift }
+      slot[k] = place * lanes + u32(k)
+      ended |= if (not digs) & (sizes[k] == 1) { u32(1) << k } else { 0 }
+      new_counts[k] = if digs { counts[k] + 1 } else { counts[k] }
+      new_sizes[k] = if digs { sizes[k] + 1 } else { max(sizes[k], 1) - 1 }
     }
 
-    if ended != 0 { @dice.copy_lanes(rolling, ended) }
-    step += 1
+    (counts, sizes) = (as_counts(new_counts), as_counts(new_sizes))
+    for k in 0..lanes { free[word_at[k]] = word[k] }
+    for k in 0..lanes { @slots[at[k]] = stays[k] }
+    for k in 0..lanes { @slots[slot[k]] = stored[k] }
+    if ended != 0 {
+      @dice.copy_lanes(rolling, ended)
+      left -= u32(ended.count_ones())
+    }
   }
+
+  @room_counts = counts
 }
 
-// Returns the new number of growing rooms.
-inline fn Mazes.grow_once(edit self, lane: Lane, step: Int, size: Int, at: Int, first: u64) -> Int {
-  (from, newest) = (@growing[at][lane], @growing[size - 1][lane])
-  here = Int(from) * lanes + lane
-  around = Int(@cells[here - stride * lanes])
-    + 2 * Int(@cells[here + lanes])
-    + 4 * Int(@cells[here + stride * lanes])
-    + 8 * Int(@cells[here - lanes])
-  growth = growths[Int(first) + (around & 15)]
-  to = Cell(Int(from) + growth.offset)
-  @cells[Int(to) * lanes + lane] ^= growth.flip
+// This checks all the lanes at once, which a plain conversion doesn't.
+inline fn as_counts(numbers: Words) -> [Count; lanes] {
+  var counts = [Count(0); lanes], misfits: u32 = 0
+  for k in 0..lanes {
+    counts[k] = min(numbers[k], dice.max_count)
+    misfits |= if counts[k] != numbers[k] { u32(1) << k } else { 0 }
+  }
 
-  // Each step so far has added a room or stopped one, which tells how many there are.
-  @rooms[(step + size + 1) >> 1][lane] = to
-  @growing[size][lane] = to
-  @growing[at][lane] = from ^ ((from ^ newest) & growth.stops)
-  size + growth.change
+  if misfits != 0 { panic("a maze has more rooms than cells") }
+  counts
 }
 
-// A cell's links are three sets: the passages that were dug from it, the sides that have rooms, and
-// the way back.
-simd fn Mazes.find_links(edit self, height: Int) {
+// This also finds the sides that have rooms. An open cell beside a room is always a room.
+simd fn Mazes.add_ways_back(edit self) {
   simd512.enable()
-  for first in stride * lanes..(height + 1) * stride * lanes by 32 {
-    around = @cells[first - stride * lanes..first + stride * lanes + 32]
-    edit found = @links[first..first + 32]
-    for k in 0..32 {
-      here = stride * lanes + k
-      (north, east) = (u16(around[here - stride * lanes]), u16(around[here + lanes]))
-      (south, west) = (u16(around[here + stride * lanes]), u16(around[here - lanes]))
-      passages = ((north & 16) | (east & 32) | (south & 64) | (west & 128)) >> 4
-      neighbours = min(north, 16) & 16 | (min(east, 16) & 16) << 1 | (min(south, 16) & 16) << 2
-        | (min(west, 16) & 16) << 3
-      dug = u16(around[here]) >> 4
-      found[k] = passages | neighbours | ((dug << 2 | dug >> 2) & 15) << 8
-    }
-  }
-}
-
-// A lane with fewer rooms than `count` has no links in the rest, and so draws nothing for them.
-simd fn Mazes.add_ways_back(edit self, count: Int) {
-  simd512.enable()
-  edit rows = @contents[..count]
-  for rank, edit row in rows {
-    for lane in 0..lanes { row[lane] = @links[Int(@rooms[rank][lane]) * lanes + lane] }
-  }
-
-  for lane, filled in @room_counts {
-    for edit row in rows[filled..] { row[lane] = 0 }
-  }
-
+  simd.enable_gathers()
   var rolling = @dice
-  for edit row in rows[min(1, count)..] {
-    links = widen(row)
-    draws = rolling.roll(k => links[k] & 15 != 0)
+  counts = copy @room_counts
+  for rank in 0..Int(counts.max() else 0) {
+    edit row = @slots.chunk(rank, lanes)
+    var rooms = [Room(0); lanes]
     for k in 0..lanes {
-      has_way_back = (links[k] & 15 == 0) | (draws[k] < way_back_limit)
-      row[k] = u16.wrap(if has_way_back { links[k] | links[k] >> 8 } else { links[k] })
+      rooms[k] = if rank < counts[k] { row[k] } else { 0 }
+    }
+
+    (low, high) = words_around(@open_cells, rooms)
+
+    // The entrance has no way back, and a dead end always has one.
+    doors_mask = if rank == 0 { 0 } else { Room(15) << doors_shift }
+    wide_rooms = widen(rooms)
+    draws = rolling.roll(k => wide_rooms[k] & u64(doors_mask) != 0)
+    for k in 0..lanes {
+      has_way_back = (rooms[k] & doors_mask == 0) | (draws[k] < way_back_limit)
+      back = if has_way_back { (rooms[k] >> back_shift) & 15 } else { 0 }
+      neighbours = sides_in(low[k], high[k], rooms[k])
+      row[k] =
+        (rooms[k] & ((1 << back_shift) - 1)) | (back << doors_shift) | (neighbours << rest_shift)
     }
   }
 
@@ -205,37 +261,37 @@ simd fn Mazes.add_ways_back(edit self, count: Int) {
 }
 
 // Draws the shortcuts, and then the kinds.
-simd fn Mazes.furnish(edit self, count: Int) {
+simd fn Mazes.furnish(edit self) {
   simd512.enable()
-  edit rows = @contents[..count]
   var rolling = @dice
-  for edit row in rows {
-    var links = widen(row)
+  counts = copy @room_counts
+  most = Int(counts.max() else 0)
+  for rank in 0..most {
+    edit row = @slots.chunk(rank, lanes)
+    var rooms = [Room(0); lanes]
+    for k in 0..lanes {
+      rooms[k] = if rank < counts[k] { row[k] } else { 0 }
+    }
+
+    wide_rooms = widen(rooms)
     for side in 0..4 {
-      (door, neighbour) = (u64(1) << side, u64(16) << side)
-      draws = rolling.roll(k => links[k] & neighbour != 0)
+      (door, neighbour) = (Room(1) << (doors_shift + side), Room(1) << (rest_shift + side))
+      draws = rolling.roll(k => wide_rooms[k] & u64(neighbour) != 0)
       for k in 0..lanes {
-        is_added = (links[k] & neighbour != 0) & (draws[k] < shortcut_limit)
-        links[k] = if is_added { links[k] | door } else { links[k] }
+        is_added = (rooms[k] & neighbour != 0) & (draws[k] < shortcut_limit)
+        rooms[k] = if is_added { rooms[k] | door } else { rooms[k] }
       }
     }
 
-    for k in 0..lanes { row[k] = u16.wrap(links[k]) }
+    for k in 0..lanes { row[k] = rooms[k] & ((1 << rest_shift) - 1) }
   }
 
-  for edit row in rows[min(1, count)..] {
-    links = widen(row)
-    draws = rolling.roll(k => links[k] != 0)
-    for k in 0..lanes {
-      row[k] = u16.wrap(links[k] & 15 | dice.percent_of(draws[k]) << 4)
-    }
+  wide_counts = widen(arrays.map(counts, count => u32(count)))
+  for rank in 1..most {
+    edit row = @slots.chunk(rank, lanes)
+    draws = rolling.roll(k => u64(rank) < wide_counts[k])
+    for k in 0..lanes { row[k] |= dice.scale(draws[k], 100) << rest_shift }
   }
 
   @dice = rolling
-}
-
-inline fn widen(row: [u16; lanes]) -> Row {
-  var wide = [u64(0); lanes]
-  for k in 0..lanes { wide[k] = row[k] }
-  wide
 }

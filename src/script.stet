@@ -161,8 +161,7 @@ table side_of(byte: u8) -> Side? {
 }
 
 // Plays the moves to the floor's end, as `Game.play_out` does, and says which one was refused.
-pub fn replay(start: Board, moves: [Move]) -> Ending {
-  var state = copy start
+pub fn replay(edit state: Board, moves: [Move]) -> Ending {
   state.play_out(moves) catch reason { fail Refused { number: state.turn + 1, reason } }
   state.ending()
 }

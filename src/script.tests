@@ -43,13 +43,13 @@ test "no line makes the parser panic" (line: List<u8>) {
 }
 
 test "a replay names the move that was refused" {
-  start = corridor_board()
-  expect replay(start, [:go(:east), :go(:north)]) fails Refused { number: 2, reason: :no_door }
+  var state = corridor_board()
+  expect replay(edit state, [:go(:east), :go(:north)]) fails Refused { number: 2, reason: :no_door }
 }
 
 test "moves after the floor's end are left unplayed" {
-  start = corridor_board()
-  expect replay(start, List.filled(20, Move.wait) + [:go(:north)]).turn == 7
+  var state = corridor_board()
+  expect replay(edit state, List.filled(20, Move.wait) + [:go(:north)]).turn == 7
 }
 
 // The plain parser, which reads a word at a time.

@@ -1,0 +1,124 @@
+// A breadth-first search through doors, which the marker, the verdict and the planner each have
+// one of. Doorways are numbered in the order that they're read, four to each room in the queue.
+import arrays
+import ./game { Move }
+import ./grid { Cell, cell_count, nowhere }
+import ./heap { Side }
+
+// For each side, where every cell's door leads.
+pub type Doors = [[Cell; cell_count]; 4]
+
+// A room in the queue. The low 15 bits are its cell, the next is set if it was put there and not
+// found through a door, and the top 16 are how many doorways had been read by then.
+pub type Entry = u32
+
+const placed_bit: Entry = 1 << 15
+
+pub fn entry_cell(entry: Entry) -> Cell { Cell(entry & (placed_bit - 1)) }
+pub fn entry_time(entry: Entry) -> Int { Int(entry >> 16) }
+pub fn is_from_door(entry: Entry) -> Bool { entry & placed_bit == 0 }
+
+pub type Search {
+  pub readonly size: Size = 0,
+  pub readonly queue: [Entry; cell_count] = [0; cell_count],
+  pub is_new: [Bool; cell_count] = all_but_nowhere,
+}
+
+const all_but_nowhere: [Bool; cell_count] = arrays.filled_by(cell => cell != nowhere)
+
+pub inline fn Search.new() -> Search { Search {} }
+
+// Empties the queue, and makes the search keep out of the cells that `is_open` rejects.
+pub inline fn Search.restart(edit self, is_open: fn(Int) -> Bool) {
+  @size = 0
+  for cell in 0..cell_count { @is_new[cell] = is_open(cell) }
+  @is_new[nowhere] = false
+}
+
+pub inline fn Search.copy_from(edit self, other: Search) {
+  @size = other.size
+  grid.copy_blocks(edit @queue, other.queue, other.size)
+  grid.copy_blocks(edit @is_new, other.is_new, cell_count)
+}
+
+pub fn Search.place(edit self, room: Cell, time: Int) {
+  @push(Entry(time << 16) | placed_bit | room)
+}
+
+fn Search.push(edit self, entry: Entry) {
+  @queue[@size] = entry
+  @size += 1
+  @is_new[entry_cell(entry)] = false
+}
+
+pub fn Search.read_doorway(edit self, doors: Doors, doorway: Int) {
+  target = doors[doorway % 4][entry_cell(@queue[doorway / 4])]
+  if @is_new[target] { @push(Entry((doorway + 1) << 16) | target) }
+}
+
+// Reads the doors of each room from the place `first`, until the queue runs out, `wanted` has been
+// found, or `stops_at` says so for a place and its room. Returns the place of the next room.
+pub inline fn Search.spread(
+  edit self,
+  doors: Doors,
+  first: Int,
+  wanted: Cell?,
+  stops_at: fn(Int, Cell) -> Bool,
+) -> Int {
+  var size = @size, next = first
+  for place in first..cell_count {
+    if place >= size or (wanted is some(goal) and not @is_new[goal]) { break }
+    room = entry_cell(@queue[place])
+    if stops_at(place, room) { break }
+
+    // Every target is stored, and only counted if it's new, since a branch couldn't be predicted.
+    targets = [doors[0][room], doors[1][room], doors[2][room], doors[3][room]]
+    var were_new = [0; 4], count = 0
+    for side in 0..4 {
+      were_new[side] = Int(@is_new[targets[side]])
+      @is_new[targets[side]] = false
+    }
+
+    edit added = @queue[size..size + 4]
+    for side in 0..4 {
+      added[count] = Entry(place << 18) + (Entry(side + 1) << 16) + targets[side]
+      count += were_new[side]
+    }
+
+    (size, next) = (size + count, place + 1)
+  }
+
+  @size = size
+  next
+}
+
+// Takes back the rooms that were found after this many doorways had been read.
+pub fn Search.rewind(edit self, time: Int) {
+  var size = @size
+  while entry_time(@queue[size - 1]) > time {
+    size -= 1
+    @is_new[entry_cell(@queue[size])] = true
+  }
+
+  @size = size
+}
+
+// Returns the entry and the side whose door led to this entry.
+pub fn Search.source(self, entry: Entry) -> (Entry, Side) {
+  require is_from_door(entry)
+
+  doorway = entry_time(entry) - 1
+  (@queue[doorway / 4], Side.all[doorway % 4])
+}
+
+// Adds the moves that lead to this entry, last first, and returns the entry that they start from.
+pub fn Search.trace_back(self, last: Entry, edit moves: List<Move>) -> Entry {
+  var entry = last
+  while is_from_door(entry) {
+    (before, side) = @source(entry)
+    moves.push(:go(side))
+    entry = before
+  }
+
+  entry
+}
