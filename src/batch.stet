@@ -1,10 +1,12 @@
 // The commands that don't need a terminal: printing solutions, and replaying scripts.
 import cores
 import io
+import unix { Stderr }
 import ./barrier { Depth }
 import ./board { Board }
 import ./board_floors { Wanted }
 import ./game { Move }
+import ./lines { Lines }
 import ./script { Script }
 import ./story { Ending }
 
@@ -41,44 +43,31 @@ fn solve_batch(first_seed: u64, last_seed: u64, only: Depth?) -> List<u8> {
     for seed in first_seed..=last_seed { wanted.push(Wanted { seed, depth }) }
   }
 
-  var lines = Lines.new(wanted.size)
+  var scripts = Lines.new(wanted.size)
   board_floors.generate(wanted, (at, _, solution) => {
     Wanted { seed, depth } = wanted[at]
     place = Int(seed - first_seed) * (last_depth - first_depth + 1) + depth - first_depth
-    lines.write(place, (edit text) => script.add_line(edit text, seed, depth, solution))
+    scripts.write(place, (edit text) => script.add_line(edit text, seed, depth, solution))
   })
 
-  var output = List<u8>()
-  for at in 0..wanted.size { output.extend(lines.get(at)) }
-  output
+  scripts.joined()
 }
-
-// Numbered lines, which can be written in any order.
-type Lines { text: Text = "", spans: List<(Size, Size)> }
-
-fn Lines.new(count: Size) -> Lines { Lines { spans: List.filled(count, (0, 0)) } }
-
-inline fn Lines.write(edit self, number: Int, add: fn(edit Text)) {
-  start = @text.size
-  add(edit @text)
-  @text.push('\n')
-  @spans[number] = (start, @text.size)
-}
-
-fn Lines.get(self, number: Int) -> [u8] { @text.bytes[@spans[number].0..@spans[number].1] }
 
 // Prints how each scripted game ends. A line that can't be played is reported on standard error,
 // and the rest still are. Returns whether there were no such lines.
 pub fn replay(take input: io.Reader, explains: Bool) -> Bool {
+  // A batch is printed all at once, which would lose the order of its problems among its results.
+  // That only shows if they go to the same place, and then they can all go by standard output.
+  is_merged = io.is_same_file("/dev/stdout", "/dev/stderr") catch _ { false }
   (is_clean, _) = cores.fold_stream(
     Source { input },
     Source.next,
     :in_order,
     true,
-    batch => replay_batch(batch, explains),
+    batch => replay_batch(batch, explains, is_merged),
     (edit so_far, take report) => {
       report.print()
-      so_far = so_far and report.problems.is_empty()
+      so_far = so_far and report.is_clean
     },
   )
 
@@ -125,72 +114,85 @@ fn Source.number(edit self, take text: List<u8>) -> Batch {
 
 simd fn count_breaks(text: [u8]) -> Int { text.count(byte => byte == '\n') }
 
-// What a batch prints. Each problem comes with how much of the results goes before it.
-type Report { results: List<u8> = [], problems: List<(Size, LogLine)> = [] }
+type Report { output: List<u8>, errors: List<u8>, is_clean: Bool }
 
+// Whoever sends the next line may be waiting for this. Lost output is reported at exit.
 fn Report.print(self) {
-  var at = 0
-  for (end, problem) in @problems {
-    Stdout.write(@results[at..end])
-    Log.line(problem)
-    at = end
-  }
-
-  Stdout.write(@results[at..])
-
-  // Whoever sends the next line may be waiting for this answer. Lost output is reported at exit.
+  Stdout.write(@output)
   _ = Stdout.flush()
+  if not @errors.is_empty() { _ = Stderr.write(@errors) }
 }
 
-fn replay_batch(batch: Batch, explains: Bool) -> Report {
-  var scripts = List<(Size, Script)>(), problems = List<LogLine?>()
+// What a batch has to say about each of its lines, by their places in it.
+type Answers {
+  output: Lines,
+  errors: Lines,
+  is_merged: Bool,
+  first_line: Int,
+  is_clean: Bool = true,
+}
+
+fn Answers.add_problem(edit self, place: Size, problem: LogLine) {
+  @is_clean = false
+  number = @first_line + place
+  edit stream = if @is_merged { @output } else { @errors }
+  stream.write(place, (edit text) => text.add("collector: line {number}: {problem}"))
+}
+
+fn replay_batch(batch: Batch, explains: Bool, is_merged: Bool) -> Report {
+  count = count_breaks(batch.text) + 1
+  var answers = Answers {
+    output: Lines.new(count),
+    errors: Lines.new(if is_merged { 0 } else { count }),
+    is_merged,
+    first_line: batch.first_line,
+  }
+
+  var scripts = List<(Size, Script)>(), next_place = 0
+  scripts.reserve(count)
   for line in batch.text.split('\n') {
-    place = problems.size
-    problems.push(none)
     found = script.parse(line) catch e {
-      problems[place] = "collector: line {batch.first_line + place}: {e}"
+      answers.add_problem(next_place, e.text())
       none
     }
 
-    if found is some(parsed) { scripts.push((place, parsed)) }
+    if found is some(parsed) { scripts.push((next_place, parsed)) }
+    next_place += 1
   }
 
   // Attempts in a row share one floor, and `firsts` says where each floor's begin.
-  var wanted = List<Wanted>(), firsts = List<Size>(), order = List<Size>()
-  for depth in reverse 1..=barrier.last_floor {
-    for at, (_, parsed) in scripts {
-      if parsed.depth != depth { continue }
-      floor = Wanted { seed: parsed.seed, depth }
-      if wanted.last() != floor {
-        wanted.push(floor)
-        firsts.push(order.size)
-      }
-
-      order.push(at)
+  scripts.sort_by_int(((_, parsed)) => -parsed.depth)
+  var wanted = List<Wanted>(), firsts = List<Size>()
+  for at, (_, parsed) in scripts {
+    floor = Wanted { seed: parsed.seed, depth: parsed.depth }
+    if wanted.last() != floor {
+      wanted.push(floor)
+      firsts.push(at)
     }
   }
 
-  firsts.push(order.size)
-  var lines = Lines.new(problems.size), player = Player {}
+  firsts.push(scripts.size)
+  var player = Player {}
   board_floors.generate(wanted, (at, start, _) => {
-    for index in order[firsts[at]..firsts[at + 1]] {
-      (place, parsed) = scripts[index]
+    for (place, parsed) in scripts[firsts[at]..firsts[at + 1]] {
       ending = player.replay(start, parsed) catch e {
-        problems[place] = "collector: line {batch.first_line + place}: {e}"
+        answers.add_problem(place, match e {
+          script.Malformed(malformed) => malformed.text()
+          script.Refused(refused) => refused.text()
+        })
+
         continue
       }
 
-      lines.write(place, (edit text) => add_result(edit text, parsed, ending, explains))
+      answers.output.write(place, (edit text) => add_result(edit text, parsed, ending, explains))
     }
   })
 
-  var report = Report {}
-  for place, problem in problems {
-    report.results.extend(lines.get(place))
-    if problem is some(message) { report.problems.push((report.results.size, message)) }
+  Report {
+    output: answers.output.joined(),
+    errors: answers.errors.joined(),
+    is_clean: answers.is_clean,
   }
-
-  report
 }
 
 // Scratch space for playing scripts.

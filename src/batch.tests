@@ -12,22 +12,27 @@ fn plain_result(line: [u8]) -> Text? {
   "{parsed.seed} {parsed.depth} {outcome.name} on turn {state.turn}: {try story.ending(state)}"
 }
 
-fn plain_report(batch: Batch) -> Report {
-  var report = Report {}
+fn plain_report(batch: Batch, is_merged: Bool) -> Report {
+  var report = Report { output: [], errors: [], is_clean: true }
   for place, line in batch.text.lines() {
     result = plain_result(line) catch e {
       problem: LogLine = "collector: line {batch.first_line + place}: {e}"
-      report.problems.push((report.results.size, problem))
+      edit stream = if is_merged { report.output } else { report.errors }
+      stream.extend("{problem}\n")
+      report.is_clean = false
       none
     }
 
-    if result is some(text) { report.results.extend("{text}\n") }
+    if result is some(text) { report.output.extend("{text}\n") }
   }
 
   report
 }
 
-test "a batch of mixed lines is reported as it would be a line at a time" (seed: u64) {
+test "a batch of mixed lines is reported as it would be a line at a time" (
+  seed: u64,
+  is_merged: Bool,
+) {
   var rng = random.new(seed), text = ""
   for _ in 0..4 {
     (floor_seed, depth) = (seed ^ u64(rng.below(2)), rng.between(1, 5))
@@ -39,5 +44,5 @@ test "a batch of mixed lines is reported as it would be a line at a time" (seed:
   }
 
   batch = Batch { text: text.into_bytes(), first_line: 41 }
-  expect replay_batch(batch, true) == plain_report(batch)
+  expect replay_batch(batch, true, is_merged) == plain_report(batch, is_merged)
 }

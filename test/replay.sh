@@ -8,3 +8,10 @@ start=$(date +%s)
 test $(($(date +%s) - start)) -le 15
 test "$(grep -c ' hidden on turn ' results)" -eq 7000
 test "$(wc -l < results)" -eq 7000
+
+# Problems keep their places among the results when both go to one file, and only then.
+printf '1 1\n1 9\n2 1\n' > mixed
+"$PROGRAM" replay mixed > both 2>&1 || test $? -eq 1
+test "$(cut -c1-3 both | tr '\n' ,)" = '1 1,col,2 1,'
+"$PROGRAM" replay mixed > results 2> problems || test $? -eq 1
+test "$(cut -c1-3 results problems | tr '\n' ,)" = '1 1,2 1,col,'
