@@ -38,6 +38,7 @@ table direction(key: tui.Key) -> Side? {
 }
 
 pub fn App.press(edit self, key: tui.Key) {
+  if replace(edit @shows_help, false) { return }
   if @pending.take() is some(pending) {
     side = direction(key) else return @say("Never mind.")
     return @complete(pending, side)

@@ -294,3 +294,17 @@ pub fn Board.ending(self) -> Ending {
   blame = if outcome is :spotted { @blame() } else { none }
   Ending { outcome, turn: @turn, width: @width, treasure: @room(@treasure), blame }
 }
+
+// Returns how the floor would end if the player did nothing more, and how many turns that takes.
+pub fn forecast(state: Game) -> (Outcome, Int) {
+  tested claim same as plain_forecast
+
+  var idle = Board.of(state) else return plain_forecast(state)
+  idle.wait_for_end()
+  (idle.outcome(), idle.turn - state.turn)
+}
+
+fn plain_forecast(state: Game) -> (Outcome, Int) {
+  idle = state.after_waiting()
+  (idle.outcome() else panic("waiting ends the floor"), idle.turn - state.turn)
+}

@@ -125,6 +125,46 @@ test "however the game is stopped, it resumes where it was" with scenarios {
   })
 }
 
+test "a paste isn't taken for keys, and an Esc by itself is one" with scenarios {
+  with_machine(() => {
+    process = begin()
+    press(process, "\x1b[200~lq\x1b[201~c", "Cut key 1 from which door?")
+    press(process, "\x1b", "Never mind.")
+    press(process, "\x1b[D", "Turn 4:")
+  })
+}
+
+test "the screen is drawn afresh after Ctrl-L, Ctrl-Z and a resize" with scenarios {
+  with_machine(() => {
+    process = begin()
+    before = process.terminal_output().size
+    match each("redraw", "suspend", "resize") {
+      "redraw" => process.type_text("\x0c")
+      "suspend" => {
+        process.type_text("\x1a")
+        _ = tasks.sleep(100ms)
+        process.signal(:cont)
+      }
+      else => process.resize(70, 24)
+    }
+
+    expect becomes_true(1s, () => process.terminal_output()[before..].contains("Floor 1/7"))
+    press(process, ".", "Turn 4:")
+  })
+}
+
+test "a run is saved while keys keep coming" with scenarios {
+  with_machine(() => {
+    process = begin()
+    for _ in 0..30 {
+      process.type_text("m")
+      _ = tasks.sleep(40ms)
+    }
+
+    expect saved_run() == after_three_turns()
+  })
+}
+
 test "two games on one save file leave one of them whole" with scenarios {
   with_machine(() => {
     first = begin()

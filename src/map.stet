@@ -1,83 +1,66 @@
 // Draws a floor. A room's colour shows in its brackets as well as its shade, so that the map can be
 // read on a terminal without colours.
-import extra/tui { Color, Frame, Style }
 import ./game { Game }
 import ./heap { Kind, RoomId, Side }
 import ./marker { Colour }
 import ./run { Run }
+import ./screen { Area, Ink, Screen }
 
 // The row numbers take this many columns, and the column letters take one row.
 const margin = 3
 
-const axis_style = Style { dim: true }
-const rock_style = Style { color: :numbered(94) }
-pub const player_style = Style { color: :numbered(16), background: :numbered(45), bold: true }
-pub const treasure_style = Style { color: :numbered(16), background: :numbered(220), bold: true }
-const marker_style = Style { color: :numbered(231), background: :numbered(160), bold: true }
-const rewired_style = Style { color: :magenta, bold: true }
-
-// A room's brackets, the dot that stands for it at a distance, its shade, and its text's shade.
-table look_of(colour: Colour) -> (Str, Str, Str, Color, Color) {
-  :white => ("(", ")", "█", :numbered(254), :numbered(16))
-  :grey  => ("\{", "}", "▒", :numbered(246), :numbered(16))
-  :black => ("[", "]", "░", :numbered(238), :numbered(254))
+// A room's brackets and their ink, and the dot that stands for it at a distance and its ink.
+table look_of(colour: Colour) -> (Char, Char, Ink, Char, Ink) {
+  :white => ('(', ')', :white_room, '█', :white_dot)
+  :grey  => ('{', '}', :grey_room, '▒', :grey_dot)
+  :black => ('[', ']', :black_room, '░', :black_dot)
 }
 
-table symbol_of(kind: Kind) -> Str {
-  :rock      => ":"
-  :plain     => " "
-  :hall      => "H"
-  :sealed    => "#"
-  :safepoint => "!"
-  :assist    => "%"
+table symbol_of(kind: Kind) -> Char {
+  :rock      => ':'
+  :plain     => ' '
+  :hall      => 'H'
+  :sealed    => '#'
+  :safepoint => '!'
+  :assist    => '%'
 }
 
 // Draws the rooms around the player, with their doors.
-pub fn draw_close(edit frame: Frame, current: Run) {
+pub fn draw_close(edit out: Screen, area: Area, current: Run) {
   floor = current.game.heap
   (player_x, player_y) = floor.position(current.game.player)
-  (left, right) = window(player_x, (frame.columns - margin + 2) / 5, floor.width)
-  (top, bottom) = window(player_y, frame.rows / 2, floor.height())
-  draw_axes(edit frame, (left, right), (top, bottom), (5, 2))
+  (left, right) = window(player_x, (area.columns - margin + 2) / 5, floor.width)
+  (top, bottom) = window(player_y, area.rows / 2, floor.height())
+  draw_axes(edit out, area, (left, right), (top, bottom), (5, 2))
   for y in top..bottom {
     for x in left..right {
       cell = floor.cell_at(x, y) else continue
       (column, row) = (margin + (x - left) * 5, 1 + (y - top) * 2)
-      draw_room(edit frame, column, row, current, cell)
-      if floor.beside(cell, :east) is some(next) {
-        draw_across(
-          edit frame,
-          column + 3,
-          row,
-          exit(current, cell, :east),
-          exit(current, next, :west),
-        )
+      draw_room(edit out, area, column, row, current, cell)
+      if floor.cell_at(x + 1, y) is some(next) {
+        exits = (exit(current, cell, :east, next), exit(current, next, :west, cell))
+        draw_across(edit out, area, column + 3, row, exits)
       }
 
-      if floor.beside(cell, :south) is some(next) {
-        draw_down(
-          edit frame,
-          column,
-          row + 1,
-          exit(current, cell, :south),
-          exit(current, next, :north),
-        )
+      if floor.cell_at(x, y + 1) is some(next) {
+        exits = (exit(current, cell, :south, next), exit(current, next, :north, cell))
+        draw_down(edit out, area, column, row + 1, exits)
       }
     }
   }
 }
 
 // Draws every room as one character, which shows how far the marker has spread.
-pub fn draw_whole(edit frame: Frame, current: Run) {
+pub fn draw_whole(edit out: Screen, area: Area, current: Run) {
   state = current.game
   (player_x, player_y) = state.heap.position(state.player)
-  (left, right) = window(player_x, (frame.columns - margin) / 2, state.heap.width)
-  (top, bottom) = window(player_y, frame.rows - 1, state.heap.height())
-  draw_axes(edit frame, (left, right), (top, bottom), (2, 1))
+  (left, right) = window(player_x, (area.columns - margin) / 2, state.heap.width)
+  (top, bottom) = window(player_y, area.rows - 1, state.heap.height())
+  draw_axes(edit out, area, (left, right), (top, bottom), (2, 1))
   for y in top..bottom {
     for x in left..right {
       cell = state.heap.cell_at(x, y) else continue
-      draw_dot(edit frame, margin + (x - left) * 2 + 1, 1 + y - top, state, cell)
+      draw_dot(edit out, area, margin + (x - left) * 2 + 1, 1 + y - top, state, cell)
     }
   }
 }
@@ -89,46 +72,49 @@ fn window(center: Int, room_for: Int, size: Int) -> (Int, Int) {
   (first, first + shown)
 }
 
-fn draw_axes(edit frame: Frame, xs: (Int, Int), ys: (Int, Int), pitch: (Int, Int)) {
+fn draw_axes(edit out: Screen, area: Area, xs: (Int, Int), ys: (Int, Int), pitch: (Int, Int)) {
   for x in xs.0..xs.1 {
-    frame.put(margin + (x - xs.0) * pitch.0 + 1, 0, "{heap.column_name(x)}", axis_style)
+    out.set(area, margin + (x - xs.0) * pitch.0 + 1, 0, heap.column_name(x), :dim)
   }
 
   for y in ys.0..ys.1 {
-    frame.put(0, 1 + (y - ys.0) * pitch.1, "{y + 1}".pad_start(2), axis_style)
+    _ = out.put(area, Int(y < 9), 1 + (y - ys.0) * pitch.1, "{y + 1}", :dim)
   }
 }
 
-fn draw_room(edit frame: Frame, column: Int, row: Int, current: Run, cell: RoomId) {
+fn draw_room(edit out: Screen, area: Area, column: Int, row: Int, current: Run, cell: RoomId) {
   state = current.game
   kind = state.heap.rooms[cell].kind
-  if not current.is_seen[cell] { return draw_dot(edit frame, column + 1, row, state, cell) }
+  if not current.is_seen[cell] {
+    return draw_dot(edit out, area, column + 1, row, state, cell)
+  }
+
   if kind is :rock {
-    return frame.put(column, row, symbol_of(kind).repeat(3), rock_style)
+    for at in column..column + 3 { out.set(area, at, row, symbol_of(kind), :rock) }
+    return
   }
 
-  (open, close, _, background, color) = look_of(state.marker.colour(cell))
-  style = if is_being_read(state, cell) { marker_style } else { Style { color, background } }
-  frame.put(column, row, "{open}{symbol_of(kind)}{close}", style)
-  if landmark(state, cell) is some((symbol, landmark_style)) {
-    frame.put(column + 1, row, symbol, landmark_style)
-  } else if cell == state.heap.entrance {
-    frame.put(column + 1, row, "<", style)
-  }
+  (open, close, shade, _, _) = look_of(state.marker.colour(cell))
+  ink: Ink = if is_being_read(state, cell) { :marker } else { shade }
+  (symbol, symbol_ink) = landmark(state, cell)
+    else (if cell == state.heap.entrance { '<' } else { symbol_of(kind) }, ink)
+  out.set(area, column, row, open, ink)
+  out.set(area, column + 1, row, symbol, symbol_ink)
+  out.set(area, column + 2, row, close, ink)
 }
 
-fn draw_dot(edit frame: Frame, column: Int, row: Int, state: Game, cell: RoomId) {
+fn draw_dot(edit out: Screen, area: Area, column: Int, row: Int, state: Game, cell: RoomId) {
   if state.heap.rooms[cell].kind is :rock { return }
-  if landmark(state, cell) is some((symbol, style)) { return frame.put(column, row, symbol, style) }
-  if is_being_read(state, cell) { return frame.put(column, row, "M", marker_style) }
+  if landmark(state, cell) is some((symbol, ink)) { return out.set(area, column, row, symbol, ink) }
+  if is_being_read(state, cell) { return out.set(area, column, row, 'M', :marker) }
 
-  (_, _, dot, color, _) = look_of(state.marker.colour(cell))
-  frame.put(column, row, dot, Style { color })
+  (_, _, _, dot, ink) = look_of(state.marker.colour(cell))
+  out.set(area, column, row, dot, ink)
 }
 
-fn landmark(state: Game, cell: RoomId) -> (Str, Style)? {
-  if cell == state.player { return ("@", player_style) }
-  if cell == state.treasure { return ("$", treasure_style) }
+fn landmark(state: Game, cell: RoomId) -> (Char, Ink)? {
+  if cell == state.player { return ('@', :player) }
+  if cell == state.treasure { return ('$', :treasure) }
   none
 }
 
@@ -139,38 +125,42 @@ fn is_being_read(state: Game, cell: RoomId) -> Bool {
 // A portal is a door that leads somewhere other than the next cell.
 type Exit = nothing | passage | portal
 
-fn exit(current: Run, room: RoomId, side: Side) -> Exit {
-  floor = current.game.heap
-  if not current.is_seen[room] or floor.door(room, side) is none { return :nothing }
-  if floor.door(room, side) == floor.beside(room, side) { :passage } else { :portal }
+fn exit(current: Run, room: RoomId, side: Side, next: RoomId) -> Exit {
+  if not current.is_seen[room] { return :nothing }
+  target = current.game.heap.door(room, side) else return :nothing
+  if target == next { :passage } else { :portal }
 }
 
-table across(eastward: Exit, westward: Exit) -> Str {
-  :passage | :passage => "←→"
-  :passage | :nothing => "─→"
-  :passage | :portal  => "→ "
-  :nothing | :passage => "←─"
-  :portal  | :passage => " ←"
-  _        | _        => "  "
+table across(eastward: Exit, westward: Exit) -> (Char, Char) {
+  :passage | :passage => ('←', '→')
+  :passage | :nothing => ('─', '→')
+  :passage | :portal  => ('→', ' ')
+  :nothing | :passage => ('←', '─')
+  :portal  | :passage => (' ', '←')
+  _        | _        => (' ', ' ')
 }
 
-table down(southward: Exit, northward: Exit) -> Str {
-  :passage | :passage => "↕"
-  :passage | _        => "↓"
-  _        | :passage => "↑"
-  _        | _        => " "
+table down(southward: Exit, northward: Exit) -> Char {
+  :passage | :passage => '↕'
+  :passage | _        => '↓'
+  _        | :passage => '↑'
+  _        | _        => ' '
 }
 
 // A portal's star touches the room that it leaves.
-fn draw_across(edit frame: Frame, column: Int, row: Int, eastward: Exit, westward: Exit) {
-  frame.put(column, row, across(eastward, westward), Style {})
-  if eastward is :portal { frame.put(column, row, "*", rewired_style) }
-  if westward is :portal { frame.put(column + 1, row, "*", rewired_style) }
+fn draw_across(edit out: Screen, area: Area, column: Int, row: Int, exits: (Exit, Exit)) {
+  if exits == (:nothing, :nothing) { return }
+  (left, right) = across(exits.0, exits.1)
+  out.set(area, column, row, left, :plain)
+  out.set(area, column + 1, row, right, :plain)
+  if exits.0 is :portal { out.set(area, column, row, '*', :portal) }
+  if exits.1 is :portal { out.set(area, column + 1, row, '*', :portal) }
 }
 
 // A portal's star is on the left if it leaves the upper room, and on the right for the lower.
-fn draw_down(edit frame: Frame, column: Int, row: Int, southward: Exit, northward: Exit) {
-  frame.put(column + 1, row, down(southward, northward), Style {})
-  if southward is :portal { frame.put(column, row, "*", rewired_style) }
-  if northward is :portal { frame.put(column + 2, row, "*", rewired_style) }
+fn draw_down(edit out: Screen, area: Area, column: Int, row: Int, exits: (Exit, Exit)) {
+  if exits == (:nothing, :nothing) { return }
+  out.set(area, column + 1, row, down(exits.0, exits.1), :plain)
+  if exits.0 is :portal { out.set(area, column, row, '*', :portal) }
+  if exits.1 is :portal { out.set(area, column + 2, row, '*', :portal) }
 }

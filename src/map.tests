@@ -1,5 +1,6 @@
 import ./barrier { Depth }
 import ./fixtures { parse_line }
+import ./frames { frame_of }
 
 fn run_after(line: Str) -> Run {
   parsed = parse_line(line) else panic("the line isn't blank")
@@ -9,9 +10,10 @@ fn run_after(line: Str) -> Run {
 }
 
 fn picture(current: Run, size: (Int, Int), is_whole: Bool = false) -> Text {
-  var frame = Frame.new(size)
-  if is_whole { draw_whole(edit frame, current) } else { draw_close(edit frame, current) }
-  frame.text().lines().map(line => line.trim_end()).join("\n").trim_end()
+  var out = Screen.new(size)
+  area = out.area(0, 0, size.0, size.1)
+  if is_whole { draw_whole(edit out, area, current) } else { draw_close(edit out, area, current) }
+  frame_of(out).text().lines().map(line => line.trim_end()).join("\n").trim_end()
 }
 
 test "the player is on the map, however small" (

@@ -1,18 +1,26 @@
 // Plays on the terminal, and keeps the save file up to date.
 import io
 import screen_io { ScreenIo }
+import tasks
 import terminal
-import extra/term_ui as ui
+import extra/tui
 import ./app { App }
+import ./painter { Painter }
 import ./run { Run }
 import ./save
-import ./view
+import ./screen { Screen }
+import ./view { View }
 
 // Saving on a timer keeps a slow disk from holding up every turn.
 const save_interval = 1s
 
 // How long the program has to finish after a signal such as SIGTERM.
 const time_to_stop = 5s
+
+const max_read_bytes = 64 << 10
+
+// A longer paste arrives as several events, which are all ignored.
+const max_paste_bytes = 64 << 10
 
 // `saved` is the run that the file holds.
 type Sitting { app: App, saved: Run? }
@@ -26,19 +34,10 @@ fn Sitting.save_changes(edit self, path: Path) {
 // Returns the exit code.
 pub fn on_terminal(path: Path, take state: App) -> u8 {
   var sitting = Sitting { app: state, saved: none }
-  options = ui.Options { uses_mouse: false, uses_alt: false }
-  (ending, received) = terminal.full_screen(time_to_stop, screen => with ScreenIo = screen.io() {
-    ui.run(edit sitting, options, (edit draft, edit provider) => with ui.View = edit provider {
-      view.show(edit draft.app)
-      if ui.every("save", save_interval) {
-        draft.save_changes(path) catch e {
-          draft.app.save_problem = "Not saved: {e}"
-          return
-        }
-
-        draft.app.save_problem = none
-      }
-    })
+  (has_quit, received) = terminal.full_screen(time_to_stop, whole => with ScreenIo = whole.io() {
+    quits = sitting.run(path)
+    ScreenIo.write(painter.hand_back)
+    quits
   }) catch e {
     return io.report(2, "collector: can't use the terminal: {e}")
   }
@@ -46,5 +45,104 @@ pub fn on_terminal(path: Path, take state: App) -> u8 {
   // This takes effect when main returns.
   if received is some(signal) { Signals.exit_with_signal(signal) }
   sitting.save_changes(path) catch e { return io.report(2, "collector: can't save the game: {e}") }
-  if ending is :quit { 0 } else { 130 }
+  if has_quit { 0 } else { 130 }
+}
+
+// Why keys have stopped being read. They're interrupted by Ctrl-C, a signal or the end of the
+// input, and paused by a resize or when it's time to save.
+type Stop = quit | interrupted | suspended | paused
+
+// Returns whether the player quit.
+fn Sitting.run(edit self, path: Path) -> Bool {
+  var display = Display.new(), keys = Keys { parser: tui.InputParser.new(max_paste_bytes) }
+  var save_at = Clock.monotonic() + save_interval
+  loop {
+    (stop, resize) = tasks.limit_waits(max(save_at - Clock.monotonic(), 1ms), () => {
+      tasks.race(
+        () => take_keys(edit @app, edit keys, edit display),
+        () => ScreenIo.wait_for_resize(),
+      )
+    })
+
+    if stop is :quit { return true }
+    if stop is :interrupted or tasks.is_canceled() { return false }
+    if stop is :suspended {
+      ScreenIo.write(painter.hand_back)
+      _ = ScreenIo.suspend()
+    }
+
+    if stop is :suspended or resize is :resized { display = Display.new() }
+    if Clock.monotonic() >= save_at {
+      @app.save_problem = none
+      @save_changes(path) catch e { @app.save_problem = "Not saved: {e}" }
+      save_at = Clock.monotonic() + save_interval
+    }
+  }
+}
+
+// All the keys that have arrived are handled before the next frame is drawn.
+fn take_keys(edit state: App, edit keys: Keys, edit display: Display) -> Stop {
+  loop {
+    while keys.parser.next_without_alt() is some(event) {
+      match event {
+        :key(:char('q'), :plain | :shift) => {
+          display.show(state)
+          return :quit
+        }
+        :key(key, :plain | :shift) => state.press(key)
+        :key(:char('c'), :ctrl) => return :interrupted
+        :key(:char('z'), :ctrl) => return :suspended
+        :key(:char('l'), :ctrl) => display = Display.new()
+        else => {}
+      }
+    }
+
+    display.show(state)
+    if keys.wait() is some(stop) { return stop }
+  }
+}
+
+// An Esc is only known to be a key by itself if nothing has followed it by `flush_at`.
+type Keys { parser: tui.InputParser, flush_at: MonotonicTime? = none }
+
+// Waits until the parser may have more keys, and then returns none.
+fn Keys.wait(edit self) -> Stop? {
+  if @flush_at is none {
+    @flush_at = @parser.next_timeout().map(wait => Clock.monotonic() + wait)
+  }
+
+  input = if @flush_at is some(due) {
+    tasks.limit_waits(max(due - Clock.monotonic(), 1ms), () => ScreenIo.read(max_read_bytes))
+  } else {
+    ScreenIo.read(max_read_bytes)
+  }
+
+  match input {
+    :bytes(typed) => @parser.push(typed)
+    :closed | :malformed => return :interrupted
+    _ if @flush_at is some(due) and Clock.monotonic() >= due => @parser.flush()
+    _ => return :paused
+  }
+
+  @flush_at = none
+  none
+}
+
+// A new one asks the terminal's size, and draws everything.
+type Display { next: Screen, view: View, painter: Painter }
+
+fn Display.new() -> Display {
+  Display {
+    next: Screen.new(ScreenIo.size()),
+    view: View.new(),
+    painter: Painter.new(ScreenIo.palette()),
+  }
+}
+
+fn Display.show(edit self, state: App) {
+  @view.draw(edit @next, state)
+  @painter.paint(edit @next)
+  if not @painter.output.is_empty() and ScreenIo.draw(@painter.output) is not :done {
+    @painter.forget()
+  }
 }

@@ -111,7 +111,7 @@ pub fn Screen.put_ellipsis(edit self, area: Area, row: Int, ink: Ink) {
 
 // Fills a row of the area with text, which ends in an ellipsis if it's too long.
 pub fn Screen.label(edit self, area: Area, row: Int, text: Str, ink: Ink = :plain) {
-  end = @put(area, 0, row, text, ink)
+  end = @put(area, 0, row, text.trim_end(), ink)
   if end > area.columns { @put_ellipsis(area, row, ink) }
   if ink.fills_cell() {
     for column in end..area.columns { @set(area, column, row, ' ', ink) }

@@ -1,23 +1,21 @@
 // The screen: a title, the map beside what the player knows, a message, and the keys.
-import extra/term_ui as ui
-import extra/tui { Style }
+import extra/tui { Constraint }
 import ./app { App }
 import ./barrier { Change }
+import ./board
 import ./game { Game }
 import ./heap { Door, Side }
 import ./lessons
 import ./map
 import ./run { Run }
+import ./screen { Area, Ink, Paragraph, Screen }
 
-const dim = Style { dim: true }
-const bold = Style { bold: true }
-
-const key_lines = [
+pub const key_lines = [
   "arrows go  < home  . wait  z rest  1-3 key  c cut  f fit  x brick  d dig",
   "t trace  p stamp  s swap  m map  i idea  g guide  R restart  ? help  q quit",
 ]
 
-const help = """
+pub const help = """
   Rooms are objects, and one-way doors are references. After each of your
   moves, the marker reads a few more doorways, in the order ↑ → ↓ ←.
     ( ) █ white: not found    \{ } ▒ grey: queued    [ ] ░ black: finished
@@ -38,164 +36,209 @@ const help = """
   R restart      q save and quit        Esc the briefing
   """
 
-pub fn show(edit state: App) {
-  ui.intercept_keys(event => handle(edit state, event))
-  if state.shows_help { return help_page() }
+const sidebar_columns = 30
+const message_rows = 4
 
-  title(state.run)
-  ui.row(height: :fill, gap: 1, () => {
-    ui.canvas((edit frame) => if state.shows_whole_map {
-      map.draw_whole(edit frame, state.run)
-    } else {
-      map.draw_close(edit frame, state.run)
-    })
+// What's kept from one frame to the next.
+pub type View { message: Paragraph = Paragraph.new(), watched: Paragraph = Paragraph.new() }
 
-    ui.column(width: :fixed(30), () => sidebar(state))
-  })
+pub fn View.new() -> View { View {} }
 
-  ui.column(height: :fixed(5), () => {
-    if state.save_problem is some(problem) {
-      ui.label(problem, style: Style { color: :red, reverse: true })
-    } else {
-      ui.separator()
-    }
+pub fn View.draw(edit self, edit out: Screen, state: App) {
+  out.clear()
+  if state.shows_help { return help_page(edit out) }
 
-    ui.text(state.message, style: message_style(state.run.game))
-  })
+  (columns, rows) = (out.columns, out.rows)
+  title(edit out, state.run)
 
-  for line in key_lines { ui.label(line, style: dim) }
-}
-
-// Keys with Ctrl are left to the library, which quits, suspends and redraws.
-fn handle(edit state: App, event: tui.Event) -> Bool {
-  :key(key, :plain | :shift) = event else return false
-  if key is :char('q') {
-    ui.quit()
-  } else if state.shows_help {
-    state.shows_help = false
+  // The title, the rule, the message and the keys have their rows first, but the map keeps one.
+  map_rows = max(rows - 2 - message_rows - key_lines.size, 1)
+  map_area = out.area(0, 1, columns - sidebar_columns - 1, map_rows)
+  if state.shows_whole_map {
+    map.draw_whole(edit out, map_area, state.run)
   } else {
-    state.press(key)
+    map.draw_close(edit out, map_area, state.run)
   }
 
-  true
+  out.gutter = min(map_area.columns + 1, columns)
+  @sidebar(edit out, out.area(out.gutter, 1, sidebar_columns, map_rows), state)
+  if out.gutter == columns {
+    out.put_ellipsis(out.area(0, 1, columns, map_rows), map_rows - 1, :plain)
+  }
+
+  lower = out.area(0, 1 + map_rows, columns, rows)
+  if state.save_problem is some(problem) {
+    out.label(lower, 0, tui.truncate(problem, columns), :problem)
+  } else {
+    for column in 0..columns { out.set(lower, column, 0, '─', :dim) }
+  }
+
+  @message.wrap(state.message, columns)
+  message_area = out.area(0, lower.top + 1, columns, message_rows)
+  ink = message_ink(state.run.game)
+  out.paragraph(message_area, 0, @message, ink)
+  for at, line in key_lines { out.label(lower, 1 + message_rows + at, line, :dim) }
+  if lower.rows < 1 + message_rows + key_lines.size {
+    ends_in_message = 0 < lower.rows - 1 <= message_rows and message_area.rows < @message.rows.size
+    out.put_ellipsis(
+      out.area(0, 0, columns, rows),
+      rows - 1,
+      if ends_in_message { ink } else { :plain },
+    )
+  }
 }
 
-fn help_page() {
-  ui.column(gap: 1, padding: (2, 0), () => {
-    ui.label("Hide From the Collector", style: bold)
-    ui.text(help)
-    ui.label("Press any key to play. ? shows this again.", style: dim)
-  })
+fn help_page(edit out: Screen) {
+  page = out.area(2, 0, out.columns - 4, out.rows)
+  if page.columns == 0 { return }
+  var wrapped = Paragraph.new()
+  wrapped.wrap(help, page.columns)
+  text_rows = max(min(wrapped.rows.size, page.rows - 4), 1)
+  out.label(page, 0, "Hide From the Collector", :bold)
+  out.paragraph(out.area(page.left, 2, page.columns, text_rows), 0, wrapped)
+  out.label(page, 3 + text_rows, "Press any key to play. ? shows this again.", :dim)
+  if page.rows < 4 + text_rows { out.put_ellipsis(page, page.rows - 1, :plain) }
 }
 
-fn title(current: Run) {
-  ui.row(gap: 2, padding: (1, 0), style: Style { reverse: true }, () => {
-    ui.label("Floor {current.depth}/{barrier.last_floor}: {lessons.lesson(current.depth).title}")
-    ui.spacer()
-    ui.label("seed {current.seed}  retries {current.retries}  hints {current.hints}")
-  })
-}
+fn title(edit out: Screen, current: Run) {
+  name = "Floor {current.depth}/{barrier.last_floor}: {lessons.lesson(current.depth).title}"
+  counts = "seed {current.seed}  retries {current.retries}  hints {current.hints}"
+  out.label(out.area(0, 0, out.columns, 1), 0, "", :title)
+  if out.columns < 3 { return }
 
-fn message_style(state: Game) -> Style {
-  outcome = state.outcome() else return Style {}
-  Style { color: if outcome is :hidden { :green } else { :red }, bold: true }
-}
-
-fn sidebar(state: App) {
-  now = state.run.game
-  kind = now.heap.rooms[now.player].kind
-  ui.label(
-    "In {room_text(now, now.player)}{if kind is :plain { "" } else { ", {kind.name}" }}",
-    style: bold,
+  // There's a column free at each end, and at least four between the two.
+  parts = tui.split(
+    [Constraint { basis: name.size }, Constraint { basis: counts.size }],
+    max(out.columns - 6, 0),
   )
-  for side in Side.all { doorway(now, side) }
+  (name_columns, count_columns) = (max(parts[0].size, 1), max(parts[1].size, 1))
+  out.label(out.area(1, 0, name_columns, 1), 0, name, :title)
+  out.label(out.area(out.columns - 1 - count_columns, 0, count_columns, 1), 0, counts, :title)
+}
+
+fn message_ink(state: Game) -> Ink {
+  outcome = state.outcome() else return :plain
+  if outcome is :hidden { :bold_green } else { :bold_red }
+}
+
+// Fills an area from the top, a row at a time.
+type Rows { area: Area, next: Int = 0, text: Text = "" }
+
+// Shows what's been added to `text`, and begins the next row.
+fn Rows.finish(edit self, edit out: Screen, ink: Ink = :plain) {
+  out.label(@area, @next, @text, ink)
+  @text.clear()
+  @next += 1
+}
+
+fn View.sidebar(edit self, edit out: Screen, area: Area, state: App) {
+  now = state.run.game
+  var rows = Rows { area }
+  rows.text.add("In ")
+  add_room(edit rows.text, now, now.player)
+  kind = now.heap.rooms[now.player].kind
+  if kind is not :plain { rows.text.add(", {kind.name}") }
+  rows.finish(edit out, :bold)
+
+  for side in Side.all {
+    add_doorway(edit rows.text, now, side)
+    rows.finish(edit out, door_ink(now, now.door(side)))
+  }
 
   for key, door in now.keys {
-    hand = if key == state.key { ">" } else { " " }
-    ui.label("{hand}key {key + 1}: {door_text(now, door, "blank")}", style: door_style(now, door))
+    rows.text.add("{if key == state.key { ">" } else { " " }}key {key + 1}: ")
+    if door is some(room) { add_room(edit rows.text, now, room) } else { rows.text.add("blank") }
+    rows.finish(edit out, door_ink(now, door))
   }
 
-  ui.label(" stencil: {stencil_text(now)}")
-  ui.label("Treasure {now.heap.name(now.treasure)}: {bearing(now)}", style: Style {
-    color: :yellow,
-  })
-
-  marker_status(now)
-  watched =
-    Change.all.filter(change => barrier.watches(now.level, change)).map(change => change.title)
-  ui.text("Barrier: {if watched.is_empty() { "none" } else { watched.join(" ") }}", style: Style {
-    color: :cyan,
-  })
+  add_stencil(edit rows.text, now)
+  rows.finish(edit out)
+  add_bearing(edit rows.text, now)
+  rows.finish(edit out, :yellow)
+  marker_status(edit out, edit rows, now)
+  @watched.wrap(barrier_texts[now.level - 1], area.columns)
+  if rows.next < area.rows {
+    out.paragraph(area, rows.next, @watched, :cyan)
+  } else {
+    out.put_ellipsis(area, area.rows - 1, :plain)
+  }
 }
 
-fn doorway(state: Game, side: Side) {
-  door = state.door(side)
-  empty = if state.digging_site(state.player, side) is none { "wall" } else { "rock" }
-  progress = if state.marker.next_door() == (state.player, side) {
-    "read next"
-  } else if state.marker.has_passed(state.player, side) {
-    "passed"
+const barrier_texts = List.filled_by(barrier.complete, below => {
+  watched =
+    Change.all.filter(change => barrier.watches(below + 1, change)).map(change => change.title)
+  "Barrier: {if watched.is_empty() { "none" } else { watched.join(" ") }}"
+})
+
+fn add_doorway(edit text: Text, state: Game, side: Side) {
+  text.add(" {side.arrow} ")
+  start = text.size
+  if state.door(side) is some(room) {
+    add_room(edit text, state, room)
   } else {
-    ""
+    text.add(if state.digging_site(state.player, side) is none { "wall" } else { "rock" })
   }
 
-  ui.label(
-    " {side.arrow} {door_text(state, door, empty).pad_end(13)} {progress}",
-    style: door_style(state, door),
-  )
+  while text.size < start + 13 { text.push(' ') }
+  text.push(' ')
+  if state.marker.next_door() == (state.player, side) {
+    text.add("read next")
+  } else if state.marker.has_passed(state.player, side) {
+    text.add("passed")
+  }
 }
 
 // The treasure is often off the edge of the close map.
-fn bearing(state: Game) -> Text {
+fn add_bearing(edit text: Text, state: Game) {
+  text.add("Treasure ")
+  heap.add_name(edit text, state.heap.width, state.treasure)
+  text.add(if state.player == state.treasure { ": here" } else { ":" })
   (x, y) = state.heap.position(state.player)
   (to_x, to_y) = state.heap.position(state.treasure)
-  parts = Side.all.filter_map(side => {
+  for side in Side.all {
     steps = (to_x - x) * side.dx + (to_y - y) * side.dy
-    if steps > 0 { "{steps} {side.name}" } else { none }
-  })
-
-  if parts.is_empty() { "here" } else { parts.join(" ") }
-}
-
-fn marker_status(state: Game) {
-  place = if state.marker.next_door() is some((room, _)) {
-    "in {state.heap.name(room)}"
-  } else {
-    "done"
-  }
-
-  ui.label("Turn {state.turn}: marker {place}", style: bold)
-  ui.label(" {state.marker.grey_count()} grey, {state.pace} doorways a turn")
-  if state.is_over() { return ui.label("") }
-
-  idle = state.after_waiting()
-  outcome = idle.outcome() else panic("waiting ends the floor")
-  style = Style { color: if outcome is :hidden { :green } else { :yellow } }
-  ui.label(" {outcome.name} in {idle.turn - state.turn} if you wait", style: style)
-}
-
-fn room_text(state: Game, room: heap.RoomId) -> Text {
-  "{state.heap.name(room)} {state.marker.colour(room).name}{if room == state.treasure { " $" } else { "" }}"
-}
-
-fn door_text(state: Game, door: Door, otherwise: Str) -> Text {
-  if door is some(room) { room_text(state, room) } else { otherwise }
-}
-
-fn door_style(state: Game, door: Door) -> Style {
-  if door == state.treasure {
-    Style { color: :yellow, bold: true }
-  } else {
-    Style { dim: door is none }
+    if steps > 0 { text.add(" {steps} {side.name}") }
   }
 }
 
-fn stencil_text(state: Game) -> Text {
-  doors = state.stencil else return "blank"
-  Side.all
-    .map(side => {
-      room = doors[Int(side)] else return "{side.arrow}-"
-      "{side.arrow}{if room == state.treasure { "$" } else { state.heap.name(room) }}"
-    })
-    .join(" ")
+fn marker_status(edit out: Screen, edit rows: Rows, state: Game) {
+  rows.text.add("Turn {state.turn}: marker ")
+  if state.marker.next_door() is some((room, _)) {
+    rows.text.add("in ")
+    heap.add_name(edit rows.text, state.heap.width, room)
+  } else {
+    rows.text.add("done")
+  }
+
+  rows.finish(edit out, :bold)
+  rows.text.add(" {state.marker.grey_count()} grey, {state.pace} doorways a turn")
+  rows.finish(edit out)
+  if state.is_over() { return rows.finish(edit out) }
+
+  (outcome, turns) = board.forecast(state)
+  rows.text.add(" {outcome.name} in {turns} if you wait")
+  rows.finish(edit out, if outcome is :hidden { :green } else { :yellow })
+}
+
+fn add_room(edit text: Text, state: Game, room: heap.RoomId) {
+  heap.add_name(edit text, state.heap.width, room)
+  text.add(" {state.marker.colour(room).name}")
+  if room == state.treasure { text.add(" $") }
+}
+
+fn door_ink(state: Game, door: Door) -> Ink {
+  if door == state.treasure { :bold_yellow } else if door is none { :dim } else { :plain }
+}
+
+fn add_stencil(edit text: Text, state: Game) {
+  text.add(" stencil:")
+  doors = state.stencil else return text.add(" blank")
+  for side in Side.all {
+    text.add(" {side.arrow}")
+    match doors[Int(side)] {
+      none => text.push('-')
+      some(room) if room == state.treasure => text.push('$')
+      some(room) => heap.add_name(edit text, state.heap.width, room)
+    }
+  }
 }

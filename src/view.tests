@@ -1,13 +1,54 @@
-// A Session runs the view with no terminal.
+import extra/term_ui as ui
+import ./barrier { Depth }
+import ./frames { appearance, frame_of }
+import ./plain_view
+
+fn App.send_keys(edit self, keys: Str) {
+  var parser = tui.InputParser.new(100)
+  parser.push(keys)
+  while parser.next_without_alt() is some(:key(key, _)) { @press(key) }
+}
 
 fn screen_after(
   keys: Str,
   take state: App = App.new(Run.new(1, 1)),
   size: (Int, Int) = (80, 24),
 ) -> Text {
-  var shown = state, session = ui.Session.new(size)
-  session.send_keys(keys, uses_alt: false)
-  session.render((edit provider) => with ui.View = edit provider { show(edit shown) }).text()
+  var shown = state, out = Screen.new(size), drawer = View.new()
+  shown.send_keys(keys)
+  drawer.draw(edit out, shown)
+  frame_of(out).text()
+}
+
+fn expect_plain_look(edit drawer: View, state: App, size: (Int, Int)) {
+  var out = Screen.new(size), session = ui.Session.new(size)
+  drawer.draw(edit out, state)
+  plain = session.render((edit provider) => with ui.View = edit provider { plain_view.show(state) })
+  expect frame_of(out).text() == plain.text()
+  expect appearance(frame_of(out)) == appearance(plain)
+}
+
+test "it looks as the plain view does, as a game goes on" (depth: Depth, choices: List<u8>) {
+  keys = [
+    "l", "j", "k", "h", "2", "cl", "cj", "fh", "fk", "xl", "dj", "t", "p", "slk", "<", "z", "m",
+    "i", "R",
+  ]
+  var state = App.new(Run.new(2, depth)), drawer = View.new()
+  for choice in choices.first_items(12) {
+    for _ in 0..choice / 64 * 3 {
+      if state.run.hint() is some(move) { state.run.play(move) }
+    }
+
+    state.send_keys(keys[choice % keys.size])
+    expect_plain_look(edit drawer, state, (80, 24))
+  }
+}
+
+test "it looks as the plain view does, at any size" (columns: u8, rows: u8, keys: u8) {
+  var state = App.new(Run.new(1, 7)), drawer = View.new()
+  state.send_keys(["", "?", "m", "zzz", "tl"][keys % 5])
+  if keys % 7 == 3 { state.save_problem = "Not saved: the disk is full" }
+  expect_plain_look(edit drawer, state, (1 + columns % 100, 1 + rows % 30))
 }
 
 test "the sidebar shows the doors, the keys and the marker's next doorway" {
