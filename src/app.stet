@@ -1,5 +1,6 @@
 // The state of the interface, and what each key does to it.
 import extra/tui
+import ./floors
 import ./game { Key, Move }
 import ./heap { Side }
 import ./lessons
@@ -17,6 +18,7 @@ pub data App {
   shows_whole_map: Bool = false,
   shows_help: Bool = false,
   save_problem: Text? = none,
+  memo: floors.Memo = floors.Memo.new(),  // saves generating a floor for each retry
 }
 
 pub fn App.new(take current: Run) -> App { App { message: situation(current), run: current } }
@@ -55,7 +57,12 @@ pub fn App.press(edit self, key: tui.Key) {
 
 fn App.press_after_end(edit self, key: tui.Key) {
   if key is not (:enter | :char('R')) { return @say(situation(@run)) }
-  if key is :enter and @run.game.outcome() == :hidden { @run.descend() } else { @run.retry() }
+  if key is :enter and @run.game.outcome() == :hidden {
+    @run.descend()
+  } else {
+    @run.retry(edit @memo)
+  }
+
   @begin_floor()
 }
 
@@ -77,7 +84,7 @@ fn App.press_in_play(edit self, key: tui.Key) {
     :char('z') => @rest()
     :char('g') => @guide()
     :char('R') => {
-      @run.retry()
+      @run.retry(edit @memo)
       @begin_floor()
     }
     else => {}
@@ -108,9 +115,11 @@ fn App.complete(edit self, pending: Pending, side: Side) {
 }
 
 fn App.play(edit self, move: Move) {
-  before = copy @run.game
+  before = lessons.Before.of(@run.game)
   @run.play(move) catch refusal { return @say("You can't: {refusal.message}.") }
-  @say(if @run.game.is_over() { situation(@run) } else { lessons.narrate(before, move, @run.game) })
+  if @run.game.is_over() { return @say(situation(@run)) }
+  @message.clear()
+  lessons.narrate(edit @message, before, move, @run.game)
 }
 
 fn App.rest(edit self) {

@@ -57,6 +57,22 @@ pub fn generate(seed: u64, depth: Depth) -> Floor {
   }
 }
 
+// Keeps the last floor that was asked for.
+pub type Memo { latest: (u64, Depth, Floor)? = none }
+
+pub fn Memo.new() -> Memo { Memo {} }
+
+pub fn Memo.generate(edit self, seed: u64, depth: Depth) -> Floor {
+  if @latest is some((known_seed, known_depth, floor))
+      and (known_seed, known_depth) == (seed, depth) {
+    return floor
+  }
+
+  floor = generate(seed, depth)
+  @latest = (seed, depth, floor)
+  floor
+}
+
 // The planner sees the whole map, and the player doesn't. So the marker, if it's left alone, has to
 // take at least twice as long to find the treasure as the planner takes to touch a door.
 fn leaves_time_to_explore(start: Game, solution: [Move]) -> Bool {

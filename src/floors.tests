@@ -38,3 +38,10 @@ test "the last floor has a few hundred rooms" {
   layout = generate(each(u64(1), 2, 3), 7).start.heap
   expect layout.rooms.count(room => room.kind is not :rock) >= 250
 }
+
+test "a memo gives the floor that's asked for, whatever was before" {
+  var memo = Memo.new()
+  for (seed, depth) in [(u64(1), Depth(1)), (1, 1), (1, 2), (2, 2), (1, 1)] {
+    expect memo.generate(seed, depth) == generate(seed, depth)
+  }
+}

@@ -1,7 +1,7 @@
 // What the game says about each floor, and about each move.
 import ./barrier { Depth }
 import ./game { Game, Move }
-import ./heap { Door, Kind }
+import ./heap { Door, Doors, Kind }
 import ./story
 
 // The briefing says what the barrier has begun to watch, and the idea gives away the loophole.
@@ -59,7 +59,7 @@ const lessons: List<Lesson> = [
   },
 ]
 
-pub fn lesson(depth: Depth) -> Lesson { lessons[depth - 1] }
+pub fn lesson(depth: Depth) -> read Lesson { lessons[depth - 1] }
 
 pub const epilogue = "That was the last loophole. A barrier that watched swaps too would be "
   + "complete, and nobody could beat it. You've won! `collector new` starts another run."
@@ -78,27 +78,43 @@ table warning(kind: Kind) -> Str {
   :assist         => " It's an assist, and the marker races ahead."
 }
 
-// Says what the move did, and what the collector noticed of it.
-pub fn narrate(before: Game, move: Move, after: Game) -> Text {
-  var text: Text = match move {
-    :go(_) | :home =>
-      "You enter {after.heap.name(after.player)}." + warning(after.heap.rooms[after.player].kind)
-    :wait => "You wait."
-    :cut_key(key, _) => "Key {key + 1} now leads to {target_name(after, after.keys[key])}."
-    :fit(_, side) => "The {side.name} door now leads to {target_name(after, after.door(side))}."
-    :brick(side) => "You brick up the door to {target_name(before, before.door(side))}."
-    :dig(key, side) => "You dig {target_name(after, after.door(side))}. It's born black, with a "
-      + "door to {target_name(after, after.keys[key])}."
-    :trace => "You trace this room's doorways onto the stencil."
-    :stamp => "You stamp the stencil over this room's doorways."
-    :swap(first, second) => "You swap the {first.name} and {second.name} doorways."
-  }
+// What narration needs to know of the game before a move.
+pub type Before { doors: Doors, shaded: Size }
 
-  for shading in after.marker.queue[before.marker.queue.size..] {
+pub fn Before.of(state: Game) -> Before {
+  Before { doors: state.heap.rooms[state.player].doors, shaded: state.marker.queue.size }
+}
+
+// Says what the move did, and what the collector noticed of it.
+pub fn narrate(edit text: Text, before: Before, move: Move, after: Game) {
+  add_deed(edit text, before, move, after)
+  for shading in after.marker.queue[before.shaded..] {
     if story.alarm(after, shading) is some(sentence) { text.add(" {sentence}") }
   }
+}
 
-  text
+fn add_deed(edit text: Text, before: Before, move: Move, after: Game) {
+  match move {
+    :go(_) | :home => {
+      text.add("You enter ")
+      heap.add_name(edit text, after.heap.width, after.player)
+      text.add(".{warning(after.heap.rooms[after.player].kind)}")
+    }
+    :wait => text.add("You wait.")
+    :cut_key(key, _) =>
+      text.add("Key {key + 1} now leads to {target_name(after, after.keys[key])}.")
+    :fit(_, side) =>
+      text.add("The {side.name} door now leads to {target_name(after, after.door(side))}.")
+    :brick(side) =>
+      text.add("You brick up the door to {target_name(after, before.doors[Int(side)])}.")
+    :dig(key, side) => {
+      text.add("You dig {target_name(after, after.door(side))}. It's born black, with a door to ")
+      text.add("{target_name(after, after.keys[key])}.")
+    }
+    :trace => text.add("You trace this room's doorways onto the stencil.")
+    :stamp => text.add("You stamp the stencil over this room's doorways.")
+    :swap(first, second) => text.add("You swap the {first.name} and {second.name} doorways.")
+  }
 }
 
 // Words a hint, with the keys to press.

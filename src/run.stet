@@ -2,7 +2,7 @@
 import bytes { Bytes }
 import ./barrier { Depth }
 import ./board_planner
-import ./floors
+import ./floors { Floor }
 import ./game { Game, Move }
 
 // How many cells away the player can make out doors and hazards.
@@ -38,15 +38,18 @@ pub fn Run.is_won(self) -> Bool { @depth == barrier.last_floor and @game.outcome
 
 pub fn Run.play(edit self, move: Move) {
   @game.play(move)
-  @plan = rest_of(@plan, move)
+  @follow_plan(move)
   @look_around()
 }
 
-// Returns what's left of the plan if this was its next move. A plan ends with waiting.
-fn rest_of(plan: List<Move>?, move: Move) -> List<Move>? {
-  moves = try plan
-  if move != (moves.first() else :wait) { return none }
-  copy moves[min(1, moves.size)..]
+// Keeps what's left of the plan if this was its next move. A plan ends with waiting.
+fn Run.follow_plan(edit self, move: Move) {
+  edit moves = @plan else return
+  if move != (moves.first() else :wait) {
+    @plan = none
+  } else if not moves.is_empty() {
+    _ = moves.remove(0)
+  }
 }
 
 // Waits until the marker starts on the player's room, or else until the floor ends.
@@ -68,9 +71,10 @@ pub fn Run.hint(edit self) -> Move? {
 }
 
 // Starts this floor again. The player remembers the map.
-pub fn Run.retry(edit self) {
-  floor = floors.generate(@seed, @depth)
-  self = Run { ..self, game: floor.start, plan: floor.solution, retries: @retries + 1 }
+pub fn Run.retry(edit self, edit memo: floors.Memo) {
+  Floor { start, solution } = memo.generate(@seed, @depth)
+  (@game, @plan) = (start, solution)
+  @retries += 1
 }
 
 // Goes down to the next floor, if this one is won and isn't the last.

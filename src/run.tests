@@ -54,7 +54,8 @@ test "a retry is counted, and keeps the map" {
   var run = copy fresh
   for _ in 0..8 { run.play(run.hint() else panic("there's no hint")) }
   explored = copy run.is_seen
-  run.retry()
+  var memo = floors.Memo.new()
+  run.retry(edit memo)
   expect run.game == fresh.game and run.retries == 1
   expect run.is_seen == explored and explored != fresh.is_seen
 }
