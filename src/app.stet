@@ -1,7 +1,8 @@
 // The state of the interface, and what each key does to it.
 import extra/tui
+import ./board
 import ./floors
-import ./game { Key, Move }
+import ./game { Game, Key, Move, Outcome }
 import ./heap { Side }
 import ./lessons
 import ./run { Run }
@@ -19,6 +20,7 @@ pub data App {
   shows_help: Bool = false,
   save_problem: Text? = none,
   memo: floors.Memo = floors.Memo.new(),  // saves generating a floor for each retry
+  outlook: (Outcome, Size)? = none,  // how and on what turn waiting ends the floor, if that's known
 }
 
 pub fn App.new(take current: Run) -> App { App { message: situation(current), run: current } }
@@ -29,6 +31,28 @@ fn situation(current: Run) -> Text {
   if current.is_won() { return "{ending} {lessons.epilogue}" }
   next = if current.game.outcome() == :hidden { "go down" } else { "try again" }
   "{ending} Press Enter to {next}."
+}
+
+// Returns how the floor would end if the player did nothing more, and how many turns that takes.
+pub fn App.forecast(self) -> (Outcome, Int) {
+  (outcome, last_turn) = @outlook else return board.forecast(@run.game)
+  (outcome, last_turn - @run.game.turn)
+}
+
+// Works out the forecast, so that it can be kept for as long as it's true.
+pub fn App.look_ahead(edit self) {
+  if @run.game.is_over() { return }
+  (outcome, turns) = @forecast()
+  @outlook = (outcome, @run.game.turn + turns)
+}
+
+// Whether this move, which led to that game, was no more to the marker than a wait.
+fn is_like_waiting(move: Move, after: Game) -> Bool {
+  match move {
+    :wait | :cut_key(_, _) | :trace => true
+    :go(_) | :home => after.heap.rooms[after.player].kind is not (:assist | :safepoint)
+    :fit(_, _) | :brick(_) | :dig(_, _) | :stamp | :swap(_, _) => false
+  }
 }
 
 table direction(key: tui.Key) -> Side? {
@@ -94,7 +118,7 @@ fn App.press_in_play(edit self, key: tui.Key) {
 fn App.say(edit self, take message: Text) { @message = message }
 
 fn App.begin_floor(edit self) {
-  @key = 0
+  (@key, @outlook) = (0, none)
   @say(situation(@run))
 }
 
@@ -117,6 +141,7 @@ fn App.complete(edit self, pending: Pending, side: Side) {
 fn App.play(edit self, move: Move) {
   before = lessons.Before.of(@run.game)
   @run.play(move) catch refusal { return @say("You can't: {refusal.message}.") }
+  if not is_like_waiting(move, @run.game) { @outlook = none }
   if @run.game.is_over() { return @say(situation(@run)) }
   @message.clear()
   lessons.narrate(edit @message, before, move, @run.game)

@@ -1,4 +1,6 @@
+import random
 import ./barrier { Depth }
+import ./fixtures { with_slips }
 
 fn App.type_keys(edit self, keys: Str) {
   for char in keys.chars {
@@ -71,4 +73,16 @@ test "no keys make it panic" (depth: Depth, choices: List<u8>) {
   var state = App.new(Run.new(1, depth))
   for choice in choices { state.type_keys("{keys[Int(choice) % keys.size]}") }
   expect not state.message.is_empty()
+}
+
+test "a forecast that's kept is still what waiting does" (seed: u64, depth: Depth) {
+  var state = App.new(Run.new(seed, depth)), rng = random.new(seed)
+  for move in with_slips(edit rng, floors.generate(seed, depth).solution) {
+    state.look_ahead()
+    if rng.below(40) == 0 { state.type_keys(["R", "z"][rng.below(2)]) } else { state.play(move) }
+    if state.run.game.is_over() { return }
+    idle = state.run.game.after_waiting()
+    expect state.forecast()
+      == (idle.outcome() else panic("waiting ends the floor"), idle.turn - state.run.game.turn)
+  }
 }

@@ -84,13 +84,13 @@ fn Painter.change_ink(edit self, ink: Ink) {
 // The row has been erased, so blanks at its end are left out.
 fn Painter.send(edit self, cells: [Cell]) {
   end = (cells.find_last_where(cell => cell != blank) else return) + 1
+  var shows_blanks = @ink.fills_cell()
   for cell in cells[..end] {
-    if cell == blank and not @ink.fills_cell() {
-      @output.push(' ')
-      continue
+    if ink_of(cell) != @ink and (cell != blank or shows_blanks) {
+      @change_ink(ink_of(cell))
+      shows_blanks = @ink.fills_cell()
     }
 
-    if ink_of(cell) != @ink { @change_ink(ink_of(cell)) }
     @output.push_char(char_of(cell))
   }
 }

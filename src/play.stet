@@ -86,7 +86,7 @@ fn take_keys(edit state: App, edit keys: Keys, edit display: Display) -> Stop {
     while keys.parser.next_without_alt() is some(event) {
       match event {
         :key(:char('q'), :plain | :shift) => {
-          display.show(state)
+          display.show(edit state)
           return :quit
         }
         :key(key, :plain | :shift) => state.press(key)
@@ -97,7 +97,7 @@ fn take_keys(edit state: App, edit keys: Keys, edit display: Display) -> Stop {
       }
     }
 
-    display.show(state)
+    display.show(edit state)
     if keys.wait() is some(stop) { return stop }
   }
 }
@@ -139,7 +139,8 @@ fn Display.new() -> Display {
   }
 }
 
-fn Display.show(edit self, state: App) {
+fn Display.show(edit self, edit state: App) {
+  state.look_ahead()
   @view.draw(edit @next, state)
   @painter.paint(edit @next)
   if not @painter.output.is_empty() and ScreenIo.draw(@painter.output) is not :done {

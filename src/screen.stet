@@ -68,7 +68,7 @@ pub fn Screen.new(size: (Int, Int)) -> Screen {
   Screen { columns: size.0, rows: size.1, cells: List.filled(size.0 * size.1, blank) }
 }
 
-pub fn Screen.clear(edit self) {
+pub simd fn Screen.clear(edit self) {
   @cells.fill(blank)
   @gutter = 0
 }
@@ -95,13 +95,38 @@ pub inline fn Screen.set(edit self, area: Area, column: Int, row: Int, char: Cha
 
 // Returns the column after the text.
 pub fn Screen.put(edit self, area: Area, column: Int, row: Int, text: Str, ink: Ink) -> Int {
-  var at = column
-  for char in text.chars {
-    @set(area, at, row, char, ink)
-    at += 1
+  require column >= 0
+
+  if not (0 <= row < area.rows) or column >= area.columns { return column + text.char_count() }
+  first = (area.top + row) * @columns + area.left
+  column + write(edit @cells[first + column..first + area.columns], text, ink)
+}
+
+// Writes as much as fits, and returns how many characters the whole text has.
+simd fn write(edit cells: [Cell], text: Str, ink: Ink) -> Int {
+  if text.is_ascii() {
+    (space, inked) = (cell_of(' ', ink), u32(Int(ink)) << 24)
+    for at, byte in text.bytes.first_items(cells.size) {
+      cells[at] = if byte == ' ' { space } else { u32(byte) | inked }
+    }
+
+    return text.size
   }
 
-  at
+  var count = 0
+  for char in text.chars {
+    if count < cells.size { cells[count] = cell_of(char, ink) }
+    count += 1
+  }
+
+  count
+}
+
+// Fills a row of the area, from this column on.
+pub simd fn Screen.fill(edit self, area: Area, column: Int, row: Int, char: Char, ink: Ink) {
+  if not (0 <= row < area.rows) or column >= area.columns { return }
+  first = (area.top + row) * @columns + area.left
+  @cells[first + column..first + area.columns].fill(cell_of(char, ink))
 }
 
 // Marks that there's more than this row of the area can show.
@@ -113,9 +138,7 @@ pub fn Screen.put_ellipsis(edit self, area: Area, row: Int, ink: Ink) {
 pub fn Screen.label(edit self, area: Area, row: Int, text: Str, ink: Ink = :plain) {
   end = @put(area, 0, row, text.trim_end(), ink)
   if end > area.columns { @put_ellipsis(area, row, ink) }
-  if ink.fills_cell() {
-    for column in end..area.columns { @set(area, column, row, ' ', ink) }
-  }
+  if ink.fills_cell() { @fill(area, end, row, ' ', ink) }
 }
 
 // Text that's been wrapped. Wrapping is slow, so one of these is kept from frame to frame.

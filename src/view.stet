@@ -2,7 +2,6 @@
 import extra/tui { Constraint }
 import ./app { App }
 import ./barrier { Change }
-import ./board
 import ./game { Game }
 import ./heap { Door, Side }
 import ./lessons
@@ -70,7 +69,7 @@ pub fn View.draw(edit self, edit out: Screen, state: App) {
   if state.save_problem is some(problem) {
     out.label(lower, 0, tui.truncate(problem, columns), :problem)
   } else {
-    for column in 0..columns { out.set(lower, column, 0, '─', :dim) }
+    out.fill(lower, 0, 0, '─', :dim)
   }
 
   @message.wrap(state.message, columns)
@@ -155,7 +154,7 @@ fn View.sidebar(edit self, edit out: Screen, area: Area, state: App) {
   rows.finish(edit out)
   add_bearing(edit rows.text, now)
   rows.finish(edit out, :yellow)
-  marker_status(edit out, edit rows, now)
+  marker_status(edit out, edit rows, state)
   @watched.wrap(barrier_texts[now.level - 1], area.columns)
   if rows.next < area.rows {
     out.paragraph(area, rows.next, @watched, :cyan)
@@ -201,7 +200,8 @@ fn add_bearing(edit text: Text, state: Game) {
   }
 }
 
-fn marker_status(edit out: Screen, edit rows: Rows, state: Game) {
+fn marker_status(edit out: Screen, edit rows: Rows, shown: App) {
+  state = shown.run.game
   rows.text.add("Turn {state.turn}: marker ")
   if state.marker.next_door() is some((room, _)) {
     rows.text.add("in ")
@@ -215,7 +215,7 @@ fn marker_status(edit out: Screen, edit rows: Rows, state: Game) {
   rows.finish(edit out)
   if state.is_over() { return rows.finish(edit out) }
 
-  (outcome, turns) = board.forecast(state)
+  (outcome, turns) = shown.forecast()
   rows.text.add(" {outcome.name} in {turns} if you wait")
   rows.finish(edit out, if outcome is :hidden { :green } else { :yellow })
 }
