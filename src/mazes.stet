@@ -169,7 +169,6 @@ simd fn Mazes.grow(edit self, edit free: CellSet) {
     rolls = rolling.roll(_ => true)
     wide_rolls = widen(rolls)
     picks = rolling.pick(sizes, k => wide_rolls[k] >= newest_limit)
-    turns = rolling.draw(_ => true)
 
     var at = [u32(0); lanes], from = [Room(0); lanes], newest = [Room(0); lanes]
     for k in 0..lanes {
@@ -179,6 +178,7 @@ simd fn Mazes.grow(edit self, edit free: CellSet) {
 
     for k in 0..lanes { from[k] = @slots[at[k]] }
     for k in 0..lanes { newest[k] = @slots[(stack_base + sizes[k]) * lanes + u32(k)] }
+    turns = rolling.draw(_ => true)
     (low, high) = words_around(free, from)
 
     var word_at = [u32(0); lanes], word = [u32(0); lanes], stays = [Room(0); lanes]
