@@ -2,7 +2,6 @@
 // two move by move. This file has the player's moves, and forecast.stet has the marker.
 part forecast
 
-import arrays
 import cpu/simd512
 import ./barrier { Change, Level }
 import ./game { Game, Move, Outcome, Pace, Refusal, key_count }
@@ -11,6 +10,7 @@ import ./heap { Door, Kind, RoomId, Side, Width }
 import ./marker { Cause, Shading }
 import ./search { Doors, Entry, Search, entry_cell, entry_time, is_from_door }
 import ./story { Ending }
+import ./tables { tabulate }
 
 // The cells past the floor's border may hold what an earlier floor left there.
 pub type Board {
@@ -67,8 +67,8 @@ pub simd fn Board.set_up(edit self, layout: Layout, level: Level, pace: Pace) {
   @start_marking()
 }
 
-const neighbours: Doors = arrays.map(Side.all, side => {
-  arrays.filled_by(cell => Cell.of(cell + grid.offset(side)) else nowhere)
+const neighbours: Doors = tabulate([[nowhere; cell_count]; 4], side => {
+  tabulate([nowhere; cell_count], cell => Cell.of(cell + grid.offset(Side.all[side])) else nowhere)
 })
 
 // This is like an assignment, but only copies the part that the floor uses.
@@ -182,7 +182,7 @@ fn Board.act(edit self, move: Move) {
     :go(_) | :wait => panic("`play` makes these itself")
     :home => @enter(@entrance)
     :cut_key(key, side) => @keys[key] = @existing_door(side)
-    :trace => @stencil = arrays.map(Side.all, side => @door(@player, side))
+    :trace => @stencil = tabulate([nowhere; 4], side => @doors[side][@player])
     _ if @kinds[@player] is :sealed => fail Refusal.sealed
     :fit(key, side) if @door(@player, side) == nowhere => @store(side, @key(key), :fit, :fit)
     :fit(key, side) => @store(side, @key(key), :overwrite_old, :overwrite_new)

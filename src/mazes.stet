@@ -2,13 +2,13 @@
 // `draw_layout` in floors.stet, which is the one to read for what a maze is like.
 //
 // A set of sides is four bits, in the order of `Side`.
-import arrays
 import cpu/simd
 import cpu/simd512
 import ./dice { Count, Dice, Lane, Words, lanes, widen }
 import ./floors
 import ./grid { Cell, cell_count, stride }
 import ./heap { Side }
+import ./tables { tabulate }
 
 // What's settled before a maze is drawn.
 pub data Site { width: u32, height: u32, entrance: Cell, treasure: Cell }
@@ -143,7 +143,7 @@ simd fn Mazes.scatter_rock(edit self, widths: Words, heights: Words) {
 }
 
 // For each side to try first, this has two bits for each set of sides, with the one to choose.
-const first_sides: [u32; 4] = arrays.filled_by(first => {
+const first_sides = tabulate([u32(0); 4], first => {
   var chosen: u32 = 0
   for sides in 1..16 {
     var side = first
@@ -155,9 +155,11 @@ const first_sides: [u32; 4] = arrays.filled_by(first => {
 })
 
 // These are by the side that's dug on.
-const bit_offsets = arrays.map(Side.all, side => u32(stride + grid.offset(side)))
-const passages = arrays.map(Side.all, side => Room(1) << (doors_shift + Int(side)))
-const ways_back = arrays.map(Side.all, side => Room(1) << (back_shift + Int(side.opposite())))
+const bit_offsets = tabulate([u32(0); 4], side => u32(stride + grid.offset(Side.all[side])))
+const passages = tabulate([Room(0); 4], side => Room(1) << (doors_shift + side))
+
+const ways_back =
+  tabulate([Room(0); 4], side => Room(1) << (back_shift + Int(Side.all[side].opposite())))
 
 // Each step picks a growing room, and either digs a passage from it or puts it away by its rank.
 simd fn Mazes.grow(edit self, edit free: CellSet) {
@@ -286,7 +288,7 @@ simd fn Mazes.furnish(edit self) {
     for k in 0..lanes { row[k] = rooms[k] & ((1 << rest_shift) - 1) }
   }
 
-  wide_counts = widen(arrays.map(counts, count => u32(count)))
+  wide_counts = tabulate([u64(0); lanes], k => u64(counts[k]))
   for rank in 1..most {
     edit row = @slots.chunk(rank, lanes)
     draws = rolling.roll(k => u64(rank) < wide_counts[k])

@@ -1,5 +1,4 @@
 // A grid of cells to draw on, where every character takes one column.
-import arrays
 import extra/tui { Color, Style }
 
 const black: Color = :numbered(16)
@@ -33,7 +32,7 @@ pub table Ink | style: Style {
   black_dot   | Style { color: charcoal }
 }
 
-const fills = arrays.map(Ink.all, ink => ink.style.reverse or ink.style.background is not :usual)
+const fills = Ink.all.map(ink => ink.style.reverse or ink.style.background is not :usual)
 
 // Whether a space in this ink can be seen.
 pub fn Ink.fills_cell(self) -> Bool { fills[Int(self)] }

@@ -1,10 +1,10 @@
 // Games as lines of text, such as `42 1 e e s c1e xe < f1n`: a seed, a floor, and the moves.
-import arrays
 import ./barrier { Depth }
 import ./board { Board }
 import ./game { Key, Move, Refusal }
 import ./heap { Side }
 import ./story { Ending }
+import ./tables { tabulate }
 
 // A line whose moves have yet to be read.
 pub data Script { seed: u64, depth: Depth, notation: [u8] }
@@ -93,7 +93,7 @@ fn cut_word(text: [u8]) -> ([u8], [u8]) {
 // and more for anything else.
 type Reading { move: Move, count: u8 }
 
-const readings: [Reading; 256] = arrays.filled_by(byte => {
+const readings = tabulate([Reading { move: :wait, count: 0 }; 256], byte => {
   var at = 0
   move = read_move([u8(byte)], edit at)
   Reading {

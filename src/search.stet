@@ -1,9 +1,9 @@
 // A breadth-first search through doors, which the marker, the verdict and the planner each have
 // one of. Doorways are numbered in the order that they're read, four to each room in the queue.
-import arrays
 import ./game { Move }
 import ./grid { Cell, cell_count, nowhere }
 import ./heap { Side }
+import ./tables { tabulate }
 
 // For each side, where every cell's door leads.
 pub type Doors = [[Cell; cell_count]; 4]
@@ -24,7 +24,7 @@ pub type Search {
   pub is_new: [Bool; cell_count] = all_but_nowhere,
 }
 
-const all_but_nowhere: [Bool; cell_count] = arrays.filled_by(cell => cell != nowhere)
+const all_but_nowhere = tabulate([true; cell_count], cell => cell != nowhere)
 
 pub inline fn Search.new() -> Search { Search {} }
 
