@@ -30,7 +30,11 @@ fn compare(start: Game, moves: [Move], looks_ahead: Bool) {
   var plain = copy start, fast = board_of(start), resumed = board_of(start)
   for at, move in moves {
     if looks_ahead { _ = fast.turns_left() }
-    if at == moves.size / 2 { resumed = board_of(plain) }
+    if at == moves.size / 2 {
+      resumed = board_of(plain)
+      expect forecast(plain) == plain_forecast(plain)
+    }
+
     refusal = plain.refusal(move)
     expect fast.refusal_of(move) == refusal and resumed.refusal_of(move) == refusal
     if refusal is none { plain.play(move) }
@@ -88,4 +92,5 @@ test "a game that's too large, or has a door into rock, has no board" {
   var floor = corridor()
   floor.rooms[0].doors[Int(Side.south)] = 5
   expect Board.of(Game.new(floor, 4, 1, 1)) is none
+  expect forecast(Game.new(floor, 4, 1, 1)).0 is :spotted
 }

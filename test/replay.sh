@@ -1,6 +1,6 @@
 #!/bin/sh
-# Solves 1,000 seeds on all seven floors, and replays the 7,000 games. That takes about a second, so
-# the limit only catches a collapse in speed.
+# Solves 1,000 seeds on all seven floors, and replays the 7,000 games. That takes a few hundredths of
+# a second, so the limit only catches a collapse in speed.
 set -e
 "$PROGRAM" solve 0 --count 1000 > games
 start=$(date +%s)
