@@ -11,6 +11,7 @@
 4. My saved game resumes exactly, down to the door that the marker reads next. A damaged save is refused and left alone.
 5. A move that's refused costs me nothing.
 6. A hint never leads me to a loss, and what I'm told gave me away is what did.
+7. A seed gives me the same floors, and my moves end the same way, on the terminal and in a script.
 
 ## Other rules
 - A floor ends as soon as the treasure is shaded, since a mark is never taken back.
@@ -25,3 +26,6 @@
 - The run is saved once a second while it changes, and on any orderly exit, so a kill can lose the last second's moves.
 - If two games use one save file, the later save replaces the earlier.
 - `new` replaces a saved run without asking, but never a file that isn't one.
+- Keys that arrive together are all handled before the screen is drawn again.
+- A panic on the terminal ends the program, and like a kill it can lose the last second's moves.
+- `replay` answers the lines that have arrived without waiting for more. Its problems keep their places among its results if both go to one file, pipe or terminal. Otherwise each stream is only in order with itself.

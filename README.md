@@ -53,17 +53,30 @@ A script is a line with a seed, a floor and moves. `solve` prints winning ones, 
 
 When its moves run out, a script waits for the floor to end, as `hidden`, `spotted` or `swept` (unmarked, but unreachable). Moves after the end aren't played, and `#` starts a comment. `replay` exits with 1 if a line is malformed or has a move that's refused, and any command exits with 2 for a bad option or file.
 
-Measured on one core, 5,000 games on floor 7 are generated and replayed in 0.8 s, and 1,000 turns typed there take 0.05 s.
+`solve` and `replay` use every core, or as many as `STET_CORES` says.
+
+## Speed
+`python3 bench/load.py PROGRAM` times this load. These are from four cores with AVX-512, on a shared machine whose times vary by a third.
+
+| Load | Time | Peak memory |
+|-|-|-|
+| Solving 10,000 seeds on all seven floors | 0.13 s | 5 MB |
+| Replaying those 70,000 scripts | 0.16 s | 5 MB |
+| Explaining 70,000 attempts on 700 floors | 0.04 s | 7 MB |
+| 50,000 turns on floor 7, typed all at once | 0.04 s | 3 MB |
+| The same, with a frame for each turn | 1.4 s of CPU | 3 MB |
 
 ## What's proved
-These hold for every call that returns. That the program never panics is only tested.
+The rules, the planner and the generator each have a plain form and a fast one. The game on the terminal is played by the plain rules, on floors from the plain generator. `solve`, `replay`, the hints and the forecast use the fast forms, and **it's only tested that those give the same answers.**
+
+These are proved of the plain forms, for every call that returns. That the program never panics is only tested.
 - The verdict is `hidden` exactly when marking has ended, the treasure is unmarked, and some walk through doors leads to it from the entrance.
 - The table of barriers watches nothing on floor 1, and strictly more at each later level. A generated floor has its own depth's barrier.
 - No moves on any floor hide the treasure from the complete barrier, which is one level past floor 7's.
 - A refused move leaves the heap, the marker, the keys and the turn as they were.
 - A run whose rooms all exist is decoded from its save's bytes exactly as it was, marker and all.
 
-**Checked on every call:** the generator and the planner play their moves on a copy of the game, and only return those that win.
+**Checked on every call:** both forms of the generator and the planner play their moves on a copy of the game, and only return those that win.
 
 **Only tested:** the check that plays those moves; that the generator always finishes; which moves each floor's barrier catches, and that it defeats the previous floor's trick; the hazards; that following the hints wins; the explanations; that damaged saves are refused; writing the save file; scripts; and the screen.
 
@@ -72,7 +85,10 @@ These hold for every call that returns. That the program never panics is only te
 |-|-|
 | heap, marker, barrier, game | The rules of one floor |
 | planner, floors | Finding wins, and generating floors that have one |
+| grid, search, board, forecast, tables | The fast form of the rules |
+| board_planner, dice, mazes, board_floors | The fast planner, and a generator that draws sixteen mazes at once |
 | run, save | The seven floors in turn, and the save file |
 | story, lessons | Explanations, briefings and hints |
-| app, map, view, play | The terminal interface |
-| script, batch, main | Scripts, and the command line |
+| app, map, view | What each key does, and what the screen shows |
+| screen, painter, play | Drawing on the terminal, and reading its keys |
+| script, lines, batch, main | Scripts, and the command line |
