@@ -139,6 +139,11 @@ fn App.complete(edit self, pending: Pending, side: Side) {
 }
 
 fn App.play(edit self, move: Move) {
+  // A move that's refused only changes the message.
+  claim if (old @run).game.refusal(move) is not none {
+    identical(self, App { ..old self, message: @message })
+  }
+
   before = lessons.Before.of(@run.game)
   @run.play(move) catch refusal { return @say("You can't: {refusal.message}.") }
   if not is_like_waiting(move, @run.game) { @outlook = none }

@@ -78,6 +78,8 @@ pub fn Game.is_over(self) -> Bool { @marker.is_marked(@treasure) or @marker.is_d
 pub fn Game.outcome(self) -> Outcome? {
   claim (result == :hidden)
     == (@marker.is_done() and not @marker.is_marked(@treasure) and @heap.is_reachable(@treasure))
+  claim (result == :spotted) == @marker.is_marked(@treasure)
+  claim (result is none) == not @is_over()
 
   if @marker.is_marked(@treasure) { return :spotted }
   if not @marker.is_done() { return none }

@@ -37,6 +37,10 @@ pub fn Run.is_intact(self) -> Bool {
 pub fn Run.is_won(self) -> Bool { @depth == barrier.last_floor and @game.outcome() == :hidden }
 
 pub fn Run.play(edit self, move: Move) {
+  // A move that's refused leaves the floor, the plan, the map and the counts as they were.
+  claim fails == ((old @game).refusal(move) is not none)
+  claim if fails { identical(self, old self) }
+
   @game.play(move)
   @follow_plan(move)
   @look_around()
