@@ -3,6 +3,7 @@ import bytes { Bytes }
 import ./barrier { Change, Level }
 import ./heap { Door, Doors, Heap, RoomId, Side }
 import ./marker { Marker }
+import ./rules { Position }
 
 pub const key_count = 3
 
@@ -56,6 +57,20 @@ pub type Game {
 
 pub Game is Bytes
 
+pub spec fn Game.position(self) -> Position {
+  Position {
+    heap: @heap,
+    marking: @marker.marking(),
+    level: @level,
+    pace: @pace,
+    treasure: @treasure,
+    player: @player,
+    keys: @keys,
+    stencil: @stencil,
+    turn: @turn,
+  }
+}
+
 pub fn Game.new(take floor: Heap, treasure: RoomId, level: Level, pace: Pace) -> Game {
   Game { marker: Marker.new(floor), player: floor.entrance, heap: floor, level, pace, treasure }
 }
@@ -72,7 +87,11 @@ pub fn Game.is_intact(self) -> Bool {
 }
 
 // A mark is never taken back, so the floor ends as soon as the treasure has one.
-pub fn Game.is_over(self) -> Bool { @marker.is_marked(@treasure) or @marker.is_done() }
+pub fn Game.is_over(self) -> Bool {
+  claim result == @position().is_over()
+
+  @marker.is_marked(@treasure) or @marker.is_done()
+}
 
 // Returns none while the floor is still in play.
 pub fn Game.outcome(self) -> Outcome? {
@@ -80,6 +99,7 @@ pub fn Game.outcome(self) -> Outcome? {
     == (@marker.is_done() and not @marker.is_marked(@treasure) and @heap.is_reachable(@treasure))
   claim (result == :spotted) == @marker.is_marked(@treasure)
   claim (result is none) == not @is_over()
+  claim result == if @position().is_over() { @position().outcome() } else { none }
 
   if @marker.is_marked(@treasure) { return :spotted }
   if not @marker.is_done() { return none }
@@ -98,6 +118,8 @@ pub fn Game.carried(self) -> List<Door> {
 
 // Returns why the move can't be made, or none if it can.
 pub fn Game.refusal(self, move: Move) -> Refusal? {
+  claim result == @position().refusal(move)
+
   if @is_over() { return :game_over }
   if changes_doors(move) and @heap.rooms[@player].kind is :sealed { return :sealed }
   match move {
@@ -112,6 +134,8 @@ pub fn Game.refusal(self, move: Move) -> Refusal? {
 
 // Returns the cell that digging on that side of the room would allocate.
 pub fn Game.digging_site(self, room: RoomId, side: Side) -> RoomId? {
+  claim if room == @player { result == @position().site(side) }
+
   cell = try @heap.beside(room, side)
   if @heap.door(room, side) is none and @heap.rooms[cell].kind is :rock { cell } else { none }
 }
@@ -124,11 +148,24 @@ table changes_doors(move: Move) -> Bool {
 // Makes the move, and then gives the marker its turn.
 pub fn Game.play(edit self, move: Move) {
   claim fails == ((old self).refusal(move) is not none)
+  claim if fails reason { (old self).position().refusal(move) == reason }
+  claim if succeeds { (old self).position().refusal(move) is none }
+  claim if succeeds { @position() == (old self).position().after(move) }
   claim if fails { identical(self, old self) }
   claim if (old self).is_watertight() { @is_watertight() }
 
   if @refusal(move) is some(reason) { fail reason }
+  proof rules.turn_is_ignored(@position(), move, @turn + 1)
   @turn += 1
+  @act(move)
+  @run_marker()
+}
+
+fn Game.act(edit self, move: Move) {
+  claim if (old self).is_watertight() { @is_watertight() }
+  claim @position() == (old self).position().acted(move)
+
+  proof unfold @position().acted(move)
   match move {
     :go(side) => @enter(@door(side) else panic("a move without a door is refused"))
     :home => @enter(@heap.entrance)
@@ -142,22 +179,31 @@ pub fn Game.play(edit self, move: Move) {
     :stamp => @stamp(@stencil else panic("a blank stencil is refused"))
     :swap(first, second) => @swap(first, second)
   }
-
-  @run_marker()
 }
 
 // Plays the moves until the floor is over, and waits for that if they run out first.
 pub fn Game.play_out(edit self, moves: [Move]) {
-  for move in moves {
+  spec end = (old self).position().end(moves)
+  claim if succeeds { end == @position() } else { end is none }
+
+  for at, move in moves {
+    invariant @position().end(moves[at..]) == end
+
     if @is_over() { return }
     @play(move)
   }
 
-  while not @is_over() { @play(:wait) }
+  while not @is_over() {
+    invariant end == @position().after_waiting()
+
+    @play(:wait)
+  }
 }
 
 // Returns how the floor would end if the player did nothing more.
 pub fn Game.after_waiting(self) -> Game {
+  claim result.position() == @position().after_waiting()
+
   var idle = copy self
   idle.play_out([]) catch _ { panic("waiting is never refused") }
   idle
@@ -167,11 +213,16 @@ fn Game.run_marker(edit self) { @marker.advance(@heap, @pace, @turn) }
 
 fn Game.enter(edit self, room: RoomId) {
   claim if (old self).is_watertight() { @is_watertight() }
+  claim @position() == (old self).position().entered(room)
 
   @player = room
   match @heap.rooms[room].kind {
     :safepoint => @show_pockets()
-    :assist => for _ in 0..assist_turns { @run_marker() }
+    :assist => for turns in 0..assist_turns {
+      invariant @marker.marking() == (old @marker).marking().after_turns(@heap, @pace, turns)
+
+      @run_marker()
+    }
     :rock | :plain | :hall | :sealed => {}
   }
 }
@@ -180,13 +231,24 @@ fn Game.enter(edit self, room: RoomId) {
 fn Game.show_pockets(edit self) {
   claim if (old self).is_watertight() { @is_watertight() }
 
-  for door in @carried() {
+  @show(@keys)
+  @show(@stencil else [none; 4])
+}
+
+fn Game.show(edit self, doors: [Door]) {
+  claim if (old self).is_watertight() { @is_watertight() }
+  claim @marker.marking() == (old @marker).marking().shown(doors, doors.size)
+
+  for at, door in doors {
+    invariant @marker.marking() == (old @marker).marking().shown(doors, at)
+
     if door is some(target) { @marker.shade(target, @turn, :safepoint(@player)) }
   }
 }
 
 fn Game.dig(edit self, side: Side, onward: Door) {
   claim if (old self).is_watertight() { @is_watertight() }
+  claim @position() == (old self).position().dug(side, onward)
 
   cell = @digging_site(@player, side) else panic("digging without rock is refused")
   @report(:dig, onward)
@@ -197,8 +259,13 @@ fn Game.dig(edit self, side: Side, onward: Door) {
 
 fn Game.stamp(edit self, doors: Doors) {
   claim if (old self).is_watertight() { @is_watertight() }
+  claim @position() == (old self).position().stamped(doors, 4)
 
-  for side in Side.all { @store(side, doors[Int(side)], :stamp, :stamp) }
+  for at, side in Side.all {
+    invariant @position() == (old self).position().stamped(doors, at)
+
+    @store(side, doors[at], :stamp, :stamp)
+  }
 }
 
 fn Game.swap(edit self, first: Side, second: Side) {
@@ -211,6 +278,7 @@ fn Game.swap(edit self, first: Side, second: Side) {
 // the new one arrive as `insertion`.
 fn Game.store(edit self, side: Side, door: Door, removal: Change, insertion: Change) {
   claim if (old self).is_watertight() { @is_watertight() }
+  claim @position() == (old self).position().stored(side, door, removal, insertion)
 
   @report(removal, @door(side))
   @report(insertion, door)

@@ -6,6 +6,7 @@
 import bytes { Bytes }
 import ./barrier { Change }
 import ./heap { Door, Heap, RoomId, Side }
+import ./rules { Marking }
 
 pub type Colour = white | grey | black
 
@@ -31,6 +32,14 @@ pub type Marker {
   }
 
 pub Marker is Bytes
+
+pub spec fn Marker.marking(self) -> Marking {
+  Marking {
+    is_marked: @marks.map(mark => mark is not :unmarked),
+    queue: @queue.map(shading => shading.room),
+    doors_read: @doors_read,
+  }
+}
 
 // The tri-colour invariant: no door that the marker has passed leads to a white room.
 pub spec fn Marker.misses_nothing(self, floor: Heap) -> Bool {
@@ -97,19 +106,29 @@ pub fn Marker.next_door(self) -> (RoomId, Side)? {
 
 // Turns a white room grey.
 pub fn Marker.shade(edit self, room: RoomId, turn: Size, cause: Cause) {
+  claim @marking() == (old self).marking().shaded(room)
+
   if @is_marked(room) { return }
   @marks[room] = :queued(u16(@queue.size))
   @queue.push(Shading { room, turn, cause })
 }
 
 // A room that's made during marking is born black, so its doors are never read.
-pub fn Marker.allocate(edit self, room: RoomId) { @marks[room] = :born_black }
+pub fn Marker.allocate(edit self, room: RoomId) {
+  claim @marking() == (old self).marking().blackened(room)
+
+  @marks[room] = :born_black
+}
 
 // Does one turn's work: reads `pace` doorways, or stops early after one in a hall.
 pub fn Marker.advance(edit self, floor: Heap, pace: Size, turn: Size) {
   claim if (old self).misses_nothing(floor) { @misses_nothing(floor) }
+  claim @marking() == (old self).marking().after_turn(floor, pace)
 
-  for _ in 0..pace {
+  for read in 0..pace {
+    invariant @marking().after_turn(floor, pace - read)
+      == (old self).marking().after_turn(floor, pace)
+
     (room, side) = @next_door() else return
     if floor.door(room, side) is some(target) {
       @shade(target, turn, :door(room, side, floor.rooms[room].is_rewired[Int(side)]))

@@ -24,6 +24,8 @@ pub table trick_of(depth: Depth) -> Trick {
 
 // Whether playing these moves, and then waiting, hides the treasure. None of them may be refused.
 pub fn wins(start: Game, moves: [Move]) -> Bool {
+  claim result == start.position().is_won_by(moves)
+
   var trial = copy start
   trial.play_out(moves) catch _ { return false }
   trial.outcome() == :hidden

@@ -1,0 +1,248 @@
+// The rules of one floor, as a model for claims. None of this is built into the program.
+//
+// A position has all that decides how a floor ends, and none of what's kept for explanations or for
+// speed. Each function has an answer for any input, even for a room that doesn't exist.
+import ./barrier { Change, Level }
+import ./game { Move, Outcome, Pace, Refusal, key_count }
+import ./heap { Door, Doors, Heap, Kind, Room, RoomId, Side }
+
+pub spec fn room_at(floor: Heap, room: Int) -> Room {
+  if 0 <= room < floor.rooms.size { floor.rooms[room] } else { Room { kind: :rock } }
+}
+
+pub spec fn rewired(floor: Heap, room: RoomId, side: Side, door: Door) -> Heap {
+  var changed = floor
+  if room < floor.rooms.size {
+    changed.rooms[room].doors[Int(side)] = door
+    changed.rooms[room].is_rewired[Int(side)] = true
+  }
+
+  changed
+}
+
+pub spec fn allocated(floor: Heap, room: RoomId) -> Heap {
+  var changed = floor
+  if room < floor.rooms.size { changed.rooms[room] = Room { kind: :plain } }
+  changed
+}
+
+// The marker reads the four doorways of each room in its queue, in order.
+pub spec data Marking { is_marked: List<Bool>, queue: List<RoomId>, doors_read: Int }
+
+pub spec fn Marking.has(self, room: RoomId) -> Bool { room < @is_marked.size and @is_marked[room] }
+
+pub spec fn Marking.is_done(self) -> Bool { not (0 <= @doors_read < 4 * @queue.size) }
+
+// A room that's born black is marked, and never queued.
+pub spec fn Marking.blackened(self, room: RoomId) -> Marking {
+  if room >= @is_marked.size { return self }
+  Marking { ..self, is_marked: @is_marked.with_item_at(room, true) }
+}
+
+pub spec fn Marking.shaded(self, door: Door) -> Marking {
+  room = door else return self
+  if room >= @is_marked.size or @is_marked[room] { return self }
+  Marking { ..self, is_marked: @is_marked.with_item_at(room, true), queue: @queue + [room] }
+}
+
+pub spec fn Marking.next_room(self, floor: Heap) -> Room {
+  room_at(floor, if @is_done() { -1 } else { Int(@queue[@doors_read / 4]) })
+}
+
+pub spec fn Marking.after_doorway(self, floor: Heap) -> Marking {
+  if @is_done() { return self }
+  Marking { ..@shaded(@next_room(floor).doors[@doors_read % 4]), doors_read: @doors_read + 1 }
+}
+
+// Each doorway that's read makes this less, which is why a floor always ends.
+pub spec fn Marking.work_left(self) -> Int {
+  4 * (@queue.size + @is_marked.count(is_marked => not is_marked)) - @doors_read
+}
+
+// A turn reads `pace` doorways, or stops early after one in a hall.
+pub spec fn Marking.after_turn(self, floor: Heap, pace: Int) -> Marking {
+  decreases pace
+  claim if pace > 0 and not @is_done() { result.work_left() < @work_left() } else { result == self }
+
+  if pace <= 0 or @is_done() { return self }
+  next = @after_doorway(floor)
+  if @next_room(floor).kind is :hall { next } else { next.after_turn(floor, pace - 1) }
+}
+
+pub spec data Position {
+  heap: Heap,
+  marking: Marking,
+  level: Level,
+  pace: Pace,
+  treasure: RoomId,
+  player: RoomId,
+  keys: [Door; key_count],
+  stencil: Doors?,
+  turn: Int,
+}
+
+pub spec fn Position.is_over(self) -> Bool { @marking.has(@treasure) or @marking.is_done() }
+
+// This is the verdict, once the floor is over.
+pub spec fn Position.outcome(self) -> Outcome {
+  if @marking.has(@treasure) { return :spotted }
+  if @heap.is_reachable(@treasure) { :hidden } else { :swept }
+}
+
+pub spec fn Position.door(self, side: Side) -> Door { room_at(@heap, @player).doors[Int(side)] }
+
+// The cell that digging on that side would make into a room.
+pub spec fn Position.site(self, side: Side) -> RoomId? {
+  x = Int(@player) % @heap.width + side.dx
+  cell = Int(@player) + side.dx + side.dy * @heap.width
+  is_on_grid = 0 <= x < @heap.width and 0 <= cell < @heap.rooms.size and cell <= RoomId.max_value()
+  if is_on_grid and @door(side) is none and @heap.rooms[cell].kind is :rock {
+    RoomId(cell)
+  } else {
+    none
+  }
+}
+
+pub spec fn Position.refusal(self, move: Move) -> Refusal? {
+  if @is_over() { return :game_over }
+  match move {
+    :home | :wait | :trace => none
+    :go(side) | :cut_key(_, side) => if @door(side) is none { :no_door } else { none }
+    _ if room_at(@heap, @player).kind is :sealed => :sealed
+    :brick(side) if @door(side) is none => :no_door
+    :fit(key, _) | :dig(key, _) if @keys[key] is none => :blank_key
+    :dig(_, side) if @site(side) is none => :no_rock
+    :stamp if @stencil is none => :blank_stencil
+    :swap(first, second) if first == second => :same_side
+    else => none
+  }
+}
+
+pub spec fn Position.shaded(self, door: Door) -> Position {
+  Position { ..self, marking: @marking.shaded(door) }
+}
+
+pub spec fn Position.reported(self, change: Change, door: Door) -> Position {
+  if barrier.watches(@level, change) { @shaded(door) } else { self }
+}
+
+pub spec fn Position.marked_on(self) -> Position {
+  Position { ..self, marking: @marking.after_turn(@heap, @pace) }
+}
+
+pub spec fn Position.stored(
+  self,
+  side: Side,
+  door: Door,
+  removal: Change,
+  insertion: Change,
+) -> Position {
+  seen = @reported(removal, @door(side)).reported(insertion, door)
+  Position { ..seen, heap: rewired(@heap, @player, side, door) }
+}
+
+pub spec fn Position.dug(self, side: Side, onward: Door) -> Position {
+  cell = @site(side) else return self
+  heap = rewired(rewired(allocated(@heap, cell), cell, side, onward), @player, side, cell)
+  Position { ..self, heap, marking: @reported(:dig, onward).marking.blackened(cell) }
+}
+
+// The first few doorways have been stamped.
+pub spec fn Position.stamped(self, doors: Doors, sides: Int) -> Position {
+  if not (0 < sides <= 4) { return self }
+  @stamped(doors, sides - 1).stored(Side.all[sides - 1], doors[sides - 1], :stamp, :stamp)
+}
+
+pub spec fn Position.swapped(self, first: Side, second: Side) -> Position {
+  @stored(first, @door(second), :swap, :swap).stored(second, @door(first), :swap, :swap)
+}
+
+// The collector has seen the first few of these references.
+pub spec fn Marking.shown(self, doors: [Door], count: Int) -> Marking {
+  if not (0 < count <= doors.size) { return self }
+  @shown(doors, count - 1).shaded(doors[count - 1])
+}
+
+pub spec fn Marking.after_turns(self, floor: Heap, pace: Int, turns: Int) -> Marking {
+  decreases turns
+
+  if turns <= 0 { self } else { @after_turns(floor, pace, turns - 1).after_turn(floor, pace) }
+}
+
+pub spec fn Position.entered(self, room: RoomId) -> Position {
+  marking = match room_at(@heap, room).kind {
+    :safepoint => @marking.shown(@keys, key_count).shown(@stencil else [none; 4], 4)
+    :assist => @marking.after_turns(@heap, @pace, 3)
+    :rock | :plain | :hall | :sealed => @marking
+  }
+
+  Position { ..self, player: room, marking }
+}
+
+pub spec fn Position.with_key(self, key: game.Key, door: Door) -> Position {
+  var keys = @keys
+  keys[key] = door
+  Position { ..self, keys }
+}
+
+// The move has been made, and the marker has yet to take its turn.
+pub spec fn Position.acted(self, move: Move) -> Position {
+  opaque
+
+  match move {
+    :go(side) => @entered(@door(side) else @player)
+    :home => @entered(@heap.entrance)
+    :wait => self
+    :cut_key(key, side) => @with_key(key, @door(side))
+    :fit(key, side) if @door(side) is none => @stored(side, @keys[key], :fit, :fit)
+    :fit(key, side) => @stored(side, @keys[key], :overwrite_old, :overwrite_new)
+    :brick(side) => @stored(side, none, :brick, :brick)
+    :dig(key, side) => @dug(side, @keys[key])
+    :trace => Position { ..self, stencil: room_at(@heap, @player).doors }
+    :stamp => @stamped(@stencil else [none; 4], 4)
+    :swap(first, second) => @swapped(first, second)
+  }
+}
+
+// It makes no difference whether a turn is counted before its move or after.
+pub proof fn turn_is_ignored(start: Position, move: Move, turn: Int) {
+  claim Position { ..start, turn }.acted(move) == Position { ..start.acted(move), turn } by {
+    unfold start.acted(move)
+    unfold Position { ..start, turn }.acted(move)
+    stamp_ignores_turn(start, start.stencil else [none; 4], 4, turn)
+    cases move
+  }
+}
+
+proof fn stamp_ignores_turn(start: Position, doors: Doors, sides: Int, turn: Int) {
+  claim Position { ..start, turn }.stamped(doors, sides)
+    == Position { ..start.stamped(doors, sides), turn }
+
+  if sides > 0 { stamp_ignores_turn(start, doors, sides - 1, turn) }
+}
+
+pub spec fn Position.after(self, move: Move) -> Position {
+  Position { ..@acted(move).marked_on(), turn: @turn + 1 }
+}
+
+pub spec fn Position.after_waiting(self) -> Position {
+  decreases @marking.work_left()
+  claim result.is_over()
+
+  if @is_over() { self } else { Position { ..@marked_on(), turn: @turn + 1 }.after_waiting() }
+}
+
+// How a script ends. The moves are played until the floor is over, and then there's waiting for
+// that. It's none if a move is refused first.
+pub spec fn Position.end(self, moves: [Move]) -> Position? {
+  decreases moves.size
+  claim if result is some(last) { last.is_over() }
+
+  if @is_over() or moves.size == 0 { return @after_waiting() }
+  if @refusal(moves[0]) is not none { return none }
+  @after(moves[0]).end(moves[1..])
+}
+
+pub spec fn Position.is_won_by(self, moves: [Move]) -> Bool {
+  @end(moves) is some(last) and last.outcome() is :hidden
+}
