@@ -246,3 +246,76 @@ pub spec fn Position.end(self, moves: [Move]) -> Position? {
 pub spec fn Position.is_won_by(self, moves: [Move]) -> Bool {
   @end(moves) is some(last) and last.outcome() is :hidden
 }
+
+// What each floor's briefing says that the collector notices of a move. It's written from the
+// briefings, and not from `barrier.Change` or the functions above.
+spec fn Position.gives_away(self, move: Move, room: RoomId) -> Bool {
+  match move {
+    :wait | :cut_key(_, _) | :trace => false
+    :go(side) => @door(side) is some(next) and @shows_at(next, room)
+    :home => @shows_at(@heap.entrance, room)
+    :fit(key, side) if @door(side) is none => @level >= 2 and @keys[key] == room
+    :brick(side) => @level >= 3 and @door(side) == room
+    :fit(key, side) => (@level >= 4 and @keys[key] == room) or (@level >= 6 and @door(side) == room)
+    :dig(key, _) => @level >= 5 and @keys[key] == room
+    :stamp => @level >= 7 and (room_at(@heap, @player).doors.has(room) or @has_traced(room))
+    :swap(first, second) => @level == 8 and (@door(first) == room or @door(second) == room)
+  }
+}
+
+spec fn Position.shows_at(self, next: RoomId, room: RoomId) -> Bool {
+  room_at(@heap, next).kind is :safepoint and (@keys.has(room) or @has_traced(room))
+}
+
+spec fn Position.has_traced(self, room: RoomId) -> Bool {
+  @stencil is some(doors) and doors.has(room)
+}
+
+spec fn Position.enters_assist(self, move: Move) -> Bool {
+  match move {
+    :go(side) => @door(side) is some(next) and room_at(@heap, next).kind is :assist
+    :home => room_at(@heap, @heap.entrance).kind is :assist
+    else => false
+  }
+}
+
+// On every floor, a move marks just the rooms that it gives away, and one that it digs. No mark is
+// taken back. Entering an assist is left out, since that's the marker's own work.
+pub proof fn marks_what_is_noticed(start: Position, move: Move, room: RoomId) {
+  require start.refusal(move) is none, not start.enters_assist(move)
+  require room < start.marking.is_marked.size
+
+  spec is_dug = move is :dig(_, side) and start.site(side) == room
+  claim start.acted(move).marking.has(room)
+    == (start.marking.has(room) or start.gives_away(move, room) or is_dug)
+
+  unfold start.acted(move)
+  stencil = start.stencil else [none; 4]
+  stamp_marks(start, stencil, 4, room)
+  showing_marks(start.marking, start.keys, key_count, room)
+  showing_marks(start.marking.shown(start.keys, key_count), stencil, 4, room)
+  cases move
+}
+
+proof fn showing_marks(start: Marking, doors: [Door], count: Int, room: RoomId) {
+  require 0 <= count <= doors.size, room < start.is_marked.size
+  claim start.shown(doors, count).is_marked.size == start.is_marked.size
+  claim start.shown(doors, count).has(room)
+    == (start.has(room) or any at in 0..count { doors[at] == room })
+
+  if count > 0 { showing_marks(start, doors, count - 1, room) }
+}
+
+proof fn stamp_marks(start: Position, doors: Doors, sides: Int, room: RoomId) {
+  require 0 <= sides <= 4, room < start.marking.is_marked.size
+
+  spec (after, was) = (start.stamped(doors, sides), room_at(start.heap, start.player).doors)
+  claim after.level == start.level and after.player == start.player
+  claim after.marking.is_marked.size == start.marking.is_marked.size
+  claim every side in sides..4 { room_at(after.heap, start.player).doors[side] == was[side] }
+  claim after.marking.has(room)
+    == (start.marking.has(room)
+      or (start.level >= 7 and any side in 0..sides { was[side] == room or doors[side] == room }))
+
+  if sides > 0 { stamp_marks(start, doors, sides - 1, room) }
+}
