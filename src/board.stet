@@ -274,7 +274,7 @@ pub inline fn Traversal.new() -> Traversal { Traversal {} }
 
 pub fn Traversal.reaches(edit self, state: Board, room: Cell) -> Bool {
   if @found.size == 0 { @found.place(state.entrance, 0) }
-  @next = @found.spread(state.doors, @next, room, (_, _) => false)
+  @next = @found.spread(state.doors, @next, room, _ => false)
   not @found.is_new[room]
 }
 

@@ -218,7 +218,7 @@ fn Draft.route_to_exposed(edit self) -> Size? {
 inline fn Draft.route(edit self, is_goal: fn(Board, Cell) -> Bool) -> Size? {
   if is_goal(@state, @state.player) { return 0 }
   @begin_search()
-  place = @routes.spread(@state.doors, 0, none, (_, room) => is_goal(@state, room))
+  place = @routes.spread(@state.doors, 0, none, room => is_goal(@state, room))
   if place < @routes.size { place } else { none }
 }
 

@@ -130,12 +130,16 @@ fn Board.scan(edit self, until: Int) {
     state.scanned += 1
   }
 
-  last = until / 4
-  state.scanned = 4 * state.found.spread(@doors, state.scanned / 4, @treasure, (place, room) => {
-    if place > last { return true }
+  var next = state.scanned / 4
+  for place in state.scanned / 4..min(until / 4 + 1, cell_count) {
+    if place >= state.found.size or state.has_found(@treasure) { break }
+    room = entry_cell(state.found.queue[place])
     state.rooms.begin_room(room, place, @kinds[room])
-    false
-  })
+    state.found.read_room(@doors, place)
+    next = place + 1
+  }
+
+  state.scanned = 4 * next
 
   @look_for_end()
 }

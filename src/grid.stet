@@ -31,8 +31,16 @@ pub fn cells_used(width: Int) -> Int { (width + 2) * stride }
 
 // Copies at least the first `count` items.
 pub inline fn copy_blocks<T: Plain>(edit to: [T; cell_count], from: [T; cell_count], count: Int) {
+  claim every at in 0..min(count, cell_count) { identical(to[at], from[at]) }
+
   for block in 0..cell_count by block_size {
+    invariant every at in 0..block { identical(to[at], from[at]) }
+
     if block >= count { break }
-    for k in 0..block_size { to[block + k] = from[block + k] }
+    for k in 0..block_size {
+      invariant every at in 0..block + k { identical(to[at], from[at]) }
+
+      to[block + k] = from[block + k]
+    }
   }
 }
