@@ -6,8 +6,9 @@ import cpu/simd512
 import ./barrier { Change, Level }
 import ./game { Game, Move, Outcome, Pace, Refusal, key_count }
 import ./grid { Cell, block_size, cell_count, nowhere }
-import ./heap { Door, Kind, RoomId, Side, Width }
+import ./heap { Door, Heap, Kind, RoomId, Side, Width }
 import ./marker { Cause, Shading }
+import ./proofs/terrain { Shape, Terrain }
 import ./search { Doors, Entry, Search, entry_cell, entry_time, is_from_door }
 import ./story { Ending }
 import ./tables { tabulate }
@@ -29,6 +30,19 @@ pub type Board {
   rewired: [u8; cell_count] = [0; cell_count],  // a bit for each side
   marker: Forecast = Forecast {},
   alarms: List<Shading> = [],  // what the barrier and the safepoints have shaded
+  // The heap that the cells stand for.
+  heap: ProofOnly<Heap> = proof_only(Heap { width: 1, rooms: [], entrance: 0 }),
+}
+
+pub spec fn Board.shape(self) -> Shape { Shape { width: @width, room_count: @room_count } }
+
+spec fn Board.terrain(self) -> Terrain { Terrain { shape: @shape(), kinds: @kinds, doors: @doors } }
+
+spec fn Board.shows_heap(self) -> Bool {
+  @terrain().shows(@heap)
+    and @terrain().is_room(@entrance)
+    and @terrain().is_room(@treasure)
+    and @heap.entrance == @shape().room(@entrance)
 }
 
 pub fn Board.new() -> Board { Board {} }
@@ -266,24 +280,61 @@ inline fn Board.raise_alarm(edit self, target: Cell, change: Change?) {
   @alarms.push(Shading { room: @room(target), turn: @turn + 1, cause })
 }
 
-// A plain, fresh traversal from the entrance, which knows nothing of the marker. It only goes as
-// far as it must to answer each question, so the doors mustn't change while it's in use.
-pub type Traversal { found: Search = Search.new(), next: Int = 0 }
+// A plain, fresh traversal from the entrance, which shares nothing with the marker.
+fn Board.reaches_treasure(self) -> Bool {
+  spec ground = @terrain()
+  spec is_true = @shows_heap()
+  claim if is_true { result == @heap.is_reachable(ground.shape.room(@treasure)) }
 
-pub inline fn Traversal.new() -> Traversal { Traversal {} }
+  var is_new = [true; cell_count], found = [@entrance; cell_count], size = 1, next = 0
+  (is_new[nowhere], is_new[@entrance]) = (false, false)
+  while next < size and is_new[@treasure] {
+    from = found[next]
+    for side in 0..4 {
+      invariant 0 <= next < size <= cell_count and found[next] == from
+      invariant not is_new[nowhere] and not is_new[@entrance]
+      invariant every at in 0..size {
+        if is_true {
+          ground.is_room(found[at]) and @heap.is_reachable(ground.shape.room(found[at]))
+        }
+      }
 
-pub fn Traversal.reaches(edit self, state: Board, room: Cell) -> Bool {
-  if @found.size == 0 { @found.place(state.entrance, 0) }
-  @next = @found.spread(state.doors, @next, room, _ => false)
-  not @found.is_new[room]
+      invariant every cell in 1..cell_count {
+        is_new[cell] or any at in 0..size { found[at] == cell }
+      }
+
+      invariant every at in 0..=next {
+        every way in 0..4 {
+          if at < next or way < side { not is_new[@doors[way][found[at]]] }
+        }
+      }
+
+      // Every target is stored, and only counted if it's new.
+      target = @doors[side][from]
+      proof if is_true and target != nowhere {
+        heap.one_door_further(@heap, ground.shape.room(from), ground.shape.room(target))
+      }
+
+      found[size] = target
+      size += Int(is_new[target])
+      is_new[target] = false
+    }
+
+    next += 1
+  }
+
+  proof if is_true and is_new[@treasure] {
+    terrain.holds_all_reachable(ground, @heap, is_new, @treasure)
+  }
+
+  not is_new[@treasure]
 }
 
 pub fn Board.outcome(self) -> Outcome {
   require @is_over()
 
   if @marker.has_found(@treasure) { return :spotted }
-  var traversal = Traversal.new()
-  if traversal.reaches(self, @treasure) { :hidden } else { :swept }
+  if @reaches_treasure() { :hidden } else { :swept }
 }
 
 // The blame is only known if the board has been played from its first turn.

@@ -1,7 +1,7 @@
 // The planner, on a Board. It finds just the moves that planner.stet does, which is the one to read
 // for what the tricks are.
 import ./barrier { Depth }
-import ./board { Board, Traversal }
+import ./board { Board }
 import ./game { Game, Key, Move }
 import ./grid { Cell, cell_count, nowhere }
 import ./heap { Kind, Side }
@@ -195,6 +195,18 @@ inline fn exposed_side(state: Board, room: Cell) -> Side? {
   Side.all.first_where(side => {
     state.door(room, side) == state.treasure and not state.has_passed(room, side)
   })
+}
+
+// A traversal from the entrance. It only goes as far as it must to answer each question, so the
+// doors mustn't change while it's in use.
+type Traversal { found: Search = Search.new(), next: Int = 0 }
+
+inline fn Traversal.new() -> Traversal { Traversal {} }
+
+fn Traversal.reaches(edit self, state: Board, room: Cell) -> Bool {
+  if @found.size == 0 { @found.place(state.entrance, 0) }
+  @next = @found.spread(state.doors, @next, room, _ => false)
+  not @found.is_new[room]
 }
 
 fn Draft.is_planted(self) -> Bool {

@@ -142,7 +142,7 @@ pub proof fn holds_all_reachable(floor: Heap, is_inside: [Bool], room: Int) {
   }
 }
 
-proof fn one_door_further(floor: Heap, from: Int, to: Int) {
+pub proof fn one_door_further(floor: Heap, from: Int, to: Int) {
   require floor.is_reachable(from), floor.has_door(from, to)
   claim floor.is_reachable(to)
 
