@@ -1,0 +1,201 @@
+// What makes a scan a true forecast, and how that stands for the rules' own marker.
+import ../grid { Cell, cell_count, nowhere }
+import ../heap { Heap, Side }
+import ../rules { Marking }
+import ./scan { Find, Scan }
+import ./terrain { Shape, Terrain }
+
+// The marker is really at the doorway `now`, and the scan has read on from there to `ahead`.
+pub spec fn forecasts(seen: Scan, ground: Terrain, now: Int, ahead: Int) -> Bool {
+  seen.is_tidy()
+    and 0 <= now <= ahead <= 4 * seen.queue.size
+    and (every find in seen.queue { ground.is_room(find.cell) and find.time <= ahead })
+    and (every find in seen.queue {
+      if find.time > now { seen.target(ground.doors, find.time - 1) == find.cell }
+    })
+    and every doorway in now..ahead {
+      seen.is_marked(seen.target(ground.doors, doorway), doorway + 1)
+    }
+}
+
+// The scan, as it was at that time, is this marking.
+pub spec fn shows(seen: Scan, shape: Shape, time: Int, marking: Marking) -> Bool {
+  marking.doors_read == time
+    and marking.is_marked.size == shape.room_count
+    and marking.queue.size <= seen.queue.size
+    and (every place, find in seen.queue { (place < marking.queue.size) == (find.time <= time) })
+    and (every place, room in marking.queue { room == shape.room(seen.queue[place].cell) })
+    and every cell in 0..cell_count {
+      if shape.has(cell) { marking.has(shape.room(cell)) == seen.is_marked(cell, time) }
+    }
+}
+
+// A scan stops at the treasure, and the rules' marker finishes its turn. So once the treasure is
+// marked, that's all that the two agree on.
+pub spec fn agrees(seen: Scan, shape: Shape, treasure: Cell, time: Int, marking: Marking) -> Bool {
+  shows(seen, shape, time, marking)
+    or (seen.is_marked(treasure, time) and marking.has(shape.room(treasure)))
+}
+
+// The two differ only in what they forecast.
+pub spec fn has_same_past(seen: Scan, other: Scan, now: Int) -> Bool {
+  (every cell in 0..cell_count { seen.is_marked(cell, now) == other.is_marked(cell, now) })
+    and (every place, find in seen.queue {
+      if find.time <= now { place < other.queue.size and other.queue[place] == find }
+    })
+    and every place, find in other.queue {
+      if find.time <= now { place < seen.queue.size and seen.queue[place] == find }
+    }
+}
+
+pub proof fn same_past_agrees(
+  seen: Scan,
+  other: Scan,
+  shape: Shape,
+  treasure: Cell,
+  now: Int,
+  marking: Marking,
+) {
+  require has_same_past(seen, other, now), agrees(seen, shape, treasure, now, marking)
+  claim agrees(other, shape, treasure, now, marking)
+
+  if shows(seen, shape, now, marking) and marking.queue.size > 0 {
+    prove seen.queue[marking.queue.size - 1].time <= now
+  }
+}
+
+// A queue of different rooms leaves out the border, so there's always space for one more.
+proof fn has_space(seen: Scan, ground: Terrain) {
+  require seen.is_tidy(), every find in seen.queue { ground.is_room(find.cell) }
+  claim seen.queue.size < cell_count
+
+  pigeonhole_in_range(seen.queue, find => find.cell, 1, cell_count)
+}
+
+pub proof fn reads_on(seen: Scan, ground: Terrain, now: Int, ahead: Int) {
+  require forecasts(seen, ground, now, ahead), ground.is_closed(), ahead < 4 * seen.queue.size
+
+  spec next = seen.after_doorway(ground.doors, ahead)
+  claim forecasts(next, ground, now, ahead + 1)
+  claim has_same_past(seen, next, now)
+
+  has_space(seen, ground)
+  prove ground.is_target(seen.target(ground.doors, ahead))
+  prove next.is_tidy()
+  prove every doorway in 0..ahead + 1 {
+    next.target(ground.doors, doorway) == seen.target(ground.doors, doorway)
+  }
+}
+
+pub proof fn rewinds(seen: Scan, later: Scan, ground: Terrain, now: Int, time: Int, ahead: Int) {
+  require forecasts(later, ground, now, ahead), now <= time < ahead, seen.is_rewound(later, time)
+  claim forecasts(seen, ground, now, time)
+  claim has_same_past(later, seen, now)
+  claim time < 4 * seen.queue.size
+
+  prove later.queue[time / 4].time <= time
+  prove every place, find in seen.queue { later.queue[place] == find and find.time <= time }
+  prove seen.is_tidy()
+  prove every doorway in 0..time {
+    seen.target(ground.doors, doorway) == later.target(ground.doors, doorway)
+  }
+}
+
+// A door can change if it isn't one that the forecast rests on.
+pub proof fn survives_rewiring(
+  seen: Scan,
+  ground: Terrain,
+  now: Int,
+  ahead: Int,
+  room: Cell,
+  side: Side,
+  target: Cell,
+) {
+  require forecasts(seen, ground, now, ahead)
+  require every place, find in seen.queue {
+    if find.cell == room { not (now <= 4 * place + Int(side) < ahead) }
+  }
+
+  claim forecasts(seen, ground.rewired(room, side, target), now, ahead)
+
+  prove every doorway in now..ahead {
+    seen.target(ground.rewired(room, side, target).doors, doorway)
+      == seen.target(ground.doors, doorway)
+  }
+}
+
+// A room is shaded while nothing is forecast.
+pub proof fn shades(
+  seen: Scan,
+  ground: Terrain,
+  treasure: Cell,
+  now: Int,
+  marking: Marking,
+  room: Cell,
+) {
+  require forecasts(seen, ground, now, now), agrees(seen, ground.shape, treasure, now, marking)
+  require ground.is_room(room)
+
+  spec next = seen.offered(room, now)
+  claim forecasts(next, ground, now, now)
+  claim agrees(next, ground.shape, treasure, now, marking.shaded(ground.shape.room(room)))
+
+  has_space(seen, ground)
+  prove every cell in 0..cell_count {
+    next.is_marked(cell, now) == (cell == room or seen.is_marked(cell, now))
+  }
+
+  if shows(seen, ground.shape, now, marking) and seen.queue.size > 0 {
+    prove seen.queue[seen.queue.size - 1].time <= now
+  }
+}
+
+// A room is dug, and is born black.
+pub proof fn allocates(
+  seen: Scan,
+  ground: Terrain,
+  treasure: Cell,
+  now: Int,
+  ahead: Int,
+  marking: Marking,
+  cell: Cell,
+) {
+  require forecasts(seen, ground, now, ahead), agrees(seen, ground.shape, treasure, now, marking)
+  require ground.shape.has(cell), not ground.is_room(cell)
+
+  spec next = Scan { ..seen, is_new: seen.is_new.with_item_at(cell, false) }
+  claim forecasts(next, ground.allocated(cell), now, ahead)
+  claim agrees(next, ground.shape, treasure, now, marking.blackened(ground.shape.room(cell)))
+}
+
+// The marker catches up with one doorway of its forecast.
+pub proof fn catches_up(
+  seen: Scan,
+  ground: Terrain,
+  floor: Heap,
+  now: Int,
+  ahead: Int,
+  marking: Marking,
+) {
+  require forecasts(seen, ground, now, ahead), now < ahead
+  require ground.shows(floor), shows(seen, ground.shape, now, marking)
+  claim not marking.is_done() and marking.next_room(floor).kind == ground.kinds[seen.holder(now)]
+  claim shows(seen, ground.shape, now + 1, marking.after_doorway(floor))
+
+  (shape, target, size) = (ground.shape, seen.target(ground.doors, now), marking.queue.size)
+  prove seen.queue[now / 4].time <= now
+  prove ground.is_room(seen.holder(now)) and ground.is_target(target)
+  prove marking.next_room(floor).doors[now % 4] == shape.door(target)
+  prove seen.is_marked(target, now + 1)
+  prove every find in seen.queue {
+    if find.time == now + 1 { find.cell == target }
+  }
+
+  prove every cell in 0..cell_count {
+    seen.is_marked(cell, now + 1) == (cell == target or seen.is_marked(cell, now))
+  }
+
+  if not seen.is_marked(target, now) {
+    prove size < seen.queue.size and seen.queue[size] == Find { cell: target, time: now + 1 }
+  }
+}
