@@ -63,6 +63,9 @@ pub spec fn Marking.work_left(self) -> Int {
 pub spec fn Marking.after_turn(self, floor: Heap, pace: Int) -> Marking {
   decreases pace
   claim if pace > 0 and not @is_done() { result.work_left() < @work_left() } else { result == self }
+  claim every room: RoomId {
+    if @has(room) { result.has(room) }
+  }
 
   if pace <= 0 or @is_done() { return self }
   next = @after_doorway(floor)

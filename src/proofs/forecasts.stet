@@ -6,7 +6,7 @@ import ./scan { Find, Scan }
 import ./terrain { Shape, Terrain }
 
 // The marker is really at the doorway `now`, and the scan has read on from there to `ahead`.
-pub spec fn forecasts(seen: Scan, ground: Terrain, now: Int, ahead: Int) -> Bool {
+pub spec fn is_forecast(seen: Scan, ground: Terrain, now: Int, ahead: Int) -> Bool {
   seen.is_tidy()
     and 0 <= now <= ahead <= 4 * seen.queue.size
     and (every find in seen.queue { ground.is_room(find.cell) and find.time <= ahead })
@@ -73,10 +73,10 @@ proof fn has_space(seen: Scan, ground: Terrain) {
 }
 
 pub proof fn reads_on(seen: Scan, ground: Terrain, now: Int, ahead: Int) {
-  require forecasts(seen, ground, now, ahead), ground.is_closed(), ahead < 4 * seen.queue.size
+  require is_forecast(seen, ground, now, ahead), ground.is_closed(), ahead < 4 * seen.queue.size
 
   spec next = seen.after_doorway(ground.doors, ahead)
-  claim forecasts(next, ground, now, ahead + 1)
+  claim is_forecast(next, ground, now, ahead + 1)
   claim has_same_past(seen, next, now)
 
   has_space(seen, ground)
@@ -88,8 +88,8 @@ pub proof fn reads_on(seen: Scan, ground: Terrain, now: Int, ahead: Int) {
 }
 
 pub proof fn rewinds(seen: Scan, later: Scan, ground: Terrain, now: Int, time: Int, ahead: Int) {
-  require forecasts(later, ground, now, ahead), now <= time < ahead, seen.is_rewound(later, time)
-  claim forecasts(seen, ground, now, time)
+  require is_forecast(later, ground, now, ahead), now <= time < ahead, seen.is_rewound(later, time)
+  claim is_forecast(seen, ground, now, time)
   claim has_same_past(later, seen, now)
   claim time < 4 * seen.queue.size
 
@@ -111,12 +111,12 @@ pub proof fn survives_rewiring(
   side: Side,
   target: Cell,
 ) {
-  require forecasts(seen, ground, now, ahead)
+  require is_forecast(seen, ground, now, ahead)
   require every place, find in seen.queue {
     if find.cell == room { not (now <= 4 * place + Int(side) < ahead) }
   }
 
-  claim forecasts(seen, ground.rewired(room, side, target), now, ahead)
+  claim is_forecast(seen, ground.rewired(room, side, target), now, ahead)
 
   prove every doorway in now..ahead {
     seen.target(ground.rewired(room, side, target).doors, doorway)
@@ -133,11 +133,11 @@ pub proof fn shades(
   marking: Marking,
   room: Cell,
 ) {
-  require forecasts(seen, ground, now, now), agrees(seen, ground.shape, treasure, now, marking)
+  require is_forecast(seen, ground, now, now), agrees(seen, ground.shape, treasure, now, marking)
   require ground.is_room(room)
 
   spec next = seen.offered(room, now)
-  claim forecasts(next, ground, now, now)
+  claim is_forecast(next, ground, now, now)
   claim agrees(next, ground.shape, treasure, now, marking.shaded(ground.shape.room(room)))
 
   has_space(seen, ground)
@@ -160,11 +160,11 @@ pub proof fn allocates(
   marking: Marking,
   cell: Cell,
 ) {
-  require forecasts(seen, ground, now, ahead), agrees(seen, ground.shape, treasure, now, marking)
+  require is_forecast(seen, ground, now, ahead), agrees(seen, ground.shape, treasure, now, marking)
   require ground.shape.has(cell), not ground.is_room(cell)
 
   spec next = Scan { ..seen, is_new: seen.is_new.with_item_at(cell, false) }
-  claim forecasts(next, ground.allocated(cell), now, ahead)
+  claim is_forecast(next, ground.allocated(cell), now, ahead)
   claim agrees(next, ground.shape, treasure, now, marking.blackened(ground.shape.room(cell)))
 }
 
@@ -177,7 +177,7 @@ pub proof fn catches_up(
   ahead: Int,
   marking: Marking,
 ) {
-  require forecasts(seen, ground, now, ahead), now < ahead
+  require is_forecast(seen, ground, now, ahead), now < ahead
   require ground.shows(floor), shows(seen, ground.shape, now, marking)
   claim not marking.is_done() and marking.next_room(floor).kind == ground.kinds[seen.holder(now)]
   claim shows(seen, ground.shape, now + 1, marking.after_doorway(floor))
