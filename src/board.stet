@@ -1,6 +1,6 @@
 // A fast form of `Game`, in one flat value. It follows the same rules, and board.tests compares the
 // two move by move. This file has the player's moves, and forecast.stet has the marker.
-part forecast
+part forecast, proofs/faithful
 
 import cpu/simd512
 import ./barrier { Change, Level }
@@ -8,7 +8,11 @@ import ./game { Game, Move, Outcome, Pace, Refusal, key_count }
 import ./grid { Cell, block_size, cell_count, nowhere }
 import ./heap { Door, Heap, Kind, RoomId, Side, Width }
 import ./marker { Cause, Shading }
+import ./proofs/forecasts
+import ./proofs/scan { Scan }
 import ./proofs/terrain { Shape, Terrain }
+import ./proofs/turns { Route }
+import ./rules { Marking, Position }
 import ./search { Doors, Entry, Search, entry_cell, entry_time, is_from_door }
 import ./story { Ending }
 import ./tables { tabulate }
@@ -30,20 +34,30 @@ pub type Board {
   rewired: [u8; cell_count] = [0; cell_count],  // a bit for each side
   marker: Forecast = Forecast {},
   alarms: List<Shading> = [],  // what the barrier and the safepoints have shaded
-  // The heap that the cells stand for.
+  // What the cells and the forecast stand for.
   heap: ProofOnly<Heap> = proof_only(Heap { width: 1, rooms: [], entrance: 0 }),
+  marking: ProofOnly<Marking> = proof_only(Marking { is_marked: [], queue: [], doors_read: 0 }),
 }
 
 pub spec fn Board.shape(self) -> Shape { Shape { width: @width, room_count: @room_count } }
 
-spec fn Board.terrain(self) -> Terrain { Terrain { shape: @shape(), kinds: @kinds, doors: @doors } }
-
-spec fn Board.shows_heap(self) -> Bool {
-  @terrain().shows(@heap)
-    and @terrain().is_room(@entrance)
-    and @terrain().is_room(@treasure)
-    and @heap.entrance == @shape().room(@entrance)
+pub spec fn Board.position(self) -> Position {
+  shape = @shape()
+  Position {
+    heap: @heap,
+    marking: @marking,
+    level: @level,
+    pace: @pace,
+    treasure: shape.room(@treasure),
+    player: shape.room(@player),
+    keys: [shape.door(@keys[0]), shape.door(@keys[1]), shape.door(@keys[2])],
+    stencil: if @stencil is some(traced) { shape.doors(traced) } else { none },
+    turn: @turn,
+  }
 }
+
+// Whether the board really holds its position. A new one doesn't, until it's set up.
+pub spec fn Board.is_faithful(self) -> Bool { @shows_heap() and @has_player() and @shows_marking() }
 
 pub fn Board.new() -> Board { Board {} }
 

@@ -84,7 +84,22 @@ fn Board.resume_marking(edit self, plain: marker.Marker, cells: [Cell; cell_coun
   true
 }
 
-pub fn Board.is_over(self) -> Bool { @marker.doors_read >= @marker.ends_at }
+pub fn Board.is_over(self) -> Bool {
+  claim if @is_faithful() { result == @position().is_over() }
+
+  proof if @is_faithful() {
+    turns.ends_together(
+      @marker.found.scan(),
+      @terrain(),
+      @treasure,
+      @marking,
+      @marker.doors_read,
+      @marker.scanned,
+    )
+  }
+
+  @marker.doors_read >= @marker.ends_at
+}
 
 // Whether the marker is finished with this doorway, and won't look at it again.
 pub fn Board.has_passed(self, room: Cell, side: Side) -> Bool {
@@ -93,48 +108,130 @@ pub fn Board.has_passed(self, room: Cell, side: Side) -> Bool {
 
 // A turn reads `pace` doorways, or stops early after one in a hall.
 inline fn Board.run_marker(edit self) {
+  proved require @is_faithful()
+  claim @is_faithful() and @position() == (old self).position().marked_on()
+
   goal = @marker.doors_read + @pace
   if goal > @marker.scanned and @marker.ends_at == not_yet { @scan(goal + look_ahead) }
 
+  spec before = self
   edit state = @marker
   hall = Int(state.rooms.halls[state.next_hall])
   state.doors_read = min(min(goal, state.scanned), max(hall, state.doors_read) + 1)
   state.next_hall += Int(state.doors_read == hall + 4)
+  proof takes_turn(before, state)
+  @marking = proof_only(@marking.after_turn(@heap, @pace))
 }
 
 // Returns how many turns of waiting would end the floor.
 pub fn Board.turns_left(edit self) -> Size {
+  proved require @is_faithful()
+  claim @is_faithful() and @position() == (old self).position()
+  claim @marker.ends_at != not_yet and result == @position().after_waiting().turn - @turn
+
   if @marker.ends_at == not_yet { @scan(not_yet) }
   end = @marker.ends_at
-  var at = @marker.doors_read, turns = 0
-  for hall in @marker.rooms.halls[@marker.next_hall..@marker.rooms.hall_count] {
+  proof waits(self)
+  if @marker.doors_read >= end { return 0 }
+  @marker.rooms.count_turns(@marker.next_hall, @marker.doors_read, end, @pace, proof_only(@route()))
+}
+
+// Returns how many turns it takes to read from one doorway to another.
+inline fn Progress.count_turns(
+  self,
+  next_hall: Size,
+  start: Doorway,
+  end: Doorway,
+  pace: Pace,
+  route: ProofOnly<Route>,
+) -> Size {
+  proved require start < end, @has_next_hall(next_hall, start)
+  proved require @lists_halls(route, end)
+  claim result == route.turns(start, pace, end)
+
+  var at: Int = start, count = 0
+  for next in next_hall..@hall_count {
+    invariant start <= at <= end
+      and count + route.turns(at, pace, end) == route.turns(start, pace, end)
+    invariant at == end or @has_next_hall(next, at)
+
+    hall = Int(@halls[next])
     if hall >= end or at >= end { break }
-    (entered, left) = (max(at, hall), min(Int(hall) + 4, end))
-    turns += (entered - at) / @pace + left - entered
+    (entered, left) = (max(at, hall), min(hall + 4, end))
+    proof {
+      is_clear_to_next(self, route, next, at, end)
+      turns.turns_to_hall(route, at, pace, entered, end)
+      turns.turns_in_hall(route, entered + 1, pace, left, end)
+    }
+
+    count += (entered - at) / pace + left - entered
     at = left
   }
 
-  turns + max(end - at, 0).ceil_div(@pace)
+  proof turns.turns_past_halls(route, at, pace, end)
+  count + max(end - at, 0).ceil_div(pace)
 }
 
 pub fn Board.wait_for_end(edit self) {
-  @turn += @turns_left()
+  proved require @is_faithful()
+  claim @is_faithful() and @position() == (old self).position().after_waiting()
+
+  left = @turns_left()
+  proof waits(self)
+  @marking = proof_only(@position().after_waiting().marking)
+  @turn += left
   @marker.doors_read = max(@marker.doors_read, @marker.ends_at)
+  @marker.next_hall = @marker.rooms.hall_count
 }
 
 // Scans up to that doorway, or until the floor's end is known.
 fn Board.scan(edit self, until: Int) {
+  proved require @is_faithful(), @marker.ends_at == not_yet
+  claim @is_faithful() and @marker.doors_read == old @marker.doors_read
+  claim @marker.scanned >= until or @marker.ends_at != not_yet
+
+  spec ground = @terrain()
   edit state = @marker
   while state.scanned % 4 != 0 {
+    invariant state.is_true(ground, @treasure, @marking)
+    invariant state.rooms.has_next_hall(state.next_hall, state.doors_read)
+
+    proof reads_on(
+      state.rooms,
+      state.found.scan(),
+      ground,
+      @treasure,
+      @marking,
+      state.doors_read,
+      state.scanned,
+    )
     state.found.read_doorway(@doors, state.scanned)
     state.scanned += 1
   }
 
   var next = state.scanned / 4
   for place in state.scanned / 4..min(until / 4 + 1, cell_count) {
+    spec seen = state.found.scan()
+
+    invariant next == place
+    invariant forecasts.is_forecast(seen, ground, state.doors_read, 4 * next)
+    invariant forecasts.agrees(seen, ground.shape, @treasure, state.doors_read, @marking)
+    invariant state.rooms.has_doorways(seen, ground.shape, next)
+    invariant state.rooms.has_halls(Route.of(seen, ground), next)
+    invariant state.rooms.has_next_hall(state.next_hall, state.doors_read)
+
     if place >= state.found.size or state.has_found(@treasure) { break }
     room = entry_cell(state.found.queue[place])
     state.rooms.begin_room(room, place, @kinds[room])
+    proof reads_room(
+      state.rooms,
+      state.found.scan(),
+      ground,
+      @treasure,
+      @marking,
+      state.doors_read,
+      place,
+    )
     state.found.read_room(@doors, place)
     next = place + 1
   }
@@ -145,6 +242,9 @@ fn Board.scan(edit self, until: Int) {
 }
 
 fn Board.look_for_end(edit self) {
+  proved require @marker.is_true(@terrain(), @treasure, @marking), @marker.ends_at == not_yet
+  claim @marker.knows_end(@treasure)
+
   if @marker.has_found(@treasure) {
     @marker.ends_at = entry_time(@treasure_entry())
   } else if @marker.scanned == 4 * @marker.found.size {
@@ -153,43 +253,93 @@ fn Board.look_for_end(edit self) {
 }
 
 fn Board.treasure_entry(self) -> Entry {
+  claim any find in @marker.found.scan().queue {
+    find.cell == @treasure and find.time == entry_time(result)
+  }
+
   @marker.found.queue[..@marker.found.size].last_where(entry => entry_cell(entry) == @treasure)
     else panic("the treasure has been found")
 }
 
 // Forgets what was forecast for this doorway and the later ones.
 fn Board.rewind(edit self, doorway: Doorway) {
+  proved require @is_faithful(), doorway >= @marker.doors_read
+  claim @is_faithful() and @marker.scanned == min(old @marker.scanned, doorway)
+
   edit state = @marker
   if doorway >= state.scanned { return }
-  for entry in state.found.queue[doorway.ceil_div(4)..state.scanned.ceil_div(4)] {
-    state.rooms.first_doorway[entry_cell(entry)] = not_yet
-  }
-
+  state.rooms.forget_doorways(state.found, doorway.ceil_div(4), state.scanned.ceil_div(4))
+  state.rooms.forget_halls(doorway)
   state.found.rewind(doorway)
-  while state.rooms.hall_count > 0 and state.rooms.halls[state.rooms.hall_count - 1] >= doorway {
-    state.rooms.hall_count -= 1
-    state.rooms.halls[state.rooms.hall_count] = not_yet
-  }
-
   state.scanned = doorway
   if not state.has_found(@treasure) { state.ends_at = not_yet }
+  proof rewinds(old self, state, doorway)
+}
+
+// These are for the rooms at some places in the queue.
+inline fn Progress.forget_doorways(edit self, found: Search, first: Size, end: Size) {
+  claim @has_forgotten(old self, found, first, end)
+
+  for place in first..end {
+    invariant @has_forgotten(old self, found, first, place)
+
+    @first_doorway[entry_cell(found.queue[place])] = not_yet
+  }
+}
+
+inline fn Progress.forget_halls(edit self, doorway: Doorway) {
+  proved require @hall_count < cell_count, @halls[@hall_count] == not_yet
+  claim @has_dropped(old self, doorway) and (@hall_count == 0 or @halls[@hall_count - 1] < doorway)
+
+  while @hall_count > 0 and @halls[@hall_count - 1] >= doorway {
+    invariant @has_dropped(old self, doorway)
+
+    @hall_count -= 1
+    @halls[@hall_count] = not_yet
+  }
 }
 
 // Call this before a door changes.
 fn Board.forget_door(edit self, room: Cell, side: Side) {
+  proved require @is_faithful()
+  claim @is_faithful() and every place, find in @marker.found.scan().queue {
+    if find.cell == room {
+      not (@marker.doors_read <= 4 * place + Int(side) < @marker.scanned)
+    }
+  }
+
   doorway = Int(@marker.rooms.first_doorway[room]) + Int(side)
   if @marker.doors_read <= doorway < @marker.scanned { @rewind(doorway) }
 }
 
 // Turns a white room grey now, and returns whether it was white.
 fn Board.shade(edit self, room: Cell) -> Bool {
-  if @has_passed(room, :north) { return false }
-  @rewind(@marker.doors_read)
-  if @marker.has_found(room) { return false }
+  proved require @is_faithful(), @terrain().is_room(room)
+  claim @is_faithful() and @position() == (old self).position().shaded(@shape().room(room))
 
-  @marker.found.place(room, @marker.doors_read)
-  if room == @treasure { @marker.ends_at = @marker.doors_read }
-  true
+  if not @has_passed(room, :north) { @rewind(@marker.doors_read) }
+  spec before = self
+  edit state = @marker
+  was_white = not state.has_found(room)
+  if was_white {
+    if not state.has_found(@treasure) {
+      state.ends_at = if room == @treasure { state.doors_read } else { not_yet }
+    }
+
+    state.found.place(room, state.doors_read)
+  }
+
+  proof forecasts.shades(
+    before.marker.found.scan(),
+    before.terrain(),
+    @treasure,
+    state.doors_read,
+    state.scanned,
+    @marking,
+    room,
+  )
+  @marking = proof_only(@marking.shaded(@shape().room(room)))
+  was_white
 }
 
 // Sets `moves` to the walk that the marker is forecast to take to the treasure's door. The player

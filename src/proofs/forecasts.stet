@@ -124,20 +124,21 @@ pub proof fn survives_rewiring(
   }
 }
 
-// A room is shaded while nothing is forecast.
+// A room is shaded while nothing is forecast, or else it had a mark already.
 pub proof fn shades(
   seen: Scan,
   ground: Terrain,
   treasure: Cell,
   now: Int,
+  ahead: Int,
   marking: Marking,
   room: Cell,
 ) {
-  require is_forecast(seen, ground, now, now), agrees(seen, ground.shape, treasure, now, marking)
-  require ground.is_room(room)
+  require is_forecast(seen, ground, now, ahead), agrees(seen, ground.shape, treasure, now, marking)
+  require ground.is_room(room), now == ahead or seen.is_marked(room, now)
 
   spec next = seen.offered(room, now)
-  claim is_forecast(next, ground, now, now)
+  claim is_forecast(next, ground, now, ahead)
   claim agrees(next, ground.shape, treasure, now, marking.shaded(ground.shape.room(room)))
 
   has_space(seen, ground)
@@ -145,7 +146,7 @@ pub proof fn shades(
     next.is_marked(cell, now) == (cell == room or seen.is_marked(cell, now))
   }
 
-  if shows(seen, ground.shape, now, marking) and seen.queue.size > 0 {
+  if shows(seen, ground.shape, now, marking) and now == ahead and seen.queue.size > 0 {
     prove seen.queue[seen.queue.size - 1].time <= now
   }
 }

@@ -38,6 +38,10 @@ pub spec fn Shape.door(self, cell: Int) -> Door {
   if cell == nowhere { none } else { @room(cell) }
 }
 
+pub spec fn Shape.doors(self, cells: [Cell; 4]) -> heap.Doors {
+  [@door(cells[0]), @door(cells[1]), @door(cells[2]), @door(cells[3])]
+}
+
 pub proof fn has_every_room(shape: Shape, room: Int) {
   require shape.fits(), 0 <= room < shape.room_count
   claim shape.has(shape.cell(room)) and shape.room(shape.cell(room)) == room

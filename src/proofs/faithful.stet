@@ -1,0 +1,268 @@
+// What makes a Board faithful to a position of the rules. Every move has to keep this true.
+part of board
+
+spec fn Board.terrain(self) -> Terrain { Terrain { shape: @shape(), kinds: @kinds, doors: @doors } }
+
+spec fn Board.route(self) -> Route { Route.of(@marker.found.scan(), @terrain()) }
+
+spec fn Board.shows_heap(self) -> Bool {
+  @terrain().shows(@heap)
+    and @terrain().is_room(@entrance)
+    and @terrain().is_room(@treasure)
+    and @heap.entrance == @shape().room(@entrance)
+}
+
+spec fn Board.has_player(self) -> Bool {
+  @terrain().is_room(@player)
+    and (every key in @keys { @terrain().is_target(key) })
+    and if @stencil is some(traced) {
+      every target in traced { @terrain().is_target(target) }
+    } else {
+      true
+    }
+}
+
+spec fn Board.shows_marking(self) -> Bool {
+  @marker.is_true(@terrain(), @treasure, @marking) and @marker.knows_end(@treasure)
+}
+
+spec fn Forecast.is_true(self, ground: Terrain, treasure: Cell, marking: Marking) -> Bool {
+  seen = @found.scan()
+  forecasts.is_forecast(seen, ground, @doors_read, @scanned)
+    and forecasts.agrees(seen, ground.shape, treasure, @doors_read, marking)
+    and @rooms.has_doorways(seen, ground.shape, @scanned.ceil_div(4))
+    and @rooms.has_halls(Route.of(seen, ground), @scanned.ceil_div(4))
+    and (seen.is_marked(treasure, @doors_read) or @rooms.has_next_hall(@next_hall, @doors_read))
+}
+
+spec fn Forecast.knows_end(self, treasure: Cell) -> Bool {
+  if @ends_at == not_yet {
+    not @found.scan().is_found(treasure) and @scanned < 4 * @found.size
+  } else {
+    turns.ends_at(@found.scan(), treasure, @ends_at) and @ends_at <= @scanned
+  }
+}
+
+// The scan has begun on this many rooms.
+spec fn Progress.has_doorways(self, seen: Scan, shape: Shape, begun: Int) -> Bool {
+  (every place, find in seen.queue {
+    0 <= find.cell < cell_count
+      and @first_doorway[find.cell] == if place < begun { 4 * place } else { not_yet }
+  })
+    and every cell in 0..cell_count {
+      if shape.has(cell) { seen.is_found(cell) or @first_doorway[cell] == not_yet }
+    }
+}
+
+spec fn Progress.has_halls(self, route: Route, begun: Int) -> Bool {
+  @hall_count < cell_count
+    and @halls[@hall_count] == not_yet
+    and (every at in 0..@hall_count {
+      @halls[at] % 4 == 0 and @halls[at] < 4 * begun and route.is_slow(@halls[at])
+    })
+    and (every later in 0..@hall_count {
+      every at in 0..later { @halls[at] < @halls[later] }
+    })
+    and every place in 0..begun {
+      if route.is_slow(4 * place) {
+        any at in 0..@hall_count { @halls[at] == 4 * place }
+      }
+    }
+}
+
+// The list has every hall that's before this doorway.
+spec fn Progress.lists_halls(self, route: Route, end: Int) -> Bool {
+  any begun in 0..=cell_count { @has_halls(route, begun) and end <= 4 * begun }
+}
+
+spec fn Progress.has_next_hall(self, next: Int, now: Int) -> Bool {
+  0 <= next <= @hall_count < cell_count
+    and every at in 0..@hall_count { (at < next) == (@halls[at] + 4 <= now) }
+}
+
+// The scan has read one more doorway of a room that it had begun.
+proof fn reads_on(
+  rooms: Progress,
+  seen: Scan,
+  ground: Terrain,
+  treasure: Cell,
+  marking: Marking,
+  now: Int,
+  ahead: Int,
+) {
+  spec begun = ahead / 4 + 1
+
+  require ground.is_closed(), ahead < 4 * seen.queue.size
+  require forecasts.is_forecast(seen, ground, now, ahead)
+  require forecasts.agrees(seen, ground.shape, treasure, now, marking)
+  require rooms.has_doorways(seen, ground.shape, begun),
+    rooms.has_halls(Route.of(seen, ground), begun)
+
+  spec next = seen.after_doorway(ground.doors, ahead)
+  claim forecasts.is_forecast(next, ground, now, ahead + 1)
+  claim forecasts.agrees(next, ground.shape, treasure, now, marking)
+  claim rooms.has_doorways(next, ground.shape, begun)
+    and rooms.has_halls(Route.of(next, ground), begun)
+  claim next.is_marked(treasure, now) == seen.is_marked(treasure, now)
+    and next.queue.size >= seen.queue.size
+
+  forecasts.reads_on(seen, ground, now, ahead)
+  forecasts.same_past_agrees(seen, next, ground.shape, treasure, now, marking)
+}
+
+proof fn reads_room(
+  rooms: Progress,
+  seen: Scan,
+  ground: Terrain,
+  treasure: Cell,
+  marking: Marking,
+  now: Int,
+  place: Int,
+) {
+  require ground.is_closed(), 0 <= place < seen.queue.size
+  require forecasts.is_forecast(seen, ground, now, 4 * place)
+  require forecasts.agrees(seen, ground.shape, treasure, now, marking)
+  require rooms.has_doorways(seen, ground.shape, place + 1),
+    rooms.has_halls(Route.of(seen, ground), place + 1)
+
+  spec next = seen.after_room(ground.doors, place)
+  claim forecasts.is_forecast(next, ground, now, 4 * place + 4)
+  claim forecasts.agrees(next, ground.shape, treasure, now, marking)
+  claim rooms.has_doorways(next, ground.shape, place + 1)
+    and rooms.has_halls(Route.of(next, ground), place + 1)
+
+  north = seen.after_doorway(ground.doors, 4 * place)
+  east = north.after_doorway(ground.doors, 4 * place + 1)
+  south = east.after_doorway(ground.doors, 4 * place + 2)
+  reads_on(rooms, seen, ground, treasure, marking, now, 4 * place)
+  reads_on(rooms, north, ground, treasure, marking, now, 4 * place + 1)
+  reads_on(rooms, east, ground, treasure, marking, now, 4 * place + 2)
+  reads_on(rooms, south, ground, treasure, marking, now, 4 * place + 3)
+}
+
+// There's no hall between the marker and the next one in the list.
+proof fn is_clear_to_next(rooms: Progress, route: Route, next: Int, now: Int, end: Int) {
+  require rooms.has_next_hall(next, now), 0 <= now, rooms.lists_halls(route, end)
+  claim route.is_clear(now, max(Int(rooms.halls[next]), now), end)
+
+  prove every doorway in now..min(Int(rooms.halls[next]), end) { not route.is_slow(doorway) } by {
+    prove not route.is_slow(4 * (doorway / 4))
+  }
+}
+
+// The counter that `run_marker` moves goes as far as the rules' marker does.
+proof fn takes_turn(before: Board, after: Forecast) {
+  spec was = before.marker
+  spec hall = Int(was.rooms.halls.get(was.next_hall) else 0)
+  spec goal = was.doors_read + before.pace
+
+  require before.is_faithful(), goal <= was.scanned or was.ends_at != not_yet
+  require after.doors_read == min(min(goal, was.scanned), max(hall, was.doors_read) + 1)
+  require after.next_hall == was.next_hall + Int(after.doors_read == hall + 4)
+  require after == Forecast { ..was, doors_read: after.doors_read, next_hall: after.next_hall }
+
+  claim after.is_true(
+    before.terrain(),
+    before.treasure,
+    before.marking.after_turn(before.heap, before.pace),
+  )
+
+  (seen, ground, now, end) = (was.found.scan(), before.terrain(), was.doors_read, was.scanned)
+  route = Route.of(seen, ground)
+  turns.ends_together(seen, ground, before.treasure, before.marking, now, end)
+  if not seen.is_marked(before.treasure, now) {
+    is_clear_to_next(was.rooms, route, was.next_hall, now, end)
+    turns.stops_at_hall(route, now, before.pace, max(hall, now), end)
+    turns.turn_agrees(
+      seen, ground, before.heap, before.treasure, before.marking, now, before.pace, end, end,
+    )
+    prove was.rooms.has_next_hall(after.next_hall, after.doors_read)
+  } else {
+    prove seen.is_marked(before.treasure, after.doors_read)
+  }
+}
+
+// Waiting takes the rules' marker to the end of the forecast.
+proof fn waits(state: Board) {
+  spec seen = state.marker.found.scan()
+  spec now = state.marker.doors_read
+  spec end = state.marker.ends_at
+  spec last = state.position().after_waiting()
+
+  require state.is_faithful(), end != not_yet
+
+  claim last == Position {
+    ..state.position(),
+    marking: last.marking,
+    turn: state.turn + state.route().turns(now, state.pace, end),
+  }
+
+  claim forecasts.agrees(seen, state.shape(), state.treasure, max(now, end), last.marking)
+  claim state.marker.rooms.lists_halls(state.route(), end)
+
+  turns.waiting_agrees(
+    seen,
+    state.terrain(),
+    state.treasure,
+    state.position(),
+    now,
+    end,
+    state.marker.scanned,
+  )
+}
+
+spec fn Progress.has_forgotten(
+  self,
+  before: Progress,
+  found: Search,
+  first: Int,
+  end: Int,
+) -> Bool {
+  every cell in 0..cell_count {
+    is_forgotten = any place in max(first, 0)..min(end, cell_count) {
+      search.unpacked(found.queue[place]).cell == cell
+    }
+
+    @first_doorway[cell] == if is_forgotten { not_yet } else { before.first_doorway[cell] }
+  }
+}
+
+spec fn Progress.has_dropped(self, before: Progress, doorway: Int) -> Bool {
+  @hall_count <= before.hall_count < cell_count
+    and @halls[@hall_count] == not_yet
+    and every at in 0..before.hall_count {
+      if at < @hall_count { @halls[at] == before.halls[at] } else { before.halls[at] >= doorway }
+    }
+}
+
+proof fn rewinds(before: Board, after: Forecast, doorway: Int) {
+  spec was = before.marker
+  spec seen = after.found.scan()
+  spec count = after.rooms.hall_count
+
+  require before.is_faithful(), was.doors_read <= doorway < was.scanned
+  require after.doors_read == was.doors_read,
+    after.next_hall == was.next_hall,
+    after.scanned == doorway
+  require seen.is_rewound(was.found.scan(), doorway)
+  require after.rooms.has_forgotten(
+    was.rooms,
+    was.found,
+    doorway.ceil_div(4),
+    was.scanned.ceil_div(4),
+  )
+  require after.rooms.has_dropped(was.rooms, doorway),
+    count == 0 or after.rooms.halls[count - 1] < doorway
+  require after.ends_at == if seen.is_found(before.treasure) { was.ends_at } else { not_yet }
+
+  claim after.is_true(before.terrain(), before.treasure, before.marking)
+  claim after.knows_end(before.treasure)
+
+  (later, ground, now) = (was.found.scan(), before.terrain(), was.doors_read)
+  forecasts.rewinds(seen, later, ground, now, doorway, was.scanned)
+  forecasts.same_past_agrees(later, seen, ground.shape, before.treasure, now, before.marking)
+  prove every place, find in seen.queue { later.queue[place] == find }
+  prove every place, find in later.queue { find == search.unpacked(was.found.queue[place]) }
+  prove after.rooms.has_doorways(seen, ground.shape, doorway.ceil_div(4))
+  prove after.rooms.has_halls(Route.of(seen, ground), doorway.ceil_div(4))
+}
