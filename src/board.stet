@@ -161,6 +161,13 @@ fn look_up(cells: [Cell; cell_count], door: Door) -> Cell? {
 }
 
 pub fn Board.room(self, cell: Cell) -> RoomId {
+  claim if @shape().has(cell) { result == @shape().room(cell) }
+
+  proof {
+    unfold @shape().has(cell)
+    unfold @shape().room(cell)
+  }
+
   (x, y) = grid.position(cell)
   RoomId(y * @width + x)
 }
@@ -169,6 +176,12 @@ pub fn Board.door(self, room: Cell, side: Side) -> Cell { @doors[Int(side)][room
 
 // Whether the room has an empty doorway on that side, with rock behind it.
 pub fn Board.can_dig(self, room: Cell, side: Side) -> Bool {
+  spec site = Int(room) + grid.offset(side)
+  claim if @shape().fits() {
+    result == (@door(room, side) == nowhere and @shape().has(site) and @kinds[site] is :rock)
+  }
+
+  proof unfold @shape().has(site)
   cell = grid.beside(room, side)
   (x, y) = grid.position(cell)
   @door(room, side) == nowhere
@@ -179,6 +192,17 @@ pub fn Board.can_dig(self, room: Cell, side: Side) -> Bool {
 
 // Makes the move, and then gives the marker its turn.
 pub inline fn Board.play(edit self, move: Move) {
+  proved require @is_faithful()
+  claim @is_faithful()
+  claim if succeeds {
+    (old self).position().refusal(move) is none and @position() == (old self).position().after(move)
+  }
+
+  claim if fails reason {
+    (old self).position().refusal(move) == reason and identical(self, old self)
+  }
+
+  proof unfold @position().acted(move)
   if @is_over() { fail Refusal.game_over }
   match move {
     :go(side) => {
@@ -196,7 +220,13 @@ pub inline fn Board.play(edit self, move: Move) {
 
 // Plays the moves until the floor is over, and waits for that if they run out first.
 pub fn Board.play_out(edit self, moves: [Move]) {
-  for move in moves {
+  spec end = (old self).position().end(moves)
+  proved require @is_faithful()
+  claim @is_faithful() and if succeeds { end == @position() } else { end is none }
+
+  for at, move in moves {
+    invariant @is_faithful() and @position().end(moves[at..]) == end
+
     if @is_over() { return }
     @play(move)
   }
@@ -206,11 +236,22 @@ pub fn Board.play_out(edit self, moves: [Move]) {
 
 // These are the moves that are rarer than walking and waiting.
 fn Board.act(edit self, move: Move) {
+  proved require @is_faithful(), not @position().is_over()
+  claim @is_faithful()
+  claim if succeeds {
+    (old self).position().refusal(move) is none and @position() == (old self).position().acted(move)
+  }
+
+  claim if fails reason {
+    (old self).position().refusal(move) == reason and identical(self, old self)
+  }
+
+  proof unfold @position().acted(move)
   match move {
     :go(_) | :wait => panic("`play` makes these itself")
     :home => @enter(@entrance)
     :cut_key(key, side) => @keys[key] = @existing_door(side)
-    :trace => @stencil = tabulate([nowhere; 4], side => @doors[side][@player])
+    :trace => @stencil = @player_doors()
     _ if @kinds[@player] is :sealed => fail Refusal.sealed
     :fit(key, side) if @door(@player, side) == nowhere => @store(side, @key(key), :fit, :fit)
     :fit(key, side) => @store(side, @key(key), :overwrite_old, :overwrite_new)
@@ -219,10 +260,7 @@ fn Board.act(edit self, move: Move) {
       @store(side, nowhere, :brick, :brick)
     }
     :dig(key, side) => @dig(side, @key(key))
-    :stamp => {
-      traced = @stencil else fail Refusal.blank_stencil
-      for side in Side.all { @store(side, traced[Int(side)], :stamp, :stamp) }
-    }
+    :stamp => @stamp(@stencil else fail Refusal.blank_stencil)
     :swap(first, second) => {
       if first == second { fail Refusal.same_side }
       (first_door, second_door) = (@door(@player, first), @door(@player, second))
@@ -230,6 +268,10 @@ fn Board.act(edit self, move: Move) {
       @store(second, first_door, :swap, :swap)
     }
   }
+}
+
+fn Board.player_doors(self) -> [Cell; 4] {
+  [@doors[0][@player], @doors[1][@player], @doors[2][@player], @doors[3][@player]]
 }
 
 fn Board.existing_door(self, side: Side) -> Cell {
@@ -243,51 +285,151 @@ fn Board.key(self, key: game.Key) -> Cell {
 }
 
 inline fn Board.enter(edit self, room: Cell) {
+  proved require @is_faithful(), @terrain().is_room(room)
+  claim @is_faithful() and @position() == (old self).position().entered(@shape().room(room))
+
   @player = room
   if @kinds[room] is :safepoint | :assist { @meet_hazard() }
 }
 
 fn Board.meet_hazard(edit self) {
+  proved require @is_faithful(), @kinds[@player] is :safepoint | :assist
+  claim @is_faithful() and @position() == (old self).position().entered(@shape().room(@player))
+
   if @kinds[@player] is :assist {
-    for _ in 0..game.assist_turns { @run_marker() }
+    for extra in 0..game.assist_turns {
+      invariant @is_faithful() and @marking == (old @marking).after_turns(@heap, @pace, extra)
+
+      @run_marker()
+    }
+
     return
   }
 
-  for target in copy @keys { @raise_alarm(target, none) }
-  if @stencil is some(traced) {
-    for target in traced { @raise_alarm(target, none) }
+  @show(@keys, proof_only(@position().keys))
+  @show(@stencil else [nowhere; 4], proof_only(@position().stencil else [none; 4]))
+}
+
+// A safepoint sees these cells, which stand for those doors.
+inline fn Board.show<n>(edit self, targets: [Cell; n], doors: ProofOnly<[Door; n]>) {
+  proved require @is_faithful()
+  proved require every at, target in targets {
+    @terrain().is_target(target) and doors[at] == @shape().door(target)
+  }
+
+  claim @is_faithful() and @marking == (old @marking).shown(doors, n)
+
+  for at, target in targets {
+    invariant @is_faithful() and @marking == (old @marking).shown(doors, at)
+
+    @raise_alarm(target, none)
+  }
+}
+
+fn Board.stamp(edit self, traced: [Cell; 4]) {
+  proved require @is_faithful(), every target in traced { @terrain().is_target(target) }
+  claim @is_faithful() and @position() == (old self).position().stamped(@shape().doors(traced), 4)
+
+  for at, side in Side.all {
+    invariant @is_faithful()
+      and @position() == (old self).position().stamped(@shape().doors(traced), at)
+
+    @store(side, traced[at], :stamp, :stamp)
   }
 }
 
 fn Board.dig(edit self, side: Side, onward: Cell) {
+  proved require @is_faithful(), @terrain().is_room(onward)
+  claim @is_faithful() and fails == ((old self).position().site(side) is none)
+  claim if succeeds {
+    @position() == (old self).position().dug(side, @shape().door(onward))
+  }
+
+  claim if fails { identical(self, old self) }
+
+  proof terrain.neighbours_agree(@shape(), @player, side)
   if not @can_dig(@player, side) { fail Refusal.no_rock }
   cell = grid.beside(@player, side)
   @report(:dig, onward)
-  @kinds[cell] = :plain
-  @marker.allocate(cell)
+  @allocate(cell)
   @rewire(cell, side, onward)
   @rewire(@player, side, cell)
 }
 
+// Makes rock into a room that has no doors, and is born black.
+fn Board.allocate(edit self, cell: Cell) {
+  spec room = (old self).shape().room(cell)
+  proved require @is_faithful(), @shape().has(cell), @kinds[cell] is :rock
+  claim @is_faithful() and @terrain() == (old self).terrain().allocated(cell)
+  claim @heap == rules.allocated(old @heap, room) and @marking == (old @marking).blackened(room)
+
+  proof {
+    terrain.shows_allocated(@terrain(), @heap, cell)
+    forecasts.allocates(
+      @marker.found.scan(),
+      @terrain(),
+      @treasure,
+      @marker.doors_read,
+      @marker.scanned,
+      @marking,
+      cell,
+    )
+  }
+
+  @kinds[cell] = :plain
+  @marker.allocate(cell)
+  @heap = proof_only(rules.allocated(@heap, room))
+  @marking = proof_only(@marking.blackened(room))
+}
+
 fn Board.store(edit self, side: Side, target: Cell, removal: Change, insertion: Change) {
+  proved require @is_faithful(), @terrain().is_target(target)
+  claim @is_faithful()
+    and @position() == (old self).position().stored(side, @shape().door(target), removal, insertion)
+
   @report(removal, @door(@player, side))
   @report(insertion, target)
   @rewire(@player, side, target)
 }
 
 fn Board.rewire(edit self, room: Cell, side: Side, target: Cell) {
+  proved require @is_faithful(), @terrain().is_room(room), @terrain().is_target(target)
+  claim @is_faithful()
+    and @heap == rules.rewired(old @heap, @shape().room(room), side, @shape().door(target))
+
   @forget_door(room, side)
+  proof {
+    terrain.shows_rewired(@terrain(), @heap, room, side, target)
+    forecasts.survives_rewiring(
+      @marker.found.scan(),
+      @terrain(),
+      @marker.doors_read,
+      @marker.scanned,
+      room,
+      side,
+      target,
+    )
+  }
+
+  @heap = proof_only(rules.rewired(@heap, @shape().room(room), side, @shape().door(target)))
   @doors[Int(side)][room] = target
   @rewired[room] |= u8(1) << Int(side)
 }
 
 // The write barrier.
 fn Board.report(edit self, change: Change, target: Cell) {
+  proved require @is_faithful(), @terrain().is_target(target)
+  claim @is_faithful()
+    and @position() == (old self).position().reported(change, @shape().door(target))
+
   if barrier.watches(@level, change) { @raise_alarm(target, change) }
 }
 
 // Shades the room for the barrier, or with no change, for a safepoint.
 inline fn Board.raise_alarm(edit self, target: Cell, change: Change?) {
+  proved require @is_faithful(), @terrain().is_target(target)
+  claim @is_faithful() and @position() == (old self).position().shaded(@shape().door(target))
+
   if target == nowhere or not @shade(target) { return }
   at = @room(@player)
   cause: Cause = if change is some(seen) { :barrier(seen, at) } else { :safepoint(at) }
@@ -346,6 +488,18 @@ fn Board.reaches_treasure(self) -> Bool {
 
 pub fn Board.outcome(self) -> Outcome {
   require @is_over()
+  claim if @is_faithful() { @position().is_over() and result == @position().outcome() }
+
+  proof if @is_faithful() {
+    turns.ends_together(
+      @marker.found.scan(),
+      @terrain(),
+      @treasure,
+      @marking,
+      @marker.doors_read,
+      @marker.scanned,
+    )
+  }
 
   if @marker.has_found(@treasure) { return :spotted }
   if @reaches_treasure() { :hidden } else { :swept }
@@ -354,6 +508,9 @@ pub fn Board.outcome(self) -> Outcome {
 // The blame is only known if the board has been played from its first turn.
 pub fn Board.ending(self) -> Ending {
   require @is_over()
+  claim if @is_faithful() {
+    result.outcome == @position().outcome() and result.turn == @turn
+  }
 
   outcome = @outcome()
   blame = if outcome is :spotted { @blame() } else { none }
