@@ -5,7 +5,7 @@ part forecast, proofs/faithful
 import cpu/simd512
 import ./barrier { Change, Level }
 import ./game { Game, Move, Outcome, Pace, Refusal, key_count }
-import ./grid { Cell, block_size, cell_count, nowhere }
+import ./grid { Cell, block_size, cell_count, nowhere, stride }
 import ./heap { Door, Heap, Kind, RoomId, Side, Width }
 import ./marker { Cause, Shading }
 import ./proofs/forecasts
@@ -71,27 +71,77 @@ pub data Layout {
   exits: [u8; cell_count] = [0; cell_count],  // a bit for each side that has a door
 }
 
+// Whether the entrance and the treasure are rooms of the floor, and every door joins two.
+pub simd fn Layout.is_closed(self) -> Bool {
+  claim if result { @joins_rooms() }
+
+  simd512.enable()
+  if @width > grid.max_width or @height > grid.max_height { return false }
+  var is_room = [u8(0); cell_count], strays: u8 = 0
+  (end, height) = (u16(grid.cells_used(@width) - stride), u16(@height))
+  for cell in stride..cell_count - stride {
+    invariant every at in 0..cell_count { is_room[at] == u8(at < cell and @has_room(at)) }
+
+    is_on_floor = (u16(cell) < end) & (u16(cell) % stride < height)
+    is_room[cell] = if is_on_floor & (Int(@kinds[cell]) != Int(Kind.rock)) { 1 } else { 0 }
+  }
+
+  for cell in stride..cell_count - stride {
+    invariant if strays == 0 {
+      every at in stride..cell { @has_sound_exits(at) }
+    }
+
+    (north, east) = (is_room[cell - 1], is_room[cell + stride])
+    (south, west) = (is_room[cell + 1], is_room[cell - stride])
+    sides = if is_room[cell] == 0 { 0 } else { north | (east <<% 1) | (south <<% 2) | (west <<% 3) }
+    strays |= @exits[cell] & ~sides
+  }
+
+  strays == 0 and is_room[@entrance] == 1 and is_room[@treasure] == 1
+}
+
 // Begins a game on this floor, in place of whatever the board held.
 pub simd fn Board.set_up(edit self, layout: Layout, level: Level, pace: Pace) {
+  claim @is_faithful()
+  claim @position() == Position.start(@heap, @shape().room(@treasure), level, pace)
+
   simd512.enable()
+  if not layout.is_closed() { panic("a generated floor has a door to nowhere") }
   (@width, @room_count, @level, @pace) = (layout.width, layout.width * layout.height, level, pace)
   (@entrance, @treasure, @player) = (layout.entrance, layout.treasure, layout.entrance)
   (@keys, @stencil, @turn) = ([nowhere; key_count], none, 0)
   @alarms.clear()
   for block in 0..cell_count by block_size {
+    invariant every at in 0..block { @kinds[at] == layout.kinds[at] }
+    invariant every side in 0..4 {
+      every at in 0..block { @doors[side][at] == layout.door(at, side) }
+    }
+
     if block >= grid.cells_used(layout.width) { break }
     for k in 0..block_size {
+      invariant every at in 0..block + k { @kinds[at] == layout.kinds[at] }
+
       (@kinds[block + k], @rewired[block + k]) = (layout.kinds[block + k], 0)
     }
 
     for side in 0..4 {
       for k in 0..block_size {
+        invariant every way in 0..4 {
+          every at in 0..cell_count {
+            if at < block + (if way < side { block_size } else if way == side { k } else { 0 }) {
+              @doors[way][at] == layout.door(at, way)
+            }
+          }
+        }
+
         has_door = u16(layout.exits[block + k]) & (u16(1) << side) != 0
         @doors[side][block + k] = if has_door { neighbours[side][block + k] } else { nowhere }
       }
     }
   }
 
+  proof lays_out(layout, @terrain())
+  @heap = proof_only(@terrain().heap(@entrance))
   @start_marking()
 }
 
@@ -101,6 +151,9 @@ const neighbours: Doors = tabulate([[nowhere; cell_count]; 4], side => {
 
 // This is like an assignment, but only copies the part that the floor uses.
 pub simd fn Board.copy_from(edit self, other: Board) {
+  proved require other.is_faithful()
+  claim @is_faithful() and @position() == other.position()
+
   simd512.enable()
   (@width, @room_count, @level, @pace) = (other.width, other.room_count, other.level, other.pace)
   (@entrance, @treasure, @player) = (other.entrance, other.treasure, other.player)
@@ -110,8 +163,17 @@ pub simd fn Board.copy_from(edit self, other: Board) {
   used = grid.cells_used(other.width)
   grid.copy_blocks(edit @kinds, other.kinds, used)
   grid.copy_blocks(edit @rewired, other.rewired, used)
-  for side in 0..4 { grid.copy_blocks(edit @doors[side], other.doors[side], used) }
+  for side in 0..4 {
+    invariant every way in 0..side {
+      every at in 0..used { @doors[way][at] == other.doors[way][at] }
+    }
+
+    grid.copy_blocks(edit @doors[side], other.doors[side], used)
+  }
+
   @marker.copy_from(other.marker, used)
+  (@heap, @marking) = (other.heap, other.marking)
+  proof copies(self, other)
 }
 
 // Returns none for a game that's too large, or that has a reference into rock or a room that's

@@ -94,3 +94,27 @@ test "a game that's too large, or has a door into rock, has no board" {
   expect Board.of(Game.new(floor, 4, 1, 1)) is none
   expect forecast(Game.new(floor, 4, 1, 1)).0 is :spotted
 }
+
+// Two rooms side by side, on a floor of 3 by 2, with a door each way.
+fn two_rooms() -> Layout {
+  (west, east) = (grid.cell_at(1, 1), grid.cell_at(2, 1))
+  var layout = Layout { width: 3, height: 2, entrance: west, treasure: east }
+  (layout.kinds[west], layout.kinds[east]) = (:plain, :hall)
+  (layout.exits[west], layout.exits[east]) = (0b0010, 0b1000)
+  layout
+}
+
+test "a layout is only accepted if its doors all join rooms of the floor" {
+  var layout = two_rooms()
+  expect layout.is_closed()
+
+  match each("into rock", "out of rock", "too narrow", "too short", "buried treasure") {
+    "into rock" => layout.exits[layout.entrance] |= each(u8(0b0001), 0b0100, 0b1000)
+    "out of rock" => layout.exits[grid.cell_at(0, 1)] = 0b0010
+    "too narrow" => layout.width = 2
+    "too short" => layout.height = 1
+    else => layout.treasure = grid.cell_at(0, 0)
+  }
+
+  expect not layout.is_closed()
+}

@@ -45,6 +45,8 @@ inline fn Progress.begin_room(edit self, room: Cell, place: Int, kind: Kind) {
 }
 
 inline fn Forecast.copy_from(edit self, other: Forecast, cells_used: Int) {
+  claim @is_copy(other, cells_used)
+
   (@doors_read, @scanned, @ends_at) = (other.doors_read, other.scanned, other.ends_at)
   (@next_hall, @rooms.hall_count) = (other.next_hall, other.rooms.hall_count)
   @found.copy_from(other.found)
@@ -53,12 +55,16 @@ inline fn Forecast.copy_from(edit self, other: Forecast, cells_used: Int) {
 }
 
 inline fn Board.start_marking(edit self) {
+  proved require @shows_heap()
+  claim @shows_marking() and @marking == Position.start(@heap, 0, @level, @pace).marking
+
   edit state = @marker
   (state.doors_read, state.scanned, state.ends_at) = (0, 0, not_yet)
   (state.next_hall, state.rooms.hall_count, state.rooms.halls[0]) = (0, 0, not_yet)
   state.rooms.first_doorway.fill(not_yet)
-  state.found.restart(_ => true)
+  state.found.clear()
   state.found.place(@entrance, 0)
+  @marking = proof_only(Position.start(@heap, 0, @level, @pace).marking)
   @look_for_end()
 }
 

@@ -72,6 +72,8 @@ pub spec fn Game.position(self) -> Position {
 }
 
 pub fn Game.new(take floor: Heap, treasure: RoomId, level: Level, pace: Pace) -> Game {
+  claim result.position() == Position.start(floor, treasure, level, pace)
+
   Game { marker: Marker.new(floor), player: floor.entrance, heap: floor, level, pace, treasure }
 }
 

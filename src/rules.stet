@@ -84,6 +84,21 @@ pub spec data Position {
   turn: Int,
 }
 
+pub spec fn Position.start(floor: Heap, treasure: RoomId, level: Level, pace: Pace) -> Position {
+  is_marked = range_list(0, floor.rooms.size).map(room => room == floor.entrance)
+  Position {
+    heap: floor,
+    marking: Marking { is_marked, queue: [floor.entrance], doors_read: 0 },
+    level,
+    pace,
+    treasure,
+    player: floor.entrance,
+    keys: [none; key_count],
+    stencil: none,
+    turn: 0,
+  }
+}
+
 pub spec fn Position.is_over(self) -> Bool { @marking.has(@treasure) or @marking.is_done() }
 
 // This is the verdict, once the floor is over.

@@ -38,6 +38,14 @@ const all_but_nowhere = tabulate([true; cell_count], cell => cell != nowhere)
 
 pub inline fn Search.new() -> Search { Search {} }
 
+pub inline fn Search.clear(edit self) {
+  claim @size == 0 and every cell in 0..cell_count { @is_new[cell] == (cell != nowhere) }
+
+  @size = 0
+  @is_new.fill(true)
+  @is_new[nowhere] = false
+}
+
 // Empties the queue, and makes the search keep out of the cells that `is_open` rejects.
 pub inline fn Search.restart(edit self, is_open: fn(Int) -> Bool) {
   @size = 0

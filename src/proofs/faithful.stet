@@ -266,3 +266,82 @@ proof fn rewinds(before: Board, after: Forecast, doorway: Int) {
   prove after.rooms.has_doorways(seen, ground.shape, doorway.ceil_div(4))
   prove after.rooms.has_halls(Route.of(seen, ground), doorway.ceil_div(4))
 }
+
+spec fn Layout.has_room(self, cell: Int) -> Bool {
+  stride <= cell < min((@width + 1) * stride, cell_count)
+    and cell % stride < @height
+    and @kinds[cell] is not :rock
+}
+
+spec fn Layout.has_exit(self, cell: Int, side: Int) -> Bool {
+  0 <= cell < cell_count and 0 <= side < 4 and u16(@exits[cell]) & (u16(1) << side) != 0
+}
+
+spec fn Layout.has_sound_exits(self, cell: Int) -> Bool {
+  every side in 0..4 {
+    if @has_exit(cell, side) {
+      @has_room(cell) and @has_room(cell + grid.offset(Side.all[side]))
+    }
+  }
+}
+
+spec fn Layout.joins_rooms(self) -> Bool {
+  @width <= grid.max_width
+    and @height <= grid.max_height
+    and @has_room(@entrance)
+    and @has_room(@treasure)
+    and every cell in stride..cell_count - stride { @has_sound_exits(cell) }
+}
+
+spec fn Layout.door(self, cell: Int, side: Int) -> Cell {
+  if @has_exit(cell, side) { neighbours[side][cell] } else { nowhere }
+}
+
+proof fn lays_out(layout: Layout, ground: Terrain) {
+  require layout.joins_rooms()
+  require ground.shape == Shape { width: layout.width, room_count: layout.width * layout.height }
+  require every cell in 0..grid.cells_used(layout.width) {
+    ground.kinds[cell] == layout.kinds[cell]
+      and every side in 0..4 { ground.doors[side][cell] == layout.door(cell, side) }
+  }
+
+  claim ground.is_closed() and ground.is_room(layout.entrance) and ground.is_room(layout.treasure)
+
+  prove every cell in 0..cell_count { ground.is_room(cell) == layout.has_room(cell) } by {
+    unfold ground.shape.has(cell)
+  }
+
+  prove every cell in stride..cell_count - stride {
+    every side in 0..4 { neighbours[side][cell] == cell + grid.offset(Side.all[side]) }
+  }
+}
+
+spec fn Forecast.is_copy(self, other: Forecast, cells_used: Int) -> Bool {
+  (@doors_read, @scanned, @ends_at) == (other.doors_read, other.scanned, other.ends_at)
+    and (@next_hall, @rooms.hall_count) == (other.next_hall, other.rooms.hall_count)
+    and @found.scan() == other.found.scan()
+    and (every at in 0..min(cells_used, cell_count) {
+      @rooms.first_doorway[at] == other.rooms.first_doorway[at]
+    })
+    and every at in 0..min(@rooms.hall_count + 1, cell_count) {
+      @rooms.halls[at] == other.rooms.halls[at]
+    }
+}
+
+// It doesn't matter what's left in the cells that are off the floor.
+proof fn copies(made: Board, other: Board) {
+  require other.is_faithful(), made.terrain().is_like(other.terrain())
+  require made.marker.is_copy(other.marker, grid.cells_used(other.width))
+  claim made.terrain().shows(other.heap)
+  claim made.marker.is_true(made.terrain(), other.treasure, other.marking)
+
+  seen = other.marker.found.scan()
+  prove every cell in 0..cell_count {
+    made.terrain().is_room(cell) == other.terrain().is_room(cell)
+  }
+
+  prove made.route() == other.route()
+  prove every doorway in 0..4 * seen.queue.size {
+    seen.target(made.doors, doorway) == seen.target(other.doors, doorway)
+  }
+}

@@ -1,6 +1,6 @@
 // How a Board's cells and doors stand for a heap's rooms.
 import ../grid { Cell, cell_count, nowhere, stride }
-import ../heap { Door, Heap, Kind, RoomId, Side }
+import ../heap { Door, Heap, Kind, Room, RoomId, Side }
 import ../rules
 import ../search { Doors }
 
@@ -160,4 +160,21 @@ pub proof fn holds_all_reachable(ground: Terrain, floor: Heap, is_outside: [Bool
   }
 
   heap.holds_all_reachable(floor, is_inside, shape.room(goal))
+}
+
+// A heap that a closed terrain stands for.
+pub spec fn Terrain.heap(self, entrance: Cell) -> Heap {
+  opaque
+
+  claim if @is_closed() { @shows(result) and result.entrance == @shape.room(entrance) }
+
+  if not @shape.fits() { return Heap { width: 1, rooms: [], entrance: 0 } }
+  rooms = range_list(0, @shape.room_count).map(room => @room_in(@shape.cell(room)))
+  Heap { width: @shape.width, rooms, entrance: @shape.room(entrance) }
+}
+
+spec fn Terrain.room_in(self, cell: Int) -> Room {
+  if not (0 <= cell < cell_count) { return Room { kind: :rock } }
+  targets = [@doors[0][cell], @doors[1][cell], @doors[2][cell], @doors[3][cell]]
+  Room { kind: @kinds[cell], doors: @shape.doors(targets) }
 }
