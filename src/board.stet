@@ -7,7 +7,7 @@ import ./barrier { Change, Level }
 import ./game { Game, Move, Outcome, Pace, Refusal, key_count }
 import ./grid { Cell, block_size, cell_count, nowhere, stride }
 import ./heap { Door, Heap, Kind, RoomId, Side, Width }
-import ./marker { Cause, Shading }
+import ./marker { Cause, Marker, Shading }
 import ./proofs/forecasts
 import ./proofs/scan { Scan }
 import ./proofs/terrain { Shape, Terrain }
@@ -179,40 +179,85 @@ pub simd fn Board.copy_from(edit self, other: Board) {
 // Returns none for a game that's too large, or that has a reference into rock or a room that's
 // queued twice. Only an edited save has those.
 pub fn Board.of(state: Game) -> Board? {
+  claim if result is some(made) { made.is_faithful() and made.position() == state.position() }
+
   floor = state.heap
   if floor.width > grid.max_width or floor.height() > grid.max_height { return none }
   if state.marker.marks.size != floor.rooms.size { return none }
 
-  // A room's cell, or nowhere if it's rock.
-  var cells = [nowhere; cell_count], made = Board {}, x = 0, y = 0
+  cells = cells_of(floor)
+  var made = Board {
+    width: floor.width,
+    room_count: floor.rooms.size,
+    level: state.level,
+    pace: state.pace,
+    entrance: try look_up(cells, floor.entrance),
+    treasure: try look_up(cells, state.treasure),
+    player: try look_up(cells, state.player),
+    keys: try look_up_all(cells, state.keys),
+    stencil: if state.stencil is some(traced) { try look_up_all(cells, traced) } else { none },
+    turn: state.turn,
+    heap: proof_only(floor),
+    marking: proof_only(state.marker.marking()),
+  }
+
+  if made.copy_rooms(floor, cells) and made.resume_marking(state.marker, cells) {
+    made
+  } else {
+    none
+  }
+}
+
+// Returns each room's cell, or nowhere if it's rock.
+fn cells_of(floor: Heap) -> [Cell; cell_count] {
+  proved require shape_of(floor).fits()
+  claim is_index(result, floor, floor.rooms.size)
+
+  var cells = [nowhere; cell_count], x = 0, y = 0
   for id, room in floor.rooms {
+    invariant 0 <= x < floor.width and 0 <= y and y * floor.width + x == id
+    invariant is_index(cells, floor, id)
+
+    proof terrain.has_position(shape_of(floor), x, y)
     if room.kind is not :rock { cells[id] = grid.cell_at(x, y) }
     (x, y) = if x + 1 == floor.width { (0, y + 1) } else { (x + 1, y) }
   }
 
+  cells
+}
+
+// Returns false if a door leads into rock.
+fn Board.copy_rooms(edit self, floor: Heap, cells: [Cell; cell_count]) -> Bool {
+  proved require @shape() == shape_of(floor),
+    @shape().fits(),
+    is_index(cells, floor, floor.rooms.size)
+  proved require has_rooms(@terrain(), floor, cells, 0)
+  claim if result { @terrain().shows(floor) }
+
   for id, room in floor.rooms {
+    invariant has_rooms(@terrain(), floor, cells, id)
+
     cell = cells[id]
     if cell == nowhere { continue }
-    made.kinds[cell] = room.kind
+    targets = look_up_all(cells, room.doors) else return false
+    @kinds[cell] = room.kind
     for side in 0..4 {
-      made.doors[side][cell] = try look_up(cells, room.doors[side])
-      made.rewired[cell] |= u8(room.is_rewired[side]) << side
+      @doors[side][cell] = targets[side]
+      @rewired[cell] |= u8(room.is_rewired[side]) << side
     }
   }
 
-  (made.width, made.room_count) = (floor.width, floor.rooms.size)
-  (made.level, made.pace, made.turn) = (state.level, state.pace, state.turn)
-  made.entrance = try look_up(cells, floor.entrance)
-  made.treasure = try look_up(cells, state.treasure)
-  made.player = try look_up(cells, state.player)
-  for key, door in state.keys { made.keys[key] = try look_up(cells, door) }
-  if state.stencil is some(traced) {
-    var stencil = [nowhere; 4]
-    for side, door in traced { stencil[side] = try look_up(cells, door) }
-    made.stencil = stencil
+  true
+}
+
+inline fn look_up_all<n>(cells: [Cell; cell_count], doors: [Door; n]) -> [Cell; n]? {
+  claim if result is some(targets) {
+    every at in 0..n { look_up(cells, doors[at]) == targets[at] }
   }
 
-  if made.resume_marking(state.marker, cells) { made } else { none }
+  var targets = [nowhere; n]
+  for at, door in doors { targets[at] = try look_up(cells, door) }
+  targets
 }
 
 // Returns none for a door into rock, or off the floor.
@@ -581,6 +626,8 @@ pub fn Board.ending(self) -> Ending {
 
 // Returns how the floor would end if the player did nothing more, and how many turns that takes.
 pub fn forecast(state: Game) -> (Outcome, Int) {
+  spec last = state.position().after_waiting()
+  claim result.0 == last.outcome() and result.1 == last.turn - state.turn
   tested claim same as plain_forecast
 
   var idle = Board.of(state) else return plain_forecast(state)

@@ -70,8 +70,16 @@ inline fn Board.start_marking(edit self) {
 
 // Takes up where a Game's marker is. `cells` has each room's cell. Returns false if the marker
 // isn't one that play could lead to.
-fn Board.resume_marking(edit self, plain: marker.Marker, cells: [Cell; cell_count]) -> Bool {
+fn Board.resume_marking(edit self, plain: Marker, cells: [Cell; cell_count]) -> Bool {
+  proved require @shows_heap(), is_index(cells, @heap, @room_count), @marker == Forecast {}
+  proved require @marking == plain.marking(), plain.marks.size == @room_count
+  claim if result { @shows_marking() }
+
+  @marker.found.clear()
   for place, shading in plain.queue {
+    invariant @marker.has_resumed(@terrain(), plain, place)
+    invariant @marker.has_marks(@shape(), plain, place, 0)
+
     cell = look_up(cells, shading.room) else return false
     if plain.marks[shading.room] != :queued(u16(place)) { return false }
     @marker.found.place(cell, 0)
@@ -80,8 +88,13 @@ fn Board.resume_marking(edit self, plain: marker.Marker, cells: [Cell; cell_coun
   }
 
   for room, mark in plain.marks {
-    if mark is not :born_black or cells[room] == nowhere { continue }
-    if cells[room] == @treasure { return false }
+    invariant @marker.has_resumed(@terrain(), plain, plain.queue.size)
+    invariant @marker.has_marks(@shape(), plain, plain.queue.size, room)
+    invariant room <= @shape().room(@treasure)
+      or plain.marks[@shape().room(@treasure)] is not :born_black
+
+    if mark is not :born_black { continue }
+    if cells[room] == nowhere or cells[room] == @treasure { return false }
     @marker.allocate(cells[room])
   }
 

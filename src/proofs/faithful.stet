@@ -345,3 +345,61 @@ proof fn copies(made: Board, other: Board) {
     seen.target(made.doors, doorway) == seen.target(other.doors, doorway)
   }
 }
+
+spec fn shape_of(floor: Heap) -> Shape {
+  Shape { width: floor.width, room_count: floor.rooms.size }
+}
+
+// `cells` has the cell of each of the first few rooms, unless it's rock.
+spec fn is_index(cells: [Cell; cell_count], floor: Heap, count: Int) -> Bool {
+  every room, cell in cells {
+    if room < count and rules.room_at(floor, room).kind is not :rock {
+      shape_of(floor).has(cell) and shape_of(floor).room(cell) == room
+    } else {
+      cell == nowhere
+    }
+  }
+}
+
+// The first few rooms have been copied, and all the rest is rock.
+spec fn has_rooms(ground: Terrain, floor: Heap, cells: [Cell; cell_count], count: Int) -> Bool {
+  every cell in 0..cell_count {
+    id = ground.shape.room(cell)
+    room = rules.room_at(floor, id)
+    if ground.shape.has(cell) and id < count and room.kind is not :rock {
+      ground.kinds[cell] == room.kind
+        and every side in 0..4 { look_up(cells, room.doors[side]) == ground.doors[side][cell] }
+    } else {
+      ground.kinds[cell] is :rock and every side in 0..4 { ground.doors[side][cell] == nowhere }
+    }
+  }
+}
+
+// The first few rooms of the marker's queue have been queued, and nothing is forecast.
+spec fn Forecast.has_resumed(self, ground: Terrain, plain: Marker, count: Int) -> Bool {
+  seen = @found.scan()
+  begun = min(count, plain.doors_read.ceil_div(4))
+  seen.is_tidy()
+    and seen.queue.size == count <= plain.queue.size
+    and (every place, find in seen.queue {
+      ground.is_room(find.cell)
+        and ground.shape.room(find.cell) == plain.queue[place].room
+        and find.time == 0
+    })
+    and @rooms.has_doorways(seen, ground.shape, begun)
+    and @rooms.has_halls(Route.of(seen, ground), begun)
+    and @rooms.has_next_hall(@next_hall, plain.doors_read)
+}
+
+// Just the first few rooms of the queue have been found, and those born black that are below `end`.
+spec fn Forecast.has_marks(self, shape: Shape, plain: Marker, count: Int, end: Int) -> Bool {
+  every cell in 0..cell_count {
+    if shape.has(cell) {
+      @found.scan().is_found(cell) == match plain.marks.get(shape.room(cell)) else :unmarked {
+        :unmarked => false
+        :queued(place) => place < count
+        :born_black => shape.room(cell) < end
+      }
+    }
+  }
+}

@@ -52,6 +52,17 @@ pub proof fn has_every_room(shape: Shape, room: Int) {
   prove 0 <= room / shape.width < grid.max_height
 }
 
+pub proof fn has_position(shape: Shape, x: Int, y: Int) {
+  require shape.fits(), 0 <= x < shape.width, 0 <= y, y * shape.width + x < shape.room_count
+
+  spec cell = (x + 1) * stride + y
+  claim shape.has(cell) and shape.room(cell) == y * shape.width + x
+
+  prove y < grid.max_height
+  unfold shape.has(cell)
+  unfold shape.room(cell)
+}
+
 // A step on the grid is a step among the rooms.
 pub proof fn neighbours_agree(shape: Shape, cell: Int, side: Side) {
   require shape.has(cell)
