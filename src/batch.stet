@@ -4,7 +4,7 @@ import io
 import unix { Stderr }
 import ./barrier { Depth }
 import ./board { Board }
-import ./board_floors { Wanted }
+import ./board_floors { Solved, Wanted }
 import ./game { Move }
 import ./lines { Lines }
 import ./script { Script }
@@ -44,10 +44,10 @@ fn solve_batch(first_seed: u64, last_seed: u64, only: Depth?) -> List<u8> {
   }
 
   var scripts = Lines.new(wanted.size)
-  board_floors.generate(wanted, (at, _, solution) => {
+  board_floors.generate(wanted, (at, floor) => {
     Wanted { seed, depth } = wanted[at]
     place = Int(seed - first_seed) * (last_depth - first_depth + 1) + depth - first_depth
-    scripts.write(place, (edit text) => script.add_line(edit text, seed, depth, solution))
+    scripts.write(place, (edit text) => script.add_line(edit text, seed, depth, floor.solution))
   })
 
   scripts.joined()
@@ -173,9 +173,9 @@ fn replay_batch(batch: Batch, explains: Bool, is_merged: Bool) -> Report {
 
   firsts.push(scripts.size)
   var player = Player {}
-  board_floors.generate(wanted, (at, start, _) => {
+  board_floors.generate(wanted, (at, floor) => {
     for (place, parsed) in scripts[firsts[at]..firsts[at + 1]] {
-      ending = player.replay(start, parsed) catch e {
+      ending = player.replay(floor, parsed) catch e {
         answers.add_problem(place, match e {
           script.Malformed(malformed) => malformed.text()
           script.Refused(refused) => refused.text()
@@ -198,9 +198,9 @@ fn replay_batch(batch: Batch, explains: Bool, is_merged: Bool) -> Report {
 // Scratch space for playing scripts.
 type Player { state: Board = Board.new(), moves: List<Move> = [] }
 
-fn Player.replay(edit self, start: Board, parsed: Script) -> Ending {
+fn Player.replay(edit self, floor: Solved, parsed: Script) -> Ending {
   count = parsed.read_moves(edit @moves)
-  @state.copy_from(start)
+  @state.copy_from(floor.start)
   script.replay(edit @state, @moves[..count])
 }
 

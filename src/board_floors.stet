@@ -12,6 +12,15 @@ import ./mazes { Mazes, Site }
 
 pub data Wanted { seed: u64, depth: Depth }
 
+pub type Solved {
+  pub readonly depth: Depth,
+  pub readonly start: read Board,
+  pub readonly solution: [Move],
+}
+  // The floor has its own depth's barrier, and the solution wins it.
+  claim @start.is_faithful() and @start.position().is_start(@depth)
+  claim @start.position().is_won_by(@solution)
+
 // A lane's search for the floor at `index`.
 type Search { index: Size, depth: Depth, rng: Rng }
 
@@ -23,9 +32,9 @@ type Generator {
   draft: Draft = Draft.new(),
 }
 
-// Passes `visit` each floor's index, start and solution, in no particular order. All the lanes take
-// as long as the largest maze, so it's fastest if the deepest floors come first.
-pub fn generate(wanted: [Wanted], visit: fn(Size, Board, [Move])) {
+// Passes `visit` each floor and its index, in no particular order. All the lanes take as long
+// as the largest maze, so it's fastest if the deepest floors come first.
+pub fn generate(wanted: [Wanted], visit: fn(Size, Solved)) {
   var generator = Generator {}, searches: [Search?; lanes] = [none; lanes], next = 0
   loop {
     var sites: [Site?; lanes] = [none; lanes]
@@ -53,12 +62,17 @@ pub fn generate(wanted: [Wanted], visit: fn(Size, Board, [Move])) {
       searches[lane] = none
       var rng = generator.mazes.dice.unload(lane) else {
         floor = floors.generate(wanted[search.index].seed, search.depth)
-        visit(search.index, Board.of(floor.start) else panic("every floor fits"), floor.solution)
+        start = Board.of(floor.start) else panic("every floor fits")
+        visit(search.index, Solved { depth: search.depth, start, solution: floor.solution })
         continue
       }
 
       if generator.finish(edit rng, lane, site, search.depth) {
-        visit(search.index, generator.start, generator.draft.moves)
+        visit(search.index, Solved {
+          depth: search.depth,
+          start: generator.start,
+          solution: generator.draft.moves,
+        })
       } else {
         searches[lane] = Search { ..search, rng }
       }
@@ -86,8 +100,16 @@ fn kinds_by_draw(design: Design) -> [Kind; 100] {
   kinds
 }
 
+spec fn Generator.is_solved(self, depth: Depth) -> Bool {
+  @start.is_faithful()
+    and @start.position().is_start(depth)
+    and @start.position().is_won_by(@draft.moves)
+}
+
 // Makes the lane's maze into a floor, and returns whether it's one to keep.
 fn Generator.finish(edit self, edit rng: Rng, lane: Lane, site: Site, depth: Depth) -> Bool {
+  claim if result { @is_solved(depth) }
+
   count = @mazes.room_counts[lane]
   if count == 0 { return false }
 
@@ -130,6 +152,8 @@ fn add_vault(edit rng: Rng, edit layout: Layout, door_count: Int, antechamber: K
 
 // Returns whether the floor leaves time to explore, and the planner has beaten it.
 fn Generator.solve(edit self, layout: Layout, depth: Depth, design: Design) -> Bool {
+  claim if result { @is_solved(depth) }
+
   @start.set_up(layout, depth, design.pace)
   idle_turns = @start.turns_left()
 

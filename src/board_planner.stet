@@ -6,14 +6,16 @@ import ./game { Game, Key, Move }
 import ./grid { Cell, cell_count, nowhere }
 import ./heap { Kind, Side }
 import ./planner { Cutting, Planting, Trick }
+import ./rules { Position }
 import ./search { Search }
 
 // Returns winning moves, by the simplest trick that works. There are none to make if waiting wins.
 pub fn plan(start: Game) -> List<Move>? {
+  claim if result is some(moves) { start.position().is_won_by(moves) }
   tested claim same as planner.plan
 
   position = Board.of(start) else return planner.plan(start)
-  var draft = Draft { state: position }
+  var draft = Draft { state: position, start: proof_only(position.position()) }
   if draft.wins_by_waiting() { return List<Move>() }
   for depth in start.level..=barrier.last_floor {
     if draft.find_trick(position, depth, []) { return draft.moves }
@@ -28,7 +30,18 @@ pub type Draft {
   pub readonly moves: List<Move> = [],
   holders: List<Cell> = [],  // these include every room that has a door to the treasure
   routes: Search = Search.new(),
+  start: ProofOnly<Position?> = proof_only(none),
 }
+
+// The first few moves lead from the start to the board's position.
+spec fn Draft.has_played(self, count: Int) -> Bool {
+  @state.is_faithful()
+    and 0 <= count <= @moves.size
+    and @start is some(start)
+    and start.after_all(@moves[..count]) == @state.position()
+}
+
+spec fn Draft.is_on_track(self) -> Bool { @has_played(@moves.size) }
 
 type Stuck {}
 
@@ -37,6 +50,10 @@ pub fn Draft.new() -> Draft { Draft {} }
 // Looks for moves that begin with `opening` and go on with the trick of the floor at `depth`.
 // Returns whether it has played some to a win, and if so they're in `moves`.
 pub fn Draft.find_trick(edit self, start: Board, depth: Depth, opening: [Move]) -> Bool {
+  proved require start.is_faithful()
+  claim if result { start.position().is_won_by(@moves) }
+
+  @start = proof_only(start.position())
   @holders.clear()
   add_holders(edit @holders, start)
   for cuts_first in [true, false] {
@@ -73,20 +90,37 @@ simd fn add_holders(edit holders: List<Cell>, state: Board) {
 }
 
 fn Draft.wins_by_waiting(edit self) -> Bool {
+  proved require @is_on_track()
+  claim @start is some(start) and result == start.is_won_by(@moves)
+
+  proof if @start is some(start) { rules.ends_from_there(start, @moves, []) }
   @state.wait_for_end()
   @state.outcome() is :hidden
 }
 
 fn Draft.play_from(edit self, first: Size) {
-  for move in @moves[first..] { @state.play(move) }
+  proved require @has_played(first)
+  claim if succeeds { @is_on_track() }
+
+  for at, move in @moves[first..] {
+    invariant @has_played(first + at)
+
+    @state.play(move)
+  }
 }
 
 fn Draft.play(edit self, move: Move) {
+  proved require @is_on_track()
+  claim if succeeds { @is_on_track() }
+
   @state.play(move)
   @moves.push(move)
 }
 
 fn Draft.perform(edit self, trick: Trick, cuts_first: Bool) {
+  proved require @is_on_track()
+  claim if succeeds { @is_on_track() }
+
   :move_door(planting, cutting) = trick else return @swap_behind_marker()
   if not @is_planted() { @pick_up(planting) }
   if cuts_first { @cut_all(cutting) }
@@ -100,6 +134,9 @@ fn is_equipped(state: Board, planting: Planting) -> Bool {
 }
 
 fn Draft.pick_up(edit self, planting: Planting) {
+  proved require @is_on_track()
+  claim if succeeds { @is_on_track() }
+
   if is_equipped(@state, planting) { return }
   @walk(@route((state, room) => treasure_side(state, room) is not none))
   side = treasure_side(@state, @state.player) else fail Stuck {}
@@ -107,6 +144,9 @@ fn Draft.pick_up(edit self, planting: Planting) {
 }
 
 fn Draft.plant(edit self, planting: Planting) {
+  proved require @is_on_track()
+  claim if succeeds { @is_on_track() }
+
   if not is_equipped(@state, planting) { fail Stuck {} }
   var traversal = Traversal.new()
   @walk(@route((state, room) => {
@@ -121,6 +161,9 @@ fn Draft.plant(edit self, planting: Planting) {
 }
 
 fn Draft.cut_all(edit self, cutting: Cutting) {
+  proved require @is_on_track()
+  claim if succeeds { @is_on_track() }
+
   while @route_to_exposed() is some(last) {
     if cutting is :stamp and (@state.stencil is none or stencil_has_treasure(@state)) {
       @walk(@route((state, room) => treasure_side(state, room) is none))
@@ -141,6 +184,9 @@ fn Draft.cut_all(edit self, cutting: Cutting) {
 }
 
 fn Draft.decoy_key(edit self) -> Key {
+  proved require @is_on_track()
+  claim if succeeds { @is_on_track() }
+
   treasure = @state.treasure
   if @state.keys.find_where(cell => cell != nowhere and cell != treasure) is some(key) {
     return key
@@ -157,6 +203,9 @@ fn Draft.decoy_key(edit self) -> Key {
 }
 
 fn Draft.swap_behind_marker(edit self) {
+  proved require @is_on_track()
+  claim if succeeds { @is_on_track() }
+
   @walk(@route_to_exposed())
   if exposed_side(@state, @state.player) == :north { @play(:swap(:north, :west)) }
   while not @state.has_passed(@state.player, :north) { @play(:wait) }
@@ -244,6 +293,9 @@ simd fn Draft.begin_search(edit self) {
 
 // Follows the route that the last search found.
 fn Draft.walk(edit self, found: Size?) {
+  proved require @is_on_track()
+  claim if succeeds { @is_on_track() }
+
   last = found else fail Stuck {}
   if last == 0 { return }
   first = @moves.size

@@ -45,6 +45,8 @@ pub const shortcut_percent = 18
 // The same seed and depth always give the same floor.
 pub fn generate(seed: u64, depth: Depth) -> Floor {
   claim planner.wins(result.start, result.solution)
+  claim result.start.position().is_won_by(result.solution)
+  claim result.start.position().is_start(depth)
   claim result.start.level == depth
 
   design = design_of(depth)

@@ -34,6 +34,7 @@ pub fn wins(start: Game, moves: [Move]) -> Bool {
 // Returns winning moves that use the trick of the floor at `depth`.
 pub fn plan_trick(start: Game, depth: Depth) -> List<Move>? {
   claim if result is some(moves) { wins(start, moves) }
+  claim if result is some(moves) { start.position().is_won_by(moves) }
 
   for cuts_first in [true, false] {
     var draft = Draft { state: start }
@@ -47,6 +48,7 @@ pub fn plan_trick(start: Game, depth: Depth) -> List<Move>? {
 // Returns winning moves, by the simplest trick that works. There are none to make if waiting wins.
 pub fn plan(start: Game) -> List<Move>? {
   claim if result is some(moves) { wins(start, moves) }
+  claim if result is some(moves) { start.position().is_won_by(moves) }
 
   nothing = List<Move>()
   if wins(start, nothing) { return nothing }

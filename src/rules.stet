@@ -99,6 +99,11 @@ pub spec fn Position.start(floor: Heap, treasure: RoomId, level: Level, pace: Pa
   }
 }
 
+// Whether this is the first turn of some floor, under that barrier.
+pub spec fn Position.is_start(self, level: Level) -> Bool {
+  self == Position.start(@heap, @treasure, level, @pace)
+}
+
 pub spec fn Position.is_over(self) -> Bool { @marking.has(@treasure) or @marking.is_done() }
 
 // This is the verdict, once the floor is over.
@@ -263,6 +268,24 @@ pub spec fn Position.end(self, moves: [Move]) -> Position? {
 
 pub spec fn Position.is_won_by(self, moves: [Move]) -> Bool {
   @end(moves) is some(last) and last.outcome() is :hidden
+}
+
+// Where the moves lead, or none if one of them is refused.
+pub spec fn Position.after_all(self, moves: [Move]) -> Position? {
+  move = moves.last() else return self
+  before = try @after_all(moves[..moves.size - 1])
+  if before.refusal(move) is none { before.after(move) } else { none }
+}
+
+pub proof fn ends_from_there(start: Position, moves: [Move], rest: [Move]) {
+  decreases moves.size
+  claim if start.after_all(moves) is some(next) { start.end(moves + rest) == next.end(rest) }
+
+  if moves.last() is some(move) {
+    ends_from_there(start, moves[..moves.size - 1], [move] + rest)
+    prove moves[..moves.size - 1] + ([move] + rest) == moves + rest
+    prove ([move] + rest)[1..] == rest
+  }
 }
 
 // What each floor's briefing says that the collector notices of a move. It's written from the

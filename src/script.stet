@@ -162,6 +162,13 @@ table side_of(byte: u8) -> Side? {
 
 // Plays the moves to the floor's end, as `Game.play_out` does, and says which one was refused.
 pub fn replay(edit state: Board, moves: [Move]) -> Ending {
+  spec end = (old state).position().end(moves)
+  proved require state.is_faithful()
+  claim fails == (end is none)
+  claim if succeeds {
+    end is some(last) and result.outcome == last.outcome() and result.turn == last.turn
+  }
+
   state.play_out(moves) catch reason { fail Refused { number: state.turn + 1, reason } }
   state.ending()
 }

@@ -157,6 +157,8 @@ pub fn Search.source(self, entry: Entry) -> (Entry, Side) {
 
 // Adds the moves that lead to this entry, last first, and returns the entry that they start from.
 pub fn Search.trace_back(self, last: Entry, edit moves: List<Move>) -> Entry {
+  claim (old moves).is_prefix_of(moves)
+
   var entry = last
   while is_from_door(entry) {
     (before, side) = @source(entry)
