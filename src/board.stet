@@ -209,7 +209,7 @@ pub fn Board.of(state: Game) -> Board? {
 }
 
 // Returns each room's cell, or nowhere if it's rock.
-fn cells_of(floor: Heap) -> [Cell; cell_count] {
+inline fn cells_of(floor: Heap) -> [Cell; cell_count] {
   proved require shape_of(floor).fits()
   claim is_index(result, floor, floor.rooms.size)
 
@@ -227,7 +227,7 @@ fn cells_of(floor: Heap) -> [Cell; cell_count] {
 }
 
 // Returns false if a door leads into rock.
-fn Board.copy_rooms(edit self, floor: Heap, cells: [Cell; cell_count]) -> Bool {
+inline fn Board.copy_rooms(edit self, floor: Heap, cells: [Cell; cell_count]) -> Bool {
   proved require @shape() == shape_of(floor),
     @shape().fits(),
     is_index(cells, floor, floor.rooms.size)
@@ -358,7 +358,7 @@ fn Board.act(edit self, move: Move) {
     :go(_) | :wait => panic("`play` makes these itself")
     :home => @enter(@entrance)
     :cut_key(key, side) => @keys[key] = @existing_door(side)
-    :trace => @stencil = @player_doors()
+    :trace => @stencil = @doors_of(@player)
     _ if @kinds[@player] is :sealed => fail Refusal.sealed
     :fit(key, side) if @door(@player, side) == nowhere => @store(side, @key(key), :fit, :fit)
     :fit(key, side) => @store(side, @key(key), :overwrite_old, :overwrite_new)
@@ -377,8 +377,8 @@ fn Board.act(edit self, move: Move) {
   }
 }
 
-fn Board.player_doors(self) -> [Cell; 4] {
-  [@doors[0][@player], @doors[1][@player], @doors[2][@player], @doors[3][@player]]
+inline fn Board.doors_of(self, room: Cell) -> [Cell; 4] {
+  [@doors[0][room], @doors[1][room], @doors[2][room], @doors[3][room]]
 }
 
 fn Board.existing_door(self, side: Side) -> Cell {
@@ -549,40 +549,24 @@ fn Board.reaches_treasure(self) -> Bool {
   spec is_true = @shows_heap()
   claim if is_true { result == @heap.is_reachable(ground.shape.room(@treasure)) }
 
-  var is_new = [true; cell_count], found = [@entrance; cell_count], size = 1, next = 0
-  (is_new[nowhere], is_new[@entrance]) = (false, false)
+  var is_new = [true; cell_count], found = [nowhere; cell_count], size = 1, next = 0
+  (is_new[nowhere], is_new[@entrance], found[0]) = (false, false, @entrance)
   while next < size and is_new[@treasure] {
-    from = found[next]
-    for side in 0..4 {
-      invariant 0 <= next < size <= cell_count and found[next] == from
-      invariant not is_new[nowhere] and not is_new[@entrance]
-      invariant every at in 0..size {
-        if is_true {
-          ground.is_room(found[at]) and @heap.is_reachable(ground.shape.room(found[at]))
-        }
-      }
-
-      invariant every cell in 1..cell_count {
-        is_new[cell] or any at in 0..size { found[at] == cell }
-      }
-
-      invariant every at in 0..=next {
-        every way in 0..4 {
-          if at < next or way < side { not is_new[@doors[way][found[at]]] }
-        }
-      }
-
-      // Every target is stored, and only counted if it's new.
-      target = @doors[side][from]
-      proof if is_true and target != nowhere {
-        heap.one_door_further(@heap, ground.shape.room(from), ground.shape.room(target))
-      }
-
-      found[size] = target
-      size += Int(is_new[target])
-      is_new[target] = false
+    invariant 0 <= next <= size <= cell_count and not is_new[nowhere] and not is_new[@entrance]
+    invariant if is_true {
+      every at in 0..size { @is_reachable(found[at]) }
     }
 
+    invariant every cell in 1..cell_count {
+      is_new[cell] or any at in 0..size { found[at] == cell }
+    }
+
+    invariant every at in 0..next {
+      every side in 0..4 { not is_new[@doors[side][found[at]]] }
+    }
+
+    proof if is_true { reaches_targets(self, found[next]) }
+    size = add_new(edit found, size, edit is_new, @doors_of(found[next]))
     next += 1
   }
 
@@ -591,6 +575,41 @@ fn Board.reaches_treasure(self) -> Bool {
   }
 
   not is_new[@treasure]
+}
+
+// Adds the new targets to the first `size` of `found`, and returns how many that makes.
+inline fn add_new(
+  edit found: [Cell; cell_count],
+  size: Int,
+  edit is_new: [Bool; cell_count],
+  targets: [Cell; 4],
+) -> Int {
+  claim size <= result <= cell_count and every at in 0..size { found[at] == (old found)[at] }
+  claim every at in size..result { (old is_new)[found[at]] and targets.has(found[at]) }
+  claim every cell in 0..cell_count {
+    is_new[cell] == ((old is_new)[cell] and not targets.has(Cell(cell)))
+  }
+
+  claim every target in targets {
+    if (old is_new)[target] {
+      any at in size..result { found[at] == target }
+    }
+  }
+
+  // Every target is stored, and only counted if it's new, since a branch couldn't be predicted.
+  var were_new = [0; 4], count = 0
+  for side in 0..4 {
+    were_new[side] = Int(is_new[targets[side]])
+    is_new[targets[side]] = false
+  }
+
+  edit added = found[size..size + 4]
+  for side in 0..4 {
+    added[count] = targets[side]
+    count += were_new[side]
+  }
+
+  size + count
 }
 
 pub fn Board.outcome(self) -> Outcome {

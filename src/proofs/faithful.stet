@@ -403,3 +403,19 @@ spec fn Forecast.has_marks(self, shape: Shape, plain: Marker, count: Int, end: I
     }
   }
 }
+
+spec fn Board.is_reachable(self, cell: Cell) -> Bool {
+  @terrain().is_room(cell) and @heap.is_reachable(@shape().room(cell))
+}
+
+proof fn reaches_targets(state: Board, from: Cell) {
+  require state.shows_heap(), state.is_reachable(from)
+  claim every side in 0..4 {
+    state.doors[side][from] == nowhere or state.is_reachable(state.doors[side][from])
+  } by {
+    target = state.doors[side][from]
+    if target != nowhere {
+      heap.one_door_further(state.heap, state.shape().room(from), state.shape().room(target))
+    }
+  }
+}
