@@ -2,6 +2,8 @@
 //
 // A position has all that decides how a floor ends, and none of what's kept for explanations or for
 // speed. Each function has an answer for any input, even for a room that doesn't exist.
+part proofs/complete
+
 import ./barrier { Change, Level }
 import ./game { Move, Outcome, Pace, Refusal, key_count }
 import ./heap { Door, Doors, Heap, Kind, Room, RoomId, Side }
@@ -286,6 +288,17 @@ pub proof fn ends_from_there(start: Position, moves: [Move], rest: [Move]) {
     prove moves[..moves.size - 1] + ([move] + rest) == moves + rest
     prove ([move] + rest)[1..] == rest
   }
+}
+
+// No script hides the treasure from a complete barrier, whether a Game plays it or a Board.
+pub proof fn cannot_be_beaten(floor: Heap, treasure: RoomId, pace: Pace, moves: [Move]) {
+  require treasure < floor.rooms.size
+  claim not Position.start(floor, treasure, barrier.complete, pace).is_won_by(moves)
+
+  start = Position.start(floor, treasure, barrier.complete, pace)
+  prove is_watertight(start) by { prove start.marking.queue[0] == floor.entrance }
+  survives_script(start, moves)
+  if start.end(moves) is some(last) { finds_treasure(last) }
 }
 
 // What each floor's briefing says that the collector notices of a move. It's written from the
