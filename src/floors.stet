@@ -7,6 +7,11 @@ import ./planner
 
 pub data Floor { start: Game, solution: List<Move> }
 
+// The floor has its own depth's barrier, and the solution wins it.
+pub spec fn Floor.is_sound(self, depth: Depth) -> Bool {
+  @start.position().is_start(depth) and @start.position().is_won_by(@solution)
+}
+
 pub data Design {
   width: Width,
   height: Int,
@@ -45,8 +50,7 @@ pub const shortcut_percent = 18
 // The same seed and depth always give the same floor.
 pub fn generate(seed: u64, depth: Depth) -> Floor {
   claim planner.wins(result.start, result.solution)
-  claim result.start.position().is_won_by(result.solution)
-  claim result.start.position().is_start(depth)
+  claim result.is_sound(depth)
   claim result.start.level == depth
 
   design = design_of(depth)
@@ -61,10 +65,15 @@ pub fn generate(seed: u64, depth: Depth) -> Floor {
 
 // Keeps the last floor that was asked for.
 pub type Memo { latest: (u64, Depth, Floor)? = none }
+  claim if @latest is some((seed, depth, floor)) {
+    floor == generate(seed, depth) and floor.is_sound(depth)
+  }
 
 pub fn Memo.new() -> Memo { Memo {} }
 
 pub fn Memo.generate(edit self, seed: u64, depth: Depth) -> Floor {
+  claim result == generate(seed, depth) and result.is_sound(depth)
+
   if @latest is some((known_seed, known_depth, floor))
       and (known_seed, known_depth) == (seed, depth) {
     return floor

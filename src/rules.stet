@@ -272,6 +272,12 @@ pub spec fn Position.is_won_by(self, moves: [Move]) -> Bool {
   @end(moves) is some(last) and last.outcome() is :hidden
 }
 
+pub proof fn waiting_is_a_move(start: Position) {
+  claim start.is_over() or start.after(:wait).after_waiting() == start.after_waiting()
+
+  unfold start.acted(:wait)
+}
+
 // Where the moves lead, or none if one of them is refused.
 pub spec fn Position.after_all(self, moves: [Move]) -> Position? {
   move = moves.last() else return self

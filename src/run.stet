@@ -4,6 +4,8 @@ import ./barrier { Depth }
 import ./board_planner
 import ./floors { Floor }
 import ./game { Game, Move }
+import ./planner
+import ./rules
 
 // How many cells away the player can make out doors and hazards.
 const lantern_range = 2
@@ -19,10 +21,28 @@ pub type Run {
   pub readonly retries: u64 = 0,
   pub readonly hints: u64 = 0,
 }
+  claim every pub method {
+    if (old self).has_true_plan() { @has_true_plan() }
+  }
+
+// The plan, if there is one, wins from here.
+pub spec fn Run.has_true_plan(self) -> Bool {
+  if @plan is some(moves) { @game.position().is_won_by(moves) } else { true }
+}
+
+// Whether the move begins a plan that wins. A plan ends with waiting.
+pub spec fn Run.is_advised(self, move: Move) -> Bool {
+  @plan is some(moves) and @game.position().is_won_by(moves) and move == (moves.first() else :wait)
+}
 
 pub Run is Bytes { is_saved = true }
 
 pub fn Run.new(seed: u64, depth: Depth) -> Run {
+  claim result.game == floors.generate(seed, depth).start
+    and result.seed == seed
+    and result.depth == depth
+  claim result.plan is not none and result.has_true_plan()
+
   floor = floors.generate(seed, depth)
   is_seen = List.filled(floor.start.heap.rooms.size, false)
   var run = Run { seed, depth, game: floor.start, is_seen, plan: floor.solution }
@@ -34,6 +54,15 @@ pub fn Run.is_intact(self) -> Bool {
   @game.is_intact() and @game.level == @depth and @is_seen.size == @game.heap.rooms.size
 }
 
+// Forgets a plan that doesn't win. Only an edited save has one, or one that was made under other
+// rules.
+pub fn Run.check_plan(edit self) {
+  claim @has_true_plan()
+  claim if (old self).has_true_plan() { identical(self, old self) }
+
+  if @plan is some(moves) and not planner.wins(@game, moves) { @plan = none }
+}
+
 pub fn Run.is_won(self) -> Bool { @depth == barrier.last_floor and @game.outcome() == :hidden }
 
 pub fn Run.play(edit self, move: Move) {
@@ -41,6 +70,15 @@ pub fn Run.play(edit self, move: Move) {
   claim fails == ((old @game).refusal(move) is not none)
   claim if fails { identical(self, old self) }
 
+  // A hint is never refused and never loses, and there's still a winning plan after it.
+  claim if (old self).is_advised(move) and not (old @game).position().is_over() {
+    succeeds
+      and @plan is not none
+      and @has_true_plan()
+      and (not @game.position().is_over() or @game.position().outcome() is :hidden)
+  }
+
+  proof rules.waiting_is_a_move(@game.position())
   @game.play(move)
   @follow_plan(move)
   @look_around()
@@ -67,6 +105,11 @@ pub fn Run.rest(edit self) {
 
 // Returns the next move of a plan that wins, or none if the planner can't find one.
 pub fn Run.hint(edit self) -> Move? {
+  claim @game == old @game
+  claim if (old self).has_true_plan() and result is some(move) { @is_advised(move) }
+  claim (result is not none) == (@plan is not none and not @game.position().is_over())
+  claim if old @plan is not none { @plan == old @plan }
+
   if @game.is_over() { return none }
   if @plan is none { @plan = board_planner.plan(@game) }
   moves = try @plan
@@ -76,6 +119,8 @@ pub fn Run.hint(edit self) -> Move? {
 
 // Starts this floor again. The player remembers the map.
 pub fn Run.retry(edit self, edit memo: floors.Memo) {
+  claim @game == floors.generate(@seed, @depth).start and @plan is not none and @has_true_plan()
+
   Floor { start, solution } = memo.generate(@seed, @depth)
   (@game, @plan) = (start, solution)
   @retries += 1

@@ -74,3 +74,20 @@ test "the lantern lights the cells within two steps" {
     expect is_seen == ((cell % 23 - x).abs() + (cell / 23 - y).abs() <= 2)
   }
 }
+
+test "a plan that loses is forgotten, and the hints then win" {
+  var run = Run { ..Run.new(1, 1), plan: each([Move.wait], [Move.go(:north)]) }
+  run.check_plan()
+  follow_hints(edit run)
+  expect run.game.outcome() == :hidden
+}
+
+// The hint to wait says that resting will do too.
+test "resting wherever a hint says to wait still wins" (seed: u64, depth: Depth) {
+  var run = Run.new(seed, depth)
+  while run.hint() is some(move) {
+    if move is :wait { run.rest() } else { run.play(move) }
+  }
+
+  expect run.game.outcome() == :hidden
+}

@@ -26,8 +26,12 @@ pub fn decode(file: [u8]) -> Run? {
 
 // Returns none if nothing has been saved there.
 pub fn load(path: Path) -> Run? {
+  claim if succeeds and result is some(current) { current.has_true_plan() }
+
   file = io.read(path) catch io.Error { reason: :missing, .. } { return none }
-  decode(file) else fail Damaged {}
+  var current = decode(file) else fail Damaged {}
+  current.check_plan()
+  current
 }
 
 pub fn store(path: Path, current: Run) { io.save(path, encode(current)) }
