@@ -5,6 +5,7 @@ import ./floors
 import ./game { Game, Key, Move, Outcome }
 import ./heap { Side }
 import ./lessons
+import ./rules
 import ./run { Run }
 import ./story
 
@@ -23,7 +24,21 @@ pub data App {
   outlook: (Outcome, Size)? = none,  // how and on what turn waiting ends the floor, if that's known
 }
 
-pub fn App.new(take current: Run) -> App { App { message: situation(current), run: current } }
+// The forecast that's kept, if there is one, is what waiting would do.
+pub spec fn App.has_true_outlook(self) -> Bool {
+  last = @run.game.position().after_waiting()
+  if @outlook is some((outcome, turn)) {
+    outcome == last.outcome() and turn == last.turn
+  } else {
+    true
+  }
+}
+
+pub fn App.new(take current: Run) -> App {
+  claim result.has_true_outlook() and result.run == current
+
+  App { message: situation(current), run: current }
+}
 
 // Returns how the floor ended, or else its briefing.
 fn situation(current: Run) -> Text {
@@ -35,12 +50,19 @@ fn situation(current: Run) -> Text {
 
 // Returns how the floor would end if the player did nothing more, and how many turns that takes.
 pub fn App.forecast(self) -> (Outcome, Int) {
+  spec last = @run.game.position().after_waiting()
+  claim if @has_true_outlook() {
+    result.0 == last.outcome() and result.1 == last.turn - @run.game.turn
+  }
+
   (outcome, last_turn) = @outlook else return board.forecast(@run.game)
   (outcome, last_turn - @run.game.turn)
 }
 
 // Works out the forecast, so that it can be kept for as long as it's true.
 pub fn App.look_ahead(edit self) {
+  claim if (old self).has_true_outlook() { @has_true_outlook() }
+
   if @run.game.is_over() { return }
   (outcome, turns) = @forecast()
   @outlook = (outcome, @run.game.turn + turns)
@@ -64,6 +86,9 @@ table direction(key: tui.Key) -> Side? {
 }
 
 pub fn App.press(edit self, key: tui.Key) {
+  claim if (old self).has_true_outlook() { @has_true_outlook() }
+  claim if (old @run).has_true_plan() { @run.has_true_plan() }
+
   if replace(edit @shows_help, false) { return }
   if @pending.take() is some(pending) {
     side = direction(key) else return @say("Never mind.")
@@ -144,6 +169,9 @@ fn App.play(edit self, move: Move) {
     identical(self, App { ..old self, message: @message })
   }
 
+  claim if (old self).has_true_outlook() { @has_true_outlook() }
+
+  proof rules.idle_move_waits(@run.game.position(), move)
   before = lessons.Before.of(@run.game)
   @run.play(move) catch refusal { return @say("You can't: {refusal.message}.") }
   if not is_like_waiting(move, @run.game) { @outlook = none }

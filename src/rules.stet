@@ -278,6 +278,38 @@ pub proof fn waiting_is_a_move(start: Position) {
   unfold start.acted(:wait)
 }
 
+// A move that changes no door and meets no hazard is no more to the marker than a wait.
+pub proof fn idle_move_waits(start: Position, move: Move) {
+  spec next = start.after(move)
+  spec is_safe = room_at(next.heap, next.player).kind is not (:assist | :safepoint)
+  spec is_idle = move is :wait | :cut_key(_, _) | :trace or (move is :go(_) | :home and is_safe)
+  claim if is_idle and not start.is_over() {
+    next.after_waiting().outcome() == start.after_waiting().outcome()
+      and next.after_waiting().turn == start.after_waiting().turn
+  }
+
+  unfold start.acted(move)
+  if is_idle {
+    waiting_ignores_player(Position { ..start.marked_on(), turn: start.turn + 1 }, next)
+  }
+}
+
+proof fn waiting_ignores_player(start: Position, other: Position) {
+  require other
+    == Position { ..start, player: other.player, keys: other.keys, stencil: other.stencil }
+  decreases start.marking.work_left()
+  claim other.after_waiting().outcome() == start.after_waiting().outcome()
+  claim other.after_waiting().turn == start.after_waiting().turn
+
+  if not start.is_over() {
+    turn = start.turn + 1
+    waiting_ignores_player(
+      Position { ..start.marked_on(), turn },
+      Position { ..other.marked_on(), turn },
+    )
+  }
+}
+
 // Where the moves lead, or none if one of them is refused.
 pub spec fn Position.after_all(self, moves: [Move]) -> Position? {
   move = moves.last() else return self

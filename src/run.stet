@@ -69,6 +69,7 @@ pub fn Run.play(edit self, move: Move) {
   // A move that's refused leaves the floor, the plan, the map and the counts as they were.
   claim fails == ((old @game).refusal(move) is not none)
   claim if fails { identical(self, old self) }
+  claim if succeeds { @game.position() == (old @game).position().after(move) }
 
   // A hint is never refused and never loses, and there's still a winning plan after it.
   claim if (old self).is_advised(move) and not (old @game).position().is_over() {
@@ -96,8 +97,13 @@ fn Run.follow_plan(edit self, move: Move) {
 
 // Waits until the marker starts on the player's room, or else until the floor ends.
 pub fn Run.rest(edit self) {
+  claim @game.position().after_waiting() == (old @game).position().after_waiting()
+
   was_started = @game.marker.has_passed(@game.player, :north)
   loop {
+    invariant @game.position().after_waiting() == (old @game).position().after_waiting()
+
+    proof rules.waiting_is_a_move(@game.position())
     @play(:wait)
     if @game.is_over() or @game.marker.has_passed(@game.player, :north) != was_started { return }
   }
