@@ -1,8 +1,10 @@
 // Small heaps, and ways to play, that the tests share.
+import bytes { Bytes }
 import random { Rng }
 import ./barrier { Depth }
-import ./game { Key, Move }
+import ./game { Game, Key, Move }
 import ./heap { Heap, Kind, Room, RoomId, Side }
+import ./run { Run }
 import ./script
 
 // A cell of a 3 by 3 grid. With so few, generated doors often meet.
@@ -92,4 +94,30 @@ pub fn parse_line(line: [u8]) -> Parsed? {
   var buffer = List<Move>()
   count = found.read_moves(edit buffer)
   Parsed { seed: found.seed, depth: found.depth, moves: buffer[..count] }
+}
+
+// A run's fields, as someone who edits a save can set them.
+pub data Forgery {
+  seed: u64 = 1,
+  depth: Depth = 1,
+  game: Game,
+  is_seen: List<Bool>,
+  plan: List<Move>? = none,
+  retries: u64 = 0,
+  hints: u64 = 0,
+}
+
+Forgery is Bytes
+
+pub fn Forgery.of(current: Run) -> Forgery {
+  Forgery { seed: current.seed, depth: current.depth, game: current.game, is_seen: current.is_seen }
+}
+
+pub fn Forgery.run(self) -> Run {
+  bytes.try_decode<Run>(bytes.encode(self)) else panic("a forgery has a run's fields")
+}
+
+// A run on which a retry panics, because its count overflows.
+pub fn worn_run() -> Run {
+  Forgery { ..Forgery.of(Run.new(1, 1)), retries: u64.max_value() }.run()
 }

@@ -63,8 +63,8 @@ pub fn generate(seed: u64, depth: Depth) -> Floor {
   }
 }
 
-// Keeps the last floor that was asked for.
-pub type Memo { latest: (u64, Depth, Floor)? = none }
+// Keeps the last floor that was asked for. It's frozen so that a memo is cheap to copy.
+pub type Memo { latest: (u64, Depth, Frozen<Floor>)? = none }
   claim if @latest is some((seed, depth, floor)) {
     floor == generate(seed, depth) and floor.is_sound(depth)
   }
@@ -80,7 +80,7 @@ pub fn Memo.generate(edit self, seed: u64, depth: Depth) -> Floor {
   }
 
   floor = generate(seed, depth)
-  @latest = (seed, depth, floor)
+  @latest = (seed, depth, Frozen.of(floor))
   floor
 }
 

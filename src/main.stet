@@ -7,6 +7,7 @@ import ./batch
 import ./play
 import ./run { Run }
 import ./save
+import ./scene { Scene }
 
 // Hide treasure from an incremental garbage collector.
 // With no command, it resumes the saved run, or starts one.
@@ -53,11 +54,13 @@ fn start_playing(file: cli.File?, new: New?) -> u8 {
     )
   }
 
-  if new is none and saved is some(current) { return play.on_terminal(path, App.new(current)) }
+  if new is none and saved is some(current) {
+    return play.on_terminal(path, Scene.new(App.new(current)))
+  }
 
   choice = new else New { seed: none }
   fresh = Run.new(choice.seed else u64(Random.below(1_000_000)), choice.floor)
-  play.on_terminal(path, App { ..App.new(fresh), shows_help: saved is none })
+  play.on_terminal(path, Scene.new(App { ..App.new(fresh), shows_help: saved is none }))
 }
 
 fn run_command_line(options: Options) -> u8 {

@@ -1,7 +1,9 @@
 // These tests run the real main on a simulated machine.
+import sim
 import tasks
 import extra/tui
 import server/scenarios { CommandResult, HostProcess, becomes_true, run_command, start_command }
+import ./fixtures { Forgery, worn_run }
 import ./game { Move }
 
 fn with_machine(scene: fn()) { scenarios.run(main, autostart: false, scene) }
@@ -122,6 +124,44 @@ test "however the game is stopped, it resumes where it was" with scenarios {
     press(second, "lxl", "Turn 3:")
     second.type_text("q")
     expect second.wait_for_exit(10s) == 0 and saved_run() == after_three_turns()
+  })
+}
+
+test "a panic undoes its own key, and loses no other" with scenarios {
+  sim.allow_panics(4)
+  with_machine(() => {
+    scenarios.write_file("collector.save", save.encode(worn_run()))
+    process = start_command("", has_terminal: true)
+    press(process, "", "Turn 0:")
+    press(process, "jRl", "Turn 2:")
+    press(process, "cjR", "That key hit a bug, so it was undone.")
+    process.type_text("q")
+    expect process.wait_for_exit(10s) == 0
+    expect saved_run()?.game == after_three_turns().game
+  })
+}
+
+test "no key is lost to a resize or to the timer for saving" with scenarios {
+  with_machine(() => {
+    (process, gap) = (begin(), each(0ms, 250ms))
+    for turn in 0..12 {
+      process.type_text("t")
+      if turn % 3 == 0 { process.resize(81 + turn, 24) }
+      _ = tasks.sleep(gap)
+    }
+
+    process.type_text("q")
+    expect process.wait_for_exit(10s) == 0 and saved_run()?.game.turn == 15
+  })
+}
+
+test "a saved plan that loses isn't given as a hint" with scenarios {
+  with_machine(() => {
+    forged = Forgery { ..Forgery.of(Run.new(1, 1)), plan: [Move.wait] }
+    scenarios.write_file("collector.save", save.encode(forged.run()))
+    process = start_command("", has_terminal: true)
+    press(process, "", "Turn 0:")
+    press(process, "g", "Hint: Go south")
   })
 }
 

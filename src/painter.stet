@@ -36,12 +36,11 @@ pub fn Painter.new(support: ColorSupport) -> Painter {
 // Makes the next frame send everything.
 pub fn Painter.forget(edit self) { @shown = none }
 
-// Sets `output` to what brings the terminal up to date, which may be nothing. It swaps `next` for a
-// screen of the same size, to be cleared and drawn on again.
-pub fn Painter.paint(edit self, edit next: Screen) {
+// Sets `output` to what brings the terminal up to date, which may be nothing.
+pub fn Painter.paint(edit self, take next: Screen) {
   @output.clear()
   @output.add(begin_frame)
-  var before = match @shown.take() {
+  before = match @shown.take() {
     some(last) if (last.columns, last.rows) == (next.columns, next.rows) => last
     else => {
       @output.add(take_over)
@@ -52,8 +51,7 @@ pub fn Painter.paint(edit self, edit next: Screen) {
   for row in 0..next.rows { @paint_row(row, before.row(row), next.row(row), next.gutter) }
   if @output.size == begin_frame.size { @output.clear() } else { @output.add(end_frame) }
   @ink = :plain
-  swap(edit before, edit next)
-  @shown = before
+  @shown = next
 }
 
 // Terminals disagree about the widths of arrows and blocks, so a row that's changed is erased and

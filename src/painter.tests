@@ -9,9 +9,9 @@ test "a terminal shows what it would for extra/tui's Display" (
   palette: ColorSupport,
 ) {
   var painter = Painter.new(palette), display = tui.Display.new(tui.Modes { palette })
-  var ours = tui.Pane.new(12, 3, 0), theirs = tui.Pane.new(12, 3, 0), next = Screen.new((12, 3))
+  var ours = tui.Pane.new(12, 3, 0), theirs = tui.Pane.new(12, 3, 0)
   for (gutter, strokes) in frames.first_items(6) {
-    next.clear()
+    var next = Screen.new((12, 3))
     next.gutter = gutter % 13
     for stroke in strokes {
       whole = next.area(0, 0, 12, 3)
@@ -19,7 +19,7 @@ test "a terminal shows what it would for extra/tui's Display" (
     }
 
     _ = theirs.push(display.draw(frame_of(next)).bytes)
-    painter.paint(edit next)
+    painter.paint(next)
     _ = ours.push(painter.output.bytes)
     expect appearance(ours.frame(0)) == appearance(theirs.frame(0))
   }
@@ -29,7 +29,7 @@ fn Painter.paint_text(edit self, text: Str) -> Text {
   var next = Screen.new((9, 2))
   next.gutter = 5
   next.label(next.area(0, 0, 9, 2), 1, text)
-  @paint(edit next)
+  @paint(next)
   @output.trim_prefix(begin_frame).trim_suffix(end_frame)
 }
 

@@ -4,12 +4,11 @@ import screen_io { ScreenIo }
 import tasks
 import terminal
 import extra/tui
-import ./app { App }
 import ./painter { Painter }
 import ./run { Run }
 import ./save
+import ./scene { Scene }
 import ./screen { Screen }
-import ./view { View }
 
 // Saving on a timer keeps a slow disk from holding up every turn.
 const save_interval = 1s
@@ -23,17 +22,17 @@ const max_read_bytes = 64 << 10
 const max_paste_bytes = 64 << 10
 
 // `saved` is the run that the file holds.
-type Sitting { app: App, saved: Run? }
+type Sitting { scene: Scene, saved: Run? }
 
 fn Sitting.save_changes(edit self, path: Path) {
-  if @saved == @app.run { return }
-  save.store(path, @app.run)
-  @saved = @app.run
+  if @saved == @scene.app.run { return }
+  save.store(path, @scene.app.run)
+  @saved = @scene.app.run
 }
 
 // Returns the exit code.
-pub fn on_terminal(path: Path, take state: App) -> u8 {
-  var sitting = Sitting { app: state, saved: none }
+pub fn on_terminal(path: Path, take state: Scene) -> u8 {
+  var sitting = Sitting { scene: state, saved: none }
   (has_quit, received) = terminal.full_screen(time_to_stop, whole => with ScreenIo = whole.io() {
     quits = sitting.run(path)
     ScreenIo.write(painter.hand_back)
@@ -59,7 +58,7 @@ fn Sitting.run(edit self, path: Path) -> Bool {
   loop {
     (stop, resize) = tasks.limit_waits(max(save_at - Clock.monotonic(), 1ms), () => {
       tasks.race(
-        () => take_keys(edit @app, edit keys, edit display),
+        () => take_keys(edit @scene, edit keys, edit display),
         () => ScreenIo.wait_for_resize(),
       )
     })
@@ -73,32 +72,32 @@ fn Sitting.run(edit self, path: Path) -> Bool {
 
     if stop is :suspended or resize is :resized { display = Display.new() }
     if Clock.monotonic() >= save_at {
-      @app.save_problem = none
-      @save_changes(path) catch e { @app.save_problem = "Not saved: {e}" }
+      @scene.show_save_problem(none)
+      @save_changes(path) catch e { @scene.show_save_problem("Not saved: {e}") }
       save_at = Clock.monotonic() + save_interval
     }
   }
 }
 
 // All the keys that have arrived are handled before the next frame is drawn.
-fn take_keys(edit state: App, edit keys: Keys, edit display: Display) -> Stop {
+fn take_keys(edit state: Scene, edit keys: Keys, edit display: Display) -> Stop {
+  var pressed = List<tui.Key>()
   loop {
-    while keys.parser.next_without_alt() is some(event) {
+    var stop: Stop? = none
+    pressed.clear()
+    while stop is none and keys.parser.next_without_alt() is some(event) {
       match event {
-        :key(:char('q'), :plain | :shift) => {
-          display.show(edit state)
-          return :quit
-        }
-        :key(key, :plain | :shift) => state.press(key)
-        :key(:char('c'), :ctrl) => return :interrupted
-        :key(:char('z'), :ctrl) => return :suspended
+        :key(:char('q'), :plain | :shift) => stop = :quit
+        :key(key, :plain | :shift) => pressed.push(key)
+        :key(:char('c'), :ctrl) => stop = :interrupted
+        :key(:char('z'), :ctrl) => stop = :suspended
         :key(:char('l'), :ctrl) => display = Display.new()
         else => {}
       }
     }
 
-    display.show(edit state)
-    if keys.wait() is some(stop) { return stop }
+    display.show(state.advance(pressed, display.size))
+    if (stop else keys.wait()) is some(reason) { return reason }
   }
 }
 
@@ -129,20 +128,14 @@ fn Keys.wait(edit self) -> Stop? {
 }
 
 // A new one asks the terminal's size, and draws everything.
-type Display { next: Screen, view: View, painter: Painter }
+type Display { size: (Int, Int), painter: Painter }
 
 fn Display.new() -> Display {
-  Display {
-    next: Screen.new(ScreenIo.size()),
-    view: View.new(),
-    painter: Painter.new(ScreenIo.palette()),
-  }
+  Display { size: ScreenIo.size(), painter: Painter.new(ScreenIo.palette()) }
 }
 
-fn Display.show(edit self, edit state: App) {
-  state.look_ahead()
-  @view.draw(edit @next, state)
-  @painter.paint(edit @next)
+fn Display.show(edit self, take drawn: Screen) {
+  @painter.paint(drawn)
   if not @painter.output.is_empty() and ScreenIo.draw(@painter.output) is not :done {
     @painter.forget()
   }

@@ -67,11 +67,6 @@ pub fn Screen.new(size: (Int, Int)) -> Screen {
   Screen { columns: size.0, rows: size.1, cells: List.filled(size.0 * size.1, blank) }
 }
 
-pub simd fn Screen.clear(edit self) {
-  @cells.fill(blank)
-  @gutter = 0
-}
-
 pub fn Screen.row(self, row: Int) -> [Cell] { @cells[row * @columns..(row + 1) * @columns] }
 
 // Returns as much of this area as is on the screen.

@@ -43,8 +43,8 @@ pub type View { message: Paragraph = Paragraph.new(), watched: Paragraph = Parag
 
 pub fn View.new() -> View { View {} }
 
+// The screen has to be blank.
 pub fn View.draw(edit self, edit out: Screen, state: App) {
-  out.clear()
   if state.shows_help { return help_page(edit out) }
 
   (columns, rows) = (out.columns, out.rows)

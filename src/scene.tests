@@ -1,0 +1,26 @@
+import sim
+import ./fixtures { Forgery, worn_run }
+import ./frames { frame_of }
+import ./run { Run }
+
+fn Scene.type_keys(edit self, keys: Str) -> Text {
+  frame_of(@advance(keys.char_list().map(char => tui.Key.char(char)), (80, 24))).text()
+}
+
+test "a key that panics is as if it hadn't been pressed, wherever it comes" {
+  sim.allow_panics(2)
+  (keys, at) = ("jl2tm.", each(0..=6))
+  var hit = Scene.new(App.new(worn_run())), spared = copy hit
+  _ = hit.type_keys("{keys[..at]}R{keys[at..]}")
+  _ = spared.type_keys(keys)
+  expect hit.app.run.game.turn == 4
+  expect App { ..hit.app, message: "" } == App { ..spared.app, message: "" }
+}
+
+test "a run that can't be drawn is left as it is, and the screen says so" {
+  sim.allow_panics(3)
+  unmapped = Forgery { ..Forgery.of(Run.new(1, 1)), is_seen: [] }.run()
+  var shown = Scene.new(App.new(unmapped))
+  expect shown.type_keys("2").starts_with("A bug stops the game from being drawn.")
+  expect shown.app.run == unmapped and shown.app.key == 0
+}
