@@ -88,6 +88,7 @@ table direction(key: tui.Key) -> Side? {
 pub fn App.press(edit self, key: tui.Key) {
   claim if (old self).has_true_outlook() { @has_true_outlook() }
   claim if (old @run).has_true_plan() { @run.has_true_plan() }
+  claim if (old @run).is_intact() { @run.is_intact() }
 
   if replace(edit @shows_help, false) { return }
   if @pending.take() is some(pending) {

@@ -9,7 +9,9 @@ pub data Floor { start: Game, solution: List<Move> }
 
 // The floor has its own depth's barrier, and the solution wins it.
 pub spec fn Floor.is_sound(self, depth: Depth) -> Bool {
-  @start.position().is_start(depth) and @start.position().is_won_by(@solution)
+  @start.position().is_start(depth)
+    and @start.position().is_won_by(@solution)
+    and @start.is_intact()
 }
 
 pub data Design {
@@ -100,6 +102,9 @@ pub fn antechamber_kind(depth: Depth) -> Kind {
 
 // Returns a maze and its treasure room, or none if the rock has cut off too much of it.
 fn draw_layout(edit rng: Rng, design: Design, depth: Depth) -> (Heap, RoomId)? {
+  proved require design.width * design.height <= RoomId.max_value()
+  claim if result is some((layout, treasure)) { layout.is_intact() and layout.has(treasure) }
+
   (width, height) = (design.width, design.height)
   var layout = Heap {
     width,
@@ -143,10 +148,15 @@ fn link(edit layout: Heap, from: RoomId, side: Side, to: RoomId) {
 // Grows a tree of doors from the entrance through the open cells, and returns its rooms. It mostly
 // extends the newest room, which makes winding passages. A dead end always has a way back.
 fn grow_maze(edit rng: Rng, edit layout: Heap, is_open: [Bool]) -> List<RoomId> {
+  claim if (old layout).is_intact() { layout.is_intact() }
+
   var rooms: List<RoomId> = [layout.entrance], growing: List<RoomId> = [layout.entrance]
   var ways_back = List<(RoomId, Side, RoomId)>()
   layout.rooms[layout.entrance].kind = :plain
   while not growing.is_empty() {
+    invariant if (old layout).is_intact() { layout.is_intact() }
+    invariant every way in ways_back { layout.has(way.2) }
+
     at = if roll(edit rng, newest_percent) { growing.size - 1 } else { rng.below(growing.size) }
     from = growing[at]
     (side, to) = free_neighbour(edit rng, layout, is_open, from) else {
@@ -182,6 +192,8 @@ fn free_neighbour(edit rng: Rng, layout: Heap, is_open: [Bool], room: RoomId) ->
 
 // These turn the tree into a graph, so that cutting one passage seldom hides everything beyond it.
 fn add_shortcuts(edit rng: Rng, edit layout: Heap, room: RoomId) {
+  claim if (old layout).is_intact() { layout.is_intact() }
+
   for side in Side.all {
     cell = layout.beside(room, side) else continue
     if layout.rooms[cell].kind is not :rock and roll(edit rng, shortcut_percent) {
@@ -209,6 +221,8 @@ fn add_vault(
   door_count: Int,
   antechamber: Kind,
 ) -> Bool {
+  claim if (old layout).is_intact() { layout.is_intact() }
+
   var sides = Side.all, added = 0
   rng.shuffle(edit sides)
   for side in sides {

@@ -79,13 +79,12 @@ pub fn Game.new(take floor: Heap, treasure: RoomId, level: Level, pace: Pace) ->
 
 // Whether every room that the game refers to exists. Only a game from an edited save can fail this.
 pub fn Game.is_intact(self) -> Bool {
-  size = @heap.rooms.size
-  var references = @carried() + [@heap.entrance, @treasure, @player]
-  for room in @heap.rooms { references.extend(room.doors) }
-  for shading in @marker.queue { references.push(shading.room) }
-  size <= RoomId.max_value()
-    and @marker.marks.size == size
-    and references.all(door => if door is some(room) { room < size } else { true })
+  @heap.is_intact()
+    and @heap.has(@treasure)
+    and @heap.has(@player)
+    and @heap.has_all(@keys)
+    and @heap.has_all(@stencil else [none; 4])
+    and @marker.is_intact(@heap.rooms.size)
 }
 
 // A mark is never taken back, so the floor ends as soon as the treasure has one.
@@ -155,6 +154,7 @@ pub fn Game.play(edit self, move: Move) {
   claim if succeeds { @position() == (old self).position().after(move) }
   claim if fails { identical(self, old self) }
   claim if (old self).is_watertight() { @is_watertight() }
+  claim if (old self).is_intact() { @is_intact() and @heap.rooms.size == old @heap.rooms.size }
 
   if @refusal(move) is some(reason) { fail reason }
   proof rules.turn_is_ignored(@position(), move, @turn + 1)
@@ -165,6 +165,7 @@ pub fn Game.play(edit self, move: Move) {
 
 fn Game.act(edit self, move: Move) {
   claim if (old self).is_watertight() { @is_watertight() }
+  claim if (old self).is_intact() { @is_intact() }
   claim @position() == (old self).position().acted(move)
 
   proof unfold @position().acted(move)
@@ -215,6 +216,7 @@ fn Game.run_marker(edit self) { @marker.advance(@heap, @pace, @turn) }
 
 fn Game.enter(edit self, room: RoomId) {
   claim if (old self).is_watertight() { @is_watertight() }
+  claim if (old self).is_intact() { @is_intact() }
   claim @position() == (old self).position().entered(room)
 
   @player = room
@@ -232,6 +234,7 @@ fn Game.enter(edit self, room: RoomId) {
 // The collector scans the player's stack.
 fn Game.show_pockets(edit self) {
   claim if (old self).is_watertight() { @is_watertight() }
+  claim if (old self).is_intact() { @is_intact() }
 
   @show(@keys)
   @show(@stencil else [none; 4])
@@ -239,6 +242,7 @@ fn Game.show_pockets(edit self) {
 
 fn Game.show(edit self, doors: [Door]) {
   claim if (old self).is_watertight() { @is_watertight() }
+  claim if (old self).is_intact() { @is_intact() }
   claim @marker.marking() == (old @marker).marking().shown(doors, doors.size)
 
   for at, door in doors {
@@ -250,6 +254,7 @@ fn Game.show(edit self, doors: [Door]) {
 
 fn Game.dig(edit self, side: Side, onward: Door) {
   claim if (old self).is_watertight() { @is_watertight() }
+  claim if (old self).is_intact() and @heap.has(onward) { @is_intact() }
   claim @position() == (old self).position().dug(side, onward)
 
   cell = @digging_site(@player, side) else panic("digging without rock is refused")
@@ -261,6 +266,7 @@ fn Game.dig(edit self, side: Side, onward: Door) {
 
 fn Game.stamp(edit self, doors: Doors) {
   claim if (old self).is_watertight() { @is_watertight() }
+  claim if (old self).is_intact() and @heap.has_all(doors) { @is_intact() }
   claim @position() == (old self).position().stamped(doors, 4)
 
   for at, side in Side.all {
@@ -280,6 +286,7 @@ fn Game.swap(edit self, first: Side, second: Side) {
 // the new one arrive as `insertion`.
 fn Game.store(edit self, side: Side, door: Door, removal: Change, insertion: Change) {
   claim if (old self).is_watertight() { @is_watertight() }
+  claim if (old self).is_intact() and @heap.has(door) { @is_intact() }
   claim @position() == (old self).position().stored(side, door, removal, insertion)
 
   @report(removal, @door(side))

@@ -41,6 +41,21 @@ pub data Room {
 
 pub data Heap { width: Width, rooms: List<Room>, entrance: RoomId }
 
+// Whether the door, if there is one, leads to a cell of this floor.
+pub fn Heap.has(self, door: Door) -> Bool {
+  if door is some(room) { room < @rooms.size } else { true }
+}
+
+pub fn Heap.has_all(self, doors: [Door]) -> Bool {
+  every at in 0..doors.size { @has(doors[at]) }
+}
+
+pub fn Heap.is_intact(self) -> Bool {
+  @rooms.size <= RoomId.max_value() and @has(@entrance) and every room in 0..@rooms.size {
+    every side in 0..4 { @has(@rooms[room].doors[side]) }
+  }
+}
+
 pub fn Heap.door(self, room: RoomId, side: Side) -> Door { @rooms[room].doors[Int(side)] }
 
 pub fn Heap.rewire(edit self, room: RoomId, side: Side, door: Door) {

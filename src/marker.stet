@@ -79,6 +79,10 @@ pub fn Marker.new(floor: Heap) -> Marker {
   Marker { marks, queue: [Shading { room: floor.entrance, turn: 0, cause: :root }], doors_read: 0 }
 }
 
+pub fn Marker.is_intact(self, room_count: Size) -> Bool {
+  @marks.size == room_count and every place in 0..@queue.size { @queue[place].room < room_count }
+}
+
 pub fn Marker.is_done(self) -> Bool { @doors_read == 4 * @queue.size }
 
 pub fn Marker.is_marked(self, room: RoomId) -> Bool { @marks[room] is not :unmarked }
@@ -123,6 +127,7 @@ pub fn Marker.allocate(edit self, room: RoomId) {
 // Does one turn's work: reads `pace` doorways, or stops early after one in a hall.
 pub fn Marker.advance(edit self, floor: Heap, pace: Size, turn: Size) {
   claim if (old self).misses_nothing(floor) { @misses_nothing(floor) }
+  claim if (old self).is_intact(floor.rooms.size) { @is_intact(floor.rooms.size) }
   claim @marking() == (old self).marking().after_turn(floor, pace)
 
   for read in 0..pace {

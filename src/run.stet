@@ -24,6 +24,9 @@ pub type Run {
   claim every pub method {
     if (old self).has_true_plan() { @has_true_plan() }
   }
+  claim every pub method {
+    if (old self).is_intact() { @is_intact() }
+  }
 
 // The plan, if there is one, wins from here.
 pub spec fn Run.has_true_plan(self) -> Bool {
@@ -41,7 +44,7 @@ pub fn Run.new(seed: u64, depth: Depth) -> Run {
   claim result.game == floors.generate(seed, depth).start
     and result.seed == seed
     and result.depth == depth
-  claim result.plan is not none and result.has_true_plan()
+  claim result.plan is not none and result.has_true_plan() and result.is_intact()
 
   floor = floors.generate(seed, depth)
   is_seen = List.filled(floor.start.heap.rooms.size, false)
@@ -130,6 +133,12 @@ pub fn Run.retry(edit self, edit memo: floors.Memo) {
   Floor { start, solution } = memo.generate(@seed, @depth)
   (@game, @plan) = (start, solution)
   @retries += 1
+
+  // The map is of another floor if the save was edited, or made by another version.
+  if @is_seen.size != @game.heap.rooms.size {
+    @is_seen = List.filled(@game.heap.rooms.size, false)
+    @look_around()
+  }
 }
 
 // Goes down to the next floor, if this one is won and isn't the last.

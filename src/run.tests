@@ -60,6 +60,16 @@ test "a retry is counted, and keeps the map" {
   expect run.is_seen == explored and explored != fresh.is_seen
 }
 
+test "a retry starts a new map if the saved floor was of another size" {
+  small = Run.new(1, 1)
+  start = Game.new(small.game.heap, small.game.treasure, 7, small.game.pace)
+  var run = Run { ..small, depth: 7, game: start, plan: none }, memo = floors.Memo.new()
+  expect run.is_intact()
+
+  run.retry(edit memo)
+  expect run == Run { ..Run.new(1, 7), retries: 1 }
+}
+
 test "resting stops when the marker starts on the player's room" {
   var run = Run.new(1, 7)
   while run.hint() is some(move) and move is :go(_) { run.play(move) }

@@ -26,7 +26,7 @@ pub fn decode(file: [u8]) -> Run? {
 
 // Returns none if nothing has been saved there.
 pub fn load(path: Path) -> Run? {
-  claim if succeeds and result is some(current) { current.has_true_plan() }
+  claim if succeeds and result is some(current) { current.has_true_plan() and current.is_intact() }
 
   file = io.read(path) catch io.Error { reason: :missing, .. } { return none }
   var current = decode(file) else fail Damaged {}
@@ -34,7 +34,12 @@ pub fn load(path: Path) -> Run? {
   current
 }
 
-pub fn store(path: Path, current: Run) { io.save(path, encode(current)) }
+pub fn store(path: Path, current: Run) {
+  // A run is only saved if it will be accepted when it's read.
+  proved require current.is_intact()
+
+  io.save(path, encode(current))
+}
 
 // An intact run comes back from its save exactly as it was.
 pub proof fn resumes_exactly(current: Run) {

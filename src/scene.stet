@@ -7,10 +7,10 @@ import ./screen { Screen }
 import ./view { View }
 
 pub type Scene { pub readonly app: App, view: View = View.new() }
-  claim @app.has_true_outlook() and @app.run.has_true_plan()
+  claim @app.has_true_outlook() and @app.run.has_true_plan() and @app.run.is_intact()
 
 pub fn Scene.new(take state: App) -> Scene {
-  proved require state.has_true_outlook(), state.run.has_true_plan()
+  proved require state.has_true_outlook(), state.run.has_true_plan(), state.run.is_intact()
 
   Scene { app: state }
 }
