@@ -45,3 +45,24 @@ test "a memo gives the floor that's asked for, whatever was before" {
     expect memo.generate(seed, depth) == generate(seed, depth)
   }
 }
+
+test "the marker leaves twice the time that it takes to walk to the treasure's door" (
+  seed: u64,
+  depth: Depth,
+) {
+  floor = generate(seed, depth)
+  var walker = copy floor.start
+  for move in floor.solution {
+    if Side.all.any(side => walker.door(side) == walker.treasure) { break }
+    walker.play(move)
+  }
+
+  expect floor.start.after_waiting().turn >= 2 * walker.turn + 6
+}
+
+test "each floor has the hazards that it should" {
+  (depth, seed) = (each(1..8), each(u64(1), 2))
+  kinds = generate(seed, depth).start.heap.rooms.map(room => room.kind)
+  expect [Kind.assist, :sealed, :safepoint, :hall].map(kind => kinds.has(kind))
+    == [depth >= 2, depth >= 3, depth >= 4, depth >= 5]
+}

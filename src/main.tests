@@ -63,6 +63,18 @@ test "a long input keeps its order and its line numbers" with scenarios {
   })
 }
 
+test "replay answers a line without waiting for the next" with scenarios {
+  with_machine(() => {
+    process = start_command("replay")
+    process.type_text("1 1\n2 ")
+    expect becomes_true(1s, () => process.stdout() == "1 1 spotted on turn 22\n")
+    process.type_text("1\n")
+    expect becomes_true(1s, () => process.stdout().contains("2 1 spotted on turn "))
+    process.close_input()
+    expect process.wait_for_exit(10s) == 0
+  })
+}
+
 test "replay reads a file, and explains a loss" with scenarios {
   with_machine(() => {
     expect run_command("replay games")

@@ -1,8 +1,9 @@
+import random
 import ./barrier { Depth, Level }
-import ./fixtures { corridor, parse_line }
+import ./fixtures { Link, any_move, corridor, crowded, parse_line, with_slips }
 import ./floors
 import ./game { Move }
-import ./heap { Heap }
+import ./heap { Heap, Kind, Side }
 
 fn ending_of(moves: Str, level: Level = 1, take floor: Heap = corridor()) -> Text? {
   parsed = parse_line("0 1 {moves}") else panic("the line isn't blank")
@@ -76,11 +77,12 @@ test "a trail is true near a safepoint" (level: Level, moves: List<Move>) {
 // Expects each step of the treasure's trail to be what happened on that turn.
 fn check_trail(start: Game, moves: [Move]) {
   // This keeps the game as it was after each turn.
-  var history: List<Game> = [start]
+  var history: List<Game> = [start], made = List<Move>()
   for move in moves + List.filled(200, Move.wait) {
     var state = history[history.size - 1]
     state.play(move) catch _ { continue }
     history.push(state)
+    made.push(move)
   }
 
   last = history[history.size - 1]
@@ -93,10 +95,66 @@ fn check_trail(start: Game, moves: [Move]) {
     expect (at > 0) == (step.cause is :door(_, _, _))
     match step.cause {
       :root => expect step.room == last.heap.entrance
-      :door(from, side, _) =>
+      :door(from, side, is_rewired) => {
         expect from == steps[at - 1].room and then.heap.door(from, side) == step.room
-      :barrier(change, room) => expect room == then.player and barrier.watches(start.level, change)
+        expect is_rewired == has_set_door(history[..=step.turn], made, from, side)
+      }
+      :barrier(change, room) => {
+        expect room == then.player and barrier.watches(start.level, change)
+        expect did(history[step.turn - 1], made[step.turn - 1], change, step.room)
+      }
       :safepoint(room) => expect room == then.player and then.carried().has(step.room)
     }
   }
+}
+
+// Whether the move, made in this game, did that to a reference to the room.
+fn did(before: Game, move: Move, change: Change, room: RoomId) -> Bool {
+  match (change, move) {
+    (:fit, :fit(key, side)) => before.door(side) is none and before.keys[key] == room
+    (:overwrite_new, :fit(key, side)) => before.door(side) is not none and before.keys[key] == room
+    (:overwrite_old, :fit(_, side)) | (:brick, :brick(side)) => before.door(side) == room
+    (:dig, :dig(key, _)) => before.keys[key] == room
+    (:stamp, :stamp) => Side.all.any(side => {
+      before.door(side) == room or (before.stencil is some(doors) and doors[Int(side)] == room)
+    })
+    (:swap, :swap(first, second)) => before.door(first) == room or before.door(second) == room
+    else => false
+  }
+}
+
+// Whether any of the turns between these games stored something in that doorway.
+fn has_set_door(history: [Game], made: [Move], room: RoomId, side: Side) -> Bool {
+  any turn in 0..history.size - 1 {
+    history[turn].player == room and match made[turn] {
+      :fit(_, way) | :brick(way) | :dig(_, way) => way == side
+      :swap(first, second) => first == side or second == side
+      :stamp => true
+      else => false
+    }
+  }
+}
+
+test "a trail is true after slips in a solution, under any barrier" (
+  seed: u64,
+  depth: Depth,
+  level: Level,
+) {
+  floor = floors.generate(seed, depth)
+  var rng = random.new(seed)
+  start = Game.new(floor.start.heap, floor.start.treasure, level, floor.start.pace)
+  check_trail(start, with_slips(edit rng, floor.solution))
+}
+
+test "a trail is true on a crowded floor" (
+  links: List<Link>,
+  kinds: [Kind; 9],
+  level: Level,
+  seed: u64,
+) {
+  var rng = random.new(seed)
+  check_trail(
+    Game.new(crowded(links, kinds), 8, level, 1),
+    List.filled_by(40, _ => any_move(edit rng)),
+  )
 }
