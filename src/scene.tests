@@ -1,4 +1,5 @@
 import sim
+import tasks
 import ./fixtures { Forgery, worn_run }
 import ./frames { frame_of }
 import ./run { Run }
@@ -23,4 +24,10 @@ test "a run that can't be drawn is left as it is, and the screen says so" {
   var shown = Scene.new(App.new(unmapped))
   expect shown.type_keys("2").starts_with("A bug stops the game from being drawn.")
   expect shown.app.run == unmapped and shown.app.key == 0
+}
+
+test "keys are handled even if the wait for them has been called off" {
+  var shown = Scene.new(App.new(Run.new(1, 1)))
+  _ = tasks.limit_waits(0s, () => shown.type_keys("jl"))
+  expect shown.app.run.game.turn == 2
 }
