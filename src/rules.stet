@@ -2,7 +2,7 @@
 //
 // A position has all that decides how a floor ends, and none of what's kept for explanations or for
 // speed. Each function has an answer for any input, even for a room that doesn't exist.
-part proofs/complete
+part proofs/complete, proofs/moves
 
 import ./barrier { Change, Level }
 import ./game { Move, Outcome, Pace, Refusal, key_count }
@@ -229,23 +229,6 @@ pub spec fn Position.acted(self, move: Move) -> Position {
   }
 }
 
-// It makes no difference whether a turn is counted before its move or after.
-pub proof fn turn_is_ignored(start: Position, move: Move, turn: Int) {
-  claim Position { ..start, turn }.acted(move) == Position { ..start.acted(move), turn } by {
-    unfold start.acted(move)
-    unfold Position { ..start, turn }.acted(move)
-    stamp_ignores_turn(start, start.stencil else [none; 4], 4, turn)
-    cases move
-  }
-}
-
-proof fn stamp_ignores_turn(start: Position, doors: Doors, sides: Int, turn: Int) {
-  claim Position { ..start, turn }.stamped(doors, sides)
-    == Position { ..start.stamped(doors, sides), turn }
-
-  if sides > 0 { stamp_ignores_turn(start, doors, sides - 1, turn) }
-}
-
 pub spec fn Position.after(self, move: Move) -> Position {
   Position { ..@acted(move).marked_on(), turn: @turn + 1 }
 }
@@ -272,60 +255,11 @@ pub spec fn Position.is_won_by(self, moves: [Move]) -> Bool {
   @end(moves) is some(last) and last.outcome() is :hidden
 }
 
-pub proof fn waiting_is_a_move(start: Position) {
-  claim start.is_over() or start.after(:wait).after_waiting() == start.after_waiting()
-
-  unfold start.acted(:wait)
-}
-
-// A move that changes no door and meets no hazard is no more to the marker than a wait.
-pub proof fn idle_move_waits(start: Position, move: Move) {
-  spec next = start.after(move)
-  spec is_safe = room_at(next.heap, next.player).kind is not (:assist | :safepoint)
-  spec is_idle = move is :wait | :cut_key(_, _) | :trace or (move is :go(_) | :home and is_safe)
-  claim if is_idle and not start.is_over() {
-    next.after_waiting().outcome() == start.after_waiting().outcome()
-      and next.after_waiting().turn == start.after_waiting().turn
-  }
-
-  unfold start.acted(move)
-  if is_idle {
-    waiting_ignores_player(Position { ..start.marked_on(), turn: start.turn + 1 }, next)
-  }
-}
-
-proof fn waiting_ignores_player(start: Position, other: Position) {
-  require other
-    == Position { ..start, player: other.player, keys: other.keys, stencil: other.stencil }
-  decreases start.marking.work_left()
-  claim other.after_waiting().outcome() == start.after_waiting().outcome()
-  claim other.after_waiting().turn == start.after_waiting().turn
-
-  if not start.is_over() {
-    turn = start.turn + 1
-    waiting_ignores_player(
-      Position { ..start.marked_on(), turn },
-      Position { ..other.marked_on(), turn },
-    )
-  }
-}
-
 // Where the moves lead, or none if one of them is refused.
 pub spec fn Position.after_all(self, moves: [Move]) -> Position? {
   move = moves.last() else return self
   before = try @after_all(moves[..moves.size - 1])
   if before.refusal(move) is none { before.after(move) } else { none }
-}
-
-pub proof fn ends_from_there(start: Position, moves: [Move], rest: [Move]) {
-  decreases moves.size
-  claim if start.after_all(moves) is some(next) { start.end(moves + rest) == next.end(rest) }
-
-  if moves.last() is some(move) {
-    ends_from_there(start, moves[..moves.size - 1], [move] + rest)
-    prove moves[..moves.size - 1] + ([move] + rest) == moves + rest
-    prove ([move] + rest)[1..] == rest
-  }
 }
 
 // No script hides the treasure from a complete barrier, whether a Game plays it or a Board.
@@ -387,27 +321,4 @@ pub proof fn marks_what_is_noticed(start: Position, move: Move, room: RoomId) {
   showing_marks(start.marking, start.keys, key_count, room)
   showing_marks(start.marking.shown(start.keys, key_count), stencil, 4, room)
   cases move
-}
-
-proof fn showing_marks(start: Marking, doors: [Door], count: Int, room: RoomId) {
-  require 0 <= count <= doors.size, room < start.is_marked.size
-  claim start.shown(doors, count).is_marked.size == start.is_marked.size
-  claim start.shown(doors, count).has(room)
-    == (start.has(room) or any at in 0..count { doors[at] == room })
-
-  if count > 0 { showing_marks(start, doors, count - 1, room) }
-}
-
-proof fn stamp_marks(start: Position, doors: Doors, sides: Int, room: RoomId) {
-  require 0 <= sides <= 4, room < start.marking.is_marked.size
-
-  spec (after, was) = (start.stamped(doors, sides), room_at(start.heap, start.player).doors)
-  claim after.level == start.level and after.player == start.player
-  claim after.marking.is_marked.size == start.marking.is_marked.size
-  claim every side in sides..4 { room_at(after.heap, start.player).doors[side] == was[side] }
-  claim after.marking.has(room)
-    == (start.marking.has(room)
-      or (start.level >= 7 and any side in 0..sides { was[side] == room or doors[side] == room }))
-
-  if sides > 0 { stamp_marks(start, doors, sides - 1, room) }
 }
