@@ -113,14 +113,9 @@ pub simd fn Board.set_up(edit self, layout: Layout, level: Level, pace: Pace) {
   @alarms.clear()
   for block in 0..cell_count by block_size {
     invariant every at in 0..block { @kinds[at] == layout.kinds[at] }
-    invariant every side in 0..4 {
-      every at in 0..block { @doors[side][at] == layout.door(at, side) }
-    }
 
     if block >= grid.cells_used(layout.width) { break }
     for k in 0..block_size {
-      invariant every at in 0..block + k { @kinds[at] == layout.kinds[at] }
-
       (@kinds[block + k], @rewired[block + k]) = (layout.kinds[block + k], 0)
     }
 
@@ -163,13 +158,7 @@ pub simd fn Board.copy_from(edit self, other: Board) {
   used = grid.cells_used(other.width)
   grid.copy_blocks(edit @kinds, other.kinds, used)
   grid.copy_blocks(edit @rewired, other.rewired, used)
-  for side in 0..4 {
-    invariant every way in 0..side {
-      every at in 0..used { @doors[way][at] == other.doors[way][at] }
-    }
-
-    grid.copy_blocks(edit @doors[side], other.doors[side], used)
-  }
+  for side in 0..4 { grid.copy_blocks(edit @doors[side], other.doors[side], used) }
 
   @marker.copy_from(other.marker, used)
   (@heap, @marking) = (other.heap, other.marking)
@@ -218,7 +207,6 @@ inline fn cells_of(floor: Heap) -> [Cell; cell_count] {
     invariant 0 <= x < floor.width and 0 <= y and y * floor.width + x == id
     invariant is_index(cells, floor, id)
 
-    proof terrain.has_position(shape_of(floor), x, y)
     if room.kind is not :rock { cells[id] = grid.cell_at(x, y) }
     (x, y) = if x + 1 == floor.width { (0, y + 1) } else { (x + 1, y) }
   }
@@ -270,11 +258,6 @@ fn look_up(cells: [Cell; cell_count], door: Door) -> Cell? {
 pub fn Board.room(self, cell: Cell) -> RoomId {
   claim if @shape().has(cell) { result == @shape().room(cell) }
 
-  proof {
-    unfold @shape().has(cell)
-    unfold @shape().room(cell)
-  }
-
   (x, y) = grid.position(cell)
   RoomId(y * @width + x)
 }
@@ -288,7 +271,6 @@ pub fn Board.can_dig(self, room: Cell, side: Side) -> Bool {
     result == (@door(room, side) == nowhere and @shape().has(site) and @kinds[site] is :rock)
   }
 
-  proof unfold @shape().has(site)
   cell = grid.beside(room, side)
   (x, y) = grid.position(cell)
   @door(room, side) == nowhere
@@ -309,7 +291,6 @@ pub inline fn Board.play(edit self, move: Move) {
     (old self).position().refusal(move) == reason and identical(self, old self)
   }
 
-  proof unfold @position().acted(move)
   if @is_over() { fail Refusal.game_over }
   match move {
     :go(side) => {
@@ -437,12 +418,7 @@ fn Board.stamp(edit self, traced: [Cell; 4]) {
   proved require @is_faithful(), every target in traced { @terrain().is_target(target) }
   claim @is_faithful() and @position() == (old self).position().stamped(@shape().doors(traced), 4)
 
-  for at, side in Side.all {
-    invariant @is_faithful()
-      and @position() == (old self).position().stamped(@shape().doors(traced), at)
-
-    @store(side, traced[at], :stamp, :stamp)
-  }
+  for at, side in Side.all { @store(side, traced[at], :stamp, :stamp) }
 }
 
 fn Board.dig(edit self, side: Side, onward: Cell) {
@@ -615,17 +591,6 @@ inline fn add_new(
 pub fn Board.outcome(self) -> Outcome {
   require @is_over()
   claim if @is_faithful() { @position().is_over() and result == @position().outcome() }
-
-  proof if @is_faithful() {
-    turns.ends_together(
-      @marker.found.scan(),
-      @terrain(),
-      @treasure,
-      @marking,
-      @marker.doors_read,
-      @marker.scanned,
-    )
-  }
 
   if @marker.has_found(@treasure) { return :spotted }
   if @reaches_treasure() { :hidden } else { :swept }

@@ -154,7 +154,6 @@ fn grow_maze(edit rng: Rng, edit layout: Heap, is_open: [Bool]) -> List<RoomId> 
   var ways_back = List<(RoomId, Side, RoomId)>()
   layout.rooms[layout.entrance].kind = :plain
   while not growing.is_empty() {
-    invariant if (old layout).is_intact() { layout.is_intact() }
     invariant every way in ways_back { layout.has(way.2) }
 
     at = if roll(edit rng, newest_percent) { growing.size - 1 } else { rng.below(growing.size) }

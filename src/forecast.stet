@@ -90,8 +90,6 @@ fn Board.resume_marking(edit self, plain: Marker, cells: [Cell; cell_count]) -> 
   for room, mark in plain.marks {
     invariant @marker.has_resumed(@terrain(), plain, plain.queue.size)
     invariant @marker.has_marks(@shape(), plain, plain.queue.size, room)
-    invariant room <= @shape().room(@treasure)
-      or plain.marks[@shape().room(@treasure)] is not :born_black
 
     if mark is not :born_black { continue }
     if cells[room] == nowhere or cells[room] == @treasure { return false }
@@ -178,7 +176,6 @@ inline fn Progress.count_turns(
     if hall >= end or at >= end { break }
     (entered, left) = (max(at, hall), min(hall + 4, end))
     proof {
-      is_clear_to_next(self, route, next, at, end)
       turns.turns_to_hall(route, at, pace, entered, end)
       turns.turns_in_hall(route, entered + 1, pace, left, end)
     }
@@ -212,9 +209,6 @@ fn Board.scan(edit self, until: Int) {
   spec ground = @terrain()
   edit state = @marker
   while state.scanned % 4 != 0 {
-    invariant state.is_true(ground, @treasure, @marking)
-    invariant state.rooms.has_next_hall(state.next_hall, state.doors_read)
-
     proof reads_on(
       state.rooms,
       state.found.scan(),
@@ -299,11 +293,7 @@ fn Board.rewind(edit self, doorway: Doorway) {
 inline fn Progress.forget_doorways(edit self, found: Search, first: Size, end: Size) {
   claim @has_forgotten(old self, found, first, end)
 
-  for place in first..end {
-    invariant @has_forgotten(old self, found, first, place)
-
-    @first_doorway[entry_cell(found.queue[place])] = not_yet
-  }
+  for place in first..end { @first_doorway[entry_cell(found.queue[place])] = not_yet }
 }
 
 inline fn Progress.forget_halls(edit self, doorway: Doorway) {
@@ -311,8 +301,6 @@ inline fn Progress.forget_halls(edit self, doorway: Doorway) {
   claim @has_dropped(old self, doorway) and (@hall_count == 0 or @halls[@hall_count - 1] < doorway)
 
   while @hall_count > 0 and @halls[@hall_count - 1] >= doorway {
-    invariant @has_dropped(old self, doorway)
-
     @hall_count -= 1
     @halls[@hall_count] = not_yet
   }

@@ -269,11 +269,7 @@ fn Game.stamp(edit self, doors: Doors) {
   claim if (old self).is_intact() and @heap.has_all(doors) { @is_intact() }
   claim @position() == (old self).position().stamped(doors, 4)
 
-  for at, side in Side.all {
-    invariant @position() == (old self).position().stamped(doors, at)
-
-    @store(side, doors[at], :stamp, :stamp)
-  }
+  for at, side in Side.all { @store(side, doors[at], :stamp, :stamp) }
 }
 
 fn Game.swap(edit self, first: Side, second: Side) {

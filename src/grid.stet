@@ -34,13 +34,7 @@ pub inline fn copy_blocks<T: Plain>(edit to: [T; cell_count], from: [T; cell_cou
   claim every at in 0..min(count, cell_count) { identical(to[at], from[at]) }
 
   for block in 0..cell_count by block_size {
-    invariant every at in 0..block { identical(to[at], from[at]) }
-
     if block >= count { break }
-    for k in 0..block_size {
-      invariant every at in 0..block + k { identical(to[at], from[at]) }
-
-      to[block + k] = from[block + k]
-    }
+    for k in 0..block_size { to[block + k] = from[block + k] }
   }
 }

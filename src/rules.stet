@@ -268,7 +268,6 @@ pub proof fn cannot_be_beaten(floor: Heap, treasure: RoomId, pace: Pace, moves: 
   claim not Position.start(floor, treasure, barrier.complete, pace).is_won_by(moves)
 
   start = Position.start(floor, treasure, barrier.complete, pace)
-  prove is_watertight(start) by { prove start.marking.queue[0] == floor.entrance }
   survives_script(start, moves)
   if start.end(moves) is some(last) { finds_treasure(last) }
 }
@@ -320,5 +319,4 @@ pub proof fn marks_what_is_noticed(start: Position, move: Move, room: RoomId) {
   stamp_marks(start, stencil, 4, room)
   showing_marks(start.marking, start.keys, key_count, room)
   showing_marks(start.marking.shown(start.keys, key_count), stencil, 4, room)
-  cases move
 }

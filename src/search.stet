@@ -134,7 +134,6 @@ pub fn Search.rewind(edit self, time: Int) {
   spec later = @scan()
   var size = @size
   while entry_time(@queue[size - 1]) > time {
-    invariant size <= @size and every place in size..@size { later.queue[place].time > time }
     invariant every cell in 0..cell_count {
       @is_new[cell]
         == (later.is_new[cell] or any place in size..@size { later.queue[place].cell == cell })

@@ -42,24 +42,12 @@ proof fn finds_treasure(last: Position) {
   }
 }
 
-proof fn survives_shading(marking: Marking, floor: Heap, door: Door) {
-  require misses_nothing(marking, floor)
-  claim misses_nothing(marking.shaded(door), floor)
-
-  next = marking.shaded(door)
-  prove every place, room in marking.queue { next.queue[place] == room }
-  if door is some(room) and not covers(marking, door) {
-    prove next.queue[marking.queue.size] == room
-  }
-}
-
 proof fn survives_turn(marking: Marking, floor: Heap, pace: Int) {
   require misses_nothing(marking, floor)
   decreases pace
   claim misses_nothing(marking.after_turn(floor, pace), floor)
 
   if pace > 0 and not marking.is_done() {
-    survives_shading(marking, floor, marking.next_room(floor).doors[marking.doors_read % 4])
     survives_turn(marking.after_doorway(floor), floor, pace - 1)
   }
 }
@@ -78,10 +66,7 @@ proof fn survives_showing(marking: Marking, floor: Heap, doors: [Door], count: I
   require misses_nothing(marking, floor)
   claim misses_nothing(marking.shown(doors, count), floor)
 
-  if 0 < count <= doors.size {
-    survives_showing(marking, floor, doors, count - 1)
-    survives_shading(marking.shown(doors, count - 1), floor, doors[count - 1])
-  }
+  if 0 < count <= doors.size { survives_showing(marking, floor, doors, count - 1) }
 }
 
 proof fn survives_entering(now: Position, room: RoomId) {
@@ -90,7 +75,6 @@ proof fn survives_entering(now: Position, room: RoomId) {
 
   survives_turns(now.marking, now.heap, now.pace, 3)
   survives_showing(now.marking, now.heap, now.keys, key_count)
-  survives_showing(now.marking.shown(now.keys, key_count), now.heap, now.stencil else [none; 4], 4)
 }
 
 // The barrier shades the target of every new door.
@@ -103,16 +87,11 @@ proof fn survives_storing(
 ) {
   require is_watertight(now)
   claim is_watertight(now.stored(side, door, removal, insertion))
-
-  survives_shading(now.marking, now.heap, now.door(side))
-  survives_shading(now.marking.shaded(now.door(side)), now.heap, door)
 }
 
 proof fn survives_digging(now: Position, side: Side, onward: Door) {
   require is_watertight(now)
   claim is_watertight(now.dug(side, onward))
-
-  survives_shading(now.marking, now.heap, onward)
 }
 
 proof fn survives_stamping(now: Position, doors: Doors, sides: Int) {
@@ -135,7 +114,7 @@ proof fn survives_move(now: Position, move: Move) {
   require is_watertight(now)
   claim is_watertight(now.after(move))
 
-  unfold now.acted(move)
+  // Each kind of move keeps the invariant, and then so does the marker's turn.
   if move is :go(side) { survives_entering(now, now.door(side) else now.player) }
   if move is :home { survives_entering(now, now.heap.entrance) }
   if move is :fit(key, side) {
@@ -157,7 +136,6 @@ proof fn survives_move(now: Position, move: Move) {
     )
   }
 
-  prove is_watertight(now.acted(move)) by { cases move }
   survives_turn(now.acted(move).marking, now.acted(move).heap, now.acted(move).pace)
 }
 

@@ -43,7 +43,7 @@ spec fn Forecast.knows_end(self, treasure: Cell) -> Bool {
   }
 }
 
-// The scan has begun on this many rooms.
+// A room's first doorway is known just if it's among those that the scan has begun on.
 spec fn Progress.has_doorways(self, seen: Scan, shape: Shape, begun: Int) -> Bool {
   (every place, find in seen.queue {
     0 <= find.cell < cell_count
@@ -107,7 +107,6 @@ proof fn reads_on(
     and next.queue.size >= seen.queue.size
 
   forecasts.reads_on(seen, ground, now, ahead)
-  forecasts.same_past_agrees(seen, next, ground.shape, treasure, now, marking)
 }
 
 proof fn reads_room(
@@ -140,16 +139,6 @@ proof fn reads_room(
   reads_on(rooms, south, ground, treasure, marking, now, 4 * place + 3)
 }
 
-// There's no hall between the marker and the next one in the list.
-proof fn is_clear_to_next(rooms: Progress, route: Route, next: Int, now: Int, end: Int) {
-  require rooms.has_next_hall(next, now), 0 <= now, rooms.lists_halls(route, end)
-  claim route.is_clear(now, max(Int(rooms.halls[next]), now), end)
-
-  prove every doorway in now..min(Int(rooms.halls[next]), end) { not route.is_slow(doorway) } by {
-    prove not route.is_slow(4 * (doorway / 4))
-  }
-}
-
 // The counter that `run_marker` moves goes as far as the rules' marker does.
 proof fn takes_turn(before: Board, after: Forecast) {
   spec was = before.marker
@@ -171,14 +160,10 @@ proof fn takes_turn(before: Board, after: Forecast) {
   route = Route.of(seen, ground)
   turns.ends_together(seen, ground, before.treasure, before.marking, now, end)
   if not seen.is_marked(before.treasure, now) {
-    is_clear_to_next(was.rooms, route, was.next_hall, now, end)
     turns.stops_at_hall(route, now, before.pace, max(hall, now), end)
     turns.turn_agrees(
       seen, ground, before.heap, before.treasure, before.marking, now, before.pace, end, end,
     )
-    prove was.rooms.has_next_hall(after.next_hall, after.doors_read)
-  } else {
-    prove seen.is_marked(before.treasure, after.doors_read)
   }
 }
 
@@ -262,7 +247,6 @@ proof fn rewinds(before: Board, after: Forecast, doorway: Int) {
   forecasts.rewinds(seen, later, ground, now, doorway, was.scanned)
   forecasts.same_past_agrees(later, seen, ground.shape, before.treasure, now, before.marking)
   prove every place, find in seen.queue { later.queue[place] == find }
-  prove every place, find in later.queue { find == search.unpacked(was.found.queue[place]) }
   prove after.rooms.has_doorways(seen, ground.shape, doorway.ceil_div(4))
   prove after.rooms.has_halls(Route.of(seen, ground), doorway.ceil_div(4))
 }

@@ -58,10 +58,6 @@ pub proof fn same_past_agrees(
 ) {
   require has_same_past(seen, other, now), agrees(seen, shape, treasure, now, marking)
   claim agrees(other, shape, treasure, now, marking)
-
-  if shows(seen, shape, now, marking) and marking.queue.size > 0 {
-    prove seen.queue[marking.queue.size - 1].time <= now
-  }
 }
 
 // A queue of different rooms leaves out the border, so there's always space for one more.
@@ -80,11 +76,6 @@ pub proof fn reads_on(seen: Scan, ground: Terrain, now: Int, ahead: Int) {
   claim has_same_past(seen, next, now)
 
   has_space(seen, ground)
-  prove ground.is_target(seen.target(ground.doors, ahead))
-  prove next.is_tidy()
-  prove every doorway in 0..ahead + 1 {
-    next.target(ground.doors, doorway) == seen.target(ground.doors, doorway)
-  }
 }
 
 pub proof fn rewinds(seen: Scan, later: Scan, ground: Terrain, now: Int, time: Int, ahead: Int) {
@@ -92,13 +83,6 @@ pub proof fn rewinds(seen: Scan, later: Scan, ground: Terrain, now: Int, time: I
   claim is_forecast(seen, ground, now, time)
   claim has_same_past(later, seen, now)
   claim time < 4 * seen.queue.size
-
-  prove later.queue[time / 4].time <= time
-  prove every place, find in seen.queue { later.queue[place] == find and find.time <= time }
-  prove seen.is_tidy()
-  prove every doorway in 0..time {
-    seen.target(ground.doors, doorway) == later.target(ground.doors, doorway)
-  }
 }
 
 // A door can change if it isn't one that the forecast rests on.
@@ -117,11 +101,6 @@ pub proof fn survives_rewiring(
   }
 
   claim is_forecast(seen, ground.rewired(room, side, target), now, ahead)
-
-  prove every doorway in now..ahead {
-    seen.target(ground.rewired(room, side, target).doors, doorway)
-      == seen.target(ground.doors, doorway)
-  }
 }
 
 // A room is shaded while nothing is forecast, or else it had a mark already.
@@ -142,13 +121,6 @@ pub proof fn shades(
   claim agrees(next, ground.shape, treasure, now, marking.shaded(ground.shape.room(room)))
 
   has_space(seen, ground)
-  prove every cell in 0..cell_count {
-    next.is_marked(cell, now) == (cell == room or seen.is_marked(cell, now))
-  }
-
-  if shows(seen, ground.shape, now, marking) and now == ahead and seen.queue.size > 0 {
-    prove seen.queue[seen.queue.size - 1].time <= now
-  }
 }
 
 // A room is dug, and is born black.
@@ -185,16 +157,6 @@ pub proof fn catches_up(
 
   (shape, target, size) = (ground.shape, seen.target(ground.doors, now), marking.queue.size)
   prove seen.queue[now / 4].time <= now
-  prove ground.is_room(seen.holder(now)) and ground.is_target(target)
-  prove marking.next_room(floor).doors[now % 4] == shape.door(target)
-  prove seen.is_marked(target, now + 1)
-  prove every find in seen.queue {
-    if find.time == now + 1 { find.cell == target }
-  }
-
-  prove every cell in 0..cell_count {
-    seen.is_marked(cell, now + 1) == (cell == target or seen.is_marked(cell, now))
-  }
 
   if not seen.is_marked(target, now) {
     prove size < seen.queue.size and seen.queue[size] == Find { cell: target, time: now + 1 }

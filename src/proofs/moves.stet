@@ -7,7 +7,6 @@ pub proof fn turn_is_ignored(start: Position, move: Move, turn: Int) {
     unfold start.acted(move)
     unfold Position { ..start, turn }.acted(move)
     stamp_ignores_turn(start, start.stencil else [none; 4], 4, turn)
-    cases move
   }
 }
 
@@ -20,8 +19,6 @@ proof fn stamp_ignores_turn(start: Position, doors: Doors, sides: Int, turn: Int
 
 pub proof fn waiting_is_a_move(start: Position) {
   claim start.is_over() or start.after(:wait).after_waiting() == start.after_waiting()
-
-  unfold start.acted(:wait)
 }
 
 // A move that changes no door and meets no hazard is no more to the marker than a wait.
@@ -62,8 +59,6 @@ pub proof fn ends_from_there(start: Position, moves: [Move], rest: [Move]) {
 
   if moves.last() is some(move) {
     ends_from_there(start, moves[..moves.size - 1], [move] + rest)
-    prove moves[..moves.size - 1] + ([move] + rest) == moves + rest
-    prove ([move] + rest)[1..] == rest
   }
 }
 

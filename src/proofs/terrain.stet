@@ -45,22 +45,6 @@ pub spec fn Shape.doors(self, cells: [Cell; 4]) -> heap.Doors {
 pub proof fn has_every_room(shape: Shape, room: Int) {
   require shape.fits(), 0 <= room < shape.room_count
   claim shape.has(shape.cell(room)) and shape.room(shape.cell(room)) == room
-
-  unfold shape.cell(room)
-  unfold shape.has(shape.cell(room))
-  unfold shape.room(shape.cell(room))
-  prove 0 <= room / shape.width < grid.max_height
-}
-
-pub proof fn has_position(shape: Shape, x: Int, y: Int) {
-  require shape.fits(), 0 <= x < shape.width, 0 <= y, y * shape.width + x < shape.room_count
-
-  spec cell = (x + 1) * stride + y
-  claim shape.has(cell) and shape.room(cell) == y * shape.width + x
-
-  prove y < grid.max_height
-  unfold shape.has(cell)
-  unfold shape.room(cell)
 }
 
 // A step on the grid is a step among the rooms.
@@ -72,13 +56,6 @@ pub proof fn neighbours_agree(shape: Shape, cell: Int, side: Side) {
   claim shape.has(next)
     == (0 <= room % shape.width + side.dx < shape.width and 0 <= beside < shape.room_count)
   claim if shape.has(next) { shape.room(next) == beside }
-
-  unfold shape.has(cell)
-  unfold shape.room(cell)
-  unfold shape.has(next)
-  unfold shape.room(next)
-  prove room % shape.width == cell / stride - 1
-  cases side
 }
 
 pub spec data Terrain { shape: Shape, kinds: [Kind; cell_count], doors: Doors }

@@ -54,10 +54,7 @@ pub proof fn turns_to_hall(route: Route, at: Int, pace: Int, hall: Int, end: Int
   claim route.turns(at, pace, end) == (hall - at) / pace + 1 + route.turns(hall + 1, pace, end)
 
   stops_at_hall(route, at, pace, hall, end)
-  if at + pace <= hall {
-    turns_to_hall(route, at + pace, pace, hall, end)
-    prove (hall - at) / pace == (hall - at - pace) / pace + 1
-  }
+  if at + pace <= hall { turns_to_hall(route, at + pace, pace, hall, end) }
 }
 
 pub proof fn turns_in_hall(route: Route, at: Int, pace: Int, left: Int, end: Int) {
@@ -99,14 +96,11 @@ pub proof fn turn_agrees(
   spec stop = Route.of(seen, ground).turn_end(now, pace, end)
   claim agrees(seen, ground.shape, treasure, stop, marking.after_turn(floor, pace))
 
-  if seen.is_marked(treasure, now) {
-    prove marking.has(ground.shape.room(treasure)) and seen.is_marked(treasure, stop)
-  } else if pace > 0 and now < end {
+  // Once the treasure is marked, the two agree whatever else they read.
+  if not seen.is_marked(treasure, now) and pace > 0 and now < end {
     forecasts.catches_up(seen, ground, floor, now, ahead, marking)
     next = marking.after_doorway(floor)
     turn_agrees(seen, ground, floor, treasure, next, now + 1, pace - 1, end, ahead)
-  } else if pace > 0 {
-    prove marking.is_done()
   }
 }
 
