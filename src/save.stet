@@ -35,8 +35,8 @@ pub fn load(path: Path) -> Run? {
 }
 
 pub fn store(path: Path, current: Run) {
-  // A run is only saved if it will be accepted when it's read.
-  proved require current.is_intact()
+  // A run is only saved if it will be accepted as it is when it's read.
+  proved require current.is_intact(), current.has_true_plan()
 
   io.save(path, encode(current))
 }
