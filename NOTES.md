@@ -23,9 +23,11 @@
 - If it's left alone, the marker takes at least twice as many turns to find the treasure as the solution takes to walk up to its door, and six more.
 - The planner only knows the seven tricks, so it may find no hint in a position that can be won.
 - A retry keeps the same floor and the explored map. Retries and `g` hints are counted, and `i` is free.
+- A retry draws the floor from the seed again. If that isn't the size of the saved one, as after a change to the generator, the explored map starts afresh.
 - The run is saved once a second while it changes, and on any orderly exit, so a kill can lose the last second's moves.
 - If two games use one save file, the later save replaces the earlier.
 - `new` replaces a saved run without asking, but never a file that isn't one.
 - Keys that arrive together are all handled before the screen is drawn again.
-- A panic on the terminal ends the program, and like a kill it can lose the last second's moves.
+- A key that hits a bug is undone, and the game says so and goes on. If the game can't be drawn at all, it can still be saved and quit.
+- A saved plan that no longer wins is forgotten, and the next hint is planned afresh.
 - `replay` answers the lines that have arrived without waiting for more. Its problems keep their places among its results if both go to one file, pipe or terminal. Otherwise each stream is only in order with itself.

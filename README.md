@@ -67,22 +67,42 @@ When its moves run out, a script waits for the floor to end, as `hidden`, `spott
 | The same, with a frame for each turn | 1.4 s of CPU | 3 MB |
 
 ## What's proved
-The rules, the planner and the generator each have a plain form and a fast one. The game on the terminal is played by the plain rules, on floors from the plain generator. `solve`, `replay`, the hints and the forecast use the fast forms, and **it's only tested that those give the same answers.**
+The rules, the planner and the generator each have a plain form and a fast one. The terminal plays by the plain rules, on floors from the plain generator. `solve`, `replay`, the hints and the forecast use the fast forms. src/rules.stet is a short model of the rules, and both forms are proved to follow it. The proofs cover every call that returns.
 
-These are proved of the plain forms, for every call that returns. That the program never panics is only tested.
-- The verdict is `hidden` exactly when marking has ended, the treasure is unmarked, and some walk through doors leads to it from the entrance.
-- The table of barriers watches nothing on floor 1, and strictly more at each later level. A generated floor has its own depth's barrier.
+**The rules, in both forms**
+- From the same position, the two forms refuse the same moves for the same reasons, and end on the same turn with the same verdict.
+- The verdict is `spotted` exactly when the treasure is marked. Otherwise it comes when marking has ended, and is `hidden` if some walk through doors leads to the treasure from the entrance, and `swept` if none does.
+- The barrier watches nothing on floor 1, and strictly more at each later level. A generated floor has its own depth's barrier.
+- Before the marker takes its turn, a move marks just the rooms that the table above says its floor's barrier watches, those carried into a safepoint, and one that it digs. This leaves out entering an assist.
 - No moves on any floor hide the treasure from the complete barrier, which is one level past floor 7's.
-- A refused move leaves the heap, the marker, the keys and the turn as they were.
-- A run whose rooms all exist is decoded from its save's bytes exactly as it was, marker and all.
+- A refused move changes nothing but the message: not the floor, the plan, the map or the counts.
 
-**Checked on every call:** both forms of the generator and the planner play their moves on a copy of the game, and only return those that win.
+**Solutions, hints and the forecast**
+- Every floor from either generator comes with moves that win it. The planners find those by playing their tricks, and only keep moves that won.
+- A hint is the first move of a plan that wins. It's never refused, never ends the floor in a loss, and is followed by another until the floor is won.
+- The forecast's verdict and number of turns are what waiting would give, even when it's kept from an earlier key.
+- A retry starts the floor that the plain generator gives for the run's seed and depth.
 
-**Only tested:** the check that plays those moves; that the generator always finishes; which moves each floor's barrier catches, and that it defeats the previous floor's trick; the hazards; that following the hints wins; the explanations; that damaged saves are refused; writing the save file; scripts; and the screen.
+**Saves**
+- Every run that the program saves is decoded from its bytes exactly as it was, marker and all.
+- The program only writes its save file after it has read a run there, or found no file.
+
+**Checked as it runs**
+- A floor from the fast generator has no door into rock or off the floor. The program would panic if one did.
+- A plan that's read from a save is played once, and forgotten if it doesn't win.
+
+**Only tested**
+- That the fast generator gives the plain one's floor for a seed, whatever other seeds it's given. So it's tested, and not proved, that a script and the terminal play on the same floor. test/plain_rules.stet compares the built program on 1,400 floors.
+- That the generators always finish and leave time to explore, that a floor's barrier defeats the previous floor's trick, and that the two planners find the same plans, or any.
+- What the explanations blame, and the number of the move that `replay` says was refused.
+- Reading and printing scripts, which move each key makes, the words of a hint, and the screen.
+- That a damaged save is refused, and reading and writing the file itself.
+- That the program never panics. On the terminal, a panic in handling a key or drawing the screen only undoes that key. One anywhere else ends the program.
 
 ## The code
 | Files in src/ | What they have |
 |-|-|
+| rules | The model of the rules, which only claims use |
 | heap, marker, barrier, game | The rules of one floor |
 | planner, floors | Finding wins, and generating floors that have one |
 | grid, search, board, forecast, tables | The fast form of the rules |
@@ -90,5 +110,6 @@ These are proved of the plain forms, for every call that returns. That the progr
 | run, save | The seven floors in turn, and the save file |
 | story, lessons | Explanations, briefings and hints |
 | app, map, view | What each key does, and what the screen shows |
-| screen, painter, play | Drawing on the terminal, and reading its keys |
+| screen, painter, scene, play | Drawing on the terminal, reading its keys, and undoing one that panics |
 | script, lines, batch, main | Scripts, and the command line |
+| proofs/ | Lemmas, and how a fast board stands for a position of the model |

@@ -1,5 +1,5 @@
-// A fast form of `Game`, in one flat value. It follows the same rules, and board.tests compares the
-// two move by move. This file has the player's moves, and forecast.stet has the marker.
+// A fast form of `Game`, in one flat value. Both are proved to follow rules.stet, and board.tests
+// compares them too. This file has the player's moves, and forecast.stet has the marker.
 part forecast, proofs/faithful
 
 import cpu/simd512
