@@ -78,7 +78,7 @@ The rules, the planner and the generator each have a plain form and a fast one. 
 - A refused move changes nothing but the message: not the floor, the plan, the map or the counts.
 
 **Solutions, hints and the forecast**
-- Every floor from either generator comes with moves that win it. The planners find those by playing their tricks, and only keep moves that won.
+- Every floor from either generator comes with moves that win it. That's checked on every call: the planners play their moves, and drop any that lose. What's proved is that this check follows the rules, and can't be skipped.
 - A hint is the first move of a plan that wins. It's never refused, never ends the floor in a loss, and is followed by another until the floor is won.
 - The forecast's verdict and number of turns are what waiting would give, even when it's kept from an earlier key.
 - A retry starts the floor that the plain generator gives for the run's seed and depth.
