@@ -229,6 +229,19 @@ test "two games on one save file leave one of them whole" with scenarios {
   })
 }
 
+test "a game that's only looked at doesn't undo another's moves" with scenarios {
+  with_machine(() => {
+    first = begin()
+    _ = tasks.sleep(1500ms)
+    second = start_command("", has_terminal: true)
+    press(second, "", "Turn 3:")
+    first.type_text("..q")
+    expect first.wait_for_exit(10s) == 0
+    second.type_text("q")
+    expect second.wait_for_exit(10s) == 0 and saved_run()?.game.turn == 5
+  })
+}
+
 test "--save names another file" with scenarios {
   with_machine(() => {
     process = begin("--save other new --seed 1")
