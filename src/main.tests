@@ -242,6 +242,53 @@ test "a game that's only looked at doesn't undo another's moves" with scenarios 
   })
 }
 
+type Parting = quit | interrupt | hang_up | terminate
+
+// Returns the exit code.
+fn close(process: HostProcess, parting: Parting) -> Int {
+  match parting {
+    :quit => process.type_text("q")
+    :interrupt => process.type_text("\x03")
+    :hang_up => process.signal(:hup)
+    :terminate => process.signal(:term)
+  }
+
+  process.wait_for_exit(10s) else panic("the game didn't end")
+}
+
+// The player resumes the run and makes a move, perhaps with a second copy open to look at. With no
+// parting, the game is left open.
+type Visit { has_onlooker: Bool, parting: Parting? }
+
+test "no move is lost by a player who plays in one game at a time" (
+  visits: [Visit; 3],
+  last_parting: Parting,
+) with scenarios {
+  with_machine(() => {
+    scenarios.write_file("collector.save", save.encode(Run.new(1, 1)))
+    var left_open = List<HostProcess>()
+    for turn, visit in visits {
+      if visit.has_onlooker {
+        onlooker = start_command("", has_terminal: true)
+        press(onlooker, "mi2", ">key 2")
+        left_open.push(onlooker)
+      }
+
+      process = start_command("", has_terminal: true)
+      press(process, ".", "Turn {turn + 1}:")
+      if visit.parting is some(parting) {
+        _ = close(process, parting)
+      } else {
+        _ = tasks.sleep(1500ms)
+        left_open.push(process)
+      }
+    }
+
+    for process in reverse left_open { _ = close(process, last_parting) }
+    expect saved_run()?.game.turn == visits.size
+  })
+}
+
 test "--save names another file" with scenarios {
   with_machine(() => {
     process = begin("--save other new --seed 1")
