@@ -59,12 +59,12 @@ fn start_playing(file: cli.File?, new: New?) -> u8 {
   }
 
   if new is none and saved is some(current) {
-    return play.on_terminal(path, Scene.new(App.new(current)))
+    return play.on_terminal(path, Scene.new(App.new(current)), current)
   }
 
   choice = new else New { seed: none }
   fresh = Run.new(choice.seed else u64(Random.below(1_000_000)), choice.floor)
-  play.on_terminal(path, Scene.new(App { ..App.new(fresh), shows_help: saved is none }))
+  play.on_terminal(path, Scene.new(App { ..App.new(fresh), shows_help: saved is none }), none)
 }
 
 fn run_command_line(options: Options) -> u8 {

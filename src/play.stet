@@ -21,7 +21,8 @@ const max_read_bytes = 64 << 10
 // A longer paste arrives as several events, which are all ignored.
 const max_paste_bytes = 64 << 10
 
-// `saved` is the run that the file holds.
+// `saved` is the run as this sitting last read or wrote it. Another game may have saved since, so
+// that run isn't written again.
 type Sitting { scene: Scene, saved: Run? }
 
 fn Sitting.save_changes(edit self, path: Path) {
@@ -30,9 +31,14 @@ fn Sitting.save_changes(edit self, path: Path) {
   @saved = @scene.app.run
 }
 
-// Returns the exit code.
-pub fn on_terminal(path: Path, take state: Scene) -> u8 {
-  var sitting = Sitting { scene: state, saved: none }
+fn Sitting.save_or_warn(edit self, path: Path) {
+  @scene.show_save_problem(none)
+  @save_changes(path) catch e { @scene.show_save_problem("Not saved: {e}") }
+}
+
+// Returns the exit code. `saved` is none for a new run.
+pub fn on_terminal(path: Path, take state: Scene, take saved: Run?) -> u8 {
+  var sitting = Sitting { scene: state, saved }
   (has_quit, received) = terminal.full_screen(time_to_stop, whole => with ScreenIo = whole.io() {
     quits = sitting.run(path)
     ScreenIo.write(painter.hand_back)
@@ -66,14 +72,14 @@ fn Sitting.run(edit self, path: Path) -> Bool {
     if stop is :quit { return true }
     if stop is :interrupted or tasks.is_canceled() { return false }
     if stop is :suspended {
+      @save_or_warn(path)  // The player may never come back to this game.
       ScreenIo.write(painter.hand_back)
       _ = ScreenIo.suspend()
     }
 
     if stop is :suspended or resize is :resized { display = Display.new() }
     if Clock.monotonic() >= save_at {
-      @scene.show_save_problem(none)
-      @save_changes(path) catch e { @scene.show_save_problem("Not saved: {e}") }
+      @save_or_warn(path)
       save_at = Clock.monotonic() + save_interval
     }
   }
