@@ -307,6 +307,39 @@ test "a file that isn't a saved game is left alone" with scenarios {
   })
 }
 
+test "a game whose file has been removed is saved when it ends" with scenarios {
+  with_machine(() => {
+    process = begin()
+    _ = tasks.sleep(1500ms)
+    scenarios.remove_file("collector.save")
+    _ = close(process, each(Parting.all))
+    expect saved_run() == after_three_turns()
+  })
+}
+
+test "a file that stops being a saved game is left alone, and the player is told" with scenarios {
+  with_machine(() => {
+    process = begin()
+    _ = tasks.sleep(1500ms)
+    other = each(copy "shopping list".bytes, copy save.encode(after_three_turns())[..9])
+    scenarios.write_file("collector.save", other)
+    process.type_text(each("", "."))
+    expect close(process, :quit) == 2 and process.terminal_output().contains("isn't a saved game")
+    expect scenarios.read_file_bytes("collector.save") == other
+  })
+}
+
+test "saving goes on once that file has been moved away" with scenarios {
+  with_machine(() => {
+    process = begin()
+    scenarios.write_file("collector.save", "shopping list")
+    expect becomes_true(3s, () => screen(process).contains("Not saved"))
+    scenarios.remove_file("collector.save")
+    expect becomes_true(3s, () => not screen(process).contains("Not saved"))
+    expect saved_run() == after_three_turns()
+  })
+}
+
 test "a save that fails is shown, and isn't a success" with scenarios {
   with_machine(() => {
     process = begin("--save missing/game new --seed 1")
