@@ -44,9 +44,11 @@ New is cli.Cli {}
 Solve is cli.Cli { seed as "SEED" }
 Replay is cli.Cli { file as "FILE" }
 
-// The save file is only written once it has been read as a run, or found to be missing.
+// The save file is only written once it has been read as a run, or found to be missing. All saves
+// go through `save_changes`, which claims to do that each time.
 claim before save.store(path, _) { save.load(path) returned _ }
 claim never uses files except [files.read, save.store]
+claim never uses files except [files.read, play.Sitting.save_changes]
 
 // Even a new run reads the old save first, so that it never replaces a file of another kind.
 fn start_playing(file: cli.File?, new: New?) -> u8 {

@@ -26,6 +26,13 @@ const max_paste_bytes = 64 << 10
 type Sitting { scene: Scene, saved: Run? }
 
 fn Sitting.save_changes(edit self, path: Path) {
+  // Every save looks at the file afresh, and only leaves it unwritten if there's a run in it.
+  claim before save.store(written, _) { save.load(written) returned _ }
+  claim if succeeds {
+    save.store(path, @scene.app.run) returned _
+      or (save.load(path) returned some(_) and old @saved == @scene.app.run)
+  }
+
   if @saved == @scene.app.run { return }
   save.store(path, @scene.app.run)
   @saved = @scene.app.run

@@ -28,6 +28,12 @@ pub fn decode(file: [u8]) -> Run? {
 pub fn load(path: Path) -> Run? {
   claim if succeeds and result is some(current) { current.has_true_plan() and current.is_intact() }
 
+  // A file that can't be read, or isn't a run, is never taken for a missing one.
+  claim if succeeds and result is none { io.read(path) failed io.Error { reason: :missing, .. } }
+  claim if succeeds {
+    every io.read(_) returned file { decode(file) is not none }
+  }
+
   file = io.read(path) catch io.Error { reason: :missing, .. } { return none }
   var current = decode(file) else fail Damaged {}
   current.check_plan()
