@@ -26,6 +26,7 @@
 - A retry draws the floor from the seed again. If that isn't the size of the saved one, as after a change to the generator, the explored map starts afresh.
 - The run is saved once a second while it changes, on Ctrl-Z and on any orderly exit, so a kill can lose the last second's moves.
 - If two games use one save file, the later save replaces the earlier. But a game doesn't save a run that it has already read or saved, so one that's just left open undoes nothing.
+- A save file that's removed during play is written again. One that's damaged or replaced by something else is left alone: the screen says "Not saved" until it's moved away, and quitting before then exits with 2.
 - `new` replaces a saved run without asking, but never a file that isn't one.
 - Keys that arrive together are all handled before the screen is drawn again.
 - A key that hits a bug is undone, and the game says so and goes on. If the game can't be drawn at all, it can still be saved and quit.

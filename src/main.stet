@@ -50,7 +50,7 @@ claim before save.store(path, _) { save.load(path) returned _ }
 claim never uses files except [files.read, save.store]
 claim never uses files except [files.read, play.Sitting.save_changes]
 
-// Even a new run reads the old save first, so that it never replaces a file of another kind.
+// Even a new run reads the old save first, so that it doesn't start if it couldn't be saved there.
 fn start_playing(file: cli.File?, new: New?) -> u8 {
   path: Path = if file is some(named) { named.path() } else { "collector.save" }
   saved = save.load(path) catch save.Damaged(_) {

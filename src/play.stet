@@ -22,7 +22,7 @@ const max_read_bytes = 64 << 10
 const max_paste_bytes = 64 << 10
 
 // `saved` is the run as this sitting last read or wrote it. Another game may have saved since, so
-// that run isn't written again.
+// that run is only written again if the file has gone.
 type Sitting { scene: Scene, saved: Run? }
 
 fn Sitting.save_changes(edit self, path: Path) {
@@ -33,7 +33,8 @@ fn Sitting.save_changes(edit self, path: Path) {
       or (save.load(path) returned some(_) and old @saved == @scene.app.run)
   }
 
-  if @saved == @scene.app.run { return }
+  on_disk = save.load(path)
+  if on_disk is not none and @saved == @scene.app.run { return }
   save.store(path, @scene.app.run)
   @saved = @scene.app.run
 }

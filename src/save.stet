@@ -7,6 +7,12 @@ import ./run { Run }
 
 pub data Damaged {}
 
+pub Damaged is Shown {
+  fn text(self) -> LogLine {
+    "the file is damaged, or isn't a saved game, so it's been left alone"
+  }
+}
+
 pub fn encode(current: Run) -> List<u8> { with_checksum(bytes.encode(current)) }
 
 fn with_checksum(body: [u8]) -> List<u8> {
