@@ -48,6 +48,11 @@ test "the close map shows colours, one-way doors, a portal and the unexplored" {
   ]
 }
 
+test "a portal is shown on a side that faces off the floor" {
+  lines = picture(run_after("1 1 s e s e e e c1e xe < f1w e n f1n"), (49, 16)).lines()
+  expect lines[0].starts_with("    A    B*   C") and lines[3].starts_with(" 2*[<]")
+}
+
 test "the whole map shows the marker's spread" {
   expect picture(run_after(solved), (49, 16), true).lines() == [
     `    A B C D E F G`,
