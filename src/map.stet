@@ -29,22 +29,27 @@ table symbol_of(kind: Kind) -> Char {
 pub fn draw_close(edit out: Screen, area: Area, current: Run) {
   floor = current.game.heap
   (player_x, player_y) = floor.position(current.game.player)
-  (left, right) = window(player_x, (area.columns - margin + 2) / 5, floor.width)
-  (top, bottom) = window(player_y, area.rows / 2, floor.height())
+
+  // The last rooms need one more column and row for their portals.
+  (left, right) = window(player_x, (area.columns - margin + 1) / 5, floor.width)
+  (top, bottom) = window(player_y, (area.rows - 1) / 2, floor.height())
   draw_axes(edit out, area, (left, right), (top, bottom), (5, 2))
   for y in top..bottom {
     for x in left..right {
       cell = floor.cell_at(x, y) else continue
       (column, row) = (margin + (x - left) * 5, 1 + (y - top) * 2)
       draw_room(edit out, area, column, row, current, cell)
-      if floor.cell_at(x + 1, y) is some(next) {
-        exits = (exit(current, cell, :east, next), exit(current, next, :west, cell))
-        draw_across(edit out, area, column + 3, row, exits)
+      (east, south) = (floor.cell_at(x + 1, y), floor.cell_at(x, y + 1))
+      draw_across(edit out, area, column + 3, row, exits_between(current, cell, :east, east))
+      draw_down(edit out, area, column, row + 1, exits_between(current, cell, :south, south))
+
+      // The axes leave room for a star, though not for an arrow.
+      if x == left and exit(current, cell, :west, floor.cell_at(x - 1, y)) is :portal {
+        out.set(area, column - 1, row, '*', :portal)
       }
 
-      if floor.cell_at(x, y + 1) is some(next) {
-        exits = (exit(current, cell, :south, next), exit(current, next, :north, cell))
-        draw_down(edit out, area, column, row + 1, exits)
+      if y == top and exit(current, cell, :north, floor.cell_at(x, y - 1)) is :portal {
+        out.set(area, column + 2, row - 1, '*', :portal)
       }
     }
   }
@@ -125,10 +130,22 @@ fn is_being_read(state: Game, cell: RoomId) -> Bool {
 // A portal is a door that leads somewhere other than the next cell.
 type Exit = nothing | passage | portal
 
-fn exit(current: Run, room: RoomId, side: Side, next: RoomId) -> Exit {
+// `next` is the cell on that side, or none at the edge of the floor.
+fn exit(current: Run, room: RoomId, side: Side, next: RoomId?) -> Exit {
   if not current.is_seen[room] { return :nothing }
   target = current.game.heap.door(room, side) else return :nothing
   if target == next { :passage } else { :portal }
+}
+
+// Returns the room's exit on that side, and the one that faces it.
+fn exits_between(current: Run, room: RoomId, side: Side, next: RoomId?) -> (Exit, Exit) {
+  back: Exit = if next is some(cell) {
+    exit(current, cell, side.opposite(), room)
+  } else {
+    :nothing
+  }
+
+  (exit(current, room, side, next), back)
 }
 
 table across(eastward: Exit, westward: Exit) -> (Char, Char) {
