@@ -76,6 +76,18 @@ test "nothing is cut short on a terminal of 80 by 24" {
   expect not screen_after(each("", "i", "?", "m", "t", "zzz"), state).contains("…")
 }
 
+test "a move that gives away three rooms is told in full" {
+  text = screen_after("lltj", App.new(Run.new(1_225_696_085_893_383_917, 4)))
+  expect message_on(text)
+    == "You enter C4. It's a safepoint, where the collector sees what you carry. "
+      + "The collector saw references to C2, D3 and C4, and shaded them grey."
+}
+
+// Returns the message's rows of an 80 by 24 screen, as one line.
+fn message_on(text: Str) -> Text {
+  text.lines()[18..22].map(line => line.trim_end()).join(" ").trim_end()
+}
+
 test "the last words fit too" {
   var current = Run.new(1, 7)
   while current.hint() is some(move) { current.play(move) }
