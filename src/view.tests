@@ -1,3 +1,4 @@
+import random
 import extra/term_ui as ui
 import ./barrier { Depth }
 import ./frames { appearance, frame_of }
@@ -86,6 +87,32 @@ test "a move that gives away three rooms is told in full" {
 // Returns the message's rows of an 80 by 24 screen, as one line.
 fn message_on(text: Str) -> Text {
   text.lines()[18..22].map(line => line.trim_end()).join(" ").trim_end()
+}
+
+test "every message fits 80 by 24, and names each room that the move gave away" (seed: u64) {
+  var guided = Run.new(seed, each(1..8)), rng = random.new(seed)
+
+  // The hints lead ahead of the marker, to where there are rooms to give away.
+  while guided.hint() is some(move) and move is not :wait {
+    guided.play(move)
+    var detour = App.new(guided)
+    for command in ["t", ["", "c", "f", "x", "d"][rng.below(5)], "", "p", "z"] {
+      way = if command is "t" | "p" | "z" { "" } else { ["h", "j", "k", "l"][rng.below(4)] }
+      expect_told(edit detour, "{command}{way}")
+    }
+  }
+}
+
+fn expect_told(edit state: App, keys: Str) {
+  shaded = state.run.game.marker.queue.size
+  state.send_keys(keys)
+  expect message_on(screen_after("", state)) == state.message
+
+  now = state.run.game
+  if now.is_over() { return }
+  for shading in now.marker.queue[shaded..] {
+    expect shading.cause is :door(_, _, _) or state.message.contains(now.heap.name(shading.room))
+  }
 }
 
 test "the last words fit too" {
