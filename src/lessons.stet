@@ -85,12 +85,22 @@ pub fn Before.of(state: Game) -> Before {
   Before { doors: state.heap.rooms[state.player].doors, shaded: state.marker.queue.size }
 }
 
+// The screen has room for this many alarms as sentences of their own.
+const max_alarm_sentences = 2
+
 // Says what the move did, and what the collector noticed of it.
 pub fn narrate(edit text: Text, before: Before, move: Move, after: Game) {
   add_deed(edit text, before, move, after)
+  var sentences = "", names = List<Text>()
   for shading in after.marker.queue[before.shaded..] {
-    if story.alarm(after, shading) is some(sentence) { text.add(" {sentence}") }
+    sentence = story.alarm(after, shading) else continue
+    sentences.add(" {sentence}")
+    names.push(target_name(after, shading.room))
   }
+
+  if names.size <= max_alarm_sentences { return text.add(sentences) }
+  listed = "{names[..names.size - 1].join(", ")} and {names[names.size - 1]}"
+  text.add(" The collector saw references to {listed}, and shaded them grey.")
 }
 
 fn add_deed(edit text: Text, before: Before, move: Move, after: Game) {
