@@ -16,7 +16,7 @@
 ## Other rules
 - A floor ends as soon as the treasure is shaded, since a mark is never taken back.
 - A barrier shades a reference's target whatever the colour of the room that's changed.
-- Every move is available from the first floor, so a later floor's trick beats the earlier ones too.
+- Every move is available from the first floor, and a later floor's trick gets past the earlier barriers too. But it may not suit their layouts. The swap needs one door to the treasure, and a marker that pauses in that door's room.
 - Keys aren't used up, and choosing one takes no turn. Hints and the forecast take none either.
 - Returning to the entrance is always possible, so one-way doors never trap the player for good.
 - Doors and hazards are shown within two cells of anywhere that the player has been. Colours and the treasure's place are always shown.

@@ -11,7 +11,7 @@ pub type Planting = fit | overwrite | dig | stamp
 pub type Cutting = brick | overwrite | stamp
 pub type Trick = move_door(Planting, Cutting) | swap
 
-// The trick that each floor is there to teach. It beats the earlier floors too, and no later one.
+// The trick that each floor is there to teach. It beats earlier barriers too, and no later one.
 pub table trick_of(depth: Depth) -> Trick {
   1    => :move_door(:fit, :brick)
   2    => :move_door(:overwrite, :brick)
