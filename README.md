@@ -51,7 +51,7 @@ A script is a line with a seed, a floor and moves. `solve` prints winning ones, 
 | `c1e` | cut key 1 from the east door | `p` | stamp the stencil on this room |
 | `f1e` | fit key 1 on the east side | `rnw` | swap the north and west doorways |
 
-When its moves run out, a script waits for the floor to end, as `hidden`, `spotted` or `swept` (unmarked, but unreachable). Moves after the end aren't played, and `#` starts a comment. `replay` exits with 1 if a line is malformed or has a move that's refused, and any command exits with 2 for a bad option or file.
+When its moves run out, a script waits for the floor to end, as `hidden`, `spotted` or `swept` (unmarked, but unreachable). Moves after the end aren't played, and `#` starts a comment. `replay` exits with 1 if a line is malformed or has a move that's refused, and any command exits with 2 for a bad option or file. If `replay` can't write its output, it exits with 101.
 
 `solve` and `replay` use every core, or as many as `STET_CORES` says.
 
@@ -85,7 +85,8 @@ The rules, the planner and the generator each have a plain form and a fast one. 
 
 **Saves**
 - Every run that the program saves is decoded from its bytes exactly as it was, marker and all.
-- The program only writes its save file after it has read a run there, or found no file.
+- Each time that the program saves, it first reads the file, and only writes if there's a run there or no file. Another program could still change it between the two.
+- A save is only skipped if the file has a run in it, and this game's is the one that it has noted as saved.
 
 **Checked as it runs**
 - A floor from the fast generator has no door into rock or off the floor. The program would panic if one did.
@@ -96,7 +97,8 @@ The rules, the planner and the generator each have a plain form and a fast one. 
 - That the generators always finish and leave time to explore, that a floor's barrier defeats the previous floor's trick, and that the two planners find the same plans, or any.
 - What the explanations blame, and the number of the move that `replay` says was refused.
 - Reading and printing scripts, which move each key makes, the words of a hint, and the screen.
-- That a damaged save is refused, and reading and writing the file itself.
+- That only a win leads down, and to the next floor of the same seed.
+- That a damaged save is refused, when the run is saved and noted as saved, and reading and writing the file itself.
 - That the program never panics. On the terminal, a panic in handling a key or drawing the screen only undoes that key. One anywhere else ends the program.
 
 ## The code
