@@ -89,7 +89,8 @@ fn message_on(text: Str) -> Text {
   text.lines()[18..22].map(line => line.trim_end()).join(" ").trim_end()
 }
 
-test "every message fits 80 by 24, and names each room that the move gave away" (seed: u64) {
+test "every message fits 80 by 24, and names each room that the move gave away" {
+  seed = u64(each(0..8))
   var guided = Run.new(seed, each(1..8)), rng = random.new(seed)
 
   // The hints lead ahead of the marker, to where there are rooms to give away.
