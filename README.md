@@ -86,7 +86,7 @@ The rules, the planner and the generator each have a plain form and a fast one. 
 **Saves**
 - Every run that the program saves is decoded from its bytes exactly as it was, marker and all.
 - Each time that the program saves, it first reads the file, and only writes if there's a run there or no file. Another program could still change it between the two.
-- A save is only skipped if the file has a run in it, and this game's is the one that it has noted as saved.
+- A save that's due is never silently skipped when the file is missing or damaged.
 
 **Checked as it runs**
 - A floor from the fast generator has no door into rock or off the floor. The program would panic if one did.
@@ -98,7 +98,7 @@ The rules, the planner and the generator each have a plain form and a fast one. 
 - What the explanations blame, and the number of the move that `replay` says was refused.
 - Reading and printing scripts, which move each key makes, the words of a hint, and the screen.
 - That only a win leads down, and to the next floor of the same seed.
-- That a damaged save is refused, when the run is saved and noted as saved, and reading and writing the file itself.
+- That a damaged save is refused, when a save is due, whether the run has changed since the last one, and reading and writing the file itself.
 - That the program never panics. On the terminal, a panic in handling a key or drawing the screen only undoes that key. One anywhere else ends the program.
 
 ## The code
