@@ -1,8 +1,6 @@
 # Notes
 
 ## Open questions
-- The brief doesn't say what a loss costs. Here the floor can be tried again, and the run counts the losses.
-- The brief doesn't say whether keys, or the room that the player stands in, keep treasure alive. Here they don't: the fresh traversal starts at the entrance alone.
 - Should a second game on one save file be refused? Here it isn't, so a move in a game that was left open replaces all that's been played in another since.
 - Should `q` stay in the game when the run can't be saved? Here it says so and exits with 2, and what wasn't saved is lost.
 - Should hints know how to put a passage back? Here they don't. After `1 1 s e s e e c1e xe` there's no hint, though `f1e e c1e xe < f1n` wins.
@@ -17,6 +15,8 @@
 7. A seed gives me the same floors, and my moves end the same way, on the terminal and in a script.
 
 ## Other rules
+- Only the entrance keeps treasure alive. Keys, the stencil and the room that the player stands in don't.
+- A loss costs only a counted retry.
 - A floor ends as soon as the treasure is shaded, since a mark is never taken back.
 - A barrier shades a reference's target whatever the colour of the room that's changed.
 - Every move is available from the first floor, and a later floor's trick gets past the earlier barriers too. But it may not suit their layouts. The swap needs one door to the treasure, and a marker that pauses in that door's room.
@@ -32,7 +32,7 @@
 - If two games use one save file, the later save replaces the earlier. But a game doesn't save a run that it has already read or saved, so one that's just left open undoes nothing.
 - A save file that's removed during play is written again. One that's damaged or replaced by something else is left alone: the screen says "Not saved" until it's moved away, and quitting before then exits with 2.
 - `new` replaces a saved run without asking, but never a file that isn't one.
-- Nothing is saved while the terminal isn't taking output. The run is saved if that terminal is closed, but SIGTERM has to wait for it.
+- A FIFO given as the save, or a terminal that takes no output, may hold the game up. Nothing is saved meanwhile. The run is saved if that terminal is closed, but SIGTERM has to wait for it.
 - Keys that arrive together are all handled before the screen is drawn again.
 - A key that hits a bug is undone, and the game says so and goes on. If the game can't be drawn at all, it can still be saved and quit.
 - A saved plan that no longer wins is forgotten, and the next hint is planned afresh.
