@@ -242,6 +242,24 @@ test "a game that's only looked at doesn't undo another's moves" with scenarios 
   })
 }
 
+test "a move in an old game doesn't wipe out newer play" with scenarios {
+  with_machine(() => {
+    first = start_command("new --seed 1", has_terminal: true)
+    press(first, " ", "Turn 0:")
+    _ = tasks.sleep(1500ms)
+    second = start_command("", has_terminal: true)
+    press(second, "jljlllclxl<fkz\r", "Floor 2/7")
+    expect close(second, :quit) == 0
+
+    press(first, ".", "Turn 1:")
+    _ = tasks.sleep(1500ms)
+    expect saved_run()?.depth == 2
+    expect screen(first).contains("Not saved: another game has saved there")
+    _ = close(first, each(Parting.interrupt, :hang_up, :terminate))
+    expect saved_run() == Run.new(1, 2)
+  })
+}
+
 type Parting = quit | interrupt | hang_up | terminate
 
 // Returns the exit code.
