@@ -307,6 +307,57 @@ test "no move is lost by a player who plays in one game at a time" (
   })
 }
 
+// An open game, with the run that it should be showing, and the one that it last read or saved.
+type Window { process: HostProcess, shown: Run, known: Run }
+
+// Resumes the saved run, or with a seed, starts a new one.
+fn Window.open(seed: u64? = none) -> Window {
+  known = saved_run() else panic("there's no save")
+  process =
+    start_command(if seed is some(number) { "new --seed {number}" } else { "" }, has_terminal: true)
+  press(process, "", "Turn ")
+  Window { process, shown: seed.map(number => Run.new(number, 1)) else known, known }
+}
+
+type Act = wait | trace | resume | start_anew
+
+fn Window.act(edit self, act: Act, seed: u64) {
+  match act {
+    :wait | :trace => {
+      @process.type_text(if act is :wait { "." } else { "t" })
+      @shown.play(if act is :wait { :wait } else { :trace })
+    }
+    :resume | :start_anew => {
+      before = saved_run()
+      expect close(@process, :interrupt) == if @shown == @known { 130 } else { 2 }
+      expect saved_run() == before
+      self = Window.open(if act is :resume { none } else { seed })
+    }
+  }
+}
+
+test "a game only replaces the run that it knows, and says when its play is unsaved" (
+  steps: [(Bool, Act); 5],
+) with scenarios {
+  with_machine(() => {
+    var stored = Run.new(1, 1)
+    scenarios.write_file("collector.save", save.encode(stored))
+    var windows: List<Window> = [Window.open(), Window.open()]
+    for at, (is_second, act) in steps {
+      edit window = windows[Int(is_second)]
+      window.act(act, u64(at))
+      if stored == window.known { stored = window.shown }
+      _ = tasks.sleep(1500ms)
+      expect saved_run() == stored
+      for edit open in windows {
+        if open.shown == stored { open.known = stored }
+        expect screen(open.process).contains("Not saved: another game")
+          == (open.shown != open.known)
+      }
+    }
+  })
+}
+
 test "--save names another file" with scenarios {
   with_machine(() => {
     process = begin("--save other new --seed 1")

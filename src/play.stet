@@ -28,6 +28,12 @@ type Sitting { scene: Scene, saved: Run? }
 fn Sitting.save_changes(edit self, path: Path) {
   // Every save looks at the file afresh, and only leaves it unwritten if there's a run in it.
   claim before save.store(written, _) { save.load(written) returned _ }
+
+  // It only replaces the run that this sitting last read or wrote.
+  claim before save.store(written, _) {
+    last save.load(written) returned found and (found is none or found == old @saved)
+  }
+
   claim if succeeds {
     save.store(path, @scene.app.run) returned _
       or (save.load(path) returned some(_) and old @saved == @scene.app.run)
