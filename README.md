@@ -21,7 +21,9 @@ Build it with `stet release -o out/collector`. It wants a UTF-8 terminal of 80 b
     out/collector                          # resumes the saved run, or starts one
     out/collector new --seed 1 --floor 3   # starts a run, in place of the saved one
 
-The run is saved in `collector.save`, or in the file that `--save` names. `?` lists the keys, `i` gives away the floor's loophole, and `g` shows the next move of a plan that wins from where you stand.
+The run is saved in `collector.save`, or in the file that `--save` names. If another game has saved there since, yours leaves the file alone, and says "Not saved" if you play on. Two games that save at the same instant may still race, and then the later one wins.
+
+`?` lists the keys, `i` gives away the floor's loophole, and `g` shows the next move of a plan that wins from where you stand.
 
 | Floor | Rooms, roughly | The barrier begins to watch | New hazard |
 |-|-|-|-|
@@ -85,8 +87,8 @@ The rules, the planner and the generator each have a plain form and a fast one. 
 
 **Saves**
 - Every run that the program saves is decoded from its bytes exactly as it was, marker and all.
-- Each time that the program saves, it first reads the file, and only writes if there's a run there or no file. Another program could still change it between the two.
-- A save that's due is never silently skipped when the file is missing or damaged.
+- Each time that the program saves, it first reads the file, and only writes if there's no file, or it has the run that this game last read or saved. Another program could still change it between the two.
+- A save that's due is never silently skipped when the file is missing or damaged, or when there's new play that the file doesn't have.
 
 **Checked as it runs**
 - A floor from the fast generator has no door into rock or off the floor. The program would panic if one did.

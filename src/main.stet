@@ -66,7 +66,7 @@ fn start_playing(file: cli.File?, new: New?) -> u8 {
 
   choice = new else New { seed: none }
   fresh = Run.new(choice.seed else u64(Random.below(1_000_000)), choice.floor)
-  play.on_terminal(path, Scene.new(App { ..App.new(fresh), shows_help: saved is none }), none)
+  play.on_terminal(path, Scene.new(App { ..App.new(fresh), shows_help: saved is none }), saved)
 }
 
 fn run_command_line(options: Options) -> u8 {

@@ -260,6 +260,23 @@ test "a move in an old game doesn't wipe out newer play" with scenarios {
   })
 }
 
+test "new doesn't replace a run that was saved after it started" with scenarios {
+  with_machine(() => {
+    if each(true, false) {
+      scenarios.write_file("collector.save", save.encode(Run.new(1, 1)))
+    }
+
+    process = start_command("new --seed 2", has_terminal: true)
+    press(process, " .", "Turn 1:")
+    scenarios.write_file("collector.save", save.encode(after_three_turns()))
+    expect becomes_true(3s, () => screen(process).contains("Not saved: another game"))
+    expect saved_run() == after_three_turns()
+
+    scenarios.remove_file("collector.save")
+    expect close(process, :quit) == 0 and saved_run()?.seed == 2
+  })
+}
+
 type Parting = quit | interrupt | hang_up | terminate
 
 // Returns the exit code.
@@ -415,6 +432,20 @@ test "a save that fails is shown, and isn't a success" with scenarios {
     expect becomes_true(3s, () => screen(process).contains("Not saved"))
     process.type_text("q")
     expect process.wait_for_exit(10s) == 2
+  })
+}
+
+test "a save that fails partway isn't taken for another game's" with scenarios {
+  with_machine(() => {
+    process = begin()
+    _ = tasks.sleep(1500ms)
+    step = each(0..8)
+    scenarios.main_host().edit_disk(disk => { disk.failing_changes = [step] })
+    press(process, ".", "Turn 4:")
+    _ = tasks.sleep(1s)
+    scenarios.main_host().edit_disk(disk => { disk.failing_changes = [] })
+    press(process, ".", "Turn 5:")
+    expect close(process, :quit) == 0 and saved_run()?.game.turn == 5
   })
 }
 

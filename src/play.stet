@@ -21,28 +21,47 @@ const max_read_bytes = 64 << 10
 // A longer paste arrives as several events, which are all ignored.
 const max_paste_bytes = 64 << 10
 
-// `saved` is the run as this sitting last read or wrote it. Another game may have saved since, so
-// that run is only written again if the file has gone.
+// `saved` is the run that this sitting found in the file, or that it last had saved there. Any
+// other is another game's.
 type Sitting { scene: Scene, saved: Run? }
 
-fn Sitting.save_changes(edit self, path: Path) {
-  // Every save looks at the file afresh, and only leaves it unwritten if there's a run in it.
-  claim before save.store(written, _) { save.load(written) returned _ }
+type Overtaken {}
 
-  // It only replaces the run that this sitting last read or wrote.
+Overtaken is Shown {
+  fn text(self) -> LogLine {
+    "another game has saved there, so the file has been left alone"
+  }
+}
+
+fn Sitting.save_changes(edit self, path: Path) {
+  // Every save looks at the file afresh, and only replaces the run that this sitting knows.
   claim before save.store(written, _) {
     last save.load(written) returned found and (found is none or found == old @saved)
   }
 
+  claim @saved == old @saved or @saved == @scene.app.run
+
+  // It only leaves the file unwritten if this run is there, or another is and there's no new play.
   claim if succeeds {
     save.store(path, @scene.app.run) returned _
-      or (save.load(path) returned some(_) and old @saved == @scene.app.run)
+      or (last save.load(path) returned some(found)
+        and (found == @scene.app.run or old @saved == @scene.app.run))
   }
 
-  on_disk = save.load(path)
-  if on_disk is not none and @saved == @scene.app.run { return }
-  save.store(path, @scene.app.run)
-  @saved = @scene.app.run
+  current = @scene.app.run
+  if save.load(path) is some(on_disk) {
+    if on_disk == current { @saved = current }
+    if @saved == current { return }
+    if @saved != on_disk { fail Overtaken {} }
+  }
+
+  save.store(path, current) catch e {
+    // A save can fail after it has replaced the file, which mustn't look like another game's work.
+    if save.load(path) == current { @saved = current }
+    fail e
+  }
+
+  @saved = current
 }
 
 fn Sitting.save_or_warn(edit self, path: Path) {
@@ -50,7 +69,8 @@ fn Sitting.save_or_warn(edit self, path: Path) {
   @save_changes(path) catch e { @scene.show_save_problem("Not saved: {e}") }
 }
 
-// Returns the exit code. `saved` is none for a new run.
+// Returns the exit code. `saved` is the run that was found in the file, which this game may
+// replace.
 pub fn on_terminal(path: Path, take state: Scene, take saved: Run?) -> u8 {
   var sitting = Sitting { scene: state, saved }
   (has_quit, received) = terminal.full_screen(time_to_stop, whole => with ScreenIo = whole.io() {
