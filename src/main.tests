@@ -415,6 +415,21 @@ test "a file that stops being a saved game is left alone, and the player is told
   })
 }
 
+const offer = "Another q leaves without saving."
+
+test "q stays in the game when it can't save, and says why" with scenarios {
+  with_machine(() => {
+    process = begin()
+    scenarios.write_file("collector.save", "shopping list")
+    process.type_text(each("q", "?q"))
+    expect process.wait_for_exit(each(100ms, 3s)) is none
+    expect screen(process).contains(offer) and screen(process).contains("isn't a saved game")
+
+    scenarios.remove_file("collector.save")
+    expect close(process, :quit) == 0 and saved_run() == after_three_turns()
+  })
+}
+
 test "saving goes on once that file has been moved away" with scenarios {
   with_machine(() => {
     process = begin()
