@@ -430,6 +430,59 @@ test "q stays in the game when it can't save, and says why" with scenarios {
   })
 }
 
+table Obstacle | reason: Str {
+  damage       | "isn't a saved game"
+  other_game   | "another game has saved there"
+  full_disk    | "space"
+}
+
+fn obstruct(obstacle: Obstacle) {
+  match obstacle {
+    :damage => scenarios.write_file("collector.save", "shopping list")
+    :other_game => scenarios.write_file("collector.save", save.encode(Run.new(2, 1)))
+    :full_disk => scenarios.main_host().edit_disk(disk => { disk.free_bytes = 0 })
+  }
+}
+
+fn clear(obstacle: Obstacle) {
+  if obstacle is not :full_disk { return scenarios.remove_file("collector.save") }
+  scenarios.main_host().edit_disk(disk => { disk.free_bytes = 1 << 20 })
+}
+
+// Keys of the game, Ctrl-L, a Ctrl key that does nothing, and the middle of the keypad.
+const other_keys = [".", "c", "l", "?", "\x0c", "\x01", "\x1b[E"]
+
+test "only two q's in a row lose play, whatever stops it from being saved" (
+  obstacle: Obstacle,
+  choices: [u8; 3],
+  is_cleared: Bool,
+) with scenarios {
+  with_machine(() => {
+    process = begin()
+    var expected = App.new(after_three_turns())
+    obstruct(obstacle)
+    press(process, "q", offer)
+    for choice in choices {
+      key = other_keys[choice % other_keys.size]
+      if key is "." | "c" | "l" | "?" { expected.press(:char(Char(key[0]))) }
+      process.type_text(key)
+      if choice < 128 {
+        expect becomes_true(1s, () => not screen(process).contains(offer))
+      }
+
+      process.type_text("q")
+      expect process.wait_for_exit(700ms) is none
+      expect screen(process).contains(offer) and screen(process).contains(obstacle.reason)
+    }
+
+    process.resize(90, 24)
+    if is_cleared { clear(obstacle) }
+    expect close(process, :quit) == if is_cleared { 0 } else { 2 }
+    expect (saved_run() == expected.run) == is_cleared
+    expect process.terminal_output().contains("collector: can't save the game: ") != is_cleared
+  })
+}
+
 test "saving goes on once that file has been moved away" with scenarios {
   with_machine(() => {
     process = begin()
