@@ -1,7 +1,6 @@
 # Notes
 
 ## Open questions
-- Should `q` stay in the game when the run can't be saved? Here it says so and exits with 2, and what wasn't saved is lost.
 - Should hints know how to put a passage back? Here they don't. After `1 1 s e s e e c1e xe` there's no hint, though `f1e e c1e xe < f1n` wins.
 
 ## Rules that must always hold
@@ -13,6 +12,7 @@
 6. A hint never leads me to a loss, and what I'm told gave me away is what did.
 7. A seed gives me the same floors, and my moves end the same way, on the terminal and in a script.
 8. No game replaces a run that another has saved since, unless the two save at the same instant.
+9. One `q` never loses my play.
 
 ## Other rules
 - Only the entrance keeps treasure alive. Keys, the stencil and the room that the player stands in don't.
@@ -31,7 +31,8 @@
 - The run is saved once a second while it changes, on Ctrl-Z and on any orderly exit, so a kill can lose the last second's moves.
 - A game only replaces the run that it last read or saved, or for `new`, the one that it found. If the file has another, a game with unsaved play says "Not saved", and one with none says nothing. A new run is unsaved play, even before its first move.
 - Runs are told apart by what's in them. If another game has saved just the run that I'm playing, it counts as my own save.
-- A save file that's removed during play is written again. One that's damaged or replaced by something else is left alone: the screen says "Not saved" until it's moved away, and quitting before then exits with 2.
+- A save file that's removed during play is written again. One that's damaged or replaced by something else is left alone: the screen says "Not saved" until it's moved away.
+- A `q` that can't save stays in the game and says why. If the very next key is `q`, it tries once more and leaves, with 0 if that saved and otherwise 2. Any other key acts as usual, and a later `q` asks again. A paste or a resize isn't a key. Ctrl-C, signals and a closed terminal try once, and leave.
 - `new` replaces a saved run without asking, but never a file that isn't one.
 - A FIFO given as the save, or a terminal that takes no output, may hold the game up. Nothing is saved meanwhile. The run is saved if that terminal is closed, but SIGTERM has to wait for it.
 - Keys that arrive together are all handled before the screen is drawn again.

@@ -21,7 +21,7 @@ Build it with `stet release -o out/collector`. It wants a UTF-8 terminal of 80 b
     out/collector                          # resumes the saved run, or starts one
     out/collector new --seed 1 --floor 3   # starts a run, in place of the saved one
 
-The run is saved in `collector.save`, or in the file that `--save` names. If another game has saved there since, yours leaves the file alone, and says "Not saved" if you play on. Two games that save at the same instant may still race, and then the later one wins.
+The run is saved in `collector.save`, or in the file that `--save` names. If another game has saved there since, yours leaves the file alone, and says "Not saved" if you play on. Two games that save at the same instant may still race, and then the later one wins. If `q` can't save, it stays and says why, and another `q` leaves without saving.
 
 `?` lists the keys, `i` gives away the floor's loophole, and `g` shows the next move of a plan that wins from where you stand.
 
@@ -101,6 +101,7 @@ The rules, the planner and the generator each have a plain form and a fast one. 
 - Reading and printing scripts, which move each key makes, the words of a hint, and the screen.
 - That only a win leads down, and to the next floor of the same seed.
 - That a damaged save is refused, when a save is due, whether the run has changed since the last one, and reading and writing the file itself.
+- That one `q` doesn't leave unless the run is saved.
 - That the program never panics. On the terminal, a panic in handling a key or drawing the screen only undoes that key. One anywhere else ends the program.
 
 ## The code

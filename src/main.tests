@@ -409,7 +409,7 @@ test "a file that stops being a saved game is left alone, and the player is told
     _ = tasks.sleep(1500ms)
     other = each(copy "shopping list".bytes, copy save.encode(after_three_turns())[..9])
     scenarios.write_file("collector.save", other)
-    process.type_text(each("", "."))
+    press(process, each("q", ".q"), offer)
     expect close(process, :quit) == 2 and process.terminal_output().contains("isn't a saved game")
     expect scenarios.read_file_bytes("collector.save") == other
   })
@@ -433,7 +433,7 @@ test "q stays in the game when it can't save, and says why" with scenarios {
 table Obstacle | reason: Str {
   damage       | "isn't a saved game"
   other_game   | "another game has saved there"
-  full_disk    | "space"
+  full_disk    | "the disk is full"
 }
 
 fn obstruct(obstacle: Obstacle) {
@@ -483,6 +483,16 @@ test "only two q's in a row lose play, whatever stops it from being saved" (
   })
 }
 
+test "Ctrl-C and signals leave at once, even if the run can't be saved" with scenarios {
+  with_machine(() => {
+    process = begin()
+    obstruct(:damage)
+    if each(true, false) { press(process, "q", offer) }
+    (parting, code) = each((Parting.interrupt, 2), (Parting.hang_up, 129), (Parting.terminate, 143))
+    expect close(process, parting) == code
+  })
+}
+
 test "saving goes on once that file has been moved away" with scenarios {
   with_machine(() => {
     process = begin()
@@ -498,7 +508,7 @@ test "a save that fails is shown, and isn't a success" with scenarios {
   with_machine(() => {
     process = begin("--save missing/game new --seed 1")
     expect becomes_true(3s, () => screen(process).contains("Not saved"))
-    process.type_text("q")
+    process.type_text("qq")
     expect process.wait_for_exit(10s) == 2
   })
 }

@@ -73,26 +73,29 @@ fn Sitting.save_or_warn(edit self, path: Path) {
 // replace.
 pub fn on_terminal(path: Path, take state: Scene, take saved: Run?) -> u8 {
   var sitting = Sitting { scene: state, saved }
-  (has_quit, received) = terminal.full_screen(time_to_stop, whole => with ScreenIo = whole.io() {
-    quits = sitting.run(path)
+  (departure, received) = terminal.full_screen(time_to_stop, whole => with ScreenIo = whole.io() {
+    how = sitting.run(path)
     ScreenIo.write(painter.hand_back)
-    quits
+    how
   }) catch e {
     return io.report(2, "collector: can't use the terminal: {e}")
   }
 
   // This takes effect when main returns.
   if received is some(signal) { Signals.exit_with_signal(signal) }
+  if departure is :saved { return 0 }
   sitting.save_changes(path) catch e { return io.report(2, "collector: can't save the game: {e}") }
-  if has_quit { 0 } else { 130 }
+  if departure is :insisted { 0 } else { 130 }
 }
 
 // Why keys have stopped being read. They're interrupted by Ctrl-C, a signal or the end of the
 // input, and paused by a resize or when it's time to save.
 type Stop = quit | interrupted | suspended | paused
 
-// Returns whether the player quit.
-fn Sitting.run(edit self, path: Path) -> Bool {
+// A sitting ends with a q that has saved, with a second q after one that couldn't, or without a q.
+type Departure = saved | insisted | interrupted
+
+fn Sitting.run(edit self, path: Path) -> Departure {
   var display = Display.new(), keys = Keys { parser: tui.InputParser.new(max_paste_bytes) }
   var save_at = Clock.monotonic() + save_interval
   loop {
@@ -103,8 +106,14 @@ fn Sitting.run(edit self, path: Path) -> Bool {
       )
     })
 
-    if stop is :quit { return true }
-    if stop is :interrupted or tasks.is_canceled() { return false }
+    if stop is :quit {
+      if @scene.is_leaving { return :insisted }
+      @save_or_warn(path)
+      if @scene.app.save_problem is none { return :saved }
+      @scene.is_leaving = true
+    }
+
+    if stop is :interrupted or tasks.is_canceled() { return :interrupted }
     if stop is :suspended {
       @save_or_warn(path)  // The player may never come back to this game.
       ScreenIo.write(painter.hand_back)
@@ -134,6 +143,8 @@ fn take_keys(edit state: Scene, edit keys: Keys, edit display: Display) -> Stop 
         :key(:char('l'), :ctrl) => display = Display.new()
         else => {}
       }
+
+      if stop != :quit and event is :key(_, _) | :unknown(_) { state.is_leaving = false }
     }
 
     display.show(state.advance(pressed, display.size))

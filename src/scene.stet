@@ -3,10 +3,14 @@
 import tasks
 import extra/tui
 import ./app { App }
-import ./screen { Screen }
+import ./screen { Paragraph, Screen }
 import ./view { View }
 
-pub type Scene { pub readonly app: App, view: View = View.new() }
+pub type Scene {
+  pub readonly app: App,
+  view: View = View.new(),
+  pub is_leaving: Bool = false,  // the last key was a q that couldn't save
+}
   claim @app.has_true_outlook() and @app.run.has_true_plan() and @app.run.is_intact()
 
 pub fn Scene.new(take state: App) -> Scene {
@@ -17,9 +21,25 @@ pub fn Scene.new(take state: App) -> Scene {
 
 pub fn Scene.show_save_problem(edit self, take problem: Text?) { @app.save_problem = problem }
 
-// Handles the keys, and returns the screen after them. A key is undone if it panics, or if it leads
-// to something that can't be drawn.
+// Handles the keys, and returns the screen after them.
 pub fn Scene.advance(edit self, keys: [tui.Key], size: (Int, Int)) -> Screen {
+  var out = @handle(keys, size)
+  if @is_leaving and @app.save_problem is some(problem) { offer_to_leave(edit out, problem) }
+  out
+}
+
+// This covers the last rows of any screen, so that neither the help nor a bug can hide it.
+fn offer_to_leave(edit out: Screen, problem: Str) {
+  var offer = Paragraph.new()
+  offer.wrap("{problem}\nAnother q leaves without saving.", out.columns)
+  whole = out.area(0, 0, out.columns, out.rows)
+  for at, text in offer.rows {
+    out.label(whole, out.rows - offer.rows.size + at, text, :problem)
+  }
+}
+
+// A key is undone if it panics, or if it leads to something that can't be drawn.
+fn Scene.handle(edit self, keys: [tui.Key], size: (Int, Int)) -> Screen {
   if @attempt(keys, size) is some(drawn) { return drawn }
 
   for key in keys {

@@ -31,3 +31,23 @@ test "keys are handled even if the wait for them has been called off" {
   _ = tasks.limit_waits(0s, () => shown.type_keys("jl"))
   expect shown.app.run.game.turn == 2
 }
+
+test "the offer to leave is whole on a small screen, and when the game can't be drawn" {
+  sim.allow_panics(2)
+  fresh = Run.new(1, 1)
+  var shown = Scene.new(App.new(each(fresh, Forgery { ..Forgery.of(fresh), is_seen: [] }.run())))
+  shown.show_save_problem("Not saved: the disk is full")
+  shown.is_leaving = true
+  text = frame_of(shown.advance([], each((80, 24), (20, 4)))).text()
+  expect text.words()
+    .list()
+    .join(" ")
+    .ends_with("the disk is full Another q leaves without saving.")
+}
+
+test "the offer to leave doesn't panic on a tiny screen" {
+  var shown = Scene.new(App.new(Run.new(1, 1)))
+  shown.show_save_problem("Not saved: \"宝\": the disk is full")
+  shown.is_leaving = true
+  expect shown.advance([], (each(0..3), each(0..3))) succeeds
+}
