@@ -1,3 +1,5 @@
+import ./fixtures { parse_line }
+
 fn follow_hints(edit run: Run) {
   while run.hint() is some(move) { run.play(move) }
 }
@@ -37,6 +39,15 @@ test "there are hints after a wasted turn" (seed: u64) {
   var run = Run.new(seed, 1)
   run.play(:wait)
   expect run.hint() is not none
+}
+
+test "the hints win after one wrong brick" {
+  line = each("1 1 s e s e e c1e xe", "1 1 c3s xs", "4 7 s c3e xe")
+  parsed = parse_line(line) else panic("the line isn't blank")
+  var run = Run.new(parsed.seed, parsed.depth)
+  for move in parsed.moves { run.play(move) }
+  follow_hints(edit run)
+  expect run.game.outcome() == :hidden
 }
 
 test "only a win leads down" {
