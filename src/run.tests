@@ -1,4 +1,6 @@
+import random
 import ./fixtures { parse_line }
+import ./heap { Side }
 
 fn follow_hints(edit run: Run) {
   while run.hint() is some(move) { run.play(move) }
@@ -48,6 +50,53 @@ test "the hints win after one wrong brick" {
   for move in parsed.moves { run.play(move) }
   follow_hints(edit run)
   expect run.game.outcome() == :hidden
+}
+
+// The plan that waiting or a trick gives by itself, with no repair before it.
+fn direct_plan(state: Game) -> List<Move>? {
+  if planner.wins(state, []) { return List<Move>() }
+  for depth in state.level..=barrier.last_floor {
+    if planner.plan_trick(state, depth) is some(moves) { return moves }
+  }
+
+  none
+}
+
+fn is_one_fit_from_a_plan(state: Game) -> Bool {
+  [0, 1, 2].any(key => Side.all.any(side => {
+    var fitted = copy state
+    fitted.play(:fit(key, side)) catch _ { return false }
+    state.door(side) is none and direct_plan(fitted) is not none
+  }))
+}
+
+test "there's a hint if one fit leads to a plan, but a trick alone comes first" (
+  seed: u64,
+  depth: Depth,
+) {
+  var guided = Run.new(seed, depth), rng = random.new(seed)
+  while guided.hint() is some(move) and move is not :wait {
+    // Cut a key from the way ahead, or from any door, and brick that up.
+    side = if move is :go(ahead) and rng.below(4) > 0 { ahead } else { Side.all[rng.below(4)] }
+    if rng.below(depth) == 0 {
+      check_hints(guided, [:cut_key(rng.below(3), side), :brick(side)])
+    }
+
+    guided.play(move)
+  }
+}
+
+fn check_hints(start: Run, slips: [Move]) {
+  var run = Run { ..start, plan: none }
+  for move in slips {
+    run.play(move) catch _ {}
+  }
+
+  if run.game.is_over() { return }
+  if run.hint() is none { expect not is_one_fit_from_a_plan(run.game) }
+  if direct_plan(run.game) is some(moves) { expect run.plan == moves }
+  if run.plan is some(moves) { expect planner.wins(run.game, moves) }
+  expect run.plan == planner.plan(run.game)
 }
 
 test "only a win leads down" {
