@@ -1,7 +1,7 @@
 # Notes
 
 ## Open questions
-- Should hints know how to put a passage back? Here they don't. After `1 1 s e s e e c1e xe` there's no hint, though `f1e e c1e xe < f1n` wins.
+None.
 
 ## Rules that must always hold
 1. I win a floor exactly when marking has ended, doors lead from the entrance to the treasure, and the marker missed it.
@@ -25,7 +25,7 @@
 - An explanation says that the player put a door there if they ever stored one in that doorway, even the door that it already had.
 - Doors and hazards are shown within two cells of anywhere that the player has been. Colours and the treasure's place are always shown.
 - If it's left alone, the marker takes at least twice as many turns to find the treasure as the solution takes to walk up to its door, and six more.
-- The planner only knows the seven tricks, so it may find no hint in a position that can be won.
+- The planner knows the seven tricks. Only if none works does it try them after fitting a key in an empty doorway of the player's room, taking the keys in order, and the sides from north. So a passage may come back on another side, and there may still be no hint in a position that can be won.
 - A retry keeps the same floor and the explored map. Retries and `g` hints are counted, and `i` is free.
 - A retry draws the floor from the seed again. If that isn't the size of the saved one, as after a change to the generator, the explored map starts afresh.
 - The run is saved once a second while it changes, on Ctrl-Z and on any orderly exit, so a kill can lose the last second's moves.

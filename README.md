@@ -96,7 +96,7 @@ The rules, the planner and the generator each have a plain form and a fast one. 
 
 **Only tested**
 - That the fast generator gives the plain one's floor for a seed, whatever other seeds it's given. So it's tested, and not proved, that a script and the terminal play on the same floor. test/plain_rules.stet compares the built program on 1,400 floors.
-- That the generators always finish and leave time to explore, that a floor's barrier defeats the previous floor's trick, and that the two planners find the same plans, or any.
+- That the generators always finish and leave time to explore, that a floor's barrier defeats the previous floor's trick, and that the two planners find the same plans, or any. That includes the hint to fit a key after a wrong brick.
 - What the explanations blame, and the number of the move that `replay` says was refused.
 - Reading and printing scripts, which move each key makes, the words of a hint, and the screen.
 - That only a win leads down, and to the next floor of the same seed.

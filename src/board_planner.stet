@@ -9,16 +9,31 @@ import ./planner { Cutting, Planting, Trick }
 import ./rules { Position }
 import ./search { Search }
 
-// Returns winning moves, by the simplest trick that works. There are none to make if waiting wins.
+// Returns winning moves, which only begin with a repair if no trick works by itself.
 pub fn plan(start: Game) -> List<Move>? {
   claim if result is some(moves) { start.position().is_won_by(moves) }
   tested claim same as planner.plan
 
   position = Board.of(start) else return planner.plan(start)
-  var draft = Draft { state: position, start: proof_only(position.position()) }
+  if plan_directly(position) is some(moves) { return moves }
+  for repair in planner.repairs(start) {
+    var repaired = copy position
+    repaired.play(repair) catch _ { continue }
+    if plan_directly(repaired) is some(moves) { return [repair] + moves }
+  }
+
+  none
+}
+
+// Returns winning moves, by the simplest trick that works. There are none to make if waiting wins.
+fn plan_directly(start: Board) -> List<Move>? {
+  proved require start.is_faithful()
+  claim if result is some(moves) { start.position().is_won_by(moves) }
+
+  var draft = Draft { state: start, start: proof_only(start.position()) }
   if draft.wins_by_waiting() { return List<Move>() }
   for depth in start.level..=barrier.last_floor {
-    if draft.find_trick(position, depth, []) { return draft.moves }
+    if draft.find_trick(start, depth, []) { return draft.moves }
   }
 
   none

@@ -45,9 +45,36 @@ pub fn plan_trick(start: Game, depth: Depth) -> List<Move>? {
   none
 }
 
-// Returns winning moves, by the simplest trick that works. There are none to make if waiting wins.
+// Returns winning moves. If no trick works by itself, it first tries each key in each empty doorway
+// of the player's room, which may put back a passage that was bricked up.
 pub fn plan(start: Game) -> List<Move>? {
   claim if result is some(moves) { wins(start, moves) }
+  claim if result is some(moves) { start.position().is_won_by(moves) }
+
+  if plan_directly(start) is some(moves) { return moves }
+  for repair in repairs(start) {
+    var repaired = copy start
+    repaired.play(repair) catch _ { continue }
+    if plan_directly(repaired) is some(moves) { return [repair] + moves }
+  }
+
+  none
+}
+
+// Returns each way to fit a key that isn't blank in an empty doorway of the player's room.
+pub fn repairs(state: Game) -> List<Move> {
+  var fits = List<Move>()
+  for key, door in state.keys {
+    for side in Side.all {
+      if door is not none and state.door(side) is none { fits.push(:fit(key, side)) }
+    }
+  }
+
+  fits
+}
+
+// Returns winning moves, by the simplest trick that works. There are none to make if waiting wins.
+fn plan_directly(start: Game) -> List<Move>? {
   claim if result is some(moves) { start.position().is_won_by(moves) }
 
   nothing = List<Move>()
