@@ -85,6 +85,34 @@ test "replay reads a file, and explains a loss" with scenarios {
   })
 }
 
+fn explained(script: Str) -> CommandResult { run_command("replay --explain", input: "{script}\n") }
+
+test "the player isn't blamed for a doorway that no move changed" with scenarios {
+  with_machine(() => {
+    for moves in ["t p", "c1e f1e", "t xw p", "c1e f1s res"] {
+      expect explained("1 1 s e s e e e {moves}") == CommandResult {
+        stdout: "1 1 spotted on turn 22: On turn 22 the marker read the east door of E4, which "
+          + "still led to the treasure.\n",
+      }
+    }
+
+    expect explained("1 5 n e n n n e e n e n e n n e e e e n e e e t p") == CommandResult {
+      stdout: "1 5 spotted on turn 60: On turn 60 the marker read the south door of M3, which "
+        + "still led to the treasure.\n",
+    }
+  })
+}
+
+test "the player is blamed for a doorway that was changed, even back again" with scenarios {
+  with_machine(() => {
+    (moves, side) = each(("c1e xe f1e", "east"), ("res res", "east"), ("c1e f1n t p", "north"))
+    expect explained("1 1 s e s e e e {moves}") == CommandResult {
+      stdout: "1 1 spotted on turn 22: On turn 22 the marker read the {side} door of E4, and found "
+        + "the treasure. You had put that door where it had yet to look.\n",
+    }
+  })
+}
+
 fn screen(process: HostProcess) -> Text {
   var pane = tui.Pane.new(80, 24, 0)
   _ = pane.push(process.terminal_output().bytes)
