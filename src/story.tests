@@ -1,5 +1,6 @@
 import random
 import ./barrier { Depth, Level }
+import ./board { Board }
 import ./fixtures { Link, any_move, corridor, crowded, parse_line, with_slips }
 import ./floors
 import ./game { Move }
@@ -97,7 +98,7 @@ fn check_trail(start: Game, moves: [Move]) {
       :root => expect step.room == last.heap.entrance
       :door(from, side, is_rewired) => {
         expect from == steps[at - 1].room and then.heap.door(from, side) == step.room
-        expect is_rewired == has_set_door(history[..=step.turn], made, from, side)
+        expect is_rewired == has_changed_door(history[..=step.turn], from, side)
       }
       :barrier(change, room) => {
         expect room == then.player and barrier.watches(start.level, change)
@@ -123,15 +124,31 @@ fn did(before: Game, move: Move, change: Change, room: RoomId) -> Bool {
   }
 }
 
-// Whether any of the turns between these games stored something in that doorway.
-fn has_set_door(history: [Game], made: [Move], room: RoomId, side: Side) -> Bool {
-  any turn in 0..history.size - 1 {
-    history[turn].player == room and match made[turn] {
-      :fit(_, way) | :brick(way) | :dig(_, way) => way == side
-      :swap(first, second) => first == side or second == side
-      :stamp => true
-      else => false
+// Whether any of the turns between these games changed what that doorway held.
+fn has_changed_door(history: [Game], room: RoomId, side: Side) -> Bool {
+  history.any(state => state.heap.door(room, side) != history[0].heap.door(room, side))
+}
+
+test "the blame is true, in both forms, after meddling beside the treasure" (
+  seed: u64,
+  depth: Depth,
+) {
+  floor = floors.generate(seed, depth)
+  approach = floor.solution.find_where(move => move is not :go(_)) else panic("it only walks")
+  var rng = random.new(seed)
+  for _ in 0..4 {
+    var state = copy floor.start, moves = copy floor.solution[..=approach]
+    for move in moves { state.play(move) }
+    for move in [Move.trace] + List.filled_by(rng.below(12), _ => any_move(edit rng)) {
+      if move is :go(_) | :home or state.refusal(move) is not none { continue }
+      state.play(move)
+      moves.push(move)
     }
+
+    check_trail(floor.start, moves)
+    var fast = Board.of(floor.start) else panic("the floor doesn't fit")
+    fast.play_out(moves)
+    expect fast.ending() == facts(state.after_waiting())
   }
 }
 
