@@ -22,7 +22,7 @@ None.
 - Every move is available from the first floor, and a later floor's trick gets past the earlier barriers too. But it may not suit their layouts. The swap needs one door to the treasure, and a marker that pauses in that door's room.
 - Keys aren't used up, and choosing one takes no turn. Hints and the forecast take none either.
 - Returning to the entrance is always possible, so one-way doors never trap the player for good.
-- An explanation says that the player put a door there if they ever stored one in that doorway, even the door that it already had.
+- An explanation says that the player put a door there exactly when a move on this attempt changed what that doorway held, even if it was changed back. A fit, stamp or swap that leaves a doorway as it was doesn't count for it, though the barrier still sees it. An old save may keep its old blame.
 - Doors and hazards are shown within two cells of anywhere that the player has been. Colours and the treasure's place are always shown.
 - If it's left alone, the marker takes at least twice as many turns to find the treasure as the solution takes to walk up to its door, and six more.
 - The planner knows the seven tricks. Only if none works does it try them after fitting a key in an empty doorway of the player's room, taking the keys in order, and the sides from north. So a passage may come back on another side, and there may still be no hint in a position that can be won.

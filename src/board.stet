@@ -495,8 +495,8 @@ fn Board.rewire(edit self, room: Cell, side: Side, target: Cell) {
   }
 
   @heap = proof_only(rules.rewired(@heap, @shape().room(room), side, @shape().door(target)))
+  @rewired[room] |= u8(@door(room, side) != target) << Int(side)
   @doors[Int(side)][room] = target
-  @rewired[room] |= u8(1) << Int(side)
 }
 
 // The write barrier.

@@ -59,8 +59,8 @@ pub fn Heap.is_intact(self) -> Bool {
 pub fn Heap.door(self, room: RoomId, side: Side) -> Door { @rooms[room].doors[Int(side)] }
 
 pub fn Heap.rewire(edit self, room: RoomId, side: Side, door: Door) {
+  if @door(room, side) != door { @rooms[room].is_rewired[Int(side)] = true }
   @rooms[room].doors[Int(side)] = door
-  @rooms[room].is_rewired[Int(side)] = true
 }
 
 // Makes the cell a plain room with just this door.

@@ -16,7 +16,9 @@ pub spec fn rewired(floor: Heap, room: RoomId, side: Side, door: Door) -> Heap {
   var changed = floor
   if room < floor.rooms.size {
     changed.rooms[room].doors[Int(side)] = door
-    changed.rooms[room].is_rewired[Int(side)] = true
+    if floor.rooms[room].doors[Int(side)] != door {
+      changed.rooms[room].is_rewired[Int(side)] = true
+    }
   }
 
   changed
