@@ -77,6 +77,11 @@ test "nothing is cut short on a terminal of 80 by 24" {
   expect not screen_after(each("", "i", "?", "m", "t", "zzz"), state).contains("…")
 }
 
+test "the longest seed leaves room for the count of hints" {
+  expect screen_after("", App.new(Run.new(u64.max_value(), 2))).lines()[0].trim()
+    == "Floor 2/7: Dijkstra's first …    seed 18446744073709551615  retries 0  hints 0"
+}
+
 test "a move that gives away three rooms is told in full" {
   text = screen_after("lltj", App.new(Run.new(1_225_696_085_893_383_917, 4)))
   expect message_on(text)
