@@ -1,6 +1,7 @@
 import random
 import extra/term_ui as ui
 import ./barrier { Depth }
+import ./fixtures { Forgery }
 import ./frames { appearance, frame_of }
 import ./plain_view
 
@@ -80,6 +81,23 @@ test "nothing is cut short on a terminal of 80 by 24" {
 test "the longest seed leaves room for the count of hints" {
   expect screen_after("", App.new(Run.new(u64.max_value(), 2))).lines()[0].trim()
     == "Floor 2/7: Dijkstra's first …    seed 18446744073709551615  retries 0  hints 0"
+}
+
+test "the title's numbers are whole from 80 columns up" (
+  seed: u64,
+  depth: Depth,
+  counts: (u16, u16),
+  extra_columns: u8,
+) {
+  (retries, hints) = (u64(counts.0 % 10_000), u64(counts.1 % 10_000))
+  for shown in [seed, u64.max_value() - seed] {
+    current = Forgery { ..Forgery.of(Run.new(1, depth)), seed: shown, retries, hints }.run()
+    for columns in [80, 80 + Int(extra_columns)] {
+      text = screen_after("", App.new(current), (columns, 24))
+      expect text.starts_with(" Floor {depth}/7: ")
+      expect text.lines()[0].trim().ends_with("  seed {shown}  retries {retries}  hints {hints}")
+    }
+  }
 }
 
 test "a move that gives away three rooms is told in full" {
