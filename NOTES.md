@@ -35,6 +35,7 @@ None.
 - A `q` that can't save stays in the game and says why. If the very next key is `q`, it tries once more and leaves, with 0 if that saved and otherwise 2. Any other key acts as usual, and a later `q` asks again. A paste or a resize isn't a key. Ctrl-C, signals and a closed terminal try once, and leave.
 - `new` replaces a saved run without asking, but never a file that isn't one.
 - A FIFO given as the save, or a terminal that takes no output, may hold the game up. Nothing is saved meanwhile. The run is saved if that terminal is closed, but SIGTERM has to wait for it.
+- A title that's too long shortens the floor's name first. At 80 columns the floor's number, the seed and counts of up to four digits are always whole.
 - Keys that arrive together are all handled before the screen is drawn again.
 - A key that hits a bug is undone, and the game says so and goes on. If the game can't be drawn at all, it can still be saved and quit.
 - A saved plan that no longer wins is forgotten, and the next hint is planned afresh.

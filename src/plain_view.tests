@@ -15,10 +15,10 @@ import ./view { help, key_lines }
 const dim = Style { dim: true }
 const bold = Style { bold: true }
 
-pub fn show(state: App) {
+pub fn show(state: App, columns: Int) {
   if state.shows_help { return help_page() }
 
-  title(state.run)
+  title(state.run, columns)
   ui.row(height: :fill, gap: 1, () => {
     ui.canvas((edit frame) => draw_map(edit frame, state))
     ui.column(width: :fixed(30), () => sidebar(state))
@@ -57,11 +57,13 @@ fn help_page() {
   })
 }
 
-fn title(current: Run) {
+fn title(current: Run, columns: Int) {
+  name = "Floor {current.depth}/{barrier.last_floor}: {lessons.lesson(current.depth).title}"
+  counts = "seed {current.seed}  retries {current.retries}  hints {current.hints}"
   ui.row(gap: 2, padding: (1, 0), style: Style { reverse: true }, () => {
-    ui.label("Floor {current.depth}/{barrier.last_floor}: {lessons.lesson(current.depth).title}")
+    ui.label(tui.truncate(name, max(columns - 6 - counts.size, "Floor 1/7…".char_count())))
     ui.spacer()
-    ui.label("seed {current.seed}  retries {current.retries}  hints {current.hints}")
+    ui.label(counts)
   })
 }
 

@@ -106,10 +106,10 @@ fn title(edit out: Screen, current: Run) {
   if out.columns < 3 { return }
 
   // There's a column free at each end, and at least four between the two.
-  parts = tui.split(
-    [Constraint { basis: name.size }, Constraint { basis: counts.size }],
-    max(out.columns - 6, 0),
-  )
+  // The name is shortened first, as far as the floor's number. After that they both give way.
+  room = max(out.columns - 6, 0)
+  name_size = min(name.size, max(room - counts.size, name.find_or_end(':') + 1))
+  parts = tui.split([Constraint { basis: name_size }, Constraint { basis: counts.size }], room)
   (name_columns, count_columns) = (max(parts[0].size, 1), max(parts[1].size, 1))
   out.label(out.area(1, 0, name_columns, 1), 0, name, :title)
   out.label(out.area(out.columns - 1 - count_columns, 0, count_columns, 1), 0, counts, :title)

@@ -25,7 +25,10 @@ fn screen_after(
 fn expect_plain_look(edit drawer: View, state: App, size: (Int, Int)) {
   var out = Screen.new(size), session = ui.Session.new(size)
   drawer.draw(edit out, state)
-  plain = session.render((edit provider) => with ui.View = edit provider { plain_view.show(state) })
+  plain = session.render((edit provider) => with ui.View = edit provider {
+    plain_view.show(state, size.0)
+  })
+
   expect frame_of(out).text() == plain.text()
   expect appearance(frame_of(out)) == appearance(plain)
 }
