@@ -39,4 +39,5 @@ None.
 - Keys that arrive together are all handled before the screen is drawn again.
 - A key that hits a bug is undone, and the game says so and goes on. If the game can't be drawn at all, it can still be saved and quit.
 - A saved plan that no longer wins is forgotten, and the next hint is planned afresh.
-- `replay` answers the lines that have arrived without waiting for more. Its problems keep their places among its results if both go to one file, pipe or terminal. Otherwise each stream is only in order with itself.
+- `replay` answers the lines that have arrived without waiting for more. Its problems keep their places among its results if both go to one file, pipe or terminal.
+- `replay` goes on if its problems can't be written. So after `2>&1 | head`, it's the next result that ends it.

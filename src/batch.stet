@@ -50,24 +50,21 @@ fn solve_batch(first_seed: u64, last_seed: u64, only: Depth?) -> List<u8> {
     scripts.write(place, (edit text) => script.add_line(edit text, seed, depth, floor.solution))
   })
 
-  scripts.joined()
+  scripts.between(0, wanted.size)
 }
 
 // Prints how each scripted game ends. A line that can't be played is reported on standard error,
 // and the rest still are. Returns whether there were no such lines.
 pub fn replay(take input: io.Reader, explains: Bool) -> Bool {
-  // A batch is printed all at once, which would lose the order of its problems among its results.
-  // That only shows if they go to the same place, and then they can all go by standard output.
-  is_merged = io.is_same_file("/dev/stdout", "/dev/stderr") catch _ { false }
   (is_clean, _) = cores.fold_stream(
     Source { input },
     Source.next,
     :in_order,
     true,
-    batch => replay_batch(batch, explains, is_merged),
-    (edit so_far, take report) => {
-      report.print()
-      so_far = so_far and report.is_clean
+    batch => replay_batch(batch, explains),
+    (edit so_far, take passages) => {
+      for passage in passages { passage.print() }
+      so_far = so_far and passages.all(passage => passage.errors.is_empty())
     },
   )
 
@@ -114,40 +111,45 @@ fn Source.number(edit self, take text: List<u8>) -> Batch {
 
 simd fn count_breaks(text: [u8]) -> Int { text.count(byte => byte == '\n') }
 
-type Report { output: List<u8>, errors: List<u8>, is_clean: Bool }
+// Results, and then the problems that come before the next result.
+type Passage { output: List<u8>, errors: List<u8> }
 
-// Whoever sends the next line may be waiting for this. Lost output is reported at exit.
-fn Report.print(self) {
+// The results are flushed, since the problems may go to the same place, and whoever sends the next
+// line may be waiting for them. Lost output is reported at exit.
+fn Passage.print(self) {
   Stdout.write(@output)
   _ = Stdout.flush()
   if not @errors.is_empty() { _ = Stderr.write(@errors) }
 }
 
 // What a batch has to say about each of its lines, by their places in it.
-type Answers {
-  output: Lines,
-  errors: Lines,
-  is_merged: Bool,
-  first_line: Int,
-  is_clean: Bool = true,
-}
+type Answers { lines: Lines, problem_places: List<Size> = [], first_line: Int }
 
 fn Answers.add_problem(edit self, place: Size, problem: LogLine) {
-  @is_clean = false
   number = @first_line + place
-  edit stream = if @is_merged { @output } else { @errors }
-  stream.write(place, (edit text) => text.add("collector: line {number}: {problem}"))
+  @lines.write(place, (edit text) => text.add("collector: line {number}: {problem}"))
+  @problem_places.push(place)
 }
 
-fn replay_batch(batch: Batch, explains: Bool, is_merged: Bool) -> Report {
-  count = count_breaks(batch.text) + 1
-  var answers = Answers {
-    output: Lines.new(count),
-    errors: Lines.new(if is_merged { 0 } else { count }),
-    is_merged,
-    first_line: batch.first_line,
+fn Answers.passages(self) -> List<Passage> {
+  var passages = List<Passage>(), next = 0
+  for place in @problem_places.sorted() {
+    output = @lines.between(next, place)
+    if passages.is_empty() or not output.is_empty() {
+      passages.push(Passage { output, errors: [] })
+    }
+
+    next = place + 1
+    passages[passages.size - 1].errors.append(@lines.between(place, next))
   }
 
+  passages.push(Passage { output: @lines.between(next, @lines.count()), errors: [] })
+  passages
+}
+
+fn replay_batch(batch: Batch, explains: Bool) -> List<Passage> {
+  count = count_breaks(batch.text) + 1
+  var answers = Answers { lines: Lines.new(count), first_line: batch.first_line }
   var scripts = List<(Size, Script)>(), next_place = 0
   scripts.reserve(count)
   for line in batch.text.split('\n') {
@@ -184,15 +186,11 @@ fn replay_batch(batch: Batch, explains: Bool, is_merged: Bool) -> Report {
         continue
       }
 
-      answers.output.write(place, (edit text) => add_result(edit text, parsed, ending, explains))
+      answers.lines.write(place, (edit text) => add_result(edit text, parsed, ending, explains))
     }
   })
 
-  Report {
-    output: answers.output.joined(),
-    errors: answers.errors.joined(),
-    is_clean: answers.is_clean,
-  }
+  answers.passages()
 }
 
 // Scratch space for playing scripts.

@@ -12,27 +12,43 @@ fn plain_result(line: [u8]) -> Text? {
   "{parsed.seed} {parsed.depth} {outcome.name} on turn {state.turn}: {try story.ending(state)}"
 }
 
-fn plain_report(batch: Batch, is_merged: Bool) -> Report {
-  var report = Report { output: [], errors: [], is_clean: true }
+type Printed = output(Text) | error(Text)
+
+fn plain_report(batch: Batch) -> List<Printed> {
+  var report = List<Printed>()
   for place, line in batch.text.lines() {
     result = plain_result(line) catch e {
       problem: LogLine = "collector: line {batch.first_line + place}: {e}"
-      edit stream = if is_merged { report.output } else { report.errors }
-      stream.extend("{problem}\n")
-      report.is_clean = false
+      report.push(:error("{problem}\n"))
       none
     }
 
-    if result is some(text) { report.output.extend("{text}\n") }
+    if result is some(text) { report.push(:output("{text}\n")) }
   }
 
   report
 }
 
-test "a batch of mixed lines is reported as it would be a line at a time" (
-  seed: u64,
-  is_merged: Bool,
-) {
+// Each line keeps its line break, if it has one.
+fn lines_of(bytes: [u8]) -> List<Text> {
+  var found = List<Text>(), start = 0
+  while start < bytes.size {
+    end = min(start + bytes[start..].find_or_end('\n') + 1, bytes.size)
+    found.push(bytes[start..end].utf8_lossy())
+    start = end
+  }
+
+  found
+}
+
+fn printed(passages: [Passage]) -> List<Printed> {
+  passages.flat_map(passage => {
+    lines_of(passage.output).map(line => Printed.output(line))
+      + lines_of(passage.errors).map(line => Printed.error(line))
+  })
+}
+
+test "a batch of mixed lines is reported as it would be a line at a time" (seed: u64) {
   var rng = random.new(seed), text = ""
   for _ in 0..4 {
     (floor_seed, depth) = (seed ^ u64(rng.below(2)), rng.between(1, 5))
@@ -44,5 +60,5 @@ test "a batch of mixed lines is reported as it would be a line at a time" (
   }
 
   batch = Batch { text: text.into_bytes(), first_line: 41 }
-  expect replay_batch(batch, true, is_merged) == plain_report(batch, is_merged)
+  expect printed(replay_batch(batch, true)) == plain_report(batch)
 }

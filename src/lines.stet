@@ -11,11 +11,13 @@ pub inline fn Lines.write(edit self, number: Int, add: fn(edit Text)) {
   @spans[number] = (start, @text.size)
 }
 
-// Returns the lines in order, without those that were never written.
-pub fn Lines.joined(self) -> List<u8> {
+pub fn Lines.count(self) -> Size { @spans.size }
+
+// Joins the lines from `first` up to `limit`, without those that were never written.
+pub fn Lines.between(self, first: Int, limit: Int) -> List<u8> {
+  spans = @spans[first..limit]
   var joined = List<u8>()
-  if @text.is_empty() { return joined }
-  joined.reserve(@text.size)
-  for (start, end) in @spans { joined.extend(@text.bytes[start..end]) }
+  joined.reserve(spans.sum(((start, end)) => end - start))
+  for (start, end) in spans { joined.extend(@text.bytes[start..end]) }
   joined
 }

@@ -9,9 +9,14 @@ test $(($(date +%s) - start)) -le 15
 test "$(grep -c ' hidden on turn ' results)" -eq 7000
 test "$(wc -l < results)" -eq 7000
 
-# Problems keep their places among the results when both go to one file, and only then.
+# Problems keep their places among the results when both go to one file.
 printf '1 1\n1 9\n2 1\n' > mixed
 "$PROGRAM" replay mixed > both 2>&1 || test $? -eq 1
 test "$(cut -c1-3 both | tr '\n' ,)" = '1 1,col,2 1,'
 "$PROGRAM" replay mixed > results 2> problems || test $? -eq 1
 test "$(cut -c1-3 results problems | tr '\n' ,)" = '1 1,2 1,col,'
+
+# They do in a pipe too, over many batches, while its reader falls behind.
+awk '{ print (NR % 3 == 0 && NR % 10000 < 3000) ? "1 9" : NR " 1" }' games games games games > mixed
+"$PROGRAM" replay mixed --explain 2>&1 | { sleep 1; cat; } > both
+awk '($1 == "collector:" ? $3 + 0 : $1) != NR { wrong = 1 } END { exit wrong || NR != 28000 }' both
