@@ -55,7 +55,9 @@ pub fn plan(start: Game) -> List<Move>? {
   for repair in repairs(start) {
     var repaired = copy start
     repaired.play(repair) catch _ { continue }
-    if plan_directly(repaired) is some(moves) { return [repair] + moves }
+    rest = plan_directly(repaired) else continue
+    moves = [repair] + rest
+    if wins(start, moves) { return moves }
   }
 
   none
