@@ -1,7 +1,7 @@
 # Notes
 
 ## Open questions
-None.
+- If the save is removed while two games are open, which should write it again? Here it's the first to notice, even if its run is the older. The other can't tell that from newer play, so it leaves the file alone, and quits quietly if it hasn't moved since.
 
 ## Rules that must always hold
 1. I win a floor exactly when marking has ended, doors lead from the entrance to the treasure, and the marker missed it.

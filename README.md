@@ -64,7 +64,7 @@ When its moves run out, a script waits for the floor to end, as `hidden`, `spott
 |-|-|-|
 | Solving 10,000 seeds on all seven floors | 0.13 s | 5 MB |
 | Replaying those 70,000 scripts | 0.16 s | 5 MB |
-| Explaining 70,000 attempts on 700 floors | 0.04 s | 7 MB |
+| Explaining 70,000 attempts on 700 floors | 0.04 s | 8 MB |
 | 50,000 turns on floor 7, typed all at once | 0.04 s | 3 MB |
 | The same, with a frame for each turn | 1.4 s of CPU | 3 MB |
 
@@ -87,7 +87,7 @@ The rules, the planner and the generator each have a plain form and a fast one. 
 
 **Saves**
 - Every run that the program saves is decoded from its bytes exactly as it was, marker and all.
-- Each time that the program saves, it first reads the file, and only writes if there's no file, or it has the run that this game last read or saved. Another program could still change it between the two.
+- Each time that the program saves, it first reads the file, and only writes if there's no file, or it has the run that this game remembers as saved. Another program could still change it between the two.
 - A save that's due is never silently skipped when the file is missing or damaged, or when there's new play that the file doesn't have.
 
 **Checked as it runs**
@@ -100,7 +100,7 @@ The rules, the planner and the generator each have a plain form and a fast one. 
 - What the explanations blame, and the number of the move that `replay` says was refused.
 - Reading and printing scripts, which move each key makes, the words of a hint, and the screen.
 - That only a win leads down, and to the next floor of the same seed.
-- That a damaged save is refused, when a save is due, whether the run has changed since the last one, and reading and writing the file itself.
+- That a damaged save is refused, when a save is due, that the run that a game remembers as saved is the one that it found or last saved, and reading and writing the file itself.
 - That one `q` doesn't leave unless the run is saved.
 - That the program never panics. On the terminal, a panic in handling a key or drawing the screen only undoes that key. One anywhere else ends the program.
 
