@@ -1,7 +1,7 @@
 # Notes
 
 ## Open questions
-- If the save is removed while two games are open, which should write it again? Here it's the first to notice, even if its run is the older. The other can't tell that from newer play, so it leaves the file alone, and quits quietly if it hasn't moved since.
+None.
 
 ## Rules that must always hold
 1. I win a floor exactly when marking has ended, doors lead from the entrance to the treasure, and the marker missed it.
@@ -13,6 +13,9 @@
 7. A seed gives me the same floors, and my moves end the same way, on the terminal and in a script.
 8. No game replaces a run that another has saved since, unless the two save at the same instant.
 9. One `q` never loses my play.
+10. Playing on from a turn gives exactly the floor that I had then. Dropped moves leave no trace in the marker, the verdict or the blame.
+11. What `script` prints leads to exactly my saved position by `new --script`, and by `replay` to the ending that waiting would give.
+12. Looking back changes nothing in my run, apart from `g`'s count, until I play on.
 
 ## Other rules
 - Only the entrance keeps treasure alive. Keys, the stencil and the room that the player stands in don't.
@@ -28,10 +31,16 @@
 - The planner knows the seven tricks. Only if none works does it try them after fitting a key in an empty doorway of the player's room, taking the keys in order, and the sides from north. So a passage may come back on another side, and there may still be no hint in a position that can be won.
 - A retry keeps the same floor and the explored map. Retries and `g` hints are counted, and `i` is free.
 - A retry draws the floor from the seed again. If that isn't the size of the saved one, as after a change to the generator, the explored map starts afresh.
+- The record has one move for each turn of this attempt, so a rest is its waits. Restarting or going down empties it.
+- A save has no record until the next attempt if its moves don't lead from the seed's floor to exactly its position. A save from before there were records counts as having no moves. With no record, `b` says so, and `script` says so and exits with 2.
+- Looking back stops at turn 0 and the present. Returning brings back the message that was there. What's saved is always the present.
+- While looking back, `g` searches the whole attempt, whichever turn is shown, and each press counts a hint. It may choose the present, but never a turn on which the floor is over, even in a win.
+- Which key is in hand isn't recorded. Looking back and playing on leave it as it is, and `new --script` starts with key 1, as a resumed run does.
+- `new --script` allows blank lines and comments around its one script, as `replay` does. A malformed move is refused even if it comes after the floor's end.
 - The run is saved once a second while it changes, on Ctrl-Z and on any orderly exit, so a kill can lose the last second's moves.
 - A game only replaces the run that it last read or saved, or for `new`, the one that it found. If the file has another, a game with unsaved play says "Not saved", and one with none says nothing. A new run is unsaved play, even before its first move.
 - Runs are told apart by what's in them. If another game has saved just the run that I'm playing, it counts as my own save.
-- A save file that's removed during play is written again. One that's damaged or replaced by something else is left alone: the screen says "Not saved" until it's moved away.
+- A save file that's removed during play is written again, by the first game to notice, even if its run is the older. One that's damaged or replaced by something else is left alone: the screen says "Not saved" until it's moved away.
 - A `q` that can't save stays in the game and says why. If the very next key is `q`, it tries once more and leaves, with 0 if that saved and otherwise 2. Any other key acts as usual, and a later `q` asks again. A paste or a resize isn't a key. Ctrl-C, signals and a closed terminal try once, and leave.
 - `new` replaces a saved run without asking, but never a file that isn't one.
 - A FIFO given as the save, or a terminal that takes no output, may hold the game up. Nothing is saved meanwhile. The run is saved if that terminal is closed, but SIGTERM has to wait for it.
