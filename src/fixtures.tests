@@ -96,6 +96,18 @@ pub fn parse_line(line: [u8]) -> Parsed? {
   Parsed { seed: found.seed, depth: found.depth, moves: buffer[..count] }
 }
 
+// Returns a new run in which all of the script's moves have been played.
+pub fn run_after(line: Str) -> Run {
+  parsed = parse_line(line) else panic("the line isn't blank")
+  var current = Run.new(parsed.seed, parsed.depth)
+  for move in parsed.moves { current.play(move) }
+  current
+}
+
+// The last build without records saved these, at `1 1` and after `1 1 s e c1s`.
+pub const old_save_at_start: [u8] = embed "../test/before_records_turn_0.save"
+pub const old_save_in_play: [u8] = embed "../test/before_records_turn_3.save"
+
 // A run's fields, as someone who edits a save can set them.
 pub data Forgery {
   seed: u64 = 1,
@@ -105,12 +117,19 @@ pub data Forgery {
   plan: List<Move>? = none,
   retries: u64 = 0,
   hints: u64 = 0,
+  record: List<Move>? = List<Move>(),
 }
 
 Forgery is Bytes
 
 pub fn Forgery.of(current: Run) -> Forgery {
-  Forgery { seed: current.seed, depth: current.depth, game: current.game, is_seen: current.is_seen }
+  Forgery {
+    seed: current.seed,
+    depth: current.depth,
+    game: current.game,
+    is_seen: current.is_seen,
+    record: current.record,
+  }
 }
 
 pub fn Forgery.run(self) -> Run {

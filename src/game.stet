@@ -203,6 +203,16 @@ pub fn Game.play_out(edit self, moves: [Move]) {
   }
 }
 
+// Returns where the moves lead, or none if one of them is refused.
+pub fn Game.after_all(self, moves: [Move]) -> Game? {
+  var later = copy self
+  for move in moves {
+    later.play(move) catch _ { return none }
+  }
+
+  later
+}
+
 // Returns how the floor would end if the player did nothing more.
 pub fn Game.after_waiting(self) -> Game {
   claim result.position() == @position().after_waiting()

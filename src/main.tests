@@ -3,7 +3,7 @@ import sim
 import tasks
 import extra/tui
 import server/scenarios { CommandResult, HostProcess, becomes_true, run_command, start_command }
-import ./fixtures { Forgery, worn_run }
+import ./fixtures { Forgery, old_save_at_start, old_save_in_play, run_after, worn_run }
 import ./game { Move }
 
 fn with_machine(scene: fn()) { scenarios.run(main, autostart: false, scene) }
@@ -560,5 +560,24 @@ test "without a terminal, it says so and saves nothing" with scenarios {
     result = run_command("new")
     expect result.exit_code == 2 and result.stderr.contains("can't use the terminal")
     expect saved_run() is none
+  })
+}
+
+test "a save from before records plays on, and only has one if it was on turn 0" with scenarios {
+  with_machine(() => {
+    is_at_start = each(true, false)
+    scenarios.write_file(
+      "collector.save",
+      if is_at_start { old_save_at_start } else { old_save_in_play },
+    )
+    process = start_command("", has_terminal: true)
+    press(process, if is_at_start { "jlcj." } else { "." }, "Turn 4:")
+    _ = tasks.sleep(1500ms)
+    press(process, ".", "Turn 5:")
+    expect close(process, :quit) == 0
+
+    var expected = Forgery.of(run_after("1 1 s e c1s . ."))
+    if not is_at_start { expected.record = none }
+    expect saved_run() == expected.run()
   })
 }

@@ -1,4 +1,5 @@
-// A run through all the floors: the game in play, what the player has seen, and the hints.
+// A run through all the floors: the game in play, the moves that led to it, what the player has
+// seen, and the hints.
 import bytes { Bytes }
 import ./barrier { Depth }
 import ./board_planner
@@ -20,6 +21,8 @@ pub type Run {
   plan: List<Move>?,
   pub readonly retries: u64 = 0,
   pub readonly hints: u64 = 0,
+  // This attempt's moves, one for each turn. It's none if a save didn't say what they were.
+  pub readonly record: List<Move>? = List<Move>(),
 }
   claim every pub method {
     if (old self).has_true_plan() { @has_true_plan() }
@@ -66,6 +69,13 @@ pub fn Run.check_plan(edit self) {
   if @plan is some(moves) and not planner.wins(@game, moves) { @plan = none }
 }
 
+// Forgets moves that don't lead to this game. A save from before there were records has no moves,
+// so it only keeps its record on turn 0.
+pub fn Run.check_record(edit self) {
+  moves = @record else return
+  if floors.generate(@seed, @depth).start.after_all(moves) != @game { @record = none }
+}
+
 pub fn Run.is_won(self) -> Bool { @depth == barrier.last_floor and @game.outcome() == :hidden }
 
 pub fn Run.play(edit self, move: Move) {
@@ -85,6 +95,7 @@ pub fn Run.play(edit self, move: Move) {
   proof rules.waiting_is_a_move(@game.position())
   @game.play(move)
   @follow_plan(move)
+  if edit @record is some(moves) { moves.push(move) }
   @look_around()
 }
 
@@ -131,7 +142,7 @@ pub fn Run.retry(edit self, edit memo: floors.Memo) {
   claim @game == floors.generate(@seed, @depth).start and @plan is not none and @has_true_plan()
 
   Floor { start, solution } = memo.generate(@seed, @depth)
-  (@game, @plan) = (start, solution)
+  (@game, @plan, @record) = (start, solution, List<Move>())
   @retries += 1
 
   // The map is of another floor if the save was edited, or made by another version.

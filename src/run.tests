@@ -1,5 +1,5 @@
 import random
-import ./fixtures { parse_line }
+import ./fixtures { parse_line, run_after }
 import ./heap { Side }
 
 fn follow_hints(edit run: Run) {
@@ -160,4 +160,35 @@ test "resting wherever a hint says to wait still wins" (seed: u64, depth: Depth)
   }
 
   expect run.game.outcome() == :hidden
+}
+
+test "the record has a move for each turn, and a rest is its waits" {
+  var run = run_after("1 1 s e")
+  expect run.play(:stamp) fails :blank_stencil
+  run.rest()
+  expect run.game.turn > 3
+  expect run.record == [Move.go(:south), :go(:east)] + List.filled(run.game.turn - 2, Move.wait)
+}
+
+test "restarting or going down begins an empty record, even if there was none" {
+  var run = Run { ..Run.new(1, 1), record: each(none, List<Move>()) }, memo = floors.Memo.new()
+  follow_hints(edit run)
+  if each(true, false) { run.descend() } else { run.retry(edit memo) }
+  expect run.record == List<Move>()
+}
+
+test "moves that don't lead to the game are forgotten, for the rest of the attempt" {
+  (south, east) = (Move.go(:south), Move.go(:east))
+  wrong: List<List<Move>> = [[], [south], [east, :home], [south, :stamp], [south, east, :wait]]
+  var run = Run { ..run_after("1 1 s e"), record: each(wrong) }
+  run.check_record()
+  run.play(:home)
+  run.check_record()
+  expect run == Run { ..run_after("1 1 s e <"), record: none }
+}
+
+test "a floor that isn't its seed's has no record, even on turn 0" {
+  var run = Run { ..Run.new(1, 1), seed: 2 }
+  run.check_record()
+  expect run.record is none
 }

@@ -1,5 +1,5 @@
 // The save file: a checksum, and then the whole run. It holds the heap and the marker themselves,
-// and not moves to replay, so that a later change to the generator can't alter a saved game.
+// and not just moves to replay, so that a later change to the generator can't alter a saved game.
 import bytes
 import crc
 import io
@@ -43,6 +43,7 @@ pub fn load(path: Path) -> Run? {
   file = io.read(path) catch io.Error { reason: :missing, .. } { return none }
   var current = decode(file) else fail Damaged {}
   current.check_plan()
+  current.check_record()
   current
 }
 

@@ -18,6 +18,7 @@ test "a resumed run goes on as the original does" (
   var original = Run.new(seed, depth)
   play_on(edit original, before)
   var resumed = decode(encode(original)) else panic("the save was refused")
+  resumed.check_record()
   expect resumed == original
 
   play_on(edit original, after)
