@@ -5,6 +5,7 @@ import unix { Stderr }
 import ./barrier { Depth }
 import ./board { Board }
 import ./board_floors { Solved, Wanted }
+import ./floors
 import ./game { Move }
 import ./lines { Lines }
 import ./script { Script }
@@ -53,15 +54,18 @@ fn solve_batch(first_seed: u64, last_seed: u64, only: Depth?) -> List<u8> {
   scripts.between(0, wanted.size)
 }
 
+// What `replay` prints besides how each game ends.
+pub data Details { explains: Bool, shows_turns: Bool }
+
 // Prints how each scripted game ends. A line that can't be played is reported on standard error,
 // and the rest still are. Returns whether there were no such lines.
-pub fn replay(take input: io.Reader, explains: Bool) -> Bool {
+pub fn replay(take input: io.Reader, details: Details) -> Bool {
   (is_clean, _) = cores.fold_stream(
     Source { input },
     Source.next,
     :in_order,
     true,
-    batch => replay_batch(batch, explains),
+    batch => replay_batch(batch, details),
     (edit so_far, take passages) => {
       for passage in passages { passage.print() }
       so_far = so_far and passages.all(passage => passage.errors.is_empty())
@@ -147,7 +151,7 @@ fn Answers.passages(self) -> List<Passage> {
   passages
 }
 
-fn replay_batch(batch: Batch, explains: Bool) -> List<Passage> {
+fn replay_batch(batch: Batch, details: Details) -> List<Passage> {
   count = count_breaks(batch.text) + 1
   var answers = Answers { lines: Lines.new(count), first_line: batch.first_line }
   var scripts = List<(Size, Script)>(), next_place = 0
@@ -186,7 +190,10 @@ fn replay_batch(batch: Batch, explains: Bool) -> List<Passage> {
         continue
       }
 
-      answers.lines.write(place, (edit text) => add_result(edit text, parsed, ending, explains))
+      answers.lines.write(place, (edit text) => {
+        if details.shows_turns { player.add_turns(edit text, parsed) }
+        add_result(edit text, parsed, ending, details.explains)
+      })
     }
   })
 
@@ -194,12 +201,29 @@ fn replay_batch(batch: Batch, explains: Bool) -> List<Passage> {
 }
 
 // Scratch space for playing scripts.
-type Player { state: Board = Board.new(), moves: List<Move> = [] }
+type Player {
+  state: Board = Board.new(),
+  moves: List<Move> = [],
+  move_count: Size = 0,
+  memo: floors.Memo = floors.Memo.new(),
+}
 
 fn Player.replay(edit self, floor: Solved, parsed: Script) -> Ending {
-  count = parsed.read_moves(edit @moves)
+  @move_count = parsed.read_moves(edit @moves)
   @state.copy_from(floor.start)
-  script.replay(edit @state, @moves[..count])
+  script.replay(edit @state, @moves[..@move_count])
+}
+
+// Adds a line for each turn of the script that has just been replayed. It's played again by the
+// plain rules, since a Board doesn't know on which turn it marked a room.
+fn Player.add_turns(edit self, edit text: Text, parsed: Script) {
+  var plain = @memo.generate(parsed.seed, parsed.depth).start
+  while not plain.is_over() {
+    move = @moves[..@move_count].get(plain.turn) else Move.wait
+    plain.play(move) catch _ { panic("both forms of the rules refuse the same moves") }
+    story.add_turn(edit text, move, plain)
+    text.push('\n')
+  }
 }
 
 fn add_result(edit text: Text, parsed: Script, ending: Ending, explains: Bool) {

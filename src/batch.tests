@@ -1,29 +1,64 @@
 import random
 import ./fixtures { parse_line, with_slips }
 import ./floors
+import ./game { Game }
 import ./script { Refused }
 
+// The plain version of a turn's line, which compares the marks before and after it.
+fn plain_turn(before: Game, move: Move, after: Game) -> Text {
+  var groups: List<Text> = ["dug", "barrier", "safepoint", "marker"], notation = ""
+  for room, mark in after.marker.marks {
+    if mark is :born_black and before.marker.marks[room] is :unmarked {
+      groups[0].add(" {after.heap.name(u16(room))}")
+    }
+  }
+
+  for shading in after.marker.queue[before.marker.queue.size..] {
+    group = match shading.cause {
+      :barrier(_, _) => 1
+      :safepoint(_) => 2
+      else => 3
+    }
+
+    groups[group].add(" {after.heap.name(shading.room)}")
+  }
+
+  groups.retain(group => group.has(' '))
+  script.add_move(edit notation, move)
+  "turn {before.turn + 1} {notation}: {if groups.is_empty() { "nothing" } else { groups.join("; ") }}"
+}
+
 // The plain version, which plays one line at a time on a Game.
-fn plain_result(line: [u8]) -> Text? {
+fn plain_result(line: [u8], shows_turns: Bool) -> List<Text>? {
   parsed = try parse_line(line)
-  var state = floors.generate(parsed.seed, parsed.depth).start
+  var state = floors.generate(parsed.seed, parsed.depth).start, stepped = copy state
   state.play_out(parsed.moves) catch reason { fail Refused { number: state.turn + 1, reason } }
   outcome = state.outcome() else panic("a replay runs to the floor's end")
-  "{parsed.seed} {parsed.depth} {outcome.name} on turn {state.turn}: {try story.ending(state)}"
+  var told = List<Text>()
+  while shows_turns and stepped.turn < state.turn {
+    (before, move) = (copy stepped, parsed.moves.get(stepped.turn) else Move.wait)
+    stepped.play(move) catch _ { panic("it has been played once") }
+    told.push(plain_turn(before, move, stepped))
+  }
+
+  told.push(
+    "{parsed.seed} {parsed.depth} {outcome.name} on turn {state.turn}: {try story.ending(state)}"
+  )
+  told
 }
 
 type Printed = output(Text) | error(Text)
 
-fn plain_report(batch: Batch) -> List<Printed> {
+fn plain_report(batch: Batch, shows_turns: Bool) -> List<Printed> {
   var report = List<Printed>()
   for place, line in batch.text.lines() {
-    result = plain_result(line) catch e {
+    result = plain_result(line, shows_turns) catch e {
       problem: LogLine = "collector: line {batch.first_line + place}: {e}"
       report.push(:error("{problem}\n"))
       none
     }
 
-    if result is some(text) { report.push(:output("{text}\n")) }
+    if result is some(told) { report.append(told.map(text => Printed.output("{text}\n"))) }
   }
 
   report
@@ -60,5 +95,8 @@ test "a batch of mixed lines is reported as it would be a line at a time" (seed:
   }
 
   batch = Batch { text: text.into_bytes(), first_line: 41 }
-  expect printed(replay_batch(batch, true)) == plain_report(batch)
+  for shows_turns in [false, true] {
+    expect printed(replay_batch(batch, Details { explains: true, shows_turns }))
+      == plain_report(batch, shows_turns)
+  }
 }

@@ -37,6 +37,7 @@ type Count = u64 where it >= 1
 data Replay {
   file: cli.File?,  // the scripts, which otherwise come from standard input
   explain: Bool,    // say why each game ended as it did
+  turns: Bool,      // list what was marked on each turn
 }
 
 Options is cli.Cli { command as "COMMAND" }
@@ -78,7 +79,8 @@ fn run_command_line(options: Options) -> u8 {
       0
     }
     :replay(replay) => {
-      if batch.replay(io.reader_or_stdin(replay.file?.path()), replay.explain) { 0 } else { 1 }
+      details = batch.Details { explains: replay.explain, shows_turns: replay.turns }
+      if batch.replay(io.reader_or_stdin(replay.file?.path()), details) { 0 } else { 1 }
     }
   }
 }

@@ -32,7 +32,7 @@ const letters: [Ascii; 4] = ['n', 'e', 's', 'w']
 
 fn letter(side: Side) -> Ascii { letters[Int(side)] }
 
-fn add_move(edit text: Text, move: Move) {
+pub fn add_move(edit text: Text, move: Move) {
   match move {
     :go(side) => text.push(letter(side))
     :home => text.push('<')

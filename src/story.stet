@@ -1,8 +1,39 @@
-// Puts into words how a floor ended, and what gave the player away.
+// Puts into words what a turn marked, how a floor ended, and what gave the player away.
 import ./barrier { Change }
-import ./game { Game, Outcome }
+import ./game { Game, Move, Outcome }
 import ./heap { RoomId, Width }
-import ./marker { Shading }
+import ./marker { Cause, Shading }
+import ./script
+
+// Adds a line such as `turn 24 d1n: dug L6; barrier M7; marker F1`, for the move that has just been
+// played.
+pub fn add_turn(edit text: Text, move: Move, after: Game) {
+  var groups = List<Text>()
+  if move is :dig(_, side) and after.door(side) is some(room) {
+    groups.push("dug {after.heap.name(room)}")
+  }
+
+  shadings = after.marker.queue.filter(shading => shading.turn == after.turn)
+  for shader in Shader.all {
+    names = shadings
+      .filter(shading => shader_of(shading.cause) == shader)
+      .map(shading => after.heap.name(shading.room))
+    if not names.is_empty() { groups.push("{shader.name} {names.join(" ")}") }
+  }
+
+  text.add("turn {after.turn} ")
+  script.add_move(edit text, move)
+  text.add(": {if groups.is_empty() { "nothing" } else { groups.join("; ") }}")
+}
+
+// A turn's line has its groups in this order.
+type Shader = barrier | safepoint | marker
+
+table shader_of(cause: Cause) -> Shader {
+  :barrier(_, _)          => :barrier
+  :safepoint(_)           => :safepoint
+  :root or :door(_, _, _) => :marker
+}
 
 // Returns how the mark came to `room`, from the shading that began it to the room's own. The first
 // is the entrance, a barrier or a safepoint, and each of the others came through a door of the one
