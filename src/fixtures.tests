@@ -2,6 +2,7 @@
 import bytes { Bytes }
 import random { Rng }
 import ./barrier { Depth }
+import ./floors
 import ./game { Game, Key, Move }
 import ./heap { Heap, Kind, Room, RoomId, Side }
 import ./run { Run }
@@ -102,6 +103,18 @@ pub fn run_after(line: Str) -> Run {
   var current = Run.new(parsed.seed, parsed.depth)
   for move in parsed.moves { current.play(move) }
   current
+}
+
+// Plays a solution with slips in it, and returns the run as it was on each turn, from turn 0.
+pub fn attempt_history(seed: u64, depth: Depth) -> List<Run> {
+  var current = Run.new(seed, depth), rng = random.new(seed)
+  var history: List<Run> = [current]
+  for move in with_slips(edit rng, floors.generate(seed, depth).solution) {
+    current.play(move) catch _ { continue }
+    history.push(current)
+  }
+
+  history
 }
 
 // The last build without records saved these, at `1 1` and after `1 1 s e c1s`.

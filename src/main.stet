@@ -8,6 +8,7 @@ import ./play
 import ./run { Run }
 import ./save
 import ./scene { Scene }
+import ./script
 
 // Hide treasure from an incremental garbage collector.
 // With no command, it resumes the saved run, or starts one.
@@ -18,13 +19,17 @@ data Options {
 
 type Command =
   | new(New)        // start a run, in place of the saved one
+  | script          // print the saved attempt as a script
   | solve(Solve)    // print winning scripts, one floor to a line
   | replay(Replay)  // play scripts, and print how each ends
 
 data New {
-  seed: u64?,        // the same seed gives the same floors
-  floor: Depth = 1,  // the floor to start on
+  seed: u64?,     // the same seed gives the same floors
+  floor: Depth?,  // the floor to start on, which is otherwise 1
+  script: Text?,  // a seed, a floor and the moves to begin with
 }
+  where script is none or (seed is none and floor is none),
+    "--script can't go with --seed or --floor"
 
 data Solve {
   seed: u64,         // the first seed
@@ -51,29 +56,52 @@ claim before save.store(path, _) { save.load(path) returned _ }
 claim never uses files except [files.read, save.store]
 claim never uses files except [files.read, play.Sitting.save_changes]
 
-// Even a new run reads the old save first, so that it doesn't start if it couldn't be saved there.
-fn start_playing(file: cli.File?, new: New?) -> u8 {
-  path: Path = if file is some(named) { named.path() } else { "collector.save" }
-  saved = save.load(path) catch save.Damaged(_) {
-    return io.report(
-      2,
-      "collector: {path.display()} is damaged, or isn't a saved game, so it's been left alone",
-    )
-  }
+fn save_path(file: cli.File?) -> Path {
+  if file is some(named) { named.path() } else { "collector.save" }
+}
 
-  if new is none and saved is some(current) {
+fn report_damage(path: Path) -> u8 {
+  io.report(
+    2,
+    "collector: {path.display()} is damaged, or isn't a saved game, so it's been left alone",
+  )
+}
+
+fn New.run(self) -> Run {
+  if @script is some(line) { return script.start_run(line) }
+  Run.new(@seed else u64(Random.below(1_000_000)), @floor else 1)
+}
+
+// Even a new run reads the old save before it's played, so that it doesn't start if it couldn't be
+// saved there. A bad script is refused before that.
+fn start_playing(path: Path, new: New?) -> u8 {
+  chosen: Run? = if new is some(choice) { choice.run() } else { none }
+  saved = save.load(path) catch save.Damaged(_) { return report_damage(path) }
+  if chosen is none and saved is some(current) {
     return play.on_terminal(path, Scene.new(App.new(current)), current)
   }
 
-  choice = new else New { seed: none }
-  fresh = Run.new(choice.seed else u64(Random.below(1_000_000)), choice.floor)
+  fresh = chosen else New { seed: none, floor: none, script: none }.run()
   play.on_terminal(path, Scene.new(App { ..App.new(fresh), shows_help: saved is none }), saved)
 }
 
+fn print_script(path: Path) -> u8 {
+  claim never uses files except [files.read]
+
+  saved = save.load(path) catch save.Damaged(_) { return report_damage(path) }
+  current = saved else return io.report(2, "collector: no saved run")
+  line = script.of_attempt(current)
+    else return io.report(2, "collector: the saved attempt has no record of its moves")
+  Console.print(line)
+  0
+}
+
 fn run_command_line(options: Options) -> u8 {
-  command = options.command else return start_playing(options.save, none)
+  path = save_path(options.save)
+  command = options.command else return start_playing(path, none)
   match command {
-    :new(new) => start_playing(options.save, new)
+    :new(new) => start_playing(path, new)
+    :script => print_script(path)
     :solve(solve) => {
       batch.solve(solve.seed, solve.seed + (solve.count - 1), solve.floor)
       0
@@ -85,7 +113,14 @@ fn run_command_line(options: Options) -> u8 {
   }
 }
 
+// A repeated option usually has its last value, but a second script mustn't replace the first.
+fn read_options() -> Options {
+  options = cli.read<Options>("collector")
+  has_script = options.command is some(:new(new)) and new.script is not none
+  if has_script { cli.read<Options>("collector", reject_repeats: true) } else { options }
+}
+
 fn main() -> u8 {
-  options = cli.read<Options>("collector") catch e { return cli.report(e) }
+  options = read_options() catch e { return cli.report(e) }
   run_command_line(options) catch e { io.report(2, "collector: {e}") }
 }

@@ -3,8 +3,11 @@ import sim
 import tasks
 import extra/tui
 import server/scenarios { CommandResult, HostProcess, becomes_true, run_command, start_command }
-import ./fixtures { Forgery, old_save_at_start, old_save_in_play, run_after, worn_run }
+import ./fixtures {
+  Forgery, attempt_history, old_save_at_start, old_save_in_play, run_after, worn_run,
+}
 import ./game { Move }
+import ./story
 
 fn with_machine(scene: fn()) { scenarios.run(main, autostart: false, scene) }
 
@@ -717,5 +720,80 @@ test "a line with a problem prints no turns" with scenarios {
         stdout: "turn 1 xe: nothing\n20 2 swept on turn 1\n",
         stderr: "collector: line 1: move 9 is refused: there's no door on that side\n",
       }
+  })
+}
+
+test "script prints what new --script played and what was typed after it" with scenarios {
+  with_machine(() => {
+    process = start_command("--save other new --script '1 1 s e ..'", has_terminal: true)
+    press(process, " ", "Turn 4:")
+    press(process, "2cj", "Turn 5:")
+    expect close(process, :quit) == 0
+
+    before = scenarios.read_file_bytes("other")
+    expect run_command("--save other script") == CommandResult { stdout: "1 1 s e . . c2s\n" }
+    expect scenarios.read_file_bytes("other") == before and saved_run() is none
+  })
+}
+
+test "what script prints leads to the saved run, and replays to what waiting gives" (
+  seed: u64,
+  depth: Depth,
+  turns_back: u8,
+) with scenarios {
+  history = attempt_history(seed, depth)
+  played = history[history.size - 1 - turns_back % history.size]
+  ending = story.ending(played.game.after_waiting()) else panic("waiting ends the floor")
+  with_machine(() => {
+    scenarios.write_file("collector.save", save.encode(played))
+    printed = run_command("script").stdout
+    expect explained(printed).stdout.ends_with(": {ending}\n")
+
+    process = start_command("--save other new --script '{printed.trim()}'", has_terminal: true)
+    expect close(process, :quit) == 0 and saved_run("other") == played
+  })
+}
+
+test "script says why it has nothing to print" with scenarios {
+  with_machine(() => {
+    expect run_command("script")
+      == CommandResult { exit_code: 2, stderr: "collector: no saved run\n" }
+    expect scenarios.read_file_bytes("collector.save") is none
+
+    scenarios.write_file("notes", "not a saved game\n")
+    damaged = run_command("--save notes script")
+    expect damaged == run_command("--save notes")
+    expect damaged.exit_code == 2 and damaged.stdout == "" and damaged.stderr.contains("damaged")
+
+    forged = Forgery { ..Forgery.of(run_after("1 1 s")), record: [Move.wait] }
+    for file in [copy old_save_in_play, save.encode(forged.run())] {
+      scenarios.write_file("collector.save", file)
+      expect run_command("script") == CommandResult {
+        exit_code: 2,
+        stderr: "collector: the saved attempt has no record of its moves\n",
+      }
+    }
+
+    scenarios.write_file("collector.save", old_save_at_start)
+    expect run_command("script") == CommandResult { stdout: "1 1\n" }
+  })
+}
+
+test "new refuses a bad script before it looks at the save or the terminal" with scenarios {
+  with_machine(() => {
+    scenarios.write_file("collector.save", "shopping list")
+    (arguments, reason) = each(
+      ("'1 1 s n n'", "move 3 is refused: there's no door on that side"),
+      ("'1 1 s q'", "move 2 isn't one that the game has"),
+      ("'1 8'", "expected a floor"),
+      ("''", "expected one script"),
+      ("'1 1' --seed 1", "--script can't go with --seed or --floor"),
+      ("'1 1' --floor 1", "--script can't go with --seed or --floor"),
+      ("'1 1' --script '2 1'", "--script was given twice"),
+    )
+
+    result = run_command("new --script {arguments}")
+    expect result.exit_code == 2 and result.stdout == "" and result.stderr.contains(reason)
+    expect scenarios.read_file("collector.save") == "shopping list"
   })
 }

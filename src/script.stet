@@ -3,6 +3,7 @@ import ./barrier { Depth }
 import ./board { Board }
 import ./game { Key, Move, Refusal }
 import ./heap { Side }
+import ./run { Run }
 import ./story { Ending }
 import ./tables { tabulate }
 
@@ -19,6 +20,12 @@ pub Malformed is Shown {
       :move(number) => "move {number} isn't one that the game has"
     }
   }
+}
+
+pub data NotOneScript {}
+
+pub NotOneScript is Shown {
+  fn text(self) -> LogLine { "expected one script: a line with a seed, a floor and moves" }
 }
 
 // The move with this number, counting from 1, couldn't be made.
@@ -69,6 +76,18 @@ pub fn add_line(edit text: Text, seed: u64, depth: Depth, moves: [Move]) {
     add_move(edit text, move)
     was_waiting = move is :wait
   }
+}
+
+// Returns the run's attempt with a word for each turn, or none if it has no record.
+pub fn of_attempt(current: Run) -> Text? {
+  moves = try current.record
+  var text = "{current.seed} {current.depth}"
+  for move in moves {
+    text.push(' ')
+    add_move(edit text, move)
+  }
+
+  text
 }
 
 // Reads the seed and the floor. Returns none for a line that's blank or only a comment.
@@ -171,4 +190,22 @@ pub fn replay(edit state: Board, moves: [Move]) -> Ending {
 
   state.play_out(moves) catch reason { fail Refused { number: state.turn + 1, reason } }
   state.ending()
+}
+
+// Starts a run with the moves of the text's one script, as far as the floor's end.
+pub fn start_run(text: [u8]) -> Run {
+  var scripts = List<Script>()
+  for line in text.split('\n') {
+    if parse(line) is some(parsed) { scripts.push(parsed) }
+  }
+
+  [only] = scripts else fail NotOneScript {}
+  var moves = List<Move>(), started = Run.new(only.seed, only.depth)
+  count = only.read_moves(edit moves)
+  for at, move in moves[..count] {
+    if started.game.is_over() { break }
+    started.play(move) catch reason { fail Refused { number: at + 1, reason } }
+  }
+
+  started
 }

@@ -1,4 +1,4 @@
-import ./fixtures { Parsed, corridor, parse_line }
+import ./fixtures { Parsed, attempt_history, corridor, parse_line, run_after }
 import ./game { Game }
 
 fn line_of(parsed: Parsed) -> Text {
@@ -97,4 +97,22 @@ test "any mix of pieces is read as the plain parser does" (choices: List<u8>) {
     "n", "e", " ", " ", "..", "<", "t", "p", "c1e", "f3w", "xs", "rnw", "\t", "d2", "#", "r",
   ]
   expect_plain_reading("7 2 " + choices.map(choice => pieces[choice % 16]).join(""))
+}
+
+test "an attempt's script starts just that run" (seed: u64, depth: Depth) {
+  history = attempt_history(seed, depth)
+  for played in [history[0], history[history.size / 2], history[history.size - 1]] {
+    line = of_attempt(played) else panic("there's no record")
+    expect line.split(' ').count() == 2 + played.game.turn
+    expect start_run(line) == played
+  }
+}
+
+test "a run starts from one script, and plays it no further than the floor's end" {
+  expect start_run(each("1 1 se", "1 1 s e\r\n", "# mine\n\n1 1 s e # so far\n"))
+    == run_after("1 1 s e")
+  expect start_run(each("", " \n", "# 1 1", "1 1 s\n1 1 e", "1 1 # one\n2 1")) fails NotOneScript {}
+  expect start_run("1 1 s\ne") fails :seed
+  expect start_run("20 2 xe p .") == run_after("20 2 xe")
+  expect start_run("20 2 xe q") fails :move(2)
 }
