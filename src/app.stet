@@ -12,11 +12,15 @@ import ./story
 // A command that's waiting for a direction.
 pub type Pending = cut_key | fit | brick | dig | swap | swap_with(Side)
 
+// The turn that the player is looking back at, and what's said of it.
+pub data Past { run: Run, message: Text }
+
 pub data App {
-  run: Run,
+  run: Run,  // always the present
   message: Text,
   key: Key = 0,  // the key in the player's hand
   pending: Pending? = none,
+  past: Past? = none,
   shows_whole_map: Bool = false,
   shows_help: Bool = false,
   save_problem: Text? = none,
@@ -59,6 +63,19 @@ pub fn App.forecast(self) -> (Outcome, Int) {
   (outcome, last_turn - @run.game.turn)
 }
 
+// These three are for the turn that's on the screen.
+pub fn App.shown_run(self) -> read Run {
+  if @past is some(past) { past.run } else { @run }
+}
+
+pub fn App.shown_message(self) -> Str {
+  if @past is some(past) { past.message } else { @message }
+}
+
+pub fn App.shown_forecast(self) -> (Outcome, Int) {
+  if @past is some(past) { board.forecast(past.run.game) } else { @forecast() }
+}
+
 // Works out the forecast, so that it can be kept for as long as it's true.
 pub fn App.look_ahead(edit self) {
   claim if (old self).has_true_outlook() { @has_true_outlook() }
@@ -99,10 +116,50 @@ pub fn App.press(edit self, key: tui.Key) {
   match key {
     :char('?') => @shows_help = true
     :char('m') => @shows_whole_map = not @shows_whole_map
+    _ if @past is not none => @press_in_past(key)
+    :char('b') => @look_back()
     :char('i') => @say(lessons.lesson(@run.depth).idea)
     :escape => @say(situation(@run))
     else => if @run.game.is_over() { @press_after_end(key) } else { @press_in_play(key) }
   }
+}
+
+fn App.look_back(edit self) {
+  if @run.record is none {
+    return @say("This attempt has no record of its moves to look back over. The next one will.")
+  }
+
+  @show_turn(@run.game.turn)
+}
+
+table turns_stepped(side: Side) -> Int {
+  :west  => -1
+  :east  => 1
+  :north => -10
+  :south => 10
+}
+
+fn App.press_in_past(edit self, key: tui.Key) {
+  turn = @shown_run().game.turn
+  if direction(key) is some(side) {
+    return @show_turn((turn + turns_stepped(side)).clamp(0, @run.game.turn))
+  }
+
+  match key {
+    :escape | :char('b') => @past = none
+    else => {}
+  }
+}
+
+fn App.show_turn(edit self, turn: Size) {
+  then = @run.at_turn(turn, edit @memo)
+  var message = "Looking back: turn {turn} of {@run.game.turn}"
+  if then.record is some([.., move]) {
+    message.push('\n')
+    story.add_turn(edit message, move, then.game)
+  }
+
+  @past = Past { run: then, message }
 }
 
 fn App.press_after_end(edit self, key: tui.Key) {

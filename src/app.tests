@@ -1,6 +1,6 @@
 import random
 import ./barrier { Depth }
-import ./fixtures { with_slips }
+import ./fixtures { Forgery, with_slips }
 
 fn App.type_keys(edit self, keys: Str) {
   for char in keys.chars {
@@ -69,7 +69,7 @@ test "the player is told at once what the barrier noticed" {
 }
 
 test "no keys make it panic" (depth: Depth, choices: List<u8>) {
-  keys = "hjklhjklhjkl123cfxdstp<.zgRim\n\x1b".char_list()
+  keys = "hjklhjklhjkl123cfxdstp<.zgRimb\n\x1b".char_list()
   var state = App.new(Run.new(1, depth))
   for choice in choices { state.type_keys("{keys[Int(choice) % keys.size]}") }
   expect not state.message.is_empty()
@@ -85,4 +85,47 @@ test "a forecast that's kept is still what waiting does" (seed: u64, depth: Dept
     expect state.forecast()
       == (idle.outcome() else panic("waiting ends the floor"), idle.turn - state.run.game.turn)
   }
+}
+
+// This loses on turn 39.
+const lost = "{approach}xlzz"
+
+fn App.turn_shown(self) -> Size? { @past?.run.game.turn }
+
+test "looking back steps by one or ten, and stops at turn 0 and the present" {
+  (keys, turn) = each(
+    ("", 39),
+    ("h←", 37),
+    ("k↑", 19),
+    ("kl→", 31),
+    ("kkkj↓", 29),
+    ("hjl", 39),
+    ("kkkkh", 0),
+    ("kkkkl", 1),
+  )
+  expect after_typing("{lost}b{keys}").turn_shown() == turn
+  expect after_typing("b{keys}").turn_shown() == 0
+}
+
+test "m and ? work while looking back, and other keys do nothing" {
+  before = each(approach, lost) + "bh"
+  expect after_typing("{before}23cfxdstp<.zRi ") == after_typing(before)
+  expect after_typing("{before}m") == App { ..after_typing(before), shows_whole_map: true }
+  expect after_typing("{before}?").shows_help
+  expect after_typing("{before}?{each("b", "\n", "h")}") == after_typing(before)
+}
+
+test "returning from any turn finds everything as it was" {
+  before = after_typing(each("{approach}2g", lost))
+  var state = copy before
+  state.type_keys("b{each("", "h", "kkkk")}{each("b", "\x1b")}")
+  expect App { ..state, memo: before.memo } == before
+}
+
+test "with no record, b says so until the next attempt" {
+  var state = App.new(Forgery { ..Forgery.of(after_typing("j").run), record: none }.run())
+  state.type_keys("lb")
+  expect state.past is none and state.message.contains("no record")
+  state.type_keys("Rjb")
+  expect state.turn_shown() == 1
 }

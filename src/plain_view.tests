@@ -10,7 +10,7 @@ import ./lessons
 import ./map
 import ./run { Run }
 import ./screen { Screen }
-import ./view { help, key_lines }
+import ./view { help, key_lines_of }
 
 const dim = Style { dim: true }
 const bold = Style { bold: true }
@@ -31,19 +31,19 @@ pub fn show(state: App, columns: Int) {
       ui.separator()
     }
 
-    ui.text(state.message, style: message_style(state.run.game))
+    ui.text(state.shown_message(), style: message_style(state.shown_run().game))
   })
 
-  for line in key_lines { ui.label(line, style: dim) }
+  for line in key_lines_of(state) { ui.label(line, style: dim) }
 }
 
 fn draw_map(edit frame: tui.Frame, state: App) {
   var out = Screen.new((frame.columns, frame.rows))
   area = out.area(0, 0, frame.columns, frame.rows)
   if state.shows_whole_map {
-    map.draw_whole(edit out, area, state.run)
+    map.draw_whole(edit out, area, state.shown_run())
   } else {
-    map.draw_close(edit out, area, state.run)
+    map.draw_close(edit out, area, state.shown_run())
   }
 
   frame.put_frame(0, 0, frame_of(out))
@@ -73,7 +73,7 @@ fn message_style(state: Game) -> Style {
 }
 
 fn sidebar(state: App) {
-  now = state.run.game
+  now = state.shown_run().game
   kind = now.heap.rooms[now.player].kind
   ui.label(
     "In {room_text(now, now.player)}{if kind is :plain { "" } else { ", {kind.name}" }}",

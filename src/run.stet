@@ -152,6 +152,19 @@ pub fn Run.retry(edit self, edit memo: floors.Memo) {
   }
 }
 
+// Returns the run as it was on that turn of this attempt, but with the present map and counts.
+pub fn Run.at_turn(self, turn: Size, edit memo: floors.Memo) -> Run {
+  require turn <= @game.turn
+
+  if turn == @game.turn { return self }
+  moves = (@record else panic("only a run with a record looks back"))[..turn]
+  Floor { start, solution } = memo.generate(@seed, @depth)
+  then = start.after_all(moves) else panic("these moves have been played before")
+  var past = Run { ..self, game: then, plan: solution, record: copy moves }
+  for move in moves { past.follow_plan(move) }
+  past
+}
+
 // Goes down to the next floor, if this one is won and isn't the last.
 pub fn Run.descend(edit self) {
   if @game.outcome() != :hidden or @depth == barrier.last_floor { return }

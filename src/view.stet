@@ -9,10 +9,19 @@ import ./map
 import ./run { Run }
 import ./screen { Area, Ink, Paragraph, Screen }
 
-pub const key_lines = [
+const keys_in_play = [
   "arrows go  < home  . wait  z rest  1-3 key  c cut  f fit  x brick  d dig",
   "t trace  p stamp  s swap  m map  i idea  g guide  R restart  ? help  q quit",
 ]
+
+const keys_in_past = [
+  "← → or h l: one turn back, forward    ↑ ↓ or k j: ten turns back, forward",
+  "Esc or b return  m map  ? help  q quit",
+]
+
+pub fn key_lines_of(state: App) -> [Str; 2] {
+  if state.past is none { keys_in_play } else { keys_in_past }
+}
 
 pub const help = """
   Rooms are objects, and one-way doors are references. After each of your
@@ -48,15 +57,16 @@ pub fn View.draw(edit self, edit out: Screen, state: App) {
   if state.shows_help { return help_page(edit out) }
 
   (columns, rows) = (out.columns, out.rows)
+  key_lines = key_lines_of(state)
   title(edit out, state.run)
 
   // The title, the rule, the message and the keys have their rows first, but the map keeps one.
   map_rows = max(rows - 2 - message_rows - key_lines.size, 1)
   map_area = out.area(0, 1, columns - sidebar_columns - 1, map_rows)
   if state.shows_whole_map {
-    map.draw_whole(edit out, map_area, state.run)
+    map.draw_whole(edit out, map_area, state.shown_run())
   } else {
-    map.draw_close(edit out, map_area, state.run)
+    map.draw_close(edit out, map_area, state.shown_run())
   }
 
   out.gutter = min(map_area.columns + 1, columns)
@@ -72,9 +82,9 @@ pub fn View.draw(edit self, edit out: Screen, state: App) {
     out.fill(lower, 0, 0, '─', :dim)
   }
 
-  @message.wrap(state.message, columns)
+  @message.wrap(state.shown_message(), columns)
   message_area = out.area(0, lower.top + 1, columns, message_rows)
-  ink = message_ink(state.run.game)
+  ink = message_ink(state.shown_run().game)
   out.paragraph(message_area, 0, @message, ink)
   for at, line in key_lines { out.label(lower, 1 + message_rows + at, line, :dim) }
   if lower.rows < 1 + message_rows + key_lines.size {
@@ -131,7 +141,7 @@ fn Rows.finish(edit self, edit out: Screen, ink: Ink = :plain) {
 }
 
 fn View.sidebar(edit self, edit out: Screen, area: Area, state: App) {
-  now = state.run.game
+  now = state.shown_run().game
   var rows = Rows { area }
   rows.text.add("In ")
   add_room(edit rows.text, now, now.player)
@@ -201,7 +211,7 @@ fn add_bearing(edit text: Text, state: Game) {
 }
 
 fn marker_status(edit out: Screen, edit rows: Rows, shown: App) {
-  state = shown.run.game
+  state = shown.shown_run().game
   rows.text.add("Turn {state.turn}: marker ")
   if state.marker.next_door() is some((room, _)) {
     rows.text.add("in ")
@@ -215,7 +225,7 @@ fn marker_status(edit out: Screen, edit rows: Rows, shown: App) {
   rows.finish(edit out)
   if state.is_over() { return rows.finish(edit out) }
 
-  (outcome, turns) = shown.forecast()
+  (outcome, turns) = shown.shown_forecast()
   rows.text.add(" {outcome.name} in {turns} if you wait")
   rows.finish(edit out, if outcome is :hidden { :green } else { :yellow })
 }

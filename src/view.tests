@@ -1,9 +1,10 @@
 import random
 import extra/term_ui as ui
 import ./barrier { Depth }
-import ./fixtures { Forgery }
+import ./fixtures { Forgery, attempt_history, run_after }
 import ./frames { appearance, frame_of }
 import ./plain_view
+import ./story
 
 fn App.send_keys(edit self, keys: Str) {
   var parser = tui.InputParser.new(100)
@@ -36,7 +37,7 @@ fn expect_plain_look(edit drawer: View, state: App, size: (Int, Int)) {
 test "it looks as the plain view does, as a game goes on" (depth: Depth, choices: List<u8>) {
   keys = [
     "l", "j", "k", "h", "2", "cl", "cj", "fh", "fk", "xl", "dj", "t", "p", "slk", "<", "z", "m",
-    "i", "R",
+    "i", "R", "bh", "bk",
   ]
   var state = App.new(Run.new(2, depth)), drawer = View.new()
   for choice in choices.first_items(12) {
@@ -51,7 +52,7 @@ test "it looks as the plain view does, as a game goes on" (depth: Depth, choices
 
 test "it looks as the plain view does, at any size" (columns: u8, rows: u8, keys: u8) {
   var state = App.new(Run.new(1, 7)), drawer = View.new()
-  state.send_keys(["", "?", "m", "zzz", "tl"][keys % 5])
+  state.send_keys(["", "?", "m", "zzz", "tl", "zzbh"][keys % 6])
   if keys % 7 == 3 { state.save_problem = "Not saved: the disk is full" }
   expect_plain_look(edit drawer, state, (1 + columns % 100, 1 + rows % 30))
 }
@@ -78,7 +79,7 @@ test "any key closes the help, and does nothing else" {
 
 test "nothing is cut short on a terminal of 80 by 24" {
   state = App.new(Run.new(1, each(1..8)))
-  expect not screen_after(each("", "i", "?", "m", "t", "zzz"), state).contains("…")
+  expect not screen_after(each("", "i", "?", "m", "t", "zzz", "b", "zzzb"), state).contains("…")
 }
 
 test "the longest seed leaves room for the count of hints" {
@@ -151,4 +152,31 @@ test "the last words fit too" {
 
 test "a tiny terminal doesn't make it panic" {
   expect screen_after(each("j", "m", "?"), size: (each(1, 20, 34), each(1, 9))) succeeds
+}
+
+test "looking back shows the turn, its line and the keys" {
+  lost = App.new(run_after("1 1 s e s e e e xe {".".repeat(32)}"))
+  text = screen_after("bkkkhhhhh", lost)
+  expect message_on(text) == "Looking back: turn 4 of 39 turn 4 e: marker B3 A4"
+  expect text.contains(each("spotted in 18 if you wait", "h l: one turn", "k j: ten", "Esc or b"))
+  expect message_on(screen_after("bkkkk", lost)) == "Looking back: turn 0 of 39"
+}
+
+test "each turn looks as it did then, on the present map" (seed: u64, depth: Depth, gap: u8) {
+  history = attempt_history(seed, depth)
+  present = history[history.size - 1]
+  var state = App.new(present)
+  state.look_ahead()
+  state.send_keys("b{"k".repeat(history.size / 10 + 1)}")
+  step = 3 + Int(gap % 16)
+  for turn in 0..history.size by step {
+    then = Forgery { ..Forgery.of(history[turn]), is_seen: present.is_seen }.run()
+    text = screen_after("", state)
+    expect text.lines()[..18] == screen_after("", App.new(then)).lines()[..18]
+
+    var expected = "Looking back: turn {turn} of {present.game.turn} "
+    if then.record is some([.., move]) { story.add_turn(edit expected, move, then.game) }
+    expect message_on(text) == expected.trim_end()
+    state.send_keys("j".repeat(step / 10) + "l".repeat(step % 10))
+  }
 }
