@@ -146,20 +146,31 @@ fn App.press_in_past(edit self, key: tui.Key) {
   }
 
   match key {
-    :escape | :char('b') => @past = none
+    :enter if turn < @run.game.turn => @play_on_from(turn)
+    :enter | :escape | :char('b') => @past = none
+    :char('g') => {
+      latest = @run.last_chance(edit @memo)
+      @show_turn(latest, ", the latest from which the guide can win.")
+    }
     else => {}
   }
 }
 
-fn App.show_turn(edit self, turn: Size) {
+fn App.show_turn(edit self, turn: Size, remark: Str = "") {
   then = @run.at_turn(turn, edit @memo)
-  var message = "Looking back: turn {turn} of {@run.game.turn}"
+  var message = "Looking back: turn {turn} of {@run.game.turn}{remark}"
   if then.record is some([.., move]) {
     message.push('\n')
     story.add_turn(edit message, move, then.game)
   }
 
   @past = Past { run: then, message }
+}
+
+fn App.play_on_from(edit self, turn: Size) {
+  @run.play_on_from(turn, edit @memo)
+  (@past, @outlook) = (none, none)
+  @say("You play on from turn {turn}.")
 }
 
 fn App.press_after_end(edit self, key: tui.Key) {

@@ -87,8 +87,9 @@ test "a forecast that's kept is still what waiting does" (seed: u64, depth: Dept
   }
 }
 
-// This loses on turn 39.
+// These both end on turn 39.
 const lost = "{approach}xlzz"
+const won = "{approach}clxl<fkz"
 
 fn App.turn_shown(self) -> Size? { @past?.run.game.turn }
 
@@ -116,9 +117,9 @@ test "m and ? work while looking back, and other keys do nothing" {
 }
 
 test "returning from any turn finds everything as it was" {
-  before = after_typing(each("{approach}2g", lost))
+  before = after_typing(each("{approach}2g", lost, won))
   var state = copy before
-  state.type_keys("b{each("", "h", "kkkk")}{each("b", "\x1b")}")
+  state.type_keys("b{each("", "h", "kkkk")}{each("b", "\x1b", "jjjj\n")}")
   expect App { ..state, memo: before.memo } == before
 }
 
@@ -128,4 +129,37 @@ test "with no record, b says so until the next attempt" {
   expect state.past is none and state.message.contains("no record")
   state.type_keys("Rjb")
   expect state.turn_shown() == 1
+}
+
+test "g finds the latest turn that the guide can win from, whichever is shown" {
+  (before, turn) = each(("{approach}xl", 6), (lost, 6), (approach, 6), (won, 38), ("", 0))
+  state = after_typing("{before}b{each("", "kkkk")}g")
+  expect state.turn_shown() == turn and state.shown_message().contains("the guide can win")
+  expect state.run.hints == 1 and state.run.retries == 0
+}
+
+test "dropped moves leave no trace in the forecast, the verdict or the blame" {
+  var state = after_typing("{approach}{each("xl", "clxlfl", "clxl<fkz")}")
+  state.look_ahead()
+  state.type_keys("bkkkkllllll\n")
+  expect state.past is none and state.run.retries == 1 and state.forecast() == (:spotted, 16)
+
+  state.type_keys("zz")
+  expect state.run.game == after_typing("{approach}zz").run.game
+  expect state.message.contains("which still led to the treasure")
+}
+
+test "no keys change the run while looking back, apart from g's count" (
+  depth: Depth,
+  choices: List<u8>,
+) {
+  keys = "hjklhjkl123cfxdstp<.zgRim".char_list()
+  var state = after_typing("lljtlz", depth), expected = copy state.run, memo = floors.Memo.new()
+  state.type_keys("b")
+  for choice in choices.first_items(30) {
+    key = keys[Int(choice) % keys.size]
+    state.type_keys("{key}")
+    if key == 'g' { _ = expected.last_chance(edit memo) }
+    expect state.run == expected and state.past is not none
+  }
 }

@@ -797,3 +797,21 @@ test "new refuses a bad script before it looks at the save or the terminal" with
     expect scenarios.read_file("collector.save") == "shopping list"
   })
 }
+
+test "the present is what's saved while looking back, until the player plays on" with scenarios {
+  with_machine(() => {
+    line = "1 1 s e s e e e xe"
+    first = start_command("new --script '{line}'", has_terminal: true)
+    press(first, " bg", "Looking back: turn 6 of 7")
+    _ = tasks.sleep(each(0ms, 1500ms))
+    _ = close(first, each(Parting.all))
+    expect run_command("script").stdout == "{line}\n" and saved_run()?.hints == 1
+
+    second = start_command("", has_terminal: true)
+    press(second, "", "Turn 7:")
+    press(second, "b\x1b[D\x1b[D", "Looking back: turn 5 of 7")
+    press(second, "\r", "retries 1  hints 1")
+    press(second, "t", "Turn 6:")
+    expect close(second, :quit) == 0 and run_command("script").stdout == "1 1 s e s e e t\n"
+  })
+}

@@ -160,9 +160,28 @@ pub fn Run.at_turn(self, turn: Size, edit memo: floors.Memo) -> Run {
   moves = (@record else panic("only a run with a record looks back"))[..turn]
   Floor { start, solution } = memo.generate(@seed, @depth)
   then = start.after_all(moves) else panic("these moves have been played before")
-  var past = Run { ..self, game: then, plan: solution, record: copy moves }
+  var past = Run { ..copy self, game: then, plan: solution, record: copy moves }
   for move in moves { past.follow_plan(move) }
   past
+}
+
+// Drops the moves after that turn, which counts as a retry.
+pub fn Run.play_on_from(edit self, turn: Size, edit memo: floors.Memo) {
+  require turn < @game.turn
+
+  self = @at_turn(turn, edit memo)
+  @retries += 1
+}
+
+// Returns the latest turn on which there's a hint, which counts as one.
+pub fn Run.last_chance(edit self, edit memo: floors.Memo) -> Size {
+  @hints += 1
+  for turn in reverse 0..@game.turn + 1 {
+    var past = @at_turn(turn, edit memo)
+    if past.hint() is not none { return turn }
+  }
+
+  panic("every floor can be won from its start")
 }
 
 // Goes down to the next floor, if this one is won and isn't the last.

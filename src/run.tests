@@ -1,5 +1,5 @@
 import random
-import ./fixtures { parse_line, run_after }
+import ./fixtures { attempt_history, parse_line, run_after }
 import ./heap { Side }
 
 fn follow_hints(edit run: Run) {
@@ -191,4 +191,40 @@ test "a floor that isn't its seed's has no record, even on turn 0" {
   var run = Run { ..Run.new(1, 1), seed: 2 }
   run.check_record()
   expect run.record is none
+}
+
+test "playing on gives the run of that turn, with the present map and one more retry" (
+  seed: u64,
+  depth: Depth,
+  steps: [u8; 3],
+) {
+  history = attempt_history(seed, depth)
+  present = history[history.size - 1]
+  var run = copy present, memo = floors.Memo.new()
+  for done, step in steps {
+    if run.game.turn == 0 { return }
+    turn = run.game.turn - 1 - step % run.game.turn
+    run.play_on_from(turn, edit memo)
+    expect run == Run { ..history[turn], is_seen: present.is_seen, retries: u64(done + 1) }
+  }
+}
+
+fn has_hint(current: Run) -> Bool {
+  var asked = copy current
+  asked.hint() is not none
+}
+
+test "the last chance is the last turn that had a hint, and the hints win from it" (
+  seed: u64,
+  depth: Depth,
+) {
+  history = attempt_history(seed, depth)
+  present = history[history.size - 1]
+  var run = copy present, memo = floors.Memo.new()
+  turn = run.last_chance(edit memo)
+  expect history.find_last_where(has_hint) == turn and run == Run { ..present, hints: 1 }
+
+  if turn < run.game.turn { run.play_on_from(turn, edit memo) }
+  follow_hints(edit run)
+  expect run.game.outcome() == :hidden
 }

@@ -16,7 +16,7 @@ const keys_in_play = [
 
 const keys_in_past = [
   "← → or h l: one turn back, forward    ↑ ↓ or k j: ten turns back, forward",
-  "Esc or b return  m map  ? help  q quit",
+  "g last winnable turn  Enter play on  Esc or b return  m map  ? help  q quit",
 ]
 
 pub fn key_lines_of(state: App) -> [Str; 2] {

@@ -37,7 +37,7 @@ fn expect_plain_look(edit drawer: View, state: App, size: (Int, Int)) {
 test "it looks as the plain view does, as a game goes on" (depth: Depth, choices: List<u8>) {
   keys = [
     "l", "j", "k", "h", "2", "cl", "cj", "fh", "fk", "xl", "dj", "t", "p", "slk", "<", "z", "m",
-    "i", "R", "bh", "bk",
+    "i", "R", "bh", "bk", "bg\r",
   ]
   var state = App.new(Run.new(2, depth)), drawer = View.new()
   for choice in choices.first_items(12) {
@@ -79,7 +79,8 @@ test "any key closes the help, and does nothing else" {
 
 test "nothing is cut short on a terminal of 80 by 24" {
   state = App.new(Run.new(1, each(1..8)))
-  expect not screen_after(each("", "i", "?", "m", "t", "zzz", "b", "zzzb"), state).contains("…")
+  expect not screen_after(each("", "i", "?", "m", "t", "zzz", "b", "zzzb", "zzzbg"), state)
+    .contains("…")
 }
 
 test "the longest seed leaves room for the count of hints" {
