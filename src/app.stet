@@ -48,8 +48,8 @@ pub fn App.new(take current: Run) -> App {
 fn situation(current: Run) -> Text {
   ending = story.ending(current.game) else return lessons.lesson(current.depth).briefing
   if current.is_won() { return "{ending} {lessons.epilogue}" }
-  next = if current.game.outcome() == :hidden { "go down" } else { "try again" }
-  "{ending} Press Enter to {next}."
+  next = if current.game.outcome() == :hidden { lessons.after_win } else { lessons.after_loss }
+  "{ending} {next}"
 }
 
 // Returns how the floor would end if the player did nothing more, and how many turns that takes.

@@ -61,6 +61,9 @@ const lessons: List<Lesson> = [
 
 pub fn lesson(depth: Depth) -> read Lesson { lessons[depth - 1] }
 
+pub const after_win = "Press Enter to go down."
+pub const after_loss = "Press Enter to try again, or b to look back."
+
 pub const epilogue = "That was the last loophole. A barrier that watched swaps too would be "
   + "complete, and nobody could beat it. You've won! `collector new` starts another run."
 

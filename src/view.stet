@@ -10,8 +10,8 @@ import ./run { Run }
 import ./screen { Area, Ink, Paragraph, Screen }
 
 const keys_in_play = [
-  "arrows go  < home  . wait  z rest  1-3 key  c cut  f fit  x brick  d dig",
-  "t trace  p stamp  s swap  m map  i idea  g guide  R restart  ? help  q quit",
+  "arrows go  < home  . wait  z rest  1-3 key  c cut  f fit  x brick  d dig  s swap",
+  "t trace  p stamp  m map  i idea  g guide  b look back  R restart  ? help  q quit",
 ]
 
 const keys_in_past = [
@@ -42,6 +42,7 @@ pub const help = """
   d dir   dig a room to the key's door  s dir dir  swap two doorways
   m whole map    i this floor's idea    g the next winning move
   R restart      q save and quit        Esc the briefing
+  b look back over this attempt, and play on from any turn
   """
 
 const sidebar_columns = 30

@@ -3,8 +3,9 @@ import extra/term_ui as ui
 import ./barrier { Depth }
 import ./fixtures { Forgery, attempt_history, run_after }
 import ./frames { appearance, frame_of }
+import ./marker { Shading }
 import ./plain_view
-import ./story
+import ./story { Ending }
 
 fn App.send_keys(edit self, keys: Str) {
   var parser = tui.InputParser.new(100)
@@ -179,5 +180,34 @@ test "each turn looks as it did then, on the present map" (seed: u64, depth: Dep
     if then.record is some([.., move]) { story.add_turn(edit expected, move, then.game) }
     expect message_on(text) == expected.trim_end()
     state.send_keys("j".repeat(step / 10) + "l".repeat(step % 10))
+  }
+}
+
+test "b is mentioned in the key row, in the help and after a loss" {
+  expect screen_after(each("", "?")).contains("b look back")
+  expect message_on(screen_after(each("zz", "jljlllxlzz"))).ends_with("or b to look back.")
+}
+
+test "the longest explanations leave room to mention b" {
+  // These are B1 and W15, and the turns have up to three digits.
+  (shaded, at, holder) = (each(u16(1), 344), each(u16(1), 344), each(u16(1), 344))
+  for change in Change.all {
+    for side in Side.all {
+      for (early, late) in [(9, 9), (9, 99), (99, 99), (9, 100), (99, 100), (100, 100)] {
+        first = Shading { room: shaded, turn: early, cause: :barrier(change, at) }
+        last = Shading { room: 0, turn: late, cause: :door(holder, side, true) }
+        var text = "", wrapped = Paragraph.new()
+        Ending {
+          outcome: :spotted,
+          turn: late,
+          width: 23,
+          treasure: 0,
+          blame: (first, last),
+        }.explain(edit text)
+
+        wrapped.wrap("{text} {lessons.after_loss}", 80)
+        expect wrapped.rows.size <= message_rows
+      }
+    }
   }
 }
