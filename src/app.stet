@@ -106,9 +106,17 @@ pub fn App.press(edit self, key: tui.Key) {
   claim if (old self).has_true_outlook() { @has_true_outlook() }
   claim if (old @run).has_true_plan() { @run.has_true_plan() }
   claim if (old @run).is_intact() { @run.is_intact() }
+  claim if (old @run).has_true_record() { @run.has_true_record() }
+
+  // Looking back changes nothing in the run, apart from g's count, until the player plays on.
+  spec plays_on =
+    key is :enter and old @past is some(past) and past.run.game.turn < old @run.game.turn
+  claim if (key == :char('b') or old @past is not none) and not plays_on {
+    @run.is_same_but_for_hints(old @run) and (key == :char('g') or @run.hints == old @run.hints)
+  }
 
   if replace(edit @shows_help, false) { return }
-  if @pending.take() is some(pending) {
+  if @past is none and @pending.take() is some(pending) {
     side = direction(key) else return @say("Never mind.")
     return @complete(pending, side)
   }

@@ -205,8 +205,12 @@ pub fn Game.play_out(edit self, moves: [Move]) {
 
 // Returns where the moves lead, or none if one of them is refused.
 pub fn Game.after_all(self, moves: [Move]) -> Game? {
+  claim if result is some(end) { @position().after_all(moves) == end.position() }
+
   var later = copy self
-  for move in moves {
+  for at, move in moves {
+    invariant @position().after_all(moves[..at]) == later.position()
+
     later.play(move) catch _ { return none }
   }
 

@@ -259,6 +259,8 @@ pub spec fn Position.is_won_by(self, moves: [Move]) -> Bool {
 
 // Where the moves lead, or none if one of them is refused.
 pub spec fn Position.after_all(self, moves: [Move]) -> Position? {
+  claim if result is some(last) { last.turn == @turn + moves.size }
+
   move = moves.last() else return self
   before = try @after_all(moves[..moves.size - 1])
   if before.refusal(move) is none { before.after(move) } else { none }

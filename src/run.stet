@@ -30,10 +30,36 @@ pub type Run {
   claim every pub method {
     if (old self).is_intact() { @is_intact() }
   }
+  claim every pub method {
+    if (old self).has_true_record() { @has_true_record() }
+  }
+
+// The record, if there is one, leads from the seed's floor to this position.
+pub spec fn Run.has_true_record(self) -> Bool {
+  moves = @record else return true
+  moves.size == @game.turn
+    and if floors.generate(@seed, @depth) returns floor {
+      floor.start.position().after_all(moves) == @game.position()
+    }
+}
+
+// Whether this is an earlier turn of that attempt.
+spec fn Run.led_to(self, later: Run) -> Bool {
+  (@seed, @depth) == (later.seed, later.depth)
+    and @has_true_record()
+    and later.has_true_record()
+    and @record is some(first)
+    and later.record is some(all)
+    and first.is_prefix_of(all)
+}
 
 // The plan, if there is one, wins from here.
 pub spec fn Run.has_true_plan(self) -> Bool {
   if @plan is some(moves) { @game.position().is_won_by(moves) } else { true }
+}
+
+pub spec fn Run.is_same_but_for_hints(self, other: Run) -> Bool {
+  identical(self, Run { ..other, hints: @hints })
 }
 
 // Whether the move begins a plan that wins. A plan ends with waiting.
@@ -48,6 +74,7 @@ pub fn Run.new(seed: u64, depth: Depth) -> Run {
     and result.seed == seed
     and result.depth == depth
   claim result.plan is not none and result.has_true_plan() and result.is_intact()
+  claim result.record is some([]) and result.has_true_record()
 
   floor = floors.generate(seed, depth)
   is_seen = List.filled(floor.start.heap.rooms.size, false)
@@ -72,6 +99,8 @@ pub fn Run.check_plan(edit self) {
 // Forgets moves that don't lead to this game. A save from before there were records has no moves,
 // so it only keeps its record on turn 0.
 pub fn Run.check_record(edit self) {
+  claim @has_true_record()
+
   moves = @record else return
   if floors.generate(@seed, @depth).start.after_all(moves) != @game { @record = none }
 }
@@ -83,6 +112,9 @@ pub fn Run.play(edit self, move: Move) {
   claim fails == ((old @game).refusal(move) is not none)
   claim if fails { identical(self, old self) }
   claim if succeeds { @game.position() == (old @game).position().after(move) }
+  claim if succeeds and old @record is some(moves) {
+    @record is some(now) and now == moves + [move]
+  }
 
   // A hint is never refused and never loses, and there's still a winning plan after it.
   claim if (old self).is_advised(move) and not (old @game).position().is_over() {
@@ -93,10 +125,14 @@ pub fn Run.play(edit self, move: Move) {
   }
 
   proof rules.waiting_is_a_move(@game.position())
+  @take_turn(move)
+  @look_around()
+}
+
+fn Run.take_turn(edit self, move: Move) {
   @game.play(move)
   @follow_plan(move)
   if edit @record is some(moves) { moves.push(move) }
-  @look_around()
 }
 
 // Keeps what's left of the plan if this was its next move. A plan ends with waiting.
@@ -155,19 +191,48 @@ pub fn Run.retry(edit self, edit memo: floors.Memo) {
 // Returns the run as it was on that turn of this attempt, but with the present map and counts.
 pub fn Run.at_turn(self, turn: Size, edit memo: floors.Memo) -> Run {
   require turn <= @game.turn
+  claim identical(result, Run {
+    ..self,
+    game: result.game,
+    plan: result.plan,
+    record: result.record,
+  })
+
+  claim if @has_true_record() and @record is some(moves) { result.record == moves[..turn] }
+  claim if @has_true_record() { result.has_true_record() }
+  claim if @has_true_plan() { result.has_true_plan() }
+  claim if @is_intact() { result.is_intact() }
 
   if turn == @game.turn { return self }
   moves = (@record else panic("only a run with a record looks back"))[..turn]
   Floor { start, solution } = memo.generate(@seed, @depth)
-  then = start.after_all(moves) else panic("these moves have been played before")
-  var past = Run { ..copy self, game: then, plan: solution, record: copy moves }
-  for move in moves { past.follow_plan(move) }
+  if start.heap.rooms.size != @is_seen.size { panic("a run with a record is on its seed's floor") }
+
+  var past = Run { ..copy self, game: start, plan: solution, record: List<Move>() }
+  for at, move in moves {
+    invariant past.has_true_plan() and past.has_true_record() and past.record == moves[..at]
+    invariant if @is_intact() { past.is_intact() }
+
+    proof rules.waiting_is_a_move(past.game.position())
+    past.take_turn(move) catch _ { panic("these moves have been played before") }
+  }
+
   past
 }
 
 // Drops the moves after that turn, which counts as a retry.
 pub fn Run.play_on_from(edit self, turn: Size, edit memo: floors.Memo) {
   require turn < @game.turn
+  claim @retries == old @retries + 1 and @hints == old @hints and @is_seen == old @is_seen
+
+  // The position is the one that the player had on that turn, whatever they did after it.
+  claim every earlier: Run {
+    if earlier.led_to(old self)
+        and earlier.game.turn == turn
+        and floors.generate(@seed, @depth) returns _ {
+      @game.position() == earlier.game.position() and @record == earlier.record
+    }
+  }
 
   self = @at_turn(turn, edit memo)
   @retries += 1
@@ -175,6 +240,8 @@ pub fn Run.play_on_from(edit self, turn: Size, edit memo: floors.Memo) {
 
 // Returns the latest turn on which there's a hint, which counts as one.
 pub fn Run.last_chance(edit self, edit memo: floors.Memo) -> Size {
+  claim @hints == old @hints + 1 and @is_same_but_for_hints(old self)
+
   @hints += 1
   for turn in reverse 0..@game.turn + 1 {
     var past = @at_turn(turn, edit memo)

@@ -33,6 +33,7 @@ pub fn decode(file: [u8]) -> Run? {
 // Returns none if nothing has been saved there.
 pub fn load(path: Path) -> Run? {
   claim if succeeds and result is some(current) { current.has_true_plan() and current.is_intact() }
+  claim if succeeds and result is some(current) { current.has_true_record() }
 
   // A file that can't be read, or isn't a run, is never taken for a missing one.
   claim if succeeds and result is none { io.read(path) failed io.Error { reason: :missing, .. } }
@@ -49,7 +50,7 @@ pub fn load(path: Path) -> Run? {
 
 pub fn store(path: Path, current: Run) {
   // A run is only saved if it will be accepted as it is when it's read.
-  proved require current.is_intact(), current.has_true_plan()
+  proved require current.is_intact(), current.has_true_plan(), current.has_true_record()
 
   io.save(path, encode(current))
 }

@@ -12,9 +12,11 @@ pub type Scene {
   pub is_leaving: Bool = false,  // the last key was a q that couldn't save
 }
   claim @app.has_true_outlook() and @app.run.has_true_plan() and @app.run.is_intact()
+  claim @app.run.has_true_record()
 
 pub fn Scene.new(take state: App) -> Scene {
   proved require state.has_true_outlook(), state.run.has_true_plan(), state.run.is_intact()
+  proved require state.run.has_true_record()
 
   Scene { app: state }
 }
