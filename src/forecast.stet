@@ -231,6 +231,8 @@ fn Board.scan(edit self, until: Int) {
     invariant forecasts.agrees(seen, ground.shape, @treasure, state.doors_read, @marking)
     invariant state.rooms.has_doorways(seen, ground.shape, next)
     invariant state.rooms.has_halls(Route.of(seen, ground), next)
+
+    // Finding more halls doesn't change which one the marker meets next.
     invariant state.rooms.has_next_hall(state.next_hall, state.doors_read)
 
     if place >= state.found.size or state.has_found(@treasure) { break }
