@@ -59,3 +59,14 @@ sitting(["new", "--seed", "42", "--floor", "7"], ("." * 49 + "R") * 20)
 elapsed = time.monotonic() - start
 print(f"1,000 turns on floor 7 took {elapsed:.2f} s")
 assert elapsed < 20
+
+# So does looking back, even with g searching the whole of a long attempt that went wrong early.
+sitting(["new", "--script", "42 7 " + "." * 500], "")
+attempt = subprocess.check_output([PROGRAM, "script"], text=True)
+start = time.monotonic()
+assert "Looking back" in sitting([], "b" + "gjh" * 100)
+assert time.monotonic() - start < 20
+assert subprocess.check_output([PROGRAM, "script"], text=True) == attempt
+
+sitting([], "b" + "k" * 50 + "ll\r")
+assert subprocess.check_output([PROGRAM, "script"], text=True) == "42 7 . .\n"

@@ -9,6 +9,12 @@ test $(($(date +%s) - start)) -le 15
 test "$(grep -c ' hidden on turn ' results)" -eq 7000
 test "$(wc -l < results)" -eq 7000
 
+# With --turns, the same results each come after a line for every one of their turns.
+"$PROGRAM" replay games --turns > turns
+grep -v '^turn ' turns | cmp - results
+awk '$1 == "turn" { wrong += $2 != ++turn; next } { wrong += $6 != turn; turn = 0 }
+  END { exit wrong > 0 }' turns
+
 # Problems keep their places among the results when both go to one file.
 printf '1 1\n1 9\n2 1\n' > mixed
 "$PROGRAM" replay mixed > both 2>&1 || test $? -eq 1
