@@ -35,6 +35,7 @@ None.
 - A save has no record until the next attempt if its moves don't lead from the seed's floor to exactly its position. A save from before there were records counts as having no moves. With no record, `b` says so, and `script` says so and exits with 2.
 - Looking back stops at turn 0 and the present. Returning brings back the message that was there. What's saved is always the present.
 - While looking back, `g` searches the whole attempt, whichever turn is shown, and each press counts a hint. It may choose the present, but never a turn on which the floor is over, even in a win.
+- On an earlier turn the guide has the floor's own solution if I'd kept to it, and otherwise plans afresh. So its hint may not be the one that it gave then, and rarely it has none.
 - Which key is in hand isn't recorded. Looking back and playing on leave it as it is, and `new --script` starts with key 1, as a resumed run does.
 - `new --script` allows blank lines and comments around its one script, as `replay` does. A malformed move is refused even if it comes after the floor's end.
 - The run is saved once a second while it changes, on Ctrl-Z and on any orderly exit, so a kill can lose the last second's moves.

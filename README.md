@@ -20,10 +20,16 @@ Build it with `stet release -o out/collector`. It wants a UTF-8 terminal of 80 b
 
     out/collector                          # resumes the saved run, or starts one
     out/collector new --seed 1 --floor 3   # starts a run, in place of the saved one
+    out/collector new --script "1 1 s e"   # the same, with those moves played
+    out/collector script                   # prints the saved attempt as a script
 
 The run is saved in `collector.save`, or in the file that `--save` names. If another game has saved there since, yours leaves the file alone, and says "Not saved" if you play on. Two games that save at the same instant may still race, and then the later one wins. If `q` can't save, it stays and says why, and another `q` leaves without saving.
 
 `?` lists the keys, `i` gives away the floor's loophole, and `g` shows the next move of a plan that wins from where you stand.
+
+`b` looks back over the attempt, during play or after it. Left and right step one turn back and forward, and up and down step ten. `g` goes to the latest turn from which the guide can win, and counts a hint. Enter plays on from the turn shown, which drops the later moves and counts a retry. Esc and `b` return for free, as Enter does at the present turn.
+
+A turn's line, such as `turn 24 d1n: dug L6; barrier M7; marker F1`, gives the move and the rooms that were first marked on that turn: by digging, the barrier, a safepoint or the marker.
 
 | Floor | Rooms, roughly | The barrier begins to watch | New hazard |
 |-|-|-|-|
@@ -55,6 +61,8 @@ A script is a line with a seed, a floor and moves. `solve` prints winning ones, 
 
 When its moves run out, a script waits for the floor to end, as `hidden`, `spotted` or `swept` (unmarked, but unreachable). Moves after the end aren't played, and `#` starts a comment. `replay` exits with 1 if a line is malformed or has a move that's refused, and any command exits with 2 for a bad option or file. If `replay` can't write its output, it exits with 101.
 
+`replay --turns` prints each turn's line before a script's result. `new --script` doesn't wait when the moves run out, and exits with 2 if the script is malformed or has a move that's refused.
+
 `solve` and `replay` use every core, or as many as `STET_CORES` says.
 
 ## Speed
@@ -64,12 +72,13 @@ When its moves run out, a script waits for the floor to end, as `hidden`, `spott
 |-|-|-|
 | Solving 10,000 seeds on all seven floors | 0.13 s | 5 MB |
 | Replaying those 70,000 scripts | 0.16 s | 5 MB |
+| The same with `--turns`, which prints 4.7 million lines (timed by hand) | 2.7 s | 19 MB |
 | Explaining 70,000 attempts on 700 floors | 0.04 s | 8 MB |
 | 50,000 turns on floor 7, typed all at once | 0.04 s | 3 MB |
 | The same, with a frame for each turn | 1.4 s of CPU | 3 MB |
 
 ## What's proved
-The rules, the planner and the generator each have a plain form and a fast one. The terminal plays by the plain rules, on floors from the plain generator. `solve`, `replay`, the hints and the forecast use the fast forms. src/rules.stet is a short model of the rules, and both forms are proved to follow it. The proofs cover every call that returns.
+The rules, the planner and the generator each have a plain form and a fast one. The terminal plays by the plain rules, on floors from the plain generator. `solve`, `replay`, the hints and the forecast use the fast forms, apart from the lines that `--turns` adds. src/rules.stet is a short model of the rules, and both forms are proved to follow it. The proofs cover every call that returns.
 
 **The rules, in both forms**
 - From the same position, the two forms refuse the same moves for the same reasons, and end on the same turn with the same verdict.
@@ -85,6 +94,12 @@ The rules, the planner and the generator each have a plain form and a fast one. 
 - The forecast's verdict and number of turns are what waiting would give, even when it's kept from an earlier key.
 - A retry starts the floor that the plain generator gives for the run's seed and depth.
 
+**The record and looking back**
+- If a run that's played or saved has a record, that has one move for each turn, and they lead from the seed's floor to the run's position: its doors, marks, marker, keys and stencil.
+- Playing on from a turn gives the position and the record that the run had on that turn, keeps the map and counts one retry. The words of the blame aren't part of a position, so that they come out the same is only tested.
+- Neither `b` nor any key while looking back changes the run, apart from `g`'s count of hints and Enter on an earlier turn.
+- `script` writes no file.
+
 **Saves**
 - Every run that the program saves is decoded from its bytes exactly as it was, marker and all.
 - Each time that the program saves, it first reads the file, and only writes if there's no file, or it has the run that this game remembers as saved. Another program could still change it between the two.
@@ -93,12 +108,15 @@ The rules, the planner and the generator each have a plain form and a fast one. 
 **Checked as it runs**
 - A floor from the fast generator has no door into rock or off the floor. The program would panic if one did.
 - A plan that's read from a save is played once, and forgotten if it doesn't win.
+- A record that's read from a save is played once, and forgotten if it doesn't lead to exactly the saved game.
 
 **Only tested**
 - That the fast generator gives the plain one's floor for a seed, whatever other seeds it's given. So it's tested, and not proved, that a script and the terminal play on the same floor. test/plain_rules.stet compares the built program on 1,400 floors.
 - That the generators always finish and leave time to explore, that a floor's barrier defeats the previous floor's trick, and that the two planners find the same plans, or any. That includes the hint to fit a key after a wrong brick.
 - What the explanations blame, and the number of the move that `replay` says was refused.
 - Reading and printing scripts, which move each key makes, the words of a hint, and the screen.
+- That a good record is never forgotten, which turn looking back shows, that `g` finds the latest one with a hint, and what a turn's line says.
+- That what `script` prints leads to the saved position by `new --script`, and by `replay` to the ending that waiting gives.
 - That only a win leads down, and to the next floor of the same seed.
 - That a damaged save is refused, when a save is due, that the run that a game remembers as saved is the one that it found or last saved, and reading and writing the file itself.
 - That one `q` doesn't leave unless the run is saved.
