@@ -5,6 +5,11 @@ import ./game { Game, Move, Pace }
 import ./heap { Heap, Kind, Room, RoomId, Side, Width }
 import ./planner
 
+pub const max_pace = 30
+
+// A pace that the player may ask for, in place of a floor's usual one.
+pub type ChosenPace = u16 where 1 <= it <= max_pace
+
 pub data Floor { start: Game, solution: List<Move> }
 
 // The floor has its own depth's barrier, and the solution wins it.
@@ -62,6 +67,41 @@ pub fn generate(seed: u64, depth: Depth) -> Floor {
     start = Game.new(layout, treasure, depth, design.pace)
     solution = planner.plan_trick(start, depth) else continue
     if leaves_time_to_explore(start, solution) { return Floor { start, solution } }
+  }
+}
+
+// Returns the seed's floor at that pace. If no win is found there, the floor keeps its usual pace.
+pub fn generate_at(seed: u64, depth: Depth, pace: ChosenPace?) -> Floor {
+  claim result.is_sound(depth)
+  claim result.start == generate(seed, depth).start.with_pace(result.start.pace)
+  claim result.start.pace == pace or result == generate(seed, depth)
+
+  usual = generate(seed, depth)
+  chosen = pace else return usual
+  if chosen == usual.start.pace { return usual }
+  start = usual.start.with_pace(chosen)
+
+  // A trick can fail just because of which rooms are black when it's made, so it's worth setting
+  // out later. Going home passes the time, since a hint to wait says that resting will do.
+  lingering = List.filled(start.after_waiting().turn, Move.home)
+  solution = find_win(start, usual.solution) else find_win(start, lingering) else return usual
+  Floor { start, solution }
+}
+
+// Returns winning moves that begin with as little of the opening as the planner needs.
+fn find_win(start: Game, opening: [Move]) -> List<Move>? {
+  claim if result is some(moves) { start.position().is_won_by(moves) }
+
+  var later = copy start, played = List<Move>()
+  loop {
+    if planner.plan(later) is some(rest) {
+      moves = played + rest
+      if planner.wins(start, moves) { return moves }
+    }
+
+    move = try opening.get(played.size)
+    later.play(move) catch _ { return none }
+    played.push(move)
   }
 }
 

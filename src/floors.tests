@@ -66,3 +66,28 @@ test "each floor has the hazards that it should" {
   expect [Kind.assist, :sealed, :safepoint, :hall].map(kind => kinds.has(kind))
     == [depth >= 2, depth >= 3, depth >= 4, depth >= 5]
 }
+
+test "a pace changes nothing else on a floor, which still comes with a win" (
+  seed: u64,
+  depth: Depth,
+  pace: ChosenPace,
+) {
+  (usual, paced) = (generate(seed, depth), generate_at(seed, depth, pace))
+  wanted = Game.new(usual.start.heap, usual.start.treasure, depth, pace)
+  expect planner.wins(paced.start, paced.solution)
+  if paced.start != wanted {
+    expect paced == usual and planner.plan(wanted) is none
+    expect not planner.wins(wanted, usual.solution)
+  }
+}
+
+test "no pace, the usual one and one that can't be beaten all give the usual floor" {
+  expect generate_at(1, 1, each(none, 3, 30)) == generate(1, 1)
+}
+
+test "a slow pace has a win even where the planner finds none from the start" {
+  (seed, depth, pace) = each((110, 5, 1), (248, 5, 1), (1255, 5, 1), (458, 6, 4))
+  floor = generate_at(u64(seed), depth, u16(pace))
+  expect floor.start.pace == pace and planner.plan(floor.start) is none
+  expect planner.wins(floor.start, floor.solution)
+}

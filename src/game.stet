@@ -77,6 +77,12 @@ pub fn Game.new(take floor: Heap, treasure: RoomId, level: Level, pace: Pace) ->
   Game { marker: Marker.new(floor), player: floor.entrance, heap: floor, level, pace, treasure }
 }
 
+pub fn Game.with_pace(self, pace: Pace) -> Game {
+  claim result.position() == Position { ..@position(), pace }
+
+  Game { ..self, pace }
+}
+
 // Whether every room that the game refers to exists. Only a game from an edited save can fail this.
 pub fn Game.is_intact(self) -> Bool {
   @heap.is_intact()
