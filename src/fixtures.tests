@@ -2,7 +2,7 @@
 import bytes { Bytes }
 import random { Rng }
 import ./barrier { Depth }
-import ./floors
+import ./floors { ChosenPace }
 import ./game { Game, Key, Move }
 import ./heap { Heap, Kind, Room, RoomId, Side }
 import ./run { Run }
@@ -105,11 +105,16 @@ pub fn run_after(line: Str) -> Run {
   current
 }
 
+// Starts a run at that pace, or at the usual one if it's refused.
+pub fn any_run(seed: u64, depth: Depth, pace: ChosenPace?) -> Run {
+  Run.at_pace(seed, depth, pace) catch _ { Run.new(seed, depth) }
+}
+
 // Plays a solution with slips in it, and returns the run as it was on each turn, from turn 0.
-pub fn attempt_history(seed: u64, depth: Depth) -> List<Run> {
-  var current = Run.new(seed, depth), rng = random.new(seed)
+pub fn attempt_history(seed: u64, depth: Depth, pace: ChosenPace? = none) -> List<Run> {
+  var current = any_run(seed, depth, pace), rng = random.new(seed)
   var history: List<Run> = [current]
-  for move in with_slips(edit rng, floors.generate(seed, depth).solution) {
+  for move in with_slips(edit rng, floors.generate_at(seed, depth, current.pace).solution) {
     current.play(move) catch _ { continue }
     history.push(current)
   }
@@ -131,6 +136,7 @@ pub data Forgery {
   retries: u64 = 0,
   hints: u64 = 0,
   record: List<Move>? = List<Move>(),
+  pace: ChosenPace? = none,
 }
 
 Forgery is Bytes
@@ -142,6 +148,7 @@ pub fn Forgery.of(current: Run) -> Forgery {
     game: current.game,
     is_seen: current.is_seen,
     record: current.record,
+    pace: current.pace,
   }
 }
 

@@ -49,6 +49,12 @@ table dimensions(depth: Depth) -> (Width, Int, Pace, Int) {
   else => (23, 15, 19, 1)
 }
 
+// Choosing a floor's usual pace is the same as choosing none.
+pub fn unless_usual(pace: ChosenPace?, depth: Depth) -> ChosenPace? {
+  (_, _, usual, _) = dimensions(depth)
+  if pace == usual { none } else { pace }
+}
+
 pub const rock_percent = 12
 pub const newest_percent = 50
 pub const way_back_percent = 70
@@ -58,7 +64,7 @@ pub const shortcut_percent = 18
 pub fn generate(seed: u64, depth: Depth) -> Floor {
   claim planner.wins(result.start, result.solution)
   claim result.is_sound(depth)
-  claim result.start.level == depth
+  claim result.start.level == depth and result.start.pace == design_of(depth).pace
 
   design = design_of(depth)
   var rng = random.stream(seed, depth)
@@ -106,23 +112,23 @@ fn find_win(start: Game, opening: [Move]) -> List<Move>? {
 }
 
 // Keeps the last floor that was asked for. It's frozen so that a memo is cheap to copy.
-pub type Memo { latest: (u64, Depth, Frozen<Floor>)? = none }
-  claim if @latest is some((seed, depth, floor)) {
-    floor == generate(seed, depth) and floor.is_sound(depth)
+pub type Memo { latest: (u64, Depth, ChosenPace?, Frozen<Floor>)? = none }
+  claim if @latest is some((seed, depth, pace, floor)) {
+    floor == generate_at(seed, depth, pace) and floor.is_sound(depth)
   }
 
 pub fn Memo.new() -> Memo { Memo {} }
 
-pub fn Memo.generate(edit self, seed: u64, depth: Depth) -> Floor {
-  claim result == generate(seed, depth) and result.is_sound(depth)
+pub fn Memo.generate(edit self, seed: u64, depth: Depth, pace: ChosenPace? = none) -> Floor {
+  claim result == generate_at(seed, depth, pace) and result.is_sound(depth)
 
-  if @latest is some((known_seed, known_depth, floor))
-      and (known_seed, known_depth) == (seed, depth) {
+  if @latest is some((known_seed, known_depth, known_pace, floor))
+      and (known_seed, known_depth, known_pace) == (seed, depth, pace) {
     return floor
   }
 
-  floor = generate(seed, depth)
-  @latest = (seed, depth, Frozen.of(floor))
+  floor = generate_at(seed, depth, pace)
+  @latest = (seed, depth, pace, Frozen.of(floor))
   floor
 }
 

@@ -44,6 +44,9 @@ test "a memo gives the floor that's asked for, whatever was before" {
   for (seed, depth) in [(u64(1), Depth(1)), (1, 1), (1, 2), (2, 2), (1, 1)] {
     expect memo.generate(seed, depth) == generate(seed, depth)
   }
+
+  paces: List<ChosenPace?> = [5, 5, 1, none]
+  for pace in paces { expect memo.generate(1, 1, pace) == generate_at(1, 1, pace) }
 }
 
 test "the marker leaves twice the time that it takes to walk to the treasure's door" (

@@ -136,7 +136,8 @@ fn marker_status(state: Game) {
   }
 
   ui.label("Turn {state.turn}: marker {place}", style: bold)
-  ui.label(" {state.marker.grey_count()} grey, {state.pace} doorways a turn")
+  doorways = if state.pace == 1 { "doorway" } else { "doorways" }
+  ui.label(" {state.marker.grey_count()} grey, {state.pace} {doorways} a turn")
   if state.is_over() { return ui.label("") }
 
   idle = state.after_waiting()

@@ -3,7 +3,7 @@
 import bytes { Bytes }
 import ./barrier { Depth }
 import ./board_planner
-import ./floors { Floor }
+import ./floors { ChosenPace, Floor }
 import ./game { Game, Move }
 import ./planner
 import ./rules
@@ -23,6 +23,8 @@ pub type Run {
   pub readonly hints: u64 = 0,
   // This attempt's moves, one for each turn. It's none if a save didn't say what they were.
   pub readonly record: List<Move>? = List<Move>(),
+  // What the player chose for this floor, which each attempt starts with.
+  pub readonly pace: ChosenPace? = none,
 }
   claim every pub method {
     if (old self).has_true_plan() { @has_true_plan() }
@@ -38,7 +40,7 @@ pub type Run {
 pub spec fn Run.has_true_record(self) -> Bool {
   moves = @record else return true
   moves.size == @game.turn
-    and if floors.generate(@seed, @depth) returns floor {
+    and if floors.generate_at(@seed, @depth, @pace) returns floor {
       floor.start.position().after_all(moves) == @game.position()
     }
 }
@@ -76,9 +78,38 @@ pub fn Run.new(seed: u64, depth: Depth) -> Run {
   claim result.plan is not none and result.has_true_plan() and result.is_intact()
   claim result.record is some([]) and result.has_true_record()
 
-  floor = floors.generate(seed, depth)
+  Run.start(seed, depth, none)
+}
+
+pub data NoWin { seed: u64, depth: Depth, pace: ChosenPace }
+
+pub NoWin is Shown {
+  fn text(self) -> LogLine {
+    "found no way to win floor {@depth} of seed {@seed} at pace {@pace}, so try another pace or seed"
+  }
+}
+
+// A player is never given a floor that can't be won, so this fails unless it finds a win.
+pub fn Run.at_pace(seed: u64, depth: Depth, pace: ChosenPace?) -> Run {
+  claim if succeeds {
+    result.plan is not none and result.has_true_plan() and result.is_intact()
+  }
+
+  claim if succeeds { result.record is some([]) and result.has_true_record() }
+  claim if pace is none { succeeds and result == Run.new(seed, depth) }
+  claim if succeeds and pace is some(chosen) {
+    result.game == floors.generate(seed, depth).start.with_pace(chosen)
+  }
+
+  run = Run.start(seed, depth, floors.unless_usual(pace, depth))
+  if pace is some(chosen) and run.game.pace != chosen { fail NoWin { seed, depth, pace: chosen } }
+  run
+}
+
+fn Run.start(seed: u64, depth: Depth, pace: ChosenPace?) -> Run {
+  floor = floors.generate_at(seed, depth, pace)
   is_seen = List.filled(floor.start.heap.rooms.size, false)
-  var run = Run { seed, depth, game: floor.start, is_seen, plan: floor.solution }
+  var run = Run { seed, depth, game: floor.start, is_seen, plan: floor.solution, pace }
   run.look_around()
   run
 }
@@ -102,7 +133,7 @@ pub fn Run.check_record(edit self) {
   claim @has_true_record()
 
   moves = @record else return
-  if floors.generate(@seed, @depth).start.after_all(moves) != @game { @record = none }
+  if floors.generate_at(@seed, @depth, @pace).start.after_all(moves) != @game { @record = none }
 }
 
 pub fn Run.is_won(self) -> Bool { @depth == barrier.last_floor and @game.outcome() == :hidden }
@@ -175,9 +206,11 @@ pub fn Run.hint(edit self) -> Move? {
 
 // Starts this floor again. The player remembers the map.
 pub fn Run.retry(edit self, edit memo: floors.Memo) {
-  claim @game == floors.generate(@seed, @depth).start and @plan is not none and @has_true_plan()
+  claim @game == floors.generate_at(@seed, @depth, @pace).start
+    and @plan is not none
+    and @has_true_plan()
 
-  Floor { start, solution } = memo.generate(@seed, @depth)
+  Floor { start, solution } = memo.generate(@seed, @depth, @pace)
   (@game, @plan, @record) = (start, solution, List<Move>())
   @retries += 1
 
@@ -205,7 +238,7 @@ pub fn Run.at_turn(self, turn: Size, edit memo: floors.Memo) -> Run {
 
   if turn == @game.turn { return self }
   moves = (@record else panic("only a run with a record looks back"))[..turn]
-  Floor { start, solution } = memo.generate(@seed, @depth)
+  Floor { start, solution } = memo.generate(@seed, @depth, @pace)
   if start.heap.rooms.size != @is_seen.size { panic("a run with a record is on its seed's floor") }
 
   var past = Run { ..copy self, game: start, plan: solution, record: List<Move>() }
@@ -229,7 +262,7 @@ pub fn Run.play_on_from(edit self, turn: Size, edit memo: floors.Memo) {
   claim every earlier: Run {
     if earlier.led_to(old self)
         and earlier.game.turn == turn
-        and floors.generate(@seed, @depth) returns _ {
+        and floors.generate_at(@seed, @depth, @pace) returns _ {
       @game.position() == earlier.game.position() and @record == earlier.record
     }
   }

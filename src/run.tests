@@ -1,5 +1,5 @@
 import random
-import ./fixtures { attempt_history, parse_line, run_after }
+import ./fixtures { any_run, attempt_history, parse_line, run_after }
 import ./heap { Side }
 
 fn follow_hints(edit run: Run) {
@@ -227,4 +227,53 @@ test "the last chance is the last turn that had a hint, and the hints win from i
   if turn < run.game.turn { run.play_on_from(turn, edit memo) }
   follow_hints(edit run)
   expect run.game.outcome() == :hidden
+}
+
+test "a pace is refused if no win is found" {
+  expect Run.at_pace(1, 1, 30) fails NoWin { seed: 1, depth: 1, pace: 30 }
+  expect Run.at_pace(1, 7, 30).game.pace == 30
+  expect Run.at_pace(1, 1, each(none, 3)) == Run.new(1, 1)
+}
+
+test "at any pace the hints win, even by resting, and the next floor has its usual one" (
+  seed: u64,
+  depth: Depth,
+  pace: ChosenPace,
+) {
+  var run = any_run(seed, depth, pace)
+  while run.hint() is some(move) {
+    if move is :wait { run.rest() } else { run.play(move) }
+  }
+
+  expect run.game.outcome() == :hidden
+  run.descend()
+  if depth < barrier.last_floor { expect Run { ..run, hints: 0 } == Run.new(seed, depth + 1) }
+}
+
+test "the record, playing on and a retry all keep the pace" (
+  seed: u64,
+  depth: Depth,
+  pace: ChosenPace,
+  step: u16,
+) {
+  history = attempt_history(seed, depth, pace)
+  present = history[history.size - 1]
+  var run = copy present, memo = floors.Memo.new()
+  run.check_record()
+  expect run == present
+
+  turn = Int(step) % run.game.turn
+  run.play_on_from(turn, edit memo)
+  expect run == Run { ..history[turn], is_seen: present.is_seen, retries: 1 }
+  run.retry(edit memo)
+  expect run == Run { ..history[0], is_seen: present.is_seen, retries: 2 }
+}
+
+test "a retry has the usual pace if the saved one can't be beaten" {
+  var run = Run { ..Run.at_pace(1, 1, 5), pace: 30 }, memo = floors.Memo.new()
+  run.check_record()
+  expect run.record is none and run.game.pace == 5
+
+  run.retry(edit memo)
+  expect run.game == Run.new(1, 1).game
 }

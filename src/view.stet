@@ -222,7 +222,7 @@ fn marker_status(edit out: Screen, edit rows: Rows, shown: App) {
   }
 
   rows.finish(edit out, :bold)
-  rows.text.add(" {state.marker.grey_count()} grey, {state.pace} doorways a turn")
+  rows.text.add(" {state.marker.grey_count()} grey, {Int(state.pace).with_noun("doorway")} a turn")
   rows.finish(edit out)
   if state.is_over() { return rows.finish(edit out) }
 

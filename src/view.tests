@@ -189,11 +189,13 @@ test "b is mentioned in the key row, in the help and after a loss" {
 }
 
 test "the longest explanations leave room to mention b" {
-  // These are B1 and W15, and the turns have up to three digits.
+  // These are B1 and W15, and the turns have up to four digits, at the slowest pace.
   (shaded, at, holder) = (each(u16(1), 344), each(u16(1), 344), each(u16(1), 344))
+  turns: List<(Int, Int)> = [(9, 9), (9, 99), (99, 99), (9, 100), (99, 100), (100, 100)]
+    + [(9, 1000), (99, 1000), (100, 1000), (1000, 1000)]
   for change in Change.all {
     for side in Side.all {
-      for (early, late) in [(9, 9), (9, 99), (99, 99), (9, 100), (99, 100), (100, 100)] {
+      for (early, late) in turns {
         first = Shading { room: shaded, turn: early, cause: :barrier(change, at) }
         last = Shading { room: 0, turn: late, cause: :door(holder, side, true) }
         var text = "", wrapped = Paragraph.new()
@@ -210,4 +212,19 @@ test "the longest explanations leave room to mention b" {
       }
     }
   }
+}
+
+test "the sidebar shows the pace, until the player goes down" {
+  (pace, words) = each((u16(5), ", 5 doorways a turn"), (u16(1), ", 1 doorway a turn"))
+  state = App.new(Run.at_pace(1, 1, pace))
+  expect screen_after(each("", "jR", "jlbh", "jlbh\r", "zz\r"), state).contains(words)
+  expect screen_after("jljlllclxl<fkz\r{each("", "R")}", state).contains(", 4 doorways a turn")
+}
+
+test "nothing is cut short at the slowest pace or the fastest" {
+  var state = App.new(Run.at_pace(1, 7, each(u16(1), 30)))
+  expect not screen_after(each("", "zz", "zzb"), state).contains("…")
+  while state.run.hint() is some(move) { state.run.play(move) }
+  text = screen_after("", App.new(state.run))
+  expect text.contains("another run.") and not text.contains("…")
 }
