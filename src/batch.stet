@@ -211,6 +211,7 @@ type Player {
 fn Player.replay(edit self, floor: Solved, parsed: Script) -> Ending {
   @move_count = parsed.read_moves(edit @moves)
   @state.copy_from(floor.start)
+  if parsed.pace is some(pace) { @state.set_pace(pace) }
   script.replay(edit @state, @moves[..@move_count])
 }
 
@@ -218,6 +219,7 @@ fn Player.replay(edit self, floor: Solved, parsed: Script) -> Ending {
 // plain rules, since a Board doesn't know on which turn it marked a room.
 fn Player.add_turns(edit self, edit text: Text, parsed: Script) {
   var plain = @memo.generate(parsed.seed, parsed.depth).start
+  if parsed.pace is some(pace) { plain = plain.with_pace(pace) }
   while not plain.is_over() {
     move = @moves[..@move_count].get(plain.turn) else Move.wait
     plain.play(move) catch _ { panic("both forms of the rules refuse the same moves") }
@@ -227,7 +229,8 @@ fn Player.add_turns(edit self, edit text: Text, parsed: Script) {
 }
 
 fn add_result(edit text: Text, parsed: Script, ending: Ending, explains: Bool) {
-  text.add("{parsed.seed} {parsed.depth} {ending.outcome.name} on turn {ending.turn}")
+  script.add_floor(edit text, parsed.seed, parsed.depth, parsed.pace)
+  text.add(" {ending.outcome.name} on turn {ending.turn}")
   if explains {
     text.add(": ")
     ending.explain(edit text)

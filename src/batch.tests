@@ -31,7 +31,9 @@ fn plain_turn(before: Game, move: Move, after: Game) -> Text {
 // The plain version, which plays one line at a time on a Game.
 fn plain_result(line: [u8], shows_turns: Bool) -> List<Text>? {
   parsed = try parse_line(line)
-  var state = floors.generate(parsed.seed, parsed.depth).start, stepped = copy state
+  usual = floors.generate(parsed.seed, parsed.depth).start
+  pace = parsed.pace else usual.pace
+  var state = Game.new(usual.heap, usual.treasure, usual.level, pace), stepped = copy state
   state.play_out(parsed.moves) catch reason { fail Refused { number: state.turn + 1, reason } }
   outcome = state.outcome() else panic("a replay runs to the floor's end")
   var told = List<Text>()
@@ -41,9 +43,8 @@ fn plain_result(line: [u8], shows_turns: Bool) -> List<Text>? {
     told.push(plain_turn(before, move, stepped))
   }
 
-  told.push(
-    "{parsed.seed} {parsed.depth} {outcome.name} on turn {state.turn}: {try story.ending(state)}"
-  )
+  floor = if pace == usual.pace { "{parsed.depth}" } else { "{parsed.depth}@{pace}" }
+  told.push("{parsed.seed} {floor} {outcome.name} on turn {state.turn}: {try story.ending(state)}")
   told
 }
 
@@ -89,7 +90,8 @@ test "a batch of mixed lines is reported as it would be a line at a time" (seed:
     (floor_seed, depth) = (seed ^ u64(rng.below(2)), rng.between(1, 5))
     solution = floors.generate(floor_seed, depth).solution
     for _ in 0..rng.between(1, 3) {
-      script.add_line(edit text, floor_seed, depth, with_slips(edit rng, solution))
+      pace = floors.ChosenPace.of(rng.between(1, 60))  // Half of the lines have none.
+      script.add_line(edit text, floor_seed, depth, with_slips(edit rng, solution), pace)
       text.add(["\n", "\r\n", "\n\n", " # a note\n", " ?\n", "\n1 9\n"][rng.below(6)])
     }
   }

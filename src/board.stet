@@ -165,6 +165,14 @@ pub simd fn Board.copy_from(edit self, other: Board) {
   proof copies(self, other)
 }
 
+// The forecast counts doorways and not turns, so it holds at any pace.
+pub fn Board.set_pace(edit self, pace: Pace) {
+  proved require @is_faithful()
+  claim @is_faithful() and @position() == Position { ..(old self).position(), pace }
+
+  @pace = pace
+}
+
 // Returns none for a game that's too large, or that has a reference into rock or a room that's
 // queued twice. Only an edited save has those.
 pub fn Board.of(state: Game) -> Board? {

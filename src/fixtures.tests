@@ -87,20 +87,22 @@ pub fn with_slips(edit rng: Rng, solution: [Move]) -> List<Move> {
   moves
 }
 
-pub data Parsed { seed: u64, depth: Depth, moves: List<Move> }
+pub const usual_paces: [u16; 7] = [3, 4, 5, 7, 10, 11, 19]
+
+pub data Parsed { seed: u64, depth: Depth, pace: ChosenPace? = none, moves: List<Move> }
 
 // Reads a whole line of a script.
 pub fn parse_line(line: [u8]) -> Parsed? {
   found = try script.parse(line)
   var buffer = List<Move>()
   count = found.read_moves(edit buffer)
-  Parsed { seed: found.seed, depth: found.depth, moves: buffer[..count] }
+  Parsed { seed: found.seed, depth: found.depth, pace: found.pace, moves: buffer[..count] }
 }
 
 // Returns a new run in which all of the script's moves have been played.
 pub fn run_after(line: Str) -> Run {
   parsed = parse_line(line) else panic("the line isn't blank")
-  var current = Run.new(parsed.seed, parsed.depth)
+  var current = Run.at_pace(parsed.seed, parsed.depth, parsed.pace)
   for move in parsed.moves { current.play(move) }
   current
 }

@@ -77,7 +77,7 @@ pub fn Game.new(take floor: Heap, treasure: RoomId, level: Level, pace: Pace) ->
   Game { marker: Marker.new(floor), player: floor.entrance, heap: floor, level, pace, treasure }
 }
 
-pub fn Game.with_pace(self, pace: Pace) -> Game {
+pub fn Game.with_pace(take self, pace: Pace) -> Game {
   claim result.position() == Position { ..@position(), pace }
 
   Game { ..self, pace }

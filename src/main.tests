@@ -6,6 +6,7 @@ import server/scenarios { CommandResult, HostProcess, becomes_true, run_command,
 import ./fixtures {
   Forgery, attempt_history, old_save_at_start, old_save_in_play, run_after, worn_run,
 }
+import ./floors
 import ./game { Move }
 import ./story
 
@@ -739,9 +740,10 @@ test "script prints what new --script played and what was typed after it" with s
 test "what script prints leads to the saved run, and replays to what waiting gives" (
   seed: u64,
   depth: Depth,
+  pace: floors.ChosenPace?,
   turns_back: u8,
 ) with scenarios {
-  history = attempt_history(seed, depth)
+  history = attempt_history(seed, depth, pace)
   played = history[history.size - 1 - turns_back % history.size]
   ending = story.ending(played.game.after_waiting()) else panic("waiting ends the floor")
   with_machine(() => {
@@ -786,6 +788,8 @@ test "new refuses a bad script before it looks at the save or the terminal" with
       ("'1 1 s n n'", "move 3 is refused: there's no door on that side"),
       ("'1 1 s q'", "move 2 isn't one that the game has"),
       ("'1 8'", "expected a floor"),
+      ("'1 1@31'", "expected a pace"),
+      ("'1 1@30 s'", "found no way to win floor 1 of seed 1 at pace 30"),
       ("''", "expected one script"),
       ("'1 1' --seed 1", "--script can't go with --seed or --floor"),
       ("'1 1' --floor 1", "--script can't go with --seed or --floor"),
@@ -813,5 +817,121 @@ test "the present is what's saved while looking back, until the player plays on"
     press(second, "\r", "retries 1  hints 1")
     press(second, "t", "Turn 6:")
     expect close(second, :quit) == 0 and run_command("script").stdout == "1 1 s e s e e t\n"
+  })
+}
+
+test "a pace holds for its own line, and is repeated unless it's the usual one" with scenarios {
+  games = """
+    1 1@1 s e s e e e c1e xe < f1n
+    1 1@5 s e s e e e c1e xe < f1n
+    1 1 s e s e e e c1e xe < f1n
+    1 1@2 s e s e e e c1e xe < f1n
+    1 1@3 s e s e e e c1e xe < f1n
+    1 1@4 s e s e e e xe
+    """
+  expected = """
+    1 1@1 hidden on turn 116
+    1 1@5 hidden on turn 24
+    1 1 hidden on turn 39
+    1 1@2 hidden on turn 58
+    1 1 hidden on turn 39
+    1 1@4 swept on turn 29
+    """
+  with_machine(() => {
+    expect run_command("replay", input: "{games}\n") == CommandResult { stdout: "{expected}\n" }
+  })
+}
+
+test "an explanation counts turns at the script's pace" with scenarios {
+  games = """
+    1 1@2
+    1 1
+    1 1@5
+    """
+  expected = """
+    1 1@2 spotted on turn 33: On turn 33 the marker read the east door of E4, which still led to the treasure.
+    1 1 spotted on turn 22: On turn 22 the marker read the east door of E4, which still led to the treasure.
+    1 1@5 spotted on turn 14: On turn 14 the marker read the east door of E4, which still led to the treasure.
+    """
+  with_machine(() => {
+    expect run_command("replay --explain", input: "{games}\n")
+      == CommandResult { stdout: "{expected}\n" }
+  })
+}
+
+test "replay --turns follows the script's pace, in an assist too" with scenarios {
+  games = """
+    5 2@6 n n n n e e e e s e s e e e n w c1w xw < f1n
+    """
+  expected = """
+    turn 1 n: marker A4 B5 A6 A3
+    turn 2 n: marker B4 B6
+    turn 3 n: marker A2
+    turn 4 n: marker C4
+    turn 5 e: marker C6 A1 B2
+    turn 6 e: marker D4
+    turn 7 e: marker C5 B1
+    turn 8 e: marker C2 B3
+    turn 9 s: marker D5
+    turn 10 e: marker C1
+    turn 11 s: marker C3 D6 D1 D3 E6
+    turn 12 e: marker E1 D2
+    turn 13 e: marker E5 F6
+    turn 14 e: marker F1 E2
+    turn 15 n: marker G1 F2
+    turn 16 w: marker F3 G3
+    turn 17 c1w: marker H3 G4 I3
+    turn 18 xw: marker H4 G5 F4
+    turn 19 <: marker I2 I4
+    turn 20 f1n: marker H5
+    turn 21 .: marker I1
+    turn 22 .: marker H2 I5
+    turn 23 .: marker H6
+    turn 24 .: nothing
+    turn 25 .: marker I6
+    turn 26 .: nothing
+    5 2@6 hidden on turn 26
+    """
+  with_machine(() => {
+    expect run_command("replay --turns", input: "{games}\n")
+      == CommandResult { stdout: "{expected}\n" }
+  })
+}
+
+test "a hall is read one doorway a turn at any pace" with scenarios {
+  walk = "e e s s e e s s e e s e s e e e e e s s e e e n e s s e e e e e s s s s w n"
+  games = """
+    1 7@10 {walk} {".".repeat(90)} rnw
+    1 7@10 {walk} {".".repeat(37)} rnw
+    1 7@19 {walk} {".".repeat(37)} rnw
+    1 6@30 e e n e n w n e e e e s s e e s e e e e n e e e e e n e e n t < n p < t n n s p
+    """
+  expected = """
+    1 7@10 hidden on turn 133
+    1 7@10 spotted on turn 128
+    1 7 hidden on turn 80
+    1 6@30 hidden on turn 45
+    """
+  with_machine(() => {
+    expect run_command("replay", input: "{games}\n") == CommandResult { stdout: "{expected}\n" }
+  })
+}
+
+test "a bad pace makes its line malformed" with scenarios {
+  problem = "expected a pace from 1 to 30 after the @"
+  with_machine(() => {
+    expect run_command("replay", input: "1 1@0 s\n1 1@31 s\n1 1@ s\n1 1@-2\n1 1@4\n")
+      == CommandResult {
+        exit_code: 1,
+        stdout: "1 1@4 spotted on turn 17\n",
+        stderr: [1, 2, 3, 4].map(line => "collector: line {line}: {problem}\n").join(""),
+      }
+  })
+}
+
+test "replay plays a pace that can't be beaten" with scenarios {
+  with_machine(() => {
+    expect run_command("replay", input: "1 1@30\n")
+      == CommandResult { stdout: "1 1@30 spotted on turn 3\n" }
   })
 }

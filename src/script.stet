@@ -1,6 +1,8 @@
 // Games as lines of text, such as `42 1 e e s c1e xe < f1n`: a seed, a floor, and the moves.
+// The floor may have a pace, as in `42 1@5 e e`.
 import ./barrier { Depth }
 import ./board { Board }
+import ./floors { ChosenPace }
 import ./game { Key, Move, Refusal }
 import ./heap { Side }
 import ./run { Run }
@@ -8,15 +10,16 @@ import ./story { Ending }
 import ./tables { tabulate }
 
 // A line whose moves have yet to be read.
-pub data Script { seed: u64, depth: Depth, notation: [u8] }
+pub data Script { seed: u64, depth: Depth, pace: ChosenPace?, notation: [u8] }
 
-pub type Malformed = seed | floor | move(number: Int)
+pub type Malformed = seed | floor | pace | move(number: Int)
 
 pub Malformed is Shown {
   fn text(self) -> LogLine {
     match self {
       :seed => "expected a seed, which is a whole number"
       :floor => "expected a floor from 1 to {barrier.last_floor} after the seed"
+      :pace => "expected a pace from 1 to {floors.max_pace} after the @"
       :move(number) => "move {number} isn't one that the game has"
     }
   }
@@ -67,9 +70,15 @@ fn add_keyed(edit text: Text, name: Ascii, key: Key, side: Side) {
   text.push(letter(side))
 }
 
-// Moves are set apart by spaces, but a run of waits is written as one word.
-pub fn add_line(edit text: Text, seed: u64, depth: Depth, moves: [Move]) {
+// Begins a script or a result. A floor's usual pace is never printed.
+pub fn add_floor(edit text: Text, seed: u64, depth: Depth, pace: ChosenPace?) {
   text.add("{seed} {depth}")
+  if floors.unless_usual(pace, depth) is some(chosen) { text.add("@{chosen}") }
+}
+
+// Moves are set apart by spaces, but a run of waits is written as one word.
+pub fn add_line(edit text: Text, seed: u64, depth: Depth, moves: [Move], pace: ChosenPace? = none) {
+  add_floor(edit text, seed, depth, pace)
   var was_waiting = false
   for move in moves {
     if not (move is :wait and was_waiting) { text.push(' ') }
@@ -81,7 +90,8 @@ pub fn add_line(edit text: Text, seed: u64, depth: Depth, moves: [Move]) {
 // Returns the run's attempt with a word for each turn, or none if it has no record.
 pub fn of_attempt(current: Run) -> Text? {
   moves = try current.record
-  var text = "{current.seed} {current.depth}"
+  var text = ""
+  add_floor(edit text, current.seed, current.depth, ChosenPace.of(current.game.pace))
   for move in moves {
     text.push(' ')
     add_move(edit text, move)
@@ -90,13 +100,16 @@ pub fn of_attempt(current: Run) -> Text? {
   text
 }
 
-// Reads the seed and the floor. Returns none for a line that's blank or only a comment.
+// Reads the seed, the floor and any pace. Returns none for a line that's blank or only a comment.
 pub fn parse(line: [u8]) -> Script? {
   (seed_word, after_seed) = cut_word(line.cut('#').0)
   if seed_word.is_empty() { return none }
   seed = seed_word.to_u64() else fail Malformed.seed
-  (depth_word, notation) = cut_word(after_seed)
-  Script { seed, depth: parse_depth(depth_word) else fail Malformed.floor, notation }
+  (floor_word, notation) = cut_word(after_seed)
+  (depth_word, pace_word) = floor_word.cut('@')
+  depth = parse_depth(depth_word) else fail Malformed.floor
+  digits = pace_word else return Script { seed, depth, pace: none, notation }
+  Script { seed, depth, pace: parse_pace(digits) else fail Malformed.pace, notation }
 }
 
 // Returns the first word, which is empty if there's none, and all that follows it.
@@ -142,6 +155,8 @@ pub fn Script.read_moves(self, edit buffer: List<Move>) -> Size {
 }
 
 fn parse_depth(word: [u8]) -> Depth? { Depth.of(try word.parse_digits(10)) }
+
+fn parse_pace(word: [u8]) -> ChosenPace? { ChosenPace.of(try word.parse_digits(10)) }
 
 fn read_move(text: [u8], edit at: Int) -> Move? {
   first = try read_byte(text, edit at)
@@ -200,8 +215,9 @@ pub fn start_run(text: [u8]) -> Run {
   }
 
   [only] = scripts else fail NotOneScript {}
-  var moves = List<Move>(), started = Run.new(only.seed, only.depth)
+  var moves = List<Move>()
   count = only.read_moves(edit moves)
+  var started = Run.at_pace(only.seed, only.depth, only.pace)
   for at, move in moves[..count] {
     if started.game.is_over() { break }
     started.play(move) catch reason { fail Refused { number: at + 1, reason } }

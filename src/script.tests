@@ -1,9 +1,9 @@
-import ./fixtures { Parsed, attempt_history, corridor, parse_line, run_after }
+import ./fixtures { Parsed, attempt_history, corridor, parse_line, run_after, usual_paces }
 import ./game { Game }
 
 fn line_of(parsed: Parsed) -> Text {
   var text = ""
-  add_line(edit text, parsed.seed, parsed.depth, parsed.moves)
+  add_line(edit text, parsed.seed, parsed.depth, parsed.moves, parsed.pace)
   text
 }
 
@@ -12,7 +12,9 @@ fn corridor_board() -> Board {
 }
 
 test "a script reads back as it was written" (written: Parsed) {
-  expect parse_line(line_of(written)) == written
+  is_usual = written.pace == usual_paces[written.depth - 1]
+  expect parse_line(line_of(written))
+    == if is_usual { Parsed { ..written, pace: none } } else { written }
 }
 
 test "every kind of move has its notation" {
@@ -38,6 +40,13 @@ test "a malformed line says where" {
   expect parse_line("1 1 e {each("c4e", "c0e", "c1", "x", "rn", "q", "é")}") fails :move(2)
 }
 
+test "a pace comes straight after the floor, and is from 1 to 30" {
+  expect parse_line("1 2@30 e# fast") == Parsed { seed: 1, depth: 2, pace: 30, moves: [:go(:east)] }
+  expect parse_line("1 1@{each("", " 5", "0", "31", "-2", "+2", "5s", "5@5", "65541")}") fails :pace
+  expect parse_line(each("1 @5", "1 8@5")) fails :floor
+  expect parse_line("1 1 @5") fails :move(1)
+}
+
 test "no line makes the parser panic" (line: List<u8>) {
   _ = parse_line(line) catch _ { none }
 }
@@ -58,7 +67,10 @@ fn plain_parse(line: [u8]) -> Parsed? {
   var words = code.words()
   seed_word = try words.next()
   seed = seed_word.to_u64() else fail Malformed.seed
-  depth = parse_depth(words.next() else "") else fail Malformed.floor
+  parts = (words.next() else "").split('@').list()
+  depth = parse_depth(parts[0]) else fail Malformed.floor
+  pace = if parts is [_, digits] { parse_pace(digits) } else { none }
+  if parts.size > 1 and pace is none { fail Malformed.pace }
   var moves = List<Move>()
   while words.next() is some(word) {
     var at = 0
@@ -67,7 +79,7 @@ fn plain_parse(line: [u8]) -> Parsed? {
     }
   }
 
-  Parsed { seed, depth, moves }
+  Parsed { seed, depth, pace, moves }
 }
 
 fn expect_plain_reading(line: [u8]) {
@@ -84,7 +96,7 @@ fn expect_plain_reading(line: [u8]) {
 }
 
 test "any byte, anywhere in a line, is read as the plain parser does" {
-  line = "12 3 n c1e"
+  line = each("12 3 n c1e", "12 3@2 n")
   for at in 0..=line.size {
     for byte in 0..256 {
       expect_plain_reading(concat([line[..at], [u8(byte)], line[at..]]))
@@ -99,8 +111,8 @@ test "any mix of pieces is read as the plain parser does" (choices: List<u8>) {
   expect_plain_reading("7 2 " + choices.map(choice => pieces[choice % 16]).join(""))
 }
 
-test "an attempt's script starts just that run" (seed: u64, depth: Depth) {
-  history = attempt_history(seed, depth)
+test "an attempt's script starts just that run" (seed: u64, depth: Depth, pace: ChosenPace?) {
+  history = attempt_history(seed, depth, pace)
   for played in [history[0], history[history.size / 2], history[history.size - 1]] {
     line = of_attempt(played) else panic("there's no record")
     expect line.split(' ').count() == 2 + played.game.turn

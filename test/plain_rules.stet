@@ -22,14 +22,16 @@ fn Games.add(edit self, seed: u64, depth: barrier.Depth) {
   @solutions.push('\n')
 
   var rng = random.stream(seed, 100 + depth)
-  for _ in 0..5 {
-    var state = copy floor.start
-    script.add_line(edit @attempts, seed, depth, stray(edit rng, edit state, floor.solution))
+  for round in 0..8 {
+    pace = if round % 3 == 1 { u16(rng.between(1, floors.max_pace)) } else { floor.start.pace }
+    var state = Game.new(floor.start.heap, floor.start.treasure, depth, pace)
+    script.add_line(edit @attempts, seed, depth, stray(edit rng, edit state, floor.solution), pace)
     @attempts.push('\n')
 
     last = state.after_waiting()
     facts = story.facts(last) else panic("waiting ends the floor")
-    @endings.add("{seed} {depth} {facts.outcome.name} on turn {facts.turn}: ")
+    suffix = if pace == floor.start.pace { "" } else { "@{pace}" }
+    @endings.add("{seed} {depth}{suffix} {facts.outcome.name} on turn {facts.turn}: ")
     facts.explain(edit @endings)
     @endings.push('\n')
   }
