@@ -4,6 +4,7 @@ import io
 import ./app { App }
 import ./barrier { Depth }
 import ./batch
+import ./floors { ChosenPace }
 import ./play
 import ./run { Run }
 import ./save
@@ -24,12 +25,15 @@ type Command =
   | replay(Replay)  // play scripts, and print how each ends
 
 data New {
-  seed: u64?,     // the same seed gives the same floors
-  floor: Depth?,  // the floor to start on, which is otherwise 1
-  script: Text?,  // a seed, a floor and the moves to begin with
+  seed: u64?,         // the same seed gives the same floors
+  floor: Depth?,      // the floor to start on, which is otherwise 1
+  pace: ChosenPace?,  // how many doorways the marker reads a turn on that floor
+  script: Text?,      // a seed, a floor and the moves to begin with
 }
   where script is none or (seed is none and floor is none),
-    "--script can't go with --seed or --floor"
+    "--script can't go with --seed or --floor",
+    script is none or pace is none,
+    "--script can't go with --pace, so put the pace after its floor, as in 1 1@5"
 
 data Solve {
   seed: u64,         // the first seed
@@ -69,11 +73,31 @@ fn report_damage(path: Path) -> u8 {
 
 fn New.run(self) -> Run {
   if @script is some(line) { return script.start_run(line) }
-  Run.new(@seed else u64(Random.below(1_000_000)), @floor else 1)
+  depth = @floor else 1
+  if @seed is some(seed) { Run.at_pace(seed, depth, @pace) } else { random_run(depth, @pace) }
+}
+
+// At a fast pace, few floors can be won, or none.
+const seeds_to_try = 1000
+
+type NoSeed { depth: Depth }
+
+NoSeed is Shown {
+  fn text(self) -> LogLine {
+    "found no seed whose floor {@depth} can be won at that pace, so try a slower one"
+  }
+}
+
+fn random_run(depth: Depth, pace: ChosenPace?) -> Run {
+  for _ in 0..seeds_to_try {
+    return Run.at_pace(u64(Random.below(1_000_000)), depth, pace) catch run.NoWin(_) { continue }
+  }
+
+  fail NoSeed { depth }
 }
 
 // Even a new run reads the old save before it's played, so that it doesn't start if it couldn't be
-// saved there. A bad script is refused before that.
+// saved there. A bad script or pace is refused before that.
 fn start_playing(path: Path, new: New?) -> u8 {
   chosen: Run? = if new is some(choice) { choice.run() } else { none }
   saved = save.load(path) catch save.Damaged(_) { return report_damage(path) }
@@ -81,7 +105,7 @@ fn start_playing(path: Path, new: New?) -> u8 {
     return play.on_terminal(path, Scene.new(App.new(current)), current)
   }
 
-  fresh = chosen else New { seed: none, floor: none, script: none }.run()
+  fresh = chosen else random_run(1, none)
   play.on_terminal(path, Scene.new(App { ..App.new(fresh), shows_help: saved is none }), saved)
 }
 

@@ -935,3 +935,71 @@ test "replay plays a pace that can't be beaten" with scenarios {
       == CommandResult { stdout: "1 1@30 spotted on turn 3\n" }
   })
 }
+
+test "new starts at a pace, which a restart and a resumed run keep" with scenarios {
+  with_machine(() => {
+    first = begin("new --seed 1 --pace 5")
+    press(first, "Rj", "Turn 1:")
+    expect screen(first).contains(", 5 doorways a turn") and close(first, :quit) == 0
+    expect run_command("script") == CommandResult { stdout: "1 1@5 s\n" }
+
+    second = start_command("", has_terminal: true)
+    press(second, "", ", 5 doorways a turn")
+    press(second, "ljlllclxl<fkz", "Press Enter to go down.")
+    expect screen(second).contains("Turn 24:")
+    press(second, "\r", ", 4 doorways a turn")
+    expect close(second, :quit) == 0 and run_command("script").stdout == "1 2\n"
+  })
+}
+
+test "new --pace starts the same run as a script with that pace" with scenarios {
+  (options, line) = each(
+    ("--seed 1 --pace 1", "1 1@1"),
+    ("--seed 1 --floor 7 --pace 30", "1 7@30"),
+    ("--seed 1 --pace 3", "1 1"),
+  )
+
+  with_machine(() => {
+    expect close(start_command("new {options}", has_terminal: true), :quit) == 0
+    expect saved_run() == run_after(line) and run_command("script").stdout == "{line}\n"
+  })
+}
+
+test "without a seed, new finds one that can be won at the pace" with scenarios {
+  // About one first floor in ten can.
+  with_machine(() => {
+    expect close(start_command("new --pace 12", has_terminal: true), :quit) == 0
+    var current = saved_run() else panic("nothing was saved")
+    expect current.depth == 1 and current.game.pace == 12
+    while current.hint() is some(move) { current.play(move) }
+    expect current.game.outcome() == :hidden
+  })
+}
+
+test "new refuses a bad pace before it looks at the save or the terminal" with scenarios {
+  with_machine(() => {
+    scenarios.write_file("collector.save", "shopping list")
+    (arguments, reason) = each(
+      ("--seed 1 --pace 0", "--pace"),
+      ("--pace 31", "--pace"),
+      ("--pace -2", "--pace"),
+      ("--pace 2.5", "--pace"),
+      ("--pace 65541", "--pace"),
+      ("--pace", "--pace"),
+      ("--script '1 1 s' --pace 2", "--script can't go with --pace"),
+      ("--seed 1 --pace 30", "found no way to win floor 1 of seed 1 at pace 30"),
+      ("--pace 30", "found no seed whose floor 1 can be won at that pace"),
+    )
+
+    result = run_command("new {arguments}")
+    expect result.exit_code == 2 and result.stdout == "" and result.stderr.contains(reason)
+    expect scenarios.read_file("collector.save") == "shopping list"
+  })
+}
+
+test "new's help mentions --pace, and solve doesn't take it" with scenarios {
+  with_machine(() => {
+    expect run_command("new --help").stdout.contains("--pace N")
+    expect run_command("solve 1 --pace 5").exit_code == 2
+  })
+}
