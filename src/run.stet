@@ -47,7 +47,7 @@ pub spec fn Run.has_true_record(self) -> Bool {
 
 // Whether this is an earlier turn of that attempt.
 spec fn Run.led_to(self, later: Run) -> Bool {
-  (@seed, @depth) == (later.seed, later.depth)
+  (@seed, @depth, @pace) == (later.seed, later.depth, later.pace)
     and @has_true_record()
     and later.has_true_record()
     and @record is some(first)
@@ -209,6 +209,7 @@ pub fn Run.retry(edit self, edit memo: floors.Memo) {
   claim @game == floors.generate_at(@seed, @depth, @pace).start
     and @plan is not none
     and @has_true_plan()
+  claim @pace == old @pace
 
   Floor { start, solution } = memo.generate(@seed, @depth, @pace)
   (@game, @plan, @record) = (start, solution, List<Move>())
