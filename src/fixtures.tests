@@ -128,6 +128,9 @@ pub fn attempt_history(seed: u64, depth: Depth, pace: ChosenPace? = none) -> Lis
 pub const old_save_at_start: [u8] = embed "../test/before_records_turn_0.save"
 pub const old_save_in_play: [u8] = embed "../test/before_records_turn_3.save"
 
+// The last build without paces saved this one, also after `1 1 s e c1s`.
+pub const old_save_with_record: [u8] = embed "../test/before_paces_turn_3.save"
+
 // A run's fields, as someone who edits a save can set them.
 pub data Forgery {
   seed: u64 = 1,

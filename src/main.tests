@@ -4,7 +4,8 @@ import tasks
 import extra/tui
 import server/scenarios { CommandResult, HostProcess, becomes_true, run_command, start_command }
 import ./fixtures {
-  Forgery, attempt_history, old_save_at_start, old_save_in_play, run_after, worn_run,
+  Forgery, attempt_history, old_save_at_start, old_save_in_play, old_save_with_record, run_after,
+  worn_run,
 }
 import ./floors
 import ./game { Move }
@@ -1001,5 +1002,13 @@ test "new's help mentions --pace, and solve doesn't take it" with scenarios {
   with_machine(() => {
     expect run_command("new --help").stdout.contains("--pace N")
     expect run_command("solve 1 --pace 5").exit_code == 2
+  })
+}
+
+test "a save from before there were paces has its usual one, and keeps its record" with scenarios {
+  with_machine(() => {
+    scenarios.write_file("collector.save", old_save_with_record)
+    expect saved_run() == after_three_turns()
+    expect run_command("script") == CommandResult { stdout: "1 1 s e c1s\n" }
   })
 }

@@ -70,3 +70,16 @@ assert subprocess.check_output([PROGRAM, "script"], text=True) == attempt
 
 sitting([], "b" + "k" * 50 + "ll\r")
 assert subprocess.check_output([PROGRAM, "script"], text=True) == "42 7 . .\n"
+
+# The slowest pace makes the longest attempts. This one bricks up its way on turn 5.
+sitting(["new", "--script", "42 7@1 s e s e xs < " + "." * 2000], "")
+attempt = subprocess.check_output([PROGRAM, "script"], text=True)
+start = time.monotonic()
+assert "Looking back" in sitting([], "b" + "gjh" * 10)
+elapsed = time.monotonic() - start
+print(f"Ten searches of {len(attempt.split()) - 2} turns at pace 1 took {elapsed:.2f} s")
+assert elapsed < 20
+assert subprocess.check_output([PROGRAM, "script"], text=True) == attempt
+
+sitting(["new", "--seed", "42", "--floor", "7", "--pace", "1"], "..R.")
+assert subprocess.check_output([PROGRAM, "script"], text=True) == "42 7@1 .\n"
