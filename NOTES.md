@@ -1,7 +1,7 @@
 # Notes
 
 ## Open questions
-- Should I be able to play at a pace that can't be beaten? The pace ticket allows 1 to 30 on an unchanged floor, but at `1 1@30` the marker has the treasure before I can reach its door. Rule 2 outranks the ticket, so `new` refuses a pace at which it finds no win, and `replay` plays any. Allowing it would need an exception to rule 2.
+- Should I be able to play at a pace that can't be beaten? The pace ticket allows 1 to 30 on an unchanged floor, but at `1 1@30` the marker has the treasure before I can reach its door. Rule 2 outranks the ticket, so `new` refuses a pace at which it finds no win, and `replay` plays any. In practice that rules out paces above about 15 on floors 1 to 3, and 20 on floor 4. Allowing it would need an exception to rule 2.
 
 ## Rules that must always hold
 1. I win a floor exactly when marking has ended, doors lead from the entrance to the treasure, and the marker missed it.
@@ -31,7 +31,7 @@
 - The planner knows the seven tricks. Only if none works does it try them after fitting a key in an empty doorway of the player's room, taking the keys in order, and the sides from north. So a passage may come back on another side, and there may still be no hint in a position that can be won.
 - A chosen pace, from 1 to 30, changes only how fast the marker reads. It lasts until I go down. Choosing the floor's usual pace is the same as choosing none.
 - `new --pace` and `new --script` exit with 2 if no win is found from the floor's start at that pace, whatever the script's moves are. The search tries the planner at each step of the floor's usual solution, and then after each turn spent at the entrance. So it may miss a win, and very rarely that's at a slow pace.
-- `new --pace` without `--seed` tries up to 1,000 random seeds, and takes the first on which it finds a win.
+- `new --pace` without `--seed` tries up to 1,000 random seeds, and takes the first on which it finds a win. If there's none, it exits with 2.
 - A retry keeps the same floor and the explored map. Retries and `g` hints are counted, and `i` is free.
 - A retry draws the floor from the seed again. If that isn't the size of the saved one, as after a change to the generator, the explored map starts afresh. If no win is found at my pace any more, the floor has its usual one.
 - The record has one move for each turn of this attempt, so a rest is its waits. Restarting or going down empties it.

@@ -21,9 +21,12 @@ Build it with `stet release -o out/collector`. It wants a UTF-8 terminal of 80 b
     out/collector                          # resumes the saved run, or starts one
     out/collector new --seed 1 --floor 3   # starts a run, in place of the saved one
     out/collector new --script "1 1 s e"   # the same, with those moves played
+    out/collector new --floor 7 --pace 5   # the same, with a slower marker
     out/collector script                   # prints the saved attempt as a script
 
 The run is saved in `collector.save`, or in the file that `--save` names. If another game has saved there since, yours leaves the file alone, and says "Not saved" if you play on. Two games that save at the same instant may still race, and then the later one wins. If `q` can't save, it stays and says why, and another `q` leaves without saving.
+
+`--pace N`, from 1 to 30, has the marker read N doorways a turn until you go down. A hall is still read one doorway a turn. You're never given a floor that can't be won, so `new` exits with 2 if it finds no win at that pace. Without `--seed`, it looks for a seed that has one. That's rare above pace 15 on floors 1 to 3, and above 20 on floor 4.
 
 `?` lists the keys, `i` gives away the floor's loophole, and `g` shows the next move of a plan that wins from where you stand.
 
@@ -31,15 +34,15 @@ The run is saved in `collector.save`, or in the file that `--save` names. If ano
 
 A turn's line, such as `turn 24 d1n: dug L6; barrier M7; marker F1`, gives the move and the rooms that were first marked on that turn: by digging, the barrier, a safepoint or the marker.
 
-| Floor | Rooms, roughly | The barrier begins to watch | New hazard |
-|-|-|-|-|
-| 1 | 30 | nothing | |
-| 2 | 45 | a key fitted in an empty doorway | `%` assists give the marker three more turns |
-| 3 | 75 | a door that's bricked up | `#` sealed rooms can't be changed |
-| 4 | 120 | the new target of an overwritten door | `!` safepoints shade what you carry |
-| 5 | 180 | the door of a newly dug room | `H` halls are read one doorway a turn |
-| 6 | 225 | the old target of an overwritten door | |
-| 7 | 300 | stamps, which copy a whole room | |
+| Floor | Rooms, roughly | Usual pace | The barrier begins to watch | New hazard |
+|-|-|-|-|-|
+| 1 | 30 | 3 | nothing | |
+| 2 | 45 | 4 | a key fitted in an empty doorway | `%` assists give the marker three more turns |
+| 3 | 75 | 5 | a door that's bricked up | `#` sealed rooms can't be changed |
+| 4 | 120 | 7 | the new target of an overwritten door | `!` safepoints shade what you carry |
+| 5 | 180 | 10 | the door of a newly dug room | `H` halls are read one doorway a turn |
+| 6 | 225 | 11 | the old target of an overwritten door | |
+| 7 | 300 | 19 | stamps, which copy a whole room | |
 
 ## Scripts
 A script is a line with a seed, a floor and moves. `solve` prints winning ones, and `replay` plays them from a file or standard input.
@@ -61,7 +64,9 @@ A script is a line with a seed, a floor and moves. `solve` prints winning ones, 
 
 When its moves run out, a script waits for the floor to end, as `hidden`, `spotted` or `swept` (unmarked, but unreachable). Moves after the end aren't played, and `#` starts a comment. `replay` exits with 1 if a line is malformed or has a move that's refused, and any command exits with 2 for a bad option or file. If `replay` can't write its output, it exits with 101.
 
-`replay --turns` prints each turn's line before a script's result. `new --script` doesn't wait when the moves run out, and exits with 2 if the script is malformed or has a move that's refused.
+A pace goes straight after the floor, as in `1 1@5 s e`, and holds for that line alone. Results and `script` repeat it, unless it's the floor's usual one. `replay` plays any pace from 1 to 30, even one that can't be beaten.
+
+`replay --turns` prints each turn's line before a script's result. `new --script` doesn't wait when the moves run out, and exits with 2 if the script is malformed or has a move that's refused, or if it finds no win at the script's pace.
 
 `solve` and `replay` use every core, or as many as `STET_CORES` says.
 
@@ -92,7 +97,8 @@ The rules, the planner and the generator each have a plain form and a fast one. 
 - Every floor from either generator comes with moves that win it. That's checked on every call: the planners play their moves, and drop any that lose. What's proved is that this check follows the rules, and can't be skipped.
 - A hint is the first move of a plan that wins. It's never refused, never ends the floor in a loss, and is followed by another until the floor is won.
 - The forecast's verdict and number of turns are what waiting would give, even when it's kept from an earlier key.
-- A retry starts the floor that the plain generator gives for the run's seed and depth.
+- A run that starts at a chosen pace has that pace, on a floor that's otherwise the seed's own, and comes with moves that win it at that pace. Those moves are checked on every call too.
+- A retry starts the floor that the plain generator gives for the run's seed, depth and chosen pace.
 
 **The record and looking back**
 - If a run that's played or saved has a record, that has one move for each turn, and they lead from the seed's floor to the run's position: its doors, marks, marker, keys and stencil.
@@ -117,7 +123,8 @@ The rules, the planner and the generator each have a plain form and a fast one. 
 - Reading and printing scripts, which move each key makes, the words of a hint, and the screen.
 - That a good record is never forgotten, which turn looking back shows, that `g` finds the latest one with a hint, and what a turn's line says.
 - That what `script` prints leads to the saved position by `new --script`, and by `replay` to the ending that waiting gives.
-- That only a win leads down, and to the next floor of the same seed.
+- That only a win leads down, and to the next floor of the same seed, at its usual pace.
+- That `--pace` and a script's `@` set the pace that they name, and which paces `new` finds a win for. It may miss one, and then it refuses a pace that could be beaten.
 - That a damaged save is refused, when a save is due, that the run that a game remembers as saved is the one that it found or last saved, and reading and writing the file itself.
 - That one `q` doesn't leave unless the run is saved.
 - That the program never panics. On the terminal, a panic in handling a key or drawing the screen only undoes that key. One anywhere else ends the program.
