@@ -83,7 +83,9 @@ A pace goes straight after the floor, as in `1 1@5 s e`, and holds for that line
 | The same, with a frame for each turn | 1.4 s of CPU | 3 MB |
 
 ## What's proved
-The rules, the planner and the generator each have a plain form and a fast one. The terminal plays by the plain rules, on floors from the plain generator. `solve`, `replay`, the hints and the forecast use the fast forms, apart from the lines that `--turns` adds. src/rules.stet is a short model of the rules, and both forms are proved to follow it. The proofs cover every call that returns.
+The rules, the planner that finds wins, and the floor generator each have a plain form and a fast one. The terminal plays by the plain rules, on floors from the plain generator. `solve`, `replay` and the hints use the fast forms, as does the forecast, which is the side panel's "spotted in 22 if you wait". The lines that `--turns` adds come from the plain forms.
+
+Both forms of the rules are proved to follow a short model, src/rules.stet. None of the proofs rules out a crash or a hang, or covers what's shown on the screen.
 
 **The rules, in both forms**
 - From the same position, the two forms refuse the same moves for the same reasons, and end on the same turn with the same verdict.
@@ -91,41 +93,45 @@ The rules, the planner and the generator each have a plain form and a fast one. 
 - The barrier watches nothing on floor 1, and strictly more at each later level. A generated floor has its own depth's barrier.
 - Before the marker takes its turn, a move marks just the rooms that the table above says its floor's barrier watches, those carried into a safepoint, and one that it digs. This leaves out entering an assist.
 - No moves on any floor hide the treasure from the complete barrier, which is one level past floor 7's.
-- A refused move changes nothing but the message: not the floor, the plan, the map or the counts.
+- A refused move changes nothing but the message: not the floor, the next hint, the map or the counts.
 
 **Solutions, hints and the forecast**
 - Every floor from either generator comes with moves that win it. That's checked on every call: the planners play their moves, and drop any that lose. What's proved is that this check follows the rules, and can't be skipped.
-- A hint is the first move of a plan that wins. It's never refused, never ends the floor in a loss, and is followed by another until the floor is won.
+- A hint is the first move of a plan that wins. It's never refused and never loses, and if you follow it there's another, until the floor is won. After any other move there may be no hint, even if you can still win.
 - The forecast's verdict and number of turns are what waiting would give, even when it's kept from an earlier key.
-- A run that starts at a chosen pace has that pace, on a floor that's otherwise the seed's own, and comes with moves that win it at that pace. Those moves are checked on every call too.
-- A retry starts the floor that the plain generator gives for the run's seed, depth and chosen pace.
+- If `new` accepts your pace, you get the seed's own floor at that pace, and it can be won. That win is checked on every call too. `new` may still refuse a pace that could be beaten.
+- A retry starts the floor that the plain generator gives for the run's seed, floor number and chosen pace.
 
 **The record and looking back**
-- If a run that's played or saved has a record, that has one move for each turn, and they lead from the seed's floor to the run's position: its doors, marks, marker, keys and stencil.
-- Playing on from a turn gives the position and the record that the run had on that turn, keeps the map and counts one retry. The words of the blame aren't part of a position, so that they come out the same is only tested.
+
+The record is this attempt's moves, which `b` and `script` use. A position is the doors, marks, marker, keys and stencil, and where you stand.
+- If a run has a record, it has one move for each turn, and those moves lead from the floor's start to your position.
+- Playing on from a turn gives the position and the record that you had then, keeps the map and counts one retry. That a later loss is explained in the same words is only tested.
 - Neither `b` nor any key while looking back changes the run, apart from `g`'s count of hints and Enter on an earlier turn.
 - `script` writes no file.
 
 **Saves**
-- Every run that the program saves is decoded from its bytes exactly as it was, marker and all.
-- Each time that the program saves, it first reads the file, and only writes if there's no file, or it has the run that this game remembers as saved. Another program could still change it between the two.
-- A save that's due is never silently skipped when the file is missing or damaged, or when there's new play that the file doesn't have.
+- A saved game resumes exactly. The proved part is that the save format gives back the very run that was put in it, marker and all. Writing the file, and starting the game from it, are only tested.
+- Before each save, the game reads the file. It only writes if the file is missing, or holds the run that this game remembers as saved. Another game could still save between the read and the write, and then one game's play is lost.
+- Each try at saving writes your run, finds it already there, or fails. The one exception is that a game with no new play leaves another game's run alone. That a failure is shown to you, as "Not saved", is only tested.
 
 **Checked as it runs**
 - A floor from the fast generator has no door into rock or off the floor. The program would panic if one did.
-- A plan that's read from a save is played once, and forgotten if it doesn't win.
-- A record that's read from a save is played once, and forgotten if it doesn't lead to exactly the saved game.
+- The hints' plan is played through when it's read from a save, and forgotten if it doesn't win.
+- A record is played through when it's read from a save, and forgotten if it doesn't lead to exactly the saved game.
 
 **Only tested**
 - That the fast generator gives the plain one's floor for a seed, whatever other seeds it's given. So it's tested, and not proved, that a script and the terminal play on the same floor. test/plain_rules.stet compares the built program on 1,400 floors.
-- That the generators always finish and leave time to explore, that a floor's barrier defeats the previous floor's trick, and that the two planners find the same plans, or any. That includes the hint to fit a key after a wrong brick.
+- That the generators always finish, and that a floor's barrier defeats the previous floor's trick.
+- That a floor leaves time to explore at its usual pace. At a faster one it may leave none.
+- That the two planners find the same plans, and when they find one at all. That includes the hint to fit a key after a wrong brick.
 - What the explanations blame, and the number of the move that `replay` says was refused.
-- Reading and printing scripts, which move each key makes, the words of a hint, and the screen.
-- That a good record is never forgotten, which turn looking back shows, that `g` finds the latest one with a hint, and what a turn's line says.
+- Reading and printing scripts, which move each key makes, the words of a hint (such as that resting will do for waiting), and the screen.
+- That a good record is never forgotten, which turn looking back shows and Enter plays on from, that `g` finds the latest one with a hint, and what a turn's line says.
 - That what `script` prints leads to the saved position by `new --script`, and by `replay` to the ending that waiting gives.
 - That only a win leads down, and to the next floor of the same seed, at its usual pace.
-- That `--pace` and a script's `@` set the pace that they name, and which paces `new` finds a win for. It may miss one, and then it refuses a pace that could be beaten.
-- That a damaged save is refused, when a save is due, that the run that a game remembers as saved is the one that it found or last saved, and reading and writing the file itself.
+- That `--pace` and a script's `@` set the pace that they name, and which paces `new` accepts.
+- That a damaged save is refused, how often the game saves, and that it remembers the right run as saved: the one that it found or last wrote.
 - That one `q` doesn't leave unless the run is saved.
 - That the program never panics. On the terminal, a panic in handling a key or drawing the screen only undoes that key. One anywhere else ends the program.
 
