@@ -188,6 +188,12 @@ test "b is mentioned in the key row, in the help and after a loss" {
   expect message_on(screen_after(each("zz", "jljlllxlzz"))).ends_with("or b to look back.")
 }
 
+test "the screen names the player's door that the mark came through" {
+  expect message_on(screen_after("jljllclxlfkzz"))
+    == "The marker followed the north door of D4, which you had put there. On turn 21 the marker "
+      + "read the east door of E4, which still led to the treasure. {lessons.after_loss}"
+}
+
 test "the longest explanations leave room to mention b" {
   // These are B1 and W15, and the turns have up to four digits, at the slowest pace.
   (shaded, at, holder) = (each(u16(1), 344), each(u16(1), 344), each(u16(1), 344))
