@@ -75,7 +75,8 @@ test "a trail is true near a safepoint" (level: Level, moves: List<Move>) {
   check_trail(Game.new(floor, 4, level, 1), opening + moves)
 }
 
-// Expects each step of the treasure's trail to be what happened on that turn.
+// Expects each step of the treasure's trail to be what happened on that turn, and the explanation
+// to name the player's part in it.
 fn check_trail(start: Game, moves: [Move]) {
   // This keeps the game as it was after each turn.
   var history: List<Game> = [start], made = List<Move>()
@@ -107,6 +108,29 @@ fn check_trail(start: Game, moves: [Move]) {
       :safepoint(room) => expect room == then.player and then.carried().has(step.room)
     }
   }
+
+  if not steps.is_empty() { check_named_door(history, steps) }
+}
+
+// Of the doorways that were changed before the mark came through them, the player is told of the
+// one nearest the treasure, and no other.
+fn check_named_door(history: [Game], steps: [Shading]) {
+  last = history[history.size - 1]
+  var expected = List<Text>()
+  for step in steps {
+    :door(from, side, _) = step.cause else continue
+    if not has_changed_door(history[..=step.turn], from, side) { continue }
+    door = "the {side.name} door of {last.heap.name(from)}"
+    expected = if step.room == last.treasure {
+      ["read {door}, and found the treasure. You had put that door"]
+    } else {
+      ["The marker followed {door}, which you had put there. On turn {last.turn} the marker read"]
+    }
+  }
+
+  told = ending(last) else panic("the treasure has been spotted")
+  expect told.count("had put") == expected.size and expected.all(words => told.contains(words))
+  expect not (told.contains("followed") and told.contains("went on"))
 }
 
 // Whether the move, made in this game, did that to a reference to the room.
@@ -143,6 +167,37 @@ test "the blame is true, in both forms, after meddling beside the treasure" (
       if move is :go(_) | :home or state.refusal(move) is not none { continue }
       state.play(move)
       moves.push(move)
+    }
+
+    check_trail(floor.start, moves)
+    var fast = Board.of(floor.start) else panic("the floor doesn't fit")
+    fast.play_out(moves)
+    expect fast.ending() == facts(state.after_waiting())
+  }
+}
+
+test "the blame is true, in both forms, after meddling ahead of the marker and behind it" (
+  seed: u64,
+  depth: Depth,
+) {
+  floor = floors.generate(seed, depth)
+  var rng = random.new(seed)
+  for _ in 0..4 {
+    var state = copy floor.start, moves = List<Move>()
+    for step in floor.solution {
+      :go(ahead) = step else break
+      aside = Side.all[rng.below(4)]
+      ways: List<List<Move>> = [
+        [:swap(ahead, aside), :go(aside)],
+        [:cut_key(0, ahead), :fit(0, aside), :go(aside)],
+        [:cut_key(0, ahead), :brick(ahead), :fit(0, ahead), step],
+        List.filled(rng.below(8), Move.wait) + [step],
+      ]
+
+      for move in ways.get(rng.below(12)) else [step] {
+        state.play(move) catch _ { continue }
+        moves.push(move)
+      }
     }
 
     check_trail(floor.start, moves)
