@@ -16,6 +16,7 @@
 10. Playing on from a turn gives exactly the floor that I had then. Dropped moves leave no trace in the marker, the verdict or the blame.
 11. What `script` prints leads to exactly my saved position by `new --script`, and by `replay` to the ending that waiting would give.
 12. Looking back changes nothing in my run, apart from `g`'s count, until I play on.
+13. A doorway that I'm told I put there is one that I changed, and the mark came through it afterwards.
 
 ## Other rules
 - Only the entrance keeps treasure alive. Keys, the stencil and the room that the player stands in don't.
@@ -25,7 +26,7 @@
 - Every move is available from the first floor, and a later floor's trick gets past the earlier barriers too. But it may not suit their layouts. The swap needs one door to the treasure, and a marker that pauses in that door's room.
 - Keys aren't used up, and choosing one takes no turn. Hints and the forecast take none either.
 - Returning to the entrance is always possible, so one-way doors never trap the player for good.
-- An explanation says that the player put a door there exactly when a move on this attempt changed what that doorway held, even if it was changed back. A fit, stamp or swap that leaves a doorway as it was doesn't count for it, though the barrier still sees it. An old save may keep its old blame.
+- Of the doorways that the mark came through, an explanation names the one nearest the treasure that the player had put there. That means that a move on this attempt changed what it held before the marker read it, even if it was changed back. A fit, stamp or swap that leaves a doorway as it was doesn't count for it, though the barrier still sees it. An old save may keep its old blame.
 - Doors and hazards are shown within two cells of anywhere that the player has been. Colours and the treasure's place are always shown.
 - If it's left alone, the marker takes at least twice as many turns to find the treasure as the solution takes to walk up to its door, and six more.
 - The planner knows the seven tricks. Only if none works does it try them after fitting a key in an empty doorway of the player's room, taking the keys in order, and the sides from north. So a passage may come back on another side, and there may still be no hint in a position that can be won.

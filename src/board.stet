@@ -14,7 +14,7 @@ import ./proofs/terrain { Shape, Terrain }
 import ./proofs/turns { Route }
 import ./rules { Marking, Position }
 import ./search { Doors, Entry, Search, entry_cell, entry_time, is_from_door }
-import ./story { Ending }
+import ./story { Blame, Ending }
 import ./tables { tabulate }
 
 // The cells past the floor's border may hold what an earlier floor left there.
@@ -31,7 +31,7 @@ pub type Board {
   pub readonly turn: Size = 0,
   pub readonly kinds: [Kind; cell_count] = [Kind.rock; cell_count],
   pub readonly doors: Doors = [[nowhere; cell_count]; 4],
-  rewired: [u8; cell_count] = [0; cell_count],  // a bit for each side
+  rewired: [u8; cell_count] = [0; cell_count],  // a bit for each side changed ahead of the marker
   marker: Forecast = Forecast {},
   alarms: List<Shading> = [],  // what the barrier and the safepoints have shaded
   // What the cells and the forecast stand for.
@@ -503,7 +503,7 @@ fn Board.rewire(edit self, room: Cell, side: Side, target: Cell) {
   }
 
   @heap = proof_only(rules.rewired(@heap, @shape().room(room), side, @shape().door(target)))
-  @rewired[room] |= u8(@door(room, side) != target) << Int(side)
+  @rewired[room] |= u8(@door(room, side) != target and not @has_passed(room, side)) << Int(side)
   @doors[Int(side)][room] = target
 }
 

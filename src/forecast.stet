@@ -359,22 +359,33 @@ pub fn Board.trace_approach(self, edit moves: List<Move>) {
   moves.reverse()
 }
 
-// Returns the first and last steps of the treasure's trail.
-fn Board.blame(self) -> (Shading, Shading) {
+fn Board.is_rewired(self, room: Cell, side: Side) -> Bool { @rewired[room] >> Int(side) & 1 == 1 }
+
+simd fn Board.has_rewired(self) -> Bool {
+  var sides: u8 = 0
+  for each in @rewired[..grid.cells_used(@width)] { sides |= each }
+  sides != 0
+}
+
+// Follows the treasure's trail back to where it began, if the player may have had a part in it.
+fn Board.blame(self) -> Blame {
   last = @treasure_entry()
-  var first = last
-  while not @alarms.is_empty() and is_from_door(first) { first = @marker.found.source(first).0 }
+  var first = last, followed: (RoomId, Side)? = none
+  has_meddled = not @alarms.is_empty() or @has_rewired()
+  while has_meddled and is_from_door(first) {
+    (holder, side) = @marker.found.source(first)
+    from = entry_cell(holder)
+    if followed is none and @is_rewired(from, side) { followed = (@room(from), side) }
+    first = holder
+  }
 
   began = @room(entry_cell(first))
   origin = @alarms.first_where(alarm => alarm.room == began)
     else Shading { room: @room(@entrance), turn: 0, cause: :root }
-  if not is_from_door(last) { return (origin, origin) }
+  if not is_from_door(last) { return Blame { first: origin, last: origin, followed } }
 
   (holder, side) = @marker.found.source(last)
   from = entry_cell(holder)
-  is_rewired = @rewired[from] >> Int(side) & 1 == 1
-  (
-    origin,
-    Shading { room: @room(@treasure), turn: @turn, cause: :door(@room(from), side, is_rewired) },
-  )
+  cause = Cause.door(@room(from), side, @is_rewired(from, side))
+  Blame { first: origin, last: Shading { room: @room(@treasure), turn: @turn, cause }, followed }
 }

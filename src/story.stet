@@ -1,7 +1,7 @@
 // Puts into words what a turn marked, how a floor ended, and what gave the player away.
 import ./barrier { Change }
 import ./game { Game, Move, Outcome }
-import ./heap { RoomId, Width }
+import ./heap { RoomId, Side, Width }
 import ./marker { Cause, Shading }
 import ./script
 
@@ -51,27 +51,27 @@ pub fn trail(state: Game, room: RoomId) -> List<Shading> {
   steps
 }
 
-// All that an explanation needs to know. `blame` has the first and last steps of the treasure's
-// trail, which are the same if it has one step.
-pub data Ending {
-  outcome: Outcome,
-  turn: Size,
-  width: Width,
-  treasure: RoomId,
-  blame: (Shading, Shading)?,
+// The first and last steps of the treasure's trail, which are the same if it has one step.
+// `followed` is its last doorway that the player had changed before the marker read it.
+pub data Blame { first: Shading, last: Shading, followed: (RoomId, Side)? }
+
+fn blame_for(steps: [Shading]) -> Blame? {
+  var blame = Blame { first: try steps.first(), last: try steps.last(), followed: none }
+  for step in steps {
+    if step.cause is :door(from, side, true) { blame.followed = (from, side) }
+  }
+
+  blame
 }
+
+// All that an explanation needs to know.
+pub data Ending { outcome: Outcome, turn: Size, width: Width, treasure: RoomId, blame: Blame? }
 
 // Returns none while the floor is still in play.
 pub fn facts(state: Game) -> Ending? {
   outcome = try state.outcome()
-  steps = trail(state, state.treasure)
-  Ending {
-    outcome,
-    turn: state.turn,
-    width: state.heap.width,
-    treasure: state.treasure,
-    blame: if steps.is_empty() { none } else { (steps[0], steps[steps.size - 1]) },
-  }
+  blame = blame_for(trail(state, state.treasure))
+  Ending { outcome, turn: state.turn, width: state.heap.width, treasure: state.treasure, blame }
 }
 
 // Returns a few sentences, or none while the floor is still in play.
@@ -95,15 +95,23 @@ pub fn Ending.explain(self, edit text: Text) {
       text.add(", but no doors lead there from the entrance, so it really was garbage. ")
       text.add("A key doesn't keep it alive: only a door in a reachable room does.")
     }
-    :spotted => if @blame is some((first, last)) { @add_giveaway(edit text, first, last) }
+    :spotted => if @blame is some(blame) { @add_giveaway(edit text, blame) }
   }
 }
 
-fn Ending.add_giveaway(self, edit text: Text, first: Shading, last: Shading) {
-  has_alarm = add_alarm(edit text, @width, @treasure, first)
-  :door(from, side, is_rewired) = last.cause else return
-  if has_alarm { text.add(" The marker went on from there. ") }
-  text.add("On turn {last.turn} the marker read the {side.name} door of ")
+fn Ending.add_giveaway(self, edit text: Text, blame: Blame) {
+  has_alarm = add_alarm(edit text, @width, @treasure, blame.first)
+  :door(from, side, is_rewired) = blame.last.cause else return
+  if has_alarm { text.push(' ') }
+  if not is_rewired and blame.followed is some((room, way)) {
+    text.add("The marker followed the {way.name} door of ")
+    heap.add_name(edit text, @width, room)
+    text.add(", which you had put there. ")
+  } else if has_alarm {
+    text.add("The marker went on from there. ")
+  }
+
+  text.add("On turn {blame.last.turn} the marker read the {side.name} door of ")
   heap.add_name(edit text, @width, from)
   if is_rewired {
     text.add(", and found the treasure. You had put that door where it had yet to look.")

@@ -5,7 +5,7 @@ import ./fixtures { Forgery, attempt_history, run_after }
 import ./frames { appearance, frame_of }
 import ./marker { Shading }
 import ./plain_view
-import ./story { Ending }
+import ./story { Blame, Ending }
 
 fn App.send_keys(edit self, keys: Str) {
   var parser = tui.InputParser.new(100)
@@ -197,20 +197,21 @@ test "the screen names the player's door that the mark came through" {
 test "the longest explanations leave room to mention b" {
   // These are B1 and W15, and the turns have up to four digits, at the slowest pace.
   (shaded, at, holder) = (each(u16(1), 344), each(u16(1), 344), each(u16(1), 344))
+  earlier: (u16, Side)? = each(none, (1, :east), (1, :north), (344, :east), (344, :north))
   turns: List<(Int, Int)> = [(9, 9), (9, 99), (99, 99), (9, 100), (99, 100), (100, 100)]
     + [(9, 1000), (99, 1000), (100, 1000), (1000, 1000)]
   for change in Change.all {
     for side in Side.all {
       for (early, late) in turns {
         first = Shading { room: shaded, turn: early, cause: :barrier(change, at) }
-        last = Shading { room: 0, turn: late, cause: :door(holder, side, true) }
+        last = Shading { room: 0, turn: late, cause: :door(holder, side, earlier is none) }
         var text = "", wrapped = Paragraph.new()
         Ending {
           outcome: :spotted,
           turn: late,
           width: 23,
           treasure: 0,
-          blame: (first, last),
+          blame: Blame { first, last, followed: earlier else (holder, side) },
         }.explain(edit text)
 
         wrapped.wrap("{text} {lessons.after_loss}", 80)
