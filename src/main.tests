@@ -486,6 +486,20 @@ test "a game whose file has been removed is saved when it ends" with scenarios {
   })
 }
 
+test "an idle game doesn't bring back its run when a newer one is removed" with scenarios {
+  with_machine(() => {
+    scenarios.write_file("collector.save", save.encode(run_after("1 1 s e")))
+    (idle, played) = (Window.open().process, Window.open().process)
+    press(played, "...", "Turn 5:")
+    _ = tasks.sleep(2500ms)
+    scenarios.remove_file("collector.save")
+    _ = tasks.sleep(each(0ms, 2500ms))
+    expect not screen(idle).contains("Not saved")
+    expect close(idle, :quit) == 0 and close(played, :quit) == 0
+    expect run_command("script") == CommandResult { stdout: "1 1 s e . . .\n" }
+  })
+}
+
 test "a file that stops being a saved game is left alone, and the player is told" with scenarios {
   with_machine(() => {
     process = begin()
