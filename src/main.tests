@@ -360,7 +360,13 @@ test "new doesn't replace a run that was saved after it started" with scenarios 
   })
 }
 
-type Parting = quit | interrupt | hang_up | terminate
+// The exit codes are those of a game with nothing left to save.
+table Parting | exit_code: Int {
+  quit        | 0
+  interrupt   | 130
+  hang_up     | 129
+  terminate   | 143
+}
 
 // Returns the exit code.
 fn close(process: HostProcess, parting: Parting) -> Int {
@@ -408,7 +414,7 @@ test "no move is lost by a player who plays in one game at a time" (
 }
 
 // An open game, with the run that it should be showing, and the one that it last read or saved.
-type Window { process: HostProcess, shown: Run, known: Run }
+type Window { process: HostProcess, shown: Run, known: Run, has_seen_other: Bool = false }
 
 // Resumes the saved run, or with a seed, starts a new one.
 fn Window.open(seed: u64? = none) -> Window {
@@ -455,6 +461,47 @@ test "a game only replaces the run that it knows, and says when its play is unsa
           == (open.shown != open.known)
       }
     }
+  })
+}
+
+fn Window.is_left_behind(self) -> Bool { @has_seen_other and @shown == @known }
+
+// Gives each game time to save, and then to see what's been saved.
+fn settle(edit windows: [Window]) {
+  _ = tasks.sleep(2500ms)
+  stored = saved_run() else panic("no game has saved")
+  for edit open in windows {
+    if open.shown == stored and open.known != stored {
+      (open.known, open.has_seen_other) = (stored, false)
+    }
+
+    if open.known != stored { open.has_seen_other = true }
+  }
+}
+
+test "a removed file is written by any game but an idle one that has seen another's run" (
+  steps: [(Bool, Act, Bool); 4],
+  parting: Parting,
+) with scenarios {
+  with_machine(() => {
+    scenarios.write_file("collector.save", save.encode(Run.new(1, 1)))
+    var windows: List<Window> = [Window.open(), Window.open()]
+    for at, (is_second, act, removes) in steps {
+      windows[Int(is_second)].act(act, u64(at))
+      settle(edit windows)
+      if not removes { continue }
+
+      expected = windows.filter_map(open => if open.is_left_behind() { none } else { open.shown })
+      scenarios.remove_file("collector.save")
+      settle(edit windows)
+      expect expected.any(shown => saved_run() == shown)
+    }
+
+    _ = close(windows[0].process, :interrupt)
+    scenarios.remove_file("collector.save")
+    last = windows[1]
+    expect close(last.process, parting) == parting.exit_code
+    expect saved_run() == if last.is_left_behind() { none } else { last.shown }
   })
 }
 
