@@ -17,6 +17,7 @@
 11. What `script` prints leads to exactly my saved position by `new --script`, and by `replay` to the ending that waiting would give.
 12. Looking back changes nothing in my run, apart from `g`'s count, until I play on.
 13. A doorway that I'm told I put there is one that I changed, and the mark came through it afterwards.
+14. An idle game that has seen a newer run never brings back its own.
 
 ## Other rules
 - Only the entrance keeps treasure alive. Keys, the stencil and the room that the player stands in don't.
@@ -45,7 +46,8 @@
 - The run is saved once a second while it changes, on Ctrl-Z and on any orderly exit, so a kill can lose the last second's moves.
 - A game only replaces the run that it last read or saved, or for `new`, the one that it found. If the file has another, a game with unsaved play says "Not saved", and one with none says nothing. A new run is unsaved play, even before its first move.
 - Runs are told apart by what's in them. If another game has saved just the run that I'm playing, it counts as my own save.
-- A save file that's removed during play is written again, by the first game to notice, even if its run is the older. One that's damaged or replaced by something else is left alone: the screen says "Not saved" until it's moved away.
+- A game that has seen another's run in the file, and has no unsaved play, doesn't write a removed file, even on `q`. It says nothing and exits as usual. That lasts until I play on in it, even if its own run is put back meanwhile. A counted hint or retry is play too.
+- Any other game writes a removed file again, if it's the first to notice. A file that's damaged or replaced by something else is left alone: the screen says "Not saved" until it's moved away.
 - A `q` that can't save stays in the game and says why. If the very next key is `q`, it tries once more and leaves, with 0 if that saved and otherwise 2. Any other key acts as usual, and a later `q` asks again. A paste or a resize isn't a key. Ctrl-C, signals and a closed terminal try once, and leave.
 - `new` replaces a saved run without asking, but never a file that isn't one.
 - A FIFO given as the save, or a terminal that takes no output, may hold the game up. Nothing is saved meanwhile. The run is saved if that terminal is closed, but SIGTERM has to wait for it.

@@ -24,7 +24,7 @@ Build it with `stet release -o out/collector`. It wants a UTF-8 terminal of 80 b
     out/collector new --floor 7 --pace 5   # the same, with a slower marker
     out/collector script                   # prints the saved attempt as a script
 
-The run is saved in `collector.save`, or in the file that `--save` names. If another game has saved there since, yours leaves the file alone, and says "Not saved" if you play on. Two games that save at the same instant may still race, and then the later one wins. If `q` can't save, it stays and says why, and another `q` leaves without saving.
+The run is saved in `collector.save`, or in the file that `--save` names. If another game has saved there since, yours leaves the file alone, and says "Not saved" if you play on. Two games that save at the same instant may still race, and then the later one wins. If the file is removed, a game writes it again, unless it has seen another's run there and you haven't played in it since it last saved. A game looks once a second, and not while it's suspended. One that never saw the newer run can't know of it, and may bring back its older one. If `q` can't save, it stays and says why, and another `q` leaves without saving.
 
 `--pace N`, from 1 to 30, has the marker read N doorways a turn until you go down. A hall is still read one doorway a turn. You're never given a floor that can't be won, so `new` exits with 2 if it finds no win at that pace. Without `--seed`, it looks for a seed that has one. That's rare above pace 15 on floors 1 to 3, and above 20 on floor 4.
 
@@ -113,7 +113,8 @@ The record is this attempt's moves, which `b` and `script` use. A position is th
 **Saves**
 - A saved game resumes exactly. The proved part is that the save format gives back the very run that was put in it, marker and all. Writing the file, and starting the game from it, are only tested.
 - Before each save, the game reads the file. It only writes if the file is missing, or holds the run that this game remembers as saved. Another game could still save between the read and the write, and then one game's play is lost.
-- Each try at saving writes your run, finds it already there, or fails. The one exception is that a game with no new play leaves another game's run alone. That a failure is shown to you, as "Not saved", is only tested.
+- Each try at saving writes your run, finds it already there, or fails. The one exception is a game with no new play that finds another game's run there, or has found one before. That a failure is shown to you, as "Not saved", is only tested.
+- Once a game with no new play has seen another's run, its tries at saving write nothing, even if the file has been removed, until you play on in it.
 
 **Checked as it runs**
 - A floor from the fast generator has no door into rock or off the floor. The program would panic if one did.

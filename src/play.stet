@@ -22,8 +22,8 @@ const max_read_bytes = 64 << 10
 const max_paste_bytes = 64 << 10
 
 // `saved` is the run that this sitting found in the file, or that it last had saved there. Any
-// other is another game's.
-type Sitting { scene: Scene, saved: Run? }
+// other is another game's, and `has_seen_other` says whether the file has held one since.
+type Sitting { scene: Scene, saved: Run?, has_seen_other: Bool = false }
 
 type Overtaken {}
 
@@ -41,27 +41,46 @@ fn Sitting.save_changes(edit self, path: Path) {
 
   claim @saved == old @saved or @saved == @scene.app.run
 
-  // It only leaves the file unwritten if this run is there, or another is and there's no new play.
+  // It only leaves the file unwritten if this run is there, or if there's no new play and another
+  // run is there or has been.
+  spec is_idle = old @saved == (old @scene).app.run
   claim if succeeds {
     save.store(path, @scene.app.run) returned _
-      or (last save.load(path) returned some(found)
-        and (found == @scene.app.run or old @saved == @scene.app.run))
+      or (last save.load(path) returned some(found) and (found == @scene.app.run or is_idle))
+      or (is_idle and old @has_seen_other)
   }
+
+  // An idle game remembers seeing another's run, and from then on it never writes its own.
+  claim if is_idle and old @has_seen_other { @has_seen_other and save.store never called }
+  claim if is_idle and succeeds and not old @has_seen_other {
+    @has_seen_other == (last save.load(path) returned some(found) and found != @scene.app.run)
+  }
+
+  // Once its new play is saved, it's like any other game.
+  claim if not is_idle and succeeds { not @has_seen_other }
 
   current = @scene.app.run
   if save.load(path) is some(on_disk) {
-    if on_disk == current { @saved = current }
-    if @saved == current { return }
-    if @saved != on_disk { fail Overtaken {} }
+    if on_disk == current { return @note_saved() }
+    if @saved != on_disk {
+      @has_seen_other = true
+      if @saved != current { fail Overtaken {} }
+    }
   }
+
+  if @has_seen_other and @saved == current { return }
 
   save.store(path, current) catch e {
     // A save can fail after it has replaced the file, which mustn't look like another game's work.
-    if save.load(path) == current { @saved = current }
+    if save.load(path) == current { @note_saved() }
     fail e
   }
 
-  @saved = current
+  @note_saved()
+}
+
+fn Sitting.note_saved(edit self) {
+  if @saved != @scene.app.run { (@saved, @has_seen_other) = (@scene.app.run, false) }
 }
 
 fn Sitting.save_or_warn(edit self, path: Path) {
