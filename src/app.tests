@@ -1,6 +1,6 @@
 import random
 import ./barrier { Depth }
-import ./fixtures { Forgery, with_slips }
+import ./fixtures { Forgery, run_after, with_slips }
 
 fn App.type_keys(edit self, keys: Str) {
   for char in keys.chars {
@@ -162,4 +162,17 @@ test "no keys change the run while looking back, apart from g's count" (
     if key == 'g' { _ = expected.last_chance(edit memo) }
     expect state.run == expected and state.past is not none
   }
+}
+
+// This floor's plan begins with 108 turns at the entrance.
+const lingering = "1699 5@3"
+
+test "at the entrance, the hint is to wait, and only to rest if that wins" {
+  var state = App.new(run_after(lingering))
+  state.type_keys("g")
+  expect state.message == "Hint: Wait (.), or rest (z) until something happens."
+
+  // The marker has started on the entrance now, so a rest would last until the floor was lost.
+  state.type_keys("{each(".", "<", "z")}g")
+  expect state.message == "Hint: Wait (.)."
 }

@@ -1123,3 +1123,19 @@ test "a save from before there were paces has its usual one, and keeps its recor
     expect run_command("script") == CommandResult { stdout: "1 1 s e c1s\n" }
   })
 }
+
+test "waiting at the entrance keeps the plan in a script, on resuming and on looking back"
+    with scenarios {
+  with_machine(() => {
+    first = start_command("new --script '1699 5@3 . < .'", has_terminal: true)
+    press(first, " g", "Hint: Wait (.).")
+    press(first, ".", "Turn 4:")
+    expect close(first, :quit) == 0
+
+    second = start_command("", has_terminal: true)
+    press(second, "g", "Hint: Wait (.).")
+    press(second, "<.tbg", "Looking back: turn 6 of 7")
+    press(second, "\rg", "Hint: Wait (.).")
+    expect close(second, :quit) == 0 and run_command("script").stdout == "1699 5@3 . < . . < .\n"
+  })
+}
