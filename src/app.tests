@@ -1,6 +1,7 @@
 import random
 import ./barrier { Depth }
-import ./fixtures { Forgery, run_after, with_slips }
+import ./fixtures { Forgery, any_run, run_after, with_slips }
+import ./planner
 
 fn App.type_keys(edit self, keys: Str) {
   for char in keys.chars {
@@ -175,4 +176,43 @@ test "at the entrance, the hint is to wait, and only to rest if that wins" {
   // The marker has started on the entrance now, so a rest would last until the floor was lost.
   state.type_keys("{each(".", "<", "z")}g")
   expect state.message == "Hint: Wait (.)."
+}
+
+// Returns each way of following the hint that's shown.
+fn App.offered_keys(self) -> List<Text> {
+  expect @message.starts_with("Hint: ")
+  @message.split('(').list()[1..].map(rest => rest.cut(')').0.replace(" ", ""))
+}
+
+test "any key that a hint offers wins, after any time at the entrance" (
+  seed: u64,
+  depth: Depth,
+  pace: floors.ChosenPace?,
+  passes: [Bool; 6],
+) {
+  var start = any_run(seed, depth, pace), rng = random.new(seed)
+  opening = passes[..rng.below(7)].map(goes_home => if goes_home { Move.home } else { Move.wait })
+  if start.game.after_all(opening) is some(later) and planner.plan(later) is some(rest) {
+    start = Forgery { ..Forgery.of(start), plan: opening + rest }.run()
+  }
+
+  var state = App.new(start)
+  while not state.run.game.is_over() {
+    state.type_keys("g")
+    var keys = state.offered_keys()
+    if keys.has(".") and not keys.has("z") {
+      var rested = copy state.run
+      rested.rest()
+      expect rested.hint() is none and rested.game.outcome() != :hidden
+    }
+
+    if state.run.game.player == state.run.game.heap.entrance {
+      expect not keys.has("<")
+      if keys.has(".") { keys.push("<") }
+    }
+
+    state.type_keys(keys[rng.below(keys.size)])
+  }
+
+  expect state.run.game.outcome() == :hidden
 }

@@ -235,6 +235,13 @@ pub spec fn Position.after(self, move: Move) -> Position {
   Position { ..@acted(move).marked_on(), turn: @turn + 1 }
 }
 
+// Whether the move does nothing but pass the turn. Only an edited save has a hazard at its
+// entrance.
+pub spec fn Position.is_pass(self, move: Move) -> Bool {
+  is_safe = room_at(@heap, @player).kind is not (:assist | :safepoint)
+  move is :wait or (move is :home and @player == @heap.entrance and is_safe)
+}
+
 pub spec fn Position.after_waiting(self) -> Position {
   decreases @marking.work_left()
   claim result.is_over()

@@ -64,9 +64,12 @@ pub spec fn Run.is_same_but_for_hints(self, other: Run) -> Bool {
   identical(self, Run { ..other, hints: @hints })
 }
 
-// Whether the move begins a plan that wins. A plan ends with waiting.
+// Whether the move begins a plan that wins, or passes the turn when the plan does. A plan ends with
+// waiting.
 pub spec fn Run.is_advised(self, move: Move) -> Bool {
-  @plan is some(moves) and @game.position().is_won_by(moves) and move == (moves.first() else :wait)
+  moves = @plan else return false
+  (now, next) = (@game.position(), moves.first() else :wait)
+  now.is_won_by(moves) and (move == next or (now.is_pass(move) and now.is_pass(next)))
 }
 
 pub Run is Bytes { is_saved = true }
@@ -196,6 +199,7 @@ pub fn Run.hint(edit self) -> Move? {
   claim if (old self).has_true_plan() and result is some(move) { @is_advised(move) }
   claim (result is not none) == (@plan is not none and not @game.position().is_over())
   claim if old @plan is not none { @plan == old @plan }
+  claim if result is some(move) and @game.position().is_pass(move) { move is :wait }
 
   if @game.is_over() { return none }
   if @plan is none { @plan = board_planner.plan(@game) }
