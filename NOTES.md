@@ -18,6 +18,7 @@
 12. Looking back changes nothing in my run, apart from `g`'s count, until I play on.
 13. A doorway that I'm told I put there is one that I changed, and the mark came through it afterwards.
 14. An idle game that has seen a newer run never brings back its own.
+15. Following the hints, by any key that they offer, wins.
 
 ## Other rules
 - Only the entrance keeps treasure alive. Keys, the stencil and the room that the player stands in don't.
@@ -31,6 +32,7 @@
 - Doors and hazards are shown within two cells of anywhere that the player has been. Colours and the treasure's place are always shown.
 - If it's left alone, the marker takes at least twice as many turns to find the treasure as the solution takes to walk up to its door, and six more.
 - The planner knows the seven tricks. Only if none works does it try them after fitting a key in an empty doorway of the player's room, taking the keys in order, and the sides from north. So a passage may come back on another side, and there may still be no hint in a position that can be won.
+- At the entrance, `.` and `<` keep to a plan alike, and the record has the one that I pressed. The hint there is to wait. A hint to wait only offers `z` if resting wins too. A plan that an older version dropped isn't brought back on resuming, but looking back has it on the earlier turns.
 - A chosen pace, from 1 to 30, changes only how fast the marker reads. It lasts until I go down. Choosing the floor's usual pace is the same as choosing none.
 - `new --pace` and `new --script` exit with 2 if no win is found from the floor's start at that pace, whatever the script's moves are. The search tries the planner at each step of the floor's usual solution, and then after each turn spent at the entrance. So it may miss a win, and very rarely that's at a slow pace.
 - `new --pace` without `--seed` tries up to 1,000 random seeds, and takes the first on which it finds a win. If there's none, it exits with 2.

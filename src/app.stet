@@ -264,5 +264,5 @@ fn App.rest(edit self) {
 
 fn App.guide(edit self) {
   move = @run.hint() else return @say("I can't find a way to win from here. R restarts the floor.")
-  @say("Hint: {lessons.advise(move)}")
+  @say("Hint: {lessons.advise(move, move is :wait and @run.can_rest())}")
 }

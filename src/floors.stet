@@ -88,7 +88,7 @@ pub fn generate_at(seed: u64, depth: Depth, pace: ChosenPace?) -> Floor {
   start = usual.start.with_pace(chosen)
 
   // A trick can fail just because of which rooms are black when it's made, so it's worth setting
-  // out later. Going home passes the time, since a hint to wait says that resting will do.
+  // out later. Going home from the entrance only passes the time.
   lingering = List.filled(start.after_waiting().turn, Move.home)
   solution = find_win(start, usual.solution) else find_win(start, lingering) else return usual
   Floor { start, solution }

@@ -123,6 +123,14 @@ pub fn Game.carried(self) -> List<Door> {
   doors
 }
 
+// Going home is only a wait for a player who's there already, and meets no hazard there.
+pub fn Game.simplified(self, move: Move) -> Move {
+  claim result == if @position().is_pass(move) { Move.wait } else { move }
+
+  if move is not :home or @player != @heap.entrance { return move }
+  if @heap.rooms[@player].kind is :assist | :safepoint { move } else { :wait }
+}
+
 // Returns why the move can't be made, or none if it can.
 pub fn Game.refusal(self, move: Move) -> Refusal? {
   claim result == @position().refusal(move)

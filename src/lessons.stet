@@ -131,11 +131,12 @@ fn add_deed(edit text: Text, before: Before, move: Move, after: Game) {
 }
 
 // Words a hint, with the keys to press.
-pub fn advise(move: Move) -> Text {
+pub fn advise(move: Move, offers_rest: Bool) -> Text {
   match move {
     :go(side) => "Go {side.name} ({side.arrow})."
     :home => "Go home to the entrance (<)."
-    :wait => "Wait (.), or rest (z) until something happens."
+    :wait if offers_rest => "Wait (.), or rest (z) until something happens."
+    :wait => "Wait (.)."
     :cut_key(key, side) => "Cut key {key + 1} from the {side.name} door ({key + 1} c {side.arrow})."
     :fit(key, side) => "Fit key {key + 1} on the {side.name} side ({key + 1} f {side.arrow})."
     :brick(side) => "Brick up the {side.name} door (x {side.arrow})."

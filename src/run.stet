@@ -164,19 +164,24 @@ pub fn Run.play(edit self, move: Move) {
 }
 
 fn Run.take_turn(edit self, move: Move) {
+  is_planned = @next_move() == @game.simplified(move)
+  proof rules.passing_is_waiting(@game.position(), move)
+  proof if @plan is some([next, ..]) { rules.passing_is_waiting(@game.position(), next) }
   @game.play(move)
-  @follow_plan(move)
+  @follow_plan(is_planned)
   if edit @record is some(moves) { moves.push(move) }
 }
 
-// Keeps what's left of the plan if this was its next move. A plan ends with waiting.
-fn Run.follow_plan(edit self, move: Move) {
+// Returns what the plan says to do now. A plan ends with waiting.
+fn Run.next_move(self) -> Move? {
+  moves = try @plan
+  @game.simplified(moves.first() else :wait)
+}
+
+// Keeps what's left of the plan if the player has made its next move.
+fn Run.follow_plan(edit self, is_planned: Bool) {
   edit moves = @plan else return
-  if move != (moves.first() else :wait) {
-    @plan = none
-  } else if not moves.is_empty() {
-    _ = moves.remove(0)
-  }
+  if not is_planned { @plan = none } else if not moves.is_empty() { _ = moves.remove(0) }
 }
 
 // Waits until the marker starts on the player's room, or else until the floor ends.
@@ -193,6 +198,13 @@ pub fn Run.rest(edit self) {
   }
 }
 
+// Whether there's still a plan after a rest, which may wait for longer than the plan does.
+pub fn Run.can_rest(self) -> Bool {
+  var rested = copy self
+  rested.rest() catch _ { return false }
+  rested.plan is not none
+}
+
 // Returns the next move of a plan that wins, or none if the planner can't find one.
 pub fn Run.hint(edit self) -> Move? {
   claim @game == old @game
@@ -203,9 +215,9 @@ pub fn Run.hint(edit self) -> Move? {
 
   if @game.is_over() { return none }
   if @plan is none { @plan = board_planner.plan(@game) }
-  moves = try @plan
+  move = try @next_move()
   @hints += 1
-  moves.first() else Move.wait
+  move
 }
 
 // Starts this floor again. The player remembers the map.

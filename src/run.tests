@@ -152,10 +152,11 @@ test "a plan that loses is forgotten, and the hints then win" {
   expect run.game.outcome() == :hidden
 }
 
-// The hint to wait says that resting will do too.
+// At a floor's usual pace, every hint to wait says that resting will do too.
 test "resting wherever a hint says to wait still wins" (seed: u64, depth: Depth) {
   var run = Run.new(seed, depth)
   while run.hint() is some(move) {
+    expect move is not :wait or run.can_rest()
     if move is :wait { run.rest() } else { run.play(move) }
   }
 
@@ -242,7 +243,8 @@ test "at any pace the hints win, even by resting, and the next floor has its usu
 ) {
   var run = any_run(seed, depth, pace)
   while run.hint() is some(move) {
-    if move is :wait { run.rest() } else { run.play(move) }
+    is_lingering = run.plan is some([:home, ..]) and not run.can_rest()
+    if move is :wait and not is_lingering { run.rest() } else { run.play(move) }
   }
 
   expect run.game.outcome() == :hidden
