@@ -914,6 +914,33 @@ test "new refuses a bad script before it looks at the save or the terminal" with
   })
 }
 
+test "new doesn't tell a winning script that there's no way to win" with scenarios {
+  with_machine(() => {
+    scenarios.write_file("collector.save", "shopping list")
+    expect run_command("replay", input: "0 1@10 e n e rns\n").stdout == "0 1@10 hidden on turn 5\n"
+
+    // The last move of the second comes after the floor's end.
+    for moves in ["e n e rns", "e n e rns . p"] {
+      expect run_command("new --script '0 1@10 {moves}'") == CommandResult {
+        exit_code: 2,
+        stderr: "collector: these moves win, but the guide has no win of its own at pace 10, which "
+          + "a restart needs. `replay --turns` shows them\n",
+      }
+    }
+
+    // These lose, or have a move that's refused.
+    for moves in ["e n", "e n e rns p", "p"] {
+      expect run_command("new --script '0 1@10 {moves}'") == CommandResult {
+        exit_code: 2,
+        stderr: "collector: found no way to win floor 1 of seed 0 at pace 10, so try another pace "
+          + "or seed\n",
+      }
+    }
+
+    expect scenarios.read_file("collector.save") == "shopping list"
+  })
+}
+
 test "the present is what's saved while looking back, until the player plays on" with scenarios {
   with_machine(() => {
     line = "1 1 s e s e e e xe"
