@@ -217,8 +217,17 @@ pub fn start_run(text: [u8]) -> Run {
   [only] = scripts else fail NotOneScript {}
   var moves = List<Move>()
   count = only.read_moves(edit moves)
-  var started = Run.at_pace(only.seed, only.depth, only.pace)
-  for at, move in moves[..count] {
+  only.start_with(moves[..count])
+}
+
+fn Script.start_with(self, moves: [Move]) -> Run {
+  // The player is never told that there's no win by moves that win.
+  claim if fails run.NoWin(refusal) {
+    not floors.generate(@seed, @depth).start.with_pace(refusal.pace).position().is_won_by(moves)
+  }
+
+  var started = Run.at_pace(@seed, @depth, @pace)
+  for at, move in moves {
     if started.game.is_over() { break }
     started.play(move) catch reason { fail Refused { number: at + 1, reason } }
   }
