@@ -34,7 +34,7 @@
 - The planner knows the seven tricks. Only if none works does it try them after fitting a key in an empty doorway of the player's room, taking the keys in order, and the sides from north. So a passage may come back on another side, and there may still be no hint in a position that can be won.
 - At the entrance, `.` and `<` keep to a plan alike, and the record has the one that I pressed. The hint there is to wait. A hint to wait only offers `z` if resting wins too. A plan that an older version dropped isn't brought back on resuming, but looking back has it on the earlier turns.
 - A chosen pace, from 1 to 30, changes only how fast the marker reads. It lasts until I go down. Choosing the floor's usual pace is the same as choosing none.
-- `new --pace` and `new --script` exit with 2 if no win is found from the floor's start at that pace, whatever the script's moves are. The search tries the planner at each step of the floor's usual solution, and then after each turn spent at the entrance. So it may miss a win, and very rarely that's at a slow pace.
+- `new --pace` and `new --script` exit with 2 if no win is found from the floor's start at that pace, whatever the script's moves are, since a restart needs the guide's own win. If `replay` would end the script as `hidden`, the refusal says that its moves win. The search tries the planner at each step of the floor's usual solution, and then after each turn spent at the entrance. So it may miss a win, and very rarely that's at a slow pace.
 - `new --pace` without `--seed` tries up to 1,000 random seeds, and takes the first on which it finds a win. If there's none, it exits with 2.
 - A retry keeps the same floor and the explored map. Retries and `g` hints are counted, and `i` is free.
 - A retry draws the floor from the seed again. If that isn't the size of the saved one, as after a change to the generator, the explored map starts afresh. If no win is found at my pace any more, the floor has its usual one.

@@ -66,7 +66,7 @@ When its moves run out, a script waits for the floor to end, as `hidden`, `spott
 
 A pace goes straight after the floor, as in `1 1@5 s e`, and holds for that line alone. Results and `script` repeat it, unless it's the floor's usual one. `replay` plays any pace from 1 to 30, even one that can't be beaten.
 
-`replay --turns` prints each turn's line before a script's result. `new --script` doesn't wait when the moves run out, and exits with 2 if the script is malformed or has a move that's refused, or if it finds no win at the script's pace.
+`replay --turns` prints each turn's line before a script's result. `new --script` doesn't wait when the moves run out, and exits with 2 if the script is malformed or has a move that's refused, or if the guide finds no win of its own at the script's pace. If your moves win all the same, it says so, and `replay --turns` shows them.
 
 `solve` and `replay` use every core, or as many as `STET_CORES` says.
 
@@ -99,7 +99,7 @@ Both forms of the rules are proved to follow a short model, src/rules.stet. None
 - Every floor from either generator comes with moves that win it. That's checked on every call: the planners play their moves, and drop any that lose. What's proved is that this check follows the rules, and can't be skipped.
 - A hint is the first move of a plan that wins. It's never refused and never loses, and if you follow it there's another, until the floor is won. After any other move there may be no hint, even if you can still win.
 - The forecast's verdict and number of turns are what waiting would give, even when it's kept from an earlier key.
-- If `new` accepts your pace, you get the seed's own floor at that pace, and it can be won. That win is checked on every call too. `new` may still refuse a pace that could be beaten.
+- If `new` accepts your pace, you get the seed's own floor at that pace, and it can be won. That win is checked on every call too. `new` may still refuse a pace that could be beaten. When it refuses a script's pace, it says that the moves win exactly if they do.
 - A retry starts the floor that the plain generator gives for the run's seed, floor number and chosen pace.
 
 **The record and looking back**

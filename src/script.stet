@@ -5,7 +5,8 @@ import ./board { Board }
 import ./floors { ChosenPace }
 import ./game { Key, Move, Refusal }
 import ./heap { Side }
-import ./run { Run }
+import ./planner
+import ./run { NoWin, Run }
 import ./story { Ending }
 import ./tables { tabulate }
 
@@ -36,6 +37,15 @@ pub data Refused { number: Int, reason: Refusal }
 
 pub Refused is Shown {
   fn text(self) -> LogLine { "move {@number} is refused: {@reason.message}" }
+}
+
+// The script wins, at a pace where the planner finds no win from the floor's start.
+pub data NoGuide { pace: ChosenPace }
+
+pub NoGuide is Shown {
+  fn text(self) -> LogLine {
+    "these moves win, but the guide has no win of its own at pace {@pace}, which a restart needs. `replay --turns` shows them"
+  }
 }
 
 const letters: [Ascii; 4] = ['n', 'e', 's', 'w']
@@ -221,12 +231,21 @@ pub fn start_run(text: [u8]) -> Run {
 }
 
 fn Script.start_with(self, moves: [Move]) -> Run {
-  // The player is never told that there's no win by moves that win.
-  claim if fails run.NoWin(refusal) {
+  // If the pace is refused, the player is told that the moves win exactly when they do.
+  claim if fails NoWin(refusal) {
     not floors.generate(@seed, @depth).start.with_pace(refusal.pace).position().is_won_by(moves)
   }
 
-  var started = Run.at_pace(@seed, @depth, @pace)
+  claim if fails NoGuide(refusal) {
+    floors.generate(@seed, @depth).start.with_pace(refusal.pace).position().is_won_by(moves)
+  }
+
+  var started = Run.at_pace(@seed, @depth, @pace) catch refusal {
+    start = floors.generate(@seed, @depth).start.with_pace(refusal.pace)
+    if planner.wins(start, moves) { fail NoGuide { pace: refusal.pace } }
+    fail refusal
+  }
+
   for at, move in moves {
     if started.game.is_over() { break }
     started.play(move) catch reason { fail Refused { number: at + 1, reason } }
