@@ -1136,6 +1136,13 @@ test "new refuses a bad pace before it looks at the save or the terminal" with s
   })
 }
 
+test "a pace that's out of range is told the range" with scenarios {
+  with_machine(() => {
+    expect run_command("new {each("--pace 31", "--pace -1", "--seed 1 --pace 65537")}")
+      == CommandResult { exit_code: 2, stderr: "collector: --pace must be 1 to 30 (see --help)\n" }
+  })
+}
+
 test "new's help mentions --pace, and solve doesn't take it" with scenarios {
   with_machine(() => {
     expect run_command("new --help").stdout.contains("--pace N")
