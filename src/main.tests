@@ -1143,6 +1143,22 @@ test "a pace that's out of range is told the range" with scenarios {
   })
 }
 
+test "any integer outside an option's range is told that range" (number: Int) with scenarios {
+  with_machine(() => {
+    for (command, option, most) in [
+      ("new", "pace", 30),
+      ("new", "floor", 7),
+      ("solve 1", "floor", 7),
+    ] {
+      if 1 <= number <= most { continue }
+      expect run_command("{command} --{option} {number}") == CommandResult {
+        exit_code: 2,
+        stderr: "collector: --{option} must be 1 to {most} (see --help)\n",
+      }
+    }
+  })
+}
+
 test "new's help mentions --pace, and solve doesn't take it" with scenarios {
   with_machine(() => {
     expect run_command("new --help").stdout.contains("--pace N")
