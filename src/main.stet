@@ -27,13 +27,16 @@ type Command =
 data New {
   seed: u64?,         // the same seed gives the same floors
   floor: Depth?,      // the floor to start on, which is otherwise 1
-  pace: ChosenPace?,  // how many doorways the marker reads a turn on that floor
+  pace: PaceOption?,  // how many doorways the marker reads a turn on that floor
   script: Text?,      // a seed, a floor and the moves to begin with
 }
   where script is none or (seed is none and floor is none),
     "--script can't go with --seed or --floor",
     script is none or pace is none,
     "--script can't go with --pace, so put the pace after its floor, as in 1 1@5"
+
+// A ChosenPace is a u16, so cli would give that type's range for a number that doesn't fit it.
+type PaceOption = Int where 1 <= it <= floors.max_pace
 
 data Solve {
   seed: u64,         // the first seed
@@ -73,8 +76,8 @@ fn report_damage(path: Path) -> u8 {
 
 fn New.run(self) -> Run {
   if @script is some(line) { return script.start_run(line) }
-  depth = @floor else 1
-  if @seed is some(seed) { Run.at_pace(seed, depth, @pace) } else { random_run(depth, @pace) }
+  (depth, pace) = (@floor else 1, @pace.map(number => ChosenPace(number)))
+  if @seed is some(seed) { Run.at_pace(seed, depth, pace) } else { random_run(depth, pace) }
 }
 
 // At a fast pace, few floors can be won, or none.
