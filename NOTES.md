@@ -1,11 +1,8 @@
 # Notes
 
-## Open questions
-- Should I be able to play at a pace that can't be beaten? The pace ticket allows 1 to 30 on an unchanged floor, but at `1 1@30` the marker has the treasure before I can reach its door. Rule 2 outranks the ticket, so `new` refuses a pace at which it finds no win, and `replay` plays any. In practice that rules out paces above about 15 on floors 1 to 3, and 20 on floor 4. Allowing it would need an exception to rule 2.
-
 ## Rules that must always hold
 1. I win a floor exactly when marking has ended, doors lead from the entrance to the treasure, and the marker missed it.
-2. Every floor that I'm given can be won, and comes with moves that were played to a win.
+2. Every floor that I'm given can be won, and comes with moves that were played to a win. So `new` refuses a pace that can't be beaten, though `replay` plays any.
 3. The first floor has no barrier, and each later one watches all that the last did and more. A complete barrier can't be beaten, so no floor has one.
 4. My saved game resumes exactly, down to the door that the marker reads next. A damaged save is refused and left alone.
 5. A move that's refused costs me nothing.
