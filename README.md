@@ -28,7 +28,9 @@ The run is saved in `collector.save`, or in the file that `--save` names. If ano
 
 `--pace N`, from 1 to 30, has the marker read N doorways a turn until you go down. A hall is still read one doorway a turn. You're never given a floor that can't be won, so `new` exits with 2 if it finds no win at that pace. Without `--seed`, it looks for a seed that has one. That's rare above pace 15 on floors 1 to 3, and above 20 on floor 4.
 
-`?` lists the keys, `i` gives away the floor's loophole, and `g` shows the next move of a plan that wins from where you stand.
+`?` lists the keys, `i` gives away the floor's loophole, and `g` shows the next move of a plan that wins from where you stand. At a chosen pace, the plan may begin with waiting at the entrance, where `.` and `<` are alike. Only rest (`z`) if the hint offers it.
+
+If you're spotted, you're told how the mark came to the treasure. Of the doors that you had put in its way, the one nearest the treasure is named.
 
 `b` looks back over the attempt, during play or after it. Left and right step one turn back and forward, and up and down step ten. `g` goes to the latest turn from which the guide can win, and counts a hint. Enter plays on from the turn shown, which drops the later moves and counts a retry. Esc and `b` return for free, as Enter does at the present turn.
 
@@ -97,7 +99,7 @@ Both forms of the rules are proved to follow a short model, src/rules.stet. None
 
 **Solutions, hints and the forecast**
 - Every floor from either generator comes with moves that win it. That's checked on every call: the planners play their moves, and drop any that lose. What's proved is that this check follows the rules, and can't be skipped.
-- A hint is the first move of a plan that wins. It's never refused and never loses, and if you follow it there's another, until the floor is won. After any other move there may be no hint, even if you can still win.
+- A hint is the first move of a plan that wins. It's never refused and never loses, and if you follow it there's another, until the floor is won. At the entrance it's never to go home, and `<` follows a hint to wait as `.` does. After any other move there may be no hint, even if you can still win.
 - The forecast's verdict and number of turns are what waiting would give, even when it's kept from an earlier key.
 - If `new` accepts your pace, you get the seed's own floor at that pace, and it can be won. That win is checked on every call too. `new` may still refuse a pace that could be beaten. When it refuses a script's pace, it says that the moves win exactly if they do.
 - A retry starts the floor that the plain generator gives for the run's seed, floor number and chosen pace.
@@ -118,6 +120,7 @@ The record is this attempt's moves, which `b` and `script` use. A position is th
 
 **Checked as it runs**
 - A floor from the fast generator has no door into rock or off the floor. The program would panic if one did.
+- A hint only offers `z` if a rest, tried on a copy of the run, keeps to the plan.
 - The hints' plan is played through when it's read from a save, and forgotten if it doesn't win.
 - A record is played through when it's read from a save, and forgotten if it doesn't lead to exactly the saved game.
 
@@ -127,7 +130,7 @@ The record is this attempt's moves, which `b` and `script` use. A position is th
 - That a floor leaves time to explore at its usual pace. At a faster one it may leave none.
 - That the two planners find the same plans, and when they find one at all. That includes the hint to fit a key after a wrong brick.
 - What the explanations blame, and the number of the move that `replay` says was refused.
-- Reading and printing scripts, which move each key makes, the words of a hint (such as that resting will do for waiting), and the screen.
+- Reading and printing scripts, which move each key makes, the words of a hint, and the screen.
 - That a good record is never forgotten, which turn looking back shows and Enter plays on from, that `g` finds the latest one with a hint, and what a turn's line says.
 - That what `script` prints leads to the saved position by `new --script`, and by `replay` to the ending that waiting gives.
 - That only a win leads down, and to the next floor of the same seed, at its usual pace.
