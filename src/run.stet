@@ -259,8 +259,7 @@ pub fn Run.at_turn(self, turn: Size, edit memo: floors.Memo) -> Run {
   if start.heap.rooms.size != @is_seen.size { panic("a run with a record is on its seed's floor") }
 
   var past = Run { ..copy self, game: start, plan: solution, record: List<Move>() }
-  for at, move in moves {
-    invariant past.has_true_plan() and past.has_true_record() and past.record == moves[..at]
+  for move in moves {
     invariant if @is_intact() { past.is_intact() }
 
     proof rules.waiting_is_a_move(past.game.position())

@@ -23,9 +23,6 @@ pub proof fn waiting_is_a_move(start: Position) {
 
 pub proof fn passing_is_waiting(start: Position, move: Move) {
   claim if start.is_pass(move) { start.after(move) == start.after(:wait) }
-
-  unfold start.acted(move)
-  unfold start.acted(:wait)
 }
 
 // A move that changes no door and meets no hazard is no more to the marker than a wait.
