@@ -1,11 +1,9 @@
 // These tests compare a Board with the plain Game.
 import random
 import ./barrier { Depth }
-import ./fixtures { Link, any_move, corridor, crowded, with_slips }
+import ./fixtures { Link, any_move, board_of, corridor, crowded, with_slips }
 import ./floors
 import ./heap { Heap, Room }
-
-fn board_of(state: Game) -> Board { Board.of(state) else panic("the game doesn't fit") }
 
 fn Board.plain_door(self, cell: Cell) -> Door {
   if cell == nowhere { none } else { @room(cell) }

@@ -1,9 +1,11 @@
+import ./fixtures { board_of }
+
 fn compare(wanted: [Wanted]) {
   var visits = List.filled(wanted.size, 0)
   generate(wanted, (index, solved) => {
     visits[index] += 1
     floor = floors.generate(wanted[index].seed, wanted[index].depth)
-    var expected = Board.of(floor.start) else panic("every floor fits"), actual = copy solved.start
+    var expected = board_of(floor.start), actual = copy solved.start
     expect solved.solution == floor.solution and solved.depth == wanted[index].depth
     expect (actual.entrance, actual.treasure) == (expected.entrance, expected.treasure)
     used = grid.cells_used(actual.width)

@@ -2,6 +2,7 @@
 import bytes { Bytes }
 import random { Rng }
 import ./barrier { Depth }
+import ./board { Board }
 import ./floors { ChosenPace }
 import ./game { Game, Key, Move }
 import ./heap { Heap, Kind, Room, RoomId, Side }
@@ -57,6 +58,8 @@ pub fn crowded(links: [Link], kinds: [Kind; 9]) -> Heap {
   floor
 }
 
+pub fn board_of(state: Game) -> Board { Board.of(state) else panic("the game doesn't fit") }
+
 // Returns any move, but a walk more often than another kind, and mostly with the first key.
 pub fn any_move(edit rng: Rng) -> Move {
   (side, other) = (Side.all[rng.below(4)], Side.all[rng.below(4)])
@@ -110,6 +113,11 @@ pub fn run_after(line: Str) -> Run {
 // Starts a run at that pace, or at the usual one if it's refused.
 pub fn any_run(seed: u64, depth: Depth, pace: ChosenPace?) -> Run {
   Run.at_pace(seed, depth, pace) catch _ { Run.new(seed, depth) }
+}
+
+// Plays each hint, until the floor is over or there's none.
+pub fn follow_hints(edit current: Run) {
+  while current.hint() is some(move) { current.play(move) }
 }
 
 // Plays a solution with slips in it, and returns the run as it was on each turn, from turn 0.

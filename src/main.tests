@@ -4,8 +4,8 @@ import tasks
 import extra/tui
 import server/scenarios { CommandResult, HostProcess, becomes_true, run_command, start_command }
 import ./fixtures {
-  Forgery, attempt_history, old_save_at_start, old_save_in_play, old_save_with_record, run_after,
-  worn_run,
+  Forgery, attempt_history, follow_hints, old_save_at_start, old_save_in_play, old_save_with_record,
+  run_after, worn_run,
 }
 import ./floors
 import ./game { Move }
@@ -1110,7 +1110,7 @@ test "without a seed, new finds one that can be won at the pace" with scenarios 
     expect close(start_command("new --pace 12", has_terminal: true), :quit) == 0
     var current = saved_run() else panic("nothing was saved")
     expect current.depth == 1 and current.game.pace == 12
-    while current.hint() is some(move) { current.play(move) }
+    follow_hints(edit current)
     expect current.game.outcome() == :hidden
   })
 }

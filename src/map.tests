@@ -1,15 +1,8 @@
 import random
 import ./barrier { Depth }
-import ./fixtures { Forgery, parse_line }
+import ./fixtures { Forgery, run_after }
 import ./floors
 import ./frames { frame_of }
-
-fn run_after(line: Str) -> Run {
-  parsed = parse_line(line) else panic("the line isn't blank")
-  var current = Run.new(parsed.seed, parsed.depth)
-  for move in parsed.moves { current.play(move) }
-  current
-}
 
 fn picture(current: Run, size: (Int, Int), is_whole: Bool = false) -> Text {
   var out = Screen.new(size)

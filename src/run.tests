@@ -1,10 +1,6 @@
 import random
-import ./fixtures { any_run, attempt_history, parse_line, run_after }
+import ./fixtures { any_run, attempt_history, follow_hints, run_after }
 import ./heap { Side }
-
-fn follow_hints(edit run: Run) {
-  while run.hint() is some(move) { run.play(move) }
-}
 
 test "following the hints wins the whole run" {
   var run = Run.new(each(u64(1), 2, 3), 1)
@@ -44,10 +40,7 @@ test "there are hints after a wasted turn" (seed: u64) {
 }
 
 test "the hints win after one wrong brick" {
-  line = each("1 1 s e s e e c1e xe", "1 1 c3s xs", "4 7 s c3e xe")
-  parsed = parse_line(line) else panic("the line isn't blank")
-  var run = Run.new(parsed.seed, parsed.depth)
-  for move in parsed.moves { run.play(move) }
+  var run = run_after(each("1 1 s e s e e c1e xe", "1 1 c3s xs", "4 7 s c3e xe"))
   follow_hints(edit run)
   expect run.game.outcome() == :hidden
 }

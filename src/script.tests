@@ -1,14 +1,12 @@
-import ./fixtures { Parsed, attempt_history, corridor, parse_line, run_after, usual_paces }
+import ./fixtures {
+  Parsed, attempt_history, board_of, corridor, parse_line, run_after, usual_paces,
+}
 import ./game { Game }
 
 fn line_of(parsed: Parsed) -> Text {
   var text = ""
   add_line(edit text, parsed.seed, parsed.depth, parsed.moves, parsed.pace)
   text
-}
-
-fn corridor_board() -> Board {
-  Board.of(Game.new(corridor(), 4, 1, 2)) else panic("it's small")
 }
 
 test "a script reads back as it was written" (written: Parsed) {
@@ -52,12 +50,12 @@ test "no line makes the parser panic" (line: List<u8>) {
 }
 
 test "a replay names the move that was refused" {
-  var state = corridor_board()
+  var state = board_of(Game.new(corridor(), 4, 1, 2))
   expect replay(edit state, [:go(:east), :go(:north)]) fails Refused { number: 2, reason: :no_door }
 }
 
 test "moves after the floor's end are left unplayed" {
-  var state = corridor_board()
+  var state = board_of(Game.new(corridor(), 4, 1, 2))
   expect replay(edit state, List.filled(20, Move.wait) + [:go(:north)]).turn == 7
 }
 

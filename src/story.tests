@@ -1,7 +1,6 @@
 import random
 import ./barrier { Depth, Level }
-import ./board { Board }
-import ./fixtures { Link, any_move, corridor, crowded, parse_line, with_slips }
+import ./fixtures { Link, any_move, board_of, corridor, crowded, parse_line, with_slips }
 import ./floors
 import ./game { Move }
 import ./heap { Heap, Kind, Side }
@@ -153,6 +152,14 @@ fn has_changed_door(history: [Game], room: RoomId, side: Side) -> Bool {
   history.any(state => state.heap.door(room, side) != history[0].heap.door(room, side))
 }
 
+// The moves have led from the start to `played`, by the plain rules.
+fn check_both_forms(start: Game, moves: [Move], played: Game) {
+  check_trail(start, moves)
+  var fast = board_of(start)
+  fast.play_out(moves)
+  expect fast.ending() == facts(played.after_waiting())
+}
+
 test "the blame is true, in both forms, after meddling beside the treasure" (
   seed: u64,
   depth: Depth,
@@ -169,10 +176,7 @@ test "the blame is true, in both forms, after meddling beside the treasure" (
       moves.push(move)
     }
 
-    check_trail(floor.start, moves)
-    var fast = Board.of(floor.start) else panic("the floor doesn't fit")
-    fast.play_out(moves)
-    expect fast.ending() == facts(state.after_waiting())
+    check_both_forms(floor.start, moves, state)
   }
 }
 
@@ -200,10 +204,7 @@ test "the blame is true, in both forms, after meddling ahead of the marker and b
       }
     }
 
-    check_trail(floor.start, moves)
-    var fast = Board.of(floor.start) else panic("the floor doesn't fit")
-    fast.play_out(moves)
-    expect fast.ending() == facts(state.after_waiting())
+    check_both_forms(floor.start, moves, state)
   }
 }
 

@@ -1,7 +1,7 @@
 import random
 import extra/term_ui as ui
 import ./barrier { Depth }
-import ./fixtures { Forgery, attempt_history, run_after }
+import ./fixtures { Forgery, attempt_history, follow_hints, run_after }
 import ./frames { appearance, frame_of }
 import ./marker { Shading }
 import ./plain_view
@@ -147,7 +147,7 @@ fn expect_told(edit state: App, keys: Str) {
 
 test "the last words fit too" {
   var current = Run.new(1, 7)
-  while current.hint() is some(move) { current.play(move) }
+  follow_hints(edit current)
   text = screen_after("", App.new(current))
   expect text.contains("another run.") and not text.contains("…")
 }
@@ -231,7 +231,7 @@ test "the sidebar shows the pace, until the player goes down" {
 test "nothing is cut short at the slowest pace or the fastest" {
   var state = App.new(Run.at_pace(1, 7, each(u16(1), 30)))
   expect not screen_after(each("", "zz", "zzb"), state).contains("…")
-  while state.run.hint() is some(move) { state.run.play(move) }
+  follow_hints(edit state.run)
   text = screen_after("", App.new(state.run))
   expect text.contains("another run.") and not text.contains("…")
 }
