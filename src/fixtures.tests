@@ -154,19 +154,20 @@ pub data Forgery {
 
 Forgery is Bytes
 
+// It goes through the run's bytes, so that it has every field, even the private plan.
 pub fn Forgery.of(current: Run) -> Forgery {
-  Forgery {
-    seed: current.seed,
-    depth: current.depth,
-    game: current.game,
-    is_seen: current.is_seen,
-    record: current.record,
-    pace: current.pace,
-  }
+  bytes.try_decode<Forgery>(bytes.encode(current)) else panic("a forgery has a run's fields")
 }
 
 pub fn Forgery.run(self) -> Run {
   bytes.try_decode<Run>(bytes.encode(self)) else panic("a forgery has a run's fields")
+}
+
+test "a forgery that changes nothing is the run itself" {
+  var current = run_after("1 1@5 s e"), memo = floors.Memo.new()
+  current.retry(edit memo)
+  current.play(current.hint() else panic("there's no hint"))
+  expect Forgery.of(current).run() == current
 }
 
 // A run on which a retry panics, because its count overflows.
