@@ -1,8 +1,10 @@
 // These tests run the real main on a simulated machine.
 import sim
 import tasks
-import extra/tui
 import server/scenarios { CommandResult, HostProcess, becomes_true, run_command, start_command }
+import ./commands/machine {
+  Parting, after_three_turns, begin, close, press, saved_run, screen, with_machine,
+}
 import ./fixtures {
   Forgery, attempt_history, follow_hints, old_save_at_start, old_save_in_play, old_save_with_record,
   run_after, worn_run,
@@ -10,8 +12,6 @@ import ./fixtures {
 import ./floors
 import ./game { Move }
 import ./story
-
-fn with_machine(scene: fn()) { scenarios.run(main, autostart: false, scene) }
 
 test "what solve prints replays to a win on every floor" with scenarios {
   with_machine(() => {
@@ -166,36 +166,6 @@ test "after a barrier, the player's door takes the place of the marker going on"
     1 3 spotted on turn 47: On turn 12 you filled an empty doorway with a key to G4 in H4. The barrier watches that, and shaded G4 grey. The marker went on from there. On turn 47 the marker read the south door of K5, and found the treasure. You had put that door where it had yet to look.
     """
   with_machine(() => expect explained(games) == CommandResult { stdout: "{expected}\n" })
-}
-
-fn screen(process: HostProcess) -> Text {
-  var pane = tui.Pane.new(80, 24, 0)
-  _ = pane.push(process.terminal_output().bytes)
-  pane.frame(0).text()
-}
-
-// Types the keys, and waits for the screen to show the text.
-fn press(process: HostProcess, keys: Str, expected: Str) {
-  process.type_text(keys)
-  expect becomes_true(1s, () => screen(process).contains(expected))
-}
-
-fn saved_run(path: Str = "collector.save") -> Run? {
-  save.decode(try scenarios.read_file_bytes(path))
-}
-
-// Starts a first run, and plays three turns.
-fn begin(arguments: Str = "new --seed 1") -> HostProcess {
-  process = start_command(arguments, has_terminal: true)
-  press(process, "", "Press any key to play")
-  press(process, " jlcj", "Turn 3:")
-  process
-}
-
-fn after_three_turns() -> Run {
-  var expected = Run.new(1, 1)
-  for move in [Move.go(:south), :go(:east), :cut_key(0, :south)] { expected.play(move) }
-  expected
 }
 
 test "however the game is stopped, it resumes where it was" with scenarios {
@@ -358,26 +328,6 @@ test "new doesn't replace a run that was saved after it started" with scenarios 
     scenarios.remove_file("collector.save")
     expect close(process, :quit) == 0 and saved_run()?.seed == 2
   })
-}
-
-// The exit codes are those of a game with nothing left to save.
-table Parting | exit_code: Int {
-  quit        | 0
-  interrupt   | 130
-  hang_up     | 129
-  terminate   | 143
-}
-
-// Returns the exit code.
-fn close(process: HostProcess, parting: Parting) -> Int {
-  match parting {
-    :quit => process.type_text("q")
-    :interrupt => process.type_text("\x03")
-    :hang_up => process.signal(:hup)
-    :terminate => process.signal(:term)
-  }
-
-  process.wait_for_exit(10s) else panic("the game didn't end")
 }
 
 // The player resumes the run and makes a move, perhaps with a second copy open to look at. With no
