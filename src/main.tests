@@ -3,7 +3,8 @@ import sim
 import tasks
 import server/scenarios { CommandResult, HostProcess, becomes_true, run_command, start_command }
 import ./commands/machine {
-  Parting, after_three_turns, begin, close, press, saved_run, screen, with_machine,
+  Parting, after_three_turns, begin, close, not_a_save, press, save_file, saved_run, screen,
+  spoil_save, start_game, wait_for_others_to_see_save, wait_for_save, with_machine, write_save,
 }
 import ./fixtures {
   Forgery, attempt_history, follow_hints, old_save_at_start, old_save_in_play, old_save_with_record,
@@ -171,37 +172,32 @@ test "after a barrier, the player's door takes the place of the marker going on"
 test "however the game is stopped, it resumes where it was" with scenarios {
   with_machine(() => {
     first = begin()
-    match each("quit", "interrupt", "hang up", "kill") {
-      "quit" => first.type_text("q")
-      "interrupt" => first.type_text("\x03")
-      "hang up" => first.signal(:hup)
-      else => {
-        _ = tasks.sleep(1500ms)
-        first.signal(:kill)
-      }
+    if each(true, false) {
+      _ = close(first, each(Parting.all))
+    } else {
+      wait_for_save()
+      first.signal(:kill)
+      _ = first.wait_for_exit(10s)
     }
 
-    _ = first.wait_for_exit(10s)
     expect saved_run() == after_three_turns()
 
-    second = start_command("", has_terminal: true)
+    second = start_game()
     press(second, "", ">key 1: B4")
     press(second, "lxl", "Turn 3:")
-    second.type_text("q")
-    expect second.wait_for_exit(10s) == 0 and saved_run() == after_three_turns()
+    expect close(second, :quit) == 0 and saved_run() == after_three_turns()
   })
 }
 
 test "a panic undoes its own key, and loses no other" with scenarios {
   sim.allow_panics(4)
   with_machine(() => {
-    scenarios.write_file("collector.save", save.encode(worn_run()))
-    process = start_command("", has_terminal: true)
+    write_save(worn_run())
+    process = start_game()
     press(process, "", "Turn 0:")
     press(process, "jRl", "Turn 2:")
     press(process, "cjR", "That key hit a bug, so it was undone.")
-    process.type_text("q")
-    expect process.wait_for_exit(10s) == 0
+    expect close(process, :quit) == 0
     expect saved_run()?.game == after_three_turns().game
   })
 }
@@ -215,16 +211,15 @@ test "no key is lost to a resize or to the timer for saving" with scenarios {
       _ = tasks.sleep(gap)
     }
 
-    process.type_text("q")
-    expect process.wait_for_exit(10s) == 0 and saved_run()?.game.turn == 15
+    expect close(process, :quit) == 0 and saved_run()?.game.turn == 15
   })
 }
 
 test "a saved plan that loses isn't given as a hint" with scenarios {
   with_machine(() => {
     forged = Forgery { ..Forgery.of(Run.new(1, 1)), plan: [Move.wait] }
-    scenarios.write_file("collector.save", save.encode(forged.run()))
-    process = start_command("", has_terminal: true)
+    write_save(forged.run())
+    process = start_game()
     press(process, "", "Turn 0:")
     press(process, "g", "Hint: Go south")
   })
@@ -273,7 +268,7 @@ test "a run is saved while keys keep coming" with scenarios {
 test "two games on one save file leave one of them whole" with scenarios {
   with_machine(() => {
     first = begin()
-    second = start_command("new --seed 2", has_terminal: true)
+    second = start_game("new --seed 2")
     _ = tasks.sleep(100ms)
     first.type_text("q")
     second.type_text("q")
@@ -285,27 +280,26 @@ test "two games on one save file leave one of them whole" with scenarios {
 test "a game that's only looked at doesn't undo another's moves" with scenarios {
   with_machine(() => {
     first = begin()
-    _ = tasks.sleep(1500ms)
-    second = start_command("", has_terminal: true)
+    wait_for_save()
+    second = start_game()
     press(second, "", "Turn 3:")
     first.type_text("..q")
     expect first.wait_for_exit(10s) == 0
-    second.type_text("q")
-    expect second.wait_for_exit(10s) == 0 and saved_run()?.game.turn == 5
+    expect close(second, :quit) == 0 and saved_run()?.game.turn == 5
   })
 }
 
 test "a move in an old game doesn't wipe out newer play" with scenarios {
   with_machine(() => {
-    first = start_command("new --seed 1", has_terminal: true)
+    first = start_game("new --seed 1")
     press(first, " ", "Turn 0:")
-    _ = tasks.sleep(1500ms)
-    second = start_command("", has_terminal: true)
+    wait_for_save()
+    second = start_game()
     press(second, "jljlllclxl<fkz\r", "Floor 2/7")
     expect close(second, :quit) == 0
 
     press(first, ".", "Turn 1:")
-    _ = tasks.sleep(1500ms)
+    wait_for_save()
     expect saved_run()?.depth == 2
     expect screen(first).contains("Not saved: another game has saved there")
     _ = close(first, each(Parting.interrupt, :hang_up, :terminate))
@@ -315,17 +309,15 @@ test "a move in an old game doesn't wipe out newer play" with scenarios {
 
 test "new doesn't replace a run that was saved after it started" with scenarios {
   with_machine(() => {
-    if each(true, false) {
-      scenarios.write_file("collector.save", save.encode(Run.new(1, 1)))
-    }
+    if each(true, false) { write_save(Run.new(1, 1)) }
 
-    process = start_command("new --seed 2", has_terminal: true)
+    process = start_game("new --seed 2")
     press(process, " .", "Turn 1:")
-    scenarios.write_file("collector.save", save.encode(after_three_turns()))
+    write_save(after_three_turns())
     expect becomes_true(3s, () => screen(process).contains("Not saved: another game"))
     expect saved_run() == after_three_turns()
 
-    scenarios.remove_file("collector.save")
+    scenarios.remove_file(save_file)
     expect close(process, :quit) == 0 and saved_run()?.seed == 2
   })
 }
@@ -339,21 +331,21 @@ test "no move is lost by a player who plays in one game at a time" (
   last_parting: Parting,
 ) with scenarios {
   with_machine(() => {
-    scenarios.write_file("collector.save", save.encode(Run.new(1, 1)))
+    write_save(Run.new(1, 1))
     var left_open = List<HostProcess>()
     for turn, visit in visits {
       if visit.has_onlooker {
-        onlooker = start_command("", has_terminal: true)
+        onlooker = start_game()
         press(onlooker, "mi2", ">key 2")
         left_open.push(onlooker)
       }
 
-      process = start_command("", has_terminal: true)
+      process = start_game()
       press(process, ".", "Turn {turn + 1}:")
       if visit.parting is some(parting) {
         _ = close(process, parting)
       } else {
-        _ = tasks.sleep(1500ms)
+        wait_for_save()
         left_open.push(process)
       }
     }
@@ -369,8 +361,7 @@ type Window { process: HostProcess, shown: Run, known: Run, has_seen_other: Bool
 // Resumes the saved run, or with a seed, starts a new one.
 fn Window.open(seed: u64? = none) -> Window {
   known = saved_run() else panic("there's no save")
-  process =
-    start_command(if seed is some(number) { "new --seed {number}" } else { "" }, has_terminal: true)
+  process = start_game(if seed is some(number) { "new --seed {number}" } else { "" })
   press(process, "", "Turn ")
   Window { process, shown: seed.map(number => Run.new(number, 1)) else known, known }
 }
@@ -397,13 +388,13 @@ test "a game only replaces the run that it knows, and says when its play is unsa
 ) with scenarios {
   with_machine(() => {
     var stored = Run.new(1, 1)
-    scenarios.write_file("collector.save", save.encode(stored))
+    write_save(stored)
     var windows: List<Window> = [Window.open(), Window.open()]
     for at, (is_second, act) in steps {
       edit window = windows[Int(is_second)]
       window.act(act, u64(at))
       if stored == window.known { stored = window.shown }
-      _ = tasks.sleep(1500ms)
+      wait_for_save()
       expect saved_run() == stored
       for edit open in windows {
         if open.shown == stored { open.known = stored }
@@ -416,9 +407,9 @@ test "a game only replaces the run that it knows, and says when its play is unsa
 
 fn Window.is_left_behind(self) -> Bool { @has_seen_other and @shown == @known }
 
-// Gives each game time to save, and then to see what's been saved.
+// Lets the games save, and then notes what each of them has seen.
 fn settle(edit windows: [Window]) {
-  _ = tasks.sleep(2500ms)
+  wait_for_others_to_see_save()
   stored = saved_run() else panic("no game has saved")
   for edit open in windows {
     if open.shown == stored and open.known != stored {
@@ -434,7 +425,7 @@ test "a removed file is written by any game but an idle one that has seen anothe
   parting: Parting,
 ) with scenarios {
   with_machine(() => {
-    scenarios.write_file("collector.save", save.encode(Run.new(1, 1)))
+    write_save(Run.new(1, 1))
     var windows: List<Window> = [Window.open(), Window.open()]
     for at, (is_second, act, removes) in steps {
       windows[Int(is_second)].act(act, u64(at))
@@ -442,13 +433,13 @@ test "a removed file is written by any game but an idle one that has seen anothe
       if not removes { continue }
 
       expected = windows.filter_map(open => if open.is_left_behind() { none } else { open.shown })
-      scenarios.remove_file("collector.save")
+      scenarios.remove_file(save_file)
       settle(edit windows)
       expect expected.any(shown => saved_run() == shown)
     }
 
     _ = close(windows[0].process, :interrupt)
-    scenarios.remove_file("collector.save")
+    scenarios.remove_file(save_file)
     last = windows[1]
     expect close(last.process, parting) == parting.exit_code
     expect saved_run() == if last.is_left_behind() { none } else { last.shown }
@@ -458,26 +449,25 @@ test "a removed file is written by any game but an idle one that has seen anothe
 test "--save names another file" with scenarios {
   with_machine(() => {
     process = begin("--save other new --seed 1")
-    process.type_text("q")
-    expect process.wait_for_exit(10s) == 0
+    expect close(process, :quit) == 0
     expect saved_run("other") == after_three_turns() and saved_run() is none
   })
 }
 
 test "a file that isn't a saved game is left alone" with scenarios {
   with_machine(() => {
-    scenarios.write_file("collector.save", "shopping list")
+    spoil_save()
     result = run_command(each("", "new"))
     expect result.exit_code == 2 and result.stderr.contains("is damaged, or isn't a saved game")
-    expect scenarios.read_file("collector.save") == "shopping list"
+    expect scenarios.read_file(save_file) == not_a_save
   })
 }
 
 test "a game whose file has been removed is saved when it ends" with scenarios {
   with_machine(() => {
     process = begin()
-    _ = tasks.sleep(1500ms)
-    scenarios.remove_file("collector.save")
+    wait_for_save()
+    scenarios.remove_file(save_file)
     _ = close(process, each(Parting.all))
     expect saved_run() == after_three_turns()
   })
@@ -485,12 +475,12 @@ test "a game whose file has been removed is saved when it ends" with scenarios {
 
 test "an idle game doesn't bring back its run when a newer one is removed" with scenarios {
   with_machine(() => {
-    scenarios.write_file("collector.save", save.encode(run_after("1 1 s e")))
+    write_save(run_after("1 1 s e"))
     (idle, played) = (Window.open().process, Window.open().process)
     press(played, "...", "Turn 5:")
-    _ = tasks.sleep(2500ms)
-    scenarios.remove_file("collector.save")
-    _ = tasks.sleep(each(0ms, 2500ms))
+    wait_for_others_to_see_save()
+    scenarios.remove_file(save_file)
+    if each(false, true) { wait_for_others_to_see_save() }
     expect not screen(idle).contains("Not saved")
     expect close(idle, :quit) == 0 and close(played, :quit) == 0
     expect run_command("script") == CommandResult { stdout: "1 1 s e . . .\n" }
@@ -500,12 +490,12 @@ test "an idle game doesn't bring back its run when a newer one is removed" with 
 test "a file that stops being a saved game is left alone, and the player is told" with scenarios {
   with_machine(() => {
     process = begin()
-    _ = tasks.sleep(1500ms)
-    other = each(copy "shopping list".bytes, copy save.encode(after_three_turns())[..9])
-    scenarios.write_file("collector.save", other)
+    wait_for_save()
+    other = each(copy not_a_save.bytes, copy save.encode(after_three_turns())[..9])
+    scenarios.write_file(save_file, other)
     press(process, each("q", ".q"), offer)
     expect close(process, :quit) == 2 and process.terminal_output().contains("isn't a saved game")
-    expect scenarios.read_file_bytes("collector.save") == other
+    expect scenarios.read_file_bytes(save_file) == other
   })
 }
 
@@ -514,12 +504,12 @@ const offer = "Another q leaves without saving."
 test "q stays in the game when it can't save, and says why" with scenarios {
   with_machine(() => {
     process = begin()
-    scenarios.write_file("collector.save", "shopping list")
+    spoil_save()
     process.type_text(each("q", "?q"))
     expect process.wait_for_exit(each(100ms, 3s)) is none
     expect screen(process).contains(offer) and screen(process).contains("isn't a saved game")
 
-    scenarios.remove_file("collector.save")
+    scenarios.remove_file(save_file)
     expect close(process, :quit) == 0 and saved_run() == after_three_turns()
   })
 }
@@ -532,14 +522,14 @@ table Obstacle | reason: Str {
 
 fn obstruct(obstacle: Obstacle) {
   match obstacle {
-    :damage => scenarios.write_file("collector.save", "shopping list")
-    :other_game => scenarios.write_file("collector.save", save.encode(Run.new(2, 1)))
+    :damage => spoil_save()
+    :other_game => write_save(Run.new(2, 1))
     :full_disk => scenarios.main_host().edit_disk(disk => { disk.free_bytes = 0 })
   }
 }
 
 fn clear(obstacle: Obstacle) {
-  if obstacle is not :full_disk { return scenarios.remove_file("collector.save") }
+  if obstacle is not :full_disk { return scenarios.remove_file(save_file) }
   scenarios.main_host().edit_disk(disk => { disk.free_bytes = 1 << 20 })
 }
 
@@ -580,7 +570,7 @@ test "only two q's in a row lose play, whatever stops it from being saved" (
 test "Ctrl-C and signals leave at once, even if the run can't be saved" with scenarios {
   with_machine(() => {
     process = begin()
-    obstruct(:damage)
+    spoil_save()
     if each(true, false) { press(process, "q", offer) }
     (parting, code) = each((Parting.interrupt, 2), (Parting.hang_up, 129), (Parting.terminate, 143))
     expect close(process, parting) == code
@@ -590,9 +580,9 @@ test "Ctrl-C and signals leave at once, even if the run can't be saved" with sce
 test "saving goes on once that file has been moved away" with scenarios {
   with_machine(() => {
     process = begin()
-    scenarios.write_file("collector.save", "shopping list")
+    spoil_save()
     expect becomes_true(3s, () => screen(process).contains("Not saved"))
-    scenarios.remove_file("collector.save")
+    scenarios.remove_file(save_file)
     expect becomes_true(3s, () => not screen(process).contains("Not saved"))
     expect saved_run() == after_three_turns()
   })
@@ -610,11 +600,11 @@ test "a save that fails is shown, and isn't a success" with scenarios {
 test "a save that fails partway isn't taken for another game's" with scenarios {
   with_machine(() => {
     process = begin()
-    _ = tasks.sleep(1500ms)
+    wait_for_save()
     step = each(0..8)
     scenarios.main_host().edit_disk(disk => { disk.failing_changes = [step] })
     press(process, ".", "Turn 4:")
-    _ = tasks.sleep(1s)
+    _ = tasks.sleep(1s)  // This is just long enough for one try at saving.
     scenarios.main_host().edit_disk(disk => { disk.failing_changes = [] })
     press(process, ".", "Turn 5:")
     expect close(process, :quit) == 0 and saved_run()?.game.turn == 5
@@ -632,13 +622,10 @@ test "without a terminal, it says so and saves nothing" with scenarios {
 test "a save from before records plays on, and only has one if it was on turn 0" with scenarios {
   with_machine(() => {
     is_at_start = each(true, false)
-    scenarios.write_file(
-      "collector.save",
-      if is_at_start { old_save_at_start } else { old_save_in_play },
-    )
-    process = start_command("", has_terminal: true)
+    scenarios.write_file(save_file, if is_at_start { old_save_at_start } else { old_save_in_play })
+    process = start_game()
     press(process, if is_at_start { "jlcj." } else { "." }, "Turn 4:")
-    _ = tasks.sleep(1500ms)
+    wait_for_save()
     press(process, ".", "Turn 5:")
     expect close(process, :quit) == 0
 
@@ -788,7 +775,7 @@ test "a line with a problem prints no turns" with scenarios {
 
 test "script prints what new --script played and what was typed after it" with scenarios {
   with_machine(() => {
-    process = start_command("--save other new --script '1 1 s e ..'", has_terminal: true)
+    process = start_game("--save other new --script '1 1 s e ..'")
     press(process, " ", "Turn 4:")
     press(process, "2cj", "Turn 5:")
     expect close(process, :quit) == 0
@@ -809,11 +796,11 @@ test "what script prints leads to the saved run, and replays to what waiting giv
   played = history[history.size - 1 - turns_back % history.size]
   ending = story.ending(played.game.after_waiting()) else panic("waiting ends the floor")
   with_machine(() => {
-    scenarios.write_file("collector.save", save.encode(played))
+    write_save(played)
     printed = run_command("script").stdout
     expect explained(printed).stdout.ends_with(": {ending}\n")
 
-    process = start_command("--save other new --script '{printed.trim()}'", has_terminal: true)
+    process = start_game("--save other new --script '{printed.trim()}'")
     expect close(process, :quit) == 0 and saved_run("other") == played
   })
 }
@@ -822,7 +809,7 @@ test "script says why it has nothing to print" with scenarios {
   with_machine(() => {
     expect run_command("script")
       == CommandResult { exit_code: 2, stderr: "collector: no saved run\n" }
-    expect scenarios.read_file_bytes("collector.save") is none
+    expect scenarios.read_file_bytes(save_file) is none
 
     scenarios.write_file("notes", "not a saved game\n")
     damaged = run_command("--save notes script")
@@ -831,21 +818,21 @@ test "script says why it has nothing to print" with scenarios {
 
     forged = Forgery { ..Forgery.of(run_after("1 1 s")), record: [Move.wait] }
     for file in [copy old_save_in_play, save.encode(forged.run())] {
-      scenarios.write_file("collector.save", file)
+      scenarios.write_file(save_file, file)
       expect run_command("script") == CommandResult {
         exit_code: 2,
         stderr: "collector: the saved attempt has no record of its moves\n",
       }
     }
 
-    scenarios.write_file("collector.save", old_save_at_start)
+    scenarios.write_file(save_file, old_save_at_start)
     expect run_command("script") == CommandResult { stdout: "1 1\n" }
   })
 }
 
 test "new refuses a bad script before it looks at the save or the terminal" with scenarios {
   with_machine(() => {
-    scenarios.write_file("collector.save", "shopping list")
+    spoil_save()
     (arguments, reason) = each(
       ("'1 1 s n n'", "move 3 is refused: there's no door on that side"),
       ("'1 1 s q'", "move 2 isn't one that the game has"),
@@ -860,13 +847,13 @@ test "new refuses a bad script before it looks at the save or the terminal" with
 
     result = run_command("new --script {arguments}")
     expect result.exit_code == 2 and result.stdout == "" and result.stderr.contains(reason)
-    expect scenarios.read_file("collector.save") == "shopping list"
+    expect scenarios.read_file(save_file) == not_a_save
   })
 }
 
 test "new doesn't tell a winning script that there's no way to win" with scenarios {
   with_machine(() => {
-    scenarios.write_file("collector.save", "shopping list")
+    spoil_save()
     expect run_command("replay", input: "0 1@10 e n e rns\n").stdout == "0 1@10 hidden on turn 5\n"
 
     // The last move of the second comes after the floor's end.
@@ -887,20 +874,20 @@ test "new doesn't tell a winning script that there's no way to win" with scenari
       }
     }
 
-    expect scenarios.read_file("collector.save") == "shopping list"
+    expect scenarios.read_file(save_file) == not_a_save
   })
 }
 
 test "the present is what's saved while looking back, until the player plays on" with scenarios {
   with_machine(() => {
     line = "1 1 s e s e e e xe"
-    first = start_command("new --script '{line}'", has_terminal: true)
+    first = start_game("new --script '{line}'")
     press(first, " bg", "Looking back: turn 6 of 7")
-    _ = tasks.sleep(each(0ms, 1500ms))
+    if each(false, true) { wait_for_save() }
     _ = close(first, each(Parting.all))
     expect run_command("script").stdout == "{line}\n" and saved_run()?.hints == 1
 
-    second = start_command("", has_terminal: true)
+    second = start_game()
     press(second, "", "Turn 7:")
     press(second, "b\x1b[D\x1b[D", "Looking back: turn 5 of 7")
     press(second, "\r", "retries 1  hints 1")
@@ -1032,7 +1019,7 @@ test "new starts at a pace, which a restart and a resumed run keep" with scenari
     expect screen(first).contains(", 5 doorways a turn") and close(first, :quit) == 0
     expect run_command("script") == CommandResult { stdout: "1 1@5 s\n" }
 
-    second = start_command("", has_terminal: true)
+    second = start_game()
     press(second, "", ", 5 doorways a turn")
     press(second, "ljlllclxl<fkz", "Press Enter to go down.")
     expect screen(second).contains("Turn 24:")
@@ -1049,7 +1036,7 @@ test "new --pace starts the same run as a script with that pace" with scenarios 
   )
 
   with_machine(() => {
-    expect close(start_command("new {options}", has_terminal: true), :quit) == 0
+    expect close(start_game("new {options}"), :quit) == 0
     expect saved_run() == run_after(line) and run_command("script").stdout == "{line}\n"
   })
 }
@@ -1057,7 +1044,7 @@ test "new --pace starts the same run as a script with that pace" with scenarios 
 test "without a seed, new finds one that can be won at the pace" with scenarios {
   // About one first floor in ten can.
   with_machine(() => {
-    expect close(start_command("new --pace 12", has_terminal: true), :quit) == 0
+    expect close(start_game("new --pace 12"), :quit) == 0
     var current = saved_run() else panic("nothing was saved")
     expect current.depth == 1 and current.game.pace == 12
     follow_hints(edit current)
@@ -1067,7 +1054,7 @@ test "without a seed, new finds one that can be won at the pace" with scenarios 
 
 test "new refuses a bad pace before it looks at the save or the terminal" with scenarios {
   with_machine(() => {
-    scenarios.write_file("collector.save", "shopping list")
+    spoil_save()
     (arguments, reason) = each(
       ("--seed 1 --pace 0", "--pace"),
       ("--pace 31", "--pace"),
@@ -1082,7 +1069,7 @@ test "new refuses a bad pace before it looks at the save or the terminal" with s
 
     result = run_command("new {arguments}")
     expect result.exit_code == 2 and result.stdout == "" and result.stderr.contains(reason)
-    expect scenarios.read_file("collector.save") == "shopping list"
+    expect scenarios.read_file(save_file) == not_a_save
   })
 }
 
@@ -1118,7 +1105,7 @@ test "new's help mentions --pace, and solve doesn't take it" with scenarios {
 
 test "a save from before there were paces has its usual one, and keeps its record" with scenarios {
   with_machine(() => {
-    scenarios.write_file("collector.save", old_save_with_record)
+    scenarios.write_file(save_file, old_save_with_record)
     expect saved_run() == after_three_turns()
     expect run_command("script") == CommandResult { stdout: "1 1 s e c1s\n" }
   })
@@ -1127,12 +1114,12 @@ test "a save from before there were paces has its usual one, and keeps its recor
 test "waiting at the entrance keeps the plan in a script, on resuming and on looking back"
     with scenarios {
   with_machine(() => {
-    first = start_command("new --script '1699 5@3 . < .'", has_terminal: true)
+    first = start_game("new --script '1699 5@3 . < .'")
     press(first, " g", "Hint: Wait (.).")
     press(first, ".", "Turn 4:")
     expect close(first, :quit) == 0
 
-    second = start_command("", has_terminal: true)
+    second = start_game()
     press(second, "g", "Hint: Wait (.).")
     press(second, "<.tbg", "Looking back: turn 6 of 7")
     press(second, "\rg", "Hint: Wait (.).")

@@ -1,4 +1,5 @@
 // The tests in this folder run the real main on a simulated machine. These are their helpers.
+import tasks
 import extra/tui
 import server/scenarios { HostProcess, becomes_true, start_command }
 import ../game { Move }
@@ -7,6 +8,11 @@ import ../run { Run }
 import ../save
 
 pub fn with_machine(scene: fn()) { scenarios.run(main.main, autostart: false, scene) }
+
+// With no arguments, it resumes the saved run.
+pub fn start_game(arguments: Str = "") -> HostProcess {
+  start_command(arguments, has_terminal: true)
+}
 
 pub fn screen(process: HostProcess) -> Text {
   var pane = tui.Pane.new(80, 24, 0)
@@ -22,7 +28,7 @@ pub fn press(process: HostProcess, keys: Str, expected: Str) {
 
 // Starts a first run, and plays three turns.
 pub fn begin(arguments: Str = "new --seed 1") -> HostProcess {
-  process = start_command(arguments, has_terminal: true)
+  process = start_game(arguments)
   press(process, "", "Press any key to play")
   press(process, " jlcj", "Turn 3:")
   process
@@ -54,6 +60,18 @@ pub fn close(process: HostProcess, parting: Parting) -> Int {
   process.wait_for_exit(10s) else panic("the game didn't end")
 }
 
-pub fn saved_run(path: Str = "collector.save") -> Run? {
-  save.decode(try scenarios.read_file_bytes(path))
-}
+// A game saves once a second, and the extra half keeps a test clear of that moment.
+pub fn wait_for_save() { _ = tasks.sleep(1500ms) }
+
+// Another game only sees a save when it next looks at the file, up to a second later.
+pub fn wait_for_others_to_see_save() { _ = tasks.sleep(2500ms) }
+
+pub const save_file = "collector.save"
+
+pub fn write_save(current: Run) { scenarios.write_file(save_file, save.encode(current)) }
+
+pub fn saved_run(path: Str = save_file) -> Run? { save.decode(try scenarios.read_file_bytes(path)) }
+
+pub const not_a_save = "shopping list"
+
+pub fn spoil_save() { scenarios.write_file(save_file, not_a_save) }
