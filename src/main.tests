@@ -3,8 +3,9 @@ import sim
 import tasks
 import server/scenarios { CommandResult, HostProcess, becomes_true, run_command, start_command }
 import ./commands/machine {
-  Parting, after_three_turns, begin, close, not_a_save, press, save_file, saved_run, screen,
-  spoil_save, start_game, wait_for_others_to_see_save, wait_for_save, with_machine, write_save,
+  Parting, after_three_turns, begin, close, explained, not_a_save, press, printed, replayed,
+  save_file, saved_run, screen, spoil_save, start_game, wait_for_others_to_see_save, wait_for_save,
+  with_machine, write_save,
 }
 import ./fixtures {
   Forgery, attempt_history, follow_hints, old_save_at_start, old_save_in_play, old_save_with_record,
@@ -36,7 +37,7 @@ test "seed 1 has its known solutions" with scenarios {
     1 6 e e n e n w n e e e e s s e e s e e e e n e e e e e n e e n t < n p < t n n s p
     1 7 e e s s e e s s e e s e s e e e e e s s e e e n e s s e e e e e s s s s w n {".".repeat(37)} rnw
     """
-  with_machine(() => expect run_command("solve 1") == CommandResult { stdout: "{expected}\n" })
+  with_machine(() => expect run_command("solve 1") == printed(expected))
 }
 
 test "solve stops at the largest seed" with scenarios {
@@ -49,7 +50,7 @@ test "solve stops at the largest seed" with scenarios {
 
 test "a line that can't be played is reported, and the others still are" with scenarios {
   with_machine(() => {
-    result = run_command("replay", input: "1 9\n# a note\n1 1 . f1n\n1 1\n")
+    result = replayed("1 9\n# a note\n1 1 . f1n\n1 1")
     expect result.exit_code == 1 and result.stdout.starts_with("1 1 spotted on turn ")
     expect result.stderr
       == "collector: line 1: expected a floor from 1 to 7 after the seed\n"
@@ -90,8 +91,6 @@ test "replay reads a file, and explains a loss" with scenarios {
     expect run_command("replay games --explain").stdout.ends_with("still led to the treasure.\n")
   })
 }
-
-fn explained(script: Str) -> CommandResult { run_command("replay --explain", input: "{script}\n") }
 
 test "the player isn't blamed for a doorway that no move changed" with scenarios {
   with_machine(() => {
@@ -134,7 +133,7 @@ test "an explanation names the player's door that the mark came through" with sc
     1 1 swept on turn 22: The marker missed F4, but no doors lead there from the entrance, so it really was garbage. A key doesn't keep it alive: only a door in a reachable room does.
     1 1@2 spotted on turn 31: The marker followed the north door of D4, which you had put there. On turn 31 the marker read the east door of E4, which still led to the treasure.
     """
-  with_machine(() => expect explained(games) == CommandResult { stdout: "{expected}\n" })
+  with_machine(() => expect explained(games) == printed(expected))
 }
 
 test "it names the nearest such door, and none that was changed behind the marker" with scenarios {
@@ -150,7 +149,7 @@ test "it names the nearest such door, and none that was changed behind the marke
     2 1 spotted on turn 25: The marker followed the north door of A3, which you had put there. On turn 25 the marker read the east door of E2, which still led to the treasure.
     1 1 spotted on turn 23: On turn 23 the marker read the south door of E4, and found the treasure. You had put that door where it had yet to look.
     """
-  with_machine(() => expect explained(games) == CommandResult { stdout: "{expected}\n" })
+  with_machine(() => expect explained(games) == printed(expected))
 }
 
 test "after a barrier, the player's door takes the place of the marker going on" with scenarios {
@@ -166,7 +165,7 @@ test "after a barrier, the player's door takes the place of the marker going on"
     1 3 spotted on turn 37: On turn 19 you filled an empty doorway with a key to I4 in I5. The barrier watches that, and shaded I4 grey. The marker followed the north door of I5, which you had put there. On turn 37 the marker read the north door of J5, which still led to the treasure.
     1 3 spotted on turn 47: On turn 12 you filled an empty doorway with a key to G4 in H4. The barrier watches that, and shaded G4 grey. The marker went on from there. On turn 47 the marker read the south door of K5, and found the treasure. You had put that door where it had yet to look.
     """
-  with_machine(() => expect explained(games) == CommandResult { stdout: "{expected}\n" })
+  with_machine(() => expect explained(games) == printed(expected))
 }
 
 test "however the game is stopped, it resumes where it was" with scenarios {
@@ -483,7 +482,7 @@ test "an idle game doesn't bring back its run when a newer one is removed" with 
     if each(false, true) { wait_for_others_to_see_save() }
     expect not screen(idle).contains("Not saved")
     expect close(idle, :quit) == 0 and close(played, :quit) == 0
-    expect run_command("script") == CommandResult { stdout: "1 1 s e . . .\n" }
+    expect run_command("script") == printed("1 1 s e . . .")
   })
 }
 
@@ -664,7 +663,7 @@ test "replay --turns lists every turn, the closing waits too, before the explana
     """
   with_machine(() => {
     line = "1 1 s e s e e e c1e xe f1s"
-    expect run_command("replay --turns --explain", input: "{line}\n") == CommandResult {
+    expect replayed(line, "--turns --explain") == CommandResult {
       stdout: "{expected}\n1 1 spotted on turn 23: On turn 23 the marker read the south door of "
         + "E4, and found the treasure. You had put that door where it had yet to look.\n",
     }
@@ -692,8 +691,7 @@ test "replay --turns names a safepoint's rooms, and stops at the floor's end" wi
     20 4 spotted on turn 16
     """
   with_machine(() => {
-    expect run_command("replay --turns", input: "20 4 n n e e e e e e e e e e e e c1s n < .\n")
-      == CommandResult { stdout: "{expected}\n" }
+    expect replayed("20 4 n n e e e e e e e e e e e e c1s n < .", "--turns") == printed(expected)
   })
 }
 
@@ -758,18 +756,17 @@ test "replay --turns names what was dug and what the barrier saw" with scenarios
     """
   with_machine(() => {
     scenarios.write_file("games", "{games}\n")
-    expect run_command("replay games --turns") == CommandResult { stdout: "{expected}\n" }
+    expect run_command("replay games --turns") == printed(expected)
   })
 }
 
 test "a line with a problem prints no turns" with scenarios {
   with_machine(() => {
-    expect run_command("replay --turns", input: "1 1 s e s e e e c1e xe e\n20 2 xe\n")
-      == CommandResult {
-        exit_code: 1,
-        stdout: "turn 1 xe: nothing\n20 2 swept on turn 1\n",
-        stderr: "collector: line 1: move 9 is refused: there's no door on that side\n",
-      }
+    expect replayed("1 1 s e s e e e c1e xe e\n20 2 xe", "--turns") == CommandResult {
+      exit_code: 1,
+      stdout: "turn 1 xe: nothing\n20 2 swept on turn 1\n",
+      stderr: "collector: line 1: move 9 is refused: there's no door on that side\n",
+    }
   })
 }
 
@@ -781,7 +778,7 @@ test "script prints what new --script played and what was typed after it" with s
     expect close(process, :quit) == 0
 
     before = scenarios.read_file_bytes("other")
-    expect run_command("--save other script") == CommandResult { stdout: "1 1 s e . . c2s\n" }
+    expect run_command("--save other script") == printed("1 1 s e . . c2s")
     expect scenarios.read_file_bytes("other") == before and saved_run() is none
   })
 }
@@ -797,10 +794,10 @@ test "what script prints leads to the saved run, and replays to what waiting giv
   ending = story.ending(played.game.after_waiting()) else panic("waiting ends the floor")
   with_machine(() => {
     write_save(played)
-    printed = run_command("script").stdout
-    expect explained(printed).stdout.ends_with(": {ending}\n")
+    line = run_command("script").stdout
+    expect explained(line).stdout.ends_with(": {ending}\n")
 
-    process = start_game("--save other new --script '{printed.trim()}'")
+    process = start_game("--save other new --script '{line.trim()}'")
     expect close(process, :quit) == 0 and saved_run("other") == played
   })
 }
@@ -826,13 +823,20 @@ test "script says why it has nothing to print" with scenarios {
     }
 
     scenarios.write_file(save_file, old_save_at_start)
-    expect run_command("script") == CommandResult { stdout: "1 1\n" }
+    expect run_command("script") == printed("1 1")
   })
+}
+
+// The save isn't a run and there's no terminal, so the reason shows that neither was looked at.
+fn expect_refused(arguments: Str, reason: Str) {
+  spoil_save()
+  result = run_command(arguments)
+  expect result.exit_code == 2 and result.stdout == "" and result.stderr.contains(reason)
+  expect scenarios.read_file(save_file) == not_a_save
 }
 
 test "new refuses a bad script before it looks at the save or the terminal" with scenarios {
   with_machine(() => {
-    spoil_save()
     (arguments, reason) = each(
       ("'1 1 s n n'", "move 3 is refused: there's no door on that side"),
       ("'1 1 s q'", "move 2 isn't one that the game has"),
@@ -845,16 +849,14 @@ test "new refuses a bad script before it looks at the save or the terminal" with
       ("'1 1' --script '2 1'", "--script was given twice"),
     )
 
-    result = run_command("new --script {arguments}")
-    expect result.exit_code == 2 and result.stdout == "" and result.stderr.contains(reason)
-    expect scenarios.read_file(save_file) == not_a_save
+    expect_refused("new --script {arguments}", reason)
   })
 }
 
 test "new doesn't tell a winning script that there's no way to win" with scenarios {
   with_machine(() => {
     spoil_save()
-    expect run_command("replay", input: "0 1@10 e n e rns\n").stdout == "0 1@10 hidden on turn 5\n"
+    expect replayed("0 1@10 e n e rns").stdout == "0 1@10 hidden on turn 5\n"
 
     // The last move of the second comes after the floor's end.
     for moves in ["e n e rns", "e n e rns . p"] {
@@ -913,9 +915,7 @@ test "a pace holds for its own line, and is repeated unless it's the usual one" 
     1 1 hidden on turn 39
     1 1@4 swept on turn 29
     """
-  with_machine(() => {
-    expect run_command("replay", input: "{games}\n") == CommandResult { stdout: "{expected}\n" }
-  })
+  with_machine(() => expect replayed(games) == printed(expected))
 }
 
 test "an explanation counts turns at the script's pace" with scenarios {
@@ -929,10 +929,7 @@ test "an explanation counts turns at the script's pace" with scenarios {
     1 1 spotted on turn 22: On turn 22 the marker read the east door of E4, which still led to the treasure.
     1 1@5 spotted on turn 14: On turn 14 the marker read the east door of E4, which still led to the treasure.
     """
-  with_machine(() => {
-    expect run_command("replay --explain", input: "{games}\n")
-      == CommandResult { stdout: "{expected}\n" }
-  })
+  with_machine(() => expect explained(games) == printed(expected))
 }
 
 test "replay --turns follows the script's pace, in an assist too" with scenarios {
@@ -968,10 +965,7 @@ test "replay --turns follows the script's pace, in an assist too" with scenarios
     turn 26 .: nothing
     5 2@6 hidden on turn 26
     """
-  with_machine(() => {
-    expect run_command("replay --turns", input: "{games}\n")
-      == CommandResult { stdout: "{expected}\n" }
-  })
+  with_machine(() => expect replayed(games, "--turns") == printed(expected))
 }
 
 test "a hall is read one doorway a turn at any pace" with scenarios {
@@ -988,27 +982,23 @@ test "a hall is read one doorway a turn at any pace" with scenarios {
     1 7 hidden on turn 80
     1 6@30 hidden on turn 45
     """
-  with_machine(() => {
-    expect run_command("replay", input: "{games}\n") == CommandResult { stdout: "{expected}\n" }
-  })
+  with_machine(() => expect replayed(games) == printed(expected))
 }
 
 test "a bad pace makes its line malformed" with scenarios {
   problem = "expected a pace from 1 to 30 after the @"
   with_machine(() => {
-    expect run_command("replay", input: "1 1@0 s\n1 1@31 s\n1 1@ s\n1 1@-2\n1 1@4\n")
-      == CommandResult {
-        exit_code: 1,
-        stdout: "1 1@4 spotted on turn 17\n",
-        stderr: [1, 2, 3, 4].map(line => "collector: line {line}: {problem}\n").join(""),
-      }
+    expect replayed("1 1@0 s\n1 1@31 s\n1 1@ s\n1 1@-2\n1 1@4") == CommandResult {
+      exit_code: 1,
+      stdout: "1 1@4 spotted on turn 17\n",
+      stderr: [1, 2, 3, 4].map(line => "collector: line {line}: {problem}\n").join(""),
+    }
   })
 }
 
 test "replay plays a pace that can't be beaten" with scenarios {
   with_machine(() => {
-    expect run_command("replay", input: "1 1@30\n")
-      == CommandResult { stdout: "1 1@30 spotted on turn 3\n" }
+    expect replayed("1 1@30") == printed("1 1@30 spotted on turn 3")
   })
 }
 
@@ -1017,7 +1007,7 @@ test "new starts at a pace, which a restart and a resumed run keep" with scenari
     first = begin("new --seed 1 --pace 5")
     press(first, "Rj", "Turn 1:")
     expect screen(first).contains(", 5 doorways a turn") and close(first, :quit) == 0
-    expect run_command("script") == CommandResult { stdout: "1 1@5 s\n" }
+    expect run_command("script") == printed("1 1@5 s")
 
     second = start_game()
     press(second, "", ", 5 doorways a turn")
@@ -1054,7 +1044,6 @@ test "without a seed, new finds one that can be won at the pace" with scenarios 
 
 test "new refuses a bad pace before it looks at the save or the terminal" with scenarios {
   with_machine(() => {
-    spoil_save()
     (arguments, reason) = each(
       ("--seed 1 --pace 0", "--pace"),
       ("--pace 31", "--pace"),
@@ -1067,9 +1056,7 @@ test "new refuses a bad pace before it looks at the save or the terminal" with s
       ("--pace 30", "found no seed whose floor 1 can be won at that pace"),
     )
 
-    result = run_command("new {arguments}")
-    expect result.exit_code == 2 and result.stdout == "" and result.stderr.contains(reason)
-    expect scenarios.read_file(save_file) == not_a_save
+    expect_refused("new {arguments}", reason)
   })
 }
 
@@ -1107,7 +1094,7 @@ test "a save from before there were paces has its usual one, and keeps its recor
   with_machine(() => {
     scenarios.write_file(save_file, old_save_with_record)
     expect saved_run() == after_three_turns()
-    expect run_command("script") == CommandResult { stdout: "1 1 s e c1s\n" }
+    expect run_command("script") == printed("1 1 s e c1s")
   })
 }
 

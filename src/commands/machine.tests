@@ -1,13 +1,23 @@
 // The tests in this folder run the real main on a simulated machine. These are their helpers.
 import tasks
 import extra/tui
-import server/scenarios { HostProcess, becomes_true, start_command }
+import server/scenarios { CommandResult, HostProcess, becomes_true, run_command, start_command }
 import ../game { Move }
 import ../main
 import ../run { Run }
 import ../save
 
 pub fn with_machine(scene: fn()) { scenarios.run(main.main, autostart: false, scene) }
+
+// The last line of the scripts gets a line break.
+pub fn replayed(scripts: Str, options: Str = "") -> CommandResult {
+  run_command("replay {options}", input: "{scripts}\n")
+}
+
+pub fn explained(scripts: Str) -> CommandResult { replayed(scripts, "--explain") }
+
+// A success that prints just these lines.
+pub fn printed(lines: Str) -> CommandResult { CommandResult { stdout: "{lines}\n" } }
 
 // With no arguments, it resumes the saved run.
 pub fn start_game(arguments: Str = "") -> HostProcess {
