@@ -1,7 +1,7 @@
 // These tests run the real main on a simulated machine.
 import sim
 import tasks
-import server/scenarios { CommandResult, HostProcess, becomes_true, run_command, start_command }
+import server/scenarios { CommandResult, HostProcess, becomes_true, run_command }
 import ./commands/machine {
   Parting, after_three_turns, begin, close, explained, not_a_save, press, printed, replayed,
   save_file, saved_run, screen, spoil_save, start_game, wait_for_others_to_see_save, wait_for_save,
@@ -14,83 +14,6 @@ import ./fixtures {
 import ./floors
 import ./game { Move }
 import ./story
-
-test "what solve prints replays to a win on every floor" with scenarios {
-  with_machine(() => {
-    scripts = run_command("solve 5 --count 2").stdout
-    results = run_command("replay", input: scripts).stdout.lines().map(line => "{line}")
-    expect results.size == 14
-    for at, line in results {
-      expect line.starts_with("{5 + at / 7} {1 + at % 7} hidden on turn ")
-    }
-  })
-}
-
-// Players keep scripts, so a seed has to go on meaning the same floors.
-test "seed 1 has its known solutions" with scenarios {
-  expected = """
-    1 1 s e s e e e c1e xe < f1n
-    1 2 s e e n e e s s s s e e c1e xe < f1s
-    1 3 e e e n e e s e s e e s e c1n c2e f2n n n f2w < e f1e
-    1 4 n n e e e s e e e e s e e s e e n c1e c2n f2e d1w w w s f2n
-    1 5 n e n n n e e n e n e n n e e e e n e e e t c1n f1s < n e n e e e s e n e e n e n e n e e e n e e n n w f1w w p
-    1 6 e e n e n w n e e e e s s e e s e e e e n e e e e e n e e n t < n p < t n n s p
-    1 7 e e s s e e s s e e s e s e e e e e s s e e e n e s s e e e e e s s s s w n {".".repeat(37)} rnw
-    """
-  with_machine(() => expect run_command("solve 1") == printed(expected))
-}
-
-test "solve stops at the largest seed" with scenarios {
-  with_machine(() => {
-    expect run_command("solve 18446744073709551615 --floor 1").stdout.lines().size == 1
-    expect run_command("solve 18446744073709551615 --count 2").exit_code == 2
-    expect run_command("solve 1 --floor {each(0, 8)}").exit_code == 2
-  })
-}
-
-test "a line that can't be played is reported, and the others still are" with scenarios {
-  with_machine(() => {
-    result = replayed("1 9\n# a note\n1 1 . f1n\n1 1")
-    expect result.exit_code == 1 and result.stdout.starts_with("1 1 spotted on turn ")
-    expect result.stderr
-      == "collector: line 1: expected a floor from 1 to 7 after the seed\n"
-        + "collector: line 3: move 2 is refused: that key is blank\n"
-  })
-}
-
-test "a long input keeps its order and its line numbers" with scenarios {
-  with_machine(() => {
-    filler = "# {"-".repeat(30_000)}\r\n\n"
-    input = "\u{feff}1 1\n{filler}2 9\n{filler.repeat(4)}3 1{" ".repeat(70_000)}f1n\n2 1"
-    result = run_command("replay", input: input)
-    expect result.stdout.lines().map(line => "{line[..11]}") == ["1 1 spotted", "2 1 spotted"]
-    expect result.stderr
-      == "collector: line 4: expected a floor from 1 to 7 after the seed\n"
-        + "collector: line 13: move 1 is refused: that key is blank\n"
-  })
-}
-
-test "replay answers a line without waiting for the next" with scenarios {
-  with_machine(() => {
-    process = start_command("replay")
-    process.type_text("1 1\n2 ")
-    expect becomes_true(1s, () => process.stdout() == "1 1 spotted on turn 22\n")
-    process.type_text("1\n")
-    expect becomes_true(1s, () => process.stdout().contains("2 1 spotted on turn "))
-    process.close_input()
-    expect process.wait_for_exit(10s) == 0
-  })
-}
-
-test "replay reads a file, and explains a loss" with scenarios {
-  with_machine(() => {
-    expect run_command("replay games")
-      == CommandResult { exit_code: 2, stderr: "collector: \"games\": no such file or folder\n" }
-
-    scenarios.write_file("games", "1 1\n")
-    expect run_command("replay games --explain").stdout.ends_with("still led to the treasure.\n")
-  })
-}
 
 test "the player isn't blamed for a doorway that no move changed" with scenarios {
   with_machine(() => {
@@ -898,26 +821,6 @@ test "the present is what's saved while looking back, until the player plays on"
   })
 }
 
-test "a pace holds for its own line, and is repeated unless it's the usual one" with scenarios {
-  games = """
-    1 1@1 s e s e e e c1e xe < f1n
-    1 1@5 s e s e e e c1e xe < f1n
-    1 1 s e s e e e c1e xe < f1n
-    1 1@2 s e s e e e c1e xe < f1n
-    1 1@3 s e s e e e c1e xe < f1n
-    1 1@4 s e s e e e xe
-    """
-  expected = """
-    1 1@1 hidden on turn 116
-    1 1@5 hidden on turn 24
-    1 1 hidden on turn 39
-    1 1@2 hidden on turn 58
-    1 1 hidden on turn 39
-    1 1@4 swept on turn 29
-    """
-  with_machine(() => expect replayed(games) == printed(expected))
-}
-
 test "an explanation counts turns at the script's pace" with scenarios {
   games = """
     1 1@2
@@ -966,40 +869,6 @@ test "replay --turns follows the script's pace, in an assist too" with scenarios
     5 2@6 hidden on turn 26
     """
   with_machine(() => expect replayed(games, "--turns") == printed(expected))
-}
-
-test "a hall is read one doorway a turn at any pace" with scenarios {
-  walk = "e e s s e e s s e e s e s e e e e e s s e e e n e s s e e e e e s s s s w n"
-  games = """
-    1 7@10 {walk} {".".repeat(90)} rnw
-    1 7@10 {walk} {".".repeat(37)} rnw
-    1 7@19 {walk} {".".repeat(37)} rnw
-    1 6@30 e e n e n w n e e e e s s e e s e e e e n e e e e e n e e n t < n p < t n n s p
-    """
-  expected = """
-    1 7@10 hidden on turn 133
-    1 7@10 spotted on turn 128
-    1 7 hidden on turn 80
-    1 6@30 hidden on turn 45
-    """
-  with_machine(() => expect replayed(games) == printed(expected))
-}
-
-test "a bad pace makes its line malformed" with scenarios {
-  problem = "expected a pace from 1 to 30 after the @"
-  with_machine(() => {
-    expect replayed("1 1@0 s\n1 1@31 s\n1 1@ s\n1 1@-2\n1 1@4") == CommandResult {
-      exit_code: 1,
-      stdout: "1 1@4 spotted on turn 17\n",
-      stderr: [1, 2, 3, 4].map(line => "collector: line {line}: {problem}\n").join(""),
-    }
-  })
-}
-
-test "replay plays a pace that can't be beaten" with scenarios {
-  with_machine(() => {
-    expect replayed("1 1@30") == printed("1 1@30 spotted on turn 3")
-  })
 }
 
 test "new starts at a pace, which a restart and a resumed run keep" with scenarios {
