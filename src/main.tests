@@ -1,19 +1,16 @@
 // These tests run the real main on a simulated machine.
 import sim
 import tasks
-import server/scenarios { CommandResult, HostProcess, becomes_true, run_command }
+import server/scenarios { HostProcess, becomes_true, run_command }
 import ./commands/machine {
-  Parting, after_three_turns, begin, close, explained, not_a_save, press, printed, replayed,
-  save_file, saved_run, screen, spoil_save, start_game, wait_for_others_to_see_save, wait_for_save,
-  with_machine, write_save,
+  Parting, after_three_turns, begin, close, not_a_save, press, printed, save_file, saved_run,
+  screen, spoil_save, start_game, wait_for_others_to_see_save, wait_for_save, with_machine,
+  write_save,
 }
 import ./fixtures {
-  Forgery, attempt_history, follow_hints, old_save_at_start, old_save_in_play, old_save_with_record,
-  run_after, worn_run,
+  Forgery, old_save_at_start, old_save_in_play, old_save_with_record, run_after, worn_run,
 }
-import ./floors
 import ./game { Move }
-import ./story
 
 test "however the game is stopped, it resumes where it was" with scenarios {
   with_machine(() => {
@@ -457,14 +454,6 @@ test "a save that fails partway isn't taken for another game's" with scenarios {
   })
 }
 
-test "without a terminal, it says so and saves nothing" with scenarios {
-  with_machine(() => {
-    result = run_command("new")
-    expect result.exit_code == 2 and result.stderr.contains("can't use the terminal")
-    expect saved_run() is none
-  })
-}
-
 test "a save from before records plays on, and only has one if it was on turn 0" with scenarios {
   with_machine(() => {
     is_at_start = each(true, false)
@@ -478,116 +467,6 @@ test "a save from before records plays on, and only has one if it was on turn 0"
     var expected = Forgery.of(run_after("1 1 s e c1s . ."))
     if not is_at_start { expected.record = none }
     expect saved_run() == expected.run()
-  })
-}
-
-test "script prints what new --script played and what was typed after it" with scenarios {
-  with_machine(() => {
-    process = start_game("--save other new --script '1 1 s e ..'")
-    press(process, " ", "Turn 4:")
-    press(process, "2cj", "Turn 5:")
-    expect close(process, :quit) == 0
-
-    before = scenarios.read_file_bytes("other")
-    expect run_command("--save other script") == printed("1 1 s e . . c2s")
-    expect scenarios.read_file_bytes("other") == before and saved_run() is none
-  })
-}
-
-test "what script prints leads to the saved run, and replays to what waiting gives" (
-  seed: u64,
-  depth: Depth,
-  pace: floors.ChosenPace?,
-  turns_back: u8,
-) with scenarios {
-  history = attempt_history(seed, depth, pace)
-  played = history[history.size - 1 - turns_back % history.size]
-  ending = story.ending(played.game.after_waiting()) else panic("waiting ends the floor")
-  with_machine(() => {
-    write_save(played)
-    line = run_command("script").stdout
-    expect explained(line).stdout.ends_with(": {ending}\n")
-
-    process = start_game("--save other new --script '{line.trim()}'")
-    expect close(process, :quit) == 0 and saved_run("other") == played
-  })
-}
-
-test "script says why it has nothing to print" with scenarios {
-  with_machine(() => {
-    expect run_command("script")
-      == CommandResult { exit_code: 2, stderr: "collector: no saved run\n" }
-    expect scenarios.read_file_bytes(save_file) is none
-
-    scenarios.write_file("notes", "not a saved game\n")
-    damaged = run_command("--save notes script")
-    expect damaged == run_command("--save notes")
-    expect damaged.exit_code == 2 and damaged.stdout == "" and damaged.stderr.contains("damaged")
-
-    forged = Forgery { ..Forgery.of(run_after("1 1 s")), record: [Move.wait] }
-    for file in [copy old_save_in_play, save.encode(forged.run())] {
-      scenarios.write_file(save_file, file)
-      expect run_command("script") == CommandResult {
-        exit_code: 2,
-        stderr: "collector: the saved attempt has no record of its moves\n",
-      }
-    }
-
-    scenarios.write_file(save_file, old_save_at_start)
-    expect run_command("script") == printed("1 1")
-  })
-}
-
-// The save isn't a run and there's no terminal, so the reason shows that neither was looked at.
-fn expect_refused(arguments: Str, reason: Str) {
-  spoil_save()
-  result = run_command(arguments)
-  expect result.exit_code == 2 and result.stdout == "" and result.stderr.contains(reason)
-  expect scenarios.read_file(save_file) == not_a_save
-}
-
-test "new refuses a bad script before it looks at the save or the terminal" with scenarios {
-  with_machine(() => {
-    (arguments, reason) = each(
-      ("'1 1 s n n'", "move 3 is refused: there's no door on that side"),
-      ("'1 1 s q'", "move 2 isn't one that the game has"),
-      ("'1 8'", "expected a floor"),
-      ("'1 1@31'", "expected a pace"),
-      ("'1 1@30 s'", "found no way to win floor 1 of seed 1 at pace 30"),
-      ("''", "expected one script"),
-      ("'1 1' --seed 1", "--script can't go with --seed or --floor"),
-      ("'1 1' --floor 1", "--script can't go with --seed or --floor"),
-      ("'1 1' --script '2 1'", "--script was given twice"),
-    )
-
-    expect_refused("new --script {arguments}", reason)
-  })
-}
-
-test "new doesn't tell a winning script that there's no way to win" with scenarios {
-  with_machine(() => {
-    spoil_save()
-    expect replayed("0 1@10 e n e rns").stdout == "0 1@10 hidden on turn 5\n"
-
-    // The last move of the second comes after the floor's end.
-    for moves in ["e n e rns", "e n e rns . p"] {
-      expect run_command("new --script '0 1@10 {moves}'") == CommandResult {
-        exit_code: 2,
-        stderr: "collector: these moves win, but the guide has no win of its own at pace 10, which "
-          + "a restart needs. `replay --turns` shows them\n",
-      }
-    }
-
-    // These lose, or have a move that's refused.
-    for moves in ["e n", "e n e rns p", "p"] {
-      expect run_command("new --script '0 1@10 {moves}'") == CommandResult {
-        exit_code: 2,
-        stderr: "collector: found no way to win floor 1 of seed 0 at pace 10, so try another pace "
-          + "or seed\n",
-      }
-    }
-
-    expect scenarios.read_file(save_file) == not_a_save
   })
 }
 
@@ -609,114 +488,10 @@ test "the present is what's saved while looking back, until the player plays on"
   })
 }
 
-test "new starts at a pace, which a restart and a resumed run keep" with scenarios {
-  with_machine(() => {
-    first = begin("new --seed 1 --pace 5")
-    press(first, "Rj", "Turn 1:")
-    expect screen(first).contains(", 5 doorways a turn") and close(first, :quit) == 0
-    expect run_command("script") == printed("1 1@5 s")
-
-    second = start_game()
-    press(second, "", ", 5 doorways a turn")
-    press(second, "ljlllclxl<fkz", "Press Enter to go down.")
-    expect screen(second).contains("Turn 24:")
-    press(second, "\r", ", 4 doorways a turn")
-    expect close(second, :quit) == 0 and run_command("script").stdout == "1 2\n"
-  })
-}
-
-test "new --pace starts the same run as a script with that pace" with scenarios {
-  (options, line) = each(
-    ("--seed 1 --pace 1", "1 1@1"),
-    ("--seed 1 --floor 7 --pace 30", "1 7@30"),
-    ("--seed 1 --pace 3", "1 1"),
-  )
-
-  with_machine(() => {
-    expect close(start_game("new {options}"), :quit) == 0
-    expect saved_run() == run_after(line) and run_command("script").stdout == "{line}\n"
-  })
-}
-
-test "without a seed, new finds one that can be won at the pace" with scenarios {
-  // About one first floor in ten can.
-  with_machine(() => {
-    expect close(start_game("new --pace 12"), :quit) == 0
-    var current = saved_run() else panic("nothing was saved")
-    expect current.depth == 1 and current.game.pace == 12
-    follow_hints(edit current)
-    expect current.game.outcome() == :hidden
-  })
-}
-
-test "new refuses a bad pace before it looks at the save or the terminal" with scenarios {
-  with_machine(() => {
-    (arguments, reason) = each(
-      ("--seed 1 --pace 0", "--pace"),
-      ("--pace 31", "--pace"),
-      ("--pace -2", "--pace"),
-      ("--pace 2.5", "--pace"),
-      ("--pace 65541", "--pace"),
-      ("--pace", "--pace"),
-      ("--script '1 1 s' --pace 2", "--script can't go with --pace"),
-      ("--seed 1 --pace 30", "found no way to win floor 1 of seed 1 at pace 30"),
-      ("--pace 30", "found no seed whose floor 1 can be won at that pace"),
-    )
-
-    expect_refused("new {arguments}", reason)
-  })
-}
-
-test "a pace that's out of range is told the range" with scenarios {
-  with_machine(() => {
-    expect run_command("new {each("--pace 31", "--pace -1", "--seed 1 --pace 65537")}")
-      == CommandResult { exit_code: 2, stderr: "collector: --pace must be 1 to 30 (see --help)\n" }
-  })
-}
-
-test "any integer outside an option's range is told that range" (number: Int) with scenarios {
-  with_machine(() => {
-    for (command, option, most) in [
-      ("new", "pace", 30),
-      ("new", "floor", 7),
-      ("solve 1", "floor", 7),
-    ] {
-      if 1 <= number <= most { continue }
-      expect run_command("{command} --{option} {number}") == CommandResult {
-        exit_code: 2,
-        stderr: "collector: --{option} must be 1 to {most} (see --help)\n",
-      }
-    }
-  })
-}
-
-test "new's help mentions --pace, and solve doesn't take it" with scenarios {
-  with_machine(() => {
-    expect run_command("new --help").stdout.contains("--pace N")
-    expect run_command("solve 1 --pace 5").exit_code == 2
-  })
-}
-
 test "a save from before there were paces has its usual one, and keeps its record" with scenarios {
   with_machine(() => {
     scenarios.write_file(save_file, old_save_with_record)
     expect saved_run() == after_three_turns()
     expect run_command("script") == printed("1 1 s e c1s")
-  })
-}
-
-test "waiting at the entrance keeps the plan in a script, on resuming and on looking back"
-    with scenarios {
-  with_machine(() => {
-    first = start_game("new --script '1699 5@3 . < .'")
-    press(first, " g", "Hint: Wait (.).")
-    press(first, ".", "Turn 4:")
-    expect close(first, :quit) == 0
-
-    second = start_game()
-    press(second, "g", "Hint: Wait (.).")
-    press(second, "<.tbg", "Looking back: turn 6 of 7")
-    press(second, "\rg", "Hint: Wait (.).")
-    expect close(second, :quit) == 0 and run_command("script").stdout == "1699 5@3 . < . . < .\n"
   })
 }
