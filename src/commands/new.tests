@@ -71,6 +71,7 @@ test "new refuses a bad script before it looks at the save or the terminal" with
       ("'1 1@31'", "expected a pace"),
       ("'1 1@30 s'", "found no way to win floor 1 of seed 1 at pace 30"),
       ("''", "expected one script"),
+      ("'1 1 s\n1 1 e'", "expected one script"),
       ("'1 1' --seed 1", "--script can't go with --seed or --floor"),
       ("'1 1' --floor 1", "--script can't go with --seed or --floor"),
       ("'1 1' --script '2 1'", "--script was given twice"),

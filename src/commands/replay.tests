@@ -12,6 +12,28 @@ test "a line that can't be played is reported, and the others still are" with sc
   })
 }
 
+test "each refused move is reported with its reason" with scenarios {
+  games = """
+    1 3 xe
+    1 1 p
+    2 1
+    1 1 c1e d1e
+    1 1 rnn
+    1 1 f2n
+    """
+  problems = """
+    collector: line 1: move 1 is refused: this room is sealed, so its doors can't be changed
+    collector: line 2: move 1 is refused: the stencil is blank, so trace a room first
+    collector: line 4: move 2 is refused: digging needs an empty doorway with rock behind it
+    collector: line 5: move 1 is refused: a swap needs two different sides
+    collector: line 6: move 1 is refused: that key is blank
+    """
+  with_machine(() => {
+    expect replayed(games)
+      == CommandResult { exit_code: 1, stdout: "2 1 spotted on turn 25\n", stderr: "{problems}\n" }
+  })
+}
+
 test "a long input keeps its order and its line numbers" with scenarios {
   with_machine(() => {
     filler = "# {"-".repeat(30_000)}\r\n\n"
@@ -43,6 +65,19 @@ test "replay reads a file, and explains a loss" with scenarios {
 
     scenarios.write_file("games", "1 1\n")
     expect run_command("replay games --explain").stdout.ends_with("still led to the treasure.\n")
+  })
+}
+
+test "a file may have a byte-order mark, CR LF, tabs and no last line break" with scenarios {
+  games = "\u{feff}1 1 seseeec1exe<f1n # run together\r\n\r\n# a note\r\n\t2  3\t...\r\n1 2@4"
+  expected = """
+    1 1 hidden on turn 39
+    2 3 spotted on turn 26
+    1 2 spotted on turn 45
+    """
+  with_machine(() => {
+    scenarios.write_file("games", games)
+    expect run_command("replay games") == printed(expected)
   })
 }
 

@@ -78,6 +78,24 @@ test "after a barrier, the player's door takes the place of the marker going on"
   with_machine(() => expect explained(games) == printed(expected))
 }
 
+test "an explanation says what the barrier or a safepoint saw" with scenarios {
+  games = """
+    5 4 e n e e s e e e n e e e n c1e f1s
+    5 5 e n e n e n e e n n e e e n e n e s s e e e c1e d1s
+    2 6 s e s e e n e e e n e e e n e e e e n n e e e c3e f3s
+    2 7 s e s e e e e e s e e e e s e e e e e e e n e e n e n t p
+    1 4 n n e e e s e e e e s e e s e e n c1e s
+    """
+  expected = """
+    5 4 spotted on turn 15: On turn 15 you overwrote a door with a key to the treasure in J5. The barrier watches that, and shaded the treasure grey.
+    5 5 spotted on turn 24: On turn 24 you dug a room with a door to the treasure in N5. The barrier watches that, and shaded the treasure grey.
+    2 6 spotted on turn 25: On turn 25 you overwrote a door that led to the treasure in Q8. The barrier watches that, and shaded the treasure grey.
+    2 7 spotted on turn 29: On turn 29 you used a stamp to add or remove a door to the treasure in U12. The barrier watches that, and shaded the treasure grey.
+    1 4 spotted on turn 19: On turn 19 you carried a reference to the treasure into the safepoint at L6, which shaded the treasure grey.
+    """
+  with_machine(() => expect explained(games) == printed(expected))
+}
+
 test "an explanation counts turns at the script's pace" with scenarios {
   games = """
     1 1@2

@@ -27,10 +27,33 @@ test "seed 1 has its known solutions" with scenarios {
   with_machine(() => expect run_command("solve 1") == printed(expected))
 }
 
+test "seed 2 has its known solutions" with scenarios {
+  expected = """
+    2 1 n n e e e e s c1e xe < f1s
+    2 2 s s e e e e e s e c1n xn < f1e
+    2 3 e s e e e e e s e c1e c2w f2e e n w w s s s e n e e e f2n n f1n
+    2 4 e s e n e e e s s e s s e e n n e e e c1e c2n f2e n n e e s s f2w n d1w
+    2 5 e s e n e s e n e e e n e e n n n e n e n e n t c1n f1e n e f1s < n p
+    2 6 s e s e e n e e e n e e e n e e e e n n e e e t < n p < t n n s p
+    2 7 s e s e e e e e s e e e e s e e e e e e e n e e n e n rnw {".".repeat(35)} rnw
+    """
+  with_machine(() => expect run_command("solve 2") == printed(expected))
+}
+
+test "solve prints one floor of each seed in a range" with scenarios {
+  expected = """
+    8 2 n e s e e e n n n e c1e xe < f1n
+    9 2 n n e s e e e e e s c1s xs < f1n
+    10 2 n e e e e e e s e e n c1w xw < f1n
+    """
+  with_machine(() => expect run_command("solve 8 --count 3 --floor 2") == printed(expected))
+}
+
 test "solve stops at the largest seed" with scenarios {
   with_machine(() => {
     expect run_command("solve 18446744073709551615 --floor 1").stdout.lines().size == 1
-    expect run_command("solve 18446744073709551615 --count 2").exit_code == 2
+    beyond = run_command("solve 18446744073709551615 --count 2")
+    expect beyond.exit_code == 2 and beyond.stdout == "" and beyond.stderr.contains("--count")
     expect run_command("solve 1 --floor {each(0, 8)}").exit_code == 2
   })
 }
