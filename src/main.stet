@@ -8,6 +8,7 @@ import ./floors { ChosenPace }
 import ./play
 import ./run { Run }
 import ./save
+import ./saver
 import ./scene { Scene }
 import ./script
 
@@ -61,7 +62,7 @@ Replay is cli.Cli { file as "FILE" }
 // go through `save_changes`, which claims to do that each time.
 claim before save.store(path, _) { save.load(path) returned _ }
 claim never uses files except [files.read, save.store]
-claim never uses files except [files.read, play.Sitting.save_changes]
+claim never uses files except [files.read, saver.Saver.save_changes]
 
 fn save_path(file: cli.File?) -> Path {
   if file is some(named) { named.path() } else { "collector.save" }

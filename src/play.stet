@@ -6,7 +6,7 @@ import terminal
 import extra/tui
 import ./painter { Painter }
 import ./run { Run }
-import ./save
+import ./saver { Saver }
 import ./scene { Scene }
 import ./screen { Screen }
 
@@ -21,66 +21,12 @@ const max_read_bytes = 64 << 10
 // A longer paste arrives as several events, which are all ignored.
 const max_paste_bytes = 64 << 10
 
-// `saved` is the run that this sitting found in the file, or that it last had saved there. Any
-// other is another game's, and `has_seen_other` says whether the file has held one since.
-type Sitting { scene: Scene, saved: Run?, has_seen_other: Bool = false }
-
-type Overtaken {}
-
-Overtaken is Shown {
-  fn text(self) -> LogLine {
-    "another game has saved there, so the file has been left alone"
-  }
-}
+type Sitting { scene: Scene, saver: Saver }
 
 fn Sitting.save_changes(edit self, path: Path) {
-  // Every save looks at the file afresh, and only replaces the run that this sitting knows.
-  claim before save.store(written, _) {
-    last save.load(written) returned found and (found is none or found == old @saved)
-  }
+  claim if succeeds { Saver.save_changes(_, path, @scene.app.run) returned _ }
 
-  claim @saved == old @saved or @saved == @scene.app.run
-
-  // It only leaves the file unwritten if this run is there, or if there's no new play and another
-  // run is there or has been.
-  spec is_idle = old @saved == (old @scene).app.run
-  claim if succeeds {
-    save.store(path, @scene.app.run) returned _
-      or (last save.load(path) returned some(found) and (found == @scene.app.run or is_idle))
-      or (is_idle and old @has_seen_other)
-  }
-
-  // An idle game remembers seeing another's run, and from then on it never writes its own.
-  claim if is_idle and old @has_seen_other { @has_seen_other and save.store never called }
-  claim if is_idle and succeeds and not old @has_seen_other {
-    @has_seen_other == (last save.load(path) returned some(found) and found != @scene.app.run)
-  }
-
-  // Once its new play is saved, it's like any other game.
-  claim if not is_idle and succeeds { not @has_seen_other }
-
-  current = @scene.app.run
-  if save.load(path) is some(on_disk) {
-    if on_disk == current { return @note_saved() }
-    if @saved != on_disk {
-      @has_seen_other = true
-      if @saved != current { fail Overtaken {} }
-    }
-  }
-
-  if @has_seen_other and @saved == current { return }
-
-  save.store(path, current) catch e {
-    // A save can fail after it has replaced the file, which mustn't look like another game's work.
-    if save.load(path) == current { @note_saved() }
-    fail e
-  }
-
-  @note_saved()
-}
-
-fn Sitting.note_saved(edit self) {
-  if @saved != @scene.app.run { (@saved, @has_seen_other) = (@scene.app.run, false) }
+  @saver.save_changes(path, @scene.app.run)
 }
 
 fn Sitting.save_or_warn(edit self, path: Path) {
@@ -91,7 +37,7 @@ fn Sitting.save_or_warn(edit self, path: Path) {
 // Returns the exit code. `saved` is the run that was found in the file, which this game may
 // replace.
 pub fn on_terminal(path: Path, take state: Scene, take saved: Run?) -> u8 {
-  var sitting = Sitting { scene: state, saved }
+  var sitting = Sitting { scene: state, saver: Saver.new(saved) }
   (departure, received) = terminal.full_screen(time_to_stop, whole => with ScreenIo = whole.io() {
     how = sitting.run(path)
     ScreenIo.write(painter.hand_back)

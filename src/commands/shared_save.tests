@@ -162,6 +162,20 @@ test "an idle game doesn't bring back its run when a newer one is removed" with 
   })
 }
 
+test "an idle game stays out of date even if its own run is put back" with scenarios {
+  with_machine(() => {
+    write_save(Run.new(1, 1))
+    idle = Window.open().process
+    for stored in [after_three_turns(), Run.new(1, 1)] {
+      write_save(stored)
+      wait_for_save()
+    }
+
+    scenarios.remove_file(save_file)
+    expect close(idle, :quit) == 0 and saved_run() is none
+  })
+}
+
 fn Window.is_left_behind(self) -> Bool { @has_seen_other and @shown == @known }
 
 // Lets the games save, and then notes what each of them has seen.
