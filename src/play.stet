@@ -72,10 +72,10 @@ fn Sitting.run(edit self, path: Path) -> Departure {
     })
 
     if stop is :quit {
-      if @scene.is_leaving { return :insisted }
+      if @scene.is_offering_to_leave { return :insisted }
       @save_or_warn(path)
       if @scene.app.save_problem is none { return :saved }
-      @scene.is_leaving = true
+      @scene.is_offering_to_leave = true
     }
 
     if stop is :interrupted or tasks.is_canceled() { return :interrupted }
@@ -109,7 +109,7 @@ fn take_keys(edit state: Scene, edit keys: Keys, edit display: Display) -> Stop 
         else => {}
       }
 
-      if stop != :quit and event is :key(_, _) | :unknown(_) { state.is_leaving = false }
+      if stop != :quit and event is :key(_, _) | :unknown(_) { state.is_offering_to_leave = false }
     }
 
     display.show(state.advance(pressed, display.size))

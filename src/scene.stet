@@ -9,7 +9,8 @@ import ./view { View }
 pub type Scene {
   pub readonly app: App,
   view: View = View.new(),
-  pub is_leaving: Bool = false,  // the last key was a q that couldn't save
+  // The last key was a q that couldn't save, so the game has stayed, and another q would leave.
+  pub is_offering_to_leave: Bool = false,
 }
   claim @app.has_true_outlook() and @app.run.has_true_plan() and @app.run.is_intact()
   claim @app.run.has_true_record()
@@ -26,7 +27,10 @@ pub fn Scene.show_save_problem(edit self, take problem: Text?) { @app.save_probl
 // Handles the keys, and returns the screen after them.
 pub fn Scene.advance(edit self, keys: [tui.Key], size: (Int, Int)) -> Screen {
   var out = @handle(keys, size)
-  if @is_leaving and @app.save_problem is some(problem) { offer_to_leave(edit out, problem) }
+  if @is_offering_to_leave and @app.save_problem is some(problem) {
+    offer_to_leave(edit out, problem)
+  }
+
   out
 }
 

@@ -37,7 +37,7 @@ test "the offer to leave is whole on a small screen, and when the game can't be 
   fresh = Run.new(1, 1)
   var shown = Scene.new(App.new(each(fresh, Forgery { ..Forgery.of(fresh), is_seen: [] }.run())))
   shown.show_save_problem("Not saved: the disk is full")
-  shown.is_leaving = true
+  shown.is_offering_to_leave = true
   text = frame_of(shown.advance([], each((80, 24), (20, 4)))).text()
   expect text.words()
     .list()
@@ -48,6 +48,6 @@ test "the offer to leave is whole on a small screen, and when the game can't be 
 test "the offer to leave doesn't panic on a tiny screen" {
   var shown = Scene.new(App.new(Run.new(1, 1)))
   shown.show_save_problem("Not saved: \"宝\": the disk is full")
-  shown.is_leaving = true
+  shown.is_offering_to_leave = true
   expect shown.advance([], (each(0..3), each(0..3))) succeeds
 }
