@@ -218,8 +218,7 @@ fn Player.replay(edit self, floor: Solved, parsed: Script) -> Ending {
 // Adds a line for each turn of the script that has just been replayed. It's played again by the
 // plain rules, since a Board doesn't know on which turn it marked a room.
 fn Player.add_turns(edit self, edit text: Text, parsed: Script) {
-  var plain = @memo.generate(parsed.seed, parsed.depth).start
-  if parsed.pace is some(pace) { plain = plain.with_pace(pace) }
+  var plain = @memo.start_at(parsed.seed, parsed.depth, parsed.pace)
   while not plain.is_over() {
     move = @moves[..@move_count].get(plain.turn) else Move.wait
     plain.play(move) catch _ { panic("both forms of the rules refuse the same moves") }

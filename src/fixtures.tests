@@ -124,7 +124,7 @@ pub fn follow_hints(edit current: Run) {
 pub fn attempt_history(seed: u64, depth: Depth, pace: ChosenPace? = none) -> List<Run> {
   var current = any_run(seed, depth, pace), rng = random.new(seed)
   var history: List<Run> = [current]
-  for move in with_slips(edit rng, floors.generate_at(seed, depth, current.pace).solution) {
+  for move in with_slips(edit rng, floors.generate_or_usual(seed, depth, current.pace).solution) {
     current.play(move) catch _ { continue }
     history.push(current)
   }

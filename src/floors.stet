@@ -76,22 +76,37 @@ pub fn generate(seed: u64, depth: Depth) -> Floor {
   }
 }
 
-// Returns the seed's floor at that pace. If no win is found there, the floor keeps its usual pace.
-pub fn generate_at(seed: u64, depth: Depth, pace: ChosenPace?) -> Floor {
+// Returns the floor's first turn at that pace, whether or not it can be won.
+pub fn Floor.start_at(take self, pace: ChosenPace?) -> Game {
+  if pace is some(chosen) { @start.with_pace(chosen) } else { @start }
+}
+
+// Returns the floor at that pace with a win for it, or none if no win is found.
+pub fn Floor.at_pace(self, pace: ChosenPace) -> Floor? {
+  claim if result is some(paced) {
+    paced.start == @start.with_pace(pace) and paced.start.position().is_won_by(paced.solution)
+  }
+
+  start = @start.with_pace(pace)
+
+  // A trick can fail just because of which rooms are black when it's made, so it's worth setting
+  // out later. Waiting would pass the time just as well, and `Game.simplified` makes the hint say
+  // so. But a plan is part of a saved run, and saves have always had these turns as going home.
+  lingering = List.filled(start.after_waiting().turn, Move.home)
+  solution = find_win(start, @solution) else try find_win(start, lingering)
+  Floor { start, solution }
+}
+
+// Returns the floor that a run's attempts start on. A saved run may have a pace at which no win is
+// found any more, and then it gets the usual one, so that the floor can still be won.
+pub fn generate_or_usual(seed: u64, depth: Depth, pace: ChosenPace?) -> Floor {
   claim result.is_sound(depth)
   claim result.start == generate(seed, depth).start.with_pace(result.start.pace)
   claim result.start.pace == pace or result == generate(seed, depth)
 
   usual = generate(seed, depth)
-  chosen = pace else return usual
-  if chosen == usual.start.pace { return usual }
-  start = usual.start.with_pace(chosen)
-
-  // A trick can fail just because of which rooms are black when it's made, so it's worth setting
-  // out later. Going home from the entrance only passes the time.
-  lingering = List.filled(start.after_waiting().turn, Move.home)
-  solution = find_win(start, usual.solution) else find_win(start, lingering) else return usual
-  Floor { start, solution }
+  chosen = unless_usual(pace, depth) else return usual
+  usual.at_pace(chosen) else usual
 }
 
 // Returns winning moves that begin with as little of the opening as the planner needs.
@@ -114,22 +129,28 @@ fn find_win(start: Game, opening: [Move]) -> List<Move>? {
 // Keeps the last floor that was asked for. It's frozen so that a memo is cheap to copy.
 pub type Memo { latest: (u64, Depth, ChosenPace?, Frozen<Floor>)? = none }
   claim if @latest is some((seed, depth, pace, floor)) {
-    floor == generate_at(seed, depth, pace) and floor.is_sound(depth)
+    floor == generate_or_usual(seed, depth, pace) and floor.is_sound(depth)
   }
 
 pub fn Memo.new() -> Memo { Memo {} }
 
-pub fn Memo.generate(edit self, seed: u64, depth: Depth, pace: ChosenPace? = none) -> Floor {
-  claim result == generate_at(seed, depth, pace) and result.is_sound(depth)
+pub fn Memo.generate_or_usual(edit self, seed: u64, depth: Depth, pace: ChosenPace?) -> Floor {
+  claim result == generate_or_usual(seed, depth, pace) and result.is_sound(depth)
 
   if @latest is some((known_seed, known_depth, known_pace, floor))
       and (known_seed, known_depth, known_pace) == (seed, depth, pace) {
     return floor
   }
 
-  floor = generate_at(seed, depth, pace)
+  floor = generate_or_usual(seed, depth, pace)
   @latest = (seed, depth, pace, Frozen.of(floor))
   floor
+}
+
+// Returns the first turn of the seed's floor at that pace, whether or not it can be won.
+pub fn Memo.start_at(edit self, seed: u64, depth: Depth, pace: ChosenPace?) -> Game {
+  // Asking for the floor at this pace would give the usual one wherever no win is found.
+  @generate_or_usual(seed, depth, none).start_at(pace)
 }
 
 // The planner sees the whole map, and the player doesn't. So the marker, if it's left alone, has to

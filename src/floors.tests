@@ -42,11 +42,13 @@ test "the last floor has a few hundred rooms" {
 test "a memo gives the floor that's asked for, whatever was before" {
   var memo = Memo.new()
   for (seed, depth) in [(u64(1), Depth(1)), (1, 1), (1, 2), (2, 2), (1, 1)] {
-    expect memo.generate(seed, depth) == generate(seed, depth)
+    expect memo.generate_or_usual(seed, depth, none) == generate(seed, depth)
   }
 
   paces: List<ChosenPace?> = [5, 5, 1, none]
-  for pace in paces { expect memo.generate(1, 1, pace) == generate_at(1, 1, pace) }
+  for pace in paces {
+    expect memo.generate_or_usual(1, 1, pace) == generate_or_usual(1, 1, pace)
+  }
 }
 
 test "the marker leaves twice the time that it takes to walk to the treasure's door" (
@@ -75,7 +77,7 @@ test "a pace changes nothing else on a floor, which still comes with a win" (
   depth: Depth,
   pace: ChosenPace,
 ) {
-  (usual, paced) = (generate(seed, depth), generate_at(seed, depth, pace))
+  (usual, paced) = (generate(seed, depth), generate_or_usual(seed, depth, pace))
   wanted = Game.new(usual.start.heap, usual.start.treasure, depth, pace)
   expect planner.wins(paced.start, paced.solution)
   if paced.start != wanted {
@@ -85,12 +87,20 @@ test "a pace changes nothing else on a floor, which still comes with a win" (
 }
 
 test "no pace, the usual one and one that can't be beaten all give the usual floor" {
-  expect generate_at(1, 1, each(none, 3, 30)) == generate(1, 1)
+  expect generate_or_usual(1, 1, each(none, 3, 30)) == generate(1, 1)
+}
+
+test "a pace that can't be beaten has no floor, but still has a first turn" {
+  usual = generate(1, 1)
+  var memo = Memo.new()
+  expect usual.at_pace(30) is none
+  expect memo.start_at(1, 1, 30) == Game.new(usual.start.heap, usual.start.treasure, 1, 30)
+  expect memo.start_at(1, 1, none) == usual.start
 }
 
 test "a slow pace has a win even where the planner finds none from the start" {
   (seed, depth, pace) = each((110, 5, 1), (248, 5, 1), (1255, 5, 1), (458, 6, 4))
-  floor = generate_at(u64(seed), depth, u16(pace))
+  floor = generate_or_usual(u64(seed), depth, u16(pace))
   expect floor.start.pace == pace and planner.plan(floor.start) is none
   expect planner.wins(floor.start, floor.solution)
 }

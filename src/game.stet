@@ -123,7 +123,9 @@ pub fn Game.carried(self) -> List<Door> {
   doors
 }
 
-// Going home is only a wait for a player who's there already, and meets no hazard there.
+// Going home is only a wait for a player who's there already, and meets no hazard there. A plan
+// from `Floor.at_pace` may pass the time that way, and so may the player. Comparing simplified
+// moves lets either key keep to the plan, and keeps a hint from sending home a player who's there.
 pub fn Game.simplified(self, move: Move) -> Move {
   claim result == if @position().is_pass(move) { Move.wait } else { move }
 

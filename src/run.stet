@@ -23,7 +23,8 @@ pub type Run {
   pub readonly hints: u64 = 0,
   // This attempt's moves, one for each turn. It's none if a save didn't say what they were.
   pub readonly record: List<Move>? = List<Move>(),
-  // What the player chose for this floor, which each attempt starts with.
+  // What the player chose for this floor. Each attempt starts with it, unless no win is found there
+  // any more, and then `game.pace` is the usual one.
   pub readonly pace: ChosenPace? = none,
 }
   claim every pub method {
@@ -40,7 +41,7 @@ pub type Run {
 pub spec fn Run.has_true_record(self) -> Bool {
   moves = @record else return true
   moves.size == @game.turn
-    and if floors.generate_at(@seed, @depth, @pace) returns floor {
+    and if floors.generate_or_usual(@seed, @depth, @pace) returns floor {
       floor.start.position().after_all(moves) == @game.position()
     }
 }
@@ -81,7 +82,7 @@ pub fn Run.new(seed: u64, depth: Depth) -> Run {
   claim result.plan is not none and result.has_true_plan() and result.is_intact()
   claim result.record is some([]) and result.has_true_record()
 
-  Run.start(seed, depth, none)
+  Run.start(seed, depth, none, floors.generate(seed, depth))
 }
 
 pub data NoWin { seed: u64, depth: Depth, pace: ChosenPace }
@@ -104,13 +105,12 @@ pub fn Run.at_pace(seed: u64, depth: Depth, pace: ChosenPace?) -> Run {
     result.game == floors.generate(seed, depth).start.with_pace(chosen)
   }
 
-  run = Run.start(seed, depth, floors.unless_usual(pace, depth))
-  if pace is some(chosen) and run.game.pace != chosen { fail NoWin { seed, depth, pace: chosen } }
-  run
+  other = floors.unless_usual(pace, depth) else return Run.new(seed, depth)
+  floor = floors.generate(seed, depth).at_pace(other) else fail NoWin { seed, depth, pace: other }
+  Run.start(seed, depth, other, floor)
 }
 
-fn Run.start(seed: u64, depth: Depth, pace: ChosenPace?) -> Run {
-  floor = floors.generate_at(seed, depth, pace)
+fn Run.start(seed: u64, depth: Depth, pace: ChosenPace?, take floor: Floor) -> Run {
   is_seen = List.filled(floor.start.heap.rooms.size, false)
   var run = Run { seed, depth, game: floor.start, is_seen, plan: floor.solution, pace }
   run.look_around()
@@ -136,7 +136,9 @@ pub fn Run.check_record(edit self) {
   claim @has_true_record()
 
   moves = @record else return
-  if floors.generate_at(@seed, @depth, @pace).start.after_all(moves) != @game { @record = none }
+  if floors.generate_or_usual(@seed, @depth, @pace).start.after_all(moves) != @game {
+    @record = none
+  }
 }
 
 pub fn Run.is_won(self) -> Bool { @depth == barrier.last_floor and @game.outcome() == :hidden }
@@ -222,12 +224,12 @@ pub fn Run.hint(edit self) -> Move? {
 
 // Starts this floor again. The player remembers the map.
 pub fn Run.retry(edit self, edit memo: floors.Memo) {
-  claim @game == floors.generate_at(@seed, @depth, @pace).start
+  claim @game == floors.generate_or_usual(@seed, @depth, @pace).start
     and @plan is not none
     and @has_true_plan()
   claim @pace == old @pace
 
-  Floor { start, solution } = memo.generate(@seed, @depth, @pace)
+  Floor { start, solution } = memo.generate_or_usual(@seed, @depth, @pace)
   (@game, @plan, @record) = (start, solution, List<Move>())
   @retries += 1
 
@@ -255,7 +257,7 @@ pub fn Run.at_turn(self, turn: Size, edit memo: floors.Memo) -> Run {
 
   if turn == @game.turn { return self }
   moves = (@record else panic("only a run with a record looks back"))[..turn]
-  Floor { start, solution } = memo.generate(@seed, @depth, @pace)
+  Floor { start, solution } = memo.generate_or_usual(@seed, @depth, @pace)
   if start.heap.rooms.size != @is_seen.size { panic("a run with a record is on its seed's floor") }
 
   var past = Run { ..copy self, game: start, plan: solution, record: List<Move>() }
@@ -278,7 +280,7 @@ pub fn Run.play_on_from(edit self, turn: Size, edit memo: floors.Memo) {
   claim every earlier: Run {
     if earlier.led_to(old self)
         and earlier.game.turn == turn
-        and floors.generate_at(@seed, @depth, @pace) returns _ {
+        and floors.generate_or_usual(@seed, @depth, @pace) returns _ {
       @game.position() == earlier.game.position() and @record == earlier.record
     }
   }

@@ -100,8 +100,11 @@ pub fn add_line(edit text: Text, seed: u64, depth: Depth, moves: [Move], pace: C
 // Returns the run's attempt with a word for each turn, or none if it has no record.
 pub fn of_attempt(current: Run) -> Text? {
   moves = try current.record
+
+  // The moves were made at the game's pace, which isn't the run's if a retry found no win at that.
+  pace = ChosenPace.of(current.game.pace)
   var text = ""
-  add_floor(edit text, current.seed, current.depth, ChosenPace.of(current.game.pace))
+  add_floor(edit text, current.seed, current.depth, pace)
   for move in moves {
     text.push(' ')
     add_move(edit text, move)
@@ -241,7 +244,7 @@ fn Script.start_with(self, moves: [Move]) -> Run {
   }
 
   var started = Run.at_pace(@seed, @depth, @pace) catch refusal {
-    start = floors.generate(@seed, @depth).start.with_pace(refusal.pace)
+    start = floors.generate(@seed, @depth).start_at(refusal.pace)
     if planner.wins(start, moves) { fail NoGuide { pace: refusal.pace } }
     fail refusal
   }

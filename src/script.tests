@@ -1,5 +1,5 @@
 import ./fixtures {
-  Parsed, attempt_history, board_of, corridor, parse_line, run_after, usual_paces,
+  Forgery, Parsed, attempt_history, board_of, corridor, parse_line, run_after, usual_paces,
 }
 import ./game { Game }
 
@@ -116,6 +116,13 @@ test "an attempt's script starts just that run" (seed: u64, depth: Depth, pace: 
     expect line.split(' ').count() == 2 + played.game.turn
     expect start_run(line) == played
   }
+}
+
+test "an attempt's script has the pace that it was played at, and not one that can't be beaten" {
+  var current = Forgery { ..Forgery.of(Run.new(1, 1)), pace: 30 }.run(), memo = floors.Memo.new()
+  current.retry(edit memo)
+  current.play(:go(:south))
+  expect of_attempt(current) == "1 1 s"
 }
 
 test "a run starts from one script, and plays it no further than the floor's end" {
