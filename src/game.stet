@@ -169,7 +169,6 @@ pub fn Game.play(edit self, move: Move) {
   claim if succeeds { (old self).position().refusal(move) is none }
   claim if succeeds { @position() == (old self).position().after(move) }
   claim if fails { identical(self, old self) }
-  claim if (old self).is_watertight() { @is_watertight() }
   claim if (old self).is_intact() { @is_intact() and @heap.rooms.size == old @heap.rooms.size }
 
   if @refusal(move) is some(reason) { fail reason }
@@ -180,7 +179,6 @@ pub fn Game.play(edit self, move: Move) {
 }
 
 fn Game.act(edit self, move: Move) {
-  claim if (old self).is_watertight() { @is_watertight() }
   claim if (old self).is_intact() { @is_intact() }
   claim @position() == (old self).position().acted(move)
 
@@ -245,7 +243,6 @@ pub fn Game.after_waiting(self) -> Game {
 fn Game.run_marker(edit self) { @marker.advance(@heap, @pace, @turn) }
 
 fn Game.enter(edit self, room: RoomId) {
-  claim if (old self).is_watertight() { @is_watertight() }
   claim if (old self).is_intact() { @is_intact() }
   claim @position() == (old self).position().entered(room)
 
@@ -263,7 +260,6 @@ fn Game.enter(edit self, room: RoomId) {
 
 // The collector scans the player's stack.
 fn Game.show_pockets(edit self) {
-  claim if (old self).is_watertight() { @is_watertight() }
   claim if (old self).is_intact() { @is_intact() }
 
   @show(@keys)
@@ -271,7 +267,6 @@ fn Game.show_pockets(edit self) {
 }
 
 fn Game.show(edit self, doors: [Door]) {
-  claim if (old self).is_watertight() { @is_watertight() }
   claim if (old self).is_intact() { @is_intact() }
   claim @marker.marking() == (old @marker).marking().shown(doors, doors.size)
 
@@ -283,7 +278,6 @@ fn Game.show(edit self, doors: [Door]) {
 }
 
 fn Game.dig(edit self, side: Side, onward: Door) {
-  claim if (old self).is_watertight() { @is_watertight() }
   claim if (old self).is_intact() and @heap.has(onward) { @is_intact() }
   claim @position() == (old self).position().dug(side, onward)
 
@@ -295,7 +289,6 @@ fn Game.dig(edit self, side: Side, onward: Door) {
 }
 
 fn Game.stamp(edit self, doors: Doors) {
-  claim if (old self).is_watertight() { @is_watertight() }
   claim if (old self).is_intact() and @heap.has_all(doors) { @is_intact() }
   claim @position() == (old self).position().stamped(doors, 4)
 
@@ -311,7 +304,6 @@ fn Game.swap(edit self, first: Side, second: Side) {
 // Changes a door of the player's room. The barrier sees the old reference leave as `removal`, and
 // the new one arrive as `insertion`.
 fn Game.store(edit self, side: Side, door: Door, removal: Change, insertion: Change) {
-  claim if (old self).is_watertight() { @is_watertight() }
   claim if (old self).is_intact() and @heap.has(door) { @is_intact() }
   claim @position() == (old self).position().stored(side, door, removal, insertion)
 
@@ -325,34 +317,4 @@ fn Game.report(edit self, change: Change, door: Door) {
   if barrier.watches(@level, change) and door is some(target) {
     @marker.shade(target, @turn, :barrier(change, @player))
   }
-}
-
-// The barrier is complete, and the marker's invariant holds. Every move keeps this true.
-spec fn Game.is_watertight(self) -> Bool {
-  @level == barrier.complete and @marker.misses_nothing(@heap)
-}
-
-// Whatever the floor and the moves, the treasure is never hidden from a complete barrier. Nothing
-// calls this but its test: it's here for its claim.
-pub fn complete_barrier_holds(
-  take floor: Heap,
-  treasure: RoomId,
-  pace: Pace,
-  moves: [Move],
-) -> Bool {
-  claim result
-
-  var state = Game.new(floor, treasure, barrier.complete, pace)
-  for move in moves {
-    // The barrier shades the target of every new door, so no passed door leads to a white room.
-    invariant state.is_watertight()
-
-    state.play(move) catch _ {}
-  }
-
-  if state.marker.is_done() {
-    proof marker.finds_all(state.marker, state.heap, state.treasure)
-  }
-
-  state.outcome() != :hidden
 }

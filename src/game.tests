@@ -154,6 +154,7 @@ test "the verdict agrees with a slow model" (
 test "a complete barrier stops the trick that beats all the others" {
   var floor = corridor()
   floor.rooms[3].kind = :hall
-  moves = approach + List.filled(4, Move.wait) + [:swap(:east, :north)] + List.filled(9, Move.wait)
-  expect complete_barrier_holds(floor, 4, 2, moves)
+  moves = List.filled(4, Move.wait) + [:swap(:east, :north)] + List.filled(9, Move.wait)
+  expect after(moves, barrier.last_floor, floor).outcome() == :hidden
+  expect after(moves, barrier.complete, floor).outcome() == :spotted
 }

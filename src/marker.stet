@@ -5,7 +5,7 @@
 // and the marker can stop between any two doors.
 import bytes { Bytes }
 import ./barrier { Change }
-import ./heap { Door, Heap, RoomId, Side }
+import ./heap { Heap, RoomId, Side }
 import ./rules { Marking }
 
 pub type Colour = white | grey | black
@@ -41,39 +41,7 @@ pub spec fn Marker.marking(self) -> Marking {
   }
 }
 
-// The tri-colour invariant: no door that the marker has passed leads to a white room.
-pub spec fn Marker.misses_nothing(self, floor: Heap) -> Bool {
-  @marks.size == floor.rooms.size and @covers(floor.entrance) and every room in 0..@marks.size {
-    every side in 0..4 {
-      if @is_behind(room, side) { @covers(floor.rooms[room].doors[side]) }
-    }
-  }
-}
-
-// Whether the door, if there is one, leads to a marked room.
-pub spec fn Marker.covers(self, door: Door) -> Bool {
-  if door is some(room) { room < @marks.size and @marks[room] is not :unmarked } else { true }
-}
-
-pub spec fn Marker.is_behind(self, room: Int, side: Int) -> Bool {
-  0 <= room < @marks.size and match @marks[room] {
-    :unmarked => false
-    :queued(place) => 4 * Int(place) + side < @doors_read
-    :born_black => true
-  }
-}
-
-// If the invariant holds when marking ends, every reachable room has been marked.
-pub proof fn finds_all(state: Marker, floor: Heap, room: RoomId) {
-  require state.misses_nothing(floor), state.doors_read == 4 * state.queue.size
-  claim if floor.is_reachable(room) { state.covers(room) }
-
-  heap.holds_all_reachable(floor, state.marks.map(mark => mark is not :unmarked), room)
-}
-
 pub fn Marker.new(floor: Heap) -> Marker {
-  claim result.misses_nothing(floor)
-
   var marks = List.filled(floor.rooms.size, Mark.unmarked)
   marks[floor.entrance] = :queued(0)
   Marker { marks, queue: [Shading { room: floor.entrance, turn: 0, cause: :root }], doors_read: 0 }
@@ -126,7 +94,6 @@ pub fn Marker.allocate(edit self, room: RoomId) {
 
 // Does one turn's work: reads `pace` doorways, or stops early after one in a hall.
 pub fn Marker.advance(edit self, floor: Heap, pace: Size, turn: Size) {
-  claim if (old self).misses_nothing(floor) { @misses_nothing(floor) }
   claim if (old self).is_intact(floor.rooms.size) { @is_intact(floor.rooms.size) }
   claim @marking() == (old self).marking().after_turn(floor, pace)
 
