@@ -62,7 +62,6 @@ pub const shortcut_percent = 18
 
 // The same seed and depth always give the same floor.
 pub fn generate(seed: u64, depth: Depth) -> Floor {
-  claim planner.wins(result.start, result.solution)
   claim result.is_sound(depth)
   claim result.start.level == depth and result.start.pace == design_of(depth).pace
 

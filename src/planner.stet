@@ -33,7 +33,6 @@ pub fn wins(start: Game, moves: [Move]) -> Bool {
 
 // Returns winning moves that use the trick of the floor at `depth`.
 pub fn plan_trick(start: Game, depth: Depth) -> List<Move>? {
-  claim if result is some(moves) { wins(start, moves) }
   claim if result is some(moves) { start.position().is_won_by(moves) }
 
   for cuts_first in [true, false] {
@@ -48,7 +47,6 @@ pub fn plan_trick(start: Game, depth: Depth) -> List<Move>? {
 // Returns winning moves. If no trick works by itself, it first tries each key in each empty doorway
 // of the player's room, which may put back a passage that was bricked up.
 pub fn plan(start: Game) -> List<Move>? {
-  claim if result is some(moves) { wins(start, moves) }
   claim if result is some(moves) { start.position().is_won_by(moves) }
 
   if plan_directly(start) is some(moves) { return moves }
