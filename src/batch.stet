@@ -8,7 +8,7 @@ import ./board_floors { Solved, Wanted }
 import ./floors
 import ./game { Move }
 import ./lines { Lines }
-import ./script { Script }
+import ./script { Refused, Script }
 import ./story { Ending }
 
 // Prints a winning script for one floor, or for each floor, of every seed in the range.
@@ -184,7 +184,7 @@ fn replay_batch(batch: Batch, details: Details) -> List<Passage> {
       ending = player.replay(floor, parsed) catch e {
         answers.add_problem(place, match e {
           script.Malformed(malformed) => malformed.text()
-          script.Refused(refused) => refused.text()
+          Refused(refused) => refused.text()
         })
 
         continue
@@ -212,7 +212,20 @@ fn Player.replay(edit self, floor: Solved, parsed: Script) -> Ending {
   @move_count = parsed.read_moves(edit @moves)
   @state.copy_from(floor.start)
   if parsed.pace is some(pace) { @state.set_pace(pace) }
-  script.replay(edit @state, @moves[..@move_count])
+  play_to_end(edit @state, @moves[..@move_count])
+}
+
+// Plays the moves to the floor's end, as `Game.play_out` does, and says which one was refused.
+fn play_to_end(edit state: Board, moves: [Move]) -> Ending {
+  spec end = (old state).position().end(moves)
+  proved require state.is_faithful()
+  claim fails == (end is none)
+  claim if succeeds {
+    end is some(last) and result.outcome == last.outcome() and result.turn == last.turn
+  }
+
+  state.play_out(moves) catch reason { fail Refused { number: state.turn + 1, reason } }
+  state.ending()
 }
 
 // Adds a line for each turn of the script that has just been replayed. It's played again by the

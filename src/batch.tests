@@ -1,8 +1,7 @@
 import random
-import ./fixtures { parse_line, with_slips }
+import ./fixtures { board_of, corridor, parse_line, with_slips }
 import ./floors
 import ./game { Game }
-import ./script { Refused }
 
 // The plain version of a turn's line, which compares the marks before and after it.
 fn plain_turn(before: Game, move: Move, after: Game) -> Text {
@@ -101,4 +100,17 @@ test "a batch of mixed lines is reported as it would be a line at a time" (seed:
     expect printed(replay_batch(batch, Details { explains: true, shows_turns }))
       == plain_report(batch, shows_turns)
   }
+}
+
+test "a replay names the move that was refused" {
+  var state = board_of(Game.new(corridor(), 4, 1, 2))
+  expect play_to_end(edit state, [:go(:east), :go(:north)]) fails Refused {
+    number: 2,
+    reason: :no_door,
+  }
+}
+
+test "moves after the floor's end are left unplayed" {
+  var state = board_of(Game.new(corridor(), 4, 1, 2))
+  expect play_to_end(edit state, List.filled(20, Move.wait) + [:go(:north)]).turn == 7
 }

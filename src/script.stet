@@ -1,13 +1,11 @@
 // Games as lines of text, such as `42 1 e e s c1e xe < f1n`: a seed, a floor, and the moves.
 // The floor may have a pace, as in `42 1@5 e e`.
 import ./barrier { Depth }
-import ./board { Board }
 import ./floors { ChosenPace }
 import ./game { Key, Move, Refusal }
 import ./heap { Side }
 import ./planner
 import ./run { NoWin, Run }
-import ./story { Ending }
 import ./tables { tabulate }
 
 // A line whose moves have yet to be read.
@@ -205,19 +203,6 @@ table side_of(byte: u8) -> Side? {
   's'  => :south
   'w'  => :west
   else => none
-}
-
-// Plays the moves to the floor's end, as `Game.play_out` does, and says which one was refused.
-pub fn replay(edit state: Board, moves: [Move]) -> Ending {
-  spec end = (old state).position().end(moves)
-  proved require state.is_faithful()
-  claim fails == (end is none)
-  claim if succeeds {
-    end is some(last) and result.outcome == last.outcome() and result.turn == last.turn
-  }
-
-  state.play_out(moves) catch reason { fail Refused { number: state.turn + 1, reason } }
-  state.ending()
 }
 
 // Starts a run with the moves of the text's one script, as far as the floor's end.

@@ -1,7 +1,4 @@
-import ./fixtures {
-  Forgery, Parsed, attempt_history, board_of, corridor, parse_line, run_after, usual_paces,
-}
-import ./game { Game }
+import ./fixtures { Forgery, Parsed, attempt_history, parse_line, run_after, usual_paces }
 
 fn line_of(parsed: Parsed) -> Text {
   var text = ""
@@ -47,16 +44,6 @@ test "a pace comes straight after the floor, and is from 1 to 30" {
 
 test "no line makes the parser panic" (line: List<u8>) {
   _ = parse_line(line) catch _ { none }
-}
-
-test "a replay names the move that was refused" {
-  var state = board_of(Game.new(corridor(), 4, 1, 2))
-  expect replay(edit state, [:go(:east), :go(:north)]) fails Refused { number: 2, reason: :no_door }
-}
-
-test "moves after the floor's end are left unplayed" {
-  var state = board_of(Game.new(corridor(), 4, 1, 2))
-  expect replay(edit state, List.filled(20, Move.wait) + [:go(:north)]).turn == 7
 }
 
 // The plain parser, which reads a word at a time.
