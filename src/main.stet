@@ -2,6 +2,7 @@
 import cli
 import io
 import ./app { App }
+import ./attempt
 import ./barrier { Depth }
 import ./batch
 import ./floors { ChosenPace }
@@ -10,7 +11,6 @@ import ./run { Run }
 import ./save
 import ./saver
 import ./scene { Scene }
-import ./script
 
 // Hide treasure from an incremental garbage collector.
 // With no command, it resumes the saved run, or starts one.
@@ -76,7 +76,7 @@ fn report_damage(path: Path) -> u8 {
 }
 
 fn New.run(self) -> Run {
-  if @script is some(line) { return script.start_run(line) }
+  if @script is some(line) { return attempt.from_script(line) }
   (depth, pace) = (@floor else 1, @pace.map(number => ChosenPace(number)))
   if @seed is some(seed) { Run.at_pace(seed, depth, pace) } else { random_run(depth, pace) }
 }
@@ -118,7 +118,7 @@ fn print_script(path: Path) -> u8 {
 
   saved = save.load(path) catch save.Damaged(_) { return report_damage(path) }
   current = saved else return io.report(2, "collector: no saved run")
-  line = script.of_attempt(current)
+  line = attempt.to_script(current)
     else return io.report(2, "collector: the saved attempt has no record of its moves")
   Console.print(line)
   0

@@ -4,8 +4,6 @@ import ./barrier { Depth }
 import ./floors { ChosenPace }
 import ./game { Key, Move, Refusal }
 import ./heap { Side }
-import ./planner
-import ./run { NoWin, Run }
 import ./tables { tabulate }
 
 // A line whose moves have yet to be read.
@@ -24,26 +22,11 @@ pub Malformed is Shown {
   }
 }
 
-pub data NotOneScript {}
-
-pub NotOneScript is Shown {
-  fn text(self) -> LogLine { "expected one script: a line with a seed, a floor and moves" }
-}
-
 // The move with this number, counting from 1, couldn't be made.
 pub data Refused { number: Int, reason: Refusal }
 
 pub Refused is Shown {
   fn text(self) -> LogLine { "move {@number} is refused: {@reason.message}" }
-}
-
-// The script wins, at a pace where the planner finds no win from the floor's start.
-pub data NoGuide { pace: ChosenPace }
-
-pub NoGuide is Shown {
-  fn text(self) -> LogLine {
-    "these moves win, but the guide has no win of its own at pace {@pace}, which a restart needs. `replay --turns` shows them"
-  }
 }
 
 const letters: [Ascii; 4] = ['n', 'e', 's', 'w']
@@ -93,22 +76,6 @@ pub fn add_line(edit text: Text, seed: u64, depth: Depth, moves: [Move], pace: C
     add_move(edit text, move)
     was_waiting = move is :wait
   }
-}
-
-// Returns the run's attempt with a word for each turn, or none if it has no record.
-pub fn of_attempt(current: Run) -> Text? {
-  moves = try current.record
-
-  // The moves were made at the game's pace, which isn't the run's if a retry found no win at that.
-  pace = ChosenPace.of(current.game.pace)
-  var text = ""
-  add_floor(edit text, current.seed, current.depth, pace)
-  for move in moves {
-    text.push(' ')
-    add_move(edit text, move)
-  }
-
-  text
 }
 
 // Reads the seed, the floor and any pace. Returns none for a line that's blank or only a comment.
@@ -203,41 +170,4 @@ table side_of(byte: u8) -> Side? {
   's'  => :south
   'w'  => :west
   else => none
-}
-
-// Starts a run with the moves of the text's one script, as far as the floor's end.
-pub fn start_run(text: [u8]) -> Run {
-  var scripts = List<Script>()
-  for line in text.split('\n') {
-    if parse(line) is some(parsed) { scripts.push(parsed) }
-  }
-
-  [only] = scripts else fail NotOneScript {}
-  var moves = List<Move>()
-  count = only.read_moves(edit moves)
-  only.start_with(moves[..count])
-}
-
-fn Script.start_with(self, moves: [Move]) -> Run {
-  // If the pace is refused, the player is told that the moves win exactly when they do.
-  claim if fails NoWin(refusal) {
-    not floors.generate(@seed, @depth).start.with_pace(refusal.pace).position().is_won_by(moves)
-  }
-
-  claim if fails NoGuide(refusal) {
-    floors.generate(@seed, @depth).start.with_pace(refusal.pace).position().is_won_by(moves)
-  }
-
-  var started = Run.at_pace(@seed, @depth, @pace) catch refusal {
-    start = floors.generate(@seed, @depth).start_at(refusal.pace)
-    if planner.wins(start, moves) { fail NoGuide { pace: refusal.pace } }
-    fail refusal
-  }
-
-  for at, move in moves {
-    if started.game.is_over() { break }
-    started.play(move) catch reason { fail Refused { number: at + 1, reason } }
-  }
-
-  started
 }

@@ -1,4 +1,4 @@
-import ./fixtures { Forgery, Parsed, attempt_history, parse_line, run_after, usual_paces }
+import ./fixtures { Parsed, parse_line, usual_paces }
 
 fn line_of(parsed: Parsed) -> Text {
   var text = ""
@@ -94,29 +94,4 @@ test "any mix of pieces is read as the plain parser does" (choices: List<u8>) {
     "n", "e", " ", " ", "..", "<", "t", "p", "c1e", "f3w", "xs", "rnw", "\t", "d2", "#", "r",
   ]
   expect_plain_reading("7 2 " + choices.map(choice => pieces[choice % 16]).join(""))
-}
-
-test "an attempt's script starts just that run" (seed: u64, depth: Depth, pace: ChosenPace?) {
-  history = attempt_history(seed, depth, pace)
-  for played in [history[0], history[history.size / 2], history[history.size - 1]] {
-    line = of_attempt(played) else panic("there's no record")
-    expect line.split(' ').count() == 2 + played.game.turn
-    expect start_run(line) == played
-  }
-}
-
-test "an attempt's script has the pace that it was played at, and not one that can't be beaten" {
-  var current = Forgery { ..Forgery.of(Run.new(1, 1)), pace: 30 }.run(), memo = floors.Memo.new()
-  current.retry(edit memo)
-  current.play(:go(:south))
-  expect of_attempt(current) == "1 1 s"
-}
-
-test "a run starts from one script, and plays it no further than the floor's end" {
-  expect start_run(each("1 1 se", "1 1 s e\r\n", "# mine\n\n1 1 s e # so far\n"))
-    == run_after("1 1 s e")
-  expect start_run(each("", " \n", "# 1 1", "1 1 s\n1 1 e", "1 1 # one\n2 1")) fails NotOneScript {}
-  expect start_run("1 1 s\ne") fails :seed
-  expect start_run("20 2 xe p .") == run_after("20 2 xe")
-  expect start_run("20 2 xe q") fails :move(2)
 }
