@@ -27,12 +27,7 @@ pub fn to_script(current: Run) -> Text? {
   // The moves were made at the game's pace, which isn't the run's if a retry found no win at that.
   pace = ChosenPace.of(current.game.pace)
   var text = ""
-  script.add_floor(edit text, current.seed, current.depth, pace)
-  for move in moves {
-    text.push(' ')
-    script.add_move(edit text, move)
-  }
-
+  script.add_line(edit text, current.seed, current.depth, moves, pace, waits: :spaced)
   text
 }
 

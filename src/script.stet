@@ -67,14 +67,23 @@ pub fn add_floor(edit text: Text, seed: u64, depth: Depth, pace: ChosenPace?) {
   if floors.unless_usual(pace, depth) is some(chosen) { text.add("@{chosen}") }
 }
 
-// Moves are set apart by spaces, but a run of waits is written as one word.
-pub fn add_line(edit text: Text, seed: u64, depth: Depth, moves: [Move], pace: ChosenPace? = none) {
+// Whether several waits in a row are written as `...` or as `. . .`.
+pub type Waits = joined | spaced
+
+pub fn add_line(
+  edit text: Text,
+  seed: u64,
+  depth: Depth,
+  moves: [Move],
+  pace: ChosenPace? = none,
+  waits: Waits = :joined,
+) {
   add_floor(edit text, seed, depth, pace)
-  var was_waiting = false
+  var joins_wait = false
   for move in moves {
-    if not (move is :wait and was_waiting) { text.push(' ') }
+    if not (move is :wait and joins_wait) { text.push(' ') }
     add_move(edit text, move)
-    was_waiting = move is :wait
+    joins_wait = move is :wait and waits is :joined
   }
 }
 
