@@ -1,4 +1,5 @@
 // Turns a run's attempt into a script, and starts a run from one.
+import ./barrier { Depth }
 import ./floors { ChosenPace }
 import ./game { Move }
 import ./planner
@@ -41,27 +42,21 @@ pub fn from_script(text: [u8]) -> Run {
   [only] = scripts else fail NotOneScript {}
   var moves = List<Move>()
   count = only.read_moves(edit moves)
-  start_with(only, moves[..count])
+  start_with(only.seed, only.depth, only.pace, moves[..count])
 }
 
-fn start_with(parsed: Script, moves: [Move]) -> Run {
+fn start_with(seed: u64, depth: Depth, pace: ChosenPace?, moves: [Move]) -> Run {
   // If the pace is refused, the player is told that the moves win exactly when they do.
   claim if fails NoWin(refusal) {
-    not floors.generate(parsed.seed, parsed.depth).start
-      .with_pace(refusal.pace)
-      .position()
-      .is_won_by(moves)
+    not floors.generate(seed, depth).start.with_pace(refusal.pace).position().is_won_by(moves)
   }
 
   claim if fails NoGuide(refusal) {
-    floors.generate(parsed.seed, parsed.depth).start
-      .with_pace(refusal.pace)
-      .position()
-      .is_won_by(moves)
+    floors.generate(seed, depth).start.with_pace(refusal.pace).position().is_won_by(moves)
   }
 
-  var started = Run.at_pace(parsed.seed, parsed.depth, parsed.pace) catch refusal {
-    start = floors.generate(parsed.seed, parsed.depth).start_at(refusal.pace)
+  var started = Run.at_pace(seed, depth, pace) catch refusal {
+    start = floors.generate(seed, depth).start_at(refusal.pace)
     if planner.wins(start, moves) { fail NoGuide { pace: refusal.pace } }
     fail refusal
   }

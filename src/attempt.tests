@@ -1,4 +1,3 @@
-import ./barrier { Depth }
 import ./fixtures { Forgery, attempt_history, run_after }
 
 test "an attempt's script starts just that run" (seed: u64, depth: Depth, pace: ChosenPace?) {
