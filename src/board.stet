@@ -1,6 +1,6 @@
 // A fast form of `Game`, in one flat value. Both are proved to follow rules.stet, and board.tests
-// compares them too. This file has the player's moves, and forecast.stet has the marker.
-part forecast, proofs/faithful
+// compares them too. This file has the player's moves, and board_marker.stet has the marker.
+part board_marker, proofs/faithful
 
 import cpu/simd512
 import ./barrier { Change, Level }
@@ -8,7 +8,7 @@ import ./game { Game, Move, Outcome, Pace, Refusal, key_count }
 import ./grid { Cell, block_size, cell_count, nowhere, stride }
 import ./heap { Door, Heap, Kind, RoomId, Side, Width }
 import ./marker { Cause, Marker, Shading }
-import ./proofs/forecasts
+import ./proofs/lookahead
 import ./proofs/scan { Scan }
 import ./proofs/terrain { Shape, Terrain }
 import ./proofs/turns { Route }
@@ -32,9 +32,9 @@ pub type Board {
   pub readonly kinds: [Kind; cell_count] = [Kind.rock; cell_count],
   pub readonly doors: Doors = [[nowhere; cell_count]; 4],
   rewired: [u8; cell_count] = [0; cell_count],  // a bit for each side changed ahead of the marker
-  marker: Forecast = Forecast {},
+  marker: BoardMarker = BoardMarker {},
   alarms: List<Shading> = [],  // what the barrier and the safepoints have shaded
-  // What the cells and the forecast stand for.
+  // What the cells and the marker stand for.
   heap: ProofOnly<Heap> = proof_only(Heap { width: 1, rooms: [], entrance: 0 }),
   marking: ProofOnly<Marking> = proof_only(Marking { is_marked: [], queue: [], doors_read: 0 }),
 }
@@ -165,7 +165,7 @@ pub simd fn Board.copy_from(edit self, other: Board) {
   proof copies(self, other)
 }
 
-// The forecast counts doorways and not turns, so it holds at any pace.
+// The marker's scan counts doorways and not turns, so it holds at any pace.
 pub fn Board.set_pace(edit self, pace: Pace) {
   proved require @is_faithful()
   claim @is_faithful() and @position() == Position { ..(old self).position(), pace }
@@ -456,7 +456,7 @@ fn Board.allocate(edit self, cell: Cell) {
 
   proof {
     terrain.shows_allocated(@terrain(), @heap, cell)
-    forecasts.allocates(
+    lookahead.allocates(
       @marker.found.scan(),
       @terrain(),
       @treasure,
@@ -491,7 +491,7 @@ fn Board.rewire(edit self, room: Cell, side: Side, target: Cell) {
   @forget_door(room, side)
   proof {
     terrain.shows_rewired(@terrain(), @heap, room, side, target)
-    forecasts.survives_rewiring(
+    lookahead.survives_rewiring(
       @marker.found.scan(),
       @terrain(),
       @marker.doors_read,

@@ -158,7 +158,7 @@ fn Generator.solve(edit self, layout: Layout, depth: Depth, design: Design) -> B
   idle_turns = @start.turns_left()
 
   // Every trick begins with the shortest walk to the treasure's door. The planner searches in the
-  // same order as the marker does, so that's the way that the marker has just been forecast to go.
+  // same order as the marker does, so that's the way that the marker's scan has just gone.
   @start.trace_approach(edit @approach)
   floors.is_enough_time(idle_turns, @approach.size) and @draft.find_trick(@start, depth, @approach)
 }

@@ -26,16 +26,16 @@ spec fn Board.shows_marking(self) -> Bool {
   @marker.is_true(@terrain(), @treasure, @marking) and @marker.knows_end(@treasure)
 }
 
-spec fn Forecast.is_true(self, ground: Terrain, treasure: Cell, marking: Marking) -> Bool {
+spec fn BoardMarker.is_true(self, ground: Terrain, treasure: Cell, marking: Marking) -> Bool {
   seen = @found.scan()
-  forecasts.is_forecast(seen, ground, @doors_read, @scanned)
-    and forecasts.agrees(seen, ground.shape, treasure, @doors_read, marking)
+  lookahead.is_lookahead(seen, ground, @doors_read, @scanned)
+    and lookahead.agrees(seen, ground.shape, treasure, @doors_read, marking)
     and @rooms.has_doorways(seen, ground.shape, @scanned.ceil_div(4))
     and @rooms.has_halls(Route.of(seen, ground), @scanned.ceil_div(4))
     and (seen.is_marked(treasure, @doors_read) or @rooms.has_next_hall(@next_hall, @doors_read))
 }
 
-spec fn Forecast.knows_end(self, treasure: Cell) -> Bool {
+spec fn BoardMarker.knows_end(self, treasure: Cell) -> Bool {
   if @ends_at == not_yet {
     not @found.scan().is_found(treasure) and @scanned < 4 * @found.size
   } else {
@@ -93,20 +93,20 @@ proof fn reads_on(
   spec begun = ahead / 4 + 1
 
   require ground.is_closed(), ahead < 4 * seen.queue.size
-  require forecasts.is_forecast(seen, ground, now, ahead)
-  require forecasts.agrees(seen, ground.shape, treasure, now, marking)
+  require lookahead.is_lookahead(seen, ground, now, ahead)
+  require lookahead.agrees(seen, ground.shape, treasure, now, marking)
   require rooms.has_doorways(seen, ground.shape, begun),
     rooms.has_halls(Route.of(seen, ground), begun)
 
   spec next = seen.after_doorway(ground.doors, ahead)
-  claim forecasts.is_forecast(next, ground, now, ahead + 1)
-  claim forecasts.agrees(next, ground.shape, treasure, now, marking)
+  claim lookahead.is_lookahead(next, ground, now, ahead + 1)
+  claim lookahead.agrees(next, ground.shape, treasure, now, marking)
   claim rooms.has_doorways(next, ground.shape, begun)
     and rooms.has_halls(Route.of(next, ground), begun)
   claim next.is_marked(treasure, now) == seen.is_marked(treasure, now)
     and next.queue.size >= seen.queue.size
 
-  forecasts.reads_on(seen, ground, now, ahead)
+  lookahead.reads_on(seen, ground, now, ahead)
 }
 
 proof fn reads_room(
@@ -119,14 +119,14 @@ proof fn reads_room(
   place: Int,
 ) {
   require ground.is_closed(), 0 <= place < seen.queue.size
-  require forecasts.is_forecast(seen, ground, now, 4 * place)
-  require forecasts.agrees(seen, ground.shape, treasure, now, marking)
+  require lookahead.is_lookahead(seen, ground, now, 4 * place)
+  require lookahead.agrees(seen, ground.shape, treasure, now, marking)
   require rooms.has_doorways(seen, ground.shape, place + 1),
     rooms.has_halls(Route.of(seen, ground), place + 1)
 
   spec next = seen.after_room(ground.doors, place)
-  claim forecasts.is_forecast(next, ground, now, 4 * place + 4)
-  claim forecasts.agrees(next, ground.shape, treasure, now, marking)
+  claim lookahead.is_lookahead(next, ground, now, 4 * place + 4)
+  claim lookahead.agrees(next, ground.shape, treasure, now, marking)
   claim rooms.has_doorways(next, ground.shape, place + 1)
     and rooms.has_halls(Route.of(next, ground), place + 1)
 
@@ -140,7 +140,7 @@ proof fn reads_room(
 }
 
 // The counter that `run_marker` moves goes as far as the rules' marker does.
-proof fn takes_turn(before: Board, after: Forecast) {
+proof fn takes_turn(before: Board, after: BoardMarker) {
   spec was = before.marker
   spec hall = Int(was.rooms.halls.get(was.next_hall) else 0)
   spec goal = was.doors_read + before.pace
@@ -148,7 +148,7 @@ proof fn takes_turn(before: Board, after: Forecast) {
   require before.is_faithful(), goal <= was.scanned or was.ends_at != not_yet
   require after.doors_read == min(min(goal, was.scanned), max(hall, was.doors_read) + 1)
   require after.next_hall == was.next_hall + Int(after.doors_read == hall + 4)
-  require after == Forecast { ..was, doors_read: after.doors_read, next_hall: after.next_hall }
+  require after == BoardMarker { ..was, doors_read: after.doors_read, next_hall: after.next_hall }
 
   claim after.is_true(
     before.terrain(),
@@ -167,7 +167,7 @@ proof fn takes_turn(before: Board, after: Forecast) {
   }
 }
 
-// Waiting takes the rules' marker to the end of the forecast.
+// Waiting takes the rules' marker to the end of the scan.
 proof fn waits(state: Board) {
   spec seen = state.marker.found.scan()
   spec now = state.marker.doors_read
@@ -182,7 +182,7 @@ proof fn waits(state: Board) {
     turn: state.turn + state.route().turns(now, state.pace, end),
   }
 
-  claim forecasts.agrees(seen, state.shape(), state.treasure, max(now, end), last.marking)
+  claim lookahead.agrees(seen, state.shape(), state.treasure, max(now, end), last.marking)
   claim state.marker.rooms.lists_halls(state.route(), end)
 
   turns.waiting_agrees(
@@ -220,7 +220,7 @@ spec fn Progress.has_dropped(self, before: Progress, doorway: Int) -> Bool {
     }
 }
 
-proof fn rewinds(before: Board, after: Forecast, doorway: Int) {
+proof fn rewinds(before: Board, after: BoardMarker, doorway: Int) {
   spec was = before.marker
   spec seen = after.found.scan()
   spec count = after.rooms.hall_count
@@ -244,8 +244,8 @@ proof fn rewinds(before: Board, after: Forecast, doorway: Int) {
   claim after.knows_end(before.treasure)
 
   (later, ground, now) = (was.found.scan(), before.terrain(), was.doors_read)
-  forecasts.rewinds(seen, later, ground, now, doorway, was.scanned)
-  forecasts.same_past_agrees(later, seen, ground.shape, before.treasure, now, before.marking)
+  lookahead.rewinds(seen, later, ground, now, doorway, was.scanned)
+  lookahead.same_past_agrees(later, seen, ground.shape, before.treasure, now, before.marking)
   prove every place, find in seen.queue { later.queue[place] == find }
   prove after.rooms.has_doorways(seen, ground.shape, doorway.ceil_div(4))
   prove after.rooms.has_halls(Route.of(seen, ground), doorway.ceil_div(4))
@@ -300,7 +300,7 @@ proof fn lays_out(layout: Layout, ground: Terrain) {
   }
 }
 
-spec fn Forecast.is_copy(self, other: Forecast, cells_used: Int) -> Bool {
+spec fn BoardMarker.is_copy(self, other: BoardMarker, cells_used: Int) -> Bool {
   (@doors_read, @scanned, @ends_at) == (other.doors_read, other.scanned, other.ends_at)
     and (@next_hall, @rooms.hall_count) == (other.next_hall, other.rooms.hall_count)
     and @found.scan() == other.found.scan()
@@ -359,8 +359,8 @@ spec fn has_rooms(ground: Terrain, floor: Heap, cells: [Cell; cell_count], count
   }
 }
 
-// The first few rooms of the marker's queue have been queued, and nothing is forecast.
-spec fn Forecast.has_resumed(self, ground: Terrain, plain: Marker, count: Int) -> Bool {
+// The first few rooms of the marker's queue have been queued, and nothing is scanned ahead.
+spec fn BoardMarker.has_resumed(self, ground: Terrain, plain: Marker, count: Int) -> Bool {
   seen = @found.scan()
   begun = min(count, plain.doors_read.ceil_div(4))
   seen.is_tidy()
@@ -376,7 +376,7 @@ spec fn Forecast.has_resumed(self, ground: Terrain, plain: Marker, count: Int) -
 }
 
 // Just the first few rooms of the queue have been found, and those born black that are below `end`.
-spec fn Forecast.has_marks(self, shape: Shape, plain: Marker, count: Int, end: Int) -> Bool {
+spec fn BoardMarker.has_marks(self, shape: Shape, plain: Marker, count: Int, end: Int) -> Bool {
   every cell in 0..cell_count {
     if shape.has(cell) {
       @found.scan().is_found(cell) == match plain.marks.get(shape.room(cell)) else :unmarked {

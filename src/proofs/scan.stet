@@ -1,4 +1,4 @@
-// A model of a `Search`, without its packing, and what makes one a true forecast of a marker.
+// A model of a `Search`, without its packing, and what makes one stand for a marker.
 import ../grid { cell_count, nowhere }
 import ../search { Doors }
 

@@ -1,8 +1,8 @@
-// How far a turn takes the marker along its forecast, and how many turns that takes in all.
+// How far a turn takes the marker along its scan, and how many turns that takes in all.
 import ../grid { Cell, cell_count }
 import ../heap { Heap, Kind }
 import ../rules { Marking, Position }
-import ./forecasts { agrees, is_forecast, shows }
+import ./lookahead { agrees, is_lookahead, shows }
 import ./scan { Scan }
 import ./terrain { Terrain }
 
@@ -17,7 +17,7 @@ pub spec fn Route.is_slow(self, doorway: Int) -> Bool {
   0 <= doorway < 4 * @kinds.size and @kinds[doorway / 4] is :hall
 }
 
-// Where a turn that starts from the doorway `at` stops, if the forecast goes as far as `end`.
+// Where a turn that starts from the doorway `at` stops, if the scan goes as far as `end`.
 pub spec fn Route.turn_end(self, at: Int, pace: Int, end: Int) -> Int {
   decreases pace
   claim if pace > 0 and at < end { at < result <= end } else { result == at }
@@ -76,7 +76,7 @@ pub proof fn turns_past_halls(route: Route, at: Int, pace: Int, end: Int) {
   }
 }
 
-// The rules' marker stops where the forecast does, as long as that doesn't run out too soon.
+// The rules' marker stops where the Board's does, as long as the scan doesn't run out too soon.
 pub proof fn turn_agrees(
   seen: Scan,
   ground: Terrain,
@@ -88,7 +88,7 @@ pub proof fn turn_agrees(
   end: Int,
   ahead: Int,
 ) {
-  require is_forecast(seen, ground, now, ahead), now <= end <= ahead, ground.shows(floor)
+  require is_lookahead(seen, ground, now, ahead), now <= end <= ahead, ground.shows(floor)
   require agrees(seen, ground.shape, treasure, now, marking), ground.is_room(treasure)
   require now + pace <= end or end == 4 * seen.queue.size or seen.is_marked(treasure, end)
   decreases pace
@@ -98,7 +98,7 @@ pub proof fn turn_agrees(
 
   // Once the treasure is marked, the two agree whatever else they read.
   if not seen.is_marked(treasure, now) and pace > 0 and now < end {
-    forecasts.catches_up(seen, ground, floor, now, ahead, marking)
+    lookahead.catches_up(seen, ground, floor, now, ahead, marking)
     next = marking.after_doorway(floor)
     turn_agrees(seen, ground, floor, treasure, next, now + 1, pace - 1, end, ahead)
   }
@@ -121,7 +121,7 @@ pub proof fn ends_together(
   now: Int,
   ahead: Int,
 ) {
-  require is_forecast(seen, ground, now, ahead), agrees(seen, ground.shape, treasure, now, marking)
+  require is_lookahead(seen, ground, now, ahead), agrees(seen, ground.shape, treasure, now, marking)
   require ground.is_room(treasure)
 
   spec is_spotted = marking.has(ground.shape.room(treasure))
@@ -140,7 +140,7 @@ pub proof fn waiting_agrees(
   end: Int,
   ahead: Int,
 ) {
-  require is_forecast(seen, ground, now, ahead), ends_at(seen, treasure, end), end <= ahead
+  require is_lookahead(seen, ground, now, ahead), ends_at(seen, treasure, end), end <= ahead
   require agrees(seen, ground.shape, treasure, now, start.marking), ground.shows(start.heap)
   require ground.is_room(treasure), start.treasure == ground.shape.room(treasure)
   decreases end - now

@@ -1,4 +1,4 @@
-// What makes a scan a true forecast, and how that stands for the rules' own marker.
+// What makes a scan a true look ahead, and how that stands for the rules' own marker.
 import ../grid { Cell, cell_count, nowhere }
 import ../heap { Heap, Side }
 import ../rules { Marking }
@@ -6,7 +6,7 @@ import ./scan { Find, Scan }
 import ./terrain { Shape, Terrain }
 
 // The marker is really at the doorway `now`, and the scan has read on from there to `ahead`.
-pub spec fn is_forecast(seen: Scan, ground: Terrain, now: Int, ahead: Int) -> Bool {
+pub spec fn is_lookahead(seen: Scan, ground: Terrain, now: Int, ahead: Int) -> Bool {
   seen.is_tidy()
     and 0 <= now <= ahead <= 4 * seen.queue.size
     and (every find in seen.queue { ground.is_room(find.cell) and find.time <= ahead })
@@ -37,7 +37,7 @@ pub spec fn agrees(seen: Scan, shape: Shape, treasure: Cell, time: Int, marking:
     or (seen.is_marked(treasure, time) and marking.has(shape.room(treasure)))
 }
 
-// The two differ only in what they forecast.
+// The two differ only in what they've scanned ahead.
 pub spec fn has_same_past(seen: Scan, other: Scan, now: Int) -> Bool {
   (every cell in 0..cell_count { seen.is_marked(cell, now) == other.is_marked(cell, now) })
     and (every place, find in seen.queue {
@@ -69,23 +69,23 @@ proof fn has_space(seen: Scan, ground: Terrain) {
 }
 
 pub proof fn reads_on(seen: Scan, ground: Terrain, now: Int, ahead: Int) {
-  require is_forecast(seen, ground, now, ahead), ground.is_closed(), ahead < 4 * seen.queue.size
+  require is_lookahead(seen, ground, now, ahead), ground.is_closed(), ahead < 4 * seen.queue.size
 
   spec next = seen.after_doorway(ground.doors, ahead)
-  claim is_forecast(next, ground, now, ahead + 1)
+  claim is_lookahead(next, ground, now, ahead + 1)
   claim has_same_past(seen, next, now)
 
   has_space(seen, ground)
 }
 
 pub proof fn rewinds(seen: Scan, later: Scan, ground: Terrain, now: Int, time: Int, ahead: Int) {
-  require is_forecast(later, ground, now, ahead), now <= time < ahead, seen.is_rewound(later, time)
-  claim is_forecast(seen, ground, now, time)
+  require is_lookahead(later, ground, now, ahead), now <= time < ahead, seen.is_rewound(later, time)
+  claim is_lookahead(seen, ground, now, time)
   claim has_same_past(later, seen, now)
   claim time < 4 * seen.queue.size
 }
 
-// A door can change if it isn't one that the forecast rests on.
+// A door can change if it isn't one that the scan ahead rests on.
 pub proof fn survives_rewiring(
   seen: Scan,
   ground: Terrain,
@@ -95,15 +95,15 @@ pub proof fn survives_rewiring(
   side: Side,
   target: Cell,
 ) {
-  require is_forecast(seen, ground, now, ahead)
+  require is_lookahead(seen, ground, now, ahead)
   require every place, find in seen.queue {
     if find.cell == room { not (now <= 4 * place + Int(side) < ahead) }
   }
 
-  claim is_forecast(seen, ground.rewired(room, side, target), now, ahead)
+  claim is_lookahead(seen, ground.rewired(room, side, target), now, ahead)
 }
 
-// A room is shaded while nothing is forecast, or else it had a mark already.
+// A room is shaded while nothing is scanned ahead, or else it had a mark already.
 pub proof fn shades(
   seen: Scan,
   ground: Terrain,
@@ -113,11 +113,11 @@ pub proof fn shades(
   marking: Marking,
   room: Cell,
 ) {
-  require is_forecast(seen, ground, now, ahead), agrees(seen, ground.shape, treasure, now, marking)
+  require is_lookahead(seen, ground, now, ahead), agrees(seen, ground.shape, treasure, now, marking)
   require ground.is_room(room), now == ahead or seen.is_marked(room, now)
 
   spec next = seen.offered(room, now)
-  claim is_forecast(next, ground, now, ahead)
+  claim is_lookahead(next, ground, now, ahead)
   claim agrees(next, ground.shape, treasure, now, marking.shaded(ground.shape.room(room)))
 
   has_space(seen, ground)
@@ -133,15 +133,15 @@ pub proof fn allocates(
   marking: Marking,
   cell: Cell,
 ) {
-  require is_forecast(seen, ground, now, ahead), agrees(seen, ground.shape, treasure, now, marking)
+  require is_lookahead(seen, ground, now, ahead), agrees(seen, ground.shape, treasure, now, marking)
   require ground.shape.has(cell), not ground.is_room(cell)
 
   spec next = Scan { ..seen, is_new: seen.is_new.with_item_at(cell, false) }
-  claim is_forecast(next, ground.allocated(cell), now, ahead)
+  claim is_lookahead(next, ground.allocated(cell), now, ahead)
   claim agrees(next, ground.shape, treasure, now, marking.blackened(ground.shape.room(cell)))
 }
 
-// The marker catches up with one doorway of its forecast.
+// The marker catches up with one doorway of its scan.
 pub proof fn catches_up(
   seen: Scan,
   ground: Terrain,
@@ -150,7 +150,7 @@ pub proof fn catches_up(
   ahead: Int,
   marking: Marking,
 ) {
-  require is_forecast(seen, ground, now, ahead), now < ahead
+  require is_lookahead(seen, ground, now, ahead), now < ahead
   require ground.shows(floor), shows(seen, ground.shape, now, marking)
   claim not marking.is_done() and marking.next_room(floor).kind == ground.kinds[seen.holder(now)]
   claim shows(seen, ground.shape, now + 1, marking.after_doorway(floor))

@@ -11,12 +11,12 @@ const look_ahead = 96
 
 type Doorway = Int where 0 <= it <= not_yet
 
-type Forecast {
+type BoardMarker {
   doors_read: Doorway = 0,
   scanned: Doorway = 0,
   ends_at: Doorway = not_yet,  // the floor is over once this many have been read
   next_hall: Size = 0,
-  // These two include what's only been forecast.
+  // These two include what the scan has found ahead of the marker.
   found: Search = Search.new(),
   rooms: Progress = Progress {},
 }
@@ -28,9 +28,9 @@ type Progress {
   hall_count: Size = 0,
 }
 
-fn Forecast.has_found(self, room: Cell) -> Bool { not @found.is_new[room] }
+fn BoardMarker.has_found(self, room: Cell) -> Bool { not @found.is_new[room] }
 
-fn Forecast.allocate(edit self, room: Cell) {
+fn BoardMarker.allocate(edit self, room: Cell) {
   @found.is_new[room] = false
   @rooms.first_doorway[room] = -4
 }
@@ -44,7 +44,7 @@ inline fn Progress.begin_room(edit self, room: Cell, place: Int, kind: Kind) {
   }
 }
 
-inline fn Forecast.copy_from(edit self, other: Forecast, cells_used: Int) {
+inline fn BoardMarker.copy_from(edit self, other: BoardMarker, cells_used: Int) {
   claim @is_copy(other, cells_used)
 
   (@doors_read, @scanned, @ends_at) = (other.doors_read, other.scanned, other.ends_at)
@@ -71,7 +71,7 @@ inline fn Board.start_marking(edit self) {
 // Takes up where a Game's marker is. `cells` has each room's cell. Returns false if the marker
 // isn't one that play could lead to.
 fn Board.resume_marking(edit self, plain: Marker, cells: [Cell; cell_count]) -> Bool {
-  proved require @shows_heap(), is_index(cells, @heap, @room_count), @marker == Forecast {}
+  proved require @shows_heap(), is_index(cells, @heap, @room_count), @marker == BoardMarker {}
   proved require @marking == plain.marking(), plain.marks.size == @room_count
   claim if result { @shows_marking() }
 
@@ -227,8 +227,8 @@ fn Board.scan(edit self, until: Int) {
     spec seen = state.found.scan()
 
     invariant next == place
-    invariant forecasts.is_forecast(seen, ground, state.doors_read, 4 * next)
-    invariant forecasts.agrees(seen, ground.shape, @treasure, state.doors_read, @marking)
+    invariant lookahead.is_lookahead(seen, ground, state.doors_read, 4 * next)
+    invariant lookahead.agrees(seen, ground.shape, @treasure, state.doors_read, @marking)
     invariant state.rooms.has_doorways(seen, ground.shape, next)
     invariant state.rooms.has_halls(Route.of(seen, ground), next)
 
@@ -276,7 +276,7 @@ fn Board.treasure_entry(self) -> Entry {
     else panic("the treasure has been found")
 }
 
-// Forgets what was forecast for this doorway and the later ones.
+// Forgets what the scan found at this doorway and the later ones.
 fn Board.rewind(edit self, doorway: Doorway) {
   proved require @is_faithful(), doorway >= @marker.doors_read
   claim @is_faithful() and @marker.scanned == min(old @marker.scanned, doorway)
@@ -338,7 +338,7 @@ fn Board.shade(edit self, room: Cell) -> Bool {
     state.found.place(room, state.doors_read)
   }
 
-  proof forecasts.shades(
+  proof lookahead.shades(
     before.marker.found.scan(),
     before.terrain(),
     @treasure,
@@ -351,7 +351,7 @@ fn Board.shade(edit self, room: Cell) -> Bool {
   was_white
 }
 
-// Sets `moves` to the walk that the marker is forecast to take to the treasure's door. The player
+// Sets `moves` to the walk that the marker's scan took to the treasure's door. The player
 // mustn't have done anything yet.
 pub fn Board.trace_approach(self, edit moves: List<Move>) {
   moves.clear()
