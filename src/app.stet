@@ -25,13 +25,14 @@ pub data App {
   shows_help: Bool = false,
   save_problem: Text? = none,
   memo: floors.Memo = floors.Memo.new(),  // saves generating a floor for each retry
-  outlook: (Outcome, Size)? = none,  // how and on what turn waiting ends the floor, if that's known
+  // how and on what turn waiting ends the floor, if that's known
+  kept_forecast: (Outcome, Size)? = none,
 }
 
 // The forecast that's kept, if there is one, is what waiting would do.
-pub spec fn App.has_true_outlook(self) -> Bool {
+pub spec fn App.has_true_forecast(self) -> Bool {
   last = @run.game.position().after_waiting()
-  if @outlook is some((outcome, turn)) {
+  if @kept_forecast is some((outcome, turn)) {
     outcome == last.outcome() and turn == last.turn
   } else {
     true
@@ -39,7 +40,7 @@ pub spec fn App.has_true_outlook(self) -> Bool {
 }
 
 pub fn App.new(take current: Run) -> App {
-  claim result.has_true_outlook() and result.run == current
+  claim result.has_true_forecast() and result.run == current
 
   App { message: situation(current), run: current }
 }
@@ -55,11 +56,11 @@ fn situation(current: Run) -> Text {
 // Returns how the floor would end if the player did nothing more, and how many turns that takes.
 pub fn App.forecast(self) -> (Outcome, Int) {
   spec last = @run.game.position().after_waiting()
-  claim if @has_true_outlook() {
+  claim if @has_true_forecast() {
     result.0 == last.outcome() and result.1 == last.turn - @run.game.turn
   }
 
-  (outcome, last_turn) = @outlook else return board.forecast(@run.game)
+  (outcome, last_turn) = @kept_forecast else return board.forecast(@run.game)
   (outcome, last_turn - @run.game.turn)
 }
 
@@ -77,12 +78,12 @@ pub fn App.shown_forecast(self) -> (Outcome, Int) {
 }
 
 // Works out the forecast, so that it can be kept for as long as it's true.
-pub fn App.look_ahead(edit self) {
-  claim if (old self).has_true_outlook() { @has_true_outlook() }
+pub fn App.keep_forecast(edit self) {
+  claim if (old self).has_true_forecast() { @has_true_forecast() }
 
   if @run.game.is_over() { return }
   (outcome, turns) = @forecast()
-  @outlook = (outcome, @run.game.turn + turns)
+  @kept_forecast = (outcome, @run.game.turn + turns)
 }
 
 // Whether this move, which led to that game, was no more to the marker than a wait.
@@ -103,7 +104,7 @@ table direction(key: tui.Key) -> Side? {
 }
 
 pub fn App.press(edit self, key: tui.Key) {
-  claim if (old self).has_true_outlook() { @has_true_outlook() }
+  claim if (old self).has_true_forecast() { @has_true_forecast() }
   claim if (old @run).has_true_plan() { @run.has_true_plan() }
   claim if (old @run).is_intact() { @run.is_intact() }
   claim if (old @run).has_true_record() { @run.has_true_record() }
@@ -177,7 +178,7 @@ fn App.show_turn(edit self, turn: Size, remark: Str = "") {
 
 fn App.play_on_from(edit self, turn: Size) {
   @run.play_on_from(turn, edit @memo)
-  (@past, @outlook) = (none, none)
+  (@past, @kept_forecast) = (none, none)
   @say("You play on from turn {turn}.")
 }
 
@@ -220,7 +221,7 @@ fn App.press_in_play(edit self, key: tui.Key) {
 fn App.say(edit self, take message: Text) { @message = message }
 
 fn App.begin_floor(edit self) {
-  (@key, @outlook) = (0, none)
+  (@key, @kept_forecast) = (0, none)
   @say(situation(@run))
 }
 
@@ -246,12 +247,12 @@ fn App.play(edit self, move: Move) {
     identical(self, App { ..old self, message: @message })
   }
 
-  claim if (old self).has_true_outlook() { @has_true_outlook() }
+  claim if (old self).has_true_forecast() { @has_true_forecast() }
 
   proof rules.idle_move_waits(@run.game.position(), move)
   before = lessons.Before.of(@run.game)
   @run.play(move) catch refusal { return @say("You can't: {refusal.message}.") }
-  if not is_like_waiting(move, @run.game) { @outlook = none }
+  if not is_like_waiting(move, @run.game) { @kept_forecast = none }
   if @run.game.is_over() { return @say(situation(@run)) }
   @message.clear()
   lessons.narrate(edit @message, before, move, @run.game)

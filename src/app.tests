@@ -79,7 +79,7 @@ test "no keys make it panic" (depth: Depth, choices: List<u8>) {
 test "a forecast that's kept is still what waiting does" (seed: u64, depth: Depth) {
   var state = App.new(Run.new(seed, depth)), rng = random.new(seed)
   for move in with_slips(edit rng, floors.generate(seed, depth).solution) {
-    state.look_ahead()
+    state.keep_forecast()
     if rng.below(40) == 0 { state.type_keys(["R", "z"][rng.below(2)]) } else { state.play(move) }
     if state.run.game.is_over() { return }
     idle = state.run.game.after_waiting()
@@ -141,7 +141,7 @@ test "g finds the latest turn that the guide can win from, whichever is shown" {
 
 test "dropped moves leave no trace in the forecast, the verdict or the blame" {
   var state = after_typing("{approach}{each("xl", "clxlfl", "clxl<fkz")}")
-  state.look_ahead()
+  state.keep_forecast()
   state.type_keys("bkkkkllllll\n")
   expect state.past is none and state.run.retries == 1 and state.forecast() == (:spotted, 16)
 

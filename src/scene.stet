@@ -12,11 +12,11 @@ pub type Scene {
   // The last key was a q that couldn't save, so the game has stayed, and another q would leave.
   pub is_offering_to_leave: Bool = false,
 }
-  claim @app.has_true_outlook() and @app.run.has_true_plan() and @app.run.is_intact()
+  claim @app.has_true_forecast() and @app.run.has_true_plan() and @app.run.is_intact()
   claim @app.run.has_true_record()
 
 pub fn Scene.new(take state: App) -> Scene {
-  proved require state.has_true_outlook(), state.run.has_true_plan(), state.run.is_intact()
+  proved require state.has_true_forecast(), state.run.has_true_plan(), state.run.is_intact()
   proved require state.run.has_true_record()
 
   Scene { app: state }
@@ -63,7 +63,7 @@ fn Scene.attempt(edit self, keys: [tui.Key], size: (Int, Int)) -> Screen? {
   (next, drawn) = tasks.uncanceled(forever, () => tasks.isolated(() => {
     var draft = copy self, out = Screen.new(size)
     for key in keys { draft.app.press(key) }
-    draft.app.look_ahead()
+    draft.app.keep_forecast()
     draft.view.draw(edit out, draft.app)
     (draft, out)
   })) catch tasks.StopReport(_) {

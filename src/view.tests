@@ -168,7 +168,7 @@ test "each turn looks as it did then, on the present map" (seed: u64, depth: Dep
   history = attempt_history(seed, depth)
   present = history[history.size - 1]
   var state = App.new(present)
-  state.look_ahead()
+  state.keep_forecast()
   state.send_keys("b{"k".repeat(history.size / 10 + 1)}")
   step = 3 + Int(gap % 16)
   for turn in 0..history.size by step {
