@@ -1,4 +1,6 @@
-"""Times a built program on the load in TICKET.md: python3 bench/load.py PROGRAM [PART...]
+"""Times a built program on the loads under Speed in README.md.
+
+Usage: python3 bench/load.py PROGRAM [PART...]
 
 The parts are solve, replay, attempts, typed (all the keys at once) and paced (each key after the
 last one's frame). Each line ends with a checksum of what the program wrote, to compare builds by.

@@ -21,8 +21,8 @@ pub type Solved {
   claim @start.is_faithful() and @start.position().is_start(@depth)
   claim @start.position().is_won_by(@solution)
 
-// A lane's search for the floor at `index`.
-type Search { index: Size, depth: Depth, rng: Rng }
+// The wanted floor at `index`, for which a lane draws mazes until one is kept.
+type Job { index: Size, depth: Depth, rng: Rng }
 
 // This is all scratch space.
 type Generator {
@@ -35,46 +35,41 @@ type Generator {
 // Passes `visit` each floor and its index, in no particular order. All the lanes take as long
 // as the largest maze, so it's fastest if the deepest floors come first.
 pub fn generate(wanted: [Wanted], visit: fn(Size, Solved)) {
-  var generator = Generator {}, searches: [Search?; lanes] = [none; lanes], next = 0
+  var generator = Generator {}, jobs: [Job?; lanes] = [none; lanes], next = 0
   loop {
     var sites: [Site?; lanes] = [none; lanes]
-    for lane, edit slot in searches {
+    for lane, edit slot in jobs {
       if slot is none and wanted.get(next) is some(floor) {
-        slot = Search {
-          index: next,
-          depth: floor.depth,
-          rng: random.stream(floor.seed, floor.depth),
-        }
-
+        slot = Job { index: next, depth: floor.depth, rng: random.stream(floor.seed, floor.depth) }
         next += 1
       }
 
-      if edit slot is some(search) {
-        sites[lane] = draw_site(edit search.rng, designs[search.depth - 1])
-        generator.mazes.dice.load(lane, search.rng)
+      if edit slot is some(job) {
+        sites[lane] = draw_site(edit job.rng, designs[job.depth - 1])
+        generator.mazes.dice.load(lane, job.rng)
       }
     }
 
     if sites.all(site => site is none) { return }
     generator.mazes.draw(sites)
     for lane in 0..lanes {
-      (some(search), some(site)) = (searches[lane], sites[lane]) else continue
-      searches[lane] = none
+      (some(job), some(site)) = (jobs[lane], sites[lane]) else continue
+      jobs[lane] = none
       var rng = generator.mazes.dice.unload(lane) else {
-        floor = floors.generate(wanted[search.index].seed, search.depth)
+        floor = floors.generate(wanted[job.index].seed, job.depth)
         start = Board.of(floor.start) else panic("every floor fits")
-        visit(search.index, Solved { depth: search.depth, start, solution: floor.solution })
+        visit(job.index, Solved { depth: job.depth, start, solution: floor.solution })
         continue
       }
 
-      if generator.finish(edit rng, lane, site, search.depth) {
-        visit(search.index, Solved {
-          depth: search.depth,
+      if generator.finish(edit rng, lane, site, job.depth) {
+        visit(job.index, Solved {
+          depth: job.depth,
           start: generator.start,
           solution: generator.draft.moves,
         })
       } else {
-        searches[lane] = Search { ..search, rng }
+        jobs[lane] = Job { ..job, rng }
       }
     }
   }

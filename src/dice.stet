@@ -1,6 +1,7 @@
 // Sixteen random generators side by side, one in each lane of a vector. Each gives the numbers that
 // `random.Rng` would, by the same algorithm, which is xoshiro256**.
 import random { Rng }
+import ./grid
 
 pub const lanes = 16
 
@@ -19,8 +20,8 @@ pub type Dice {
   least_gap: Words = [u32.max_value(); lanes],
 }
 
-// The dice can choose among this many things.
-pub const max_count = 345
+// The most things that the dice choose among, which is a room for each cell of the largest floor.
+pub const max_count = grid.max_width * grid.max_height
 
 pub type Count = u32 where it <= max_count
 

@@ -1,5 +1,7 @@
-// A breadth-first search through doors, which the marker, the verdict and the planner each have
-// one of. Doorways are numbered in the order that they're read, four to each room in the queue.
+// A breadth-first search through doors, for the fast marker and the fast planner. The verdict has
+// its own traversal, `Board.reaches_treasure`, so that it shares nothing with the marker.
+//
+// Doorways are numbered in the order that they're read, four to each room in the queue.
 import ./game { Move }
 import ./grid { Cell, cell_count, nowhere }
 import ./heap { Side }
