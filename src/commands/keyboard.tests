@@ -7,6 +7,19 @@ import ./machine {
   after_three_turns, begin, close, press, saved_run, start_game, with_machine, write_save,
 }
 
+test "the keys in README.md win the first floor" with scenarios {
+  with_machine(() => {
+    // The help is only shown if there's no save, and Space has to be harmless without it.
+    if each(false, true) { write_save(after_three_turns()) }
+    process = start_game("new --seed 1")
+    press(process, " ", "spotted in 22 if you wait")
+    press(process, "jljlll", "You enter E4.")
+    press(process, "clxl<fk", "hidden in 29 if you wait")
+    press(process, "z", "The collector has lost a live object")
+    press(process, "\r", "Floor 2/7")
+  })
+}
+
 test "a paste isn't taken for keys, and an Esc by itself is one" with scenarios {
   with_machine(() => {
     process = begin()
